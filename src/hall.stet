@@ -1,0 +1,22 @@
+// A hall, measured in cells: a box of air with solid blocks in it, a source and some seats.
+import ./scale { Scale }
+import ./space { Cell, Region }
+
+// The share of a head-on wave's energy that a surface takes. A negative one would add energy.
+pub type Absorption = F64 where 0.0 <= it <= 1.0
+
+// The stage is at the front, where x is 0. y is 0 at the left wall, and z is 0 at the floor.
+pub type Wall = front | back | left | right | floor | ceiling
+
+pub data Block { region: Region, absorption: Absorption }
+pub data Seat { name: Text, cell: Cell }
+
+pub data Hall {
+  scale: Scale,
+  region: Region,          // It starts at 0 on each axis.
+  walls: [Absorption; 6],  // These are in the order of Wall's cases.
+  blocks: List<Block>,     // Where two overlap, the later one counts.
+  source: Cell,
+  pulse_hertz: F64,
+  seats: List<Seat>,
+}

@@ -1,0 +1,109 @@
+import sim
+
+const smallest = "size 10 6 4\ncell 0.25\nsource 1 3 1.5\nseat A1 8 2 1.2\n"
+
+const full = """
+  size 10 6.1 4.2  # meters
+  cell 0.25
+  speed 340
+  rate 3000
+  pulse 100
+
+  wall floor 0.5
+  wall back 1
+  block 2 6 1 0 0.2 0 0.1
+  source 1 3 1.5
+  seat A1 8 2 1.2
+  seat corner 10 6.1 0
+  """
+
+// Returns the refusal as "LINE: REASON", with 0 if it has no line.
+fn refusal_of(text: Str) -> Text {
+  _ = parse(text) catch refusal { return "{refusal.line else 0}: {refusal.reason}" }
+  "accepted"
+}
+
+test "a description is measured in cells" {
+  parsed = parse(full)
+  expect parsed.region == Region.of_size(40, 24, 17)
+  expect (parsed.scale.cell, parsed.scale.speed, parsed.scale.rate) == (250, 340_000, 3000)
+  expect parsed.pulse_hertz == 100.0
+  expect parsed.walls == [0.0, 1.0, 0.0, 0.0, 0.5, 0.0]
+  stage = Region { ..Region.of_size(8, 0, 4), y: Span { start: 1, end: 24 } }
+  expect parsed.blocks == [Block { region: stage, absorption: 0.1 }]
+  expect parsed.source == Cell { x: 4, y: 12, z: 6 }
+  expect parsed.seats == [
+    Seat { name: "A1", cell: Cell { x: 32, y: 8, z: 4 } },
+    Seat { name: "corner", cell: Cell { x: 39, y: 23, z: 0 } },
+  ]
+}
+
+test "the defaults are air, the lowest stable rate and rigid walls" {
+  parsed = parse(smallest)
+  expect (parsed.scale.speed, parsed.scale.rate, parsed.pulse_hertz) == (343_000, 2377, 85.75)
+  expect parsed.walls == [0.0; 6]
+}
+
+test "unstable settings are refused" {
+  expect refusal_of(smallest + "rate 2377") == "accepted"
+  expect refusal_of(smallest + "rate 2376")
+    == "5: unstable: this cell size and speed need a rate of at least 2377"
+  expect refusal_of(smallest + "rate 2377\nspeed 344").starts_with("5: unstable")
+  expect refusal_of(smallest + "wall left -0.01").starts_with("5: unstable")
+  expect refusal_of(smallest + "block 4 0 0 5 1 1 -1").starts_with("5: unstable")
+}
+
+table BadLine    | text: Str               | reason: Str {
+  unknown        | "door 1"                | "unknown keyword door"
+  short          | "seat B 1 1"            | "expected seat NAME X Y Z"
+  long           | "speed 1 2"             | "expected speed METERS_PER_SECOND"
+  repeated       | "cell 0.5"              | "cell was already given on line 2"
+  too_exact      | "seat B 1 1 1.0001"     | "at most 3 decimal places"
+  outside        | "seat B 10.001 1 1"     | "10.001 is outside the hall"
+  negative       | "seat B 1 -1 1"         | "-1 is outside the hall"
+  same_name      | "seat A1 1 1 1"         | "seat A1 was already given"
+  formula        | "seat =1+1 1 1 1"       | "a seat's name has only"
+  no_speed       | "speed 0"               | "the speed must be"
+  split_rate     | "rate 2400.5"           | "the rate must be a whole number"
+  high_pulse     | "pulse 171.501"         | "at most 171.5 Hz"
+  no_pulse       | "pulse 0"               | "must be above 0"
+  unknown_wall   | "wall roof 0.1"         | "not roof"
+  over_absorbing | "wall left 1.1"         | "absorption must be from 0 to 1"
+  not_a_number   | "wall left nan"         | "expected a number, not nan"
+  thin_block     | "block 4 0 0 4.1 1 1 0" | "too thin"
+  block_outside  | "block 4 0 0 5 1 4.1 0" | "4.1 is outside the hall"
+}
+
+test "a line that can't be honored is refused" {
+  bad = each(BadLine.all)
+  refusal = refusal_of(smallest + bad.text)
+  expect refusal.starts_with("5: ") and refusal.contains(bad.reason)
+}
+
+test "lines that contradict each other are refused" {
+  expect refusal_of(smallest + "block 7 0 0 9 6 2 0")
+    == "4: the seat is in a cell that a block fills"
+  expect refusal_of(smallest + "block 0 0 0 2 6 2 0")
+    == "3: the source is in a cell that a block fills"
+  expect refusal_of(smallest + "wall left 0\nwall left 1") == "6: wall left was already given"
+  expect refusal_of(smallest.replace("0.25", "8")).ends_with("longer than half a cell")
+  expect refusal_of("size 1000000 1000000 1000000\ncell 0.001").ends_with("won't fit in memory")
+}
+
+test "a missing line is named" {
+  keyword = each("size", "cell", "source", "seat")
+  expect refusal_of(smallest.replace(keyword, "#")).starts_with("0: missing a line: {keyword} ")
+}
+
+test "whatever the numbers, a hall is refused or has its seats and source inside it" (changes: u8) {
+  odd = ["0", "-1", "0.001", "0.126", "4", "1000000", "9223372036854775.807", "1e99", "inf", "é"]
+  var rows = full.lines().map(row => row.words().map(word => "{word}"))
+  for _ in 0..=changes % 3 {
+    edit row = rows[Sim.below(rows.size)]
+    if row.size > 1 { row[1 + Sim.below(row.size - 1)] = sim.one_of(odd) }
+  }
+
+  parsed = parse(rows.map(row => row.join(" ")).join("\n")) catch _ { return }
+  expect parsed.region.has(parsed.source)
+  expect parsed.seats.all(seat => parsed.region.has(seat.cell))
+}

@@ -1,0 +1,37 @@
+// Cells, and boxes of them. x runs from the stage to the back, y across the hall and z upward.
+
+pub data Cell { x: Int, y: Int, z: Int }
+
+// The positions from `start` up to `end`, which isn't included.
+pub data Span { start: Int, end: Int }
+
+pub fn Span.size(self) -> Int { @end - @start }
+pub fn Span.has(self, position: Int) -> Bool { @start <= position < @end }
+
+pub data Region { x: Span, y: Span, z: Span }
+
+pub fn Region.of_size(x: Int, y: Int, z: Int) -> Region {
+  Region {
+    x: Span { start: 0, end: x },
+    y: Span { start: 0, end: y },
+    z: Span { start: 0, end: z },
+  }
+}
+
+pub fn Region.volume(self) -> Int { @x.size() * @y.size() * @z.size() }
+
+pub fn Region.has(self, cell: Cell) -> Bool { @x.has(cell.x) and @y.has(cell.y) and @z.has(cell.z) }
+
+// Where a cell is in a list of the region's cells, in which x changes fastest and z slowest.
+pub fn Region.index_of(self, cell: Cell) -> Int {
+  ((cell.z - @z.start) * @y.size() + (cell.y - @y.start)) * @x.size() + (cell.x - @x.start)
+}
+
+test "cells are listed with x changing fastest" {
+  region = Region { ..Region.of_size(0, 3, 4), x: Span { start: 5, end: 7 } }
+  expect region.volume() == 24
+  expect region.index_of(Cell { x: 6, y: 0, z: 0 }) == 1
+  expect region.index_of(Cell { x: 5, y: 1, z: 0 }) == 2
+  expect region.index_of(Cell { x: 6, y: 2, z: 3 }) == 23
+  expect not region.has(Cell { x: 7, y: 0, z: 0 })
+}
