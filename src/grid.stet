@@ -1,0 +1,120 @@
+// Turns a hall into the two numbers that each cell's update needs:
+//
+// - `open_faces` counts the cell's neighbors that are air.
+// - `gain` is 1 in open air, less beside an absorbing surface, and 0 in a solid cell, whose
+//   pressure therefore stays 0.
+//
+// A hall is made of boxes, so most rows along x are alike. Each kind of row is stored once, which
+// keeps these numbers in cache and leaves the memory traffic to the pressures.
+import ./hall { Absorption, Block, Hall }
+import ./space { Region, Span }
+
+// Rows are padded with solid cells to a multiple of this, so they can be read in whole vectors.
+pub const lanes = 16
+
+pub type Grid {
+  pub readonly region: Region,
+  pub readonly coupling: F32,
+  pub readonly open_faces: List<F32>,
+  pub readonly gains: List<F32>,
+  row_starts: List<Int>,
+}
+
+// Where the row's first cell is in `open_faces` and `gains`.
+pub fn Grid.row_start(self, y: Int, z: Int) -> Int { @row_starts[z * @region.y.end + y] }
+
+pub fn Grid.new(room: Hall) -> Grid {
+  region = room.region
+  solids = wall_blocks(room) + room.blocks
+  var grid = Grid {
+    region,
+    coupling: room.scale.coupling(),
+    open_faces: [],
+    gains: [],
+    row_starts: [],
+  }
+
+  // A row is decided by which solids cross it and the four rows around it.
+  var known = Map<List<List<Int>>, Int>()
+  for z in 0..region.z.end {
+    for y in 0..region.y.end {
+      rows = [(y, z), (y - 1, z), (y + 1, z), (y, z - 1), (y, z + 1)]
+      crossings = rows.map(((row_y, row_z)) => solids_crossing(solids, row_y, row_z))
+      if not known.has(crossings) {
+        known[crossings] = grid.gains.size
+        grid.add_row(crossings.map(crossing => admittances(solids, crossing, region.x.end)))
+      }
+
+      grid.row_starts.push(known[crossings])
+    }
+  }
+
+  grid
+}
+
+// The walls, as slabs that are one cell thick and lie just outside the hall.
+fn wall_blocks(room: Hall) -> List<Block> {
+  region = room.region
+  below = Span { start: -1, end: 0 }
+  slabs = [
+    Region { ..region, x: below },
+    Region { ..region, x: Span { start: region.x.end, end: region.x.end + 1 } },
+    Region { ..region, y: below },
+    Region { ..region, y: Span { start: region.y.end, end: region.y.end + 1 } },
+    Region { ..region, z: below },
+    Region { ..region, z: Span { start: region.z.end, end: region.z.end + 1 } },
+  ]
+
+  List.filled_by(6, wall => Block { region: slabs[wall], absorption: room.walls[wall] })
+}
+
+fn solids_crossing(solids: [Block], y: Int, z: Int) -> List<Int> {
+  var crossing = List<Int>()
+  for index, solid in solids {
+    if solid.region.y.has(y) and solid.region.z.has(z) { crossing.push(index) }
+  }
+
+  crossing
+}
+
+// How readily a surface gives way to pressure: 0 if it's rigid, and 1 if it matches air.
+fn admittance(absorption: Absorption) -> F64 {
+  reflection = (1.0 - absorption).sqrt()
+  (1.0 - reflection) / (1.0 + reflection)
+}
+
+// The admittance of each solid cell in a row, and none for air, from x = -1 to x = length.
+fn admittances(solids: [Block], crossing: [Int], length: Int) -> List<F64?> {
+  var row = List<F64?>.filled(length + 2, none)
+  for index in crossing {
+    solid = solids[index]
+    row[solid.region.x.start + 1..solid.region.x.end + 1].fill(admittance(solid.absorption))
+  }
+
+  row
+}
+
+// Stores a new kind of row, given its admittances and then those of the four rows around it.
+fn Grid.add_row(edit self, rows: [List<F64?>]) {
+  courant = F64(@coupling).sqrt()
+  for at in 1..=@region.x.end {
+    neighbors = [
+      rows[0][at - 1],
+      rows[0][at + 1],
+      rows[1][at],
+      rows[2][at],
+      rows[3][at],
+      rows[4][at],
+    ]
+    var loss = 0.0
+    for neighbor in neighbors {
+      if neighbor is some(surface) { loss += surface * courant / 2.0 }
+    }
+
+    @open_faces.push(F32(neighbors.count(neighbor => neighbor is none)))
+    @gains.push(if rows[0][at] is none { F32(1.0 / (1.0 + loss)) } else { 0.0 })
+  }
+
+  @open_faces.grow_to(@open_faces.size.round_up(lanes), 0.0)
+  @gains.grow_to(@gains.size.round_up(lanes), 0.0)
+}
