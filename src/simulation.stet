@@ -1,0 +1,50 @@
+// What a solver is given, and what it returns.
+import math { pi }
+import ./grid { Grid }
+import ./hall { Hall }
+import ./space { Cell }
+
+// A smaller pressure is stored as 0. Otherwise the faint edge of a wave, and the end of its decay,
+// would be subnormal numbers, which are many times slower on some processors.
+pub const silence: F32 = 1e-20
+
+pub data Problem {
+  grid: Grid,
+  steps: Size,
+  source: Cell,
+  pulse: List<F32>,  // What each of the first steps adds to the source's cell.
+  seats: List<Cell>,
+}
+
+pub data Solution {
+  field: List<F32>,  // The pressures after the last step, in the order of `Region.index_of`.
+  recordings: List<List<F32>>,  // For each seat, its pressure after each step.
+}
+
+// How long after the start the pulse peaks. By then it has risen from 10⁻⁸ of its height.
+fn peak_seconds(room: Hall) -> F64 { 1.5 / room.pulse_hertz }
+
+// When a recording's sample was taken, in seconds since the pulse's peak left the source.
+pub fn sample_seconds(room: Hall, sample: Int) -> F64 {
+  room.scale.seconds(sample + 1) - peak_seconds(room)
+}
+
+pub fn Problem.new(room: Hall, steps: Size) -> Problem {
+  layout = Grid(room)
+  source = room.source
+
+  // In open air, this gives a peak of 1 pascal at 1 meter.
+  gain = layout.gains[layout.row_start(source.y, source.z) + source.x]
+  strength = 4.0 * pi * F64(layout.coupling) * F64(gain) / room.scale.cell_meters()
+
+  // The pulse is a Ricker wavelet. It adds no air overall, which a closed hall would keep for good.
+  var pulse = List<F32>()
+  for step in 0..steps {
+    seconds = room.scale.seconds(step) - peak_seconds(room)
+    if seconds > peak_seconds(room) { break }
+    phase = (pi * room.pulse_hertz * seconds).powi(2)
+    pulse.push(F32(strength * (1.0 - 2.0 * phase) * (-phase).exp()))
+  }
+
+  Problem { grid: layout, steps, source, pulse, seats: room.seats.map(seat => seat.cell) }
+}
