@@ -1,0 +1,91 @@
+// These tests run the real main on a simulated machine.
+import server/scenarios { CommandResult, read_file, read_file_bytes, run_command, write_file }
+
+const small_hall = """
+  size 4 2 1.5
+  cell 0.25
+  wall back 0.3
+  source 1 1 0.75
+  seat near 1.5 1 0.75
+  seat far 3.9 0.2 0.2
+
+  """
+
+fn with_tool(scene: fn()) {
+  scenarios.run(main, autostart: false, files: [("hall", small_hall)], scene)
+}
+
+fn saved(path: Str) -> Text { read_file(path) else panic("{path} wasn't saved") }
+
+test "the files hold the solution, bit for bit, with a row for each step" with scenarios {
+  solution = sweep.solve(Problem(hall_file.parse(small_hall), 70))
+  with_tool(() => {
+    expect run_command("hall out --steps 70").exit_code == 0
+
+    rows = saved("out/pressure.csv").lines().map(row => row.split(',').map(cell => "{cell}"))
+    expect rows.size == 71
+    expect rows[0] == ["step", "time_ms", "near", "far"]
+    expect rows[1] == ["1", "-17.0720", "0", "0"]
+    for sample, row in rows[1..] {
+      expect row[0] == "{sample + 1}"
+      for seat in 0..2 {
+        expect row[2 + seat].to_f32()?.bits() == solution.recordings[seat][sample].bits()
+      }
+    }
+
+    field = read_file_bytes("out/field.npy") else panic("the field wasn't saved")
+    header = "\{'descr': '<f4', 'fortran_order': False, 'shape': (6, 8, 16)}"
+    expect field[..10] == [0x93, 'N', 'U', 'M', 'P', 'Y', 1, 0, 118, 0]
+    expect field[10..128].trim_end() == header.bytes and field[127] == '\n'
+    expect field.size == 128 + 4 * solution.field.size
+    for at, pressure in solution.field { expect field.le32(128 + 4 * at) == pressure.bits() }
+  })
+}
+
+test "arrivals are saved and printed, and a seat with none says so" with scenarios {
+  with_tool(() => {
+    write_file("open", "size 9 9 9\ncell 0.25\nsource 4 4 4\nseat A1 5 4 4\nseat corner 9 9 9")
+    expect run_command("open out -n 64 --arrivals 1")
+      == CommandResult { stdout: "A1         2.7 ms   0.1 dB\ncorner  no arrivals\n" }
+
+    // Sound takes 2.9 ms to go 1 meter, and step 48 is the nearest to that.
+    pressure = saved("out/pressure.csv").lines()[48].split(',').list()[2]
+    expect saved("out/arrivals.csv")
+      == "seat,time_ms,level_db,pressure_pa\nA1,2.7008,0.05,{pressure}\n"
+  })
+}
+
+test "an unstable hall is refused before anything is written" with scenarios {
+  with_tool(() => {
+    write_file("slow", small_hall + "rate 2000")
+    stderr = "hall-echo: slow:7: unstable: this cell size and speed need a rate of at least 2377\n"
+    expect run_command("slow out") == CommandResult { exit_code: 1, stderr }
+    expect read_file("out/pressure.csv") is none
+  })
+}
+
+test "a wrong command line exits with 2" with scenarios {
+  with_tool(() => {
+    expect run_command("x out")
+      == CommandResult { exit_code: 2, stderr: "hall-echo: \"x\": no such file or folder\n" }
+    for arguments in ["hall", "hall hall", "hall out --steps 0", "hall out --arrivals -1"] {
+      expect run_command(arguments).exit_code == 2
+    }
+  })
+}
+
+test "the results never overwrite the hall description" with scenarios {
+  with_tool(() => {
+    write_file("arrivals.csv", small_hall)
+    expect run_command("arrivals.csv .").exit_code == 2
+    expect saved("arrivals.csv") == small_hall
+  })
+}
+
+test "results that can't be saved exit with 3" with scenarios {
+  with_tool(() => {
+    write_file("out/field.npy/in-the-way", "")
+    ran = run_command("hall out -n 1")
+    expect ran.exit_code == 3 and ran.stderr.contains("the results are incomplete")
+  })
+}
