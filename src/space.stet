@@ -8,6 +8,11 @@ pub data Span { start: Int, end: Int }
 pub fn Span.size(self) -> Int { @end - @start }
 pub fn Span.has(self, position: Int) -> Bool { @start <= position < @end }
 
+// The part of `limits` that's in this span, or no further than `margin` from it.
+pub fn Span.grown(self, margin: Int, limits: Span) -> Span {
+  Span { start: max(@start - margin, limits.start), end: min(@end + margin, limits.end) }
+}
+
 pub data Region { x: Span, y: Span, z: Span }
 
 pub fn Region.of_size(x: Int, y: Int, z: Int) -> Region {
