@@ -1,0 +1,162 @@
+// The fast solver. In each *round*, threads take tiles and advance them by several steps.
+//
+// A round reads one copy of the field and writes another, and a tile writes only its own core and
+// its own seats' recordings. So tiles can run in any order, and on any thread.
+import parallel
+import ./simulation { Problem, Solution }
+import ./space { Cell, Region, Span }
+import ./tiling { TileSize, Tiling, valid_region }
+import ./window { Layout, advance_plane }
+
+pub type Depth = Int where 1 <= it <= 1 << 40
+
+// The pressures in one tile's core, at the latest step and at the one before it.
+type Patch { core: Region, now: List<F32>, before: List<F32> }
+
+fn Patch.silent(core: Region) -> Patch {
+  Patch {
+    core,
+    now: List.filled(core.volume(), F32(0)),
+    before: List.filled(core.volume(), F32(0)),
+  }
+}
+
+// `seat` is a position in the problem's list of seats.
+type Microphone { seat: Int, cell: Cell, samples: List<F32> }
+
+type Round { first_step: Int, depth: Int }
+
+// The two moments that a tile is working on. Step `s` of a round, counting from 1, overwrites
+// `moments[s % 2]`, so the round starts with the latest pressures in `moments[0]`.
+type Window { layout: Layout, moments: [List<F32>; 2] }
+
+// Copies the part of plane `z` that's in `region` from the patches that own it.
+fn Window.load_plane(edit self, tiles: Tiling, patches: [Patch], region: Region, z: Int) {
+  columns = tiles.x.touching(region.x)
+  rows = tiles.y.touching(region.y)
+  for row in rows.start..rows.end {
+    for column in columns.start..columns.end {
+      patch = patches[tiles.tile_at(column, row, z / tiles.z.side)]
+      x = patch.core.x.grown(0, region.x)
+      y = patch.core.y.grown(0, region.y)
+      corner = Cell { x: x.start, y: y.start, z }
+      var from = patch.core.index_of(corner), to: Int = @layout.index_of(corner)
+      for _ in y.start..y.end {
+        @moments[0][to..to + x.size()].copy_from(patch.now[from..from + x.size()])
+        @moments[1][to..to + x.size()].copy_from(patch.before[from..from + x.size()])
+        from += patch.core.x.size()
+        to += @layout.row_size
+      }
+    }
+  }
+}
+
+// Copies out the core's part of plane `z`, once it has had `depth` steps.
+fn Window.store_plane(self, edit patch: Patch, z: Int, depth: Int) {
+  length = patch.core.x.size()
+  corner = Cell { x: patch.core.x.start, y: patch.core.y.start, z }
+  var from: Int = @layout.index_of(corner), to = patch.core.index_of(corner)
+  for _ in patch.core.y.start..patch.core.y.end {
+    patch.now[to..to + length].copy_from(@moments[depth % 2][from..from + length])
+    patch.before[to..to + length].copy_from(@moments[(depth + 1) % 2][from..from + length])
+    from += @layout.row_size
+    to += length
+  }
+}
+
+// Takes one tile through a round, from `patches` into `patch`.
+//
+// The planes enter the window from the bottom up. As each one enters, step 1 can be done on the
+// plane below it, step 2 on the one below that, and so on. So a plane gets all of its steps and
+// leaves while only `depth + 2` planes are in cache, however tall the tile is.
+fn advance_tile(
+  problem: Problem,
+  tiles: Tiling,
+  round: Round,
+  patches: [Patch],
+  edit patch: Patch,
+  edit microphones: [Microphone],
+) {
+  (core, depth) = (patch.core, round.depth)
+  loaded = valid_region(core, depth, problem.grid.region)
+  layout = Layout(loaded, depth)
+  var work = Window {
+    layout,
+    moments: [List.filled(layout.size(), F32(0)), List.filled(layout.size(), F32(0))],
+  }
+
+  for newest in loaded.z.start..core.z.end + depth {
+    if loaded.z.has(newest) { work.load_plane(tiles, patches, loaded, newest) }
+
+    for step in max(1, newest - loaded.z.end + 1)..=min(depth, newest - loaded.z.start) {
+      z = newest - step
+      valid = valid_region(core, depth - step, problem.grid.region)
+      if not valid.z.has(z) { continue }
+
+      work.moments.edit_two((step + 1) % 2, step % 2, (now, before) => {
+        advance_plane(problem.grid, layout, valid, z, now, edit before)
+      })
+
+      // Every tile whose halo holds the source has to sound it, but only a seat's owner records.
+      edit latest = work.moments[step % 2]
+      time = round.first_step + step - 1
+      if z == problem.source.z and time < problem.pulse.size and valid.has(problem.source) {
+        latest[layout.index_of(problem.source)] += problem.pulse[time]
+      }
+
+      for edit microphone in microphones {
+        if microphone.cell.z == z {
+          microphone.samples.push(latest[layout.index_of(microphone.cell)])
+        }
+      }
+    }
+
+    if core.z.has(newest - depth) { work.store_plane(edit patch, newest - depth, depth) }
+  }
+}
+
+fn join_patches(region: Region, patches: [Patch]) -> List<F32> {
+  var field = List.filled(region.volume(), F32(0))
+  for patch in patches {
+    length = patch.core.x.size()
+    for z in patch.core.z.start..patch.core.z.end {
+      for y in patch.core.y.start..patch.core.y.end {
+        first = Cell { x: patch.core.x.start, y, z }
+        (from, to) = (patch.core.index_of(first), region.index_of(first))
+        field[to..to + length].copy_from(patch.now[from..from + length])
+      }
+    }
+  }
+
+  field
+}
+
+pub fn solve(problem: Problem, size: TileSize, depth: Depth) -> Solution {
+  tiles = Tiling(problem.grid.region, size)
+  var patches = List.filled_by(tiles.count(), tile => Patch.silent(tiles.core(tile)))
+  var next = List.filled_by(tiles.count(), tile => Patch.silent(tiles.core(tile)))
+
+  var microphones = List.filled(tiles.count(), List<Microphone>())
+  for seat, cell in problem.seats {
+    microphones[tiles.owner(cell)].push(Microphone { seat, cell, samples: [] })
+  }
+
+  var done = 0
+  while done < problem.steps {
+    round = Round { first_step: done, depth: min(depth, problem.steps - done) }
+    parallel.each_index(tiles.count(), tile => {
+      advance_tile(problem, tiles, round, patches, edit next[tile], edit microphones[tile])
+    })
+
+    swap(edit patches, edit next)
+    done += round.depth
+  }
+
+  next.clear()  // This makes room for the joined field.
+  var recordings = List.filled(problem.seats.size, List<F32>())
+  for owned in take microphones {
+    for microphone in take owned { recordings[microphone.seat] = microphone.samples }
+  }
+
+  Solution { field: join_patches(problem.grid.region, patches), recordings }
+}
