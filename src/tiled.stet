@@ -3,12 +3,11 @@
 // A round reads one copy of the field and writes another, and a tile writes only its own core and
 // its own seats' recordings. So tiles can run in any order, and on any thread.
 import parallel
+import ./planning { Plan }
 import ./simulation { Problem, Solution }
-import ./space { Cell, Region, Span }
-import ./tiling { TileSize, Tiling, valid_region }
+import ./space { Cell, Region }
+import ./tiling { Tiling, valid_region }
 import ./window { Layout, advance_plane }
-
-pub type Depth = Int where 1 <= it <= 1 << 40
 
 // The pressures in one tile's core, at the latest step and at the one before it.
 type Patch { core: Region, now: List<F32>, before: List<F32> }
@@ -29,6 +28,16 @@ type Round { first_step: Int, depth: Int }
 // The two moments that a tile is working on. Step `s` of a round, counting from 1, overwrites
 // `moments[s % 2]`, so the round starts with the latest pressures in `moments[0]`.
 type Window { layout: Layout, moments: [List<F32>; 2] }
+
+// Makes the window all zeros, in a new layout. It keeps its memory, since getting fresh pages for
+// each tile takes longer than the tile's arithmetic.
+fn Window.reset(edit self, layout: Layout) {
+  @layout = layout
+  for edit moment in @moments {
+    moment.clear()
+    moment.grow_to(layout.size(), 0.0)
+  }
+}
 
 // Copies the part of plane `z` that's in `region` from the patches that own it.
 fn Window.load_plane(edit self, tiles: Tiling, patches: [Patch], region: Region, z: Int) {
@@ -64,6 +73,15 @@ fn Window.store_plane(self, edit patch: Patch, z: Int, depth: Int) {
   }
 }
 
+// `microphones` have to be in order of height.
+fn record_plane(edit microphones: [Microphone], layout: Layout, z: Int, pressures: [F32]) {
+  first = microphones.partition_point(microphone => microphone.cell.z < z)
+  for edit microphone in microphones[first..] {
+    if microphone.cell.z > z { break }
+    microphone.samples.push(pressures[layout.index_of(microphone.cell)])
+  }
+}
+
 // Takes one tile through a round, from `patches` into `patch`.
 //
 // The planes enter the window from the bottom up. As each one enters, step 1 can be done on the
@@ -74,16 +92,14 @@ fn advance_tile(
   tiles: Tiling,
   round: Round,
   patches: [Patch],
+  edit work: Window,
   edit patch: Patch,
   edit microphones: [Microphone],
 ) {
   (core, depth) = (patch.core, round.depth)
   loaded = valid_region(core, depth, problem.grid.region)
   layout = Layout(loaded, depth)
-  var work = Window {
-    layout,
-    moments: [List.filled(layout.size(), F32(0)), List.filled(layout.size(), F32(0))],
-  }
+  work.reset(layout)
 
   for newest in loaded.z.start..core.z.end + depth {
     if loaded.z.has(newest) { work.load_plane(tiles, patches, loaded, newest) }
@@ -104,11 +120,7 @@ fn advance_tile(
         latest[layout.index_of(problem.source)] += problem.pulse[time]
       }
 
-      for edit microphone in microphones {
-        if microphone.cell.z == z {
-          microphone.samples.push(latest[layout.index_of(microphone.cell)])
-        }
-      }
+      record_plane(edit microphones, layout, z, latest)
     }
 
     if core.z.has(newest - depth) { work.store_plane(edit patch, newest - depth, depth) }
@@ -131,28 +143,53 @@ fn join_patches(region: Region, patches: [Patch]) -> List<F32> {
   field
 }
 
-pub fn solve(problem: Problem, size: TileSize, depth: Depth) -> Solution {
-  tiles = Tiling(problem.grid.region, size)
-  var patches = List.filled_by(tiles.count(), tile => Patch.silent(tiles.core(tile)))
-  var next = List.filled_by(tiles.count(), tile => Patch.silent(tiles.core(tile)))
-
+// Gives each seat to the one tile that owns its cell.
+fn place_microphones(problem: Problem, tiles: Tiling) -> List<List<Microphone>> {
   var microphones = List.filled(tiles.count(), List<Microphone>())
   for seat, cell in problem.seats {
     microphones[tiles.owner(cell)].push(Microphone { seat, cell, samples: [] })
   }
 
-  var done = 0
-  while done < problem.steps {
-    round = Round { first_step: done, depth: min(depth, problem.steps - done) }
-    parallel.each_index(tiles.count(), tile => {
-      advance_tile(problem, tiles, round, patches, edit next[tile], edit microphones[tile])
+  for edit owned in microphones { owned.sort_by(microphone => microphone.cell.z) }
+  microphones
+}
+
+// Runs all the rounds, and returns the patches after the last.
+fn run_rounds(
+  problem: Problem,
+  plan: Plan,
+  tiles: Tiling,
+  edit microphones: [List<Microphone>],
+) -> List<Patch> {
+  var patches = List.filled_by(tiles.count(), tile => Patch.silent(tiles.core(tile)))
+  var next = List.filled_by(tiles.count(), tile => Patch.silent(tiles.core(tile)))
+
+  // Each thread takes a run of neighboring tiles through a window of its own.
+  share = tiles.count().ceil_div(plan.threads)
+  unused = Window { layout: Layout(tiles.core(0), 1), moments: [[], []] }
+  var windows = List.filled(tiles.count().ceil_div(share), unused)
+
+  for first_step in 0..problem.steps by plan.depth {
+    round = Round { first_step, depth: min(plan.depth, problem.steps - first_step) }
+    parallel.each_index(windows.size, thread => {
+      edit work = windows[thread]
+      edit owned = microphones.chunk_up_to(thread, share)
+      for index, edit patch in next.chunk_up_to(thread, share) {
+        advance_tile(problem, tiles, round, patches, edit work, edit patch, edit owned[index])
+      }
     })
 
     swap(edit patches, edit next)
-    done += round.depth
   }
 
-  next.clear()  // This makes room for the joined field.
+  patches
+}
+
+pub fn solve(problem: Problem, plan: Plan) -> Solution {
+  tiles = Tiling(problem.grid.region, plan.tile)
+  var microphones = place_microphones(problem, tiles)
+  patches = run_rounds(problem, plan, tiles, edit microphones)
+
   var recordings = List.filled(problem.seats.size, List<F32>())
   for owned in take microphones {
     for microphone in take owned { recordings[microphone.seat] = microphone.samples }

@@ -1,14 +1,16 @@
 import sim
 import ./any_hall
 import ./hall_file
+import ./planning { Depth, Threads }
 import ./sweep
+import ./tiling { TileSize }
 
 // `==` on floats would take 0 and -0 to be the same.
 fn bits(pressures: [F32]) -> List<u32> { pressures.map(pressure => pressure.bits()) }
 
-fn check_against_sweep(problem: Problem, size: TileSize, depth: Depth) {
+fn check_against_sweep(problem: Problem, size: TileSize, depth: Depth, threads: Threads = 3) {
   expected = sweep.solve(problem)
-  found = solve(problem, size, depth)
+  found = solve(problem, Plan { tile: size, depth, threads })
   expect bits(found.field) == bits(expected.field)
   expect found.recordings.size == problem.seats.size
   for seat, recording in found.recordings {
@@ -17,7 +19,7 @@ fn check_against_sweep(problem: Problem, size: TileSize, depth: Depth) {
   }
 }
 
-test "any hall, tile size and depth give the sweep's bits" (_run: u32) {
+test "any hall, tile size, depth and thread count give the sweep's bits" (_run: u32) {
   problem = Problem(any_hall.generate(), Sim.below(70))
   size = TileSize {
     x: sim.one_of([2, 5, 15, 16, 17, 32, 99]),
@@ -25,7 +27,7 @@ test "any hall, tile size and depth give the sweep's bits" (_run: u32) {
     z: 1 + Sim.below(9),
   }
 
-  check_against_sweep(problem, size, sim.one_of([1, 2, 3, 4, 5, 8, 17, 100]))
+  check_against_sweep(problem, size, sim.one_of([1, 2, 3, 4, 5, 8, 17, 100]), 1 + Sim.below(6))
 }
 
 // The source and the seats are in cells on either side of the corner where 2x2x2 tiles meet.
