@@ -2,13 +2,17 @@
 //
 // Reads a hall description, simulates a pulse from its stage, and saves what each seat hears.
 import cli
+import cores
 import io
 import system
 import ./hall { Hall }
 import ./hall_file
+import ./planning { Depth, Plan, Threads }
 import ./report
 import ./simulation { Problem, Solution }
 import ./sweep
+import ./tiled
+import ./tiling { TileSize }
 
 // Predicts when the early, low-pitched echoes of a stage sound reach each seat of a hall.
 data Options {
@@ -16,9 +20,21 @@ data Options {
   out: cli.File,        // the folder for pressure.csv, arrivals.csv and field.npy
   steps: Count = 1000,  // how many time steps to simulate
   arrivals: Count = 5,  // how many arrivals to list for each seat
+  tile: TileSize?,      // the cells in a tile, as in 160x48x32
+  depth: Depth?,        // how many steps a tile takes at a time
+  threads: Threads?,    // how many threads share the tiles
+  plain: Bool,          // sweep the whole grid at each step, on one thread
 }
+  where not plain or (tile is none and depth is none and threads is none),
+    "--plain can't be used with --tile, --depth or --threads"
 
-Options is cli.Cli { hall as "HALL", out as "OUT", steps as "-n --steps" }
+Options is cli.Cli {
+  hall as "HALL",
+  out as "OUT",
+  steps as "-n --steps",
+  tile as "--tile XxYxZ",
+  threads as "-j --threads"
+}
 
 type Count = Int where 1 <= it <= 1_000_000_000_000
 
@@ -53,6 +69,15 @@ fn prepare_folder(out: Path, hall_path: Path) -> ResultPaths {
   paths
 }
 
+// Returns none for the plain sweep.
+fn make_plan(options: Options, room: Hall) -> Plan? {
+  if options.plain { return none }
+  threads = options.threads else cores.count()
+  depth = options.depth else planning.usual_depth
+  tile = options.tile else planning.choose_tile(room.region, depth, threads)
+  Plan { tile, depth, threads }
+}
+
 fn write_results(options: Options, room: Hall, solution: Solution, paths: ResultPaths) {
   heard = report.find_arrivals(room, solution, options.arrivals)
   io.save_with(paths.pressure, add => report.write_pressures(room, solution, options.steps, add))
@@ -63,11 +88,13 @@ fn write_results(options: Options, room: Hall, solution: Solution, paths: Result
 
 fn run(options: Options) {
   room = read_hall(options.hall)
+  plan = make_plan(options, room)
   paths = prepare_folder(options.out.path(), options.hall.path()) catch io.Error(e) {
     fail Failure.unusable_path("{e}")
   }
 
-  solution = sweep.solve(Problem(room, options.steps))
+  problem = Problem(room, options.steps)
+  solution = if plan is some(chosen) { tiled.solve(problem, chosen) } else { sweep.solve(problem) }
   write_results(options, room, solution, paths) catch e {
     fail Failure.write_failed("the results are incomplete: {e}")
   }

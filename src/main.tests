@@ -89,3 +89,19 @@ test "results that can't be saved exit with 3" with scenarios {
     expect ran.exit_code == 3 and ran.stderr.contains("the results are incomplete")
   })
 }
+
+test "every way to divide the work saves what --plain does" with scenarios {
+  division = each("", "--tile 5x3x2 --depth 4 -j 3", "--depth 999999999999", "--threads 256")
+  with_tool(() => {
+    expect run_command("hall tiled -n 70 {division}") == run_command("hall plain -n 70 --plain")
+    for name in ["pressure.csv", "arrivals.csv", "field.npy"] {
+      expect read_file_bytes("tiled/{name}") is some(found)
+        and found == read_file_bytes("plain/{name}")
+    }
+  })
+}
+
+test "a division that makes no sense exits with 2" with scenarios {
+  division = each("--tile 0x1x1", "--tile 4x4", "--depth 0", "-j 0", "--plain --depth 2")
+  with_tool(() => { expect run_command("hall out {division}").exit_code == 2 })
+}

@@ -19,6 +19,21 @@ pub fn Cuts.touching(self, span: Span) -> Span {
 
 pub data TileSize { x: Side, y: Side, z: Side }
 
+pub TileSize is Shown {
+  fn text(self) -> Text { "{@x}x{@y}x{@z}" }
+}
+
+pub TileSize is FromText {
+  misfit = "must be three counts of cells, as in 160x48x32"
+
+  fn read(text: Str) -> TileSize? {
+    [x, y, z] = text.split('x').list() else return none
+    TileSize { x: try read_side(x), y: try read_side(y), z: try read_side(z) }
+  }
+}
+
+fn read_side(digits: Str) -> Side? { Side.of(try digits.parse_digits(10)) }
+
 pub data Tiling { x: Cuts, y: Cuts, z: Cuts }
 
 pub fn Tiling.new(region: Region, size: TileSize) -> Tiling {
