@@ -5,6 +5,8 @@ import cli
 import cores
 import io
 import system
+import unix { Machine }
+import ./footprint
 import ./hall { Hall }
 import ./hall_file
 import ./planning { Depth, Plan, Threads }
@@ -49,6 +51,16 @@ fn read_hall(file: cli.File) -> Hall {
   }
 }
 
+// If the machine can't say how much memory it has, the run goes ahead.
+fn check_memory(bytes_needed: F64) {
+  if Machine.memory() is :ok(memory) and bytes_needed > F64(memory.available) {
+    (needed, available) = (bytes_needed / 1e9, F64(memory.available) / 1e9)
+    fail Failure.refused(
+      "this run needs {needed.to_fixed(1)} GB of memory, and {available.to_fixed(1)} GB is available"
+    )
+  }
+}
+
 type ResultPaths { pressure: Path, arrivals: Path, field: Path }
 
 // This comes before the simulation, so that a long run isn't lost to a mistyped folder.
@@ -89,6 +101,7 @@ fn write_results(options: Options, room: Hall, solution: Solution, paths: Result
 fn run(options: Options) {
   room = read_hall(options.hall)
   plan = make_plan(options, room)
+  check_memory(footprint.bytes_needed(room, options.steps, plan))
   paths = prepare_folder(options.out.path(), options.hall.path()) catch io.Error(e) {
     fail Failure.unusable_path("{e}")
   }

@@ -105,3 +105,12 @@ test "a division that makes no sense exits with 2" with scenarios {
   division = each("--tile 0x1x1", "--tile 4x4", "--depth 0", "-j 0", "--plain --depth 2")
   with_tool(() => { expect run_command("hall out {division}").exit_code == 2 })
 }
+
+test "a run that can't fit in memory is refused" with scenarios {
+  arguments = each("fine out", "fine out --plain", "hall out --steps 1000000000000")
+  with_tool(() => {
+    write_file("fine", small_hall.replace("cell 0.25", "cell 0.001"))
+    ran = run_command(arguments)
+    expect ran.exit_code == 1 and ran.stderr.contains("GB of memory")
+  })
+}
