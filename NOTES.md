@@ -4,6 +4,8 @@
 - **What counts as one arrival?** The spec doesn't say. Here it's a peak of pressure, of either sign,
   with nothing larger within half a period of the pulse. Echoes that are closer than that merge.
 - **What is "the final field"?** Here it's the pressure in every cell after the last step.
+- **Is a very high step rate unstable?** In exact arithmetic it isn't, but in 32-bit floats a rigid
+  hall's pressure then drifts without limit. So a rate above 5 × speed ÷ cell is refused too.
 
 ## Rules that must always hold
 1. My results never depend on how the work was divided. The final field and every seat's recording

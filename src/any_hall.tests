@@ -36,6 +36,9 @@ pub fn generate() -> Hall {
   var walls: [Absorption; 6] = [0.0; 6]
   for edit wall in walls { wall = any_absorption() }
 
-  grid_scale = Scale(250, 343_000, sim.one_of([2377, 3000])) catch _ { panic("both are stable") }
+  grid_scale = Scale(250, 343_000, sim.one_of([2377, 3000, 6860])) catch _ {
+    panic("these rates are stable")
+  }
+
   Hall { scale: grid_scale, region, walls, blocks, source, pulse_hertz: 171.5, seats }
 }

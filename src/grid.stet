@@ -1,7 +1,7 @@
 // Turns a hall into the two numbers that each cell's update needs:
 //
-// - `open_faces` counts the cell's neighbors that are air.
-// - `gain` is 1 in open air, less beside an absorbing surface, and 0 in a solid cell, whose
+// - `open_faces` counts the cell's neighbors that are air, plus a very small leak.
+// - `gain` is nearly 1 in air, less beside an absorbing surface, and 0 in a solid cell, whose
 //   pressure therefore stays 0.
 //
 // A hall is made of boxes, so most rows along x are alike. Each kind of row is stored once, which
@@ -11,6 +11,15 @@ import ./space { Region, Span }
 
 // Rows are padded with solid cells to a multiple of this, so they can be read in whole vectors.
 pub const lanes = 16
+
+// Without these two, nothing would hold back the rounding errors in a rigid hall, and over millions
+// of steps its mean pressure would drift without limit.
+//
+// `air_loss` is the share of its pressure that a wave loses in crossing a cell. With 25 cm cells
+// that's 0.35 dB a kilometer, about what real air takes from a low note. `leak` opens each cell a
+// little to the still air outside, which with 25 cm cells only matters below 1 Hz.
+const air_loss = 0.00001
+const leak: F32 = 1.0 / 262_144.0
 
 pub type Grid {
   pub readonly region: Region,
@@ -106,12 +115,12 @@ fn Grid.add_row(edit self, rows: [List<F64?>]) {
       rows[3][at],
       rows[4][at],
     ]
-    var loss = 0.0
+    var loss = air_loss * courant
     for neighbor in neighbors {
       if neighbor is some(surface) { loss += surface * courant / 2.0 }
     }
 
-    @open_faces.push(F32(neighbors.count(neighbor => neighbor is none)))
+    @open_faces.push(F32(neighbors.count(neighbor => neighbor is none)) + leak)
     @gains.push(if rows[0][at] is none { F32(1.0 / (1.0 + loss)) } else { 0.0 })
   }
 

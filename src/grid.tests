@@ -21,7 +21,7 @@ fn check_cell(room: Hall, grid: Grid, cell: Cell) {
     return
   }
 
-  var open_faces = 6, total = 0.0
+  var open_faces = 6, total = 2.0 * air_loss
   for (x, y, z) in [(-1, 0, 0), (1, 0, 0), (0, -1, 0), (0, 1, 0), (0, 0, -1), (0, 0, 1)] {
     absorption = material(room, Cell { x: cell.x + x, y: cell.y + y, z: cell.z + z }) else continue
     open_faces -= 1
@@ -29,7 +29,7 @@ fn check_cell(room: Hall, grid: Grid, cell: Cell) {
   }
 
   courant = 343.0 / 0.25 / F64(room.scale.rate)
-  expect grid.open_faces[at] == F32(open_faces)
+  expect grid.open_faces[at] == F32(open_faces) + leak
   expect F64(grid.gains[at]).is_near(2.0 / (2.0 + courant * total), 0.000001)
   expect 0.0 < grid.gains[at] <= 1.0  // A gain above 1 would add energy.
 }
@@ -47,4 +47,10 @@ test "shared rows give each cell what its own neighbors call for" (_run: u32) {
 test "an empty hall has nine kinds of row" {
   grid = Grid(hall_file.parse("size 20 30 40\ncell 1\nsource 1 1 1\nseat A 2 2 2"))
   expect grid.gains.size == 9 * 32
+}
+
+// That wave changes sign from each cell to the next, and it grows if this product reaches 4.
+test "the leak leaves the shortest wave stable, even at the very limit" {
+  text = "size 0.002 0.002 0.002\ncell 0.001\nspeed 10.864\nrate 18817\nsource 0 0 0\nseat A 0 0 0"
+  expect F64(Grid(hall_file.parse(text)).coupling) * (12.0 + F64(leak)) < 4.0
 }

@@ -112,10 +112,17 @@ fn read_scale(description: Description) -> Scale {
     scale.lowest_stable_rate(cell, speed)
   }
 
-  Scale(cell, speed, rate) catch unstable {
+  chosen = Scale(cell, speed, rate) catch unstable {
     reason = "unstable: this cell size and speed need a rate of at least {unstable.lowest_rate}"
     fail Refusal { line: rate_line?.number, reason }
   }
+
+  if rate > chosen.highest_steady_rate() {
+    reason = "unstable: rounding errors would grow at a rate above {chosen.highest_steady_rate()}"
+    fail Refusal { line: rate_line?.number, reason }
+  }
+
+  chosen
 }
 
 fn read_pulse(description: Description, grid_scale: Scale) -> F64 {

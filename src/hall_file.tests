@@ -48,6 +48,9 @@ test "unstable settings are refused" {
   expect refusal_of(smallest + "rate 2377") == "accepted"
   expect refusal_of(smallest + "rate 2376")
     == "5: unstable: this cell size and speed need a rate of at least 2377"
+  expect refusal_of(smallest + "rate 6860") == "accepted"
+  expect refusal_of(smallest + "rate 6861")
+    == "5: unstable: rounding errors would grow at a rate above 6860"
   expect refusal_of(smallest + "rate 2377\nspeed 344").starts_with("5: unstable")
   expect refusal_of(smallest + "wall left -0.01").starts_with("5: unstable")
   expect refusal_of(smallest + "block 4 0 0 5 1 1 -1").starts_with("5: unstable")

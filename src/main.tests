@@ -46,7 +46,7 @@ test "arrivals are saved and printed, and a seat with none says so" with scenari
   with_tool(() => {
     write_file("open", "size 9 9 9\ncell 0.25\nsource 4 4 4\nseat A1 5 4 4\nseat corner 9 9 9")
     expect run_command("open out -n 64 --arrivals 1")
-      == CommandResult { stdout: "A1         2.7 ms   0.1 dB\ncorner  no arrivals\n" }
+      == CommandResult { stdout: "A1         2.7 ms   0.0 dB\ncorner  no arrivals\n" }
 
     // Sound takes 2.9 ms to go 1 meter, and step 48 is the nearest to that.
     pressure = saved("out/pressure.csv").lines()[48].split(',').list()[2]

@@ -46,9 +46,13 @@ pub fn Scale.coupling(self) -> F32 {
 
   courant = F64(@speed) / F64(@rate * @cell)
 
-  // The F32 that's nearest to 1/3 is above it, so a ratio that's barely stable has to round down.
-  min(F32(courant * courant), 0.3333333)
+  // A ratio that's barely stable could round to above 1/3, and the grid's leak needs room too.
+  min(F32(courant * courant), 0.33333)
 }
+
+// At a higher rate, sound crosses under 1/5 of a cell in a step. The small terms that keep rounding
+// errors from growing are then lost in the rounding themselves.
+pub fn Scale.highest_steady_rate(self) -> Int { 5 * @speed / @cell }
 
 pub fn Scale.cell_meters(self) -> F64 { F64(@cell) / 1000.0 }
 

@@ -20,8 +20,8 @@ fn advance(layout: Grid, now: [F32], edit before: [F32]) {
         below: F32 = if z > 0 { now[at - plane] } else { 0.0 }
         above: F32 = if z < height - 1 { now[at + plane] } else { 0.0 }
 
-        // Working in differences keeps a uniform pressure steady, however `coupling` and the gain
-        // were rounded. With one rounded weight for each term, it could grow without limit.
+        // Working in differences keeps a uniform pressure from growing, however `coupling` and the
+        // gain were rounded. With one rounded weight for each term, it could grow without limit.
         around = ((front + back) + (left + right)) + (below + above)
         pull = layout.coupling * (around - layout.open_faces[row_start + x] * now[at])
         next = before[at] + layout.gains[row_start + x] * (2.0 * (now[at] - before[at]) + pull)

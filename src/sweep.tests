@@ -87,3 +87,10 @@ test "no hall blows up" (_run: u32) {
   solution = solve(Problem(any_hall.generate(), 300))
   expect loudest(solution.field) <= 2.0 * loudest(solution.recordings[0][..100])
 }
+
+test "rounding errors don't build up in a sealed, rigid pocket" {
+  (size, rate) = (each("0.25 0.25 0.25", "0.75 0.5 0.25"), each(2377, 6860))
+  room = hall_file.parse("size {size}\ncell 0.25\nrate {rate}\nsource 0 0 0\nseat A 0 0 0")
+  recording = solve(Problem(room, 1_000_000)).recordings[0]
+  expect loudest(recording[900_000..]) < 0.2 * loudest(recording[..1000])
+}
