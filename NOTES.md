@@ -15,3 +15,12 @@
    blows up.
 4. Echoes come when the hall's shape says that they should, and as loud as its surfaces allow.
 5. Nothing in my hall description is silently dropped. A line that can't be honored is refused.
+
+## Other rules
+- An arrival within half a period of the last step isn't listed, since a larger one could follow it.
+- Of two equally strong arrivals, the earlier is preferred.
+- A seat with no arrivals has no rows in arrivals.csv, and the summary says "no arrivals".
+- The air absorbs 0.001% of a wave's pressure in each cell, and the hall leaks very slightly, so even
+  a rigid hall falls silent in the end. A pressure under 10⁻²⁰ Pa is stored as 0.
+- Lengths and the speed go up to 1,000,000, and the rate up to 2,000,000,000.
+- Each result file is replaced whole, but a run that fails may have replaced only some of the three.
