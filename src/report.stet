@@ -2,6 +2,7 @@
 import io
 import unicode
 import ./arrivals
+import ./digits
 import ./hall { Hall }
 import ./simulation { Solution }
 import ./space { Region }
@@ -11,10 +12,17 @@ fn milliseconds(room: Hall, sample: Int) -> F64 { 1000.0 * simulation.sample_sec
 // Each pressure is written with the digits that it takes to read back the same bits.
 pub fn write_pressures(room: Hall, solution: Solution, steps: Size, add: fn([u8]) fails io.Error) {
   add("step,time_ms,{room.seats.map(seat => seat.name).join(",")}\n")
+  var row = List.filled(room.seats.size * (1 + digits.room), u8(0))
   for sample in 0..steps {
-    var row = "{sample + 1},{milliseconds(room, sample).to_fixed(4)}"
-    for recording in solution.recordings { row.add(",{recording[sample]}") }
-    add("{row}\n")
+    add("{sample + 1},{milliseconds(room, sample).to_fixed(4)}")
+    var at = 0
+    for recording in solution.recordings {
+      row[at] = ','
+      at += 1 + digits.put(edit row[at + 1..at + 1 + digits.room], recording[sample])
+    }
+
+    add(row[..at])
+    add("\n")
   }
 }
 
