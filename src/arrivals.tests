@@ -1,3 +1,47 @@
+// The model, which looks at a whole recording at once.
+
+// Whether this sample is the largest within `reach` samples of it, or the first of the largest. One
+// that's too near the end to tell isn't, since it could be the leading edge of a later arrival.
+fn is_plain_peak(recording: [F32], at: Size, reach: Size) -> Bool {
+  if at + reach >= recording.size { return false }
+  height = recording[at].abs()
+  for distance in 1..=reach {
+    if recording[at + distance].abs() > height { return false }
+    if distance <= at and recording[at - distance].abs() >= height { return false }
+  }
+
+  height > 0.0
+}
+
+// Returns the positions of the `count` highest peaks, or of all if there are fewer, in time order.
+// Of two that are equally high, the earlier is preferred.
+fn plain_strongest(recording: [F32], reach: Size, count: Size) -> List<Int> {
+  var peaks = List<Int>()
+  for at in 0..recording.size {
+    if is_plain_peak(recording, at, reach) { peaks.push(at) }
+  }
+
+  peaks.sort_by(at => -recording[at].abs())
+  peaks.truncate(count)
+  peaks.sort()
+  peaks
+}
+
+// What a listener hears at each of some seats, whose recordings are equally long.
+fn listen(recordings: [List<F32>], reach: Size, count: Size) -> List<List<Int>> {
+  var listener = Listener(recordings.size, recordings[0].size, reach, count)
+  for at in 0..recordings[0].size { listener.hear(recordings.map(recording => recording[at])) }
+  List.filled_by(recordings.size, seat => {
+    peaks = listener.strongest(seat)
+    expect peaks.all(peak => peak.pressure == recordings[seat][peak.sample])
+    peaks.map(peak => peak.sample)
+  })
+}
+
+fn strongest(recording: [F32], reach: Size, count: Size) -> List<Int> {
+  listen([recording.list()], reach, count)[0]
+}
+
 test "a pulse's side lobes aren't arrivals, and an inverted pulse is" {
   recording: List<F32> = [0.0, -0.4, 1.0, -0.4, 0.0, 0.0, 0.8, -2.0, 0.8, 0.0, 0.0, 0.3, 0.0]
   expect strongest(recording, 1, 9) == [2, 7, 11]
@@ -32,4 +76,21 @@ test "arrivals are in order, apart, and no weaker than a peak that's left out" (
   for left_out in all.filter(at => not chosen.has(at)) {
     expect chosen.all(at => recording[at].abs() >= recording[left_out].abs())
   }
+}
+
+type Reach = Int where 0 <= it <= 12
+
+test "a listener picks what the model does, at each seat" (
+  samples: List<(i8, i8)>,
+  reach: Reach,
+  count: Small,
+) {
+  recordings: List<List<F32>> = [
+    samples.map(pair => F32(pair.0)),
+    samples.map(pair => F32(pair.1 % 4)),                  // This one is full of ties.
+    List.filled_by(samples.size, at => F32(at % 3 * at)),  // Each peak here beats the last.
+  ]
+
+  expect listen(recordings, reach, count)
+    == recordings.map(recording => plain_strongest(recording, reach, count))
 }

@@ -91,7 +91,12 @@ fn make_plan(options: Options, room: Hall) -> Plan? {
 }
 
 fn write_results(options: Options, room: Hall, solution: Solution, paths: ResultPaths) {
-  heard = report.find_arrivals(room, solution, options.arrivals)
+  var listener = report.new_listener(room, options.steps, options.arrivals)
+  for sample in 0..options.steps {
+    listener.hear(solution.recordings.map(recording => recording[sample]))
+  }
+
+  heard = report.list_arrivals(room, listener)
   io.save_with(paths.pressure, add => report.write_pressures(room, solution, options.steps, add))
   io.save(paths.arrivals, report.arrivals_csv(heard))
   io.save_with(paths.field, add => report.write_field(room.region, solution.field, add))

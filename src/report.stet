@@ -1,7 +1,7 @@
 // Writes a solution in the formats that README.md describes.
 import io
 import unicode
-import ./arrivals
+import ./arrivals { Listener }
 import ./digits
 import ./hall { Hall }
 import ./simulation { Solution }
@@ -33,15 +33,19 @@ fn Arrival.decibels(self) -> F64 { 20.0 * F64(@pressure.abs()).log10() }
 
 pub type SeatArrivals { name: Text, strongest: List<Arrival> }
 
-pub fn find_arrivals(room: Hall, solution: Solution, count: Size) -> List<SeatArrivals> {
+// Listens for each seat's `count` strongest arrivals.
+pub fn new_listener(room: Hall, steps: Size, count: Size) -> Listener {
   // Half a period covers the pulse's side lobes, which are 0.39 of one from its peak.
   half_period = (F64(room.scale.rate) / room.pulse_hertz / 2.0).ceil()
+  Listener(room.seats.size, steps, half_period.to_int_clamped(0, steps), count)
+}
 
+pub fn list_arrivals(room: Hall, listener: Listener) -> List<SeatArrivals> {
   List.filled_by(room.seats.size, seat => {
-    recording = solution.recordings[seat]
-    peaks = arrivals.strongest(recording, half_period.to_int_clamped(0, recording.size), count)
-    strongest =
-      peaks.map(at => Arrival { milliseconds: milliseconds(room, at), pressure: recording[at] })
+    strongest = listener.strongest(seat).map(peak => {
+      Arrival { milliseconds: milliseconds(room, peak.sample), pressure: peak.pressure }
+    })
+
     SeatArrivals { name: room.seats[seat].name, strongest }
   })
 }
