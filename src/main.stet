@@ -3,6 +3,7 @@
 // Reads a hall description, simulates a pulse from its stage, and saves what each seat hears.
 import cli
 import cores
+import file_changes
 import io
 import system
 import unix { Machine }
@@ -11,7 +12,8 @@ import ./hall { Hall }
 import ./hall_file
 import ./planning { Depth, Plan, Threads }
 import ./report
-import ./simulation { Problem, Solution }
+import ./simulation { Problem }
+import ./solver { Replay, Solver }
 import ./sweep
 import ./tiled
 import ./tiling { TileSize }
@@ -90,16 +92,19 @@ fn make_plan(options: Options, room: Hall) -> Plan? {
   Plan { tile, depth, threads }
 }
 
-fn write_results(options: Options, room: Hall, solution: Solution, paths: ResultPaths) {
+// Runs the solver, saving the pressures as they come.
+fn write_results<S: Solver>(options: Options, room: Hall, edit solver: S, paths: ResultPaths) {
   var listener = report.new_listener(room, options.steps, options.arrivals)
-  for sample in 0..options.steps {
-    listener.hear(solution.recordings.map(recording => recording[sample]))
-  }
+  file_changes.save_by_writer(paths.pressure, (edit out) => {
+    report.write_pressures(room, options.steps, edit solver, edit listener, edit out)
+  })
 
   heard = report.list_arrivals(room, listener)
-  io.save_with(paths.pressure, add => report.write_pressures(room, solution, options.steps, add))
   io.save(paths.arrivals, report.arrivals_csv(heard))
-  io.save_with(paths.field, add => report.write_field(room.region, solution.field, add))
+  file_changes.save_by_writer(paths.field, (edit out) => {
+    report.write_field(room.region, solver, edit out)
+  })
+
   io.with_stdout(add => add(report.summary(heard)))
 }
 
@@ -113,7 +118,8 @@ fn run(options: Options) {
 
   problem = Problem(room, options.steps)
   solution = if plan is some(chosen) { tiled.solve(problem, chosen) } else { sweep.solve(problem) }
-  write_results(options, room, solution, paths) catch e {
+  var replay = Replay { region: room.region, solution }
+  write_results(options, room, edit replay, paths) catch e {
     fail Failure.write_failed("the results are incomplete: {e}")
   }
 }

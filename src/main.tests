@@ -42,6 +42,22 @@ test "the files hold the solution, bit for bit, with a row for each step" with s
   })
 }
 
+test "many seats' rows stay in order from one batch to the next" with scenarios {
+  crowded = small_hall + List.filled_by(1500, n => "seat s{n} {n % 4} {n % 3} 1\n").join("")
+  recordings = sweep.solve(Problem(hall_file.parse(crowded), 50)).recordings
+  with_tool(() => {
+    write_file("crowded", crowded)
+    expect run_command("crowded out --steps 50").exit_code == 0
+
+    table = saved("out/pressure.csv")
+    expect table.lines().size == 51
+    for sample, row in table.lines()[1..] {
+      expect row.starts_with("{sample + 1},")
+      expect row.ends_with(recordings.map(recording => ",{recording[sample]}").join(""))
+    }
+  })
+}
+
 test "arrivals are saved and printed, and a seat with none says so" with scenarios {
   with_tool(() => {
     write_file("open", "size 9 9 9\ncell 0.25\nsource 4 4 4\nseat A1 5 4 4\nseat corner 9 9 9")
