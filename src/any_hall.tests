@@ -15,10 +15,19 @@ fn any_cell(within: Region) -> Cell {
   Cell { x: Sim.below(within.x.end), y: Sim.below(within.y.end), z: Sim.below(within.z.end) }
 }
 
-// Its length may be under one vector or over three, its blocks may overlap, and its seats may share
-// a cell with each other or with the source.
+// Its length may be under one vector or over three.
 pub fn generate() -> Hall {
-  region = Region.of_size(1 + Sim.below(52), 1 + Sim.below(8), 1 + Sim.below(8))
+  furnish(Region.of_size(1 + Sim.below(52), 1 + Sim.below(8), 1 + Sim.below(8)))
+}
+
+// Its width may be under one vector or over five.
+pub fn generate_wide() -> Hall {
+  width = sim.one_of([1, 2, 16, 17, 32, 1 + Sim.below(90)])
+  furnish(Region.of_size(1 + Sim.below(20), width, 1 + Sim.below(6)))
+}
+
+// Its blocks may overlap, and its seats may share a cell with each other or with the source.
+pub fn furnish(region: Region) -> Hall {
   source = any_cell(region)
   var seats: List<Seat> = [Seat { name: "source", cell: source }]
   for number in 0..Sim.below(5) {

@@ -62,7 +62,7 @@ pub fn Grid.new(room: Hall) -> Grid {
 }
 
 // The walls, as slabs that are one cell thick and lie just outside the hall.
-fn wall_blocks(room: Hall) -> List<Block> {
+pub fn wall_blocks(room: Hall) -> List<Block> {
   region = room.region
   below = Span { start: -1, end: 0 }
   slabs = [
@@ -87,7 +87,7 @@ fn solids_crossing(solids: [Block], y: Int, z: Int) -> List<Int> {
 }
 
 // How readily a surface gives way to pressure: 0 if it's rigid, and 1 if it matches air.
-fn admittance(absorption: Absorption) -> F64 {
+pub fn admittance(absorption: Absorption) -> F64 {
   reflection = (1.0 - absorption).sqrt()
   (1.0 - reflection) / (1.0 + reflection)
 }
@@ -103,9 +103,25 @@ fn admittances(solids: [Block], crossing: [Int], length: Int) -> List<F64?> {
   row
 }
 
+pub data Weights { open_faces: F32, gain: F32 }
+
+// `neighbors` are the admittances in front of the cell, behind it, to its left and right, and below
+// and above it. Each is none for air.
+pub fn Weights.new(coupling: F32, is_air: Bool, neighbors: [F64?; 6]) -> Weights {
+  courant = F64(coupling).sqrt()
+  var loss = air_loss * courant
+  for neighbor in neighbors {
+    if neighbor is some(surface) { loss += surface * courant / 2.0 }
+  }
+
+  Weights {
+    open_faces: F32(neighbors.count(neighbor => neighbor is none)) + leak,
+    gain: if is_air { F32(1.0 / (1.0 + loss)) } else { 0.0 },
+  }
+}
+
 // Stores a new kind of row, given its admittances and then those of the four rows around it.
 fn Grid.add_row(edit self, rows: [List<F64?>]) {
-  courant = F64(@coupling).sqrt()
   for at in 1..=@region.x.end {
     neighbors = [
       rows[0][at - 1],
@@ -115,13 +131,10 @@ fn Grid.add_row(edit self, rows: [List<F64?>]) {
       rows[3][at],
       rows[4][at],
     ]
-    var loss = air_loss * courant
-    for neighbor in neighbors {
-      if neighbor is some(surface) { loss += surface * courant / 2.0 }
-    }
 
-    @open_faces.push(F32(neighbors.count(neighbor => neighbor is none)) + leak)
-    @gains.push(if rows[0][at] is none { F32(1.0 / (1.0 + loss)) } else { 0.0 })
+    weights = Weights(@coupling, rows[0][at] is none, neighbors)
+    @open_faces.push(weights.open_faces)
+    @gains.push(weights.gain)
   }
 
   @open_faces.grow_to(@open_faces.size.round_up(lanes), 0.0)
