@@ -1,12 +1,15 @@
 // Chooses how to divide the work. A plan changes how long a run takes, and never its results.
 import ./grid { lanes }
 import ./space { Region }
-import ./tiling { Cuts, TileSize, Tiling }
+import ./tiling { Cuts, Side, TileSize, Tiling }
 
 pub type Depth = Int where 1 <= it <= 1_000_000_000_000
 pub type Threads = Int where 1 <= it <= 256
 
 pub data Plan { tile: TileSize, depth: Depth, threads: Threads }
+
+// `strip` is how many rows of a slab pass through the cache at a time.
+pub data SlabPlan { slabs: Threads, depth: Depth, strip: Side }
 
 // These came from timing halls of 1 to 75 million cells. They make a window of 1 to 3 MB. Smaller
 // tiles lose more to their halos than they gain by fitting a faster cache.

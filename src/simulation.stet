@@ -29,22 +29,26 @@ pub fn sample_seconds(room: Hall, sample: Int) -> F64 {
   room.scale.seconds(sample + 1) - peak_seconds(room)
 }
 
-pub fn Problem.new(room: Hall, steps: Size) -> Problem {
-  layout = Grid(room)
-  source = room.source
-
+// What each of the first steps adds to the source's cell, whose gain is given.
+pub fn pulse(room: Hall, gain: F32, steps: Size) -> List<F32> {
   // In open air, this gives a peak of 1 pascal at 1 meter.
-  gain = layout.gains[layout.row_start(source.y, source.z) + source.x]
-  strength = 4.0 * pi * F64(layout.coupling) * F64(gain) / room.scale.cell_meters()
+  strength = 4.0 * pi * F64(room.scale.coupling()) * F64(gain) / room.scale.cell_meters()
 
   // The pulse is a Ricker wavelet. It adds no air overall, which a closed hall would keep for good.
-  var pulse = List<F32>()
+  var pushes = List<F32>()
   for step in 0..steps {
     seconds = room.scale.seconds(step) - peak_seconds(room)
     if seconds > peak_seconds(room) { break }
     phase = (pi * room.pulse_hertz * seconds).powi(2)
-    pulse.push(F32(strength * (1.0 - 2.0 * phase) * (-phase).exp()))
+    pushes.push(F32(strength * (1.0 - 2.0 * phase) * (-phase).exp()))
   }
 
-  Problem { grid: layout, steps, source, pulse, seats: room.seats.map(seat => seat.cell) }
+  pushes
+}
+
+pub fn Problem.new(room: Hall, steps: Size) -> Problem {
+  (layout, source) = (Grid(room), room.source)
+  gain = layout.gains[layout.row_start(source.y, source.z) + source.x]
+  seats = room.seats.map(seat => seat.cell)
+  Problem { grid: layout, steps, source, pulse: pulse(room, gain, steps), seats }
 }

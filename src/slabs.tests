@@ -1,0 +1,55 @@
+import sim
+import ./any_hall
+import ./hall_file
+import ./simulation { Problem }
+import ./sweep
+
+fn check_against_sweep(room: Hall, steps: Size, plan: SlabPlan) {
+  expected = sweep.solve(Problem(room, steps))
+  var slabs = Slabs(room, steps, plan), samples = List<F32>()
+  while slabs.steps_done < steps { slabs.advance(edit samples) }
+
+  // `==` on floats would take 0 and -0 to be the same.
+  expect samples.size == steps * room.seats.size
+  for at, sample in samples {
+    expect sample.bits() == expected.recordings[at % room.seats.size][at / room.seats.size].bits()
+  }
+
+  (length, width) = (room.region.x.size(), room.region.y.size())
+  var bytes = List.filled(4 * room.region.volume(), u8(0xff))
+  for z in 0..room.region.z.end {
+    edit level = bytes.chunk(z, 4 * length * width)
+    slabs.copy_field(Span { start: 0, end: width / 2 }, z, edit level)
+    slabs.copy_field(
+      Span { start: width / 2, end: width },
+      z,
+      edit level[4 * length * (width / 2)..],
+    )
+  }
+
+  expect bytes.load_le32s(bits => bits) == expected.field.map(pressure => pressure.bits())
+}
+
+fn any_plan(room: Hall) -> SlabPlan {
+  depth = sim.one_of([1, 2, 3, 4, 5, 8, 17])
+  most_slabs = max(room.region.x.size() / (2 * depth), 1)
+  slabs = sim.one_of([most_slabs, 1 + Sim.below(most_slabs)])
+  SlabPlan { slabs, depth, strip: sim.one_of([1, 2, 3, 5, 99]) }
+}
+
+test "any long hall, however it's cut into slabs and strips, gives the sweep's bits" (_run: u32) {
+  room = any_hall.generate()
+  check_against_sweep(room, Sim.below(70), any_plan(room))
+}
+
+test "so does any wide hall" (_run: u32) {
+  room = any_hall.generate_wide()
+  check_against_sweep(room, Sim.below(60), any_plan(room))
+}
+
+test "seats and a source in overlapping halos get one sample a step" {
+  seats = List.filled_by(12, x => "seat s{x} {x} {x % 3} {x % 4}\n").join("")
+  room = hall_file.parse("size 12 3 4\ncell 1\npulse 40\nsource {each(0, 3, 4, 11)} 1 2\n{seats}")
+  (slabs, depth) = each((6, 1), (3, 2), (2, 3), (1, 23))
+  check_against_sweep(room, 23, SlabPlan { slabs, depth, strip: each(1, 3) })
+}

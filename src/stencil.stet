@@ -1,0 +1,126 @@
+// The vector loop that advances a band of folded rows by one step.
+import hint
+import ./folded { FoldedGrid, Offset, Vector, silent, solid_row }
+import ./grid { lanes }
+import ./simulation { silence }
+
+// Overwrites `before`, the band's pressures of one step ago, with those of one step ahead.
+//
+// The other slices have the latest pressures. `now` starts a row below the band, and `front` and
+// `back` start level with it, in the planes on either side.
+pub simd fn advance_band(
+  layout: FoldedGrid,
+  row_starts: [Offset],
+  edit before: [Vector],
+  now: [Vector],
+  front: [Vector],
+  back: [Vector],
+) {
+  hint.no_inline()
+  (row_size, size) = (layout.row_size, before.size)
+  advance_rows(
+    layout,
+    row_starts,
+    edit before,
+    now: now[row_size..row_size + size],
+    front: front[..size],
+    back: back[..size],
+    below: now[..size],
+    above: now[2 * row_size..2 * row_size + size],
+  )
+}
+
+inline fn advance_rows(
+  layout: FoldedGrid,
+  row_starts: [Offset],
+  edit before: [Vector],
+  now: [Vector],
+  front: [Vector],
+  back: [Vector],
+  below: [Vector],
+  above: [Vector],
+) {
+  require now.size == before.size, front.size == before.size, back.size == before.size
+  require below.size == before.size, above.size == before.size, layout.row_size > 0
+
+  (row_size, coupling, weights) = (layout.row_size, layout.coupling, layout.weights[..])
+  var end: Size = 0
+  for start in row_starts {
+    first = end
+    end += row_size
+    if end > before.size { panic("the band has a row for each start") }
+    if start == solid_row { continue }
+
+    open_faces = weights[start..start + row_size]
+    gains = weights[start + row_size..start + 2 * row_size]
+    var left = from_lane_before(now[end - 1]), here = now[first]
+    last_right = from_lane_after(here)
+    for at in first..end - 1 {
+      right = now[at + 1]
+      around = sum(front[at], back[at], left, right, below[at], above[at])
+      before[at] =
+        next(around, here, before[at], open_faces[at - first], gains[at - first], coupling)
+      left = copy here
+      here = copy right
+    }
+
+    at = end - 1
+    around = sum(front[at], back[at], left, last_right, below[at], above[at])
+    before[at] = next(around, here, before[at], open_faces[at - first], gains[at - first], coupling)
+  }
+}
+
+// These two bring in 0 for the wall.
+inline fn from_lane_before(vector: Vector) -> Vector {
+  var moved = silent
+  for lane in 0..lanes {
+    moved[lane] = if lane == 0 { 0.0 } else { vector[lane - 1] }
+  }
+
+  moved
+}
+
+inline fn from_lane_after(vector: Vector) -> Vector {
+  var moved = silent
+  for lane in 0..lanes {
+    moved[lane] = if lane == lanes - 1 { 0.0 } else { vector[lane + 1] }
+  }
+
+  moved
+}
+
+// Careful: each rounding in these two has to be the same as in sweep.stet, so don't reorder the
+// sums or fuse a multiplication with an addition. Doubling is the exception, since it never rounds.
+inline fn sum(
+  front: Vector,
+  back: Vector,
+  left: Vector,
+  right: Vector,
+  below: Vector,
+  above: Vector,
+) -> Vector {
+  var around = silent
+  for k in 0..lanes {
+    around[k] = ((front[k] + back[k]) + (left[k] + right[k])) + (below[k] + above[k])
+  }
+
+  around
+}
+
+inline fn next(
+  around: Vector,
+  now: Vector,
+  before: Vector,
+  open_faces: Vector,
+  gains: Vector,
+  coupling: F32,
+) -> Vector {
+  var ahead = silent
+  for k in 0..lanes {
+    pull = coupling * (around[k] - open_faces[k] * now[k])
+    pressure = before[k] + gains[k] * (now[k] - before[k]).mul_add(2.0, pull)
+    ahead[k] = if pressure.abs() < silence { 0.0 } else { pressure }
+  }
+
+  ahead
+}
