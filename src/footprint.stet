@@ -1,12 +1,14 @@
 // Estimates a run's memory before it starts, so that a mistyped cell size gets a message and
 // doesn't exhaust the machine. It counts in floats, which can't overflow.
 import ./hall { Hall }
-import ./planning { Plan }
+import ./planning { Division, Plan }
+import ./slabs
 import ./space { Region }
 import ./tiling { Cuts, Tiling }
 import ./window { Layout }
 
-const bytes_per_cell = 8.0             // Two moments, in 32 bits each.
+const bytes_per_cell = 8.0  // Two moments, in 32 bits each.
+const bytes_per_vector = 64.0
 const bytes_per_sample = 8.0           // A growing list may have twice the room that it needs.
 const bytes_per_tile = 300.0           // Two patches and a list of seats, without their contents.
 const bytes_per_row = 16.0             // Where the row's kind is stored, in a growing list.
@@ -27,14 +29,21 @@ fn extra_for_tiles(region: Region, plan: Plan, depth: Int) -> F64 {
   bytes_per_cell * (F64(region.volume()) + windows) + bytes_per_tile * F64(tiles.count())
 }
 
-// `plan` is none for the plain sweep.
-pub fn bytes_needed(room: Hall, steps: Int, plan: Plan?) -> F64 {
+pub fn bytes_needed(room: Hall, steps: Int, division: Division) -> F64 {
   region = room.region
+
+  // Slabs only hold every sample if the pulse is very low. They're all counted anyway, so that a
+  // mistyped number of steps is refused too, and doesn't fill the disk.
+  samples = bytes_per_sample * F64(room.seats.size) * F64(steps)
   plain = bytes_per_cell * F64(region.volume())
-    + bytes_per_sample * F64(room.seats.size) * F64(steps)
     + bytes_per_row * F64(region.y.size() * region.z.size())
     + bytes_per_cell_in_a_row * F64(region.x.size())
 
-  chosen = plan else return plain
-  plain + extra_for_tiles(region, chosen, min(chosen.depth, steps))
+  samples + match division {
+    :plain => plain
+    :tiles(plan) => plain + extra_for_tiles(region, plan, min(plan.depth, steps))
+    :slabs(plan) => bytes_per_vector * F64(slabs.field_size(region, plan))
+      + bytes_per_row * F64(region.x.size() * region.z.size())
+      + bytes_per_cell_in_a_row * F64(region.y.size())
+  }
 }

@@ -10,9 +10,10 @@ import unix { Machine }
 import ./footprint
 import ./hall { Hall }
 import ./hall_file
-import ./planning { Depth, Plan, Threads }
+import ./planning { Depth, Division, Threads }
 import ./report
 import ./simulation { Problem }
+import ./slabs { Slabs }
 import ./solver { Replay, Solver }
 import ./sweep
 import ./tiled
@@ -83,17 +84,13 @@ fn prepare_folder(out: Path, hall_path: Path) -> ResultPaths {
   paths
 }
 
-// Returns none for the plain sweep.
-fn make_plan(options: Options, room: Hall) -> Plan? {
-  if options.plain { return none }
-  threads = options.threads else cores.count()
-  depth = options.depth else planning.usual_depth
-  tile = options.tile else planning.choose_tile(room.region, depth, threads)
-  Plan { tile, depth, threads }
+fn choose_division(options: Options, room: Hall) -> Division {
+  if options.plain { return :plain }
+  planning.divide(room.region, options.tile, options.depth, options.threads else cores.count())
 }
 
 // Runs the solver, saving the pressures as they come.
-fn write_results<S: Solver>(options: Options, room: Hall, edit solver: S, paths: ResultPaths) {
+fn write_results<S: Solver>(options: Options, room: Hall, take solver: S, paths: ResultPaths) {
   var listener = report.new_listener(room, options.steps, options.arrivals)
   file_changes.save_by_writer(paths.pressure, (edit out) => {
     report.write_pressures(room, options.steps, edit solver, edit listener, edit out)
@@ -108,18 +105,25 @@ fn write_results<S: Solver>(options: Options, room: Hall, edit solver: S, paths:
   io.with_stdout(add => add(report.summary(heard)))
 }
 
+fn simulate_hall(options: Options, room: Hall, division: Division, paths: ResultPaths) {
+  solution = match division {
+    :slabs(plan) => return write_results(options, room, Slabs(room, options.steps, plan), paths)
+    :tiles(plan) => tiled.solve(Problem(room, options.steps), plan)
+    :plain => sweep.solve(Problem(room, options.steps))
+  }
+
+  write_results(options, room, Replay { region: room.region, solution }, paths)
+}
+
 fn run(options: Options) {
   room = read_hall(options.hall)
-  plan = make_plan(options, room)
-  check_memory(footprint.bytes_needed(room, options.steps, plan))
+  division = choose_division(options, room)
+  check_memory(footprint.bytes_needed(room, options.steps, division))
   paths = prepare_folder(options.out.path(), options.hall.path()) catch io.Error(e) {
     fail Failure.unusable_path("{e}")
   }
 
-  problem = Problem(room, options.steps)
-  solution = if plan is some(chosen) { tiled.solve(problem, chosen) } else { sweep.solve(problem) }
-  var replay = Replay { region: room.region, solution }
-  write_results(options, room, edit replay, paths) catch e {
+  simulate_hall(options, room, division, paths) catch e {
     fail Failure.write_failed("the results are incomplete: {e}")
   }
 }

@@ -1,10 +1,13 @@
 // Chooses how to divide the work. A plan changes how long a run takes, and never its results.
+import ./folded
 import ./grid { lanes }
 import ./space { Region }
 import ./tiling { Cuts, Side, TileSize, Tiling }
 
 pub type Depth = Int where 1 <= it <= 1_000_000_000_000
 pub type Threads = Int where 1 <= it <= 256
+
+pub type Division = plain | tiles(Plan) | slabs(SlabPlan)
 
 pub data Plan { tile: TileSize, depth: Depth, threads: Threads }
 
@@ -13,7 +16,7 @@ pub data SlabPlan { slabs: Threads, depth: Depth, strip: Side }
 
 // These came from timing halls of 1 to 75 million cells. They make a window of 1 to 3 MB. Smaller
 // tiles lose more to their halos than they gain by fitting a faster cache.
-pub const usual_depth = 12
+const usual_depth = 12
 const longest_tile = 256
 const widest_tile = 64
 
@@ -25,7 +28,7 @@ fn average_side(cuts: Cuts, depth: Depth) -> F64 {
 
 // The tile that gives the busiest thread the least to do, halos included. Its height is free,
 // since a window only holds a few planes at once.
-pub fn choose_tile(region: Region, depth: Depth, threads: Threads) -> TileSize {
+fn choose_tile(region: Region, depth: Depth, threads: Threads) -> TileSize {
   (length, width, height) = (region.x.size(), region.y.size(), region.z.size())
   x = length.ceil_div(length.ceil_div(longest_tile)).round_up(lanes)
   fewest_across = width.ceil_div(widest_tile)
@@ -44,4 +47,50 @@ pub fn choose_tile(region: Region, depth: Depth, threads: Threads) -> TileSize {
   })
 
   best else panic("there's at least one candidate")
+}
+
+// The bytes of a slab that should be in a core's cache at once.
+const cache_budget = 1 << 20
+
+// How many rows a strip can have, if it's to stay in cache for `depth` steps. Each row is there for
+// two moments, in `depth + 2` planes and in one more that's on its way in.
+fn rows_in_cache(region: Region, depth: Depth) -> Int {
+  cache_budget / (4 * lanes * folded.row_size(region)) / (2 * (depth + 3))
+}
+
+// A deeper round makes fewer trips to memory, but each cut repeats `depth` planes' work in each
+// step, and a strip has to fetch `depth` of the last one's rows again.
+fn slab_depth(region: Region, threads: Threads) -> Depth {
+  length = region.x.size()
+  var depth = min((length / max(threads - 1, 1)).isqrt(), length / (2 * threads)).clamp(1, 16)
+  while depth > 1 and rows_in_cache(region, depth) < min(2 * depth, region.z.size()) { depth -= 1 }
+  depth
+}
+
+// Returns none for a hall that's too short to give most threads a slab, or so narrow or low that it
+// would be mostly padding.
+fn choose_slabs(region: Region, wanted_depth: Depth?, threads: Threads) -> SlabPlan? {
+  depth = wanted_depth else slab_depth(region, threads)
+  slabs = min(threads, region.x.size() / (2 * depth))
+  (width, height) = (region.y.size(), region.z.size())
+  if 2 * slabs < threads or width.round_up(lanes) * (height + 1) > 2 * width * height {
+    return none
+  }
+
+  // The strips lean, so together they cover a few more rows than there are.
+  rows = height + depth - 1
+  most = max(rows_in_cache(region, depth), 1)
+  strip = if most >= height { rows } else { rows.ceil_div(rows.ceil_div(most)) }
+  SlabPlan { slabs, depth, strip }
+}
+
+// Slabs are several times faster than other tiles, so they're used unless a size is given.
+pub fn divide(region: Region, tile: TileSize?, depth: Depth?, threads: Threads) -> Division {
+  if tile is none and choose_slabs(region, depth, threads) is some(plan) { return :slabs(plan) }
+  tile_depth = depth else usual_depth
+  :tiles(Plan {
+    tile: tile else choose_tile(region, tile_depth, threads),
+    depth: tile_depth,
+    threads,
+  })
 }
