@@ -1,8 +1,8 @@
 // Estimates a run's memory before it starts, so that a mistyped cell size gets a message and
 // doesn't exhaust the machine. It counts in floats, which can't overflow.
 import ./hall { Hall }
-import ./planning { Division, Plan }
-import ./slabs
+import ./planning { Division, Plan, SlabPlan }
+import ./slab
 import ./space { Region }
 import ./tiling { Cuts, Tiling }
 import ./window { Layout }
@@ -29,6 +29,12 @@ fn extra_for_tiles(region: Region, plan: Plan, depth: Int) -> F64 {
   bytes_per_cell * (F64(region.volume()) + windows) + bytes_per_tile * F64(tiles.count())
 }
 
+// The hall's planes, its two end walls and the halos.
+fn bytes_for_slabs(region: Region, plan: SlabPlan) -> F64 {
+  planes = region.x.size() + 2 + 2 * plan.depth * (plan.slabs - 1)
+  bytes_per_vector * F64(planes) * F64(slab.plane_size(region))
+}
+
 pub fn bytes_needed(room: Hall, steps: Int, division: Division) -> F64 {
   region = room.region
 
@@ -42,7 +48,7 @@ pub fn bytes_needed(room: Hall, steps: Int, division: Division) -> F64 {
   samples + match division {
     :plain => plain
     :tiles(plan) => plain + extra_for_tiles(region, plan, min(plan.depth, steps))
-    :slabs(plan) => bytes_per_vector * F64(slabs.field_size(region, plan))
+    :slabs(plan) => bytes_for_slabs(region, plan)
       + bytes_per_row * F64(region.x.size() * region.z.size())
       + bytes_per_cell_in_a_row * F64(region.y.size())
   }

@@ -7,13 +7,15 @@ import file_changes
 import io
 import system
 import unix { Machine }
+import ./exchange { Exchange }
 import ./footprint
 import ./hall { Hall }
 import ./hall_file
 import ./planning { Depth, Division, Threads }
 import ./report
 import ./simulation { Problem }
-import ./slabs { Slabs }
+import ./slab { Setup }
+import ./slabs { Meeting }
 import ./solver { Replay, Solver }
 import ./sweep
 import ./tiled
@@ -86,7 +88,8 @@ fn prepare_folder(out: Path, hall_path: Path) -> ResultPaths {
 
 fn choose_division(options: Options, room: Hall) -> Division {
   if options.plain { return :plain }
-  planning.divide(room.region, options.tile, options.depth, options.threads else cores.count())
+  threads = options.threads else cores.count()
+  planning.divide(room.region, options.tile, options.depth, threads, cores.count())
 }
 
 // Runs the solver, saving the pressures as they come.
@@ -107,7 +110,12 @@ fn write_results<S: Solver>(options: Options, room: Hall, take solver: S, paths:
 
 fn simulate_hall(options: Options, room: Hall, division: Division, paths: ResultPaths) {
   solution = match division {
-    :slabs(plan) => return write_results(options, room, Slabs(room, options.steps, plan), paths)
+    :slabs(plan) => {
+      setup = Setup(room, options.steps, plan)
+      with Meeting = Exchange(setup) {
+        return slabs.solve(setup, (take solver) => write_results(options, room, solver, paths))
+      }
+    }
     :tiles(plan) => tiled.solve(Problem(room, options.steps), plan)
     :plain => sweep.solve(Problem(room, options.steps))
   }

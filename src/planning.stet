@@ -85,8 +85,18 @@ fn choose_slabs(region: Region, wanted_depth: Depth?, threads: Threads) -> SlabP
 }
 
 // Slabs are several times faster than other tiles, so they're used unless a size is given.
-pub fn divide(region: Region, tile: TileSize?, depth: Depth?, threads: Threads) -> Division {
-  if tile is none and choose_slabs(region, depth, threads) is some(plan) { return :slabs(plan) }
+pub fn divide(
+  region: Region,
+  tile: TileSize?,
+  depth: Depth?,
+  threads: Threads,
+  cores: Int,
+) -> Division {
+  // Slabs all run at once, so each needs a core.
+  if tile is none and choose_slabs(region, depth, min(threads, cores)) is some(plan) {
+    return :slabs(plan)
+  }
+
   tile_depth = depth else usual_depth
   :tiles(Plan {
     tile: tile else choose_tile(region, tile_depth, threads),

@@ -17,11 +17,11 @@ test "a chosen tile is small, and starts on a vector" (
 
 test "slabs are for halls that suit them, when no tile is given" {
   hall = Region.of_size(184, 112, 72)
-  expect divide(hall, none, none, 4) == :slabs(SlabPlan { slabs: 4, depth: 7, strip: 78 })
-  expect divide(hall, TileSize { x: 9, y: 9, z: 9 }, none, 4) is :tiles(_)
-  expect divide(hall, none, 100, 4) is :tiles(_)
-  expect divide(Region.of_size(9000, 1, 9000), none, none, 4) is :tiles(_)
-  expect divide(Region.of_size(2, 9000, 9000), none, none, 4) is :tiles(_)
+  expect divide(hall, none, none, 4, 4) == :slabs(SlabPlan { slabs: 4, depth: 7, strip: 78 })
+  expect divide(hall, TileSize { x: 9, y: 9, z: 9 }, none, 4, 4) is :tiles(_)
+  expect divide(hall, none, 100, 4, 4) is :tiles(_)
+  expect divide(Region.of_size(9000, 1, 9000), none, none, 4, 4) is :tiles(_)
+  expect divide(Region.of_size(2, 9000, 9000), none, none, 4, 4) is :tiles(_)
 }
 
 test "a slab is thick enough to give both of its neighbors their halos" (
@@ -29,8 +29,8 @@ test "a slab is thick enough to give both of its neighbors their halos" (
   depth: Few?,
   threads: Threads,
 ) {
-  if divide(Region.of_size(size[0], size[1], size[2]), none, depth, threads) is :slabs(plan) {
-    expect plan.slabs <= threads and size[0] >= 2 * plan.depth * plan.slabs
+  if divide(Region.of_size(size[0], size[1], size[2]), none, depth, threads, 64) is :slabs(plan) {
+    expect plan.slabs <= min(threads, 64) and size[0] >= 2 * plan.depth * plan.slabs
     expect depth is none or depth == plan.depth
   }
 }

@@ -1,6 +1,5 @@
 // Writes a solution in the formats that README.md describes.
 import file_changes { Writer }
-import parallel
 import unicode
 import ./arrivals { Listener }
 import ./digits
@@ -12,42 +11,17 @@ import ./tiling { Cuts }
 
 fn milliseconds(room: Hall, sample: Int) -> F64 { 1000.0 * simulation.sample_seconds(room, sample) }
 
-// How many samples one thread writes out at a time, and how many of those pieces make a batch.
-const samples_per_piece = 4096
-const pieces_per_batch = 16
-
-// Some rows of pressure.csv, in the first `size` bytes of a buffer that's used again and again.
-type Piece { buffer: List<u8> = [], size: Size = 0 }
-
-// Each pressure is written with the digits that it takes to read back the same bits.
-fn Piece.add_row(edit self, room: Hall, sample: Int, pressures: [F32]) {
-  label = "{sample + 1},{milliseconds(room, sample).to_fixed(4)}"
-  @buffer.grow_to(@size + label.size + pressures.size * (1 + digits.room) + 1, 0)
-  edit row = @buffer[@size..]
-  row[..label.size].copy_from(label.bytes)
-
-  var at: Size = label.size
+// Writes a comma and the digits of each pressure, and returns how many bytes that took. Each has
+// the digits that it takes to read back the same bits.
+fn put_pressures(edit text: [u8], pressures: [F32]) -> Size {
+  var at: Size = 0
   for pressure in pressures {
-    edit cell = row[at..at + 1 + digits.room]
+    edit cell = text[at..at + 1 + digits.room]
     cell[0] = ','
     at += 1 + digits.put(edit cell[1..], pressure)
   }
 
-  row[at] = '\n'
-  @size += at + 1
-}
-
-// Shares the rows of `samples` among the pieces, and writes them out.
-fn fill_pieces(edit pieces: [Piece], room: Hall, first_sample: Int, samples: [F32]) {
-  seats = room.seats.size
-  rows = samples.size / seats
-  share = rows.ceil_div(pieces.size)
-  pieces.parallel_each((index, edit piece) => {
-    piece.size = 0
-    for row in index * share..min((index + 1) * share, rows) {
-      piece.add_row(room, first_sample + row, samples.chunk(row, seats))
-    }
-  })
+  at
 }
 
 // Runs the solver to its last step, and passes each step's samples to the file and the listener.
@@ -61,29 +35,19 @@ pub fn write_pressures<S: Solver>(
   out.add("step,time_ms,{room.seats.map(seat => seat.name).join(",")}\n")
 
   seats = room.seats.size
-  var filled = List.filled(pieces_per_batch, Piece {}), spare = copy filled
-  var samples = List<F32>(), first_sample = 0
-  while first_sample < steps {
+  var text = List.filled(seats * (1 + digits.room), u8(0)), samples = List<F32>(), sample = 0
+  while sample < steps {
     samples.clear()
-    while samples.size < pieces_per_batch * samples_per_piece
-        and first_sample + samples.size / seats < steps {
-      solver.advance(edit samples)
+    solver.advance(edit samples)
+    for pressures in samples.chunks(seats) {
+      out.add("{sample + 1},{milliseconds(room, sample).to_fixed(4)}")
+      size = put_pressures(edit text, pressures)
+      out.add(text[..size])
+      out.add("\n")
+      listener.hear(pressures)
+      sample += 1
     }
-
-    // One core saves the last batch while the others work on this one.
-    _ = parallel.both_complete(
-      () => for piece in filled { out.add(piece.buffer[..piece.size]) },
-      () => {
-        fill_pieces(edit spare, room, first_sample, samples)
-        for row in samples.chunks(seats) { listener.hear(row) }
-      },
-    )
-
-    swap(edit filled, edit spare)
-    first_sample += samples.size / seats
   }
-
-  for piece in filled { out.add(piece.buffer[..piece.size]) }
 }
 
 type Arrival { milliseconds: F64, pressure: F32 }

@@ -1,13 +1,34 @@
 import sim
 import ./any_hall
+import ./hall { Hall }
 import ./hall_file
+import ./planning { SlabPlan }
 import ./simulation { Problem }
 import ./sweep
 
+// Runs the slabs on one thread, in any order that the exchange allows. Returns the samples and the
+// field.
+fn solve(setup: Setup) -> (List<F32>, List<Plane>) {
+  var meeting = Exchange(setup), samples = List<F32>()
+  var slabs = List.filled_by(setup.plan.slabs, k => {
+    Slab(setup, Span { start: meeting.cuts[k], end: meeting.cuts[k + 1] })
+  })
+
+  loop {
+    index = sim.one_of(List.filled_by(slabs.size, k => k).filter(k => meeting.has_orders(k)))
+    Orders { round, received, recordings, field } = meeting.take_orders(index)
+    setup.merge(recordings, edit samples)
+    if round is some(next) {
+      meeting.hand_in(index, carry_out(setup, edit slabs[index], next, received))
+    } else if index == 0 {
+      return (samples, field)
+    }
+  }
+}
+
 fn check_against_sweep(room: Hall, steps: Size, plan: SlabPlan) {
-  expected = sweep.solve(Problem(room, steps))
-  var slabs = Slabs(room, steps, plan), samples = List<F32>()
-  while slabs.steps_done < steps { slabs.advance(edit samples) }
+  (expected, setup) = (sweep.solve(Problem(room, steps)), Setup(room, steps, plan))
+  (samples, field) = solve(setup)
 
   // `==` on floats would take 0 and -0 to be the same.
   expect samples.size == steps * room.seats.size
@@ -19,8 +40,9 @@ fn check_against_sweep(room: Hall, steps: Size, plan: SlabPlan) {
   var bytes = List.filled(4 * room.region.volume(), u8(0xff))
   for z in 0..room.region.z.end {
     edit level = bytes.chunk(z, 4 * length * width)
-    slabs.copy_field(Span { start: 0, end: width / 2 }, z, edit level)
-    slabs.copy_field(
+    setup.copy_field(field, Span { start: 0, end: width / 2 }, z, edit level)
+    setup.copy_field(
+      field,
       Span { start: width / 2, end: width },
       z,
       edit level[4 * length * (width / 2)..],
@@ -39,12 +61,12 @@ fn any_plan(room: Hall) -> SlabPlan {
 
 test "any long hall, however it's cut into slabs and strips, gives the sweep's bits" (_run: u32) {
   room = any_hall.generate()
-  check_against_sweep(room, Sim.below(70), any_plan(room))
+  check_against_sweep(room, 1 + Sim.below(70), any_plan(room))
 }
 
 test "so does any wide hall" (_run: u32) {
   room = any_hall.generate_wide()
-  check_against_sweep(room, Sim.below(60), any_plan(room))
+  check_against_sweep(room, 1 + Sim.below(60), any_plan(room))
 }
 
 test "seats and a source in overlapping halos get one sample a step" {

@@ -1,0 +1,75 @@
+// Where slabs meet between rounds. Once each has handed in its report, they all get new orders.
+import ./slab { Halos, Plane, Recording, Round, Setup, Slab }
+import ./space { Span }
+
+// `planes` are the slab's core after the last round, and are otherwise empty.
+pub data Report { recording: Recording, sent: Halos, planes: List<Plane> }
+
+// `round` is none when the run is over. The results so far go to the first slab's thread.
+pub data Orders {
+  round: Round?,
+  received: Halos = Halos {},
+  recordings: List<Recording> = [],
+  field: List<Plane> = [],
+}
+
+pub fn carry_out(setup: Setup, edit own: Slab, round: Round, take received: Halos) -> Report {
+  (recording, sent) = own.advance(setup, round, received)
+  is_last = round.first_step + round.depth == setup.steps
+  Report { recording, sent, planes: if is_last { own.take_planes(round.core) } else { [] } }
+}
+
+pub type Exchange {
+  depth: Int,
+  steps: Int,
+  steps_ordered: Int = 0,
+  cuts: List<Int>,  // Slab `k` owns the planes from `cuts[k]` up to `cuts[k + 1]`.
+  reports: List<Report?>,
+  orders: List<Orders?> = [],
+}
+
+pub fn Exchange.new(setup: Setup) -> Exchange {
+  (slabs, length) = (setup.plan.slabs, setup.layout.region.x.end)
+  var exchange = Exchange {
+    depth: setup.plan.depth,
+    steps: setup.steps,
+    cuts: List.filled_by(slabs + 1, k => k * length / slabs),
+    reports: List.filled_by(slabs, _ => none),
+  }
+
+  exchange.orders = exchange.plan_round().map(orders => orders)
+  exchange
+}
+
+fn Exchange.plan_round(edit self) -> List<Orders> {
+  (first_step, depth) = (@steps_ordered, min(@depth, @steps - @steps_ordered))
+  @steps_ordered += depth
+  List.filled_by(@reports.size, k => {
+    core = Span { start: @cuts[k], end: @cuts[k + 1] }
+    Orders { round: if depth > 0 { Round { first_step, depth, core } } else { none } }
+  })
+}
+
+pub fn Exchange.hand_in(edit self, index: Int, take report: Report) {
+  @reports[index] = report
+  if @reports.any(slot => slot is none) { return }
+
+  var orders = @plan_round()
+  for k in 0..@reports.size {
+    Report { recording, sent, planes } = @reports[k].take() else panic("they're all in")
+    Halos { front, back } = take sent
+    if k > 0 { orders[k - 1].received.back = front }
+    if k + 1 < orders.size { orders[k + 1].received.front = back }
+    orders[0].recordings.push(recording)
+    orders[0].field.append(planes)
+  }
+
+  @orders.clear()
+  for next in take orders { @orders.push(next) }
+}
+
+pub fn Exchange.has_orders(self, index: Int) -> Bool { @orders[index] is not none }
+
+pub fn Exchange.take_orders(edit self, index: Int) -> Orders {
+  @orders[index].take() else panic("a slab waits for its orders")
+}

@@ -1,0 +1,264 @@
+// A *slab* is a tile that has the hall's full width and height.
+//
+// It keeps its planes from round to round, and advances them in place, so there's only one copy of
+// the field. Toward each neighbor it has a private halo of `depth` planes. Those are used up by the
+// end of a round, so it refills them with copies of its own outer planes, and sends them to the
+// neighbor to be that slab's next halo.
+import ./folded { FoldedGrid, Place, Vector, silent }
+import ./hall { Hall }
+import ./planning { SlabPlan }
+import ./simulation
+import ./space { Cell, Region, Span }
+import ./stencil { advance_band }
+import ./tiling { valid_region }
+
+// The pressures at one x, as a *sheet* of rows for even steps and then one for odd steps. Before,
+// between and after them is a row of zeros, for the floor and the ceiling.
+pub type Plane = List<Vector>
+
+pub fn plane_size(region: Region) -> Int { (2 * region.z.size() + 3) * folded.row_size(region) }
+
+// `seat` is a position in the hall's list of seats.
+type Microphone { seat: Int, cell: Cell, place: Place }
+
+// All that stays the same through a run.
+pub type Setup {
+  pub readonly layout: FoldedGrid,
+  pub readonly plan: SlabPlan,
+  pub readonly steps: Size,
+  pub readonly source: Cell,
+  pulse: List<F32>,
+  microphones: List<Microphone>,  // These are in order of x.
+  microphones_before: List<Int>,  // For each x, and for the hall's length.
+}
+
+pub fn Setup.new(room: Hall, steps: Size, plan: SlabPlan) -> Setup {
+  require plan.slabs == 1 or room.region.x.size() >= 2 * plan.depth * plan.slabs
+
+  (layout, source) = (FoldedGrid(room), room.source)
+  var microphones = List.filled_by(room.seats.size, seat => {
+    cell = room.seats[seat].cell
+    Microphone { seat, cell, place: layout.place(cell.y) }
+  })
+
+  microphones.sort_by_int(microphone => microphone.cell.x)
+  microphones_before = List.filled_by(room.region.x.end + 1, x => {
+    microphones.partition_point(microphone => microphone.cell.x < x)
+  })
+
+  pulse = simulation.pulse(room, layout.gain(source.x, source.y, source.z), steps)
+  Setup { layout, plan, steps, source, pulse, microphones, microphones_before }
+}
+
+// Where a row is in its plane, after `steps` steps.
+fn Setup.row_start(self, z: Int, steps: Int) -> Int {
+  ((steps & 1) * (@layout.region.z.end + 1) + z + 1) * @layout.row_size
+}
+
+fn Setup.silent_planes(self, count: Int) -> List<Plane> {
+  List.filled_by(count, _ => List.filled(plane_size(@layout.region), silent))
+}
+
+fn Setup.microphones_in(self, planes: Span) -> [Microphone] {
+  @microphones[@microphones_before[planes.start]..@microphones_before[planes.end]]
+}
+
+// What one slab's seats heard in a round, in a row for each step.
+pub type Recording { core: Span, samples: List<F32> }
+
+// Adds a row to `samples` for each step of a round, given every slab's recording of it.
+pub fn Setup.merge(self, recordings: [Recording], edit samples: List<F32>) {
+  (seats, start) = (@microphones.size, samples.size)
+  samples.grow_by(recordings.sum(recording => recording.samples.size), 0.0)
+  for recording in recordings {
+    owned = @microphones_in(recording.core)
+    for step in 0..(samples.size - start) / seats {
+      edit row = samples[start..].chunk(step, seats)
+      for at, sample in recording.samples.chunk(step, owned.size) { row[owned[at].seat] = sample }
+    }
+  }
+}
+
+// Writes some rows of the final field as little-endian floats, with x changing fastest.
+pub fn Setup.copy_field(self, field: [Plane], rows: Span, z: Int, edit bytes: [u8]) {
+  places = List.filled_by(rows.size(), row => @layout.place(rows.start + row))
+  for x, plane in field {
+    vectors = plane[@row_start(z, @steps)..]
+    for row, place in places {
+      bytes.store_le32(4 * (row * field.size + x), vectors[place.vector][place.lane].bits())
+    }
+  }
+}
+
+// The planes that go to a slab's two neighbors, or that come from them.
+pub data Halos { front: List<Plane> = [], back: List<Plane> = [] }
+
+// One slab's share of a round.
+pub data Round { first_step: Int, depth: Int, core: Span }
+
+// It holds the planes from `first` on. Past each end of the hall is a plane of zeros, for the wall.
+pub type Slab { first: Int, planes: List<Plane> }
+
+pub fn Slab.new(setup: Setup, core: Span) -> Slab {
+  held = core.grown(setup.plan.depth, Span { start: -1, end: setup.layout.region.x.end + 1 })
+  Slab { first: held.start, planes: setup.silent_planes(held.size()) }
+}
+
+pub fn Slab.take_planes(edit self, core: Span) -> List<Plane> {
+  @planes.truncate(core.end - @first)
+  @planes.split_off(core.start - @first)
+}
+
+// Does one step for some rows of plane `x`.
+inline fn Slab.advance_rows(edit self, setup: Setup, x: Int, rows: Span, step: Int) {
+  layout = setup.layout
+  (now, start) = (setup.row_start(rows.start, step), setup.row_start(rows.start, step + 1))
+  (below, end) = (now - layout.row_size, start + rows.size() * layout.row_size)
+  row_starts = layout.row_starts_at(x)[rows.start..rows.end]
+  @planes.edit_item(x - @first, (fronts, plane, backs) => {
+    (front, back) = (fronts[fronts.size - 1][now..], backs[0][now..])
+    if now < start {
+      advance_band(layout, row_starts, edit plane[start..end], plane[below..start], front, back)
+    } else {
+      advance_band(
+        layout,
+        row_starts,
+        edit plane[start..end],
+        plane[end..][below - end..],
+        front,
+        back,
+      )
+    }
+  })
+
+  // Every slab whose halo holds the source has to sound it.
+  source = setup.source
+  if x == source.x and step < setup.pulse.size and rows.has(source.z) {
+    place = layout.place(source.y)
+    at = setup.row_start(source.z, step + 1) + place.vector
+    @planes[x - @first][at][place.lane] += setup.pulse[step]
+  }
+}
+
+// Reads the seats that are in some rows of plane `x`, which have just had a step. `samples` is that
+// step's row of the recording.
+inline fn Slab.record(
+  self,
+  setup: Setup,
+  core: Span,
+  x: Int,
+  rows: Span,
+  step: Int,
+  edit samples: [F32],
+) {
+  skipped = setup.microphones_before[x] - setup.microphones_before[core.start]
+  for index, microphone in setup.microphones_in(Span { start: x, end: x + 1 }) {
+    if rows.has(microphone.cell.z) {
+      at = setup.row_start(microphone.cell.z, step + 1) + microphone.place.vector
+      samples[skipped + index] = @planes[x - @first][at][microphone.place.lane]
+    }
+  }
+}
+
+// Copies both sheets' rows from each of these planes to the one that's `shift` further back.
+fn Slab.copy_rows(edit self, setup: Setup, planes: Span, rows: Span, shift: Int) {
+  for x in planes.start..planes.end {
+    @planes.edit_two(x - @first, x + shift - @first, (from, to) => {
+      for sheet in 0..2 {
+        (start, end) = (setup.row_start(rows.start, sheet), setup.row_start(rows.end, sheet))
+        to[start..end].copy_from(from[start..end])
+      }
+    })
+  }
+}
+
+// The rows of a strip, in the step that's `lag` after a round's first.
+fn leaning(strip: Span, lag: Int, height: Int) -> Span {
+  Span { start: (strip.start - lag).clamp(0, height), end: (strip.end - lag).clamp(0, height) }
+}
+
+// Moves a strip's wavefront on. At each of the `leads`, the round's first step is done in that
+// plane, and each later step is one plane and one row behind the one before it. So whatever a step
+// reads is ready, what it overwrites isn't needed, and only `depth + 2` planes have to be in cache.
+fn Slab.advance_strip(
+  edit self,
+  setup: Setup,
+  round: Round,
+  strip: Span,
+  leads: Span,
+  edit samples: [F32],
+) {
+  (region, seats) = (setup.layout.region, samples.size / round.depth)
+  core = Region { ..region, x: round.core }
+  lags = Span { start: max(strip.start - region.z.end + 1, 0), end: min(strip.end, round.depth) }
+  for lead in leads.start..leads.end {
+    for lag in lags.start..lags.end {
+      x = lead - lag
+      if not valid_region(core, round.depth - 1 - lag, region).x.has(x) { continue }
+
+      (rows, step) = (leaning(strip, lag, region.z.end), round.first_step + lag)
+      @advance_rows(setup, x, rows, step)
+
+      // Only a seat's owner records it.
+      if core.x.has(x) {
+        @record(setup, core.x, x, rows, step, edit samples.chunk(lag, seats))
+      }
+    }
+  }
+}
+
+// Takes the slab through a round, a strip of rows at a time from the floor up. It's given the halos
+// that its neighbors sent after the last round, and returns those for them to use in the next.
+pub fn Slab.advance(
+  edit self,
+  setup: Setup,
+  round: Round,
+  take received: Halos,
+) -> (Recording, Halos) {
+  @first -= received.front.size
+  @planes.replace_range(0, 0, take received.front)
+  @planes.append(take received.back)
+
+  (region, core, last_lag) = (setup.layout.region, round.core, round.depth - 1)
+  to_front = if core.start > 0 { setup.plan.depth } else { 0 }
+  to_back = if core.end < region.x.end { setup.plan.depth } else { 0 }
+  (for_front, for_back) = (
+    Span { start: core.start, end: core.start + to_front },
+    Span { start: core.end - to_back, end: core.end },
+  )
+
+  var samples = List.filled(round.depth * setup.microphones_in(core).size, F32(0))
+  for bottom in 0..region.z.end + last_lag by setup.plan.strip {
+    strip = Span { start: bottom, end: bottom + setup.plan.strip }
+    finished = leaning(strip, last_lag, region.z.end)
+
+    // The outer planes are copied as soon as they're finished, while they're still in cache.
+    pause = for_front.end + last_lag
+    @advance_strip(
+      setup,
+      round,
+      strip,
+      Span { start: core.start - last_lag, end: pause },
+      edit samples,
+    )
+    @copy_rows(setup, for_front, finished, -to_front)
+    @advance_strip(
+      setup,
+      round,
+      strip,
+      Span { start: pause, end: core.end + last_lag },
+      edit samples,
+    )
+    @copy_rows(setup, for_back, finished, to_back)
+  }
+
+  var sent = Halos {}
+  if to_back > 0 { sent.back = @planes.split_off(core.end - @first) }
+  if to_front > 0 {
+    kept = @planes.split_off(core.start - @first)
+    sent.front = replace(edit @planes, kept)
+    @first = core.start
+  }
+
+  (Recording { core, samples }, sent)
+}
