@@ -1,4 +1,5 @@
 // Where slabs meet between rounds. Once each has handed in its report, they all get new orders.
+import ./balance { Effort }
 import ./slab { Halos, Plane, Recording, Round, Setup, Slab }
 import ./space { Span }
 
@@ -19,21 +20,29 @@ pub fn carry_out(setup: Setup, edit own: Slab, round: Round, take received: Halo
   Report { recording, sent, planes: if is_last { own.take_planes(round.core) } else { [] } }
 }
 
+// A slab has to know its next core as it starts a round, so the cuts are chosen a round ahead.
 pub type Exchange {
   depth: Int,
   steps: Int,
   steps_ordered: Int = 0,
-  cuts: List<Int>,  // Slab `k` owns the planes from `cuts[k]` up to `cuts[k + 1]`.
+  cuts: List<Int>,
+  next_cuts: List<Int>,
+  paces: List<F64>,
+  efforts: List<Effort>,
   reports: List<Report?>,
   orders: List<Orders?> = [],
 }
 
 pub fn Exchange.new(setup: Setup) -> Exchange {
   (slabs, length) = (setup.plan.slabs, setup.layout.region.x.end)
+  cuts = List.filled_by(slabs + 1, k => k * length / slabs)
   var exchange = Exchange {
     depth: setup.plan.depth,
     steps: setup.steps,
-    cuts: List.filled_by(slabs + 1, k => k * length / slabs),
+    cuts,
+    next_cuts: cuts,
+    paces: List.filled(slabs, 1.0),
+    efforts: List.filled(slabs, Effort { planes: 0, time: 0s }),
     reports: List.filled_by(slabs, _ => none),
   }
 
@@ -41,19 +50,29 @@ pub fn Exchange.new(setup: Setup) -> Exchange {
   exchange
 }
 
+fn piece(cuts: [Int], k: Int) -> Span { Span { start: cuts[k], end: cuts[k + 1] } }
+
 fn Exchange.plan_round(edit self) -> List<Orders> {
   (first_step, depth) = (@steps_ordered, min(@depth, @steps - @steps_ordered))
   @steps_ordered += depth
+
+  @cuts = @next_cuts
+  wanted = balance.fair_cuts(Span { start: 0, end: @cuts[@cuts.size - 1] }, @paces)
+  @next_cuts = balance.move_cuts(@cuts, wanted, reach: @depth, thinnest: 2 * @depth)
+
   List.filled_by(@reports.size, k => {
-    core = Span { start: @cuts[k], end: @cuts[k + 1] }
-    Orders { round: if depth > 0 { Round { first_step, depth, core } } else { none } }
+    round = Round { first_step, depth, core: piece(@cuts, k), next_core: piece(@next_cuts, k) }
+    Orders { round: if depth > 0 { round } else { none } }
   })
 }
 
-pub fn Exchange.hand_in(edit self, index: Int, take report: Report) {
+// `time` is how long the slab's thread has been busy since it took its orders.
+pub fn Exchange.hand_in(edit self, index: Int, take report: Report, time: Duration) {
   @reports[index] = report
+  @efforts[index] = Effort { planes: piece(@cuts, index).size(), time }
   if @reports.any(slot => slot is none) { return }
 
+  balance.learn_paces(edit @paces, @efforts)
   var orders = @plan_round()
   for k in 0..@reports.size {
     Report { recording, sent, planes } = @reports[k].take() else panic("they're all in")

@@ -6,20 +6,19 @@ import ./planning { SlabPlan }
 import ./simulation { Problem }
 import ./sweep
 
-// Runs the slabs on one thread, in any order that the exchange allows. Returns the samples and the
-// field.
+// Runs the slabs on one thread, in any order that the exchange allows, with erratic times that keep
+// the cuts moving. Returns the samples and the field.
 fn solve(setup: Setup) -> (List<F32>, List<Plane>) {
   var meeting = Exchange(setup), samples = List<F32>()
-  var slabs = List.filled_by(setup.plan.slabs, k => {
-    Slab(setup, Span { start: meeting.cuts[k], end: meeting.cuts[k + 1] })
-  })
+  var slabs = List.filled_by(setup.plan.slabs, k => Slab(setup, piece(meeting.cuts, k)))
 
   loop {
     index = sim.one_of(List.filled_by(slabs.size, k => k).filter(k => meeting.has_orders(k)))
     Orders { round, received, recordings, field } = meeting.take_orders(index)
     setup.merge(recordings, edit samples)
     if round is some(next) {
-      meeting.hand_in(index, carry_out(setup, edit slabs[index], next, received))
+      time = sim.one_of([0s, 1us, 1ms, 1ms, 2ms, 1s])
+      meeting.hand_in(index, carry_out(setup, edit slabs[index], next, received), time)
     } else if index == 0 {
       return (samples, field)
     }

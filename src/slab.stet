@@ -93,8 +93,9 @@ pub fn Setup.copy_field(self, field: [Plane], rows: Span, z: Int, edit bytes: [u
 // The planes that go to a slab's two neighbors, or that come from them.
 pub data Halos { front: List<Plane> = [], back: List<Plane> = [] }
 
-// One slab's share of a round.
-pub data Round { first_step: Int, depth: Int, core: Span }
+// One slab's share of a round. Each end of `next_core` is within the plan's depth of that of
+// `core`.
+pub data Round { first_step: Int, depth: Int, core: Span, next_core: Span }
 
 // It holds the planes from `first` on. Past each end of the hall is a plane of zeros, for the wall.
 pub type Slab { first: Int, planes: List<Plane> }
@@ -107,6 +108,12 @@ pub fn Slab.new(setup: Setup, core: Span) -> Slab {
 pub fn Slab.take_planes(edit self, core: Span) -> List<Plane> {
   @planes.truncate(core.end - @first)
   @planes.split_off(core.start - @first)
+}
+
+fn Slab.extend(edit self, take halos: Halos) {
+  @first -= halos.front.size
+  @planes.replace_range(0, 0, take halos.front)
+  @planes.append(take halos.back)
 }
 
 // Does one step for some rows of plane `x`.
@@ -215,17 +222,21 @@ pub fn Slab.advance(
   round: Round,
   take received: Halos,
 ) -> (Recording, Halos) {
-  @first -= received.front.size
-  @planes.replace_range(0, 0, take received.front)
-  @planes.append(take received.back)
+  @extend(received)
 
+  // A neighbor that takes over some of the core needs those planes as well as its halo.
   (region, core, last_lag) = (setup.layout.region, round.core, round.depth - 1)
-  to_front = if core.start > 0 { setup.plan.depth } else { 0 }
-  to_back = if core.end < region.x.end { setup.plan.depth } else { 0 }
-  (for_front, for_back) = (
-    Span { start: core.start, end: core.start + to_front },
-    Span { start: core.end - to_back, end: core.end },
-  )
+  reach = setup.plan.depth
+  for_front = Span { ..core, end: if core.start > 0 { round.next_core.start + reach } else { 0 } }
+  for_back = Span {
+    ..core,
+    start: if core.end < region.x.end { round.next_core.end - reach } else { core.end },
+  }
+
+  @extend(Halos {
+    front: setup.silent_planes(max(for_front.size() - reach, 0)),
+    back: setup.silent_planes(max(for_back.size() - reach, 0)),
+  })
 
   var samples = List.filled(round.depth * setup.microphones_in(core).size, F32(0))
   for bottom in 0..region.z.end + last_lag by setup.plan.strip {
@@ -241,7 +252,7 @@ pub fn Slab.advance(
       Span { start: core.start - last_lag, end: pause },
       edit samples,
     )
-    @copy_rows(setup, for_front, finished, -to_front)
+    @copy_rows(setup, for_front, finished, -for_front.size())
     @advance_strip(
       setup,
       round,
@@ -249,14 +260,19 @@ pub fn Slab.advance(
       Span { start: pause, end: core.end + last_lag },
       edit samples,
     )
-    @copy_rows(setup, for_back, finished, to_back)
+    @copy_rows(setup, for_back, finished, for_back.size())
   }
 
   var sent = Halos {}
-  if to_back > 0 { sent.back = @planes.split_off(core.end - @first) }
-  if to_front > 0 {
+  if core.end < region.x.end {
+    sent.back = @planes.split_off(core.end - @first)
+    sent.back.truncate(for_back.size())
+  }
+
+  if core.start > 0 {
     kept = @planes.split_off(core.start - @first)
     sent.front = replace(edit @planes, kept)
+    sent.front.remove_range(0, sent.front.size - for_front.size())
     @first = core.start
   }
 

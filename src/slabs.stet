@@ -28,20 +28,28 @@ fn wait_for_orders(index: Int) -> Orders? {
 }
 
 // One thread's part in a run. The first is the solver that the results come from.
-pub type Worker { setup: read Setup, index: Int, own: Slab, orders: Orders }
+pub type Worker {
+  setup: read Setup,
+  index: Int,
+  own: Slab,
+  orders: Orders,
+  ordered_at: MonotonicTime,
+}
 
 fn Worker.new(setup: Setup, index: Int) -> Worker {
   orders = Meeting.take_orders(index)
   core = orders.round?.core else panic("a run has at least one step")
-  Worker { setup, index, own: Slab(setup, core), orders }
+  Worker { setup, index, own: Slab(setup, core), orders, ordered_at: Clock.monotonic() }
 }
 
 // Does a round, and waits for the other slabs to finish it. Returns false if it couldn't.
 fn Worker.take_turn(edit self) -> Bool {
   round = @orders.round else return false
   received = replace(edit @orders.received, Halos {})
-  Meeting.hand_in(@index, exchange.carry_out(@setup, edit @own, round, received))
+  report = exchange.carry_out(@setup, edit @own, round, received)
+  Meeting.hand_in(@index, report, Clock.monotonic() - @ordered_at)
   @orders = wait_for_orders(@index) else return false
+  @ordered_at = Clock.monotonic()
   true
 }
 

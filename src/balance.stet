@@ -1,0 +1,50 @@
+// Moves the cuts between slabs so that the threads finish a round together. They differ because
+// solid rows take no work, because the first one also saves the results, and because cores aren't
+// equally fast. Where the cuts are never changes the results.
+//
+// Slab `k` owns the planes from `cuts[k]` up to `cuts[k + 1]`.
+import ./space { Span }
+
+// How much of a thread's pace comes from its latest round.
+const responsiveness = 0.3
+
+// What a thread did in a round.
+pub data Effort { planes: Int, time: Duration }
+
+// Updates each thread's pace, which is 1 for an average thread.
+pub fn learn_paces(edit paces: [F64], efforts: [Effort]) {
+  rates: List<F64?> = efforts.map(effort => {
+    if effort.planes == 0 or effort.time <= 0s { return none }
+    F64(effort.planes) / effort.time.float_seconds()
+  })
+
+  measured = rates.filter_map(rate => rate)
+  for k, rate in rates {
+    latest = if rate is some(known) { known * F64(measured.size) / measured.sum() } else { 1.0 }
+    paces[k] += responsiveness * (latest - paces[k])
+  }
+}
+
+// The cuts that share these planes by pace.
+pub fn fair_cuts(planes: Span, paces: [F64]) -> List<Int> {
+  total = paces.sum()
+  List.filled_by(paces.size + 1, k => {
+    share = (F64(planes.size()) * paces[..k].sum() / total).round()
+    planes.start + share.to_int_clamped(0, planes.size())
+  })
+}
+
+// Moves each inner cut toward the one that's wanted, by at most `reach`, and leaves every slab at
+// least `thinnest` planes thick.
+pub fn move_cuts(cuts: [Int], wanted: [Int], reach: Int, thinnest: Int) -> List<Int> {
+  last = cuts.size - 1
+  var moved: List<Int> = [cuts[0]]
+  for k in 1..last {
+    lowest = max(cuts[k] - reach, moved[k - 1] + thinnest)
+    highest = min(cuts[k] + reach, cuts[last] - (last - k) * thinnest)
+    moved.push(wanted[k].clamp(lowest, highest))
+  }
+
+  moved.push(cuts[last])
+  moved
+}
