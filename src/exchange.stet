@@ -4,7 +4,7 @@ import ./slab { Halos, Plane, Recording, Round, Setup, Slab }
 import ./space { Span }
 
 // `planes` are the slab's core after the last round, and are otherwise empty.
-pub data Report { recording: Recording, sent: Halos, planes: List<Plane> }
+pub data Report { recording: Recording, sent: Halos, loud: Span, planes: List<Plane> }
 
 // `round` is none when the run is over. The results so far go to the first slab's thread.
 pub data Orders {
@@ -17,13 +17,16 @@ pub data Orders {
 pub fn carry_out(setup: Setup, edit own: Slab, round: Round, take received: Halos) -> Report {
   (recording, sent) = own.advance(setup, round, received)
   is_last = round.first_step + round.depth == setup.steps
-  Report { recording, sent, planes: if is_last { own.take_planes(round.core) } else { [] } }
+  loud = own.find_loud(round)
+  Report { recording, sent, loud, planes: if is_last { own.take_planes(round.core) } else { [] } }
 }
 
 // A slab has to know its next core as it starts a round, so the cuts are chosen a round ahead.
 pub type Exchange {
+  hall: Span,
   depth: Int,
   steps: Int,
+  loud: Span,
   steps_ordered: Int = 0,
   cuts: List<Int>,
   next_cuts: List<Int>,
@@ -34,11 +37,18 @@ pub type Exchange {
 }
 
 pub fn Exchange.new(setup: Setup) -> Exchange {
-  (slabs, length) = (setup.plan.slabs, setup.layout.region.x.end)
-  cuts = List.filled_by(slabs + 1, k => k * length / slabs)
+  (hall, slabs, depth) = (setup.layout.region.x, setup.plan.slabs, setup.plan.depth)
+  loud = Span { start: setup.source.x, end: setup.source.x + 1 }
+
+  // The slabs start out crowded around the source, since there's no work anywhere else.
+  even = List.filled_by(slabs + 1, k => k * hall.end / slabs)
+  wanted = balance.fair_cuts(loud.grown(depth * slabs, hall), List.filled(slabs, 1.0))
+  cuts = balance.move_cuts(even, wanted, reach: hall.end, thinnest: 2 * depth)
   var exchange = Exchange {
-    depth: setup.plan.depth,
+    hall,
+    depth,
     steps: setup.steps,
+    loud,
     cuts,
     next_cuts: cuts,
     paces: List.filled(slabs, 1.0),
@@ -57,25 +67,27 @@ fn Exchange.plan_round(edit self) -> List<Orders> {
   @steps_ordered += depth
 
   @cuts = @next_cuts
-  wanted = balance.fair_cuts(Span { start: 0, end: @cuts[@cuts.size - 1] }, @paces)
+  wanted = balance.fair_cuts(@loud.grown(2 * @depth, @hall), @paces)
   @next_cuts = balance.move_cuts(@cuts, wanted, reach: @depth, thinnest: 2 * @depth)
 
   List.filled_by(@reports.size, k => {
-    round = Round { first_step, depth, core: piece(@cuts, k), next_core: piece(@next_cuts, k) }
+    (core, next_core) = (piece(@cuts, k), piece(@next_cuts, k))
+    round = Round { first_step, depth, core, next_core, loud: @loud }
     Orders { round: if depth > 0 { round } else { none } }
   })
 }
 
 // `time` is how long the slab's thread has been busy since it took its orders.
 pub fn Exchange.hand_in(edit self, index: Int, take report: Report, time: Duration) {
+  @loud = Span { start: min(@loud.start, report.loud.start), end: max(@loud.end, report.loud.end) }
+  @efforts[index] = Effort { planes: max(@loud.grown(0, piece(@cuts, index)).size(), 0), time }
   @reports[index] = report
-  @efforts[index] = Effort { planes: piece(@cuts, index).size(), time }
   if @reports.any(slot => slot is none) { return }
 
   balance.learn_paces(edit @paces, @efforts)
   var orders = @plan_round()
   for k in 0..@reports.size {
-    Report { recording, sent, planes } = @reports[k].take() else panic("they're all in")
+    Report { recording, sent, planes, .. } = @reports[k].take() else panic("they're all in")
     Halos { front, back } = take sent
     if k > 0 { orders[k - 1].received.back = front }
     if k + 1 < orders.size { orders[k + 1].received.front = back }

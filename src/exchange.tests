@@ -8,8 +8,8 @@ import ./sweep
 
 // Runs the slabs on one thread, in any order that the exchange allows, with erratic times that keep
 // the cuts moving. Returns the samples and the field.
-fn solve(setup: Setup) -> (List<F32>, List<Plane>) {
-  var meeting = Exchange(setup), samples = List<F32>()
+fn solve(setup: Setup, edit meeting: Exchange) -> (List<F32>, List<Plane>) {
+  var samples = List<F32>()
   var slabs = List.filled_by(setup.plan.slabs, k => Slab(setup, piece(meeting.cuts, k)))
 
   loop {
@@ -27,7 +27,8 @@ fn solve(setup: Setup) -> (List<F32>, List<Plane>) {
 
 fn check_against_sweep(room: Hall, steps: Size, plan: SlabPlan) {
   (expected, setup) = (sweep.solve(Problem(room, steps)), Setup(room, steps, plan))
-  (samples, field) = solve(setup)
+  var meeting = Exchange(setup)
+  (samples, field) = solve(setup, edit meeting)
 
   // `==` on floats would take 0 and -0 to be the same.
   expect samples.size == steps * room.seats.size
@@ -73,4 +74,18 @@ test "seats and a source in overlapping halos get one sample a step" {
   room = hall_file.parse("size 12 3 4\ncell 1\npulse 40\nsource {each(0, 3, 4, 11)} 1 2\n{seats}")
   (slabs, depth) = each((6, 1), (3, 2), (2, 3), (1, 23))
   check_against_sweep(room, 23, SlabPlan { slabs, depth, strip: each(1, 3) })
+}
+
+test "silent planes are skipped, ahead of the wave and behind a block that seals the hall" {
+  room = hall_file.parse(
+    "size 200 2 2\ncell 1\nblock 60 0 0 61 2 2 0\nsource 70 0 0\nseat A 9 0 0\nseat B 120 1 1"
+  )
+
+  plan = SlabPlan { slabs: each(1, 3), depth: 5, strip: 9 }
+  check_against_sweep(room, 100, plan)
+
+  setup = Setup(room, 100, plan)
+  var meeting = Exchange(setup)
+  _ = solve(setup, edit meeting)
+  expect meeting.loud.start == 61 and 140 < meeting.loud.end < 165
 }

@@ -95,7 +95,11 @@ pub data Halos { front: List<Plane> = [], back: List<Plane> = [] }
 
 // One slab's share of a round. Each end of `next_core` is within the plan's depth of that of
 // `core`.
-pub data Round { first_step: Int, depth: Int, core: Span, next_core: Span }
+// As the round starts, every plane outside `loud` is silent, and the source is inside it.
+pub data Round { first_step: Int, depth: Int, core: Span, next_core: Span, loud: Span }
+
+// The planes of the core that sound may reach by the end of the round.
+pub fn Round.reachable(self) -> Span { @loud.grown(@depth, @core) }
 
 // It holds the planes from `first` on. Past each end of the hall is a plane of zeros, for the wall.
 pub type Slab { first: Int, planes: List<Plane> }
@@ -198,10 +202,14 @@ fn Slab.advance_strip(
   (region, seats) = (setup.layout.region, samples.size / round.depth)
   core = Region { ..region, x: round.core }
   lags = Span { start: max(strip.start - region.z.end + 1, 0), end: min(strip.end, round.depth) }
-  for lead in leads.start..leads.end {
+  reached = round.loud.grown(round.depth, region.x)
+  for lead in max(leads.start, reached.start)..min(leads.end, reached.end + round.depth) {
     for lag in lags.start..lags.end {
       x = lead - lag
       if not valid_region(core, round.depth - 1 - lag, region).x.has(x) { continue }
+
+      // Sound moves by at most a plane in a step, and silence with silence around it stays silent.
+      if not round.loud.grown(lag + 1, region.x).has(x) { continue }
 
       (rows, step) = (leaning(strip, lag, region.z.end), round.first_step + lag)
       @advance_rows(setup, x, rows, step)
@@ -277,4 +285,28 @@ pub fn Slab.advance(
   }
 
   (Recording { core, samples }, sent)
+}
+
+fn Slab.is_silent(self, x: Int) -> Bool { @planes[x - @first].all(vector => vector == silent) }
+
+// After a round, widens its `loud` to take in the core's planes that are no longer silent. That's
+// fewer than it could have reached, since the faint edge of a wave is stored as 0.
+pub fn Slab.find_loud(self, round: Round) -> Span {
+  (reachable, loud) = (round.reachable(), round.loud)
+  var start = loud.start, end = loud.end
+  for x in reachable.start..min(reachable.end, loud.start) {
+    if not @is_silent(x) {
+      start = x
+      break
+    }
+  }
+
+  for x in reverse max(reachable.start, loud.end)..reachable.end {
+    if not @is_silent(x) {
+      end = x + 1
+      break
+    }
+  }
+
+  Span { start, end }
 }
