@@ -52,6 +52,10 @@ fn choose_tile(region: Region, depth: Depth, threads: Threads) -> TileSize {
 // The bytes of a slab that should be in a core's cache at once.
 const cache_budget = 1 << 20
 
+// Deeper rounds were no faster, in halls of 1 to 23 million cells, and their halos take more
+// memory.
+const deepest_slab = 8
+
 // How many rows a strip can have, if it's to stay in cache for `depth` steps. Each row is there for
 // two moments, in `depth + 2` planes and in one more that's on its way in.
 fn rows_in_cache(region: Region, depth: Depth) -> Int {
@@ -62,7 +66,8 @@ fn rows_in_cache(region: Region, depth: Depth) -> Int {
 // step, and a strip has to fetch `depth` of the last one's rows again.
 fn slab_depth(region: Region, threads: Threads) -> Depth {
   length = region.x.size()
-  var depth = min((length / max(threads - 1, 1)).isqrt(), length / (2 * threads)).clamp(1, 16)
+  var depth =
+    min((length / max(threads - 1, 1)).isqrt(), length / (2 * threads)).clamp(1, deepest_slab)
   while depth > 1 and rows_in_cache(region, depth) < min(2 * depth, region.z.size()) { depth -= 1 }
   depth
 }

@@ -9,7 +9,7 @@ import ./hall { Hall }
 import ./planning { SlabPlan }
 import ./simulation
 import ./space { Cell, Region, Span }
-import ./stencil { advance_band }
+import ./stencil { Band, advance_band }
 import ./tiling { valid_region }
 
 // The pressures at one x, as a *sheet* of rows for even steps and then one for odd steps. Before,
@@ -120,26 +120,39 @@ fn Slab.extend(edit self, take halos: Halos) {
   @planes.append(take halos.back)
 }
 
+// Some vectors of plane `x`, which will be needed soon.
+data Upcoming { x: Int, vectors: Span }
+
 // Does one step for some rows of plane `x`.
-inline fn Slab.advance_rows(edit self, setup: Setup, x: Int, rows: Span, step: Int) {
+inline fn Slab.advance_rows(
+  edit self,
+  setup: Setup,
+  x: Int,
+  rows: Span,
+  step: Int,
+  soon: Upcoming,
+) {
   layout = setup.layout
   (now, start) = (setup.row_start(rows.start, step), setup.row_start(rows.start, step + 1))
   (below, end) = (now - layout.row_size, start + rows.size() * layout.row_size)
-  row_starts = layout.row_starts_at(x)[rows.start..rows.end]
   @planes.edit_item(x - @first, (fronts, plane, backs) => {
+    row_starts = layout.row_starts_at(x)[rows.start..rows.end]
     (front, back) = (fronts[fronts.size - 1][now..], backs[0][now..])
-    if now < start {
-      advance_band(layout, row_starts, edit plane[start..end], plane[below..start], front, back)
+    upcoming: [Vector] = if backs.get(soon.x - x - 1) is some(far) {
+      far[soon.vectors.start..soon.vectors.end]
     } else {
-      advance_band(
-        layout,
-        row_starts,
-        edit plane[start..end],
-        plane[end..][below - end..],
-        front,
-        back,
-      )
+      []
     }
+
+    plane.edit_split(max(below, start), (low, high) => {
+      if now < start {
+        band = Band { row_starts, now: low[below..], front, back, upcoming }
+        advance_band(layout, band, edit high[..end - start])
+      } else {
+        band = Band { row_starts, now: high, front, back, upcoming }
+        advance_band(layout, band, edit low[start..end])
+      }
+    })
   })
 
   // Every slab whose halo holds the source has to sound it.
@@ -188,6 +201,33 @@ fn leaning(strip: Span, lag: Int, height: Int) -> Span {
   Span { start: (strip.start - lag).clamp(0, height), end: (strip.end - lag).clamp(0, height) }
 }
 
+// One step of a round, within one strip. `to_fetch` is its share of bringing in each new plane.
+data Stage { lag: Int, planes: Span, rows: Span, to_fetch: Span }
+
+fn Setup.stages(self, round: Round, strip: Span) -> List<Stage> {
+  (region, height) = (@layout.region, @layout.region.z.end)
+  lowest = max(strip.start - round.depth, 0)
+  used = (min(strip.end + 1, height) - lowest) * @layout.row_size
+  share = used.ceil_div(max(round.depth / 2, 1))
+
+  var stages = List<Stage>()
+  for lag in max(strip.start - height + 1, 0)..min(strip.end, round.depth) {
+    valid = valid_region(Region { ..region, x: round.core }, round.depth - 1 - lag, region)
+
+    // Even lags fetch the strip's part of one sheet, and odd lags that of the other.
+    (sheet, done) = (@row_start(lowest, lag), lag / 2 * share)
+    stages.push(Stage {
+      lag,
+      // Sound moves by at most a plane in a step, and silence with silence around it stays silent.
+      planes: round.loud.grown(lag + 1, valid.x),
+      rows: leaning(strip, lag, height),
+      to_fetch: Span { start: sheet + min(done, used), end: sheet + min(done + share, used) },
+    })
+  }
+
+  stages
+}
+
 // Moves a strip's wavefront on. At each of the `leads`, the round's first step is done in that
 // plane, and each later step is one plane and one row behind the one before it. So whatever a step
 // reads is ready, what it overwrites isn't needed, and only `depth + 2` planes have to be in cache.
@@ -200,23 +240,17 @@ fn Slab.advance_strip(
   edit samples: [F32],
 ) {
   (region, seats) = (setup.layout.region, samples.size / round.depth)
-  core = Region { ..region, x: round.core }
-  lags = Span { start: max(strip.start - region.z.end + 1, 0), end: min(strip.end, round.depth) }
   reached = round.loud.grown(round.depth, region.x)
+  stages = setup.stages(round, strip)
   for lead in max(leads.start, reached.start)..min(leads.end, reached.end + round.depth) {
-    for lag in lags.start..lags.end {
-      x = lead - lag
-      if not valid_region(core, round.depth - 1 - lag, region).x.has(x) { continue }
-
-      // Sound moves by at most a plane in a step, and silence with silence around it stays silent.
-      if not round.loud.grown(lag + 1, region.x).has(x) { continue }
-
-      (rows, step) = (leaning(strip, lag, region.z.end), round.first_step + lag)
-      @advance_rows(setup, x, rows, step)
+    for stage in stages {
+      (x, rows, step) = (lead - stage.lag, stage.rows, round.first_step + stage.lag)
+      if not stage.planes.has(x) { continue }
+      @advance_rows(setup, x, rows, step, Upcoming { x: lead + 2, vectors: stage.to_fetch })
 
       // Only a seat's owner records it.
-      if core.x.has(x) {
-        @record(setup, core.x, x, rows, step, edit samples.chunk(lag, seats))
+      if round.core.has(x) {
+        @record(setup, round.core, x, rows, step, edit samples.chunk(stage.lag, seats))
       }
     }
   }

@@ -4,35 +4,38 @@ import ./folded { FoldedGrid, Offset, Vector, silent, solid_row }
 import ./grid { lanes }
 import ./simulation { silence }
 
-// Overwrites `before`, the band's pressures of one step ago, with those of one step ahead.
+// What a step reads to advance some rows of a plane. `now` has their latest pressures, starting a
+// row below them, and `front` and `back` start level with them, in the planes on either side.
 //
-// The other slices have the latest pressures. `now` starts a row below the band, and `front` and
-// `back` start level with it, in the planes on either side.
-pub simd fn advance_band(
-  layout: FoldedGrid,
+// `upcoming` isn't read. It's fetched into the cache, a little with each row, so that the trips to
+// memory overlap the arithmetic.
+pub data Band {
   row_starts: [Offset],
-  edit before: [Vector],
   now: [Vector],
   front: [Vector],
   back: [Vector],
-) {
+  upcoming: [Vector],
+}
+
+// Overwrites `before`, the band's pressures of one step ago, with those of one step ahead.
+pub simd fn advance_band(layout: FoldedGrid, band: Band, edit before: [Vector]) {
   hint.no_inline()
   (row_size, size) = (layout.row_size, before.size)
   advance_rows(
     layout,
-    row_starts,
+    band,
     edit before,
-    now: now[row_size..row_size + size],
-    front: front[..size],
-    back: back[..size],
-    below: now[..size],
-    above: now[2 * row_size..2 * row_size + size],
+    now: band.now[row_size..row_size + size],
+    front: band.front[..size],
+    back: band.back[..size],
+    below: band.now[..size],
+    above: band.now[2 * row_size..2 * row_size + size],
   )
 }
 
 inline fn advance_rows(
   layout: FoldedGrid,
-  row_starts: [Offset],
+  band: Band,
   edit before: [Vector],
   now: [Vector],
   front: [Vector],
@@ -44,8 +47,11 @@ inline fn advance_rows(
   require below.size == before.size, above.size == before.size, layout.row_size > 0
 
   (row_size, coupling, weights) = (layout.row_size, layout.coupling, layout.weights[..])
+  fetches_per_row = band.upcoming.size.ceil_div(band.row_starts.size)
   var end: Size = 0
-  for start in row_starts {
+  for row, start in band.row_starts {
+    for at in row * fetches_per_row..(row + 1) * fetches_per_row { band.upcoming.prefetch(at) }
+
     first = end
     end += row_size
     if end > before.size { panic("the band has a row for each start") }
