@@ -69,6 +69,17 @@ test "so does any wide hall" (_run: u32) {
   check_against_sweep(room, 1 + Sim.below(60), any_plan(room))
 }
 
+test "so does each size of row, with walls in the first and last lanes" {
+  (vectors, padding) = (each(1..=22), each(0, 5))
+  width = 16 * vectors - padding
+  room = hall_file.parse(
+    "size 2 {width} 2\ncell 1\npulse 40\nwall right 0.3\nblock 0 2 0 1 4 1 0.5\n"
+      + "source 1 {each(0, width - 4)} 1\nseat A 0 0 0\nseat B 1 {width} 0"
+  )
+
+  check_against_sweep(room, 30, SlabPlan { slabs: 1, depth: 4, strip: 9 })
+}
+
 test "seats and a source in overlapping halos get one sample a step" {
   seats = List.filled_by(12, x => "seat s{x} {x} {x % 3} {x % 4}\n").join("")
   room = hall_file.parse("size 12 3 4\ncell 1\npulse 40\nsource {each(0, 3, 4, 11)} 1 2\n{seats}")

@@ -18,7 +18,67 @@ pub data Band {
 }
 
 // Overwrites `before`, the band's pressures of one step ago, with those of one step ahead.
-pub simd fn advance_band(layout: FoldedGrid, band: Band, edit before: [Vector]) {
+//
+// Starting a row costs about as much as two or three of its vectors, unless its size is known and
+// its loop is unrolled. So each short size has its own copy of the loop.
+pub inline fn advance_band(layout: FoldedGrid, band: Band, edit before: [Vector]) {
+  match layout.row_size {
+    1 => advance_short_rows<1>(layout, band, edit before)
+    2 => advance_short_rows<2>(layout, band, edit before)
+    3 => advance_short_rows<3>(layout, band, edit before)
+    4 => advance_short_rows<4>(layout, band, edit before)
+    5 => advance_short_rows<5>(layout, band, edit before)
+    6 => advance_short_rows<6>(layout, band, edit before)
+    7 => advance_short_rows<7>(layout, band, edit before)
+    8 => advance_short_rows<8>(layout, band, edit before)
+    9 => advance_short_rows<9>(layout, band, edit before)
+    10 => advance_short_rows<10>(layout, band, edit before)
+    11 => advance_short_rows<11>(layout, band, edit before)
+    12 => advance_short_rows<12>(layout, band, edit before)
+    13 => advance_short_rows<13>(layout, band, edit before)
+    14 => advance_short_rows<14>(layout, band, edit before)
+    15 => advance_short_rows<15>(layout, band, edit before)
+    16 => advance_short_rows<16>(layout, band, edit before)
+    17 => advance_short_rows<17>(layout, band, edit before)
+    18 => advance_short_rows<18>(layout, band, edit before)
+    19 => advance_short_rows<19>(layout, band, edit before)
+    20 => advance_short_rows<20>(layout, band, edit before)
+    else => advance_long_rows(layout, band, edit before)
+  }
+}
+
+simd fn advance_short_rows<n>(layout: FoldedGrid, band: Band, edit before: [Vector]) {
+  require 0 < band.row_starts.size <= 1 << 40
+  require before.size == band.row_starts.size * n, band.now.size >= before.size + 2 * n
+  require band.front.size >= before.size, band.back.size >= before.size
+
+  hint.no_inline()
+  Band { row_starts, now, front, back, upcoming } = band
+  (coupling, kinds) = (layout.coupling, layout.weights[..])
+  fetches_per_row = Offset(upcoming.size.ceil_div(row_starts.size))
+  var next_fetch: Size = 0
+  for row, start in row_starts {
+    fetch = next_fetch
+    next_fetch = min(fetch + fetches_per_row, upcoming.size)
+    if start == solid_row { continue }
+
+    // The row's latest pressures, with their neighbors at each end.
+    (first, weights) = (row * n, kinds[start..start + 2 * n])
+    var line = [silent; n + 2]
+    line[0] = from_lane_before(now[first + 2 * n - 1])
+    line[1] = now[first + n]
+    line[n + 1] = from_lane_after(line[1])
+    for k in 0..n {
+      at = first + k
+      if k % 3 == 0 { upcoming.prefetch(fetch + k / 3) }  // That's enough at the usual depths.
+      if k < n - 1 { line[k + 2] = now[at + n + 1] }
+      around = sum(front[at], back[at], line[k], line[k + 2], now[at], now[at + 2 * n])
+      before[at] = next(around, line[k + 1], before[at], weights[k], weights[n + k], coupling)
+    }
+  }
+}
+
+simd fn advance_long_rows(layout: FoldedGrid, band: Band, edit before: [Vector]) {
   hint.no_inline()
   (row_size, size) = (layout.row_size, before.size)
   advance_rows(
@@ -125,7 +185,9 @@ inline fn next(
   for k in 0..lanes {
     pull = coupling * (around[k] - open_faces[k] * now[k])
     pressure = before[k] + gains[k] * (now[k] - before[k]).mul_add(2.0, pull)
-    ahead[k] = if pressure.abs() < silence { 0.0 } else { pressure }
+
+    // This takes one load fewer than `abs` does.
+    ahead[k] = if (pressure < silence) & (pressure > -silence) { 0.0 } else { pressure }
   }
 
   ahead
