@@ -8,6 +8,9 @@ import ./space { Span }
 // How much of a thread's pace comes from its latest round.
 const responsiveness = 0.3
 
+// How far a cut may move in a round. That keeps up with the wave, and takes few spare planes.
+pub fn reach(depth: Int) -> Int { depth.ceil_div(2) }
+
 // What a thread did in a round.
 pub data Effort { planes: Int, time: Duration }
 

@@ -34,6 +34,7 @@ pub type Exchange {
   efforts: List<Effort>,
   reports: List<Report?>,
   orders: List<Orders?> = [],
+  spare: List<Plane> = [],
 }
 
 pub fn Exchange.new(setup: Setup) -> Exchange {
@@ -68,7 +69,7 @@ fn Exchange.plan_round(edit self) -> List<Orders> {
 
   @cuts = @next_cuts
   wanted = balance.fair_cuts(@loud.grown(2 * @depth, @hall), @paces)
-  @next_cuts = balance.move_cuts(@cuts, wanted, reach: @depth, thinnest: 2 * @depth)
+  @next_cuts = balance.move_cuts(@cuts, wanted, reach: balance.reach(@depth), thinnest: 2 * @depth)
 
   List.filled_by(@reports.size, k => {
     (core, next_core) = (piece(@cuts, k), piece(@next_cuts, k))
@@ -88,11 +89,17 @@ pub fn Exchange.hand_in(edit self, index: Int, take report: Report, time: Durati
   var orders = @plan_round()
   for k in 0..@reports.size {
     Report { recording, sent, planes, .. } = @reports[k].take() else panic("they're all in")
-    Halos { front, back } = take sent
+    Halos { front, back, spare } = take sent
+    @spare.append(spare)
     if k > 0 { orders[k - 1].received.back = front }
     if k + 1 < orders.size { orders[k + 1].received.front = back }
     orders[0].recordings.push(recording)
     orders[0].field.append(planes)
+  }
+
+  for edit next in orders {
+    wanted = next.round?.planes_given_up() else 0
+    next.received.spare = @spare.split_off(max(@spare.size - wanted, 0))
   }
 
   @orders.clear()

@@ -1,5 +1,6 @@
 // Estimates a run's memory before it starts, so that a mistyped cell size gets a message and
 // doesn't exhaust the machine. It counts in floats, which can't overflow.
+import ./balance
 import ./hall { Hall }
 import ./planning { Division, Plan, SlabPlan }
 import ./slab
@@ -29,9 +30,9 @@ fn extra_for_tiles(region: Region, plan: Plan, depth: Int) -> F64 {
   bytes_per_cell * (F64(region.volume()) + windows) + bytes_per_tile * F64(tiles.count())
 }
 
-// The hall's planes, its two end walls and the halos.
+// The hall's planes, its two end walls, the halos and the spare planes.
 fn bytes_for_slabs(region: Region, plan: SlabPlan) -> F64 {
-  planes = region.x.size() + 2 + 2 * plan.depth * (plan.slabs - 1)
+  planes = region.x.size() + 2 + (2 * plan.depth + balance.reach(plan.depth)) * (plan.slabs - 1)
   bytes_per_vector * F64(planes) * F64(slab.plane_size(region))
 }
 

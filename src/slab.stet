@@ -91,7 +91,10 @@ pub fn Setup.copy_field(self, field: [Plane], rows: Span, z: Int, edit bytes: [u
 }
 
 // The planes that go to a slab's two neighbors, or that come from them.
-pub data Halos { front: List<Plane> = [], back: List<Plane> = [] }
+//
+// A slab whose core is shrinking has more to send than its halos hold, and one whose core is
+// growing has less. `spare` planes make up the difference, so that they needn't be allocated again.
+pub data Halos { front: List<Plane> = [], back: List<Plane> = [], spare: List<Plane> = [] }
 
 // One slab's share of a round. Each end of `next_core` is within the plan's depth of that of
 // `core`.
@@ -100,6 +103,11 @@ pub data Round { first_step: Int, depth: Int, core: Span, next_core: Span, loud:
 
 // The planes of the core that sound may reach by the end of the round.
 pub fn Round.reachable(self) -> Span { @loud.grown(@depth, @core) }
+
+// How many planes of the core go to other slabs after the round.
+pub fn Round.planes_given_up(self) -> Int {
+  max(@next_core.start - @core.start, 0) + max(@core.end - @next_core.end, 0)
+}
 
 // It holds the planes from `first` on. Past each end of the hall is a plane of zeros, for the wall.
 pub type Slab { first: Int, planes: List<Plane> }
@@ -114,10 +122,36 @@ pub fn Slab.take_planes(edit self, core: Span) -> List<Plane> {
   @planes.split_off(core.start - @first)
 }
 
-fn Slab.extend(edit self, take halos: Halos) {
-  @first -= halos.front.size
-  @planes.replace_range(0, 0, take halos.front)
-  @planes.append(take halos.back)
+// Adds the halos that came from the neighbors, and outside them, room for the planes given up.
+fn Slab.receive(edit self, setup: Setup, round: Round, take received: Halos) {
+  Halos { front, back, spare } = take received
+  var room = spare
+  room.append(setup.silent_planes(round.planes_given_up() - room.size))
+  room_behind = room.split_off(max(round.next_core.start - round.core.start, 0))
+
+  room.append(front)
+  @first -= room.size
+  @planes.replace_range(0, 0, room)
+  @planes.append(back)
+  @planes.append(room_behind)
+}
+
+// Gives up all but the core and the walls. The planes nearest to the core hold the copies.
+fn Slab.send(edit self, core: Span, for_front: Span, for_back: Span, hall: Span) -> Halos {
+  var sent = Halos {}
+  if core.end < hall.end {
+    sent.spare = @planes.split_off(core.end + for_back.size() - @first)
+    sent.back = @planes.split_off(core.end - @first)
+  }
+
+  if core.start > hall.start {
+    kept = @planes.split_off(core.start - @first)
+    sent.front = @planes.split_off(@planes.size - for_front.size())
+    sent.spare.append(replace(edit @planes, kept))
+    @first = core.start
+  }
+
+  sent
 }
 
 // Some vectors of plane `x`, which will be needed soon.
@@ -264,7 +298,7 @@ pub fn Slab.advance(
   round: Round,
   take received: Halos,
 ) -> (Recording, Halos) {
-  @extend(received)
+  @receive(setup, round, received)
 
   // A neighbor that takes over some of the core needs those planes as well as its halo.
   (region, core, last_lag) = (setup.layout.region, round.core, round.depth - 1)
@@ -274,11 +308,6 @@ pub fn Slab.advance(
     ..core,
     start: if core.end < region.x.end { round.next_core.end - reach } else { core.end },
   }
-
-  @extend(Halos {
-    front: setup.silent_planes(max(for_front.size() - reach, 0)),
-    back: setup.silent_planes(max(for_back.size() - reach, 0)),
-  })
 
   var samples = List.filled(round.depth * setup.microphones_in(core).size, F32(0))
   for bottom in 0..region.z.end + last_lag by setup.plan.strip {
@@ -305,20 +334,7 @@ pub fn Slab.advance(
     @copy_rows(setup, for_back, finished, for_back.size())
   }
 
-  var sent = Halos {}
-  if core.end < region.x.end {
-    sent.back = @planes.split_off(core.end - @first)
-    sent.back.truncate(for_back.size())
-  }
-
-  if core.start > 0 {
-    kept = @planes.split_off(core.start - @first)
-    sent.front = replace(edit @planes, kept)
-    sent.front.remove_range(0, sent.front.size - for_front.size())
-    @first = core.start
-  }
-
-  (Recording { core, samples }, sent)
+  (Recording { core, samples }, @send(core, for_front, for_back, region.x))
 }
 
 fn Slab.is_silent(self, x: Int) -> Bool { @planes[x - @first].all(vector => vector == silent) }
