@@ -5,13 +5,15 @@ import cli
 import cores
 import file_changes
 import io
+import sockets
 import system
+import tasks
 import unix { Machine }
 import ./exchange { Exchange }
 import ./footprint
 import ./hall { Hall }
 import ./hall_file
-import ./planning { Depth, Division, Threads }
+import ./planning { Depth, Division, SlabPlan, Threads }
 import ./report
 import ./simulation { Problem }
 import ./slab { Setup }
@@ -108,14 +110,24 @@ fn write_results<S: Solver>(options: Options, room: Hall, take solver: S, paths:
   io.with_stdout(add => add(report.summary(heard)))
 }
 
+// pressure.csv is being written for the whole run. So a signal cancels the run before it ends the
+// program, or it would leave a large temporary file behind.
+fn simulate_in_slabs(options: Options, room: Hall, plan: SlabPlan, paths: ResultPaths) {
+  setup = Setup(room, options.steps, plan)
+  with Meeting = Exchange(setup) {
+    (_, received) = sockets.until_signal([:int, :term, :hup], 5s, () => {
+      slabs.solve(setup, (take solver) => write_results(options, room, solver, paths)) catch e {
+        if not tasks.is_canceled() { fail e }
+      }
+    })
+
+    if received is some(signal) { Signals.exit_with_signal(signal) }
+  }
+}
+
 fn simulate_hall(options: Options, room: Hall, division: Division, paths: ResultPaths) {
   solution = match division {
-    :slabs(plan) => {
-      setup = Setup(room, options.steps, plan)
-      with Meeting = Exchange(setup) {
-        return slabs.solve(setup, (take solver) => write_results(options, room, solver, paths))
-      }
-    }
+    :slabs(plan) => return simulate_in_slabs(options, room, plan, paths)
     :tiles(plan) => tiled.solve(Problem(room, options.steps), plan)
     :plain => sweep.solve(Problem(room, options.steps))
   }

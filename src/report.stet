@@ -1,5 +1,6 @@
 // Writes a solution in the formats that README.md describes.
 import file_changes { Writer }
+import tasks
 import unicode
 import ./arrivals { Listener }
 import ./digits
@@ -24,6 +25,8 @@ fn put_pressures(edit text: [u8], pressures: [F32]) -> Size {
   at
 }
 
+pub data Canceled {}
+
 // Runs the solver to its last step, and passes each step's samples to the file and the listener.
 pub fn write_pressures<S: Solver>(
   room: Hall,
@@ -37,6 +40,7 @@ pub fn write_pressures<S: Solver>(
   seats = room.seats.size
   var text = List.filled(seats * (1 + digits.room), u8(0)), samples = List<F32>(), sample = 0
   while sample < steps {
+    if not tasks.yield_now() { fail Canceled {} }
     samples.clear()
     solver.advance(edit samples)
     for pressures in samples.chunks(seats) {

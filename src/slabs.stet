@@ -55,8 +55,7 @@ fn Worker.take_turn(edit self) -> Bool {
 
 pub Worker is Solver {
   fn advance(edit self, edit samples: List<F32>) {
-    if not @take_turn() { panic("only the first thread can end a run early") }
-    @setup.merge(@orders.recordings, edit samples)
+    if @take_turn() { @setup.merge(@orders.recordings, edit samples) }
   }
 
   fn copy_field(self, rows: Span, z: Int, edit bytes: [u8]) {

@@ -4,6 +4,7 @@ import ./space { Cell, Region, Span }
 
 pub trait Solver {
   // Takes one or more of the steps that are left. For each, it adds a row with every seat's sample.
+  // It may take none if the task is canceled.
   advance(edit self, edit samples: List<F32>)
 
   // After the last step, writes these rows of the field as little-endian floats, x changing
