@@ -110,9 +110,13 @@ fn write_results<S: Solver>(options: Options, room: Hall, take solver: S, paths:
   io.with_stdout(add => add(report.summary(heard)))
 }
 
+// Huge pages make a hall of 23 million cells 5% faster, and do nothing for one of 1.5 million.
+const cells_for_huge_pages = 8_000_000
+
 // pressure.csv is being written for the whole run. So a signal cancels the run before it ends the
 // program, or it would leave a large temporary file behind.
 fn simulate_in_slabs(options: Options, room: Hall, plan: SlabPlan, paths: ResultPaths) {
+  if room.region.volume() >= cells_for_huge_pages { cores.use_huge_pages() }
   setup = Setup(room, options.steps, plan)
   with Meeting = Exchange(setup) {
     (_, received) = sockets.until_signal([:int, :term, :hup], 5s, () => {

@@ -81,11 +81,24 @@ pub fn Setup.merge(self, recordings: [Recording], edit samples: List<F32>) {
 
 // Writes some rows of the final field as little-endian floats, with x changing fastest.
 pub fn Setup.copy_field(self, field: [Plane], rows: Span, z: Int, edit bytes: [u8]) {
+  (start, row_size, length) = (@row_start(z, @steps), @layout.row_size, field.size)
   places = List.filled_by(rows.size(), row => @layout.place(rows.start + row))
-  for x, plane in field {
-    vectors = plane[@row_start(z, @steps)..]
+
+  // This goes through 16 planes at a time, so as to write whole cache lines.
+  var block = List<Vector>()
+  for first in 0..length by 16 {
+    count = min(16, length - first)
+    block.clear()
+    for plane in field[first..first + count] { block.extend(plane[start..start + row_size]) }
+    for plane in field[first + count..].first_items(16) {
+      for at in start..start + row_size { plane.prefetch(at) }
+    }
+
     for row, place in places {
-      bytes.store_le32(4 * (row * field.size + x), vectors[place.vector][place.lane].bits())
+      edit line = bytes[4 * (row * length + first)..].first_items(4 * count)
+      for x in 0..count {
+        line.store_le32(4 * x, block[x * row_size + place.vector][place.lane].bits())
+      }
     }
   }
 }
