@@ -1,15 +1,12 @@
 // Estimates a run's memory before it starts, so that a mistyped cell size gets a message and
 // doesn't exhaust the machine. It counts in floats, which can't overflow.
-import ./balance
 import ./hall { Hall }
-import ./planning { Division, Plan, SlabPlan }
-import ./slab
+import ./planning { Division, Plan }
 import ./space { Region }
 import ./tiling { Cuts, Tiling }
 import ./window { Layout }
 
-const bytes_per_cell = 8.0  // Two moments, in 32 bits each.
-const bytes_per_vector = 64.0
+const bytes_per_cell = 8.0             // Two moments, in 32 bits each.
 const bytes_per_sample = 8.0           // A growing list may have twice the room that it needs.
 const bytes_per_tile = 300.0           // Two patches and a list of seats, without their contents.
 const bytes_per_row = 16.0             // Where the row's kind is stored, in a growing list.
@@ -30,12 +27,6 @@ fn extra_for_tiles(region: Region, plan: Plan, depth: Int) -> F64 {
   bytes_per_cell * (F64(region.volume()) + windows) + bytes_per_tile * F64(tiles.count())
 }
 
-// The hall's planes, its two end walls, the halos and the spare planes.
-fn bytes_for_slabs(region: Region, plan: SlabPlan) -> F64 {
-  planes = region.x.size() + 2 + (2 * plan.depth + balance.reach(plan.depth)) * (plan.slabs - 1)
-  bytes_per_vector * F64(planes) * F64(slab.plane_size(region))
-}
-
 pub fn bytes_needed(room: Hall, steps: Int, division: Division) -> F64 {
   region = room.region
 
@@ -49,7 +40,7 @@ pub fn bytes_needed(room: Hall, steps: Int, division: Division) -> F64 {
   samples + match division {
     :plain => plain
     :tiles(plan) => plain + extra_for_tiles(region, plan, min(plan.depth, steps))
-    :slabs(plan) => bytes_for_slabs(region, plan)
+    :slabs(plan) => plan.bytes(region)
       + bytes_per_row * F64(region.x.size() * region.z.size())
       + bytes_per_cell_in_a_row * F64(region.y.size())
   }

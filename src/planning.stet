@@ -1,6 +1,8 @@
 // Chooses how to divide the work. A plan changes how long a run takes, and never its results.
+import ./balance
 import ./folded
 import ./grid { lanes }
+import ./slab
 import ./space { Region }
 import ./tiling { Cuts, Side, TileSize, Tiling }
 
@@ -62,31 +64,56 @@ fn rows_in_cache(region: Region, depth: Depth) -> Int {
   cache_budget / (4 * lanes * folded.row_size(region)) / (2 * (depth + 3))
 }
 
+// A strip has to fetch `depth` of the last one's rows again, so it should have twice as many.
+fn suits_cache(region: Region, depth: Depth) -> Bool {
+  rows_in_cache(region, depth) >= min(2 * depth, region.z.size())
+}
+
 // A deeper round makes fewer trips to memory, but each cut repeats `depth` planes' work in each
-// step, and a strip has to fetch `depth` of the last one's rows again.
+// step.
 fn slab_depth(region: Region, threads: Threads) -> Depth {
   length = region.x.size()
   var depth =
     min((length / max(threads - 1, 1)).isqrt(), length / (2 * threads)).clamp(1, deepest_slab)
-  while depth > 1 and rows_in_cache(region, depth) < min(2 * depth, region.z.size()) { depth -= 1 }
+  while depth > 1 and not suits_cache(region, depth) { depth -= 1 }
   depth
 }
 
-// Returns none for a hall that's too short to give most threads a slab, or so narrow or low that it
-// would be mostly padding.
-fn choose_slabs(region: Region, wanted_depth: Depth?, threads: Threads) -> SlabPlan? {
+// The bytes of the hall's planes, its two end walls, the halos and the spare planes.
+pub fn SlabPlan.bytes(self, region: Region) -> F64 {
+  planes = region.x.size() + 2 + (2 * @depth + balance.reach(@depth)) * (@slabs - 1)
+  F64(4 * lanes) * F64(planes) * F64(slab.plane_size(region))
+}
+
+// Other tiles take this much for a cell, and each thread has a window of about `cache_budget`.
+const bytes_per_tiled_cell = 16.0
+
+// With less than this, a thread would spend longer meeting the others than it saves them.
+const fewest_cells_for_a_slab = 16_000
+
+// With less than this, starting a plane takes longer than its arithmetic.
+const fewest_cells_for_a_plane = 128
+
+// Returns none if other tiles would be faster or take less memory.
+fn choose_slabs(region: Region, wanted_depth: Depth?, most_threads: Threads) -> SlabPlan? {
+  threads = (region.volume() / fewest_cells_for_a_slab).clamp(1, most_threads)
   depth = wanted_depth else slab_depth(region, threads)
   slabs = min(threads, region.x.size() / (2 * depth))
-  (width, height) = (region.y.size(), region.z.size())
-  if 2 * slabs < threads or width.round_up(lanes) * (height + 1) > 2 * width * height {
-    return none
-  }
+  is_too_short = 2 * slabs < threads
+  is_too_narrow =
+    2 * region.y.size() < lanes or region.y.size() * region.z.size() < fewest_cells_for_a_plane
+  is_too_wide = not suits_cache(region, 5)
+  if is_too_short or is_too_narrow or is_too_wide { return none }
 
   // The strips lean, so together they cover a few more rows than there are.
+  height = region.z.size()
   rows = height + depth - 1
   most = max(rows_in_cache(region, depth), 1)
   strip = if most >= height { rows } else { rows.ceil_div(rows.ceil_div(most)) }
-  SlabPlan { slabs, depth, strip }
+  plan = SlabPlan { slabs, depth, strip }
+
+  tiled_bytes = bytes_per_tiled_cell * F64(region.volume()) + F64(threads * cache_budget)
+  if plan.bytes(region) <= tiled_bytes { plan } else { none }
 }
 
 // Slabs are several times faster than other tiles, so they're used unless a size is given.

@@ -18,10 +18,18 @@ test "a chosen tile is small, and starts on a vector" (
 test "slabs are for halls that suit them, when no tile is given" {
   hall = Region.of_size(184, 112, 72)
   expect divide(hall, none, none, 4, 4) == :slabs(SlabPlan { slabs: 4, depth: 7, strip: 78 })
+  expect divide(Region.of_size(40, 16, 8), none, none, 4, 4) is :slabs(SlabPlan { slabs: 1, .. })
+  expect divide(Region.of_size(200, 8, 1), none, none, 4, 4) is :tiles(_)
   expect divide(hall, TileSize { x: 9, y: 9, z: 9 }, none, 4, 4) is :tiles(_)
   expect divide(hall, none, 100, 4, 4) is :tiles(_)
   expect divide(Region.of_size(9000, 1, 9000), none, none, 4, 4) is :tiles(_)
+  expect divide(Region.of_size(2, 900, 9000), none, none, 4, 4) is :tiles(_)
   expect divide(Region.of_size(2, 9000, 9000), none, none, 4, 4) is :tiles(_)
+  expect divide(Region.of_size(40, 6000, 12), none, none, 4, 4) is :tiles(_)
+
+  // These would take more memory as slabs, for their padding and for their halos.
+  expect divide(Region.of_size(9000, 900, 1), none, none, 4, 4) is :tiles(_)
+  expect divide(Region.of_size(8, 900, 9000), none, none, 4, 4) is :tiles(_)
 }
 
 test "a slab is thick enough to give both of its neighbors their halos" (
