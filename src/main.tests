@@ -130,3 +130,53 @@ test "a run that can't fit in memory is refused" with scenarios {
     expect ran.exit_code == 1 and ran.stderr.contains("GB of memory")
   })
 }
+
+// It has enough cells for three slabs, and the source is near a cut.
+const slab_hall = """
+  size 48 32 32
+  cell 1
+  pulse 40
+  wall floor 0.4
+  block 20 0 0 23 32 3 0.2
+  source 17 3 2
+  seat a 14 3 2
+  seat b 16 4 2
+  seat c 24 2 4
+
+  """
+
+fn with_three_cores(scene: fn()) {
+  settings = ["STET_CORES=3"]
+  scenarios.run(main, autostart: false, settings, files: [("hall", slab_hall)], scene)
+}
+
+test "slabs that run at the same time save what --plain does, in any order" with scenarios {
+  with_three_cores(() => {
+    expected = run_command("hall plain -n 14 --plain")
+    simulate(only: [], () => { expect run_command("hall tiled -n 14 --depth 3") == expected })
+    for name in ["pressure.csv", "arrivals.csv", "field.npy"] {
+      expect read_file_bytes("tiled/{name}") is some(found)
+        and found == read_file_bytes("plain/{name}")
+    }
+  })
+}
+
+test "the other slabs stop if the pressures can't be saved" with scenarios {
+  with_three_cores(() => {
+    write_file("out/pressure.csv/in-the-way", "")
+    ran = run_command("hall out -n 14 --depth 3")
+    expect ran.exit_code == 3 and ran.stderr.contains("the results are incomplete")
+  })
+}
+
+test "a field that's saved in several bands is in order" with scenarios {
+  broad = "size 400 330 2\ncell 1\npulse 40\nsource 200 328 0\nseat A 0 0 0"
+  expected = sweep.solve(Problem(hall_file.parse(broad), 4)).field
+  with_tool(() => {
+    write_file("broad", broad)
+    expect run_command("broad out -n 4 -j 1").exit_code == 0
+
+    field = read_file_bytes("out/field.npy") else panic("the field wasn't saved")
+    expect field[128..].load_le32s(bits => bits) == expected.map(pressure => pressure.bits())
+  })
+}

@@ -109,9 +109,9 @@ pub fn Setup.copy_field(self, field: [Plane], rows: Span, z: Int, edit bytes: [u
 // growing has less. `spare` planes make up the difference, so that they needn't be allocated again.
 pub data Halos { front: List<Plane> = [], back: List<Plane> = [], spare: List<Plane> = [] }
 
-// One slab's share of a round. Each end of `next_core` is within the plan's depth of that of
-// `core`.
-// As the round starts, every plane outside `loud` is silent, and the source is inside it.
+// One slab's share of a round. From `core` to `next_core`, neither end moves by more than the
+// plan's depth. As the round starts, every plane outside `loud` is silent, and the source is inside
+// it.
 pub data Round { first_step: Int, depth: Int, core: Span, next_core: Span, loud: Span }
 
 // The planes of the core that sound may reach by the end of the round.

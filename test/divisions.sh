@@ -28,6 +28,22 @@ check "$(dirname "$0")/../halls/shoebox.hall" 1000 \
   "" "-j 1" "-j 2 --depth 1" "-j 3 --depth 7" "-j 16" \
   "--tile 32x32x32 --depth 4" "--tile 53x29x11 --depth 5 -j 7" "--tile 999x999x999 --depth 2000"
 
+# Many blocks and seats, with rows that are all solid.
+"$(dirname "$0")/../halls/concert.sh" 0.25 > concert.hall
+check concert.hall 600 "" "-j 3 --depth 4"
+
+# Slabs whose rows are too long to unroll, and which pass through the cache in several strips.
+cat > wide.hall <<'END'
+size 70 403 60
+cell 1
+wall right 0.3
+block 30 10 0 34 403 25 0.5
+source 25 380 30
+seat a 0 402 0
+seat b 40 350 59
+END
+check wide.hall 161 "" "-j 1" "-j 2 --depth 3"
+
 # No side is a multiple of a vector, and the tiles are as small as they can be.
 cat > odd.hall <<'END'
 size 37 7 5
