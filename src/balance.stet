@@ -40,9 +40,21 @@ pub fn fair_cuts(planes: Span, paces: [F64]) -> List<Int> {
 // Moves each inner cut toward the one that's wanted, by at most `reach`, and leaves every slab at
 // least `thinnest` planes thick.
 pub fn move_cuts(cuts: [Int], wanted: [Int], reach: Int, thinnest: Int) -> List<Int> {
+  require cuts.size >= 2, wanted.size == cuts.size, reach >= 0, thinnest >= 1
+  claim result.size == cuts.size, result[0] == cuts[0], result[cuts.size - 1] == cuts[cuts.size - 1]
+  claim every k in 0..cuts.size { cuts[k] - reach <= result[k] <= cuts[k] + reach }
+  claim if cuts.size > 2 {
+    every k in 1..cuts.size { result[k] - result[k - 1] >= thinnest }
+  }
+
   last = cuts.size - 1
   var moved: List<Int> = [cuts[0]]
   for k in 1..last {
+    invariant moved.size == k, moved[0] == cuts[0]
+    invariant every j in 0..k { cuts[j] - reach <= moved[j] <= cuts[j] + reach }
+    invariant every j in 1..k { moved[j] - moved[j - 1] >= thinnest }
+    invariant k == 1 or moved[k - 1] <= cuts[last] - (last - k + 1) * thinnest
+
     lowest = max(cuts[k] - reach, moved[k - 1] + thinnest)
     highest = min(cuts[k] + reach, cuts[last] - (last - k) * thinnest)
     moved.push(wanted[k].clamp(lowest, highest))
