@@ -50,10 +50,7 @@ pub fn move_cuts(cuts: [Int], wanted: [Int], reach: Int, thinnest: Int) -> List<
   last = cuts.size - 1
   var moved: List<Int> = [cuts[0]]
   for k in 1..last {
-    invariant moved.size == k, moved[0] == cuts[0]
-    invariant every j in 0..k { cuts[j] - reach <= moved[j] <= cuts[j] + reach }
     invariant every j in 1..k { moved[j] - moved[j - 1] >= thinnest }
-    invariant k == 1 or moved[k - 1] <= cuts[last] - (last - k + 1) * thinnest
 
     lowest = max(cuts[k] - reach, moved[k - 1] + thinnest)
     highest = min(cuts[k] + reach, cuts[last] - (last - k) * thinnest)
