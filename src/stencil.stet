@@ -1,5 +1,4 @@
 // The vector loop that advances a band of folded rows by one step.
-import hint
 import ./folded { FoldedGrid, Offset, Vector, silent, solid_row }
 import ./grid { lanes }
 import ./simulation { silence }
@@ -52,7 +51,6 @@ simd fn advance_short_rows<n>(layout: FoldedGrid, band: Band, edit before: [Vect
   require before.size == band.row_starts.size * n, band.now.size >= before.size + 2 * n
   require band.front.size >= before.size, band.back.size >= before.size
 
-  hint.no_inline()
   Band { row_starts, now, front, back, upcoming } = band
   (coupling, kinds) = (layout.coupling, layout.weights[..])
   fetches_per_row = Offset(upcoming.size.ceil_div(row_starts.size))
@@ -79,7 +77,6 @@ simd fn advance_short_rows<n>(layout: FoldedGrid, band: Band, edit before: [Vect
 }
 
 simd fn advance_long_rows(layout: FoldedGrid, band: Band, edit before: [Vector]) {
-  hint.no_inline()
   (row_size, size) = (layout.row_size, before.size)
   advance_rows(
     layout,
