@@ -6,6 +6,9 @@
 - **What is "the final field"?** Here it's the pressure in every cell after the last step.
 - **Is a very high step rate unstable?** In exact arithmetic it isn't, but in 32-bit floats a rigid
   hall's pressure then drifts without limit. So a rate above 5 × speed ÷ cell is refused too.
+- **Must a whole tile be cache-sized, and copied in each round?** Here the default tile is a slab
+  that passes through the cache in strips. It keeps its private copy between rounds, and only its halo
+  is copied again. It still repeats the halo's arithmetic, in a shrinking trapezoid.
 
 ## Rules that must always hold
 1. My results never depend on how the work was divided. The final field and every seat's recording
@@ -24,3 +27,7 @@
   a rigid hall falls silent in the end. A pressure under 10⁻²⁰ Pa is stored as 0.
 - Lengths and the speed go up to 1,000,000, and the rate up to 2,000,000,000.
 - Each result file is replaced whole, but a run that fails may have replaced only some of the three.
+- A run that's stopped by Ctrl-C, SIGTERM or SIGHUP while it simulates leaves the folder's files as
+  they were. One that's killed may leave a hidden temporary file there.
+- The memory estimate counts 8 bytes for each seat and step, though samples are usually saved as they
+  come. So a mistyped `--steps` is refused, and doesn't fill the disk.

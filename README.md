@@ -27,9 +27,9 @@ It saves three files in the folder, replacing any of the same names:
 |-|-|-|
 | `-n`, `--steps N` | 1000 | How many steps to simulate. With 25 cm cells, 1000 are 0.42 s. |
 | `--arrivals N` | 5 | How many arrivals to list for each seat. |
-| `--tile XxYxZ` | to suit the hall | The cells in a tile, without its halo. |
-| `--depth N` | 12 | How many steps a tile takes at a time. |
-| `-j`, `--threads N` | one for each core | How many threads share the tiles. No more run at once than there are cores. |
+| `--tile XxYxZ` | to suit the hall | The cells in a tile, without its halo. Giving a size is usually several times slower. |
+| `--depth N` | to suit the hall | How many steps a tile takes at a time. |
+| `-j`, `--threads N` | one for each core | How many threads share the tiles. No more run at once than there are cores, and a small hall may use fewer. |
 | `--plain` | | Sweep the whole grid at each step, on one thread. |
 
 To see that the division makes no difference:
@@ -69,34 +69,48 @@ The scheme is the 7-point leapfrog in 32-bit floats, with locally reacting walls
 Ricker wavelet. The source and the seats sit at the centers of their cells. As on any such grid,
 higher pitches travel a little slowly, so a distant arrival can be a millisecond or two late.
 
-In each round, a thread copies a tile and a halo `depth` cells wide into a private window, and
-advances it `depth` steps, losing a cell of halo with each. The tile passes through the window a
-plane at a time, with each step one plane behind the last, so only `depth + 2` planes need to be in
-cache. Only the tile's core is written back, and only a seat's owner records it. src/sweep.stet is
-the plain solver, and src/tiled.stet and src/window.stet are the fast one.
+In each round, a thread takes a tile with a private halo `depth` cells wide, and advances it `depth`
+steps, losing a cell of halo with each. The tile passes through the cache a plane at a time, with
+each step one plane behind the last, so only `depth + 2` planes need to be there. Only a seat's owner
+records it. src/sweep.stet is the plain solver, and there are two tiled ones:
 
-These are the times for 1000 steps of the sample hall, on four cores of an AMD EPYC:
+- **Slabs** are the default (src/slab.stet). A slab is a tile with the hall's full width and height,
+  which is taken in cache-sized strips. It stays with one thread and is advanced in place, so only
+  its halos are copied. The cuts between slabs move to keep the threads equally busy, planes that
+  sound hasn't reached are skipped, and the pressures are saved as they come. A run takes 10 or 11
+  bytes a cell if the hall is large, and a little more for each extra thread.
+- **Tiles of any size** (src/tiled.stet) are each copied into a window, and their cores are copied
+  back. They're used for `--tile`, and for a hall that's very short, narrow or wide, or a `--depth`
+  that's too deep for slabs. A run takes about 16 bytes a cell.
 
-| Cells | `--plain` | `--threads 1` | `--depth 1` | Defaults |
+halls/concert.sh describes a hall with 125 blocks and 1,800 seats. These are its runs with all the
+results saved, on four cores of a Xeon that other work was slowing down:
+
+| Cells | Steps | Defaults | `--threads 1` | `--plain` |
 |-|-|-|-|-|
-| 1.04 million (`cell 0.25`) | 0.52 s | 0.30 s | 0.62 s | 0.15 s |
-| 16.3 million (`cell 0.1`) | 9.0 s | 6.5 s | 7.2 s | 1.8 s |
+| 1.5 million (`cell 0.25`) | 4,800 | 1.3 s, 28 MB | 3.9 s, 19 MB | 16 s, 64 MB |
+| 23 million (`cell 0.1`) | 3,000 | 12.6 s, 247 MB | 44 s, 213 MB | 131 s, 211 MB |
 
-A run takes about 16 bytes a cell.
+On that machine, 1000 steps of the sample hall take 0.16 s.
 
 ## What's proved, and what's tested
 **Proved:**
 - No cell size, speed and rate that break the Courant stability limit can be simulated. That check
   refuses nothing else, and the default rate is the lowest that passes it.
-- For any tile size, each cell belongs to exactly one tile.
+- For any `--tile` size, each cell belongs to exactly one tile.
+- When the cuts between slabs are moved, the hall's ends stay put, no cut moves further than it's
+  allowed to, and no slab gets thinner than it's allowed to. That those allowances are the right
+  ones, and that the planes then go to the right slabs, is only tested.
 - The region that a tile works on shrinks slowly enough: each neighbor of a cell in it was in it a
-  step earlier, and it ends as the tile's core. That the solver keeps to those regions is only tested.
+  step earlier, and it ends as the tile's core. That the solvers keep to those regions is only tested.
 
 **Only tested:**
 - The field and the recordings match the plain sweep bit for bit, with one sample for each seat and
   step. That's tried on generated halls and divisions, and on the built program with real threads.
+  slow/concert.sh tries the whole concert hall.
 - Accepted halls stay bounded despite rounding, and the other unstable settings are refused.
 - Arrival times and levels agree with mirror-image geometry, and walls absorb the share that's given.
-- Reading the description, picking arrivals and writing the files.
+- Reading the description, picking arrivals and writing the files. slow/every_float.stet checks the
+  digits of every pressure between -1 and 1.
 
 Indexes and integer arithmetic are checked at run time.
