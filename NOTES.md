@@ -27,7 +27,7 @@
   a rigid hall falls silent in the end. A pressure under 10⁻²⁰ Pa is stored as 0.
 - Lengths and the speed go up to 1,000,000, and the rate up to 2,000,000,000.
 - Each result file is replaced whole, but a run that fails may have replaced only some of the three.
-- A run that's stopped by Ctrl-C, SIGTERM or SIGHUP while it simulates leaves the folder's files as
-  they were. One that's killed may leave a hidden temporary file there.
+- A run that's stopped by Ctrl-C, SIGTERM or SIGHUP leaves no temporary file, and replaces no file that
+  it hadn't finished. One that's killed, or takes over 5 seconds to stop, may leave a hidden one.
 - The memory estimate counts 8 bytes for each seat and step, though samples are usually saved as they
   come. So a mistyped `--steps` is refused, and doesn't fill the disk.

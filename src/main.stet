@@ -95,7 +95,7 @@ fn choose_division(options: Options, room: Hall) -> Division {
 }
 
 // Runs the solver, saving the pressures as they come.
-fn write_results<S: Solver>(options: Options, room: Hall, take solver: S, paths: ResultPaths) {
+fn write_results<S: Solver>(options: Options, room: Hall, edit solver: S, paths: ResultPaths) {
   var listener = report.new_listener(room, options.steps, options.arrivals)
   file_changes.save_by_writer(paths.pressure, (edit out) => {
     report.write_pressures(room, options.steps, edit solver, edit listener, edit out)
@@ -110,33 +110,41 @@ fn write_results<S: Solver>(options: Options, room: Hall, take solver: S, paths:
   io.with_stdout(add => add(report.summary(heard)))
 }
 
+// A signal cancels `work` before it ends the program, or a half-written file would be left behind.
+fn stop_cleanly_at_signal<E>(work: fn() fails E) {
+  (_, received) = sockets.until_signal([:int, :term, :hup], 5s, () => {
+    work() catch e {
+      if not tasks.is_canceled() { fail e }
+    }
+  })
+
+  if received is some(signal) { Signals.exit_with_signal(signal) }
+}
+
 // Huge pages make a hall of 23 million cells 5% faster, and do nothing for one of 1.5 million.
 const cells_for_huge_pages = 8_000_000
 
-// pressure.csv is being written for the whole run. So a signal cancels the run before it ends the
-// program, or it would leave a large temporary file behind.
+// pressure.csv is being written for the whole run.
 fn simulate_in_slabs(options: Options, room: Hall, plan: SlabPlan, paths: ResultPaths) {
   if room.region.volume() >= cells_for_huge_pages { cores.use_huge_pages() }
   setup = Setup(room, options.steps, plan)
   with Meeting = Exchange(setup) {
-    (_, received) = sockets.until_signal([:int, :term, :hup], 5s, () => {
-      slabs.solve(setup, (take solver) => write_results(options, room, solver, paths)) catch e {
-        if not tasks.is_canceled() { fail e }
-      }
+    stop_cleanly_at_signal(() => {
+      slabs.solve(setup, (take solver) => write_results(options, room, edit solver, paths))
     })
-
-    if received is some(signal) { Signals.exit_with_signal(signal) }
   }
 }
 
 fn simulate_hall(options: Options, room: Hall, division: Division, paths: ResultPaths) {
+  // The other two solvers write nothing, so a signal may end them at once.
   solution = match division {
     :slabs(plan) => return simulate_in_slabs(options, room, plan, paths)
     :tiles(plan) => tiled.solve(Problem(room, options.steps), plan)
     :plain => sweep.solve(Problem(room, options.steps))
   }
 
-  write_results(options, room, Replay { region: room.region, solution }, paths)
+  var replay = Replay { region: room.region, solution }
+  stop_cleanly_at_signal(() => write_results(options, room, edit replay, paths))
 }
 
 fn run(options: Options) {
