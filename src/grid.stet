@@ -7,6 +7,7 @@
 // A hall is made of boxes, so most rows along x are alike. Each kind of row is stored once, which
 // keeps these numbers in cache and leaves the memory traffic to the pressures.
 import ./hall { Absorption, Block, Hall }
+import ./scale { Scale }
 import ./space { Region, Span }
 
 // Rows are padded with solid cells to a multiple of this, so they can be read in whole vectors.
@@ -20,6 +21,11 @@ pub const lanes = 16
 // little to the still air outside, which with 25 cm cells only matters below 1 Hz.
 const air_loss = 0.00001
 const leak: F32 = 1.0 / 262_144.0
+
+// That wave changes sign from each cell to the next, and it grows if this product reaches 4.
+pub proof fn the_shortest_wave_is_stable(grid_scale: Scale) {
+  claim F64(grid_scale.coupling()) * (12.0 + F64(leak)) < 4.0
+}
 
 pub type Grid {
   pub readonly region: Region,
@@ -88,6 +94,8 @@ fn solids_crossing(solids: [Block], y: Int, z: Int) -> List<Int> {
 
 // How readily a surface gives way to pressure: 0 if it's rigid, and 1 if it matches air.
 pub fn admittance(absorption: Absorption) -> F64 {
+  claim 0.0 <= result <= 1.0
+
   reflection = (1.0 - absorption).sqrt()
   (1.0 - reflection) / (1.0 + reflection)
 }
@@ -108,9 +116,20 @@ pub data Weights { open_faces: F32, gain: F32 }
 // `neighbors` are the admittances in front of the cell, behind it, to its left and right, and below
 // and above it. Each is none for air.
 pub fn Weights.new(coupling: F32, is_air: Bool, neighbors: [F64?; 6]) -> Weights {
+  spec is_passive = every neighbor in neighbors {
+    if neighbor is some(surface) { 0.0 <= surface <= 1.0 }
+  }
+
+  claim 0.0 <= result.open_faces <= 7.0
+
+  // A gain above 1 would add energy.
+  claim if 0.0 < coupling < 1.0 and is_passive { 0.0 <= result.gain <= 1.0 }
+
   courant = F64(coupling).sqrt()
   var loss = air_loss * courant
-  for neighbor in neighbors {
+  for at, neighbor in neighbors {
+    invariant if 0.0 < coupling < 1.0 and is_passive { 0.0 <= loss <= F64(at) + 1.0 }
+
     if neighbor is some(surface) { loss += surface * courant / 2.0 }
   }
 

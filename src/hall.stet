@@ -13,10 +13,10 @@ pub data Seat { name: Text, cell: Cell }
 
 pub data Hall {
   scale: Scale,
-  region: Region,          // It starts at 0 on each axis.
+  region: Region,
   walls: [Absorption; 6],  // These are in the order of Wall's cases.
   blocks: List<Block>,     // Where two overlap, the later one counts.
   source: Cell,
   pulse_hertz: F64,
   seats: List<Seat>,
-}
+} where region.is_grid() and region.has(source) and seats.all(seat => region.has(seat.cell))

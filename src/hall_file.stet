@@ -2,7 +2,7 @@
 // can't be honored is refused.
 import ./hall { Absorption, Block, Hall, Seat, Wall }
 import ./scale { Millimeters, MillimetersPerSecond, Scale, StepsPerSecond }
-import ./space { Cell, Region, Span }
+import ./space { Cell, Region, Span, max_cells }
 
 const speed_in_air = 343_000
 
@@ -11,9 +11,6 @@ const usual_wavelength = 16
 
 // A pulse reaches 2.5 times its strongest pitch, and the grid can't carry waves of under 3.2 cells.
 const shortest_wavelength = 8
-
-// This is beyond any machine's memory, and keeps indexes far from overflow.
-const max_cells = 1 << 40
 
 type Thousandths = Decimal(3)
 
@@ -96,6 +93,8 @@ fn Description.required(self, keyword: Keyword) -> Line {
 fn read_rate(word: Str) -> StepsPerSecond? { StepsPerSecond.of(try word.to_int()) }
 
 fn read_scale(description: Description) -> Scale {
+  claim if succeeds { scale.is_steady(result.cell, result.speed, result.rate) }
+
   cell = description.required(:cell).length(0)
   speed: MillimetersPerSecond = if description.optional(:speed) is some(line) {
     MillimetersPerSecond.of(line.thousandths(0))
@@ -237,6 +236,11 @@ fn read_seats(description: Description, rulers: Rulers, blocks: [Block]) -> List
 }
 
 pub fn parse(text: Str) -> Hall {
+  // A Scale's rate can't be too low. This is the other limit.
+  claim if succeeds {
+    scale.is_steady(result.scale.cell, result.scale.speed, result.scale.rate)
+  }
+
   description = Description.read(text)
   grid_scale = read_scale(description)
   rulers = Rulers.read(description.required(:size), grid_scale.cell)

@@ -126,6 +126,8 @@ const cells_for_huge_pages = 8_000_000
 
 // pressure.csv is being written for the whole run.
 fn simulate_in_slabs(options: Options, room: Hall, plan: SlabPlan, paths: ResultPaths) {
+  proved require plan.fits(room.region)
+
   if room.region.volume() >= cells_for_huge_pages { cores.use_huge_pages() }
   setup = Setup(room, options.steps, plan)
   with Meeting = Exchange(setup) {
@@ -136,6 +138,8 @@ fn simulate_in_slabs(options: Options, room: Hall, plan: SlabPlan, paths: Result
 }
 
 fn simulate_hall(options: Options, room: Hall, division: Division, paths: ResultPaths) {
+  proved require if division is :slabs(plan) { plan.fits(room.region) }
+
   // The other two solvers write nothing, so a signal may end them at once.
   solution = match division {
     :slabs(plan) => return simulate_in_slabs(options, room, plan, paths)

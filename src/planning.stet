@@ -16,6 +16,11 @@ pub data Plan { tile: TileSize, depth: Depth, threads: Threads }
 // `strip` is how many rows of a slab pass through the cache at a time.
 pub data SlabPlan { slabs: Threads, depth: Depth, strip: Side }
 
+// A slab that has neighbors must be thick enough to give both of them their halos.
+pub spec fn SlabPlan.fits(self, region: Region) -> Bool {
+  @slabs == 1 or region.x.end - region.x.start >= 2 * @depth * @slabs
+}
+
 // These came from timing halls of 1 to 75 million cells. They make a window of 1 to 3 MB. Smaller
 // tiles lose more to their halos than they gain by fitting a faster cache.
 const usual_depth = 12
@@ -96,6 +101,14 @@ const fewest_cells_for_a_plane = 128
 
 // Returns none if other tiles would be faster or take less memory.
 fn choose_slabs(region: Region, wanted_depth: Depth?, most_threads: Threads) -> SlabPlan? {
+  require region.is_grid()
+  claim never panics
+  claim if result is some(plan) {
+    plan.fits(region)
+      and plan.slabs <= most_threads
+      and (wanted_depth is none or wanted_depth == plan.depth)
+  }
+
   threads = (region.volume() / fewest_cells_for_a_slab).clamp(1, most_threads)
   depth = wanted_depth else slab_depth(region, threads)
   slabs = min(threads, region.x.size() / (2 * depth))
@@ -124,6 +137,17 @@ pub fn divide(
   threads: Threads,
   cores: Int,
 ) -> Division {
+  claim if result is :slabs(plan) { plan.fits(region) and plan.slabs <= min(threads, cores) }
+
+  // What was asked for is what's used.
+  claim match result {
+    :slabs(plan) => tile is none and (depth is none or depth == plan.depth)
+    :tiles(plan) => (tile is none or tile == plan.tile)
+      and (depth is none or depth == plan.depth)
+      and plan.threads == threads
+    :plain => false
+  }
+
   // Slabs all run at once, so each needs a core.
   if tile is none and choose_slabs(region, depth, min(threads, cores)) is some(plan) {
     return :slabs(plan)

@@ -11,6 +11,10 @@ spec fn is_stable(cell: Int, speed: Int, rate: Int) -> Bool {
   3 * speed * speed <= (rate * cell) * (rate * cell)
 }
 
+// Sound crosses at least 1/5 of a cell in a step. With less, the small terms that keep rounding
+// errors from growing are lost in the rounding themselves.
+pub spec fn is_steady(cell: Int, speed: Int, rate: Int) -> Bool { rate * cell <= 5 * speed }
+
 pub type Scale {
   pub readonly cell: Millimeters,
   pub readonly speed: MillimetersPerSecond,
@@ -42,7 +46,7 @@ pub fn Scale.new(cell: Millimeters, speed: MillimetersPerSecond, rate: StepsPerS
 
 // The square of the Courant number, which is how strongly a cell is pulled toward its neighbors.
 pub fn Scale.coupling(self) -> F32 {
-  tested claim 0.0 < result and 3.0 * F64(result) < 1.0
+  claim 0.0 < result and 3.0 * F64(result) < 1.0
 
   courant = F64(@speed) / F64(@rate * @cell)
 
@@ -50,9 +54,11 @@ pub fn Scale.coupling(self) -> F32 {
   min(F32(courant * courant), 0.33333)
 }
 
-// At a higher rate, sound crosses under 1/5 of a cell in a step. The small terms that keep rounding
-// errors from growing are then lost in the rounding themselves.
-pub fn Scale.highest_steady_rate(self) -> Int { 5 * @speed / @cell }
+pub fn Scale.highest_steady_rate(self) -> Int {
+  claim every rate: Int { is_steady(@cell, @speed, rate) == (rate <= result) }
+
+  5 * @speed / @cell
+}
 
 pub fn Scale.cell_meters(self) -> F64 { F64(@cell) / 1000.0 }
 

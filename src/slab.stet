@@ -33,6 +33,7 @@ pub type Setup {
 }
 
 pub fn Setup.new(room: Hall, steps: Size, plan: SlabPlan) -> Setup {
+  proved require plan.fits(room.region)
   require plan.slabs == 1 or room.region.x.size() >= 2 * plan.depth * plan.slabs
 
   (layout, source) = (FoldedGrid(room), room.source)

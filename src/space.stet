@@ -25,6 +25,20 @@ pub fn Region.of_size(x: Int, y: Int, z: Int) -> Region {
 
 pub fn Region.volume(self) -> Int { @x.size() * @y.size() * @z.size() }
 
+// This is beyond any machine's memory, and keeps indexes far from overflow.
+pub const max_cells = 1 << 40
+
+// Whether it can be a whole hall.
+pub fn Region.is_grid(self) -> Bool {
+  @x.start == 0
+    and @y.start == 0
+    and @z.start == 0
+    and 0 < @x.end <= max_cells
+    and 0 < @y.end <= max_cells
+    and 0 < @z.end <= max_cells
+    and i128(@x.end) * i128(@y.end) * i128(@z.end) <= max_cells
+}
+
 pub fn Region.has(self, cell: Cell) -> Bool { @x.has(cell.x) and @y.has(cell.y) and @z.has(cell.z) }
 
 // Where a cell is in a list of the region's cells, in which x changes fastest and z slowest.
