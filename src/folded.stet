@@ -31,6 +31,8 @@ pub type FoldedGrid {
   row_starts: List<Offset>,
 }
 
+pub spec fn FoldedGrid.weight(self, at: Int) -> Vector { @weights.get(at) else silent }
+
 pub fn FoldedGrid.place(self, y: Int) -> Place {
   Place { vector: y % @row_size, lane: y / @row_size }
 }

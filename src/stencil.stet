@@ -1,4 +1,6 @@
 // The vector loop that advances a band of folded rows by one step.
+part proofs/stencil
+
 import ./folded { FoldedGrid, Offset, Vector, silent, solid_row }
 import ./grid { lanes }
 import ./simulation { silence }
@@ -21,6 +23,8 @@ pub data Band {
 // Starting a row costs about as much as two or three of its vectors, unless its size is known and
 // its loop is unrolled. So each short size has its own copy of the loop.
 pub inline fn advance_band(layout: FoldedGrid, band: Band, edit before: [Vector]) {
+  claim band.has_advanced(layout, before.size, old before, before)
+
   match layout.row_size {
     1 => advance_short_rows<1>(layout, band, edit before)
     2 => advance_short_rows<2>(layout, band, edit before)
@@ -50,12 +54,16 @@ simd fn advance_short_rows<n>(layout: FoldedGrid, band: Band, edit before: [Vect
   require 0 < band.row_starts.size <= 1 << 40
   require before.size == band.row_starts.size * n, band.now.size >= before.size + 2 * n
   require band.front.size >= before.size, band.back.size >= before.size
+  proved require layout.row_size == n
+  claim band.has_advanced(layout, before.size, old before, before)
 
   Band { row_starts, now, front, back, upcoming } = band
   (coupling, kinds) = (layout.coupling, layout.weights[..])
   fetches_per_row = Offset(upcoming.size.ceil_div(row_starts.size))
   var next_fetch: Size = 0
   for row, start in row_starts {
+    invariant band.has_advanced(layout, row * n, old before, before)
+
     fetch = next_fetch
     next_fetch = min(fetch + fetches_per_row, upcoming.size)
     if start == solid_row { continue }
@@ -67,16 +75,26 @@ simd fn advance_short_rows<n>(layout: FoldedGrid, band: Band, edit before: [Vect
     line[1] = now[first + n]
     line[n + 1] = from_lane_after(line[1])
     for k in 0..n {
+      invariant band.has_advanced(layout, first + k, old before, before)
+      invariant identical(line[0], from_lane_before(now[first + 2 * n - 1]))
+      invariant identical(line[n + 1], from_lane_after(now[first + n]))
+      invariant every j in 1..min(k + 2, n + 1) { identical(line[j], now[first + n + j - 1]) }
+
       at = first + k
       if k % 3 == 0 { upcoming.prefetch(fetch + k / 3) }  // That's enough at the usual depths.
       if k < n - 1 { line[k + 2] = now[at + n + 1] }
       around = sum(front[at], back[at], line[k], line[k + 2], now[at], now[at + 2 * n])
+      prove at / n == row and at % n == k
       before[at] = next(around, line[k + 1], before[at], weights[k], weights[n + k], coupling)
+      prove identical(before[at], band.ahead(layout, at, (old before)[at]))
     }
   }
 }
 
 simd fn advance_long_rows(layout: FoldedGrid, band: Band, edit before: [Vector]) {
+  require before.size == band.row_starts.size * layout.row_size
+  claim band.has_advanced(layout, before.size, old before, before)
+
   (row_size, size) = (layout.row_size, before.size)
   advance_rows(
     layout,
@@ -102,16 +120,27 @@ inline fn advance_rows(
 ) {
   require now.size == before.size, front.size == before.size, back.size == before.size
   require below.size == before.size, above.size == before.size, layout.row_size > 0
+  proved require before.size == band.row_starts.size * layout.row_size
+  proved require identical(front, band.front[..before.size]),
+    identical(back, band.back[..before.size])
+  proved require identical(below, band.now[..before.size])
+  proved require identical(now, band.now[layout.row_size..layout.row_size + before.size])
+  proved require identical(above, band.now[2 * layout.row_size..2 * layout.row_size + before.size])
+  claim band.has_advanced(layout, before.size, old before, before)
 
   (row_size, coupling, weights) = (layout.row_size, layout.coupling, layout.weights[..])
   fetches_per_row = band.upcoming.size.ceil_div(band.row_starts.size)
   var end: Size = 0
   for row, start in band.row_starts {
+    invariant end == row * row_size
+    invariant band.has_advanced(layout, end, old before, before)
+
     for at in row * fetches_per_row..(row + 1) * fetches_per_row { band.upcoming.prefetch(at) }
 
     first = end
     end += row_size
     if end > before.size { panic("the band has a row for each start") }
+    prove every at in first..end { at / row_size == row and at % row_size == at - first }
     if start == solid_row { continue }
 
     open_faces = weights[start..start + row_size]
@@ -119,10 +148,18 @@ inline fn advance_rows(
     var left = from_lane_before(now[end - 1]), here = now[first]
     last_right = from_lane_after(here)
     for at in first..end - 1 {
+      invariant band.has_advanced(layout, at, old before, before)
+      invariant identical(here, now[at])
+      invariant identical(
+        left,
+        if at == first { from_lane_before(now[end - 1]) } else { now[at - 1] },
+      )
+
       right = now[at + 1]
       around = sum(front[at], back[at], left, right, below[at], above[at])
       before[at] =
         next(around, here, before[at], open_faces[at - first], gains[at - first], coupling)
+      prove identical(before[at], band.ahead(layout, at, (old before)[at]))
       left = copy here
       here = copy right
     }
@@ -130,6 +167,7 @@ inline fn advance_rows(
     at = end - 1
     around = sum(front[at], back[at], left, last_right, below[at], above[at])
     before[at] = next(around, here, before[at], open_faces[at - first], gains[at - first], coupling)
+    prove identical(before[at], band.ahead(layout, at, (old before)[at]))
   }
 }
 

@@ -1,0 +1,68 @@
+// What a step does to one vector, which each of the tuned loops is proved to do.
+part of stencil
+
+// What a step reads to advance one vector. `previous` and `following` are the vectors beside it in
+// its row, which wrap around at the row's ends.
+pub spec data Around {
+  here: Vector,
+  front: Vector,
+  back: Vector,
+  previous: Vector,
+  following: Vector,
+  below: Vector,
+  above: Vector,
+}
+
+// The pressures one step ahead in vector `k` of a row whose weights are at `start`.
+pub spec fn vector_ahead(
+  layout: FoldedGrid,
+  start: Int,
+  k: Int,
+  now: Around,
+  before: Vector,
+) -> Vector {
+  if start == solid_row { return before }
+  left = if k == 0 { from_lane_before(now.previous) } else { now.previous }
+  right = if k == layout.row_size - 1 { from_lane_after(now.following) } else { now.following }
+  around = sum(now.front, now.back, left, right, now.below, now.above)
+  next(
+    around,
+    now.here,
+    before,
+    layout.weight(start + k),
+    layout.weight(start + layout.row_size + k),
+    layout.coupling,
+  )
+}
+
+spec fn item(vectors: [Vector], at: Int) -> Vector { vectors.get(at) else silent }
+
+// The same, for vector `at` of a band.
+pub spec fn Band.ahead(self, layout: FoldedGrid, at: Int, before: Vector) -> Vector {
+  n = max(layout.row_size, 1)
+  k = at % n
+  now = Around {
+    here: item(@now, at + n),
+    front: item(@front, at),
+    back: item(@back, at),
+    previous: item(@now, if k == 0 { at + 2 * n - 1 } else { at + n - 1 }),
+    following: item(@now, if k == n - 1 { at + 1 } else { at + n + 1 }),
+    below: item(@now, at),
+    above: item(@now, at + 2 * n),
+  }
+
+  vector_ahead(layout, @row_starts.get(at / n) else solid_row, k, now, before)
+}
+
+// Whether the first `count` vectors have had their step, and the rest are as they were.
+pub spec fn Band.has_advanced(
+  self,
+  layout: FoldedGrid,
+  count: Int,
+  was: [Vector],
+  found: [Vector],
+) -> Bool {
+  found.size == was.size and every at in 0..found.size {
+    identical(found[at], if at < count { @ahead(layout, at, was[at]) } else { was[at] })
+  }
+}
