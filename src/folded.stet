@@ -4,7 +4,7 @@
 // So the cells on either side of a vector's cells are simply the vectors before and after it, and
 // every load is aligned. Only at a row's ends do the neighbors come from the next lane over. The
 // cells that pad a row are solid.
-import ./grid { Weights, lanes }
+import ./grid { Admittance, Weights, lanes }
 import ./hall { Block, Hall }
 import ./space { Region, Span }
 
@@ -30,15 +30,31 @@ pub type FoldedGrid {
   pub readonly weights: List<Vector>,
   row_starts: List<Offset>,
 }
+  claim @region.is_grid(), lanes * (@row_size - 1) < @region.y.end <= lanes * @row_size
+  claim 0.0 < @coupling < 1.0
+  claim every vector in @weights { is_weight(vector) }
+
+pub spec fn is_weight(vector: Vector) -> Bool {
+  every lane in 0..lanes { 0.0 <= vector[lane] <= 7.0 }
+}
 
 pub spec fn FoldedGrid.weight(self, at: Int) -> Vector { @weights.get(at) else silent }
+
+pub spec fn FoldedGrid.start_of(self, x: Int, z: Int) -> Int {
+  @row_starts.get(x * @region.z.end + z) else solid_row
+}
 
 pub fn FoldedGrid.place(self, y: Int) -> Place {
   Place { vector: y % @row_size, lane: y / @row_size }
 }
 
 // Where the rows of plane `x` start in `weights`, from the floor up.
-pub fn FoldedGrid.row_starts_at(self, x: Int) -> [Offset] { @row_starts.chunk(x, @region.z.end) }
+pub fn FoldedGrid.row_starts_at(self, x: Int) -> [Offset] {
+  claim result.size == @region.z.end
+  claim every z, start in result { start == @start_of(x, z) }
+
+  @row_starts.chunk(x, @region.z.end)
+}
 
 pub fn FoldedGrid.gain(self, x: Int, y: Int, z: Int) -> F32 {
   place = @place(y)
@@ -79,8 +95,8 @@ fn Profiles.of_plane(edit self, solids: [Block], x: Int, height: Int) -> List<In
 }
 
 // The admittance of each solid cell in a row, and none for air, from y = -1 to y = width.
-fn Profiles.admittances(self, number: Int, width: Int) -> List<F64?> {
-  var row = List<F64?>.filled(width + 2, none)
+fn Profiles.admittances(self, number: Int, width: Int) -> List<Admittance?> {
+  var row = List<Admittance?>.filled(width + 2, none)
   for crossing in @crossings[number] {
     row[crossing.span.start + 1..crossing.span.end + 1].fill(
       F64.from_bits(crossing.admittance_bits)
@@ -92,7 +108,7 @@ fn Profiles.admittances(self, number: Int, width: Int) -> List<F64?> {
 
 // Stores a new kind of row, given its admittances and then those of the rows in front of it, behind
 // it, below it and above it. Returns where it starts.
-fn FoldedGrid.add_row(edit self, rows: [List<F64?>]) -> Offset {
+fn FoldedGrid.add_row(edit self, rows: [List<Admittance?>]) -> Offset {
   if rows[0].all(cell => cell is not none) { return solid_row }
 
   start = @weights.size
@@ -116,6 +132,8 @@ fn FoldedGrid.add_row(edit self, rows: [List<F64?>]) -> Offset {
 }
 
 pub fn FoldedGrid.new(room: Hall) -> FoldedGrid {
+  claim result.region == room.region
+
   region = room.region
   (width, height) = (region.y.end, region.z.end)
   solids = grid.wall_blocks(room) + room.blocks

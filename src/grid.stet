@@ -93,16 +93,18 @@ fn solids_crossing(solids: [Block], y: Int, z: Int) -> List<Int> {
 }
 
 // How readily a surface gives way to pressure: 0 if it's rigid, and 1 if it matches air.
-pub fn admittance(absorption: Absorption) -> F64 {
-  claim 0.0 <= result <= 1.0
+pub type Admittance = F64 where 0.0 <= it <= 1.0
+
+pub fn admittance(absorption: Absorption) -> Admittance {
+  claim never panics
 
   reflection = (1.0 - absorption).sqrt()
   (1.0 - reflection) / (1.0 + reflection)
 }
 
 // The admittance of each solid cell in a row, and none for air, from x = -1 to x = length.
-fn admittances(solids: [Block], crossing: [Int], length: Int) -> List<F64?> {
-  var row = List<F64?>.filled(length + 2, none)
+fn admittances(solids: [Block], crossing: [Int], length: Int) -> List<Admittance?> {
+  var row = List<Admittance?>.filled(length + 2, none)
   for index in crossing {
     solid = solids[index]
     row[solid.region.x.start + 1..solid.region.x.end + 1].fill(admittance(solid.absorption))
@@ -115,20 +117,16 @@ pub data Weights { open_faces: F32, gain: F32 }
 
 // `neighbors` are the admittances in front of the cell, behind it, to its left and right, and below
 // and above it. Each is none for air.
-pub fn Weights.new(coupling: F32, is_air: Bool, neighbors: [F64?; 6]) -> Weights {
-  spec is_passive = every neighbor in neighbors {
-    if neighbor is some(surface) { 0.0 <= surface <= 1.0 }
-  }
-
+pub fn Weights.new(coupling: F32, is_air: Bool, neighbors: [Admittance?; 6]) -> Weights {
   claim 0.0 <= result.open_faces <= 7.0
 
   // A gain above 1 would add energy.
-  claim if 0.0 < coupling < 1.0 and is_passive { 0.0 <= result.gain <= 1.0 }
+  claim if 0.0 < coupling < 1.0 { 0.0 <= result.gain <= 1.0 }
 
   courant = F64(coupling).sqrt()
   var loss = air_loss * courant
   for at, neighbor in neighbors {
-    invariant if 0.0 < coupling < 1.0 and is_passive { 0.0 <= loss <= F64(at) + 1.0 }
+    invariant if 0.0 < coupling < 1.0 { 0.0 <= loss <= F64(at) + 1.0 }
 
     if neighbor is some(surface) { loss += surface * courant / 2.0 }
   }
@@ -140,7 +138,7 @@ pub fn Weights.new(coupling: F32, is_air: Bool, neighbors: [F64?; 6]) -> Weights
 }
 
 // Stores a new kind of row, given its admittances and then those of the four rows around it.
-fn Grid.add_row(edit self, rows: [List<F64?>]) {
+fn Grid.add_row(edit self, rows: [List<Admittance?>]) {
   for at in 1..=@region.x.end {
     neighbors = [
       rows[0][at - 1],

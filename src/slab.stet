@@ -4,12 +4,15 @@
 // the field. Toward each neighbor it has a private halo of `depth` planes. Those are used up by the
 // end of a round, so it refills them with copies of its own outer planes, and sends them to the
 // neighbor to be that slab's next halo.
+part proofs/slab_model
+
 import ./folded { FoldedGrid, Place, Vector, silent }
+import ./grid { lanes }
 import ./hall { Hall }
 import ./planning { SlabPlan }
 import ./simulation
 import ./space { Cell, Region, Span }
-import ./stencil { Band, advance_band }
+import ./stencil { Around, Band, advance_band, vector_ahead }
 import ./tiling { valid_region }
 
 // The pressures at one x, as a *sheet* of rows for even steps and then one for odd steps. Before,
@@ -31,6 +34,7 @@ pub type Setup {
   microphones: List<Microphone>,  // These are in order of x.
   microphones_before: List<Int>,  // For each x, and for the hall's length.
 }
+  claim @layout.region.has(@source), @plan.fits(@layout.region)
 
 pub fn Setup.new(room: Hall, steps: Size, plan: SlabPlan) -> Setup {
   proved require plan.fits(room.region)
@@ -53,6 +57,8 @@ pub fn Setup.new(room: Hall, steps: Size, plan: SlabPlan) -> Setup {
 
 // Where a row is in its plane, after `steps` steps.
 fn Setup.row_start(self, z: Int, steps: Int) -> Int {
+  claim if steps >= 0 { result == @offset(z, steps % 2) }
+
   ((steps & 1) * (@layout.region.z.end + 1) + z + 1) * @layout.row_size
 }
 
@@ -171,7 +177,106 @@ fn Slab.send(edit self, core: Span, for_front: Span, for_back: Span, hall: Span)
 // Some vectors of plane `x`, which will be needed soon.
 data Upcoming { x: Int, vectors: Span }
 
-// Does one step for some rows of plane `x`.
+// Does one step for some rows of plane `x`, except for sounding the source.
+inline fn Setup.advance_plane(
+  self,
+  front: [Vector],
+  edit plane: [Vector],
+  back: [Vector],
+  x: Int,
+  rows: Span,
+  step: Int,
+  upcoming: [Vector],
+) {
+  spec can = @can_advance(front, old plane, back, x, rows, step)
+  claim if can { @has_advanced(old plane, plane, x, rows, step) }
+
+  (now, start) = (@row_start(rows.start, step), @row_start(rows.start, step + 1))
+  (below, end) = (now - @layout.row_size, start + rows.size() * @layout.row_size)
+  row_starts = @layout.row_starts_at(x)[rows.start..rows.end]
+  prove if can { end == @offset(rows.end, (step + 1) % 2) }
+  prove if can {
+    now + (end - start) + @layout.row_size <= start or end <= below
+  }
+
+  prove if can { now + (end - start) + @layout.row_size <= plane.size } by {
+    unfold @is_plane(plane)
+  }
+
+  spec was = plane
+  plane.edit_split(max(below, start), (low, high) => {
+    if now < start {
+      band = Band {
+        row_starts,
+        now: low[below..],
+        front: front[now..],
+        back: back[now..],
+        upcoming,
+      }
+
+      advance_band(@layout, band, edit high[..end - start])
+      proof if can {
+        prove @is_band(band, front, was, back, x, rows, step)
+        prove every at in 0..end - start { @is_stepped(high[at], x, rows, step, at) } by {
+          band_is_right(self, band, front, was, back, x, rows, step, at)
+        }
+      }
+    } else {
+      band = Band { row_starts, now: high, front: front[now..], back: back[now..], upcoming }
+      advance_band(@layout, band, edit low[start..end])
+      proof if can {
+        prove @is_band(band, front, was, back, x, rows, step)
+        prove every at in 0..end - start { @is_stepped(low[start + at], x, rows, step, at) } by {
+          band_is_right(self, band, front, was, back, x, rows, step, at)
+        }
+      }
+    }
+  })
+
+  prove if can { is_same_outside(was, plane, start, end) }
+  prove if can {
+    every at in start..end { @is_stepped(plane[at], x, rows, step, at - start) }
+  }
+
+  spec stepped = plane
+
+  // Every slab whose halo holds the source has to sound it.
+  if x == @source.x and step < @pulse.size and rows.has(@source.z) {
+    place = @layout.place(@source.y)
+    at = @row_start(@source.z, step + 1) + place.vector
+    prove if can {
+      start <= at < end
+        and (at - start) / @layout.row_size == @source.z - rows.start
+        and (at - start) % @layout.row_size == place.vector
+    }
+
+    plane[at][place.lane] += @pulse[step]
+  }
+
+  proof if can {
+    prove every at in start..end {
+      identical(
+        plane[at],
+        @sounded(
+          x,
+          rows.start + (at - start) / @layout.row_size,
+          (at - start) % @layout.row_size,
+          step,
+          stepped[at],
+        ),
+      )
+    }
+
+    prove @has_written(was, plane, x, rows, step)
+    still_a_plane(self, was, plane, rows, (step + 1) % 2)
+    prove every z in 0..@layout.region.z.end {
+      identical(@row(plane, z), if rows.has(z) { @row_after(x, z, step + 1) } else { @row(was, z) })
+    } by {
+      row_has_advanced(self, was, plane, x, rows, step, z)
+    }
+  }
+}
+
 inline fn Slab.advance_rows(
   edit self,
   setup: Setup,
@@ -180,36 +285,23 @@ inline fn Slab.advance_rows(
   step: Int,
   soon: Upcoming,
 ) {
-  layout = setup.layout
-  (now, start) = (setup.row_start(rows.start, step), setup.row_start(rows.start, step + 1))
-  (below, end) = (now - layout.row_size, start + rows.size() * layout.row_size)
+  spec was = old @planes
+  spec at = x - old @first
+  claim @first == old @first, @planes.size == was.size, 0 < at < was.size - 1
+  claim every other in 0..was.size { other == at or identical(@planes[other], was[other]) }
+  claim if setup.can_advance(was[at - 1], was[at], was[at + 1], x, rows, step) {
+    setup.has_advanced(was[at], @planes[at], x, rows, step)
+  }
+
   @planes.edit_item(x - @first, (fronts, plane, backs) => {
-    row_starts = layout.row_starts_at(x)[rows.start..rows.end]
-    (front, back) = (fronts[fronts.size - 1][now..], backs[0][now..])
     upcoming: [Vector] = if backs.get(soon.x - x - 1) is some(far) {
       far[soon.vectors.start..soon.vectors.end]
     } else {
       []
     }
 
-    plane.edit_split(max(below, start), (low, high) => {
-      if now < start {
-        band = Band { row_starts, now: low[below..], front, back, upcoming }
-        advance_band(layout, band, edit high[..end - start])
-      } else {
-        band = Band { row_starts, now: high, front, back, upcoming }
-        advance_band(layout, band, edit low[start..end])
-      }
-    })
+    setup.advance_plane(fronts[fronts.size - 1], edit plane, backs[0], x, rows, step, upcoming)
   })
-
-  // Every slab whose halo holds the source has to sound it.
-  source = setup.source
-  if x == source.x and step < setup.pulse.size and rows.has(source.z) {
-    place = layout.place(source.y)
-    at = setup.row_start(source.z, step + 1) + place.vector
-    @planes[x - @first][at][place.lane] += setup.pulse[step]
-  }
 }
 
 // Reads the seats that are in some rows of plane `x`, which have just had a step. `samples` is that

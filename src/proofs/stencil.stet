@@ -37,21 +37,24 @@ pub spec fn vector_ahead(
 
 spec fn item(vectors: [Vector], at: Int) -> Vector { vectors.get(at) else silent }
 
-// The same, for vector `at` of a band.
-pub spec fn Band.ahead(self, layout: FoldedGrid, at: Int, before: Vector) -> Vector {
-  n = max(layout.row_size, 1)
-  k = at % n
-  now = Around {
+pub spec fn Band.around(self, n: Int, at: Int) -> Around {
+  require n > 0
+
+  Around {
     here: item(@now, at + n),
     front: item(@front, at),
     back: item(@back, at),
-    previous: item(@now, if k == 0 { at + 2 * n - 1 } else { at + n - 1 }),
-    following: item(@now, if k == n - 1 { at + 1 } else { at + n + 1 }),
+    previous: item(@now, if at % n == 0 { at + 2 * n - 1 } else { at + n - 1 }),
+    following: item(@now, if at % n == n - 1 { at + 1 } else { at + n + 1 }),
     below: item(@now, at),
     above: item(@now, at + 2 * n),
   }
+}
 
-  vector_ahead(layout, @row_starts.get(at / n) else solid_row, k, now, before)
+// The pressures one step ahead in vector `at` of a band.
+pub spec fn Band.ahead(self, layout: FoldedGrid, at: Int, before: Vector) -> Vector {
+  n = layout.row_size
+  vector_ahead(layout, @row_starts.get(at / n) else solid_row, at % n, @around(n, at), before)
 }
 
 // Whether the first `count` vectors have had their step, and the rest are as they were.
