@@ -17,7 +17,7 @@ pub data Orders {
 pub fn carry_out(setup: Setup, edit own: Slab, round: Round, take received: Halos) -> Report {
   (recording, sent) = own.advance(setup, round, received)
   is_last = round.first_step + round.depth == setup.steps
-  loud = own.find_loud(round)
+  loud = own.find_loud(proof_only(setup), round)
   Report { recording, sent, loud, planes: if is_last { own.take_planes(round.core) } else { [] } }
 }
 

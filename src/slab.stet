@@ -4,7 +4,7 @@
 // the field. Toward each neighbor it has a private halo of `depth` planes. Those are used up by the
 // end of a round, so it refills them with copies of its own outer planes, and sends them to the
 // neighbor to be that slab's next halo.
-part proofs/slab_model
+part proofs/slab_model, proofs/slab_silence
 
 import ./folded { FoldedGrid, Place, Vector, silent }
 import ./grid { lanes }
@@ -447,10 +447,24 @@ fn Slab.is_silent(self, x: Int) -> Bool { @planes[x - @first].all(vector => vect
 
 // After a round, widens its `loud` to take in the core's planes that are no longer silent. That's
 // fewer than it could have reached, since the faint edge of a wave is stored as 0.
-pub fn Slab.find_loud(self, round: Round) -> Span {
+pub fn Slab.find_loud(self, setup: ProofOnly<Setup>, round: Round) -> Span {
+  spec steps = round.first_step + round.depth
+  spec is_ready = @holds(setup, round.core, steps)
+    and setup.is_all_in(round.loud, round.first_step)
+    and round.first_step >= 0
+    and round.depth >= 0
+  claim result.start <= round.loud.start, round.loud.end <= result.end
+
+  // Every plane that's left out really is silent.
+  claim if is_ready {
+    every x in round.core.start..round.core.end { result.has(x) or setup.is_silent(x, steps) }
+  }
+
   (reachable, loud) = (round.reachable(), round.loud)
   var start = loud.start, end = loud.end
   for x in reachable.start..min(reachable.end, loud.start) {
+    invariant every other in reachable.start..x { @is_silent(other) }
+
     if not @is_silent(x) {
       start = x
       break
@@ -458,9 +472,23 @@ pub fn Slab.find_loud(self, round: Round) -> Span {
   }
 
   for x in reverse max(reachable.start, loud.end)..reachable.end {
+    invariant every other in x..reachable.end { @is_silent(other) }
+
     if not @is_silent(x) {
       end = x + 1
       break
+    }
+  }
+
+  proof if is_ready {
+    prove every x in round.core.start..round.core.end {
+      start <= x < end or setup.is_silent(x, steps)
+    } by {
+      if reachable.has(x) {
+        found_silent(setup, @plane(x), x, steps)
+      } else {
+        plane_stays_silent(setup, loud, round.first_step, x, round.depth)
+      }
     }
   }
 

@@ -4,6 +4,7 @@ part proofs/stencil
 import ./folded { FoldedGrid, Offset, Vector, silent, solid_row }
 import ./grid { lanes }
 import ./simulation { silence }
+import ./wave
 
 // What a step reads to advance some rows of a plane. `now` has their latest pressures, starting a
 // row below them, and `front` and `back` start level with them, in the planes on either side.
@@ -173,6 +174,10 @@ inline fn advance_rows(
 
 // These two bring in 0 for the wall.
 inline fn from_lane_before(vector: Vector) -> Vector {
+  claim every lane in 0..lanes {
+    identical(result[lane], if lane == 0 { F32(0) } else { vector[lane - 1] })
+  }
+
   var moved = silent
   for lane in 0..lanes {
     moved[lane] = if lane == 0 { 0.0 } else { vector[lane - 1] }
@@ -182,6 +187,10 @@ inline fn from_lane_before(vector: Vector) -> Vector {
 }
 
 inline fn from_lane_after(vector: Vector) -> Vector {
+  claim every lane in 0..lanes {
+    identical(result[lane], if lane == lanes - 1 { F32(0) } else { vector[lane + 1] })
+  }
+
   var moved = silent
   for lane in 0..lanes {
     moved[lane] = if lane == lanes - 1 { 0.0 } else { vector[lane + 1] }
@@ -191,7 +200,7 @@ inline fn from_lane_after(vector: Vector) -> Vector {
 }
 
 // Careful: each rounding in these two has to be the same as in sweep.stet, so don't reorder the
-// sums or fuse a multiplication with an addition. Doubling is the exception, since it never rounds.
+// sums or fuse a multiplication with an addition.
 inline fn sum(
   front: Vector,
   back: Vector,
@@ -200,6 +209,10 @@ inline fn sum(
   below: Vector,
   above: Vector,
 ) -> Vector {
+  claim every k in 0..lanes {
+    identical(result[k], wave.total(front[k], back[k], left[k], right[k], below[k], above[k]))
+  }
+
   var around = silent
   for k in 0..lanes {
     around[k] = ((front[k] + back[k]) + (left[k] + right[k])) + (below[k] + above[k])
@@ -216,10 +229,14 @@ inline fn next(
   gains: Vector,
   coupling: F32,
 ) -> Vector {
+  claim every k in 0..lanes {
+    identical(result[k], wave.next(around[k], now[k], before[k], open_faces[k], gains[k], coupling))
+  }
+
   var ahead = silent
   for k in 0..lanes {
     pull = coupling * (around[k] - open_faces[k] * now[k])
-    pressure = before[k] + gains[k] * (now[k] - before[k]).mul_add(2.0, pull)
+    pressure = before[k] + gains[k] * (2.0 * (now[k] - before[k]) + pull)
 
     // This takes one load fewer than `abs` does.
     ahead[k] = if (pressure < silence) & (pressure > -silence) { 0.0 } else { pressure }

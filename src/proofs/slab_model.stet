@@ -7,7 +7,10 @@ pub spec fn Setup.vector(self, x: Int, z: Int, k: Int, steps: Int) -> Vector {
 
   decreases steps
 
-  if steps <= 0 or not (@layout.region.x.has(x) and @layout.region.z.has(z)) { return silent }
+  if steps <= 0 or not (0 <= x < @layout.region.x.end and 0 <= z < @layout.region.z.end) {
+    return silent
+  }
+
   (last, step) = (@layout.row_size - 1, steps - 1)
   now = Around {
     here: @vector(x, z, k, step),

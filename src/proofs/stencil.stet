@@ -21,6 +21,8 @@ pub spec fn vector_ahead(
   now: Around,
   before: Vector,
 ) -> Vector {
+  claim if has_plain_zeros(before) { has_plain_zeros(result) }
+
   if start == solid_row { return before }
   left = if k == 0 { from_lane_before(now.previous) } else { now.previous }
   right = if k == layout.row_size - 1 { from_lane_after(now.following) } else { now.following }
@@ -68,4 +70,33 @@ pub spec fn Band.has_advanced(
   found.size == was.size and every at in 0..found.size {
     identical(found[at], if at < count { @ahead(layout, at, was[at]) } else { was[at] })
   }
+}
+
+pub proof fn silence_stays(layout: FoldedGrid, start: Int, k: Int) {
+  spec now = Around {
+    here: silent,
+    front: silent,
+    back: silent,
+    previous: silent,
+    following: silent,
+    below: silent,
+    above: silent,
+  }
+
+  claim identical(vector_ahead(layout, start, k, now, silent), silent)
+
+  (open_faces, gains) = (layout.weight(start + k), layout.weight(start + layout.row_size + k))
+  prove folded.is_weight(open_faces) and folded.is_weight(gains)
+  prove identical(from_lane_before(silent), silent) and identical(from_lane_after(silent), silent)
+  prove identical(sum(silent, silent, silent, silent, silent, silent), silent)
+  prove every lane in 0..lanes {
+    identical(next(silent, silent, silent, open_faces, gains, layout.coupling)[lane], F32(0))
+  }
+
+  prove identical(next(silent, silent, silent, open_faces, gains, layout.coupling), silent)
+}
+
+// Whether no lane is -0.
+pub spec fn has_plain_zeros(vector: Vector) -> Bool {
+  every lane in 0..lanes { vector[lane] != 0.0 or identical(vector[lane], F32(0)) }
 }
