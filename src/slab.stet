@@ -4,7 +4,7 @@
 // the field. Toward each neighbor it has a private halo of `depth` planes. Those are used up by the
 // end of a round, so it refills them with copies of its own outer planes, and sends them to the
 // neighbor to be that slab's next halo.
-part proofs/slab_model, proofs/slab_silence
+part proofs/slab_model, proofs/slab_silence, proofs/slab_wavefront
 
 import ./folded { FoldedGrid, Place, Vector, silent }
 import ./grid { lanes }
@@ -285,12 +285,15 @@ inline fn Slab.advance_rows(
   step: Int,
   soon: Upcoming,
 ) {
-  spec was = old @planes
-  spec at = x - old @first
-  claim @first == old @first, @planes.size == was.size, 0 < at < was.size - 1
-  claim every other in 0..was.size { other == at or identical(@planes[other], was[other]) }
-  claim if setup.can_advance(was[at - 1], was[at], was[at + 1], x, rows, step) {
-    setup.has_advanced(was[at], @planes[at], x, rows, step)
+  claim if setup.can_advance(
+    (old self).plane(x - 1),
+    (old self).plane(x),
+    (old self).plane(x + 1),
+    x,
+    rows,
+    step,
+  ) {
+    @has_advanced(setup, old self, x, rows, step)
   }
 
   @planes.edit_item(x - @first, (fronts, plane, backs) => {
@@ -345,6 +348,13 @@ fn leaning(strip: Span, lag: Int, height: Int) -> Span {
 data Stage { lag: Int, planes: Span, rows: Span, to_fetch: Span }
 
 fn Setup.stages(self, round: Round, strip: Span) -> List<Stage> {
+  spec first_lag = max(strip.start - @layout.region.z.end + 1, 0)
+  claim result.size == max(min(strip.end, round.depth) - first_lag, 0)
+  claim every at, stage in result { stage.lag == first_lag + at }
+  claim if strip.start < strip.end {
+    every stage in result { @is_stage(round, strip, stage) }
+  }
+
   (region, height) = (@layout.region, @layout.region.z.end)
   lowest = max(strip.start - round.depth, 0)
   used = (min(strip.end + 1, height) - lowest) * @layout.row_size
@@ -368,6 +378,48 @@ fn Setup.stages(self, round: Round, strip: Span) -> List<Stage> {
   stages
 }
 
+// Does a stage's step in the plane that's its lag behind `lead`, if it has work there.
+inline fn Slab.take_stage(
+  edit self,
+  setup: Setup,
+  round: Round,
+  strip: ProofOnly<Span>,
+  stage: Stage,
+  lead: Int,
+  seats: Int,
+  edit samples: [F32],
+) {
+  spec from = wavefront(strip, lead, stage.lag)
+  spec to = wavefront(strip, lead, stage.lag + 1)
+  spec is_ready = setup.allows(round)
+    and setup.is_stage(round, strip, stage)
+    and (old self).is_at(setup, round, from)
+  claim if is_ready {
+    @is_at(setup, round, to) and @has_kept(setup, old self, lead - stage.lag, stage.rows.start)
+  }
+
+  (x, rows, step) = (lead - stage.lag, stage.rows, round.first_step + stage.lag)
+  if not stage.planes.has(x) {
+    proof if is_ready {
+      skipped_stage_is_idle(setup, round, strip, stage, lead)
+      slab_moves_on(setup, self, round, from, to)
+    }
+
+    return
+  }
+
+  proof if is_ready { stage_is_ready(setup, self, round, strip, stage, lead) }
+  @advance_rows(setup, x, rows, step, Upcoming { x: lead + 2, vectors: stage.to_fetch })
+  proof if is_ready {
+    stage_is_done(setup, old self, self, round, strip, stage, lead)
+  }
+
+  // Only a seat's owner records it.
+  if round.core.has(x) {
+    @record(setup, round.core, x, rows, step, edit samples.chunk(stage.lag, seats))
+  }
+}
+
 // Moves a strip's wavefront on. At each of the `leads`, the round's first step is done in that
 // plane, and each later step is one plane and one row behind the one before it. So whatever a step
 // reads is ready, what it overwrites isn't needed, and only `depth + 2` planes have to be in cache.
@@ -379,20 +431,67 @@ fn Slab.advance_strip(
   leads: Span,
   edit samples: [F32],
 ) {
+  spec is_ready = setup.allows(round)
+    and 0 <= strip.start < strip.end
+    and strip.start < setup.layout.region.z.end + round.depth - 1
+    and leads.start <= leads.end
+    and (old self).is_at(setup, round, wavefront(strip, leads.start, 0))
+  claim if is_ready { @is_at(setup, round, wavefront(strip, leads.end, 0)) }
+  claim if is_ready {
+    @has_kept(setup, old self, leads.start - round.depth + 1, strip.start - round.depth + 1)
+  }
+
   (region, seats) = (setup.layout.region, samples.size / round.depth)
   reached = round.loud.grown(round.depth, region.x)
   stages = setup.stages(round, strip)
-  for lead in max(leads.start, reached.start)..min(leads.end, reached.end + round.depth) {
-    for stage in stages {
-      (x, rows, step) = (lead - stage.lag, stage.rows, round.first_step + stage.lag)
-      if not stage.planes.has(x) { continue }
-      @advance_rows(setup, x, rows, step, Upcoming { x: lead + 2, vectors: stage.to_fetch })
+  first = min(max(leads.start, reached.start), leads.end)
+  end = max(min(leads.end, reached.end + round.depth), first)
+  spec first_lag = max(strip.start - region.z.end + 1, 0)
+  proof if is_ready {
+    silent_leads_are_idle(setup, round, strip, leads.start, first)
+    slab_moves_on(setup, self, round, wavefront(strip, leads.start, 0), wavefront(strip, first, 0))
+  }
 
-      // Only a seat's owner records it.
-      if round.core.has(x) {
-        @record(setup, round.core, x, rows, step, edit samples.chunk(stage.lag, seats))
-      }
+  for lead in first..end {
+    invariant if is_ready { @is_at(setup, round, wavefront(strip, lead, 0)) }
+    invariant if is_ready {
+      @has_kept(setup, old self, leads.start - round.depth + 1, strip.start - round.depth + 1)
     }
+
+    proof if is_ready {
+      empty_lags_are_idle(setup, round, strip, lead)
+      slab_moves_on(
+        setup,
+        self,
+        round,
+        wavefront(strip, lead, 0),
+        wavefront(strip, lead, first_lag),
+      )
+    }
+
+    for at, stage in stages {
+      invariant if is_ready { @is_at(setup, round, wavefront(strip, lead, first_lag + at)) }
+      invariant if is_ready {
+        @has_kept(setup, old self, leads.start - round.depth + 1, strip.start - round.depth + 1)
+      }
+
+      @take_stage(setup, round, proof_only(strip), stage, lead, seats, edit samples)
+    }
+
+    proof if is_ready {
+      slab_moves_on(
+        setup,
+        self,
+        round,
+        wavefront(strip, lead, min(strip.end, round.depth)),
+        wavefront(strip, lead + 1, 0),
+      )
+    }
+  }
+
+  proof if is_ready {
+    silent_leads_are_idle(setup, round, strip, end, leads.end)
+    slab_moves_on(setup, self, round, wavefront(strip, end, 0), wavefront(strip, leads.end, 0))
   }
 }
 

@@ -112,3 +112,25 @@ pub spec fn Slab.holds(self, setup: Setup, planes: Span, steps: Int) -> Bool {
 spec fn Slab.plane(self, x: Int) -> [Vector] {
   if 0 <= x - @first < @planes.size { @planes[x - @first] } else { [] }
 }
+
+proof fn wall_is_silent(setup: Setup, x: Int, steps: Int) {
+  require not setup.layout.region.x.has(x)
+  claim setup.is_silent(x, steps)
+
+  unfold setup.is_silent(x, steps)
+}
+
+proof fn silent_row_is_zeros(setup: Setup, x: Int, z: Int, steps: Int) {
+  require setup.is_silent(x, steps), setup.layout.region.z.has(z)
+  claim identical(setup.row_after(x, z, steps), setup.row_of_zeros())
+
+  unfold setup.is_silent(x, steps)
+  unfold setup.row_after(x, z, steps)
+  prove identical(setup.sheet_row_after(x, z, steps), setup.row_of_zeros().even)
+  prove identical(setup.sheet_row_after(x, z, steps - 1), setup.row_of_zeros().even)
+}
+
+spec fn Setup.row_of_zeros(self) -> Row {
+  zeros = range_list(0, @layout.row_size).map(_ => silent)
+  Row { even: zeros, odd: zeros }
+}
