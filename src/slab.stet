@@ -4,7 +4,7 @@
 // the field. Toward each neighbor it has a private halo of `depth` planes. Those are used up by the
 // end of a round, so it refills them with copies of its own outer planes, and sends them to the
 // neighbor to be that slab's next halo.
-part proofs/slab_model, proofs/slab_silence, proofs/slab_wavefront
+part proofs/slab_model, proofs/slab_silence, proofs/slab_wavefront, proofs/slab_round
 
 import ./folded { FoldedGrid, Place, Vector, silent }
 import ./grid { lanes }
@@ -63,7 +63,16 @@ fn Setup.row_start(self, z: Int, steps: Int) -> Int {
 }
 
 fn Setup.silent_planes(self, count: Int) -> List<Plane> {
-  List.filled_by(count, _ => List.filled(plane_size(@layout.region), silent))
+  claim result.size == max(count, 0)
+  claim every plane in result {
+    is_zeros(plane) and plane.size == @offset(@layout.region.z.end + 1, 1)
+  }
+
+  claim @are_planes(result)
+
+  planes = List.filled_by(count, _ => List.filled(plane_size(@layout.region), silent))
+  prove every plane in planes { @is_plane(plane) } by { zeros_are_a_plane(self, plane, 0) }
+  planes
 }
 
 fn Setup.microphones_in(self, planes: Span) -> [Microphone] {
@@ -133,8 +142,16 @@ pub fn Round.planes_given_up(self) -> Int {
 pub type Slab { first: Int, planes: List<Plane> }
 
 pub fn Slab.new(setup: Setup, core: Span) -> Slab {
+  spec wanted = setup.with_halos(core, setup.plan.depth)
+  claim if wanted.start <= wanted.end { result.is_run(setup, wanted.start, wanted.end, 0) }
+
   held = core.grown(setup.plan.depth, Span { start: -1, end: setup.layout.region.x.end + 1 })
-  Slab { first: held.start, planes: setup.silent_planes(held.size()) }
+  planes = setup.silent_planes(held.size())
+  prove every at, plane in planes { setup.is_plane_after(plane, held.start + at, 0) } by {
+    zeros_are_a_plane(setup, plane, held.start + at)
+  }
+
+  Slab { first: held.start, planes }
 }
 
 pub fn Slab.take_planes(edit self, core: Span) -> List<Plane> {
@@ -144,6 +161,15 @@ pub fn Slab.take_planes(edit self, core: Span) -> List<Plane> {
 
 // Adds the halos that came from the neighbors, and outside them, room for the planes given up.
 fn Slab.receive(edit self, setup: Setup, round: Round, take received: Halos) {
+  spec held = setup.with_halos(round.core, setup.plan.depth)
+  claim if (old self).is_ready(setup, round, received) {
+    setup.are_planes(@planes)
+      and @has_room(setup, round)
+      and @first <= held.start
+      and held.end <= @first + @planes.size
+      and every x in held.start..held.end { setup.is_plane_after(@plane(x), x, round.first_step) }
+  }
+
   Halos { front, back, spare } = take received
   var room = spare
   room.append(setup.silent_planes(round.planes_given_up() - room.size))
@@ -158,6 +184,22 @@ fn Slab.receive(edit self, setup: Setup, round: Round, take received: Halos) {
 
 // Gives up all but the core and the walls. The planes nearest to the core hold the copies.
 fn Slab.send(edit self, core: Span, for_front: Span, for_back: Span, hall: Span) -> Halos {
+  spec was = old self
+  spec start = if core.start > hall.start { core.start } else { was.first }
+  spec end = if core.end < hall.end { core.end } else { was.first + was.planes.size }
+  claim @first == start, @planes.size == end - start
+  claim every at, plane in @planes { identical(plane, was.plane(start + at)) }
+  claim result.front.size == if core.start > hall.start { for_front.size() } else { 0 }
+  claim every at, plane in result.front {
+    identical(plane, was.plane(core.start - for_front.size() + at))
+  }
+
+  claim result.back.size == if core.end < hall.end { for_back.size() } else { 0 }
+  claim every at, plane in result.back { identical(plane, was.plane(core.end + at)) }
+  claim every setup: Setup {
+    if setup.are_planes(was.planes) { setup.are_planes(result.spare) }
+  }
+
   var sent = Halos {}
   if core.end < hall.end {
     sent.spare = @planes.split_off(core.end + for_back.size() - @first)
@@ -327,15 +369,64 @@ inline fn Slab.record(
   }
 }
 
-// Copies both sheets' rows from each of these planes to the one that's `shift` further back.
-fn Slab.copy_rows(edit self, setup: Setup, planes: Span, rows: Span, shift: Int) {
-  for x in planes.start..planes.end {
-    @planes.edit_two(x - @first, x + shift - @first, (from, to) => {
-      for sheet in 0..2 {
-        (start, end) = (setup.row_start(rows.start, sheet), setup.row_start(rows.end, sheet))
-        to[start..end].copy_from(from[start..end])
+// Copies these rows of both sheets.
+inline fn Setup.copy_rows(self, from: [Vector], edit to: [Vector], rows: Span) {
+  spec is_ready = @is_plane(old to) and 0 <= rows.start <= rows.end <= @layout.region.z.end
+  claim if is_ready {
+    @is_plane(to) and every z in 0..@layout.region.z.end {
+      identical(@row(to, z), @row(if rows.has(z) { from } else { old to }, z))
+    }
+  }
+
+  for sheet in 0..2 {
+    invariant if is_ready {
+      @is_plane(to) and every z in 0..@layout.region.z.end {
+        every other in 0..2 {
+          identical(
+            @sheet_row(to, z, other),
+            @sheet_row(if other < sheet and rows.has(z) { from } else { old to }, z, other),
+          )
+        }
       }
-    })
+    }
+
+    spec was = to
+    (start, end) = (@row_start(rows.start, sheet), @row_start(rows.end, sheet))
+    to[start..end].copy_from(from[start..end])
+    proof if is_ready {
+      prove @is_sheet_copied(from, was, to, rows, sheet)
+      still_a_plane(self, was, to, rows, sheet)
+      prove every z in 0..@layout.region.z.end {
+        every other in 0..2 {
+          identical(
+            @sheet_row(to, z, other),
+            @sheet_row(if other == sheet and rows.has(z) { from } else { was }, z, other),
+          )
+        }
+      } by {
+        row_is_copied(self, from, was, to, rows, sheet, z, other)
+      }
+    }
+  }
+}
+
+// Copies some rows from each of these planes to the one that's `shift` further back.
+fn Slab.copy_rows(edit self, setup: Setup, planes: Span, rows: Span, shift: Int) {
+  spec is_ready = setup.are_planes(old @planes)
+    and 0 <= rows.start <= rows.end <= setup.layout.region.z.end
+    and shift.abs() >= planes.end - planes.start
+  claim if is_ready {
+    @has_copied(setup, old self, planes.start, planes.end, rows, shift)
+  }
+
+  for x in planes.start..planes.end {
+    invariant if is_ready { @has_copied(setup, old self, planes.start, x, rows, shift) }
+
+    @planes.edit_two(
+      x - @first,
+      x + shift - @first,
+      (from, to) => setup.copy_rows(from, edit to, rows),
+    )
   }
 }
 
@@ -495,6 +586,94 @@ fn Slab.advance_strip(
   }
 }
 
+// Takes one strip of rows through a round. `for_front` and `for_back` are the planes that the
+// neighbors need. They're copied as soon as they're finished, while they're still in cache.
+inline fn Slab.finish_strip(
+  edit self,
+  setup: Setup,
+  round: Round,
+  strip: Span,
+  for_front: Span,
+  for_back: Span,
+  edit samples: [F32],
+) {
+  spec is_ready = setup.allows(round)
+    and setup.are_outer(round, for_front, for_back)
+    and 0 <= strip.start < setup.layout.region.z.end + round.depth - 1
+    and strip.end == strip.start + setup.plan.strip
+    and (old self).has_done_strips(setup, round, for_front, for_back, strip.start)
+  claim if is_ready {
+    @has_done_strips(setup, round, for_front, for_back, strip.end)
+  }
+
+  (core, last_lag) = (round.core, round.depth - 1)
+  finished = leaning(strip, last_lag, setup.layout.region.z.end)
+  (pause, end) = (for_front.end + last_lag, core.end + last_lag)
+  spec steps = round.first_step + round.depth
+
+  @advance_strip(
+    setup,
+    round,
+    strip,
+    Span { start: core.start - last_lag, end: pause },
+    edit samples,
+  )
+  spec paused = self
+  prove if is_ready { setup.are_planes(@planes) } by {
+    unfold @is_at(setup, round, wavefront(strip, pause, 0))
+  }
+
+  @copy_rows(setup, for_front, finished, -for_front.size())
+  proof if is_ready {
+    prove paused.has_copies(setup, for_front, -for_front.size(), strip.start - last_lag, steps)
+    prove paused.has_copies(setup, for_back, for_back.size(), strip.start - last_lag, steps)
+    copies_are_made(
+      setup,
+      paused,
+      self,
+      round,
+      wavefront(strip, pause, 0),
+      for_front,
+      finished,
+      -for_front.size(),
+      strip.start - last_lag,
+    )
+    prove @has_copies(setup, for_back, for_back.size(), strip.start - last_lag, steps)
+  }
+
+  @advance_strip(setup, round, strip, Span { start: pause, end }, edit samples)
+  spec ended = self
+  prove if is_ready { setup.are_planes(@planes) } by {
+    unfold @is_at(setup, round, wavefront(strip, end, 0))
+  }
+
+  @copy_rows(setup, for_back, finished, for_back.size())
+  proof if is_ready {
+    prove ended.has_copies(setup, for_front, -for_front.size(), finished.end, steps)
+    prove ended.has_copies(setup, for_back, for_back.size(), strip.start - last_lag, steps)
+    copies_are_made(
+      setup,
+      ended,
+      self,
+      round,
+      wavefront(strip, end, 0),
+      for_back,
+      finished,
+      for_back.size(),
+      strip.start - last_lag,
+    )
+    prove @has_copies(setup, for_front, -for_front.size(), finished.end, steps)
+    next_strip_is_idle(setup, round, strip)
+    slab_moves_on(
+      setup,
+      self,
+      round,
+      wavefront(strip, end, 0),
+      round.strip_start(strip.end, setup.plan.strip),
+    )
+  }
+}
+
 // Takes the slab through a round, a strip of rows at a time from the floor up. It's given the halos
 // that its neighbors sent after the last round, and returns those for them to use in the next.
 pub fn Slab.advance(
@@ -503,40 +682,42 @@ pub fn Slab.advance(
   round: Round,
   take received: Halos,
 ) -> (Recording, Halos) {
+  spec is_ready = (old self).is_ready(setup, round, old received)
+  spec kept = setup.kept(round.core)
+  spec steps = round.first_step + round.depth
+  claim if is_ready {
+    @is_run(setup, kept.start, kept.end, steps) and setup.are_sent(round, result.1)
+  }
+
   @receive(setup, round, received)
 
   // A neighbor that takes over some of the core needs those planes as well as its halo.
-  (region, core, last_lag) = (setup.layout.region, round.core, round.depth - 1)
-  reach = setup.plan.depth
+  (region, core, reach) = (setup.layout.region, round.core, setup.plan.depth)
   for_front = Span { ..core, end: if core.start > 0 { round.next_core.start + reach } else { 0 } }
   for_back = Span {
     ..core,
     start: if core.end < region.x.end { round.next_core.end - reach } else { core.end },
   }
 
-  var samples = List.filled(round.depth * setup.microphones_in(core).size, F32(0))
-  for bottom in 0..region.z.end + last_lag by setup.plan.strip {
-    strip = Span { start: bottom, end: bottom + setup.plan.strip }
-    finished = leaning(strip, last_lag, region.z.end)
+  var samples = List.filled(round.depth * setup.microphones_in(core).size, F32(0)), bottom = 0
+  proof if is_ready { round_begins(setup, self, round) }
+  while bottom < region.z.end + round.depth - 1 {
+    invariant if is_ready { @has_done_strips(setup, round, for_front, for_back, bottom) }
 
-    // The outer planes are copied as soon as they're finished, while they're still in cache.
-    pause = for_front.end + last_lag
-    @advance_strip(
-      setup,
-      round,
-      strip,
-      Span { start: core.start - last_lag, end: pause },
-      edit samples,
-    )
-    @copy_rows(setup, for_front, finished, -for_front.size())
-    @advance_strip(
-      setup,
-      round,
-      strip,
-      Span { start: pause, end: core.end + last_lag },
-      edit samples,
-    )
-    @copy_rows(setup, for_back, finished, for_back.size())
+    strip = Span { start: bottom, end: bottom + setup.plan.strip }
+    @finish_strip(setup, round, strip, for_front, for_back, edit samples)
+    bottom = strip.end
+  }
+
+  proof if is_ready {
+    round_ends(setup, self, round, round.strip_start(bottom, setup.plan.strip))
+    prove every x in core.start - for_front.size()..core.start {
+      setup.is_plane_after(@plane(x), x + for_front.size(), steps)
+    }
+
+    prove every x in core.end..core.end + for_back.size() {
+      setup.is_plane_after(@plane(x), x - for_back.size(), steps)
+    }
   }
 
   (Recording { core, samples }, @send(core, for_front, for_back, region.x))

@@ -10,14 +10,14 @@ pub spec fn Setup.allows(self, round: Round) -> Bool {
     and (if core.start == 0 {
       next.start == 0
     } else {
-      halo <= core.start
+      2 * halo <= core.start
         and core.start - halo <= next.start <= core.start + halo
         and next.start + halo <= core.end
     })
     and (if core.end == length {
       next.end == length
     } else {
-      core.end + halo <= length
+      core.end + 2 * halo <= length
         and core.end - halo <= next.end <= core.end + halo
         and core.start <= next.end - halo
     })
@@ -45,15 +45,13 @@ spec fn Round.steps_taken(self, at: Wavefront, x: Int, z: Int) -> Int {
 
 // Whether it's a halo's row that no later step reads, so that it can take a copy for a neighbor.
 spec fn Round.is_spent(self, at: Wavefront, x: Int, z: Int) -> Bool {
-  is_passed = z <= at.bottom - @depth
-  (x >= @core.end and is_passed)
-    or (x < @core.start
-      and (is_passed or (z <= at.top - @depth and at.lead >= @core.start + @depth)))
+  last_read = if x < @core.start { @core.start + @depth - 1 } else { @core.end + @depth - 2 }
+  distance(@core, x) > 0 and z <= (if at.lead > last_read { at.top } else { at.bottom }) - @depth
 }
 
 spec fn Slab.row(self, setup: Setup, x: Int, z: Int) -> Row { setup.row(@plane(x), z) }
 
-spec fn Setup.are_planes(self, planes: [Plane]) -> Bool {
+pub spec fn Setup.are_planes(self, planes: [Plane]) -> Bool {
   every plane in planes { @is_plane(plane) }
 }
 

@@ -1,0 +1,327 @@
+// What a slab needs for a round, and what it has afterward.
+part of slab
+
+// Whether these are the planes from `first` on, after this many steps.
+pub spec fn Setup.is_run(self, planes: [Plane], first: Int, steps: Int) -> Bool {
+  every at, plane in planes { @is_plane_after(plane, first + at, steps) }
+}
+
+// Whether it has just the planes from `start` up to `end`, after this many steps.
+pub spec fn Slab.is_run(self, setup: Setup, start: Int, end: Int, steps: Int) -> Bool {
+  @first == start and @planes.size == end - start and setup.is_run(@planes, start, steps)
+}
+
+pub spec fn Round.given_up(self) -> Int {
+  max(@next_core.start - @core.start, 0) + max(@core.end - @next_core.end, 0)
+}
+
+// Whether a slab and the planes that it's given make up its core and both halos.
+pub spec fn Slab.is_ready(self, setup: Setup, round: Round, received: Halos) -> Bool {
+  (held, steps) = (setup.with_halos(round.core, setup.plan.depth), round.first_step)
+  (start, end) = (held.start + received.front.size, held.end - received.back.size)
+  setup.allows(round)
+    and @is_run(setup, start, end, steps)
+    and setup.is_run(received.front, held.start, steps)
+    and setup.is_run(received.back, end, steps)
+    and setup.are_planes(received.spare)
+    and received.spare.size <= round.given_up()
+}
+
+// How many planes go to the slab in front after a round: its next halo, and any that it takes over.
+pub spec fn Setup.sent_front(self, round: Round) -> Int {
+  if round.core.start > 0 { round.next_core.start + @plan.depth - round.core.start } else { 0 }
+}
+
+pub spec fn Setup.sent_back(self, round: Round) -> Int {
+  if round.core.end < @layout.region.x.end {
+    round.core.end - round.next_core.end + @plan.depth
+  } else {
+    0
+  }
+}
+
+// Whether these are what the neighbors need after the round.
+pub spec fn Setup.are_sent(self, round: Round, sent: Halos) -> Bool {
+  steps = round.first_step + round.depth
+  sent.front.size == @sent_front(round)
+    and @is_run(sent.front, round.core.start, steps)
+    and sent.back.size == @sent_back(round)
+    and @is_run(sent.back, round.core.end - sent.back.size, steps)
+    and @are_planes(sent.spare)
+}
+
+// What a slab keeps between rounds is its core, and any wall beside it.
+pub spec fn Setup.kept(self, core: Span) -> Held {
+  length = @layout.region.x.end
+  Held {
+    start: if core.start > 0 { core.start } else { -1 },
+    end: if core.end < length { core.end } else { length + 1 },
+  }
+}
+
+// Whether it has room beside its core for the copies, and nothing past a wall.
+spec fn Slab.has_room(self, setup: Setup, round: Round) -> Bool {
+  (core, end) = (round.core, @first + @planes.size)
+  (if core.start > 0 { @first <= core.start - setup.sent_front(round) } else { @first == -1 })
+    and (if core.end < setup.layout.region.x.end {
+      end >= core.end + setup.sent_back(round)
+    } else {
+      end == core.end + 1
+    })
+}
+
+// Whether the rows below `top` of these planes are finished, and copied `shift` further back.
+spec fn Slab.has_copies(
+  self,
+  setup: Setup,
+  planes: Span,
+  shift: Int,
+  top: Int,
+  steps: Int,
+) -> Bool {
+  every x in planes.start + shift..planes.end + shift {
+    every z in 0..min(top, setup.layout.region.z.end) {
+      identical(@row(setup, x, z), setup.row_after(x - shift, z, steps))
+    }
+  }
+}
+
+// Whether it differs from `was` only in that these rows of these planes were copied.
+spec fn Slab.has_copied(
+  self,
+  setup: Setup,
+  was: Slab,
+  start: Int,
+  end: Int,
+  rows: Span,
+  shift: Int,
+) -> Bool {
+  @first == was.first
+    and @planes.size == was.planes.size
+    and setup.are_planes(@planes)
+    and every x in @first..@first + @planes.size {
+      every z in 0..setup.layout.region.z.end {
+        identical(
+          @row(setup, x, z),
+          was.row(setup, if start <= x - shift < end and rows.has(z) { x - shift } else { x }, z),
+        )
+      }
+    }
+}
+
+// Whether these rows of one sheet are those of `from`, and nothing else has changed.
+spec fn Setup.is_sheet_copied(
+  self,
+  from: [Vector],
+  was: [Vector],
+  plane: [Vector],
+  rows: Span,
+  sheet: Int,
+) -> Bool {
+  (start, end) = (@offset(rows.start, sheet), @offset(rows.end, sheet))
+  is_same_outside(was, plane, start, end)
+    and 0 <= start
+    and end <= plane.size
+    and end <= from.size
+    and every at in start..end { identical(plane[at], from[at]) }
+}
+
+proof fn row_is_copied(
+  setup: Setup,
+  from: [Vector],
+  was: [Vector],
+  plane: [Vector],
+  rows: Span,
+  written: Int,
+  z: Int,
+  sheet: Int,
+) {
+  require 0 <= rows.start <= rows.end <= setup.layout.region.z.end,
+    0 <= written <= 1,
+    0 <= sheet <= 1
+  require setup.layout.region.z.has(z), setup.is_sheet_copied(from, was, plane, rows, written)
+  claim identical(
+    setup.sheet_row(plane, z, sheet),
+    setup.sheet_row(if sheet == written and rows.has(z) { from } else { was }, z, sheet),
+  )
+
+  if sheet == written and rows.has(z) {
+    prove setup.offset(rows.start, sheet) <= setup.offset(z, sheet)
+    prove setup.offset(z, sheet) + setup.layout.row_size <= setup.offset(rows.end, sheet)
+    prove every k in 0..setup.layout.row_size {
+      identical(setup.sheet_row(plane, z, sheet)[k], setup.sheet_row(from, z, sheet)[k])
+    }
+  } else {
+    other_row_is_kept(setup, was, plane, rows, written, z, sheet)
+  }
+}
+
+proof fn zeros_are_a_plane(setup: Setup, plane: [Vector], x: Int) {
+  require is_zeros(plane), plane.size == setup.offset(setup.layout.region.z.end + 1, 1)
+  claim setup.is_plane_after(plane, x, 0)
+
+  unfold setup.is_plane(plane)
+  silent_at_first(setup, x)
+  prove every z in 0..setup.layout.region.z.end {
+    identical(setup.row(plane, z), setup.row_after(x, z, 0))
+  } by {
+    silent_row_is_zeros(setup, x, z, 0)
+    unfold setup.row(plane, z)
+    prove identical(setup.sheet_row(plane, z, 0), setup.row_of_zeros().even)
+    prove identical(setup.sheet_row(plane, z, 1), setup.row_of_zeros().even)
+  }
+}
+
+// Where a strip's wavefront starts.
+spec fn Round.strip_start(self, bottom: Int, strip: Int) -> Wavefront {
+  Wavefront { bottom, top: bottom + strip, lead: @core.start - @depth + 1, lag: 0 }
+}
+
+proof fn round_begins(setup: Setup, own: Slab, round: Round) {
+  spec held = setup.with_halos(round.core, round.depth)
+
+  require setup.allows(round),
+    setup.are_planes(own.planes),
+    own.first <= held.start,
+    held.end <= own.first + own.planes.size
+  require every x in held.start..held.end {
+    setup.is_plane_after(own.plane(x), x, round.first_step)
+  }
+
+  claim own.is_at(setup, round, round.strip_start(0, setup.plan.strip))
+
+  (at, steps) = (round.strip_start(0, setup.plan.strip), round.first_step)
+  prove every x in held.start..held.end {
+    every z in 0..setup.layout.region.z.end { own.row_is_at(setup, round, at, x, z) }
+  } by {
+    prove identical(own.row(setup, x, z), setup.row_after(x, z, steps))
+    if 0 <= x < setup.layout.region.x.end {
+      prove round.steps_taken(at, x, z) == round.silent_steps(x)
+      if round.silent_steps(x) > 0 {
+        plane_stays_silent(setup, round.loud, steps, x, round.silent_steps(x))
+        silent_row_is_zeros(setup, x, z, steps)
+        silent_row_is_zeros(setup, x, z, steps + round.silent_steps(x))
+      }
+    } else {
+      wall_is_silent(setup, x, steps)
+      silent_row_is_zeros(setup, x, z, steps)
+    }
+  }
+
+  unfold own.is_at(setup, round, at)
+}
+
+// A strip ends where the next begins.
+proof fn next_strip_is_idle(setup: Setup, round: Round, strip: Span) {
+  require setup.allows(round), 0 <= strip.start < strip.end
+
+  spec from = wavefront(strip, round.core.end + round.depth - 1, 0)
+  claim setup.is_idle(round, from, round.strip_start(strip.end, setup.plan.strip))
+
+  unfold setup.is_idle(round, from, round.strip_start(strip.end, setup.plan.strip))
+}
+
+// Finished rows are copied, and only onto rows that are spent.
+proof fn copies_are_made(
+  setup: Setup,
+  was: Slab,
+  own: Slab,
+  round: Round,
+  at: Wavefront,
+  planes: Span,
+  rows: Span,
+  shift: Int,
+  copied: Int,
+) {
+  spec steps = round.first_step + round.depth
+
+  require setup.allows(round),
+    was.is_at(setup, round, at),
+    0 <= rows.start <= rows.end <= setup.layout.region.z.end
+  require round.core.start <= planes.start <= planes.end <= round.core.end,
+    rows.start <= max(copied, 0)
+  require own.first <= planes.start + shift, planes.end + shift <= own.first + own.planes.size
+  require 0 <= planes.start + shift, planes.end + shift <= setup.layout.region.x.end
+  require own.has_copied(setup, was, planes.start, planes.end, rows, shift)
+  require was.has_copies(setup, planes, shift, copied, steps)
+  require every x in planes.start..planes.end {
+    every z in rows.start..rows.end {
+      round.steps_taken(at, x, z) == round.depth and round.is_spent(at, x + shift, z)
+    }
+  }
+
+  claim own.is_at(setup, round, at), own.has_copies(setup, planes, shift, rows.end, steps)
+
+  held = setup.with_halos(round.core, round.depth)
+  unfold was.is_at(setup, round, at)
+  prove every x in held.start..held.end {
+    every z in 0..setup.layout.region.z.end { own.row_is_at(setup, round, at, x, z) }
+  } by {
+    prove was.row_is_at(setup, round, at, x, z)
+    if planes.start <= x - shift < planes.end and rows.has(z) {
+      prove round.steps_taken(at, x - shift, z) == round.depth and round.is_spent(at, x, z)
+    }
+  }
+
+  unfold own.is_at(setup, round, at)
+  prove every x in planes.start + shift..planes.end + shift {
+    every z in 0..rows.end {
+      identical(own.row(setup, x, z), setup.row_after(x - shift, z, steps))
+    }
+  } by {
+    if rows.has(z) {
+      prove round.steps_taken(at, x - shift, z) == round.depth
+      prove was.row_is_at(setup, round, at, x - shift, z)
+    }
+  }
+}
+
+proof fn round_ends(setup: Setup, own: Slab, round: Round, at: Wavefront) {
+  require setup.allows(round),
+    own.is_at(setup, round, at),
+    at.bottom >= setup.layout.region.z.end + round.depth - 1
+
+  spec kept = setup.kept(round.core)
+  spec steps = round.first_step + round.depth
+  claim setup.are_planes(own.planes),
+    own.first <= kept.start,
+    kept.end <= own.first + own.planes.size
+  claim every x in kept.start..kept.end { setup.is_plane_after(own.plane(x), x, steps) }
+
+  unfold own.is_at(setup, round, at)
+  prove every x in kept.start..kept.end {
+    every z in 0..setup.layout.region.z.end {
+      identical(own.row(setup, x, z), setup.row_after(x, z, steps))
+    }
+  } by {
+    prove own.row_is_at(setup, round, at, x, z)
+    if not (0 <= x < setup.layout.region.x.end) {
+      wall_is_silent(setup, x, steps)
+      silent_row_is_zeros(setup, x, z, steps)
+    }
+  }
+}
+
+// Whether these are the core's planes that the two neighbors need.
+spec fn Setup.are_outer(self, round: Round, for_front: Span, for_back: Span) -> Bool {
+  for_front.start == round.core.start
+    and for_front.end == round.core.start + @sent_front(round)
+    and for_back.end == round.core.end
+    and for_back.start == round.core.end - @sent_back(round)
+}
+
+// Whether the strips below `bottom` are done, and their finished rows are copied for the neighbors.
+spec fn Slab.has_done_strips(
+  self,
+  setup: Setup,
+  round: Round,
+  for_front: Span,
+  for_back: Span,
+  bottom: Int,
+) -> Bool {
+  (top, steps) = (bottom - round.depth + 1, round.first_step + round.depth)
+  @has_room(setup, round)
+    and @is_at(setup, round, round.strip_start(bottom, setup.plan.strip))
+    and @has_copies(setup, for_front, for_front.start - for_front.end, top, steps)
+    and @has_copies(setup, for_back, for_back.end - for_back.start, top, steps)
+}
