@@ -4,7 +4,11 @@
 // the field. Toward each neighbor it has a private halo of `depth` planes. Those are used up by the
 // end of a round, so it refills them with copies of its own outer planes, and sends them to the
 // neighbor to be that slab's next halo.
-part proofs/slab_model, proofs/slab_silence, proofs/slab_wavefront, proofs/slab_round
+part proofs/slab_model
+part proofs/slab_silence
+part proofs/slab_wavefront
+part proofs/slab_round
+part proofs/slab_samples
 
 import ./folded { FoldedGrid, Place, Vector, silent }
 import ./grid { lanes }
@@ -30,11 +34,27 @@ pub type Setup {
   pub readonly plan: SlabPlan,
   pub readonly steps: Size,
   pub readonly source: Cell,
+  pub readonly seats: List<Cell>,
   pulse: List<F32>,
   microphones: List<Microphone>,  // These are in order of x.
   microphones_before: List<Int>,  // For each x, and for the hall's length.
 }
   claim @layout.region.has(@source), @plan.fits(@layout.region)
+  // Each seat has a microphone, and each microphone is at its seat.
+  claim every seat in 0..@seats.size {
+    any microphone in @microphones { microphone.seat == seat }
+  }
+  claim every microphone in @microphones {
+    @seats.get(microphone.seat) == microphone.cell
+      and @layout.region.has(microphone.cell)
+      and microphone.place.vector == microphone.cell.y % @layout.row_size
+      and microphone.place.lane == microphone.cell.y / @layout.row_size
+  }
+  claim @microphones_before.size == @layout.region.x.end + 1
+  claim every x, count in @microphones_before {
+    0 <= count <= @microphones.size
+      and every index, microphone in @microphones { (index < count) == (microphone.cell.x < x) }
+  }
 
 pub fn Setup.new(room: Hall, steps: Size, plan: SlabPlan) -> Setup {
   proved require plan.fits(room.region)
@@ -52,7 +72,8 @@ pub fn Setup.new(room: Hall, steps: Size, plan: SlabPlan) -> Setup {
   })
 
   pulse = simulation.pulse(room, layout.gain(source.x, source.y, source.z), steps)
-  Setup { layout, plan, steps, source, pulse, microphones, microphones_before }
+  seats = room.seats.map(seat => seat.cell)
+  Setup { layout, plan, steps, source, seats, pulse, microphones, microphones_before }
 }
 
 // Where a row is in its plane, after `steps` steps.
@@ -80,17 +101,80 @@ fn Setup.microphones_in(self, planes: Span) -> [Microphone] {
 }
 
 // What one slab's seats heard in a round, in a row for each step.
-pub type Recording { core: Span, samples: List<F32> }
+pub type Recording { pub readonly round: Round, samples: List<F32> }
+
+// Fills in every seat's sample for one step of a round.
+fn Setup.merge_step(self, recordings: [Recording], lag: Int, edit row: [F32]) {
+  spec first_step = recordings.first()?.round.first_step else 0
+  spec depth = recordings.first()?.round.depth else 0
+  spec is_ready = @are_complete(recordings, first_step, depth)
+    and 0 <= lag < depth
+    and (old row).size == @seats.size
+  claim if is_ready { @is_heard(row, first_step + lag + 1) }
+
+  for k, recording in recordings {
+    invariant if is_ready {
+      @has_merged(
+        row,
+        if k == 0 { 0 } else { @count_before(recordings[k - 1].round.core.end) },
+        first_step + lag + 1,
+      )
+    }
+
+    owned = @microphones_in(recording.round.core)
+    heard = recording.samples.chunk(lag, owned.size)
+    prove if is_ready {
+      every at, sample in heard {
+        identical(sample, @pressure(owned[at].cell, first_step + lag + 1))
+      }
+    } by {
+      unfold @is_complete(recording)
+      prove identical(heard, table_row(recording.samples, owned.size, lag)) by {
+        unfold table_row(recording.samples, owned.size, lag)
+      }
+    }
+
+    for at, sample in heard {
+      invariant if is_ready {
+        @has_merged(row, @count_before(recording.round.core.start) + at, first_step + lag + 1)
+      }
+
+      row[owned[at].seat] = sample
+    }
+  }
+
+  proof if is_ready { unfold @is_heard(row, first_step + lag + 1) }
+}
 
 // Adds a row to `samples` for each step of a round, given every slab's recording of it.
 pub fn Setup.merge(self, recordings: [Recording], edit samples: List<F32>) {
-  (seats, start) = (@microphones.size, samples.size)
-  samples.grow_by(recordings.sum(recording => recording.samples.size), 0.0)
-  for recording in recordings {
-    owned = @microphones_in(recording.core)
-    for step in 0..(samples.size - start) / seats {
-      edit row = samples[start..].chunk(step, seats)
-      for at, sample in recording.samples.chunk(step, owned.size) { row[owned[at].seat] = sample }
+  spec first_step = recordings.first()?.round.first_step else 0
+  spec depth = recordings.first()?.round.depth else 0
+  spec is_ready = @are_complete(recordings, first_step, depth)
+  claim samples.size >= (old samples).size and identical(samples[..(old samples).size], old samples)
+  claim if recordings.is_empty() { identical(samples, old samples) }
+  claim if is_ready { @are_heard(samples[(old samples).size..], first_step, depth) }
+
+  (seats, start, steps) = (@seats.size, samples.size, recordings.first()?.round.depth else 0)
+  samples.grow_by(steps * seats, 0.0)
+  for lag in 0..steps {
+    invariant identical(samples[..start], old samples)
+    invariant if is_ready {
+      every done in 0..lag {
+        @is_heard(table_row(samples[start..], seats, done), first_step + done + 1)
+      }
+    }
+
+    spec was = samples[start..]
+    @merge_step(recordings, lag, edit samples[start..].chunk(lag, seats))
+    proof if is_ready {
+      prove is_only_change(was, samples[start..], seats, lag)
+      unfold table_row(samples[start..], seats, lag)
+      prove every done in 0..lag {
+        identical(table_row(samples[start..], seats, done), table_row(was, seats, done))
+      } by {
+        other_samples_are_kept(was, samples[start..], seats, lag, done)
+      }
     }
   }
 }
@@ -360,10 +444,38 @@ inline fn Slab.record(
   step: Int,
   edit samples: [F32],
 ) {
+  spec is_ready = 0 <= core.start <= x < core.end <= setup.layout.region.x.end
+    and step >= 0
+    and (old samples).size == setup.owned(core)
+    and setup.is_plane(@plane(x))
+    and every z in rows.start..rows.end {
+      identical(@row(setup, x, z), setup.row_after(x, z, step + 1))
+    }
+
+  claim if is_ready { setup.is_recorded(core, x, rows, step, old samples, samples) }
+
   skipped = setup.microphones_before[x] - setup.microphones_before[core.start]
   for index, microphone in setup.microphones_in(Span { start: x, end: x + 1 }) {
+    invariant if is_ready {
+      every other, sample in samples {
+        cell = setup.microphones[setup.count_before(core.start) + other].cell
+        identical(
+          sample,
+          if skipped <= other < skipped + index and rows.has(cell.z) {
+            setup.pressure(cell, step + 1)
+          } else {
+            (old samples)[other]
+          },
+        )
+      }
+    }
+
     if rows.has(microphone.cell.z) {
       at = setup.row_start(microphone.cell.z, step + 1) + microphone.place.vector
+      proof if is_ready {
+        read_when_ready(setup, @plane(x), x, microphone.cell.z, microphone.place.vector, step + 1)
+      }
+
       samples[skipped + index] = @planes[x - @first][at][microphone.place.lane]
     }
   }
@@ -485,15 +597,19 @@ inline fn Slab.take_stage(
   spec is_ready = setup.allows(round)
     and setup.is_stage(round, strip, stage)
     and (old self).is_at(setup, round, from)
+    and setup.has_samples(round, from, old samples)
+    and seats == setup.owned(round.core)
   claim if is_ready {
     @is_at(setup, round, to) and @has_kept(setup, old self, lead - stage.lag, stage.rows.start)
   }
+
+  claim if is_ready { setup.has_samples(round, to, samples) }
 
   (x, rows, step) = (lead - stage.lag, stage.rows, round.first_step + stage.lag)
   if not stage.planes.has(x) {
     proof if is_ready {
       skipped_stage_is_idle(setup, round, strip, stage, lead)
-      slab_moves_on(setup, self, round, from, to)
+      moves_on(setup, self, samples, round, from, to)
     }
 
     return
@@ -508,6 +624,12 @@ inline fn Slab.take_stage(
   // Only a seat's owner records it.
   if round.core.has(x) {
     @record(setup, round.core, x, rows, step, edit samples.chunk(stage.lag, seats))
+  }
+
+  proof if is_ready {
+    unfold table_row(old samples, seats, stage.lag)
+    unfold table_row(samples, seats, stage.lag)
+    stage_is_recorded(setup, round, strip, stage, lead, old samples, samples)
   }
 }
 
@@ -527,12 +649,17 @@ fn Slab.advance_strip(
     and strip.start < setup.layout.region.z.end + round.depth - 1
     and leads.start <= leads.end
     and (old self).is_at(setup, round, wavefront(strip, leads.start, 0))
-  claim if is_ready { @is_at(setup, round, wavefront(strip, leads.end, 0)) }
+    and setup.has_samples(round, wavefront(strip, leads.start, 0), old samples)
+  claim if is_ready {
+    @is_at(setup, round, wavefront(strip, leads.end, 0))
+      and setup.has_samples(round, wavefront(strip, leads.end, 0), samples)
+  }
+
   claim if is_ready {
     @has_kept(setup, old self, leads.start - round.depth + 1, strip.start - round.depth + 1)
   }
 
-  (region, seats) = (setup.layout.region, samples.size / round.depth)
+  (region, seats) = (setup.layout.region, setup.microphones_in(round.core).size)
   reached = round.loud.grown(round.depth, region.x)
   stages = setup.stages(round, strip)
   first = min(max(leads.start, reached.start), leads.end)
@@ -540,20 +667,32 @@ fn Slab.advance_strip(
   spec first_lag = max(strip.start - region.z.end + 1, 0)
   proof if is_ready {
     silent_leads_are_idle(setup, round, strip, leads.start, first)
-    slab_moves_on(setup, self, round, wavefront(strip, leads.start, 0), wavefront(strip, first, 0))
+    moves_on(
+      setup,
+      self,
+      samples,
+      round,
+      wavefront(strip, leads.start, 0),
+      wavefront(strip, first, 0),
+    )
   }
 
   for lead in first..end {
-    invariant if is_ready { @is_at(setup, round, wavefront(strip, lead, 0)) }
+    invariant if is_ready {
+      @is_at(setup, round, wavefront(strip, lead, 0))
+        and setup.has_samples(round, wavefront(strip, lead, 0), samples)
+    }
+
     invariant if is_ready {
       @has_kept(setup, old self, leads.start - round.depth + 1, strip.start - round.depth + 1)
     }
 
     proof if is_ready {
       empty_lags_are_idle(setup, round, strip, lead)
-      slab_moves_on(
+      moves_on(
         setup,
         self,
+        samples,
         round,
         wavefront(strip, lead, 0),
         wavefront(strip, lead, first_lag),
@@ -561,7 +700,11 @@ fn Slab.advance_strip(
     }
 
     for at, stage in stages {
-      invariant if is_ready { @is_at(setup, round, wavefront(strip, lead, first_lag + at)) }
+      invariant if is_ready {
+        @is_at(setup, round, wavefront(strip, lead, first_lag + at))
+          and setup.has_samples(round, wavefront(strip, lead, first_lag + at), samples)
+      }
+
       invariant if is_ready {
         @has_kept(setup, old self, leads.start - round.depth + 1, strip.start - round.depth + 1)
       }
@@ -570,9 +713,10 @@ fn Slab.advance_strip(
     }
 
     proof if is_ready {
-      slab_moves_on(
+      moves_on(
         setup,
         self,
+        samples,
         round,
         wavefront(strip, lead, min(strip.end, round.depth)),
         wavefront(strip, lead + 1, 0),
@@ -582,7 +726,7 @@ fn Slab.advance_strip(
 
   proof if is_ready {
     silent_leads_are_idle(setup, round, strip, end, leads.end)
-    slab_moves_on(setup, self, round, wavefront(strip, end, 0), wavefront(strip, leads.end, 0))
+    moves_on(setup, self, samples, round, wavefront(strip, end, 0), wavefront(strip, leads.end, 0))
   }
 }
 
@@ -602,8 +746,13 @@ inline fn Slab.finish_strip(
     and 0 <= strip.start < setup.layout.region.z.end + round.depth - 1
     and strip.end == strip.start + setup.plan.strip
     and (old self).has_done_strips(setup, round, for_front, for_back, strip.start)
+    and setup.has_samples(round, round.strip_start(strip.start, setup.plan.strip), old samples)
   claim if is_ready {
     @has_done_strips(setup, round, for_front, for_back, strip.end)
+  }
+
+  claim if is_ready {
+    setup.has_samples(round, round.strip_start(strip.end, setup.plan.strip), samples)
   }
 
   (core, last_lag) = (round.core, round.depth - 1)
@@ -664,9 +813,10 @@ inline fn Slab.finish_strip(
     )
     prove @has_copies(setup, for_front, -for_front.size(), finished.end, steps)
     next_strip_is_idle(setup, round, strip)
-    slab_moves_on(
+    moves_on(
       setup,
       self,
+      samples,
       round,
       wavefront(strip, end, 0),
       round.strip_start(strip.end, setup.plan.strip),
@@ -689,6 +839,8 @@ pub fn Slab.advance(
     @is_run(setup, kept.start, kept.end, steps) and setup.are_sent(round, result.1)
   }
 
+  claim if is_ready { result.0.round == round and setup.is_complete(result.0) }
+
   @receive(setup, round, received)
 
   // A neighbor that takes over some of the core needs those planes as well as its halo.
@@ -700,9 +852,16 @@ pub fn Slab.advance(
   }
 
   var samples = List.filled(round.depth * setup.microphones_in(core).size, F32(0)), bottom = 0
-  proof if is_ready { round_begins(setup, self, round) }
+  proof if is_ready {
+    round_begins(setup, self, round)
+    samples_begin(setup, round, samples)
+  }
+
   while bottom < region.z.end + round.depth - 1 {
     invariant if is_ready { @has_done_strips(setup, round, for_front, for_back, bottom) }
+    invariant if is_ready {
+      setup.has_samples(round, round.strip_start(bottom, setup.plan.strip), samples)
+    }
 
     strip = Span { start: bottom, end: bottom + setup.plan.strip }
     @finish_strip(setup, round, strip, for_front, for_back, edit samples)
@@ -720,7 +879,12 @@ pub fn Slab.advance(
     }
   }
 
-  (Recording { core, samples }, @send(core, for_front, for_back, region.x))
+  recording = Recording { round, samples }
+  proof if is_ready {
+    samples_end(setup, recording, round.strip_start(bottom, setup.plan.strip))
+  }
+
+  (recording, @send(core, for_front, for_back, region.x))
 }
 
 fn Slab.is_silent(self, x: Int) -> Bool { @planes[x - @first].all(vector => vector == silent) }
