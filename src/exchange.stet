@@ -23,6 +23,7 @@ pub fn carry_out(setup: Setup, edit own: Slab, round: Round, take received: Halo
 
 // A slab has to know its next core as it starts a round, so the cuts are chosen a round ahead.
 pub type Exchange {
+  setup: ProofOnly<Setup>,
   hall: Span,
   depth: Int,
   steps: Int,
@@ -36,6 +37,45 @@ pub type Exchange {
   orders: List<Orders?> = [],
   spare: List<Plane> = [],
 }
+  claim @hall == @setup.layout.region.x, @depth == @setup.plan.depth, @steps == @setup.steps
+  claim @reports.size == @setup.plan.slabs, @paces.size == @reports.size
+  claim are_cuts(@setup, @cuts), are_cuts(@setup, @next_cuts)
+  // No cut moves by more than a halo's width.
+  claim every k, cut in @cuts { cut - @depth <= @next_cuts[k] <= cut + @depth }
+  claim 0 <= @steps_ordered <= @steps
+
+// Whether they cut the whole hall into slabs that can each fill both of their neighbors' halos.
+spec fn are_cuts(setup: Setup, cuts: [Int]) -> Bool {
+  cuts.size == setup.plan.slabs + 1
+    and cuts[0] == 0
+    and cuts[cuts.size - 1] == setup.layout.region.x.end
+    and balance.are_apart(cuts, 2 * setup.plan.depth)
+}
+
+// In every round, whatever the clock said.
+pub proof fn each_plane_has_one_owner(exchange: Exchange, x: Int) {
+  require exchange.hall.has(x)
+
+  spec slabs = exchange.reports.size
+  claim any owner in 0..slabs {
+    every k in 0..slabs { piece(exchange.cuts, k).has(x) == (k == owner) }
+  }
+
+  owner = owner_of(exchange.cuts, x, slabs - 1)
+  prove every k in 0..slabs { piece(exchange.cuts, k).has(x) == (k == owner) } by {
+    if k < owner { balance.cuts_rise(exchange.cuts, 1, k + 1, owner) }
+    if k > owner { balance.cuts_rise(exchange.cuts, 1, owner + 1, k) }
+  }
+}
+
+// The last slab up to `last` that starts at or before plane `x`.
+spec fn owner_of(cuts: [Int], x: Int, last: Int) -> Int {
+  require 0 <= last < cuts.size - 1, cuts[0] <= x < cuts[last + 1]
+  decreases last
+  claim 0 <= result <= last and cuts[result] <= x < cuts[result + 1]
+
+  if cuts[last] <= x { last } else { owner_of(cuts, x, last - 1) }
+}
 
 pub fn Exchange.new(setup: Setup) -> Exchange {
   (hall, slabs, depth) = (setup.layout.region.x, setup.plan.slabs, setup.plan.depth)
@@ -43,9 +83,18 @@ pub fn Exchange.new(setup: Setup) -> Exchange {
 
   // The slabs start out crowded around the source, since there's no work anywhere else.
   even = List.filled_by(slabs + 1, k => k * hall.end / slabs)
+  prove balance.are_apart(even, 2 * depth) by {
+    if slabs > 1 {
+      prove every k in 1..slabs + 1 {
+        k * hall.end / slabs - (k - 1) * hall.end / slabs >= 2 * depth
+      }
+    }
+  }
+
   wanted = balance.fair_cuts(loud.grown(depth * slabs, hall), List.filled(slabs, 1.0))
   cuts = balance.move_cuts(even, wanted, reach: hall.end, thinnest: 2 * depth)
   var exchange = Exchange {
+    setup: proof_only(setup),
     hall,
     depth,
     steps: setup.steps,
