@@ -1,4 +1,6 @@
 // Where slabs meet between rounds. Once each has handed in its report, they all get new orders.
+part proofs/exchange
+
 import ./balance { Effort }
 import ./slab { Halos, Plane, Recording, Round, Setup, Slab }
 import ./space { Span }
@@ -15,6 +17,12 @@ pub data Orders {
 }
 
 pub fn carry_out(setup: Setup, edit own: Slab, round: Round, take received: Halos) -> Report {
+  spec is_ready = (old own).is_ready(setup, round, old received)
+  spec kept = setup.kept(round.core)
+  spec steps = round.first_step + round.depth
+  claim if is_ready { result.recording.round == round and result.is_right(setup) }
+  claim if is_ready and steps != setup.steps { own.is_run(setup, kept.start, kept.end, steps) }
+
   (recording, sent) = own.advance(setup, round, received)
   is_last = round.first_step + round.depth == setup.steps
   loud = own.find_loud(proof_only(setup), round)
@@ -28,6 +36,7 @@ pub type Exchange {
   depth: Int,
   steps: Int,
   loud: Span,
+  steps_done: Int = 0,
   steps_ordered: Int = 0,
   cuts: List<Int>,
   next_cuts: List<Int>,
@@ -42,7 +51,7 @@ pub type Exchange {
   claim are_cuts(@setup, @cuts), are_cuts(@setup, @next_cuts)
   // No cut moves by more than a halo's width.
   claim every k, cut in @cuts { cut - @depth <= @next_cuts[k] <= cut + @depth }
-  claim 0 <= @steps_ordered <= @steps
+  claim 0 <= @steps_done <= @steps_ordered <= @steps
 
 // Whether they cut the whole hall into slabs that can each fill both of their neighbors' halos.
 spec fn are_cuts(setup: Setup, cuts: [Int]) -> Bool {
@@ -52,32 +61,13 @@ spec fn are_cuts(setup: Setup, cuts: [Int]) -> Bool {
     and balance.are_apart(cuts, 2 * setup.plan.depth)
 }
 
-// In every round, whatever the clock said.
-pub proof fn each_plane_has_one_owner(exchange: Exchange, x: Int) {
-  require exchange.hall.has(x)
-
-  spec slabs = exchange.reports.size
-  claim any owner in 0..slabs {
-    every k in 0..slabs { piece(exchange.cuts, k).has(x) == (k == owner) }
-  }
-
-  owner = owner_of(exchange.cuts, x, slabs - 1)
-  prove every k in 0..slabs { piece(exchange.cuts, k).has(x) == (k == owner) } by {
-    if k < owner { balance.cuts_rise(exchange.cuts, 1, k + 1, owner) }
-    if k > owner { balance.cuts_rise(exchange.cuts, 1, owner + 1, k) }
-  }
-}
-
-// The last slab up to `last` that starts at or before plane `x`.
-spec fn owner_of(cuts: [Int], x: Int, last: Int) -> Int {
-  require 0 <= last < cuts.size - 1, cuts[0] <= x < cuts[last + 1]
-  decreases last
-  claim 0 <= result <= last and cuts[result] <= x < cuts[result + 1]
-
-  if cuts[last] <= x { last } else { owner_of(cuts, x, last - 1) }
-}
-
 pub fn Exchange.new(setup: Setup) -> Exchange {
+  claim identical(result.setup, setup), result.is_sound(), result.steps_done == 0
+  claim result.orders.size == result.reports.size, every slot in result.reports { slot is none }
+  claim every k, slot in result.orders {
+    slot is some(orders) and result.is_planned(k, orders) and orders.is_bare()
+  }
+
   (hall, slabs, depth) = (setup.layout.region.x, setup.plan.slabs, setup.plan.depth)
   loud = Span { start: setup.source.x, end: setup.source.x + 1 }
 
@@ -106,6 +96,7 @@ pub fn Exchange.new(setup: Setup) -> Exchange {
     reports: List.filled_by(slabs, _ => none),
   }
 
+  prove every x in 0..hall.end { setup.is_silent(x, 0) } by { slab.silent_at_first(setup, x) }
   exchange.orders = exchange.plan_round().map(orders => orders)
   exchange
 }
@@ -113,46 +104,157 @@ pub fn Exchange.new(setup: Setup) -> Exchange {
 fn piece(cuts: [Int], k: Int) -> Span { Span { start: cuts[k], end: cuts[k + 1] } }
 
 fn Exchange.plan_round(edit self) -> List<Orders> {
+  claim identical(self, Exchange {
+    ..old self,
+    steps_done: old @steps_ordered,
+    steps_ordered: @steps_ordered,
+    cuts: old @next_cuts,
+    next_cuts: @next_cuts,
+  })
+
+  claim result.size == @reports.size, every orders in result { orders.is_bare() }
+  claim if @setup.is_all_in(@loud, @steps_done) {
+    every k, orders in result { @is_planned(k, orders) }
+  }
+
   (first_step, depth) = (@steps_ordered, min(@depth, @steps - @steps_ordered))
-  @steps_ordered += depth
+  (@steps_done, @steps_ordered) = (first_step, first_step + depth)
 
   @cuts = @next_cuts
   wanted = balance.fair_cuts(@loud.grown(2 * @depth, @hall), @paces)
   @next_cuts = balance.move_cuts(@cuts, wanted, reach: balance.reach(@depth), thinnest: 2 * @depth)
 
-  List.filled_by(@reports.size, k => {
+  planned = List.filled_by(@reports.size, k => {
     (core, next_core) = (piece(@cuts, k), piece(@next_cuts, k))
     round = Round { first_step, depth, core, next_core, loud: @loud }
     Orders { round: if depth > 0 { round } else { none } }
   })
+
+  prove if @setup.is_all_in(@loud, @steps_done) {
+    every k, orders in planned { @is_planned(k, orders) }
+  } by {
+    prove every k in 0..planned.size { @is_planned(k, planned[k]) } by {
+      if planned[k].round is some(round) { round_is_allowed(self, k, round) }
+    }
+  }
+
+  planned
 }
 
-// `time` is how long the slab's thread has been busy since it took its orders.
-pub fn Exchange.hand_in(edit self, index: Int, take report: Report, time: Duration) {
-  @loud = Span { start: min(@loud.start, report.loud.start), end: max(@loud.end, report.loud.end) }
-  @efforts[index] = Effort { planes: max(@loud.grown(0, piece(@cuts, index)).size(), 0), time }
-  @reports[index] = report
-  if @reports.any(slot => slot is none) { return }
+// Passes each slab's halos to its neighbors, and its results to the first slab's thread.
+fn deliver(take reports: List<Report>, edit orders: [Orders], edit pool: List<Plane>) {
+  proved require orders.size == reports.size,
+    reports.size > 0,
+    every next in orders { next.is_bare() }
+  claim are_delivered(reports, reports.size, old orders, orders)
+  claim every setup: Setup {
+    if setup.are_planes(old pool)
+        and every report in reports { setup.are_planes(report.sent.spare) } {
+      setup.are_planes(pool)
+    }
+  }
 
-  balance.learn_paces(edit @paces, @efforts)
-  var orders = @plan_round()
-  for k in 0..@reports.size {
-    Report { recording, sent, planes, .. } = @reports[k].take() else panic("they're all in")
+  for k, report in take reports {
+    invariant are_delivered(old reports, k, old orders, orders)
+    invariant every setup: Setup {
+      if setup.are_planes(old pool)
+          and every each in old reports { setup.are_planes(each.sent.spare) } {
+        setup.are_planes(pool)
+      }
+    }
+
+    Report { recording, sent, planes, .. } = take report
     Halos { front, back, spare } = take sent
-    @spare.append(spare)
+    pool.append(spare)
     if k > 0 { orders[k - 1].received.back = front }
     if k + 1 < orders.size { orders[k + 1].received.front = back }
     orders[0].recordings.push(recording)
     orders[0].field.append(planes)
   }
+}
 
-  for edit next in orders {
+// Gives spare planes to the slabs whose cores are shrinking.
+fn share_spares(edit orders: [Orders], edit pool: List<Plane>) {
+  claim every k, next in orders { next.has_spares_added((old orders)[k], old pool) }
+  claim pool.size <= (old pool).size and identical(pool, (old pool)[..pool.size])
+
+  for k, edit next in orders {
+    invariant every j in 0..k { orders[j].has_spares_added((old orders)[j], old pool) }
+    invariant pool.size <= (old pool).size and identical(pool, (old pool)[..pool.size])
+
     wanted = next.round?.planes_given_up() else 0
-    next.received.spare = @spare.split_off(max(@spare.size - wanted, 0))
+    next.received.spare = pool.split_off(max(pool.size - wanted, 0))
+  }
+}
+
+fn Exchange.start_next_round(edit self) {
+  proved require every slot in @reports { slot is not none }
+  claim identical(@setup, old @setup)
+  claim if (old self).is_sound() { @is_sound() and @follows(old self) }
+
+  spec was = self
+  proof if was.is_sound() { loud_has_it_all(self) }
+  balance.learn_paces(edit @paces, @efforts)
+  var reports = List<Report>()
+  for k, edit slot in @reports {
+    invariant reports.size == k and every j in 0..k {
+      @reports[j] is none and was.reports[j] is some(report) and identical(report, reports[j])
+    }
+
+    reports.push(slot.take() else panic("they're all in"))
   }
 
+  var orders = @plan_round()
+  spec all = reports
+  deliver(reports, edit orders, edit @spare)
+  spec delivered = orders
+  share_spares(edit orders, edit @spare)
+  proof if was.is_sound() {
+    prove are_reports(@setup, all, was.cuts, was.steps_done, was.steps_ordered)
+    results_are_whole(@setup, all, was.cuts, was.steps_done, was.steps_ordered, delivered[0])
+    prove orders[0].have_results(@setup, was.steps_done, was.steps_ordered)
+    prove every k in 0..orders.size { @is_planned(k, orders[k]) }
+    prove every k in 0..orders.size {
+      orders[k].supply(
+        @setup,
+        @setup.kept(piece(was.cuts, k)).start,
+        @setup.kept(piece(was.cuts, k)).end,
+      )
+    } by {
+      if orders[k].round is some(round) { halos_fit(was, k, round, orders[k].received) }
+    }
+  }
+
+  spec ready = orders
   @orders.clear()
-  for next in take orders { @orders.push(next) }
+  for k, next in take orders {
+    invariant @orders.size == k
+      and every j in 0..k { @orders[j] is some(each) and identical(each, ready[j]) }
+
+    @orders.push(next)
+  }
+}
+
+// `time` is how long the slab's thread has been busy since it took its orders.
+pub fn Exchange.hand_in(edit self, index: Int, take report: Report, time: Duration) {
+  spec is_right = (old self).is_sound()
+    and (old report).is_right(old @setup)
+    and (old self).is_due(index, (old report).recording.round)
+  spec is_last_in = every k, slot in old @reports { k == index or slot is not none }
+  claim identical(@setup, old @setup)
+  claim if is_right { @is_sound() }
+  claim if is_right and is_last_in { @follows(old self) }
+  claim if not is_last_in {
+    identical(self, Exchange { ..old self, loud: @loud, efforts: @efforts, reports: @reports })
+      and every k, slot in @reports {
+        (slot is not none) == (k == index or (old @reports)[k] is not none)
+      }
+  }
+
+  @loud = Span { start: min(@loud.start, report.loud.start), end: max(@loud.end, report.loud.end) }
+  @efforts[index] = Effort { planes: max(@loud.grown(0, piece(@cuts, index)).size(), 0), time }
+  @reports[index] = report
+  if @reports.all(slot => slot is not none) { @start_next_round() }
 }
 
 pub fn Exchange.has_orders(self, index: Int) -> Bool { @orders[index] is not none }

@@ -239,6 +239,11 @@ pub fn Slab.new(setup: Setup, core: Span) -> Slab {
 }
 
 pub fn Slab.take_planes(edit self, core: Span) -> List<Plane> {
+  claim if core.end <= old @first + (old @planes).size {
+    result.size == core.end - core.start
+      and every at, plane in result { identical(plane, (old self).plane(core.start + at)) }
+  }
+
   @planes.truncate(core.end - @first)
   @planes.split_off(core.start - @first)
 }

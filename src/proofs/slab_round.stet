@@ -15,16 +15,22 @@ pub spec fn Round.given_up(self) -> Int {
   max(@next_core.start - @core.start, 0) + max(@core.end - @next_core.end, 0)
 }
 
-// Whether a slab and the planes that it's given make up its core and both halos.
-pub spec fn Slab.is_ready(self, setup: Setup, round: Round, received: Halos) -> Bool {
-  (held, steps) = (setup.with_halos(round.core, setup.plan.depth), round.first_step)
-  (start, end) = (held.start + received.front.size, held.end - received.back.size)
-  setup.allows(round)
-    and @is_run(setup, start, end, steps)
-    and setup.is_run(received.front, held.start, steps)
-    and setup.is_run(received.back, end, steps)
-    and setup.are_planes(received.spare)
+// Whether these planes, with a slab's own from `start` up to `end`, make up its core and halos.
+pub spec fn Setup.are_supplied(self, round: Round, received: Halos, start: Int, end: Int) -> Bool {
+  (held, steps) = (@with_halos(round.core, @plan.depth), round.first_step)
+  start == held.start + received.front.size
+    and end == held.end - received.back.size
+    and @is_run(received.front, held.start, steps)
+    and @is_run(received.back, end, steps)
+    and @are_planes(received.spare)
     and received.spare.size <= round.given_up()
+}
+
+// Whether it has all that it needs for the round, once it's given these planes.
+pub spec fn Slab.is_ready(self, setup: Setup, round: Round, received: Halos) -> Bool {
+  setup.allows(round)
+    and setup.is_run(@planes, @first, round.first_step)
+    and setup.are_supplied(round, received, @first, @first + @planes.size)
 }
 
 // How many planes go to the slab in front after a round: its next halo, and any that it takes over.
