@@ -1,5 +1,5 @@
 // Where slabs meet between rounds. Once each has handed in its report, they all get new orders.
-part proofs/exchange
+part proofs/exchange, proofs/any_order
 
 import ./balance { Effort }
 import ./slab { Halos, Plane, Recording, Round, Setup, Slab }

@@ -100,3 +100,16 @@ test "silent planes are skipped, ahead of the wave and behind a block that seals
   _ = solve(setup, edit meeting)
   expect meeting.loud.start == 61 and 140 < meeting.loud.end < 165
 }
+
+// Its claim would also hold if it never finished.
+test "the proved run finishes, once every slab has had a turn for each round" (_run: u32) {
+  (room, steps) = (any_hall.generate(), 1 + Sim.below(30))
+  plan = any_plan(room)
+  var turns = List<Turn>()
+  for _ in 0..=steps.ceil_div(plan.depth) {
+    for index in 0..plan.slabs { turns.push(Turn { index, time: sim.one_of([0s, 1ms, 1s]) }) }
+  }
+
+  found = run_in_any_order(Setup(room, steps, plan), turns) else panic("it had enough turns")
+  expect found.samples.size == steps * room.seats.size and found.field.size == room.region.x.end
+}

@@ -264,3 +264,34 @@ spec fn Setup.has_merged(self, row: [F32], count: Int, steps: Int) -> Bool {
     index >= count or identical(row[microphone.seat], @pressure(microphone.cell, steps))
   }
 }
+
+pub proof fn samples_follow_on(
+  setup: Setup,
+  earlier: [F32],
+  samples: [F32],
+  steps: Int,
+  more: Int,
+) {
+  require steps >= 0,
+    more >= 0,
+    earlier.size <= samples.size,
+    identical(samples[..earlier.size], earlier)
+  require setup.are_heard(earlier, 0, steps), setup.are_heard(samples[earlier.size..], steps, more)
+  claim setup.are_heard(samples, 0, steps + more)
+
+  (seats, later) = (setup.seats.size, samples[earlier.size..])
+  prove every step in 0..steps + more {
+    setup.is_heard(table_row(samples, seats, step), step + 1)
+  } by {
+    unfold table_row(samples, seats, step)
+    if step < steps {
+      unfold table_row(earlier, seats, step)
+      prove 0 <= step * seats and step * seats + seats <= earlier.size
+      prove identical(table_row(samples, seats, step), table_row(earlier, seats, step))
+    } else {
+      unfold table_row(later, seats, step - steps)
+      prove 0 <= (step - steps) * seats and (step - steps) * seats + seats <= later.size
+      prove identical(table_row(samples, seats, step), table_row(later, seats, step - steps))
+    }
+  }
+}
