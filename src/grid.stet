@@ -34,6 +34,19 @@ pub type Grid {
   pub readonly gains: List<F32>,
   row_starts: List<Int>,
 }
+  claim @region.is_grid(), 0.0 < @coupling < 1.0
+
+pub spec fn Grid.start_of(self, y: Int, z: Int) -> Int {
+  @row_starts.get(z * @region.y.end + y) else 0
+}
+
+pub spec fn Grid.open_faces_at(self, x: Int, y: Int, z: Int) -> F32 {
+  @open_faces.get(@start_of(y, z) + x) else 0.0
+}
+
+pub spec fn Grid.gain_at(self, x: Int, y: Int, z: Int) -> F32 {
+  @gains.get(@start_of(y, z) + x) else 0.0
+}
 
 // Where the row's first cell is in `open_faces` and `gains`.
 pub fn Grid.row_start(self, y: Int, z: Int) -> Int { @row_starts[z * @region.y.end + y] }

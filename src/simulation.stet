@@ -14,7 +14,7 @@ pub data Problem {
   source: Cell,
   pulse: List<F32>,  // What each of the first steps adds to the source's cell.
   seats: List<Cell>,
-}
+} where grid.region.has(source) and seats.all(cell => grid.region.has(cell))
 
 pub data Solution {
   field: List<F32>,  // The pressures after the last step, in the order of `Region.index_of`.

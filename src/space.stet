@@ -1,4 +1,5 @@
 // Cells, and boxes of them. x runs from the stage to the back, y across the hall and z upward.
+part proofs/space
 
 pub data Cell { x: Int, y: Int, z: Int }
 
@@ -43,6 +44,8 @@ pub fn Region.has(self, cell: Cell) -> Bool { @x.has(cell.x) and @y.has(cell.y) 
 
 // Where a cell is in a list of the region's cells, in which x changes fastest and z slowest.
 pub fn Region.index_of(self, cell: Cell) -> Int {
+  claim result == @index(cell.x, cell.y, cell.z)
+
   ((cell.z - @z.start) * @y.size() + (cell.y - @y.start)) * @x.size() + (cell.x - @x.start)
 }
 

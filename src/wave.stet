@@ -1,5 +1,6 @@
-// The right answer, as a formula. Nothing here runs.
-import ./simulation { silence }
+// The right answer, as a formula, which each solver is proved to give. Nothing here runs.
+import ./simulation { Problem, Solution, silence }
+import ./space { Cell, Region }
 
 // The sum of a cell's six neighbors.
 pub spec fn total(front: F32, back: F32, left: F32, right: F32, below: F32, above: F32) -> F32 {
@@ -18,4 +19,86 @@ pub spec fn next(
   pull = coupling * (around - open_faces * now)
   ahead = before + gain * (2.0 * (now - before) + pull)
   if ahead.abs() < silence { 0.0 } else { ahead }
+}
+
+// A cell's pressure after some steps. It's 0 outside the hall, and before the first step.
+pub spec fn pressure(problem: Problem, x: Int, y: Int, z: Int, steps: Int) -> F32 {
+  opaque
+
+  decreases steps
+
+  if steps <= 0 or not problem.grid.region.contains(x, y, z) { return 0.0 }
+  (grid, step) = (problem.grid, steps - 1)
+  around = total(
+    pressure(problem, x - 1, y, z, step),
+    pressure(problem, x + 1, y, z, step),
+    pressure(problem, x, y - 1, z, step),
+    pressure(problem, x, y + 1, z, step),
+    pressure(problem, x, y, z - 1, step),
+    pressure(problem, x, y, z + 1, step),
+  )
+
+  (now, before) = (pressure(problem, x, y, z, step), pressure(problem, x, y, z, step - 1))
+  sounded(
+    problem,
+    x,
+    y,
+    z,
+    step,
+    next(around, now, before, grid.open_faces_at(x, y, z), grid.gain_at(x, y, z), grid.coupling),
+  )
+}
+
+// Adds this step's share of the pulse, if the cell is the source.
+pub spec fn sounded(problem: Problem, x: Int, y: Int, z: Int, step: Int, ahead: F32) -> F32 {
+  source = problem.source
+  if x == source.x and y == source.y and z == source.z and 0 <= step < problem.pulse.size {
+    ahead + problem.pulse[step]
+  } else {
+    ahead
+  }
+}
+
+// The same, for the cell that's at this index in a list of the region's cells.
+pub spec fn pressure_at(problem: Problem, region: Region, index: Int, steps: Int) -> F32 {
+  cell = region.cell_at(index)
+  pressure(problem, cell.x, cell.y, cell.z, steps)
+}
+
+// Whether it lists the region's pressures after this many steps.
+pub spec fn is_field(problem: Problem, region: Region, field: [F32], steps: Int) -> Bool {
+  field.size == region.cell_count()
+    and every index, found in field { identical(found, pressure_at(problem, region, index, steps)) }
+}
+
+// Whether it has just one sample for each of the first steps, which is the cell's pressure.
+pub spec fn is_recording(problem: Problem, cell: Cell, samples: [F32], steps: Int) -> Bool {
+  samples.size == steps and every step, sample in samples {
+    identical(sample, pressure(problem, cell.x, cell.y, cell.z, step + 1))
+  }
+}
+
+pub spec fn is_solution(problem: Problem, solution: Solution) -> Bool {
+  is_field(problem, problem.grid.region, solution.field, problem.steps)
+    and solution.recordings.size == problem.seats.size
+    and every seat, cell in problem.seats {
+      is_recording(problem, cell, solution.recordings[seat], problem.steps)
+    }
+}
+
+pub proof fn read_field(
+  problem: Problem,
+  region: Region,
+  field: [F32],
+  steps: Int,
+  x: Int,
+  y: Int,
+  z: Int,
+) {
+  require is_field(problem, region, field, steps), region.contains(x, y, z)
+
+  spec index = region.index(x, y, z)
+  claim 0 <= index < field.size and identical(field[index], pressure(problem, x, y, z, steps))
+
+  space.index_finds_cell(region, x, y, z)
 }
