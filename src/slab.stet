@@ -8,16 +8,17 @@ part proofs/slab_model
 part proofs/slab_silence
 part proofs/slab_wavefront
 part proofs/slab_round
-part proofs/slab_samples
+part proofs/slab_samples, proofs/slab_answer
 
 import ./folded { FoldedGrid, Place, Vector, silent }
-import ./grid { lanes }
+import ./grid { Grid, lanes }
 import ./hall { Hall }
 import ./planning { SlabPlan }
-import ./simulation
+import ./simulation { Problem }
 import ./space { Cell, Region, Span }
 import ./stencil { Around, Band, advance_band, vector_ahead }
 import ./tiling { valid_region }
+import ./wave
 
 // The pressures at one x, as a *sheet* of rows for even steps and then one for odd steps. Before,
 // between and after them is a row of zeros, for the floor and the ceiling.

@@ -102,3 +102,113 @@ pub proof fn read_field(
 
   space.index_finds_cell(region, x, y, z)
 }
+
+// Whether the hall doesn't blow up. The fast solvers count on a gain of 0 to keep a pressure at 0,
+// which it wouldn't beside an infinite one.
+pub spec fn is_bounded(problem: Problem) -> Bool {
+  opaque
+
+  region = problem.grid.region
+  every steps in 0..=problem.steps {
+    every index in 0..region.cell_count() {
+      pressure_at(problem, region, index, steps).abs() <= 1e30
+    }
+  }
+}
+
+pub proof fn pressure_is_bounded(problem: Problem, x: Int, y: Int, z: Int, steps: Int) {
+  require is_bounded(problem), steps <= problem.steps
+  claim -1e30 <= pressure(problem, x, y, z, steps) <= 1e30
+
+  if steps > 0 and problem.grid.region.contains(x, y, z) {
+    unfold is_bounded(problem)
+    space.index_finds_cell(problem.grid.region, x, y, z)
+    prove pressure_at(problem, problem.grid.region, problem.grid.region.index(x, y, z), steps).abs()
+      <= 1e30
+  } else {
+    unfold pressure(problem, x, y, z, steps)
+  }
+}
+
+// What a step works out for a cell that has these weights, before the pulse is added.
+pub spec fn stepped(
+  problem: Problem,
+  x: Int,
+  y: Int,
+  z: Int,
+  step: Int,
+  open_faces: F32,
+  gain: F32,
+) -> F32 {
+  (now, before) = (pressure(problem, x, y, z, step), pressure(problem, x, y, z, step - 1))
+  next(around(problem, x, y, z, step), now, before, open_faces, gain, problem.grid.coupling)
+}
+
+pub spec fn around(problem: Problem, x: Int, y: Int, z: Int, steps: Int) -> F32 {
+  total(
+    pressure(problem, x - 1, y, z, steps),
+    pressure(problem, x + 1, y, z, steps),
+    pressure(problem, x, y - 1, z, steps),
+    pressure(problem, x, y + 1, z, steps),
+    pressure(problem, x, y, z - 1, steps),
+    pressure(problem, x, y, z + 1, steps),
+  )
+}
+
+proof fn no_gain_keeps_zero(around: F32, open_faces: F32, coupling: F32) {
+  require -1e31 <= around <= 1e31, 0.0 <= open_faces <= 7.0, 0.0 < coupling < 1.0
+  claim identical(next(around, 0.0, 0.0, open_faces, 0.0, coupling), F32(0))
+}
+
+proof fn total_is_bounded(a: F32, b: F32, c: F32, d: F32, e: F32, f: F32) {
+  require -1e30 <= a <= 1e30, -1e30 <= b <= 1e30, -1e30 <= c <= 1e30
+  require -1e30 <= d <= 1e30, -1e30 <= e <= 1e30, -1e30 <= f <= 1e30
+  claim -1e31 <= total(a, b, c, d, e, f) <= 1e31
+}
+
+pub proof fn silent_cell_stays_silent(
+  problem: Problem,
+  x: Int,
+  y: Int,
+  z: Int,
+  step: Int,
+  open_faces: F32,
+) {
+  require is_bounded(problem), step <= problem.steps, 0.0 <= open_faces <= 7.0
+  require identical(pressure(problem, x, y, z, step), F32(0)),
+    identical(pressure(problem, x, y, z, step - 1), F32(0))
+  claim identical(stepped(problem, x, y, z, step, open_faces, 0.0), F32(0))
+
+  pressure_is_bounded(problem, x - 1, y, z, step)
+  pressure_is_bounded(problem, x + 1, y, z, step)
+  pressure_is_bounded(problem, x, y - 1, z, step)
+  pressure_is_bounded(problem, x, y + 1, z, step)
+  pressure_is_bounded(problem, x, y, z - 1, step)
+  pressure_is_bounded(problem, x, y, z + 1, step)
+  total_is_bounded(
+    pressure(problem, x - 1, y, z, step),
+    pressure(problem, x + 1, y, z, step),
+    pressure(problem, x, y - 1, z, step),
+    pressure(problem, x, y + 1, z, step),
+    pressure(problem, x, y, z - 1, step),
+    pressure(problem, x, y, z + 1, step),
+  )
+  no_gain_keeps_zero(around(problem, x, y, z, step), open_faces, problem.grid.coupling)
+}
+
+// No sound enters a solid cell.
+pub proof fn solid_cell_is_silent(problem: Problem, x: Int, y: Int, z: Int, steps: Int) {
+  require is_bounded(problem), steps <= problem.steps
+  require identical(problem.grid.gain_at(x, y, z), F32(0)),
+    0.0 <= problem.grid.open_faces_at(x, y, z) <= 7.0
+  require x != problem.source.x or y != problem.source.y or z != problem.source.z
+  decreases max(steps, 0)
+  claim identical(pressure(problem, x, y, z, steps), F32(0))
+
+  unfold pressure(problem, x, y, z, steps)
+  if steps > 0 {
+    solid_cell_is_silent(problem, x, y, z, steps - 1)
+    solid_cell_is_silent(problem, x, y, z, steps - 2)
+    silent_cell_stays_silent(problem, x, y, z, steps - 1, problem.grid.open_faces_at(x, y, z))
+  }
+}

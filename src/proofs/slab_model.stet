@@ -31,6 +31,20 @@ pub spec fn Setup.vector(self, x: Int, z: Int, k: Int, steps: Int) -> Vector {
   )
 }
 
+// What the next step of that vector reads.
+spec fn Setup.around(self, x: Int, z: Int, k: Int, steps: Int) -> Around {
+  last = @layout.row_size - 1
+  Around {
+    here: @vector(x, z, k, steps),
+    front: @vector(x - 1, z, k, steps),
+    back: @vector(x + 1, z, k, steps),
+    previous: @vector(x, z, if k == 0 { last } else { k - 1 }, steps),
+    following: @vector(x, z, if k == last { 0 } else { k + 1 }, steps),
+    below: @vector(x, z - 1, k, steps),
+    above: @vector(x, z + 1, k, steps),
+  }
+}
+
 // The vector with this step's share of the pulse added, if it has the source.
 spec fn Setup.sounded(self, x: Int, z: Int, k: Int, step: Int, vector: Vector) -> Vector {
   var sounded = vector

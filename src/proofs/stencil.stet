@@ -13,6 +13,14 @@ pub spec data Around {
   above: Vector,
 }
 
+pub spec fn Around.left(self, k: Int) -> Vector {
+  if k == 0 { from_lane_before(@previous) } else { @previous }
+}
+
+pub spec fn Around.right(self, k: Int, row_size: Int) -> Vector {
+  if k == row_size - 1 { from_lane_after(@following) } else { @following }
+}
+
 // The pressures one step ahead in vector `k` of a row whose weights are at `start`.
 pub spec fn vector_ahead(
   layout: FoldedGrid,
@@ -24,8 +32,7 @@ pub spec fn vector_ahead(
   claim if has_plain_zeros(before) { has_plain_zeros(result) }
 
   if start == solid_row { return before }
-  left = if k == 0 { from_lane_before(now.previous) } else { now.previous }
-  right = if k == layout.row_size - 1 { from_lane_after(now.following) } else { now.following }
+  (left, right) = (now.left(k), now.right(k, layout.row_size))
   around = sum(now.front, now.back, left, right, now.below, now.above)
   next(
     around,

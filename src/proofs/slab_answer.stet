@@ -1,0 +1,143 @@
+// The slabs' model, lane by lane, is the formula in wave.stet.
+part of slab
+
+// Whether lane `lane` of vector `k` has its cell's weights, and is solid if it pads the row.
+spec fn Setup.has_weights(self, plain: Grid, x: Int, z: Int, k: Int, lane: Int) -> Bool {
+  require 0 <= lane < lanes
+
+  (start, y) = (@layout.start_of(x, z), lane * @layout.row_size + k)
+  (open_faces, gain) =
+    (@layout.weight(start + k)[lane], @layout.weight(start + @layout.row_size + k)[lane])
+  if y >= @layout.region.y.end {
+    start == folded.solid_row or identical(gain, F32(0))
+  } else if start == folded.solid_row {
+    identical(plain.gain_at(x, y, z), F32(0)) and 0.0 <= plain.open_faces_at(x, y, z) <= 7.0
+  } else {
+    identical(open_faces, plain.open_faces_at(x, y, z)) and identical(gain, plain.gain_at(x, y, z))
+  }
+}
+
+// Whether they describe the same run.
+pub spec fn Setup.matches(self, problem: Problem) -> Bool {
+  @layout.region == problem.grid.region
+    and identical(@layout.coupling, problem.grid.coupling)
+    and @steps == problem.steps
+    and @source == problem.source
+    and identical(@pulse, problem.pulse)
+    and @seats == problem.seats
+    and @layout.start_of(@source.x, @source.z) != folded.solid_row
+    and @has_all_weights(problem.grid)
+}
+
+spec fn Setup.has_all_weights(self, plain: Grid) -> Bool {
+  opaque
+
+  every x in 0..@layout.region.x.end {
+    every z in 0..@layout.region.z.end {
+      every k in 0..@layout.row_size {
+        every lane in 0..lanes { @has_weights(plain, x, z, k, lane) }
+      }
+    }
+  }
+}
+
+proof fn lane_is_right(
+  setup: Setup,
+  problem: Problem,
+  x: Int,
+  z: Int,
+  k: Int,
+  lane: Int,
+  steps: Int,
+) {
+  require setup.matches(problem), wave.is_bounded(problem), steps <= problem.steps
+  require 0 <= k < setup.layout.row_size, 0 <= lane < lanes
+  decreases max(steps, 0)
+
+  spec y = lane * setup.layout.row_size + k
+  claim identical(setup.vector(x, z, k, steps)[lane], wave.pressure(problem, x, y, z, steps))
+
+  (layout, n, step) = (setup.layout, setup.layout.row_size, steps - 1)
+  unfold wave.pressure(problem, x, y, z, steps)
+  if steps <= 0 or not (0 <= x < layout.region.x.end and 0 <= z < layout.region.z.end) {
+    unfold setup.vector(x, z, k, steps)
+    return
+  }
+
+  (start, now, before) =
+    (layout.start_of(x, z), setup.around(x, z, k, step), setup.vector(x, z, k, step - 1))
+  ahead = vector_ahead(layout, start, k, now, before)
+  prove setup.has_weights(problem.grid, x, z, k, lane) by {
+    unfold setup.has_all_weights(problem.grid)
+  }
+
+  prove (y == setup.source.y) == (k == setup.source.y % n and lane == setup.source.y / n)
+  prove identical(setup.vector(x, z, k, steps), setup.sounded(x, z, k, step, ahead)) by {
+    unfold setup.vector(x, z, k, steps)
+  }
+
+  prove identical(
+    setup.vector(x, z, k, steps)[lane],
+    wave.sounded(problem, x, y, z, step, ahead[lane]),
+  )
+  lane_is_right(setup, problem, x, z, k, lane, step - 1)
+  if start == folded.solid_row {
+    if y < layout.region.y.end {
+      wave.solid_cell_is_silent(problem, x, y, z, steps)
+      wave.solid_cell_is_silent(problem, x, y, z, step - 1)
+    } else {
+      unfold wave.pressure(problem, x, y, z, step - 1)
+    }
+
+    return
+  }
+
+  lane_is_right(setup, problem, x, z, k, lane, step)
+  lane_is_right(setup, problem, x - 1, z, k, lane, step)
+  lane_is_right(setup, problem, x + 1, z, k, lane, step)
+  lane_is_right(setup, problem, x, z - 1, k, lane, step)
+  lane_is_right(setup, problem, x, z + 1, k, lane, step)
+  prove identical(now.left(k)[lane], wave.pressure(problem, x, y - 1, z, step)) by {
+    if k > 0 {
+      lane_is_right(setup, problem, x, z, k - 1, lane, step)
+    } else if lane > 0 {
+      lane_is_right(setup, problem, x, z, n - 1, lane - 1, step)
+    } else {
+      unfold wave.pressure(problem, x, y - 1, z, step)
+    }
+  }
+
+  prove identical(now.right(k, n)[lane], wave.pressure(problem, x, y + 1, z, step)) by {
+    if k < n - 1 {
+      lane_is_right(setup, problem, x, z, k + 1, lane, step)
+    } else if lane < lanes - 1 {
+      lane_is_right(setup, problem, x, z, 0, lane + 1, step)
+    } else {
+      unfold wave.pressure(problem, x, y + 1, z, step)
+    }
+  }
+
+  (open_faces, gain) = (layout.weight(start + k)[lane], layout.weight(start + n + k)[lane])
+  prove identical(ahead[lane], wave.stepped(problem, x, y, z, step, open_faces, gain))
+  if y >= layout.region.y.end {
+    unfold wave.pressure(problem, x, y, z, step)
+    unfold wave.pressure(problem, x, y, z, step - 1)
+    prove folded.is_weight(layout.weight(start + k))
+    wave.silent_cell_stays_silent(problem, x, y, z, step, open_faces)
+  }
+}
+
+// Each pressure that slabs work out is the one that the plain sweep does, bit for bit.
+pub proof fn slabs_follow_the_formula(setup: Setup, problem: Problem, cell: Cell, steps: Int) {
+  require setup.matches(problem),
+    wave.is_bounded(problem),
+    steps <= problem.steps,
+    problem.grid.region.has(cell)
+  claim identical(
+    setup.pressure(cell, steps),
+    wave.pressure(problem, cell.x, cell.y, cell.z, steps),
+  )
+
+  n = setup.layout.row_size
+  lane_is_right(setup, problem, cell.x, cell.z, cell.y % n, cell.y / n, steps)
+}
