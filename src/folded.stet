@@ -136,7 +136,7 @@ pub fn FoldedGrid.new(room: Hall) -> FoldedGrid {
 
   region = room.region
   (width, height) = (region.y.end, region.z.end)
-  solids = grid.wall_blocks(room) + room.blocks
+  solids = grid.solids_in(room)
   var folded = FoldedGrid {
     region,
     coupling: room.scale.coupling(),

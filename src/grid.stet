@@ -6,6 +6,8 @@
 //
 // A hall is made of boxes, so most rows along x are alike. Each kind of row is stored once, which
 // keeps these numbers in cache and leaves the memory traffic to the pressures.
+part proofs/grid
+
 import ./hall { Absorption, Block, Hall }
 import ./scale { Scale }
 import ./space { Region, Span }
@@ -52,8 +54,10 @@ pub spec fn Grid.gain_at(self, x: Int, y: Int, z: Int) -> F32 {
 pub fn Grid.row_start(self, y: Int, z: Int) -> Int { @row_starts[z * @region.y.end + y] }
 
 pub fn Grid.new(room: Hall) -> Grid {
-  region = room.region
-  solids = wall_blocks(room) + room.blocks
+  claim result.region == room.region, identical(result.coupling, room.scale.coupling())
+  claim result.is_of(solids_in(room))
+
+  (region, solids) = (room.region, solids_in(room))
   var grid = Grid {
     region,
     coupling: room.scale.coupling(),
@@ -64,24 +68,54 @@ pub fn Grid.new(room: Hall) -> Grid {
 
   // A row is decided by which solids cross it and the four rows around it.
   var known = Map<List<List<Int>>, Int>()
-  for z in 0..region.z.end {
-    for y in 0..region.y.end {
-      rows = [(y, z), (y - 1, z), (y + 1, z), (y, z - 1), (y, z + 1)]
-      crossings = rows.map(((row_y, row_z)) => solids_crossing(solids, row_y, row_z))
-      if not known.has(crossings) {
-        known[crossings] = grid.gains.size
-        grid.add_row(crossings.map(crossing => admittances(solids, crossing, region.x.end)))
-      }
-
-      grid.row_starts.push(known[crossings])
+  for row in 0..region.y.end * region.z.end {
+    invariant grid.region == region, identical(grid.coupling, room.scale.coupling())
+    invariant grid.open_faces.size == grid.gains.size,
+      grid.gains.size % lanes == 0,
+      grid.row_starts.size == row
+    invariant every kind, start in known { grid.has_kind(solids, start, kind) }
+    invariant every done, start in grid.row_starts {
+      grid.has_row_of(solids, start, done % region.y.end, done / region.y.end)
     }
+
+    (y, z) = (row % region.y.end, row / region.y.end)
+    rows = [(y, z), (y - 1, z), (y + 1, z), (y, z - 1), (y, z + 1)]
+    crossings = rows.map(((row_y, row_z)) => solids_crossing(solids, row_y, row_z))
+    if not known.has(crossings) {
+      known[crossings] = grid.gains.size
+      grid.add_row(solids, crossings)
+    }
+
+    prove grid.has_kind(solids, known[crossings], crossings)
+    prove every x in 0..grid.padded_length() {
+      identical(surroundings_along(solids, crossings, x), surroundings(solids, x, y, z))
+    }
+
+    prove grid.has_row_of(solids, known[crossings], y, z)
+    grid.row_starts.push(known[crossings])
+  }
+
+  prove every z in 0..region.z.end {
+    every y in 0..region.y.end { grid.has_row_of(solids, grid.start_of(y, z), y, z) }
+  } by {
+    row = z * region.y.end + y
+    prove 0 <= row < grid.row_starts.size and row % region.y.end == y and row / region.y.end == z
   }
 
   grid
 }
 
+// The walls and then the blocks. Where two overlap, the later one counts.
+pub fn solids_in(room: Hall) -> List<Block> {
+  claim material(result, room.source.x, room.source.y, room.source.z) is none
+
+  solids = wall_blocks(room) + room.blocks
+  proof air_has_no_material(solids, room.source.x, room.source.y, room.source.z)
+  solids
+}
+
 // The walls, as slabs that are one cell thick and lie just outside the hall.
-pub fn wall_blocks(room: Hall) -> List<Block> {
+fn wall_blocks(room: Hall) -> List<Block> {
   region = room.region
   below = Span { start: -1, end: 0 }
   slabs = [
@@ -97,8 +131,16 @@ pub fn wall_blocks(room: Hall) -> List<Block> {
 }
 
 fn solids_crossing(solids: [Block], y: Int, z: Int) -> List<Int> {
+  claim every x: Int {
+    identical(along(solids, result, x), material(solids, x, y, z))
+  }
+
   var crossing = List<Int>()
   for index, solid in solids {
+    invariant every x: Int {
+      identical(along(solids, crossing, x), material(solids[..index], x, y, z))
+    }
+
     if solid.region.y.has(y) and solid.region.z.has(z) { crossing.push(index) }
   }
 
@@ -117,8 +159,13 @@ pub fn admittance(absorption: Absorption) -> Admittance {
 
 // The admittance of each solid cell in a row, and none for air, from x = -1 to x = length.
 fn admittances(solids: [Block], crossing: [Int], length: Int) -> List<Admittance?> {
+  claim result.size == max(length + 2, 0),
+    every at, found in result { identical(found, along(solids, crossing, at - 1)) }
+
   var row = List<Admittance?>.filled(length + 2, none)
-  for index in crossing {
+  for done, index in crossing {
+    invariant every at, found in row { identical(found, along(solids, crossing[..done], at - 1)) }
+
     solid = solids[index]
     row[solid.region.x.start + 1..solid.region.x.end + 1].fill(admittance(solid.absorption))
   }
@@ -131,7 +178,7 @@ pub data Weights { open_faces: F32, gain: F32 }
 // `neighbors` are the admittances in front of the cell, behind it, to its left and right, and below
 // and above it. Each is none for air.
 pub fn Weights.new(coupling: F32, is_air: Bool, neighbors: [Admittance?; 6]) -> Weights {
-  claim 0.0 <= result.open_faces <= 7.0
+  claim 0.0 <= result.open_faces <= 7.0, is_air or identical(result.gain, F32(0))
 
   // A gain above 1 would add energy.
   claim if 0.0 < coupling < 1.0 { 0.0 <= result.gain <= 1.0 }
@@ -150,9 +197,20 @@ pub fn Weights.new(coupling: F32, is_air: Bool, neighbors: [Admittance?; 6]) -> 
   }
 }
 
-// Stores a new kind of row, given its admittances and then those of the four rows around it.
-fn Grid.add_row(edit self, rows: [List<Admittance?>]) {
-  for at in 1..=@region.x.end {
+// Stores a new kind of row, given the solids that cross it and then the four rows around it.
+fn Grid.add_row(edit self, solids: [Block], crossings: [List<Int>]) {
+  proved require crossings.size == 5, @open_faces.size == @gains.size, @gains.size % lanes == 0
+  claim @extends(old self), @open_faces.size == @gains.size, @gains.size % lanes == 0
+  claim @has_kind(solids, (old @gains).size, crossings)
+
+  rows = crossings.map(crossing => admittances(solids, crossing, @region.x.end))
+  spec start = @gains.size
+  for at in 1..@region.x.end + 1 {
+    invariant @extends(old self), @gains.size == start + at - 1, @open_faces.size == @gains.size
+    invariant every x in 0..at - 1 {
+      @has_cell(start, x, surroundings_along(solids, crossings, x).weights(@coupling))
+    }
+
     neighbors = [
       rows[0][at - 1],
       rows[0][at + 1],
@@ -163,6 +221,10 @@ fn Grid.add_row(edit self, rows: [List<Admittance?>]) {
     ]
 
     weights = Weights(@coupling, rows[0][at] is none, neighbors)
+    prove identical(
+      Surroundings { here: rows[0][at], neighbors },
+      surroundings_along(solids, crossings, at - 1),
+    )
     @open_faces.push(weights.open_faces)
     @gains.push(weights.gain)
   }

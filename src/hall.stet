@@ -19,4 +19,8 @@ pub data Hall {
   source: Cell,
   pulse_hertz: F64,
   seats: List<Seat>,
-} where region.is_grid() and region.has(source) and seats.all(seat => region.has(seat.cell))
+}
+  where region.is_grid()
+    and region.has(source)
+    and seats.all(seat => region.has(seat.cell))
+    and not blocks.any(block => block.region.has(source))
