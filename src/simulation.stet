@@ -47,6 +47,15 @@ pub fn pulse(room: Hall, gain: F32, steps: Size) -> List<F32> {
 }
 
 pub fn Problem.new(room: Hall, steps: Size) -> Problem {
+  claim result.grid.region == room.region, identical(result.grid.coupling, room.scale.coupling())
+  claim result.grid.is_of(grid.solids_in(room)), result.steps == steps, result.source == room.source
+  claim result.seats.size == room.seats.size,
+    every seat, cell in result.seats { cell == room.seats[seat].cell }
+  claim identical(
+    result.pulse,
+    pulse(room, result.grid.gain_at(room.source.x, room.source.y, room.source.z), steps),
+  )
+
   (layout, source) = (Grid(room), room.source)
   gain = layout.gains[layout.row_start(source.y, source.z) + source.x]
   seats = room.seats.map(seat => seat.cell)

@@ -12,7 +12,7 @@ part proofs/slab_samples, proofs/slab_answer
 
 import ./folded { FoldedGrid, Place, Vector, silent }
 import ./grid { Grid, lanes }
-import ./hall { Hall }
+import ./hall { Block, Hall }
 import ./planning { SlabPlan }
 import ./simulation { Problem }
 import ./space { Cell, Region, Span }
@@ -60,6 +60,8 @@ pub type Setup {
 pub fn Setup.new(room: Hall, steps: Size, plan: SlabPlan) -> Setup {
   proved require plan.fits(room.region)
   require plan.slabs == 1 or room.region.x.size() >= 2 * plan.depth * plan.slabs
+  claim result.plan == plan, result.steps == steps
+  claim if Problem(room, steps) returns problem { result.matches(problem) }
 
   (layout, source) = (FoldedGrid(room), room.source)
   var microphones = List.filled_by(room.seats.size, seat => {
@@ -74,7 +76,15 @@ pub fn Setup.new(room: Hall, steps: Size, plan: SlabPlan) -> Setup {
 
   pulse = simulation.pulse(room, layout.gain(source.x, source.y, source.z), steps)
   seats = room.seats.map(seat => seat.cell)
-  Setup { layout, plan, steps, source, seats, pulse, microphones, microphones_before }
+  setup = Setup { layout, plan, steps, source, seats, pulse, microphones, microphones_before }
+  proof if Problem(room, steps) returns problem {
+    source_has_its_gain(setup.layout, problem.grid, grid.solids_in(room), source)
+    grids_agree(setup, problem.grid, grid.solids_in(room))
+    prove setup.seats == problem.seats
+    prove identical(setup.pulse, problem.pulse)
+  }
+
+  setup
 }
 
 // Where a row is in its plane, after `steps` steps.

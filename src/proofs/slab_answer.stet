@@ -141,3 +141,46 @@ pub proof fn slabs_follow_the_formula(setup: Setup, problem: Problem, cell: Cell
   n = setup.layout.row_size
   lane_is_right(setup, problem, cell.x, cell.z, cell.y % n, cell.y / n, steps)
 }
+
+proof fn grids_agree(setup: Setup, plain: Grid, solids: [Block]) {
+  require setup.layout.is_of(solids), plain.is_of(solids)
+  require setup.layout.region == plain.region, identical(setup.layout.coupling, plain.coupling)
+  claim setup.has_all_weights(plain)
+
+  n = setup.layout.row_size
+  prove every x in 0..plain.region.x.end {
+    every z in 0..plain.region.z.end {
+      every k in 0..n {
+        every lane in 0..lanes { setup.has_weights(plain, x, z, k, lane) }
+      }
+    }
+  } by {
+    y = lane * n + k
+    prove 0 <= y < lanes * n and y % n == k and y / n == lane
+    prove setup.layout.has_cell(setup.layout.start_of(x, z), y, grid.surroundings(solids, x, y, z))
+    if y < plain.region.y.end { grid.cell_has_weights(plain, solids, x, y, z) }
+  }
+
+  unfold setup.has_all_weights(plain)
+}
+
+proof fn source_has_its_gain(layout: FoldedGrid, plain: Grid, solids: [Block], source: Cell) {
+  require layout.is_of(solids),
+    plain.is_of(solids),
+    layout.region == plain.region,
+    identical(layout.coupling, plain.coupling)
+  require plain.region.has(source), grid.material(solids, source.x, source.y, source.z) is none
+  claim layout.start_of(source.x, source.z) != folded.solid_row
+  claim identical(
+    layout.gain_at(source.x, source.y, source.z),
+    plain.gain_at(source.x, source.y, source.z),
+  )
+
+  prove layout.has_cell(
+    layout.start_of(source.x, source.z),
+    source.y,
+    grid.surroundings(solids, source.x, source.y, source.z),
+  )
+
+  grid.cell_has_weights(plain, solids, source.x, source.y, source.z)
+}
