@@ -17,6 +17,7 @@ import ./planning { SlabPlan }
 import ./simulation { Problem }
 import ./space { Cell, Region, Span }
 import ./stencil { Around, Band, advance_band, vector_ahead }
+import ./tables { is_only_change, table_row }
 import ./tiling { valid_region }
 import ./wave
 
@@ -184,7 +185,7 @@ pub fn Setup.merge(self, recordings: [Recording], edit samples: List<F32>) {
       prove every done in 0..lag {
         identical(table_row(samples[start..], seats, done), table_row(was, seats, done))
       } by {
-        other_samples_are_kept(was, samples[start..], seats, lag, done)
+        tables.other_row_is_kept(was, samples[start..], seats, lag, done)
       }
     }
   }

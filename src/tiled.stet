@@ -7,7 +7,7 @@ import ./planning { Plan }
 import ./simulation { Problem, Solution }
 import ./space { Cell, Region }
 import ./tiling { Tiling, valid_region }
-import ./window { Layout, advance_plane }
+import ./window { Layout, Stack, advance_plane }
 
 // The pressures in one tile's core, at the latest step and at the one before it.
 type Patch { core: Region, now: List<F32>, before: List<F32> }
@@ -40,45 +40,39 @@ fn Window.reset(edit self, layout: Layout) {
 }
 
 // Copies the part of plane `z` that's in `region` from the patches that own it.
-fn Window.load_plane(edit self, tiles: Tiling, patches: [Patch], region: Region, z: Int) {
+fn load_plane(
+  layout: Layout,
+  tiles: Tiling,
+  patches: [Patch],
+  region: Region,
+  z: Int,
+  edit now: [F32],
+  edit before: [F32],
+) {
   columns = tiles.x.touching(region.x)
   rows = tiles.y.touching(region.y)
   for row in rows.start..rows.end {
     for column in columns.start..columns.end {
       patch = patches[tiles.tile_at(column, row, z / tiles.z.side)]
-      x = patch.core.x.grown(0, region.x)
-      y = patch.core.y.grown(0, region.y)
-      corner = Cell { x: x.start, y: y.start, z }
-      var from = patch.core.index_of(corner), to: Int = @layout.index_of(corner)
-      for _ in y.start..y.end {
-        @moments[0][to..to + x.size()].copy_from(patch.now[from..from + x.size()])
-        @moments[1][to..to + x.size()].copy_from(patch.before[from..from + x.size()])
-        from += patch.core.x.size()
-        to += @layout.row_size
-      }
+      layout.load(edit now, region, z, patch.core, patch.now)
+      layout.load(edit before, region, z, patch.core, patch.before)
     }
   }
+
+  layout.clear_padding(edit now, tiles.x.length)
+  layout.clear_padding(edit before, tiles.x.length)
 }
 
-// Copies out the core's part of plane `z`, once it has had `depth` steps.
-fn Window.store_plane(self, edit patch: Patch, z: Int, depth: Int) {
-  length = patch.core.x.size()
-  corner = Cell { x: patch.core.x.start, y: patch.core.y.start, z }
-  var from: Int = @layout.index_of(corner), to = patch.core.index_of(corner)
-  for _ in patch.core.y.start..patch.core.y.end {
-    patch.now[to..to + length].copy_from(@moments[depth % 2][from..from + length])
-    patch.before[to..to + length].copy_from(@moments[(depth + 1) % 2][from..from + length])
-    from += @layout.row_size
-    to += length
-  }
+fn Window.plane(self, moment: Int, z: Int) -> edit [F32] {
+  @moments[moment].chunk(@layout.slot(z), @layout.plane_size)
 }
 
 // `microphones` have to be in order of height.
-fn record_plane(edit microphones: [Microphone], layout: Layout, z: Int, pressures: [F32]) {
+fn record_plane(edit microphones: [Microphone], layout: Layout, z: Int, plane: [F32]) {
   first = microphones.partition_point(microphone => microphone.cell.z < z)
   for edit microphone in microphones[first..] {
     if microphone.cell.z > z { break }
-    microphone.samples.push(pressures[layout.index_of(microphone.cell)])
+    microphone.samples.push(plane[layout.offset(microphone.cell.x, microphone.cell.y)])
   }
 }
 
@@ -102,28 +96,59 @@ fn advance_tile(
   work.reset(layout)
 
   for newest in loaded.z.start..core.z.end + depth {
-    if loaded.z.has(newest) { work.load_plane(tiles, patches, loaded, newest) }
+    if loaded.z.has(newest) {
+      (slot, size) = (layout.slot(newest), layout.plane_size)
+      work.moments.edit_two(0, 1, (now, before) => {
+        load_plane(
+          layout,
+          tiles,
+          patches,
+          loaded,
+          newest,
+          edit now.chunk(slot, size),
+          edit before.chunk(slot, size),
+        )
+      })
+    }
 
     for step in max(1, newest - loaded.z.end + 1)..=min(depth, newest - loaded.z.start) {
       z = newest - step
       valid = valid_region(core, depth - step, problem.grid.region)
       if not valid.z.has(z) { continue }
 
+      size = layout.plane_size
       work.moments.edit_two((step + 1) % 2, step % 2, (now, before) => {
-        advance_plane(problem.grid, layout, valid, z, now, edit before)
+        stack = Stack {
+          below: now.chunk(layout.slot(z - 1), size),
+          now: now.chunk(layout.slot(z), size),
+          above: now.chunk(layout.slot(z + 1), size),
+        }
+
+        advance_plane(
+          problem.grid,
+          layout,
+          valid,
+          z,
+          stack,
+          edit before.chunk(layout.slot(z), size),
+        )
       })
 
       // Every tile whose halo holds the source has to sound it, but only a seat's owner records.
-      edit latest = work.moments[step % 2]
+      edit latest = work.plane(step % 2, z)
       time = round.first_step + step - 1
       if z == problem.source.z and time < problem.pulse.size and valid.has(problem.source) {
-        latest[layout.index_of(problem.source)] += problem.pulse[time]
+        latest[layout.offset(problem.source.x, problem.source.y)] += problem.pulse[time]
       }
 
       record_plane(edit microphones, layout, z, latest)
     }
 
-    if core.z.has(newest - depth) { work.store_plane(edit patch, newest - depth, depth) }
+    finished = newest - depth
+    if core.z.has(finished) {
+      layout.store(work.plane(depth % 2, finished), finished, core, edit patch.now)
+      layout.store(work.plane((depth + 1) % 2, finished), finished, core, edit patch.before)
+    }
   }
 }
 

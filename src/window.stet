@@ -4,18 +4,27 @@
 // plane has a row of zeros before and after it, and each row has a vector of zeros after it.
 // Nothing writes to those, so they stand for the solid cells around the hall with no test in the
 // loop.
+part proofs/window
+
 import ./grid { Grid, lanes }
 import ./simulation { silence }
 import ./space { Cell, Region, Span }
+import ./wave
 
 type Offset = Int where 0 <= it < 1 << 48
 
 pub type Layout {
-  region: Region,
-  pub readonly row_size: Offset,
-  plane_size: Offset,
-  ring_planes: Offset,
+  pub readonly region: Region,
+  row_size: Offset,
+  pub readonly plane_size: Offset,
+  pub readonly ring_planes: Offset,
 }
+  claim 0 <= @region.x.start < @region.x.end,
+    @region.x.start % lanes == 0,
+    @region.x.end % lanes == 0
+  claim @region.y.start < @region.y.end, @ring_planes > 0
+  claim @row_size == @region.x.end - @region.x.start + lanes
+  claim @plane_size == @row_size * (@region.y.end - @region.y.start + 2)
 
 // Widens a span along x to whole vectors. The cells that this adds to a valid region may be wrong,
 // but no valid cell reads them.
@@ -25,6 +34,9 @@ fn in_whole_vectors(span: Span) -> Span {
 
 // The layout for taking `region` through `depth` steps.
 pub fn Layout.new(region: Region, depth: Int) -> Layout {
+  require 0 <= region.x.start < region.x.end, region.y.size() > 0, region.z.size() > 0, depth > 0
+  claim result.is_for(region, depth)
+
   x = in_whole_vectors(region.x)
   row_size = x.size() + lanes
   Layout {
@@ -39,16 +51,97 @@ pub fn Layout.new(region: Region, depth: Int) -> Layout {
 // How many pressures there are for one moment. After the ring comes a plane that stays zero.
 pub fn Layout.size(self) -> Int { (@ring_planes + 1) * @plane_size }
 
-// Where a cell is. Planes that are above the ceiling or below the floor are the plane of zeros.
-pub fn Layout.index_of(self, cell: Cell) -> Offset {
-  plane = if @region.z.has(cell.z) {
-    (cell.z - @region.z.start) % @ring_planes
-  } else {
-    @ring_planes
+// Which of a moment's planes holds `z`. Above the ceiling and below the floor, it's the zeros.
+pub fn Layout.slot(self, z: Int) -> Int {
+  if @region.z.has(z) { (z - @region.z.start) % @ring_planes } else { @ring_planes }
+}
+
+// Where a cell is in its plane.
+pub fn Layout.offset(self, x: Int, y: Int) -> Offset {
+  claim result == @position(x, y)
+
+  (y - @region.y.start + 1) * @row_size + (x - @region.x.start)
+}
+
+// Copies in the part of `field`'s plane `z` that's in `region`. `field` lists the cells of `core`.
+pub inline fn Layout.load(
+  self,
+  edit plane: [F32],
+  region: Region,
+  z: Int,
+  core: Region,
+  field: [F32],
+) {
+  spec xs = core.x.grown(0, region.x)
+  spec ys = core.y.grown(0, region.y)
+  claim if @covers(xs, ys) {
+    @has_loaded(old plane, plane, xs, ys.start, ys.end, z, core, field)
   }
 
-  plane * @plane_size + (cell.y - @region.y.start + 1) * @row_size + (cell.x - @region.x.start)
+  (x, y) = (core.x.grown(0, region.x), core.y.grown(0, region.y))
+  var from = core.index_of(Cell { x: x.start, y: y.start, z }), to: Int = @offset(x.start, y.start)
+  for row in y.start..y.end {
+    invariant from == core.index(x.start, row, z), to == @position(x.start, row)
+    invariant if @covers(x, y) {
+      @has_loaded(old plane, plane, x, y.start, row, z, core, field)
+    }
+
+    spec was = plane
+    plane[to..to + x.size()].copy_from(field[from..from + x.size()])
+    proof if @covers(x, y) { only_row_is_written(self, was, plane, x, row) }
+    from += core.x.size()
+    to += @row_size
+  }
 }
+
+// Clears the cells that pad each row past the end of the hall. The plane that had this slot before
+// may have left anything there.
+pub fn Layout.clear_padding(self, edit plane: [F32], hall_length: Int) {
+  claim if hall_length >= @region.x.start {
+    @has_cleared(old plane, plane, hall_length, @region.y.end)
+  }
+
+  if hall_length >= @region.x.end { return }
+  padding = Span { start: hall_length, end: @region.x.end }
+  for y in @region.y.start..@region.y.end {
+    invariant if hall_length >= @region.x.start { @has_cleared(old plane, plane, hall_length, y) }
+
+    spec was = plane
+    plane[@offset(padding.start, y)..@offset(padding.end, y)].fill(0.0)
+    proof if hall_length >= @region.x.start { only_row_is_written(self, was, plane, padding, y) }
+  }
+}
+
+// Copies the core's part of a plane out to `field`, which lists the core's cells.
+pub inline fn Layout.store(self, plane: [F32], z: Int, core: Region, edit field: [F32]) {
+  spec is_ready = core.x.start < core.x.end
+    and core.y.start < core.y.end
+    and core.z.has(z)
+    and (old field).size == core.cell_count()
+  claim if is_ready { @has_stored(plane, z, core, core.y.end, old field, field) }
+
+  length = core.x.size()
+  var from: Int = @offset(core.x.start, core.y.start)
+  var to = core.index_of(Cell { x: core.x.start, y: core.y.start, z })
+  proof if is_ready {
+    prove every index in 0..field.size { core.cell_at(index).y >= core.y.start } by {
+      space.cell_finds_index(core, index)
+    }
+  }
+
+  for y in core.y.start..core.y.end {
+    invariant from == @position(core.x.start, y), to == core.index(core.x.start, y, z)
+    invariant if is_ready { @has_stored(plane, z, core, y, old field, field) }
+
+    field[to..to + length].copy_from(plane[from..from + length])
+    proof if is_ready { space.row_is_contiguous(core, core.x, y, z) }
+    from += @row_size
+    to += length
+  }
+}
+
+// What a step reads to advance a plane: its latest pressures, and those below and above it.
+pub data Stack { below: [F32], now: [F32], above: [F32] }
 
 // Advances the part of plane `z` that's in `valid` by one step. It overwrites `before`, the
 // pressures of one step ago, with those of one step ahead.
@@ -57,33 +150,48 @@ pub simd fn advance_plane(
   layout: Layout,
   valid: Region,
   z: Int,
-  now: [F32],
+  stack: Stack,
   edit before: [F32],
 ) {
+  claim if layout.covers(valid.x, valid.y) {
+    layout.has_advanced(hall_grid, valid, valid.y.end, z, stack, old before, before)
+  }
+
+  Stack { below, now, above } = stack
   x = in_whole_vectors(valid.x)
-  length = Offset(x.size())
-  corner = Cell { x: x.start, y: valid.y.start, z }
-  var at = layout.index_of(corner)
-  var below = layout.index_of(Cell { ..corner, z: z - 1 })
-  var above = layout.index_of(Cell { ..corner, z: z + 1 })
-  row_size = layout.row_size
+  (length, row_size) = (Offset(x.size()), layout.row_size)
+  var at = layout.offset(x.start, valid.y.start)
   for y in valid.y.start..valid.y.end {
+    invariant at == layout.position(x.start, y)
+    invariant if layout.covers(valid.x, valid.y) {
+      layout.has_advanced(hall_grid, valid, y, z, stack, old before, before)
+    }
+
+    spec was = before
     shape = Offset(hall_grid.row_start(y, z) + x.start)
     advance_row(
       edit before[at..at + length],
       row: now[at - 1..at + length + 1],
       left: now[at - row_size..at - row_size + length],
       right: now[at + row_size..at + row_size + length],
-      below: now[below..below + length],
-      above: now[above..above + length],
+      below: below[at..at + length],
+      above: above[at..at + length],
       open_faces: hall_grid.open_faces[shape..shape + length],
       gains: hall_grid.gains[shape..shape + length],
       coupling: hall_grid.coupling,
     )
 
+    proof if layout.covers(valid.x, valid.y) {
+      only_row_is_written(layout, was, before, x, y)
+      prove every cell_x in x.start..x.end {
+        identical(
+          layout.value(before, cell_x, y),
+          layout.ahead(hall_grid, stack, layout.value(was, cell_x, y), cell_x, y, z),
+        )
+      }
+    }
+
     at += row_size
-    below += row_size
-    above += row_size
   }
 }
 
@@ -103,11 +211,26 @@ inline fn advance_row(
   require row.size == before.size + 2, left.size == before.size, right.size == before.size
   require below.size == before.size, above.size == before.size
   require open_faces.size == before.size, gains.size == before.size
+  spec ahead_of = range_list(0, row.size - 2).map(x => {
+    around = wave.total(row[x], row[x + 2], left[x], right[x], below[x], above[x])
+    wave.next(around, row[x + 1], (old before)[x], open_faces[x], gains[x], coupling)
+  })
+
+  claim if before.size % lanes == 0 {
+    every x, found in before { identical(found, ahead_of[x]) }
+  }
 
   var at: Size = 0
   while at + lanes <= before.size {
+    invariant at % lanes == 0, at <= before.size
+    invariant every x, found in before {
+      identical(found, if x < at { ahead_of[x] } else { (old before)[x] })
+    }
+
     var ahead = [F32(0); lanes]
     for lane in 0..lanes {
+      invariant every done in 0..lane { identical(ahead[done], ahead_of[at + done]) }
+
       x = at + lane
       around = ((row[x] + row[x + 2]) + (left[x] + right[x])) + (below[x] + above[x])
       pull = coupling * (around - open_faces[x] * row[x + 1])

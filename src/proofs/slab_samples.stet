@@ -14,35 +14,11 @@ pub spec fn Setup.is_heard(self, row: [F32], steps: Int) -> Bool {
     and every seat, cell in @seats { identical(row[seat], @pressure(cell, steps)) }
 }
 
-// Row `row` of a table that has `width` samples in each.
-pub spec fn table_row(samples: [F32], width: Int, row: Int) -> [F32] {
-  opaque
-
-  (start, end) = (row * width, row * width + width)
-  if 0 <= start <= end <= samples.size { samples[start..end] } else { [] }
-}
-
 // Whether it has just one row for each of `count` steps from `first_step`, with what was heard.
 pub spec fn Setup.are_heard(self, samples: [F32], first_step: Int, count: Int) -> Bool {
   samples.size == count * @seats.size and every lag in 0..count {
     @is_heard(table_row(samples, @seats.size, lag), first_step + lag + 1)
   }
-}
-
-// Whether only one row of a table differs.
-spec fn is_only_change(was: [F32], samples: [F32], width: Int, row: Int) -> Bool {
-  samples.size == was.size and every at in 0..samples.size {
-    row * width <= at < row * width + width or identical(samples[at], was[at])
-  }
-}
-
-proof fn other_samples_are_kept(was: [F32], samples: [F32], width: Int, row: Int, other: Int) {
-  require is_only_change(was, samples, width, row), other != row, width >= 0
-  claim identical(table_row(samples, width, other), table_row(was, width, other))
-
-  unfold table_row(samples, width, other)
-  unfold table_row(was, width, other)
-  prove other * width + width <= row * width or row * width + width <= other * width
 }
 
 // How many microphones are in front of plane `x`.
@@ -228,7 +204,10 @@ proof fn stage_is_recorded(
   } by {
     (before, row) = (table_row(was, seats, lag), table_row(samples, seats, lag))
     prove setup.has_row(round, from, before, lag)
-    if lag != stage.lag { other_samples_are_kept(was, samples, seats, stage.lag, lag) }
+    if lag != stage.lag {
+      tables.other_row_is_kept(was, samples, seats, stage.lag, lag)
+    }
+
     prove every index in 0..seats {
       setup.microphones.get(setup.count_before(round.core.start) + index) is some(microphone)
         and (lag >= round.steps_taken(to, microphone.cell.x, microphone.cell.z)

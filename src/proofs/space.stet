@@ -54,3 +54,23 @@ pub proof fn cell_finds_index(region: Region, index: Int) {
   prove index / length / width < region.z.end - region.z.start
   unfold region.cell_at(index)
 }
+
+// The cells of part of a row have consecutive indexes, and no other cell has one of those.
+pub proof fn row_is_contiguous(region: Region, xs: Span, y: Int, z: Int) {
+  require region.contains(xs.start, y, z), xs.start < xs.end <= region.x.end
+
+  spec first = region.index(xs.start, y, z)
+  claim every index in 0..region.cell_count() {
+    cell = region.cell_at(index)
+    if first <= index < first + xs.end - xs.start {
+      cell == Point { x: xs.start + index - first, y, z }
+    } else {
+      not (cell.y == y and cell.z == z and xs.start <= cell.x < xs.end)
+    }
+  } by {
+    cell_finds_index(region, index)
+    if first <= index < first + xs.end - xs.start {
+      index_finds_cell(region, xs.start + index - first, y, z)
+    }
+  }
+}
