@@ -55,7 +55,7 @@ pub fn Grid.row_start(self, y: Int, z: Int) -> Int { @row_starts[z * @region.y.e
 
 pub fn Grid.new(room: Hall) -> Grid {
   claim result.region == room.region, identical(result.coupling, room.scale.coupling())
-  claim result.is_of(solids_in(room))
+  claim result.is_of(solids_in(room)), result.is_padded()
 
   (region, solids) = (room.region, solids_in(room))
   var grid = Grid {
@@ -102,6 +102,7 @@ pub fn Grid.new(room: Hall) -> Grid {
     prove 0 <= row < grid.row_starts.size and row % region.y.end == y and row / region.y.end == z
   }
 
+  proof padding_is_solid(grid, solids)
   grid
 }
 

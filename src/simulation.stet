@@ -49,6 +49,7 @@ pub fn pulse(room: Hall, gain: F32, steps: Size) -> List<F32> {
 pub fn Problem.new(room: Hall, steps: Size) -> Problem {
   claim result.grid.region == room.region, identical(result.grid.coupling, room.scale.coupling())
   claim result.grid.is_of(grid.solids_in(room)), result.steps == steps, result.source == room.source
+  claim result.grid.is_padded()
   claim result.seats.size == room.seats.size,
     every seat, cell in result.seats { cell == room.seats[seat].cell }
   claim identical(

@@ -2,11 +2,14 @@
 //
 // A round reads one copy of the field and writes another, and a tile writes only its own core and
 // its own seats' recordings. So tiles can run in any order, and on any thread.
+part proofs/tiled_plane
+
 import parallel
 import ./planning { Plan }
 import ./simulation { Problem, Solution }
-import ./space { Cell, Region }
+import ./space { Cell, Region, Span }
 import ./tiling { Tiling, valid_region }
+import ./wave
 import ./window { Layout, Stack, advance_plane }
 
 // The pressures in one tile's core, at the latest step and at the one before it.
@@ -25,6 +28,9 @@ type Microphone { seat: Int, cell: Cell, samples: List<F32> }
 
 type Round { first_step: Int, depth: Int }
 
+// One tile's share of a round. `loaded` is its core and its whole halo.
+type Job { problem: read Problem, round: Round, core: Region, loaded: Region, layout: Layout }
+
 // The two moments that a tile is working on. Step `s` of a round, counting from 1, overwrites
 // `moments[s % 2]`, so the round starts with the latest pressures in `moments[0]`.
 type Window { layout: Layout, moments: [List<F32>; 2] }
@@ -39,28 +45,116 @@ fn Window.reset(edit self, layout: Layout) {
   }
 }
 
-// Copies the part of plane `z` that's in `region` from the patches that own it.
-fn load_plane(
-  layout: Layout,
+// Copies plane `z` of the core and its halo from the patches that own it.
+fn Job.load_plane(
+  self,
   tiles: Tiling,
   patches: [Patch],
-  region: Region,
   z: Int,
   edit now: [F32],
   edit before: [F32],
 ) {
-  columns = tiles.x.touching(region.x)
-  rows = tiles.y.touching(region.y)
+  spec steps = @round.first_step
+  spec is_ready = @is_sound()
+    and are_after(@problem, tiles, patches, steps)
+    and @loaded.z.has(z)
+    and is_bordered(@layout, old now)
+    and is_bordered(@layout, old before)
+  claim if is_ready {
+    @holds(now, @round.depth, z, steps) and @holds(before, @round.depth, z, steps - 1)
+  }
+
+  columns = tiles.x.touching(@loaded.x)
+  rows = tiles.y.touching(@loaded.y)
   for row in rows.start..rows.end {
+    invariant if is_ready {
+      @is_loading(now, z, steps, row * tiles.y.side, 0, 0)
+        and @is_loading(before, z, steps - 1, row * tiles.y.side, 0, 0)
+    }
+
+    spec bottom = row * tiles.y.side
+    spec top = min(bottom + tiles.y.side, tiles.y.length)
     for column in columns.start..columns.end {
-      patch = patches[tiles.tile_at(column, row, z / tiles.z.side)]
-      layout.load(edit now, region, z, patch.core, patch.now)
-      layout.load(edit before, region, z, patch.core, patch.before)
+      invariant if is_ready {
+        @is_loading(now, z, steps, bottom, top, column * tiles.x.side)
+          and @is_loading(before, z, steps - 1, bottom, top, column * tiles.x.side)
+      }
+
+      tile = tiles.tile_at(column, row, z / tiles.z.side)
+      patch = patches[tile]
+      spec (now_was, before_was) = (now, before)
+      proof if is_ready {
+        prove tile == tiles.number(column, row, z / tiles.z.side)
+        tiling.number_finds_pieces(tiles, column, row, z / tiles.z.side)
+        tiling.core_is_in_the_hall(tiles, @problem.grid.region, tile, patch.core)
+        prove @layout.covers(patch.core.x.grown(0, @loaded.x), patch.core.y.grown(0, @loaded.y))
+      }
+
+      @layout.load(edit now, @loaded, z, patch.core, patch.now)
+      @layout.load(edit before, @loaded, z, patch.core, patch.before)
+      proof if is_ready {
+        patch_is_loaded(
+          self,
+          now_was,
+          now,
+          z,
+          steps,
+          patch.core,
+          patch.now,
+          (column + 1) * tiles.x.side,
+        )
+        patch_is_loaded(
+          self,
+          before_was,
+          before,
+          z,
+          steps - 1,
+          patch.core,
+          patch.before,
+          (column + 1) * tiles.x.side,
+        )
+      }
     }
   }
 
-  layout.clear_padding(edit now, tiles.x.length)
-  layout.clear_padding(edit before, tiles.x.length)
+  spec (now_loaded, before_loaded) = (now, before)
+  @layout.clear_padding(edit now, tiles.x.length)
+  @layout.clear_padding(edit before, tiles.x.length)
+  proof if is_ready {
+    plane_is_loaded(self, now_loaded, now, z, steps)
+    plane_is_loaded(self, before_loaded, before, z, steps - 1)
+  }
+}
+
+// Takes plane `z` through the round's `step`th step, in `valid`.
+inline fn Job.step_plane(self, valid: Region, z: Int, step: Int, stack: Stack, edit before: [F32]) {
+  spec margin = @round.depth - step
+  spec is_ready = @can_advance(stack, old before, margin, z, @round.first_step + step - 1)
+    and @is_valid_region(valid, margin)
+    and valid.z.has(z)
+  claim if is_ready { @holds(before, margin, z, @round.first_step + step) }
+
+  advance_plane(@problem.grid, @layout, valid, z, stack, edit before)
+  spec stepped = before
+
+  // Every tile whose halo holds the source has to sound it.
+  (source, time) = (@problem.source, @round.first_step + step - 1)
+  if z == source.z and time < @problem.pulse.size and valid.has(source) {
+    before[@layout.offset(source.x, source.y)] += @problem.pulse[time]
+    proof if is_ready {
+      window.only_row_is_written(
+        @layout,
+        stepped,
+        before,
+        Span { start: source.x, end: source.x + 1 },
+        source.y,
+      )
+    }
+  }
+
+  proof if is_ready {
+    plane_is_stepped(self, stack, valid, margin, z, time, old before, stepped, before)
+  }
 }
 
 fn Window.plane(self, moment: Int, z: Int) -> edit [F32] {
@@ -93,17 +187,16 @@ fn advance_tile(
   (core, depth) = (patch.core, round.depth)
   loaded = valid_region(core, depth, problem.grid.region)
   layout = Layout(loaded, depth)
+  job = Job { problem, round, core, loaded, layout }
   work.reset(layout)
 
   for newest in loaded.z.start..core.z.end + depth {
     if loaded.z.has(newest) {
       (slot, size) = (layout.slot(newest), layout.plane_size)
       work.moments.edit_two(0, 1, (now, before) => {
-        load_plane(
-          layout,
+        job.load_plane(
           tiles,
           patches,
-          loaded,
           newest,
           edit now.chunk(slot, size),
           edit before.chunk(slot, size),
@@ -124,24 +217,10 @@ fn advance_tile(
           above: now.chunk(layout.slot(z + 1), size),
         }
 
-        advance_plane(
-          problem.grid,
-          layout,
-          valid,
-          z,
-          stack,
-          edit before.chunk(layout.slot(z), size),
-        )
+        job.step_plane(valid, z, step, stack, edit before.chunk(layout.slot(z), size))
       })
 
-      // Every tile whose halo holds the source has to sound it, but only a seat's owner records.
-      edit latest = work.plane(step % 2, z)
-      time = round.first_step + step - 1
-      if z == problem.source.z and time < problem.pulse.size and valid.has(problem.source) {
-        latest[layout.offset(problem.source.x, problem.source.y)] += problem.pulse[time]
-      }
-
-      record_plane(edit microphones, layout, z, latest)
+      record_plane(edit microphones, layout, z, work.plane(step % 2, z))
     }
 
     finished = newest - depth

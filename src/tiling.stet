@@ -1,4 +1,6 @@
 // Cuts the grid into tiles. Each cell is in the *core* of exactly one tile, which is its owner.
+part proofs/tiling
+
 import ./space { Cell, Region, Span }
 
 pub type Side = Int where 1 <= it <= 1 << 40
@@ -50,6 +52,8 @@ pub fn Tiling.count(self) -> Int { @x.count() * @y.count() * @z.count() }
 pub fn Tiling.tile_at(self, x: Int, y: Int, z: Int) -> Int { (z * @y.count() + y) * @x.count() + x }
 
 pub fn Tiling.core(self, tile: Int) -> Region {
+  claim if tile >= 0 { @is_core(tile, result) }
+
   row = tile / @x.count()
   Region {
     x: @x.piece(tile % @x.count()),

@@ -74,3 +74,10 @@ pub proof fn row_is_contiguous(region: Region, xs: Span, y: Int, z: Int) {
     }
   }
 }
+
+// Whether it has at least one cell, and none outside `whole`.
+pub spec fn Region.is_part_of(self, whole: Region) -> Bool {
+  whole.x.start <= @x.start < @x.end <= whole.x.end
+    and whole.y.start <= @y.start < @y.end <= whole.y.end
+    and whole.z.start <= @z.start < @z.end <= whole.z.end
+}
