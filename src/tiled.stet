@@ -2,12 +2,13 @@
 //
 // A round reads one copy of the field and writes another, and a tile writes only its own core and
 // its own seats' recordings. So tiles can run in any order, and on any thread.
-part proofs/tiled_plane
+part proofs/tiled_plane, proofs/tiled_ring
 
 import parallel
 import ./planning { Plan }
 import ./simulation { Problem, Solution }
 import ./space { Cell, Region, Span }
+import ./tables { is_only_change, table_row }
 import ./tiling { Tiling, valid_region }
 import ./wave
 import ./window { Layout, Stack, advance_plane }
@@ -33,12 +34,15 @@ type Job { problem: read Problem, round: Round, core: Region, loaded: Region, la
 
 // The two moments that a tile is working on. Step `s` of a round, counting from 1, overwrites
 // `moments[s % 2]`, so the round starts with the latest pressures in `moments[0]`.
-type Window { layout: Layout, moments: [List<F32>; 2] }
+type Window { moments: [List<F32>; 2] = [[], []] }
 
 // Makes the window all zeros, in a new layout. It keeps its memory, since getting fresh pages for
 // each tile takes longer than the tile's arithmetic.
 fn Window.reset(edit self, layout: Layout) {
-  @layout = layout
+  claim every moment in @moments {
+    is_zeros(moment) and moment.size == (layout.ring_planes + 1) * layout.plane_size
+  }
+
   for edit moment in @moments {
     moment.clear()
     moment.grow_to(layout.size(), 0.0)
@@ -157,16 +161,197 @@ inline fn Job.step_plane(self, valid: Region, z: Int, step: Int, stack: Stack, e
   }
 }
 
-fn Window.plane(self, moment: Int, z: Int) -> edit [F32] {
-  @moments[moment].chunk(@layout.slot(z), @layout.plane_size)
+inline fn plane_of(moment: [F32], layout: Layout, z: Int) -> edit [F32] {
+  moment.chunk(layout.slot(z), layout.plane_size)
 }
 
 // `microphones` have to be in order of height.
 fn record_plane(edit microphones: [Microphone], layout: Layout, z: Int, plane: [F32]) {
+  spec was = old microphones
+  spec is_in_order = every j in 0..was.size {
+    every i in 0..j { was[i].cell.z <= was[j].cell.z }
+  }
+
+  claim if is_in_order {
+    every at, microphone in microphones { microphone.has_heard(was[at], layout, z, plane) }
+  }
+
   first = microphones.partition_point(microphone => microphone.cell.z < z)
-  for edit microphone in microphones[first..] {
+  for at in first..microphones.size {
+    invariant every other in at..microphones.size { identical(microphones[other], was[other]) }
+    invariant if is_in_order {
+      every other in 0..at { microphones[other].has_heard(was[other], layout, z, plane) }
+    }
+
+    edit microphone = microphones[at]
     if microphone.cell.z > z { break }
     microphone.samples.push(plane[layout.offset(microphone.cell.x, microphone.cell.y)])
+  }
+}
+
+// Brings plane `newest` into the window, if the tile needs it.
+inline fn Job.bring_in(self, tiles: Tiling, patches: [Patch], newest: Int, edit work: Window) {
+  spec is_ready = @is_sound()
+    and are_after(@problem, tiles, patches, @round.first_step)
+    and @is_at(old work, newest, 0)
+  claim if is_ready { @is_at(work, newest, 1) }
+
+  if not @loaded.z.has(newest) {
+    proof if is_ready { window_moves_on(self, work, newest, 0, newest, 1) }
+    return
+  }
+
+  spec size = @layout.plane_size
+  proof if is_ready {
+    unfold @is_at(work, newest, 0)
+    unfold is_clean(@layout, work.moments[0])
+    unfold is_clean(@layout, work.moments[1])
+    prove is_bordered(@layout, @plane(work.moments[0], newest))
+      and is_bordered(@layout, @plane(work.moments[1], newest))
+    unfold table_row(work.moments[0], size, @slot(newest))
+    unfold table_row(work.moments[1], size, @slot(newest))
+  }
+
+  work.moments.edit_two(0, 1, (now, before) => {
+    @load_plane(
+      tiles,
+      patches,
+      newest,
+      edit plane_of(edit now, @layout, newest),
+      edit plane_of(edit before, @layout, newest),
+    )
+  })
+
+  proof if is_ready {
+    unfold table_row(work.moments[0], size, @slot(newest))
+    unfold table_row(work.moments[1], size, @slot(newest))
+    plane_has_come_in(self, old work, work, newest)
+  }
+}
+
+// Does step `step` in the plane that's that far below `newest`, if the tile needs it.
+inline fn Job.take_step(
+  self,
+  newest: Int,
+  step: Int,
+  edit work: Window,
+  edit microphones: [Microphone],
+) {
+  spec is_ready = @is_sound()
+    and 1 <= step <= @round.depth
+    and @is_at(old work, newest, step)
+    and are_placed(@problem, @core, old microphones)
+    and @has_recorded(old microphones, newest, step)
+  claim if is_ready {
+    @is_at(work, newest, step + 1)
+      and are_same_seats(old microphones, microphones)
+      and @has_recorded(microphones, newest, step + 1)
+  }
+
+  (z, valid) = (newest - step, valid_region(@core, @round.depth - step, @problem.grid.region))
+  if not valid.z.has(z) {
+    proof if is_ready { window_moves_on(self, work, newest, step, newest, step + 1) }
+    return
+  }
+
+  spec size = @layout.plane_size
+  proof if is_ready {
+    plane_is_ready(self, work, newest, step, z - 1)
+    plane_is_ready(self, work, newest, step, z)
+    plane_is_ready(self, work, newest, step, z + 1)
+    unfold table_row(work.moments[(step + 1) % 2], size, @slot(z - 1))
+    unfold table_row(work.moments[(step + 1) % 2], size, @slot(z))
+    unfold table_row(work.moments[(step + 1) % 2], size, @slot(z + 1))
+    unfold table_row(work.moments[step % 2], size, @slot(z))
+  }
+
+  work.moments.edit_two((step + 1) % 2, step % 2, (now, before) => {
+    stack = Stack {
+      below: plane_of(now, @layout, z - 1),
+      now: plane_of(now, @layout, z),
+      above: plane_of(now, @layout, z + 1),
+    }
+
+    @step_plane(valid, z, step, stack, edit plane_of(edit before, @layout, z))
+  })
+
+  proof if is_ready {
+    unfold table_row(work.moments[step % 2], size, @slot(z))
+    plane_has_stepped(self, old work, work, newest, step)
+  }
+
+  // Only a seat's owner records it.
+  latest = plane_of(work.moments[step % 2], @layout, z)
+  record_plane(edit microphones, @layout, z, latest)
+  proof if is_ready {
+    prove every at in 0..microphones.size {
+      cell = microphones[at].cell
+      wave.is_recording(
+        @problem,
+        cell,
+        microphones[at].samples,
+        @round.first_step + max(@steps_taken(newest, step + 1, cell.z), 0),
+      )
+    } by {
+      cell = microphones[at].cell
+      prove wave.is_recording(
+        @problem,
+        cell,
+        (old microphones)[at].samples,
+        @round.first_step + max(@steps_taken(newest, step, cell.z), 0),
+      )
+      if cell.z == z {
+        valid_cell_is_held(
+          self,
+          latest,
+          @round.depth - step,
+          @round.first_step + step,
+          cell.x,
+          cell.y,
+          z,
+        )
+      }
+    }
+  }
+}
+
+// Copies out the plane that has just had its last step, if it's one of the core's.
+inline fn Job.send_out(self, newest: Int, work: Window, edit patch: Patch) {
+  spec is_ready =
+    @is_sound() and @is_at(work, newest + 1, 0) and @has_stored(old patch, newest - @round.depth)
+  claim if is_ready { @has_stored(patch, newest + 1 - @round.depth) }
+
+  (depth, z) = (@round.depth, newest - @round.depth)
+  if not @core.z.has(z) {
+    proof if is_ready {
+      prove every index in 0..patch.now.size { @core.cell_at(index).z != z } by {
+        space.cell_finds_index(@core, index)
+      }
+    }
+
+    return
+  }
+
+  (now, before) = (
+    plane_of(work.moments[depth % 2], @layout, z),
+    plane_of(work.moments[(depth + 1) % 2], @layout, z),
+  )
+  @layout.store(now, z, @core, edit patch.now)
+  @layout.store(before, z, @core, edit patch.before)
+  proof if is_ready {
+    prove @has_plane(work, z, depth) by { unfold @is_at(work, newest + 1, 0) }
+    unfold table_row(work.moments[depth % 2], @layout.plane_size, @slot(z))
+    unfold table_row(work.moments[(depth + 1) % 2], @layout.plane_size, @slot(z))
+    plane_is_stored(self, now, 0, z, @round.first_step + depth, (old patch).now, patch.now)
+    plane_is_stored(
+      self,
+      before,
+      1,
+      z,
+      @round.first_step + depth - 1,
+      (old patch).before,
+      patch.before,
+    )
   }
 }
 
@@ -184,50 +369,61 @@ fn advance_tile(
   edit patch: Patch,
   edit microphones: [Microphone],
 ) {
+  spec steps = round.first_step + round.depth
+  spec is_ready = is_solvable(problem)
+    and round.is_in(problem)
+    and are_after(problem, tiles, patches, round.first_step)
+    and (old patch).fits(problem)
+    and are_recorded(problem, (old patch).core, old microphones, round.first_step)
+  claim if is_ready {
+    patch.core == (old patch).core and patch.is_after(problem, steps)
+  }
+
+  claim if is_ready {
+    are_same_seats(old microphones, microphones)
+      and are_recorded(problem, patch.core, microphones, steps)
+  }
+
   (core, depth) = (patch.core, round.depth)
   loaded = valid_region(core, depth, problem.grid.region)
-  layout = Layout(loaded, depth)
-  job = Job { problem, round, core, loaded, layout }
-  work.reset(layout)
+  job = Job { problem, round, core, loaded, layout: Layout(loaded, depth) }
+  work.reset(job.layout)
+  proof if is_ready {
+    prove job.is_sound()
+    zeros_are_clean(job.layout, work.moments[0])
+    zeros_are_clean(job.layout, work.moments[1])
+    unfold job.is_at(work, loaded.z.start, 0)
+    prove every index in 0..core.cell_count() {
+      core.z.start <= core.cell_at(index).z < core.z.end
+    } by {
+      space.cell_finds_index(core, index)
+    }
+  }
 
   for newest in loaded.z.start..core.z.end + depth {
-    if loaded.z.has(newest) {
-      (slot, size) = (layout.slot(newest), layout.plane_size)
-      work.moments.edit_two(0, 1, (now, before) => {
-        job.load_plane(
-          tiles,
-          patches,
-          newest,
-          edit now.chunk(slot, size),
-          edit before.chunk(slot, size),
-        )
-      })
+    invariant if is_ready {
+      job.is_at(work, newest, 0) and job.has_stored(patch, newest - depth)
     }
 
-    for step in max(1, newest - loaded.z.end + 1)..=min(depth, newest - loaded.z.start) {
-      z = newest - step
-      valid = valid_region(core, depth - step, problem.grid.region)
-      if not valid.z.has(z) { continue }
-
-      size = layout.plane_size
-      work.moments.edit_two((step + 1) % 2, step % 2, (now, before) => {
-        stack = Stack {
-          below: now.chunk(layout.slot(z - 1), size),
-          now: now.chunk(layout.slot(z), size),
-          above: now.chunk(layout.slot(z + 1), size),
-        }
-
-        job.step_plane(valid, z, step, stack, edit before.chunk(layout.slot(z), size))
-      })
-
-      record_plane(edit microphones, layout, z, work.plane(step % 2, z))
+    invariant if is_ready {
+      are_same_seats(old microphones, microphones) and job.has_recorded(microphones, newest, 0)
     }
 
-    finished = newest - depth
-    if core.z.has(finished) {
-      layout.store(work.plane(depth % 2, finished), finished, core, edit patch.now)
-      layout.store(work.plane((depth + 1) % 2, finished), finished, core, edit patch.before)
+    job.bring_in(tiles, patches, newest, edit work)
+    first = max(1, newest - loaded.z.end + 1)
+    end = max(min(depth, newest - loaded.z.start) + 1, first)
+    proof if is_ready { window_moves_on(job, work, newest, 1, newest, first) }
+    for step in first..end {
+      invariant if is_ready { job.is_at(work, newest, step) }
+      invariant if is_ready {
+        are_same_seats(old microphones, microphones) and job.has_recorded(microphones, newest, step)
+      }
+
+      job.take_step(newest, step, edit work, edit microphones)
     }
+
+    proof if is_ready { window_moves_on(job, work, newest, end, newest + 1, 0) }
+    job.send_out(newest, work, edit patch)
   }
 }
 
@@ -270,8 +466,7 @@ fn run_rounds(
 
   // Each thread takes a run of neighboring tiles through a window of its own.
   share = tiles.count().ceil_div(plan.threads)
-  unused = Window { layout: Layout(tiles.core(0), 1), moments: [[], []] }
-  var windows = List.filled(tiles.count().ceil_div(share), unused)
+  var windows = List.filled(tiles.count().ceil_div(share), Window {})
 
   for first_step in 0..problem.steps by plan.depth {
     round = Round { first_step, depth: min(plan.depth, problem.steps - first_step) }

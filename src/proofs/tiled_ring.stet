@@ -1,0 +1,395 @@
+// How far each plane in a window's ring has got, partway through a round.
+part of tiled
+
+spec fn is_zeros(plane: [F32]) -> Bool {
+  every found in plane { identical(found, F32(0)) }
+}
+
+proof fn zeros_are_bordered(layout: Layout, plane: [F32]) {
+  require is_zeros(plane), plane.size == layout.plane_size
+  claim is_bordered(layout, plane)
+
+  unfold is_bordered(layout, plane)
+}
+
+// The plane of zeros stands for the floor and the ceiling.
+proof fn zeros_hold_the_outside(job: Job, plane: [F32], margin: Int, z: Int, steps: Int) {
+  require is_zeros(plane),
+    plane.size == job.layout.plane_size,
+    z < 0 or z >= job.problem.grid.region.z.end
+  claim job.holds(plane, margin, z, steps)
+
+  zeros_are_bordered(job.layout, plane)
+  unfold job.holds(plane, margin, z, steps)
+}
+
+spec fn Job.slot(self, z: Int) -> Int {
+  if @loaded.z.start <= z < @loaded.z.end {
+    (z - @loaded.z.start) % @layout.ring_planes
+  } else {
+    @layout.ring_planes
+  }
+}
+
+spec fn Job.plane(self, moment: [F32], z: Int) -> [F32] {
+  table_row(moment, @layout.plane_size, @slot(z))
+}
+
+// Whether each plane of the ring has its border, and the plane after them is all zeros.
+spec fn is_clean(layout: Layout, moment: [F32]) -> Bool {
+  opaque
+
+  zeros = table_row(moment, layout.plane_size, layout.ring_planes)
+  moment.size == (layout.ring_planes + 1) * layout.plane_size
+    and is_zeros(zeros)
+    and zeros.size == layout.plane_size
+    and every slot in 0..layout.ring_planes {
+      is_bordered(layout, table_row(moment, layout.plane_size, slot))
+    }
+}
+
+proof fn zeros_are_clean(layout: Layout, moment: [F32]) {
+  require is_zeros(moment), moment.size == (layout.ring_planes + 1) * layout.plane_size
+  claim is_clean(layout, moment)
+
+  size = layout.plane_size
+  prove every slot in 0..layout.ring_planes + 1 {
+    is_zeros(table_row(moment, size, slot)) and table_row(moment, size, slot).size == size
+  } by {
+    unfold table_row(moment, size, slot)
+    prove 0 <= slot * size and slot * size + size <= moment.size
+  }
+
+  prove every slot in 0..layout.ring_planes {
+    is_bordered(layout, table_row(moment, size, slot))
+  } by {
+    zeros_are_bordered(layout, table_row(moment, size, slot))
+  }
+
+  unfold is_clean(layout, moment)
+}
+
+// Whether only plane `z` has changed, and it still has its border.
+spec fn Job.is_rewritten(self, was: [F32], moment: [F32], z: Int) -> Bool {
+  is_only_change(was, moment, @layout.plane_size, @slot(z))
+    and is_bordered(@layout, @plane(moment, z))
+}
+
+// The ring is long enough that no plane is overwritten while it's needed.
+proof fn other_planes_are_kept(job: Job, was: [F32], moment: [F32], z: Int) {
+  require job.is_sound(),
+    job.loaded.z.start <= z < job.loaded.z.end,
+    is_clean(job.layout, was),
+    job.is_rewritten(was, moment, z)
+  claim is_clean(job.layout, moment)
+  claim every other in z - job.round.depth - 1..z + job.round.depth + 2 {
+    other == z or identical(job.plane(moment, other), job.plane(was, other))
+  }
+
+  (size, ring) = (job.layout.plane_size, job.layout.ring_planes)
+  prove every slot in 0..ring + 1 {
+    slot == job.slot(z) or identical(table_row(moment, size, slot), table_row(was, size, slot))
+  } by {
+    tables.other_row_is_kept(was, moment, size, job.slot(z), slot)
+  }
+
+  unfold is_clean(job.layout, was)
+  unfold is_clean(job.layout, moment)
+  prove every other in z - job.round.depth - 1..z + job.round.depth + 2 {
+    other == z or (job.slot(other) != job.slot(z) and 0 <= job.slot(other) <= ring)
+  } by {
+    if job.loaded.z.start <= other < job.loaded.z.end { prove -ring < other - z < ring }
+  }
+}
+
+// How many steps plane `z` has taken, just before step `step` of the pass that loads `newest`. Step
+// 0 is the loading, so this is below 0 for a plane that hasn't come in.
+spec fn Job.steps_taken(self, newest: Int, step: Int, z: Int) -> Int {
+  outside = max(max(@core.z.start - z, z - @core.z.end + 1), 0)
+  min(@round.depth - outside, newest - z - if newest - z < step { 0 } else { 1 })
+}
+
+// Whether the window has plane `z` after this many of the round's steps, and a step earlier.
+spec fn Job.has_plane(self, work: Window, z: Int, taken: Int) -> Bool {
+  (margin, steps) = (@round.depth - taken, @round.first_step + taken)
+  (now, before) = if taken % 2 == 0 {
+    (work.moments[0], work.moments[1])
+  } else {
+    (work.moments[1], work.moments[0])
+  }
+
+  @holds(@plane(now, z), margin, z, steps)
+    and @holds(@plane(before, z), min(margin + 1, @round.depth), z, steps - 1)
+}
+
+// Whether each plane that's still needed is right for the steps that it has taken.
+spec fn Job.is_at(self, work: Window, newest: Int, step: Int) -> Bool {
+  opaque
+
+  is_clean(@layout, work.moments[0])
+    and is_clean(@layout, work.moments[1])
+    and every z in max(@loaded.z.start, newest - @round.depth - 1)..@loaded.z.end {
+      @steps_taken(newest, step, z) < 0 or @has_plane(work, z, @steps_taken(newest, step, z))
+    }
+}
+
+proof fn plane_has_come_in(job: Job, was: Window, work: Window, newest: Int) {
+  require job.is_sound(),
+    job.is_at(was, newest, 0),
+    job.loaded.z.start <= newest < job.loaded.z.end,
+    job.has_plane(work, newest, 0)
+  require every moment in 0..2 {
+    is_only_change(
+      was.moments[moment],
+      work.moments[moment],
+      job.layout.plane_size,
+      job.slot(newest),
+    )
+  }
+
+  claim job.is_at(work, newest, 1)
+
+  unfold job.is_at(was, newest, 0)
+  unfold job.holds(
+    job.plane(work.moments[0], newest),
+    job.round.depth,
+    newest,
+    job.round.first_step,
+  )
+  unfold job.holds(
+    job.plane(work.moments[1], newest),
+    job.round.depth,
+    newest,
+    job.round.first_step - 1,
+  )
+  other_planes_are_kept(job, was.moments[0], work.moments[0], newest)
+  other_planes_are_kept(job, was.moments[1], work.moments[1], newest)
+  unfold job.is_at(work, newest, 1)
+}
+
+// Whether no plane takes a step between these two points.
+spec fn Job.is_idle(self, newest: Int, step: Int, later: Int, later_step: Int) -> Bool {
+  newest <= later and every z in @loaded.z.start..@loaded.z.end {
+    max(@steps_taken(newest, step, z), -1) == max(@steps_taken(later, later_step, z), -1)
+  }
+}
+
+proof fn window_moves_on(
+  job: Job,
+  work: Window,
+  newest: Int,
+  step: Int,
+  later: Int,
+  later_step: Int,
+) {
+  require job.is_at(work, newest, step), job.is_idle(newest, step, later, later_step)
+  claim job.is_at(work, later, later_step)
+
+  unfold job.is_at(work, newest, step)
+  unfold job.is_at(work, later, later_step)
+}
+
+// Whether plane `newest - step` is due for that step.
+spec fn Job.is_due(self, newest: Int, step: Int) -> Bool {
+  z = newest - step
+  1 <= step <= @round.depth
+    and @loaded.z.start <= z < @loaded.z.end
+    and @core.z.start - (@round.depth - step) <= z < @core.z.end + (@round.depth - step)
+}
+
+// Each plane that a step reads has had the step before, and still has it.
+proof fn plane_is_ready(job: Job, work: Window, newest: Int, step: Int, z: Int) {
+  require job.is_sound(),
+    job.is_at(work, newest, step),
+    job.is_due(newest, step),
+    (z - (newest - step)).abs() <= 1
+
+  spec margin = job.round.depth - step + 1
+  spec steps = job.round.first_step + step - 1
+  claim job.holds(job.plane(work.moments[(step + 1) % 2], z), margin, z, steps)
+  claim z != newest - step or job.holds(job.plane(work.moments[step % 2], z), margin, z, steps - 1)
+
+  unfold job.is_at(work, newest, step)
+  if job.loaded.z.start <= z < job.loaded.z.end {
+    taken = job.steps_taken(newest, step, z)
+    prove step - 1 <= taken <= step and job.has_plane(work, z, taken)
+    if z == newest - step {
+      narrower_is_held(
+        job,
+        job.plane(work.moments[step % 2], z),
+        min(margin + 1, job.round.depth),
+        margin,
+        z,
+        steps - 1,
+      )
+    }
+  } else {
+    unfold is_clean(job.layout, work.moments[(step + 1) % 2])
+    zeros_hold_the_outside(job, job.plane(work.moments[(step + 1) % 2], z), margin, z, steps)
+  }
+}
+
+proof fn plane_has_stepped(job: Job, was: Window, work: Window, newest: Int, step: Int) {
+  spec z = newest - step
+
+  require job.is_sound(), job.is_at(was, newest, step), job.is_due(newest, step)
+  require identical(work.moments[(step + 1) % 2], was.moments[(step + 1) % 2])
+  require is_only_change(
+    was.moments[step % 2],
+    work.moments[step % 2],
+    job.layout.plane_size,
+    job.slot(z),
+  )
+  require job.holds(
+    job.plane(work.moments[step % 2], z),
+    job.round.depth - step,
+    z,
+    job.round.first_step + step,
+  )
+
+  claim job.is_at(work, newest, step + 1), job.has_plane(work, z, step)
+
+  plane_is_ready(job, was, newest, step, z)
+  unfold job.is_at(was, newest, step)
+  unfold job.holds(
+    job.plane(work.moments[step % 2], z),
+    job.round.depth - step,
+    z,
+    job.round.first_step + step,
+  )
+  other_planes_are_kept(job, was.moments[step % 2], work.moments[step % 2], z)
+  prove job.has_plane(work, z, step)
+  prove every other in max(job.loaded.z.start, newest - job.round.depth - 1)..job.loaded.z.end {
+    job.steps_taken(newest, step + 1, other) < 0
+      or job.has_plane(work, other, job.steps_taken(newest, step + 1, other))
+  } by {
+    if other != z {
+      prove job.steps_taken(newest, step + 1, other) == job.steps_taken(newest, step, other)
+      prove job.has_plane(was, other, job.steps_taken(newest, step, other))
+    }
+  }
+
+  unfold job.is_at(work, newest, step + 1)
+}
+
+// Whether they're in this core, in order of height, and each is at its seat.
+spec fn are_placed(problem: Problem, core: Region, microphones: [Microphone]) -> Bool {
+  (every microphone in microphones {
+    core.has(microphone.cell) and problem.seats.get(microphone.seat) == microphone.cell
+  })
+    and every j in 0..microphones.size {
+      every i in 0..j { microphones[i].cell.z <= microphones[j].cell.z }
+    }
+}
+
+spec fn are_same_seats(was: [Microphone], microphones: [Microphone]) -> Bool {
+  microphones.size == was.size and every at, microphone in microphones {
+    microphone.seat == was[at].seat and microphone.cell == was[at].cell
+  }
+}
+
+// Whether each microphone has a sample for just the steps that its plane has taken.
+spec fn Job.has_recorded(self, microphones: [Microphone], newest: Int, step: Int) -> Bool {
+  every microphone in microphones {
+    wave.is_recording(
+      @problem,
+      microphone.cell,
+      microphone.samples,
+      @round.first_step + max(@steps_taken(newest, step, microphone.cell.z), 0),
+    )
+  }
+}
+
+// Whether it's `was`, with one more sample if it's in plane `z`.
+spec fn Microphone.has_heard(self, was: Microphone, layout: Layout, z: Int, plane: [F32]) -> Bool {
+  @seat == was.seat
+    and @cell == was.cell
+    and identical(
+      @samples,
+      if @cell.z == z {
+        was.samples + [layout.value(plane, @cell.x, @cell.y)]
+      } else {
+        was.samples
+      },
+    )
+}
+
+proof fn valid_cell_is_held(
+  job: Job,
+  plane: [F32],
+  margin: Int,
+  steps: Int,
+  x: Int,
+  y: Int,
+  z: Int,
+) {
+  require job.is_sound(),
+    margin >= 0,
+    job.holds(plane, margin, z, steps),
+    job.core.contains(x, y, z)
+  claim identical(job.layout.value(plane, x, y), wave.pressure(job.problem, x, y, z, steps))
+
+  unfold job.holds(plane, margin, z, steps)
+}
+
+// Whether the patch has the round's results for its planes below `top`.
+spec fn Job.has_stored(self, patch: Patch, top: Int) -> Bool {
+  steps = @round.first_step + @round.depth
+  patch.core == @core
+    and @is_stored(patch.now, top, steps)
+    and @is_stored(patch.before, top, steps - 1)
+}
+
+spec fn Job.is_stored(self, field: [F32], top: Int, steps: Int) -> Bool {
+  field.size == @core.cell_count() and every index, found in field {
+    @core.cell_at(index).z >= top
+      or identical(found, wave.pressure_at(@problem, @core, index, steps))
+  }
+}
+
+proof fn plane_is_stored(
+  job: Job,
+  plane: [F32],
+  margin: Int,
+  z: Int,
+  steps: Int,
+  was: [F32],
+  field: [F32],
+) {
+  require job.is_sound(),
+    margin >= 0,
+    job.holds(plane, margin, z, steps),
+    job.is_stored(was, z, steps)
+  require job.layout.has_stored(plane, z, job.core, job.core.y.end, was, field)
+  claim job.is_stored(field, z + 1, steps)
+
+  prove every index in 0..field.size {
+    job.core.cell_at(index).z > z
+      or identical(field[index], wave.pressure_at(job.problem, job.core, index, steps))
+  } by {
+    cell = job.core.cell_at(index)
+    space.cell_finds_index(job.core, index)
+    if cell.z == z {
+      valid_cell_is_held(job, plane, margin, steps, cell.x, cell.y, z)
+    }
+  }
+}
+
+// Whether it's the right size for its core, which is part of the hall.
+spec fn Patch.fits(self, problem: Problem) -> Bool {
+  @core.is_part_of(problem.grid.region)
+    and @now.size == @core.cell_count()
+    and @before.size == @core.cell_count()
+}
+
+// Whether they're the microphones of this core, with a sample for each of these steps.
+spec fn are_recorded(
+  problem: Problem,
+  core: Region,
+  microphones: [Microphone],
+  steps: Int,
+) -> Bool {
+  are_placed(problem, core, microphones) and every microphone in microphones {
+    wave.is_recording(problem, microphone.cell, microphone.samples, steps)
+  }
+}
