@@ -2,7 +2,7 @@
 //
 // A round reads one copy of the field and writes another, and a tile writes only its own core and
 // its own seats' recordings. So tiles can run in any order, and on any thread.
-part proofs/tiled_plane, proofs/tiled_ring
+part proofs/tiled_plane, proofs/tiled_ring, proofs/tiled_rounds
 
 import parallel
 import ./planning { Plan }
@@ -17,6 +17,8 @@ import ./window { Layout, Stack, advance_plane }
 type Patch { core: Region, now: List<F32>, before: List<F32> }
 
 fn Patch.silent(core: Region) -> Patch {
+  claim result.core == core, result.is_silent()
+
   Patch {
     core,
     now: List.filled(core.volume(), F32(0)),
@@ -168,18 +170,14 @@ inline fn plane_of(moment: [F32], layout: Layout, z: Int) -> edit [F32] {
 // `microphones` have to be in order of height.
 fn record_plane(edit microphones: [Microphone], layout: Layout, z: Int, plane: [F32]) {
   spec was = old microphones
-  spec is_in_order = every j in 0..was.size {
-    every i in 0..j { was[i].cell.z <= was[j].cell.z }
-  }
-
-  claim if is_in_order {
+  claim if is_in_order(was) {
     every at, microphone in microphones { microphone.has_heard(was[at], layout, z, plane) }
   }
 
   first = microphones.partition_point(microphone => microphone.cell.z < z)
   for at in first..microphones.size {
     invariant every other in at..microphones.size { identical(microphones[other], was[other]) }
-    invariant if is_in_order {
+    invariant if is_in_order(was) {
       every other in 0..at { microphones[other].has_heard(was[other], layout, z, plane) }
     }
 
@@ -427,15 +425,145 @@ fn advance_tile(
   }
 }
 
-fn join_patches(region: Region, patches: [Patch]) -> List<F32> {
+// Takes a run of neighboring tiles through a round, in one window.
+fn advance_tiles(
+  problem: Problem,
+  tiles: Tiling,
+  round: Round,
+  patches: [Patch],
+  edit work: Window,
+  edit next: [Patch],
+  edit microphones: [List<Microphone>],
+) {
+  spec is_ready = is_solvable(problem)
+    and round.is_in(problem)
+    and are_after(problem, tiles, patches, round.first_step)
+    and (old microphones).size == (old next).size
+    and every at, patch in old next {
+      is_waiting(problem, patch, (old microphones)[at], round.first_step)
+    }
+
+  spec steps = round.first_step + round.depth
+  claim if is_ready {
+    every at, patch in next {
+      is_done(problem, (old next)[at], patch, (old microphones)[at], microphones[at], steps)
+    }
+  }
+
+  for index in 0..next.size {
+    invariant if is_ready {
+      every at in 0..index {
+        is_done(problem, (old next)[at], next[at], (old microphones)[at], microphones[at], steps)
+      }
+    }
+
+    proof if is_ready {
+      unfold is_waiting(problem, next[index], microphones[index], round.first_step)
+    }
+
+    advance_tile(
+      problem,
+      tiles,
+      round,
+      patches,
+      edit work,
+      edit next[index],
+      edit microphones[index],
+    )
+    proof if is_ready {
+      unfold is_done(
+        problem,
+        (old next)[index],
+        next[index],
+        (old microphones)[index],
+        microphones[index],
+        steps,
+      )
+    }
+  }
+}
+
+// Takes every tile through a round, from `patches` into `next`. Each thread has one of the windows.
+fn run_round(
+  problem: Problem,
+  tiles: Tiling,
+  round: Round,
+  patches: [Patch],
+  share: Size,
+  edit windows: [Window],
+  edit next: [Patch],
+  edit microphones: [List<Microphone>],
+) {
+  spec is_ready = is_solvable(problem)
+    and round.is_in(problem)
+    and are_after(problem, tiles, patches, round.first_step)
+    and (old microphones).size == (old next).size
+    and (old next).size <= (old windows).size * share
+    and every at, patch in old next {
+      is_waiting(problem, patch, (old microphones)[at], round.first_step)
+    }
+
+  spec steps = round.first_step + round.depth
+  claim if is_ready {
+    every at, patch in next {
+      is_done(problem, (old next)[at], patch, (old microphones)[at], microphones[at], steps)
+    }
+  }
+
+  parallel.each_index(windows.size, thread => {
+    invariant if is_ready {
+      every at, patch in next {
+        if at < thread * share {
+          is_done(problem, (old next)[at], patch, (old microphones)[at], microphones[at], steps)
+        } else {
+          identical(patch, (old next)[at]) and identical(microphones[at], (old microphones)[at])
+        }
+      }
+    }
+
+    edit work = windows[thread]
+    edit owned = microphones.chunk_up_to(thread, share)
+    advance_tiles(
+      problem,
+      tiles,
+      round,
+      patches,
+      edit work,
+      edit next.chunk_up_to(thread, share),
+      edit owned,
+    )
+  })
+}
+
+fn join_patches(problem: Problem, tiles: ProofOnly<Tiling>, patches: [Patch]) -> List<F32> {
+  spec is_ready = are_after(problem, tiles, patches, problem.steps)
+  claim if is_ready {
+    wave.is_field(problem, problem.grid.region, result, problem.steps)
+  }
+
+  region = problem.grid.region
   var field = List.filled(region.volume(), F32(0))
-  for patch in patches {
+  proof if is_ready { owners_have_their_cells(problem, tiles, patches) }
+  for tile, patch in patches {
+    invariant if is_ready { is_joined(problem, tiles, field, tile, 0, 0) }
+
     length = patch.core.x.size()
+    proof if is_ready { tiling.core_is_in_the_hall(tiles, region, tile, patch.core) }
     for z in patch.core.z.start..patch.core.z.end {
+      invariant if is_ready {
+        is_joined(problem, tiles, field, tile, patch.core.y.start, z)
+      }
+
       for y in patch.core.y.start..patch.core.y.end {
+        invariant if is_ready { is_joined(problem, tiles, field, tile, y, z) }
+
+        spec was = field
         first = Cell { x: patch.core.x.start, y, z }
         (from, to) = (patch.core.index_of(first), region.index_of(first))
         field[to..to + length].copy_from(patch.now[from..from + length])
+        proof if is_ready {
+          row_is_joined(problem, tiles, patches, tile, y, z, was, field)
+        }
       }
     }
   }
@@ -445,12 +573,26 @@ fn join_patches(region: Region, patches: [Patch]) -> List<F32> {
 
 // Gives each seat to the one tile that owns its cell.
 fn place_microphones(problem: Problem, tiles: Tiling) -> List<List<Microphone>> {
+  claim are_new(problem, tiles, result), has_each_seat(problem, tiles, result, problem.seats.size)
+  claim every owned in result { is_in_order(owned) }
+
   var microphones = List.filled(tiles.count(), List<Microphone>())
   for seat, cell in problem.seats {
-    microphones[tiles.owner(cell)].push(Microphone { seat, cell, samples: [] })
+    invariant are_new(problem, tiles, microphones), has_each_seat(problem, tiles, microphones, seat)
+
+    owner = tiles.owner(cell)
+    prove owner == tiles.owner_of(cell.x, cell.y, cell.z)
+    microphones[owner].push(Microphone { seat, cell, samples: [] })
   }
 
-  for edit owned in microphones { owned.sort_by(microphone => microphone.cell.z) }
+  for tile in 0..microphones.size {
+    invariant are_new(problem, tiles, microphones),
+      has_each_seat(problem, tiles, microphones, problem.seats.size)
+    invariant every done in 0..tile { is_in_order(microphones[done]) }
+
+    microphones[tile].sort_by(microphone => microphone.cell.z)
+  }
+
   microphones
 }
 
@@ -461,22 +603,57 @@ fn run_rounds(
   tiles: Tiling,
   edit microphones: [List<Microphone>],
 ) -> List<Patch> {
+  spec is_ready = is_solvable(problem)
+    and tiles.is_of(problem.grid.region)
+    and are_new(problem, tiles, old microphones)
+    and every owned in old microphones { is_in_order(owned) }
+  claim if is_ready {
+    is_between_rounds(problem, tiles, result, old microphones, microphones, problem.steps)
+  }
+
   var patches = List.filled_by(tiles.count(), tile => Patch.silent(tiles.core(tile)))
-  var next = List.filled_by(tiles.count(), tile => Patch.silent(tiles.core(tile)))
+  var next = copy patches
+  proof if is_ready {
+    prove every tile, patch in patches {
+      patch.fits(problem)
+        and patch.is_after(problem, 0)
+        and are_recorded(problem, patch.core, microphones[tile], 0)
+    } by {
+      first_round_is_ready(problem, tiles, tile, patch, microphones[tile])
+    }
+  }
 
-  // Each thread takes a run of neighboring tiles through a window of its own.
   share = tiles.count().ceil_div(plan.threads)
-  var windows = List.filled(tiles.count().ceil_div(share), Window {})
+  var windows = List.filled(tiles.count().ceil_div(share), Window {}), first_step = 0
+  while first_step < problem.steps {
+    invariant 0 <= first_step <= problem.steps, tiles.tiles() <= windows.size * share
+    invariant if is_ready {
+      is_between_rounds(problem, tiles, patches, old microphones, microphones, first_step)
+        and are_spare(problem, patches, next)
+    }
 
-  for first_step in 0..problem.steps by plan.depth {
     round = Round { first_step, depth: min(plan.depth, problem.steps - first_step) }
-    parallel.each_index(windows.size, thread => {
-      edit work = windows[thread]
-      edit owned = microphones.chunk_up_to(thread, share)
-      for index, edit patch in next.chunk_up_to(thread, share) {
-        advance_tile(problem, tiles, round, patches, edit work, edit patch, edit owned[index])
+    spec (spare, placed) = (next, microphones)
+    proof if is_ready {
+      prove every tile, patch in next {
+        is_waiting(problem, patch, microphones[tile], first_step)
+      } by {
+        unfold is_waiting(problem, patch, microphones[tile], first_step)
       }
-    })
+    }
+
+    run_round(problem, tiles, round, patches, share, edit windows, edit next, edit microphones)
+    first_step += round.depth
+    proof if is_ready {
+      prove every tile, patch in next {
+        patch.core == patches[tile].core
+          and patch.is_after(problem, first_step)
+          and are_same_seats((old microphones)[tile], microphones[tile])
+          and are_recorded(problem, patch.core, microphones[tile], first_step)
+      } by {
+        unfold is_done(problem, spare[tile], patch, placed[tile], microphones[tile], first_step)
+      }
+    }
 
     swap(edit patches, edit next)
   }
@@ -484,15 +661,54 @@ fn run_rounds(
   patches
 }
 
-pub fn solve(problem: Problem, plan: Plan) -> Solution {
-  tiles = Tiling(problem.grid.region, plan.tile)
-  var microphones = place_microphones(problem, tiles)
-  patches = run_rounds(problem, plan, tiles, edit microphones)
-
-  var recordings = List.filled(problem.seats.size, List<F32>())
-  for owned in take microphones {
-    for microphone in take owned { recordings[microphone.seat] = microphone.samples }
+// Puts the recordings in the seats' order.
+fn collect_recordings(
+  problem: Problem,
+  take microphones: List<List<Microphone>>,
+) -> List<List<F32>> {
+  spec all = old microphones
+  claim result.size == problem.seats.size
+  claim if are_finished(problem, all) {
+    every owned in all { are_collected(problem, owned, result) }
   }
 
-  Solution { field: join_patches(problem.grid.region, patches), recordings }
+  var recordings = List.filled(problem.seats.size, List<F32>())
+  for tile, owned in take microphones {
+    invariant if are_finished(problem, all) {
+      every done in 0..tile { are_collected(problem, all[done], recordings) }
+    }
+
+    for at, microphone in take owned {
+      invariant if are_finished(problem, all) {
+        every done in 0..tile { are_collected(problem, all[done], recordings) }
+      }
+
+      invariant if are_finished(problem, all) {
+        are_collected(problem, all[tile][..at], recordings)
+      }
+
+      recordings[microphone.seat] = microphone.samples
+    }
+  }
+
+  recordings
+}
+
+pub fn solve(problem: Problem, plan: Plan) -> Solution {
+  // Whatever the plan, it's the answer that the plain sweep is proved to give.
+  claim if wave.is_bounded(problem) and problem.grid.is_padded() {
+    wave.is_solution(problem, result)
+  }
+
+  tiles = Tiling(problem.grid.region, plan.tile)
+  var microphones = place_microphones(problem, tiles)
+  proof unfold is_solvable(problem)
+  patches = run_rounds(problem, plan, tiles, edit microphones)
+  prove if is_solvable(problem) {
+    are_finished(problem, microphones)
+      and has_each_seat(problem, tiles, microphones, problem.seats.size)
+  }
+
+  recordings = collect_recordings(problem, microphones)
+  Solution { field: join_patches(problem, proof_only(tiles), patches), recordings }
 }

@@ -276,10 +276,7 @@ proof fn plane_has_stepped(job: Job, was: Window, work: Window, newest: Int, ste
 spec fn are_placed(problem: Problem, core: Region, microphones: [Microphone]) -> Bool {
   (every microphone in microphones {
     core.has(microphone.cell) and problem.seats.get(microphone.seat) == microphone.cell
-  })
-    and every j in 0..microphones.size {
-      every i in 0..j { microphones[i].cell.z <= microphones[j].cell.z }
-    }
+  }) and is_in_order(microphones)
 }
 
 spec fn are_same_seats(was: [Microphone], microphones: [Microphone]) -> Bool {
