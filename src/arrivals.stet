@@ -1,37 +1,117 @@
 // Picks out each seat's strongest arrivals as the samples come, without keeping the recordings.
+part proofs/arrivals
 
 pub data Peak { sample: Int, pressure: F32 }
 
+// The plain rule. A peak isn't silent, and is the largest sample within `reach` of it, or the first
+// of the largest. One that's too near the end to tell isn't a peak.
+spec fn is_peak_of(recording: [F32], reach: Int, at: Int) -> Bool {
+  opaque
+
+  0 <= at
+    and 0 <= reach
+    and at + reach < recording.size
+    and recording[at].abs() > 0.0
+    and (every later in at + 1..at + reach + 1 {
+      not (recording[later].abs() > recording[at].abs())
+    })
+    and every earlier in max(at - reach, 0)..at {
+      not (recording[earlier].abs() >= recording[at].abs())
+    }
+}
+
+// Whether it's preferred to a peak of this height at this sample.
+spec fn Peak.beats(self, height: F32, sample: Int) -> Bool {
+  @pressure.abs() > height or (@pressure.abs() == height and @sample < sample)
+}
+
+spec fn Peak.is_in(self, recording: [F32], reach: Int) -> Bool {
+  0 <= @sample < recording.size
+    and is_peak_of(recording, reach, @sample)
+    and identical(@pressure, recording[@sample])
+}
+
+// Whether they're the recording's `count` strongest peaks, or all if there are fewer, in time
+// order.
+pub spec fn are_strongest(chosen: [Peak], recording: [F32], reach: Int, count: Int) -> Bool {
+  chosen.size <= count
+    and (every peak in chosen { peak.is_in(recording, reach) })
+    and (every at in 1..chosen.size { chosen[at - 1].sample < chosen[at].sample })
+    and every at in 0..recording.size {
+      not is_peak_of(recording, reach, at)
+        or (any peak in chosen { peak.sample == at })
+        or (chosen.size == count and every peak in chosen { peak.beats(recording[at].abs(), at) })
+    }
+}
+
 pub type Listener {
-  reach: Size,
-  count: Size,
+  pub readonly reach: Size,
+  pub readonly count: Size,
+  steps: Size,
   heard: Size = 0,
   recent: List<List<F32>>,  // The latest steps' samples, in a ring.
   peaks: List<List<Peak>>,  // For each seat, those that may be among its strongest.
-  to_beat: List<F32>,       // For each seat, the height that a later peak has to exceed.
+  to_beat: List<F32>,  // For each seat, the height that a later peak has to exceed.
+  pub readonly recordings: ProofOnly<List<List<F32>>>,  // All that each seat has heard.
 }
+  claim @heard <= @steps, @recent.size == min(2 * @reach + 1, @steps)
+  claim @peaks.size == @recordings.size, @to_beat.size == @recordings.size
+  claim has_latest(@recent, @recordings, @heard)
+  claim every seat, recording in @recordings {
+    is_shortlist(@peaks[seat], @to_beat[seat], recording, @reach, @count)
+  }
 
 // It keeps the `count` highest peaks, each of which is the largest sample within `reach` of it.
 pub fn Listener.new(seats: Size, steps: Size, reach: Size, count: Size) -> Listener {
+  claim result.reach == reach, result.count == count
+  claim result.recordings.size == seats,
+    every recording in result.recordings { recording.is_empty() }
+
+  proof unfold is_shortlist([], 0.0, [], reach, count)
   Listener {
     reach,
     count,
+    steps,
     recent: List.filled(min(2 * reach + 1, steps), List.filled(seats, F32(0))),
     peaks: List.filled(seats, List<Peak>()),
     to_beat: List.filled(seats, F32(0)),
+    recordings: proof_only(range_list(0, seats).map(_ => List<F32>())),
   }
 }
 
-fn Listener.height(self, seat: Int, sample: Int) -> F32 {
-  @recent[sample % @recent.size][seat].abs()
+fn height(recent: [List<F32>], seat: Int, sample: Int) -> F32 {
+  recent[sample % recent.size][seat].abs()
 }
 
 // Whether this sample is the largest within reach of it, or the first of the largest.
-fn Listener.is_peak(self, seat: Int, sample: Int) -> Bool {
-  height = @height(seat, sample)
-  for distance in 1..=@reach {
-    if @height(seat, sample + distance) > height { return false }
-    if distance <= sample and @height(seat, sample - distance) >= height { return false }
+fn is_peak(
+  recent: [List<F32>],
+  recording: ProofOnly<List<F32>>,
+  seat: Int,
+  sample: Int,
+  reach: Size,
+) -> Bool {
+  proved require 0 <= sample, recording.size == sample + reach + 1, recording[sample].abs() > 0.0
+  proved require every at in max(sample - reach, 0)..recording.size {
+    is_recent(recent, seat, at, recording[at])
+  }
+
+  claim result == is_peak_of(recording, reach, sample)
+
+  proof unfold is_peak_of(recording, reach, sample)
+  own = height(recent, seat, sample)
+  for distance in 1..reach + 1 {
+    invariant every later in sample + 1..sample + distance { not (recording[later].abs() > own) }
+    invariant every earlier in max(sample - distance + 1, 0)..sample {
+      not (recording[earlier].abs() >= own)
+    }
+
+    if height(recent, seat, sample + distance) > own { return false }
+    prove if distance <= sample {
+      identical(height(recent, seat, sample - distance), recording[sample - distance].abs())
+    }
+
+    if distance <= sample and height(recent, seat, sample - distance) >= own { return false }
   }
 
   true
@@ -40,8 +120,52 @@ fn Listener.is_peak(self, seat: Int, sample: Int) -> Bool {
 // Leaves the `count` highest, in order of height. Of two that are equally high, the earlier is
 // preferred.
 fn keep_highest(edit peaks: List<Peak>, count: Size) {
-  peaks.sort_by(peak => -peak.pressure.abs())
+  proved require are_distinct(peaks)
+  claim are_highest(peaks, old peaks, count)
+
+  peaks.sort_by(peak => (-peak.pressure.abs(), peak.sample))
+  prove are_distinct(peaks)
+  prove is_ranked(peaks)
+  prove every height: F32 {
+    every sample: Int {
+      not is_outranked(old peaks, count, height, sample)
+        or is_outranked(peaks, count, height, sample)
+    }
+  } by {
+    sorting_keeps_the_lead(old peaks, peaks, count, height, sample)
+  }
+
+  spec ranked = peaks
   peaks.truncate(count)
+  proof highest_are_first(old peaks, ranked, peaks, count)
+}
+
+// Adds a peak to a seat's list, and drops the weakest once it's half as long again as it need be.
+fn add_peak(
+  edit peaks: List<Peak>,
+  edit to_beat: F32,
+  peak: Peak,
+  count: Size,
+  recording: ProofOnly<List<F32>>,
+  reach: ProofOnly<Size>,
+) {
+  proved require peak.is_in(recording, reach),
+    recording.size == peak.sample + reach + 1,
+    peak.sample < 1 << 57
+  proved require is_shortlist_before(peaks, to_beat, recording, reach, count, peak.sample)
+  claim is_shortlist(peaks, to_beat, recording, reach, count)
+
+  spec judged = peak.sample + 1
+  peaks.push(peak)
+  proof peak_is_added(old peaks, peaks, to_beat, recording, reach, count, peak)
+  if peaks.size > count + count / 2 {
+    spec all = peaks
+    keep_highest(edit peaks, count)
+    if peaks.last() is some(weakest) { to_beat = weakest.pressure.abs() }
+    proof weakest_are_dropped(all, peaks, old to_beat, to_beat, recording, reach, count, judged)
+  }
+
+  proof unfold is_shortlist(peaks, to_beat, recording, reach, count)
 }
 
 // Takes the next step's sample at each seat.
@@ -49,27 +173,108 @@ fn keep_highest(edit peaks: List<Peak>, count: Size) {
 // A sample is only judged once those within reach of it have come. So the last few never are, which
 // is right, since they could be the leading edge of a later arrival.
 pub fn Listener.hear(edit self, pressures: [F32]) {
+  require @heard < @steps, pressures.size == @peaks.size
+  claim @reach == old @reach, @count == old @count, @recordings.size == (old @recordings).size
+  claim every seat, recording in @recordings {
+    identical(recording, (old @recordings)[seat] + [pressures[seat]])
+  }
+
+  spec earlier = @recordings
   @recent[@heard % @recent.size].copy_from(pressures)
+  @recordings =
+    proof_only(range_list(0, pressures.size).map(seat => earlier[seat] + [pressures[seat]]))
   sample = @heard - @reach
+  proof ring_moves_on(old @recent, @recent, earlier, @recordings, @heard, pressures)
   @heard += 1
-  if sample < 0 { return }
+  prove every seat, recording in @recordings {
+    is_shortlist_before(@peaks[seat], @to_beat[seat], recording, @reach, @count, sample)
+  } by {
+    shortlist_is_kept(@peaks[seat], @to_beat[seat], earlier[seat], recording, @reach, @count)
+  }
+
+  if sample < 0 {
+    prove every seat, recording in @recordings {
+      is_shortlist(@peaks[seat], @to_beat[seat], recording, @reach, @count)
+    } by {
+      sample_is_passed_over(@peaks[seat], @to_beat[seat], recording, @reach, @count, sample)
+    }
+
+    return
+  }
 
   for seat, pressure in @recent[sample % @recent.size] {
-    if pressure.abs() > @to_beat[seat] and @is_peak(seat, sample) {
-      edit peaks = @peaks[seat]
-      peaks.push(Peak { sample, pressure })
-      if peaks.size > @count + @count / 2 {
-        keep_highest(edit peaks, @count)
-        if peaks.last() is some(weakest) { @to_beat[seat] = weakest.pressure.abs() }
-      }
+    invariant @peaks.size == @recordings.size, @to_beat.size == @recordings.size
+    invariant every done in 0..seat {
+      is_shortlist(@peaks[done], @to_beat[done], @recordings[done], @reach, @count)
+    }
+
+    invariant every later in seat..@recordings.size {
+      is_shortlist_before(
+        @peaks[later],
+        @to_beat[later],
+        @recordings[later],
+        @reach,
+        @count,
+        sample,
+      )
+    }
+
+    spec recording = @recordings[seat]
+    prove is_recent(@recent, seat, sample, recording[sample])
+    prove @to_beat[seat] >= 0.0 by {
+      unfold is_shortlist_before(@peaks[seat], @to_beat[seat], recording, @reach, @count, sample)
+    }
+
+    if pressure.abs() > @to_beat[seat]
+        and is_peak(@recent, proof_only(recording), seat, sample, @reach) {
+      add_peak(
+        edit @peaks[seat],
+        edit @to_beat[seat],
+        Peak { sample, pressure },
+        @count,
+        proof_only(recording),
+        proof_only(@reach),
+      )
+    } else {
+      proof sample_is_passed_over(@peaks[seat], @to_beat[seat], recording, @reach, @count, sample)
     }
   }
 }
 
 // A seat's highest peaks so far, in time order.
 pub fn Listener.strongest(self, seat: Int) -> List<Peak> {
+  require 0 <= seat < @peaks.size
+  claim are_strongest(result, @recordings[seat], @reach, @count)
+
+  spec recording = @recordings[seat]
+  spec judged = recording.size - @reach
   var peaks = copy @peaks[seat]
+  proof {
+    unfold is_shortlist(peaks, @to_beat[seat], recording, @reach, @count)
+    unfold is_shortlist_before(peaks, @to_beat[seat], recording, @reach, @count, judged)
+  }
+
   keep_highest(edit peaks, @count)
+  spec highest = peaks
+  proof {
+    weakest_are_dropped(
+      @peaks[seat],
+      peaks,
+      @to_beat[seat],
+      @to_beat[seat],
+      recording,
+      @reach,
+      @count,
+      judged,
+    )
+    unfold is_shortlist_before(peaks, @to_beat[seat], recording, @reach, @count, judged)
+  }
+
   peaks.sort_by(peak => peak.sample)
+  prove are_distinct(peaks)
+  prove every at in 0..recording.size { not is_peak_of(recording, @reach, at) or at < judged } by {
+    unfold is_peak_of(recording, @reach, at)
+  }
+
   peaks
 }

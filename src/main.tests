@@ -71,6 +71,33 @@ test "arrivals are saved and printed, and a seat with none says so" with scenari
   })
 }
 
+// The listener is proved. This checks that it's given each sample, and the right reach.
+test "the saved arrivals are the strongest peaks of the saved pressures" with scenarios {
+  division = each("--plain", "--tile 5x3x2 --depth 4", "--depth 7")
+  reach = 14  // Half a period is 2377 / 85.75 / 2 steps.
+  with_tool(() => {
+    write_file("wide", small_hall.replace("size 4 2 1.5", "size 4 4 2"))
+    expect run_command("wide out -n 240 --arrivals 3 {division}").exit_code == 0
+
+    rows = saved("out/pressure.csv").lines()[1..].map(row => row.split(',').map(cell => "{cell}"))
+    var expected = List<Text>()
+    for seat, name in ["near", "far"] {
+      heights = rows.map(row => (row[2 + seat].to_f32() else panic("it's a number")).abs())
+      var peaks = List.filled_by(heights.size - reach, at => at).filter(at => {
+        heights[max(at - reach, 0)..at].all(earlier => earlier < heights[at])
+          and heights[at..=at + reach].all(later => later <= heights[at])
+      })
+
+      expect peaks.size > 4  // That's enough for the listener to drop some.
+      peaks.sort_by(at => -heights[at])
+      for at in peaks[..3].sorted() { expected.push("{name} {rows[at][1]} {rows[at][2 + seat]}") }
+    }
+
+    listed = saved("out/arrivals.csv").lines()[1..].map(row => row.split(',').map(cell => "{cell}"))
+    expect listed.map(row => "{row[0]} {row[1]} {row[3]}") == expected
+  })
+}
+
 test "an unstable hall is refused before anything is written" with scenarios {
   with_tool(() => {
     write_file("slow", small_hall + "rate 2000")

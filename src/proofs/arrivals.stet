@@ -1,0 +1,267 @@
+// Why no peak that's dropped could have been among the strongest.
+part of arrivals
+
+spec fn is_recent(recent: [List<F32>], seat: Int, sample: Int, pressure: F32) -> Bool {
+  recent.size > 0
+    and sample >= 0
+    and 0 <= seat < recent[sample % recent.size].size
+    and identical(recent[sample % recent.size][seat], pressure)
+}
+
+// Whether the ring has the end of each recording.
+spec fn has_latest(recent: [List<F32>], recordings: [List<F32>], heard: Int) -> Bool {
+  (every row in recent { row.size == recordings.size }) and every seat, recording in recordings {
+    recording.size == heard and every at in max(heard - recent.size, 0)..heard {
+      is_recent(recent, seat, at, recording[at])
+    }
+  }
+}
+
+proof fn ring_moves_on(
+  was: [List<F32>],
+  recent: [List<F32>],
+  earlier: [List<F32>],
+  recordings: [List<F32>],
+  heard: Int,
+  pressures: [F32],
+) {
+  require has_latest(was, earlier, heard),
+    heard >= 0,
+    recent.size == was.size,
+    recent.size > 0,
+    pressures.size == earlier.size,
+    recordings.size == earlier.size
+  require every slot, row in recent {
+    identical(row, if slot == heard % recent.size { pressures } else { was[slot] })
+  }
+
+  require every seat, recording in recordings {
+    identical(recording, earlier[seat] + [pressures[seat]])
+  }
+
+  claim has_latest(recent, recordings, heard + 1)
+
+  prove every at in max(heard + 1 - recent.size, 0)..heard {
+    at % recent.size != heard % recent.size
+  }
+}
+
+// Whether none is silent, and no two are at the same sample.
+spec fn are_distinct(peaks: [Peak]) -> Bool {
+  (every peak in peaks { peak.pressure.abs() > 0.0 }) and every j in 0..peaks.size {
+    every i in 0..j { peaks[i].sample != peaks[j].sample }
+  }
+}
+
+spec fn is_ranked(peaks: [Peak]) -> Bool {
+  every j in 0..peaks.size {
+    every i in 0..j { peaks[i].beats(peaks[j].pressure.abs(), peaks[j].sample) }
+  }
+}
+
+// Whether the first `count` peaks all beat one of this height at this sample.
+spec fn is_outranked(peaks: [Peak], count: Int, height: F32, sample: Int) -> Bool {
+  peaks.size >= count and every at in 0..count { peaks[at].beats(height, sample) }
+}
+
+// Whether the list has each peak before `judged`, or else has `count` that beat it. Those also beat
+// any later peak that's no higher than `to_beat`.
+spec fn is_shortlist_before(
+  peaks: [Peak],
+  to_beat: F32,
+  recording: [F32],
+  reach: Int,
+  count: Int,
+  judged: Int,
+) -> Bool {
+  opaque
+
+  are_distinct(peaks)
+    and (every peak in peaks { peak.is_in(recording, reach) and peak.sample < judged })
+    and to_beat >= 0.0
+    and (to_beat == 0.0 or is_outranked(peaks, count, to_beat, judged))
+    and every at in 0..min(judged, recording.size) {
+      not is_peak_of(recording, reach, at)
+        or (any peak in peaks { peak.sample == at })
+        or is_outranked(peaks, count, recording[at].abs(), at)
+    }
+}
+
+// The same, for every sample that can be judged.
+spec fn is_shortlist(
+  peaks: [Peak],
+  to_beat: F32,
+  recording: [F32],
+  reach: Int,
+  count: Int,
+) -> Bool {
+  is_shortlist_before(peaks, to_beat, recording, reach, count, recording.size - reach)
+}
+
+// One more sample changes no judgment that has been made.
+proof fn shortlist_is_kept(
+  peaks: [Peak],
+  to_beat: F32,
+  earlier: [F32],
+  recording: [F32],
+  reach: Int,
+  count: Int,
+) {
+  require is_shortlist(peaks, to_beat, earlier, reach, count),
+    reach >= 0,
+    recording.size == earlier.size + 1,
+    identical(recording[..earlier.size], earlier)
+
+  spec judged = earlier.size - reach
+  claim is_shortlist_before(peaks, to_beat, recording, reach, count, judged)
+
+  prove every at in 0..judged {
+    is_peak_of(recording, reach, at) == is_peak_of(earlier, reach, at)
+  } by {
+    unfold is_peak_of(recording, reach, at)
+    unfold is_peak_of(earlier, reach, at)
+  }
+
+  unfold is_shortlist_before(peaks, to_beat, earlier, reach, count, judged)
+  unfold is_shortlist_before(peaks, to_beat, recording, reach, count, judged)
+}
+
+proof fn sample_is_passed_over(
+  peaks: [Peak],
+  to_beat: F32,
+  recording: [F32],
+  reach: Int,
+  count: Int,
+  sample: Int,
+) {
+  require is_shortlist_before(peaks, to_beat, recording, reach, count, sample),
+    recording.size == sample + reach + 1,
+    reach >= 0
+  require sample < 0
+    or not (recording[sample].abs() > to_beat)
+    or not is_peak_of(recording, reach, sample)
+  claim is_shortlist(peaks, to_beat, recording, reach, count)
+
+  unfold is_peak_of(recording, reach, sample)
+  unfold is_shortlist_before(peaks, to_beat, recording, reach, count, sample)
+  unfold is_shortlist_before(peaks, to_beat, recording, reach, count, sample + 1)
+}
+
+proof fn peak_is_added(
+  was: [Peak],
+  peaks: [Peak],
+  to_beat: F32,
+  recording: [F32],
+  reach: Int,
+  count: Int,
+  peak: Peak,
+) {
+  require is_shortlist_before(was, to_beat, recording, reach, count, peak.sample),
+    peak.is_in(recording, reach),
+    identical(peaks, was + [peak])
+  claim is_shortlist_before(peaks, to_beat, recording, reach, count, peak.sample + 1),
+    are_distinct(peaks)
+
+  prove peak.pressure.abs() > 0.0 by { unfold is_peak_of(recording, reach, peak.sample) }
+  prove peaks[was.size].sample == peak.sample
+  prove every at in 0..was.size { identical(peaks[at], was[at]) }
+
+  unfold is_shortlist_before(was, to_beat, recording, reach, count, peak.sample)
+  unfold is_shortlist_before(peaks, to_beat, recording, reach, count, peak.sample + 1)
+}
+
+// Whether `kept` are the first `count` of `all`, once those are ranked.
+spec fn are_highest(kept: [Peak], all: [Peak], count: Int) -> Bool {
+  kept.size == min(count, all.size)
+    and are_distinct(kept)
+    and is_ranked(kept)
+    and (every peak in kept {
+      any other in all { identical(other, peak) }
+    })
+    and (every peak in all {
+      (any other in kept { other.sample == peak.sample })
+        or is_outranked(kept, count, peak.pressure.abs(), peak.sample)
+    })
+    and every height: F32 {
+      every sample: Int {
+        not is_outranked(all, count, height, sample) or is_outranked(kept, count, height, sample)
+      }
+    }
+}
+
+proof fn sorting_keeps_the_lead(was: [Peak], ranked: [Peak], count: Int, height: F32, sample: Int) {
+  require is_permutation(ranked, was),
+    is_ranked(ranked),
+    is_outranked(was, count, height, sample),
+    count >= 0
+  claim is_outranked(ranked, count, height, sample)
+
+  prove was[..count].count(peak => peak.beats(height, sample)) == count
+  prove was.count(peak => peak.beats(height, sample)) >= count
+  prove ranked.count(peak => peak.beats(height, sample)) >= count
+  prove every at in 0..count { ranked[at].beats(height, sample) } by {
+    prove every later in at..ranked.size { not ranked[later].beats(height, sample) }
+    prove ranked[at..].count(peak => peak.beats(height, sample)) == 0
+    prove ranked[..at].count(peak => peak.beats(height, sample)) <= at
+  }
+}
+
+proof fn highest_are_first(all: [Peak], ranked: [Peak], kept: [Peak], count: Int) {
+  require is_permutation(ranked, all),
+    is_ranked(ranked),
+    are_distinct(ranked),
+    count >= 0,
+    identical(kept, ranked[..min(count, ranked.size)])
+  require every height: F32 {
+    every sample: Int {
+      not is_outranked(all, count, height, sample) or is_outranked(ranked, count, height, sample)
+    }
+  }
+
+  claim are_highest(kept, all, count)
+
+  prove every at, peak in ranked {
+    if at < count {
+      kept[at].sample == peak.sample
+    } else {
+      is_outranked(kept, count, peak.pressure.abs(), peak.sample)
+    }
+  }
+
+  prove every peak in all {
+    any other in ranked { identical(other, peak) }
+  }
+
+  prove every peak in ranked {
+    any other in all { identical(other, peak) }
+  }
+}
+
+proof fn weakest_are_dropped(
+  all: [Peak],
+  kept: [Peak],
+  was_to_beat: F32,
+  to_beat: F32,
+  recording: [F32],
+  reach: Size,
+  count: Size,
+  judged: Int,
+) {
+  require is_shortlist_before(all, was_to_beat, recording, reach, count, judged),
+    are_highest(kept, all, count),
+    -(1 << 60) < judged < 1 << 60
+  require identical(to_beat, was_to_beat)
+    or (kept.size == count and count > 0 and identical(to_beat, kept[count - 1].pressure.abs()))
+  claim is_shortlist_before(kept, to_beat, recording, reach, count, judged)
+
+  unfold is_shortlist_before(all, was_to_beat, recording, reach, count, judged)
+  prove every peak in kept { peak.is_in(recording, reach) and peak.sample < judged }
+  prove to_beat >= 0.0 and (to_beat == 0.0 or is_outranked(kept, count, to_beat, judged))
+  prove every at in 0..min(judged, recording.size) {
+    not is_peak_of(recording, reach, at)
+      or (any peak in kept { peak.sample == at })
+      or is_outranked(kept, count, recording[at].abs(), at)
+  }
+
+  unfold is_shortlist_before(kept, to_beat, recording, reach, count, judged)
+}
