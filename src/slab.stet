@@ -191,27 +191,101 @@ pub fn Setup.merge(self, recordings: [Recording], edit samples: List<F32>) {
   }
 }
 
+// Writes the cell that's at `place` in each of a block's `count` rows, from word `first` on.
+inline fn put_line(
+  edit bytes: [u8],
+  first: Int,
+  count: Int,
+  block: [Vector],
+  row_size: Int,
+  place: Place,
+) {
+  spec was = old bytes
+  claim every at in 0..bytes.size / 4 {
+    bytes.le32(4 * at)
+      == if first <= at < first + count {
+        lane_bits(block, (at - first) * row_size + place.vector, place.lane)
+      } else {
+        was.le32(4 * at)
+      }
+  }
+
+  edit line = bytes[4 * first..4 * (first + count)]
+  for x in 0..count {
+    invariant every at in 0..count {
+      line.le32(4 * at)
+        == if at < x {
+          lane_bits(block, at * row_size + place.vector, place.lane)
+        } else {
+          was.le32(4 * (first + at))
+        }
+    }
+
+    line.store_le32(4 * x, block[x * row_size + place.vector][place.lane].bits())
+  }
+}
+
 // Writes some rows of the final field as little-endian floats, with x changing fastest.
 pub fn Setup.copy_field(self, field: [Plane], rows: Span, z: Int, edit bytes: [u8]) {
+  spec is_ready = field.size == @layout.region.x.end
+    and @is_run(field, 0, @steps)
+    and 0 <= rows.start <= rows.end <= @layout.region.y.end
+    and @layout.region.z.has(z)
+  claim if is_ready { @has_put(bytes, rows, z, field.size, field.size, 0) }
+
   (start, row_size, length) = (@row_start(z, @steps), @layout.row_size, field.size)
   places = List.filled_by(rows.size(), row => @layout.place(rows.start + row))
 
   // This goes through 16 planes at a time, so as to write whole cache lines.
-  var block = List<Vector>()
-  for first in 0..length by 16 {
+  var block = List<Vector>(), first = 0
+  while first < length {
+    invariant 0 <= first <= length
+    invariant if is_ready { @has_put(bytes, rows, z, first, first, 0) }
+
     count = min(16, length - first)
     block.clear()
-    for plane in field[first..first + count] { block.extend(plane[start..start + row_size]) }
+    for x in 0..count {
+      invariant block.size == x * row_size
+      invariant if is_ready {
+        every at, vector in block {
+          identical(vector, @vector(first + at / row_size, z, at % row_size, @steps))
+        }
+      }
+
+      prove if is_ready {
+        every k in 0..row_size {
+          identical(field[first + x].get(start + k), @vector(first + x, z, k, @steps))
+        }
+      } by {
+        prove every k in 0..row_size {
+          identical(field[first + x].get(start + k), @vector(first + x, z, k, @steps))
+        } by {
+          read_when_ready(self, field[first + x], first + x, z, k, @steps)
+        }
+      }
+
+      prove every at in block.size..block.size + row_size {
+        at / row_size == x and at % row_size == at - block.size
+      }
+
+      block.extend(field[first + x][start..start + row_size])
+    }
+
     for plane in field[first + count..].first_items(16) {
       for at in start..start + row_size { plane.prefetch(at) }
     }
 
     for row, place in places {
-      edit line = bytes[4 * (row * length + first)..].first_items(4 * count)
-      for x in 0..count {
-        line.store_le32(4 * x, block[x * row_size + place.vector][place.lane].bits())
+      invariant if is_ready { @has_put(bytes, rows, z, first, first + count, row) }
+
+      spec was = bytes
+      put_line(edit bytes, row * length + first, count, block, row_size, place)
+      proof if is_ready {
+        line_is_put(self, was, bytes, block, rows, z, first, count, row)
       }
     }
+
+    first += count
   }
 }
 

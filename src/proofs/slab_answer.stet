@@ -184,3 +184,78 @@ proof fn source_has_its_gain(layout: FoldedGrid, plain: Grid, solids: [Block], s
 
   grid.cell_has_weights(plain, solids, source.x, source.y, source.z)
 }
+
+spec fn lane_bits(block: [Vector], at: Int, lane: Int) -> u32? { block.get(at)?.get(lane)?.bits() }
+
+// Whether the words are the final pressures of these rows, up to x = `done`, and in the first
+// `count` rows up to `end`. Any that don't fit in `bytes` are left out.
+pub spec fn Setup.has_put(
+  self,
+  bytes: [u8],
+  rows: Span,
+  z: Int,
+  done: Int,
+  end: Int,
+  count: Int,
+) -> Bool {
+  length = @layout.region.x.end
+  every at in 0..min((rows.end - rows.start) * length, bytes.size / 4) {
+    (x, row) = (at % length, at / length)
+    not (x < done or (x < end and row < count))
+      or bytes.le32(4 * at) == @pressure_at(x, rows.start + row, z, @steps).bits()
+  }
+}
+
+proof fn line_is_put(
+  setup: Setup,
+  was: [u8],
+  bytes: [u8],
+  block: [Vector],
+  rows: Span,
+  z: Int,
+  first: Int,
+  count: Int,
+  row: Int,
+) {
+  spec n = setup.layout.row_size
+  spec length = setup.layout.region.x.end
+  spec y = rows.start + row
+  spec start = row * length + first
+
+  require 0 <= first,
+    0 < count,
+    first + count <= length,
+    0 <= row,
+    0 <= rows.start,
+    y < rows.end <= setup.layout.region.y.end
+  require setup.has_put(was, rows, z, first, first + count, row),
+    bytes.size == was.size,
+    block.size == count * n
+  require every at, vector in block {
+    identical(vector, setup.vector(first + at / n, z, at % n, setup.steps))
+  }
+
+  require every at in 0..bytes.size / 4 {
+    bytes.le32(4 * at)
+      == if start <= at < start + count {
+        lane_bits(block, (at - start) * n + y % n, y / n)
+      } else {
+        was.le32(4 * at)
+      }
+  }
+
+  claim setup.has_put(bytes, rows, z, first, first + count, row + 1)
+
+  prove 0 <= y / n < lanes
+  prove every at in 0..bytes.size / 4 {
+    (start <= at < start + count) == (at / length == row and first <= at % length < first + count)
+  }
+
+  prove every at in start..min(start + count, bytes.size / 4) {
+    bytes.le32(4 * at) == setup.pressure_at(at % length, y, z, setup.steps).bits()
+  } by {
+    index = (at - start) * n + y % n
+    prove 0 <= index < block.size and index / n == at - start and index % n == y % n
+    prove at % length == first + at - start
+  }
+}

@@ -3,7 +3,11 @@ part of slab
 
 // A cell's pressure after this many steps.
 pub spec fn Setup.pressure(self, cell: Cell, steps: Int) -> F32 {
-  @vector(cell.x, cell.z, cell.y % @layout.row_size, steps).get(cell.y / @layout.row_size) else 0.0
+  @pressure_at(cell.x, cell.y, cell.z, steps)
+}
+
+pub spec fn Setup.pressure_at(self, x: Int, y: Int, z: Int, steps: Int) -> F32 {
+  @vector(x, z, y % @layout.row_size, steps).get(y / @layout.row_size) else 0.0
 }
 
 // Whether it has one sample for each seat, which is its pressure after this many steps.
