@@ -237,6 +237,10 @@ fn Exchange.start_next_round(edit self) {
 
 // `time` is how long the slab's thread has been busy since it took its orders.
 pub fn Exchange.hand_in(edit self, index: Int, take report: Report, time: Duration) {
+  // No proof follows a report from one thread to another, so this checks that it's the one that's
+  // due.
+  require @reports[index] is none, report.recording.round.first_step == @steps_done
+  require report.recording.round.core == piece(@cuts, index)
   spec is_right = (old self).is_sound()
     and (old report).is_right(old @setup)
     and (old self).is_due(index, (old report).recording.round)

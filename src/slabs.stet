@@ -44,6 +44,14 @@ fn Worker.new(setup: Setup, index: Int) -> Worker {
 
 // Does a round, and waits for the other slabs to finish it. Returns false if it couldn't.
 fn Worker.take_turn(edit self) -> Bool {
+  // It hands in at most one report, as itself, and only then takes its own next orders.
+  claim Meeting.hand_in.calls.size <= 1, Meeting.take_orders.calls.size <= 1
+  claim before Meeting.hand_in(index, report, _) {
+    index == old @index and last exchange.carry_out returned made and identical(made, report)
+  }
+
+  claim before Meeting.take_orders(index) { index == old @index and Meeting.hand_in called }
+
   round = @orders.round else return false
   received = replace(edit @orders.received, Halos {})
   report = exchange.carry_out(@setup, edit @own, round, received)
