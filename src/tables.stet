@@ -23,3 +23,7 @@ pub proof fn other_row_is_kept(was: [F32], table: [F32], width: Int, row: Int, o
   unfold table_row(was, width, other)
   prove other * width + width <= row * width or row * width + width <= other * width
 }
+
+pub spec fn is_zeros(floats: [F32]) -> Bool {
+  every found in floats { identical(found, F32(0)) }
+}

@@ -8,23 +8,10 @@ import parallel
 import ./planning { Plan }
 import ./simulation { Problem, Solution }
 import ./space { Cell, Region, Span }
-import ./tables { is_only_change, table_row }
+import ./tables { is_only_change, is_zeros, table_row }
 import ./tiling { Tiling, valid_region }
 import ./wave
-import ./window { Layout, Stack, advance_plane }
-
-// The pressures in one tile's core, at the latest step and at the one before it.
-type Patch { core: Region, now: List<F32>, before: List<F32> }
-
-fn Patch.silent(core: Region) -> Patch {
-  claim result.core == core, result.is_silent()
-
-  Patch {
-    core,
-    now: List.filled(core.volume(), F32(0)),
-    before: List.filled(core.volume(), F32(0)),
-  }
-}
+import ./window { Layout, Patch, Stack, advance_plane }
 
 // `seat` is a position in the problem's list of seats.
 type Microphone { seat: Int, cell: Cell, samples: List<F32> }
@@ -96,8 +83,7 @@ fn Job.load_plane(
         prove @layout.covers(patch.core.x.grown(0, @loaded.x), patch.core.y.grown(0, @loaded.y))
       }
 
-      @layout.load(edit now, @loaded, z, patch.core, patch.now)
-      @layout.load(edit before, @loaded, z, patch.core, patch.before)
+      @layout.load(patch, @loaded, z, edit now, edit before)
       proof if is_ready {
         patch_is_loaded(
           self,
@@ -321,11 +307,7 @@ inline fn Job.send_out(self, newest: Int, work: Window, edit patch: Patch) {
 
   (depth, z) = (@round.depth, newest - @round.depth)
   if not @core.z.has(z) {
-    proof if is_ready {
-      prove every index in 0..patch.now.size { @core.cell_at(index).z != z } by {
-        space.cell_finds_index(@core, index)
-      }
-    }
+    proof if is_ready { space.cells_are_inside(@core) }
 
     return
   }
@@ -334,8 +316,7 @@ inline fn Job.send_out(self, newest: Int, work: Window, edit patch: Patch) {
     plane_of(work.moments[depth % 2], @layout, z),
     plane_of(work.moments[(depth + 1) % 2], @layout, z),
   )
-  @layout.store(now, z, @core, edit patch.now)
-  @layout.store(before, z, @core, edit patch.before)
+  @layout.store(now, before, z, edit patch)
   proof if is_ready {
     prove @has_plane(work, z, depth) by { unfold @is_at(work, newest + 1, 0) }
     unfold table_row(work.moments[depth % 2], @layout.plane_size, @slot(z))
@@ -391,11 +372,7 @@ fn advance_tile(
     zeros_are_clean(job.layout, work.moments[0])
     zeros_are_clean(job.layout, work.moments[1])
     unfold job.is_at(work, loaded.z.start, 0)
-    prove every index in 0..core.cell_count() {
-      core.z.start <= core.cell_at(index).z < core.z.end
-    } by {
-      space.cell_finds_index(core, index)
-    }
+    space.cells_are_inside(core)
   }
 
   for newest in loaded.z.start..core.z.end + depth {

@@ -7,8 +7,9 @@
 part proofs/window
 
 import ./grid { Grid, lanes }
-import ./simulation { silence }
+import ./simulation { Problem, silence }
 import ./space { Cell, Region, Span }
+import ./tables { is_zeros }
 import ./wave
 
 type Offset = Int where 0 <= it < 1 << 48
@@ -63,32 +64,56 @@ pub fn Layout.offset(self, x: Int, y: Int) -> Offset {
   (y - @region.y.start + 1) * @row_size + (x - @region.x.start)
 }
 
-// Copies in the part of `field`'s plane `z` that's in `region`. `field` lists the cells of `core`.
+// The pressures of the cells in `core`, at the latest step and at the one before it.
+pub data Patch { core: Region, now: List<F32>, before: List<F32> }
+
+pub fn Patch.silent(core: Region) -> Patch {
+  claim result.core == core, result.is_silent()
+
+  Patch {
+    core,
+    now: List.filled(core.volume(), F32(0)),
+    before: List.filled(core.volume(), F32(0)),
+  }
+}
+
+// Copies in the part of the patch's plane `z` that's in `region`.
 pub inline fn Layout.load(
   self,
-  edit plane: [F32],
+  patch: Patch,
   region: Region,
   z: Int,
-  core: Region,
-  field: [F32],
+  edit now: [F32],
+  edit before: [F32],
 ) {
-  spec xs = core.x.grown(0, region.x)
-  spec ys = core.y.grown(0, region.y)
+  spec xs = patch.core.x.grown(0, region.x)
+  spec ys = patch.core.y.grown(0, region.y)
   claim if @covers(xs, ys) {
-    @has_loaded(old plane, plane, xs, ys.start, ys.end, z, core, field)
+    @has_loaded(old now, now, xs, ys.start, ys.end, z, patch.core, patch.now)
+      and @has_loaded(old before, before, xs, ys.start, ys.end, z, patch.core, patch.before)
   }
 
+  core = patch.core
   (x, y) = (core.x.grown(0, region.x), core.y.grown(0, region.y))
   var from = core.index_of(Cell { x: x.start, y: y.start, z }), to: Int = @offset(x.start, y.start)
   for row in y.start..y.end {
     invariant from == core.index(x.start, row, z), to == @position(x.start, row)
     invariant if @covers(x, y) {
-      @has_loaded(old plane, plane, x, y.start, row, z, core, field)
+      @has_loaded(old now, now, x, y.start, row, z, core, patch.now)
     }
 
-    spec was = plane
-    plane[to..to + x.size()].copy_from(field[from..from + x.size()])
-    proof if @covers(x, y) { only_row_is_written(self, was, plane, x, row) }
+    invariant if @covers(x, y) {
+      @has_loaded(old before, before, x, y.start, row, z, core, patch.before)
+    }
+
+    spec (now_was, before_was) = (now, before)
+    now[to..to + x.size()].copy_from(patch.now[from..from + x.size()])
+    before[to..to + x.size()].copy_from(patch.before[from..from + x.size()])
+    proof if @covers(x, y) {
+      only_row_is_written(self, now_was, now, x, row)
+      only_row_is_written(self, before_was, before, x, row)
+    }
+
     from += core.x.size()
     to += @row_size
   }
@@ -112,28 +137,32 @@ pub fn Layout.clear_padding(self, edit plane: [F32], hall_length: Int) {
   }
 }
 
-// Copies the core's part of a plane out to `field`, which lists the core's cells.
-pub inline fn Layout.store(self, plane: [F32], z: Int, core: Region, edit field: [F32]) {
-  spec is_ready = core.x.start < core.x.end
-    and core.y.start < core.y.end
-    and core.z.has(z)
-    and (old field).size == core.cell_count()
-  claim if is_ready { @has_stored(plane, z, core, core.y.end, old field, field) }
+// Copies out the patch's part of plane `z`.
+pub inline fn Layout.store(self, now: [F32], before: [F32], z: Int, edit patch: Patch) {
+  spec was = old patch
+  spec is_ready = was.core.x.start < was.core.x.end
+    and was.core.y.start < was.core.y.end
+    and was.core.z.has(z)
+    and was.now.size == was.core.cell_count()
+    and was.before.size == was.core.cell_count()
+  claim patch.core == was.core
+  claim if is_ready {
+    @has_stored(now, z, was.core, was.core.y.end, was.now, patch.now)
+      and @has_stored(before, z, was.core, was.core.y.end, was.before, patch.before)
+  }
 
+  core = patch.core
   length = core.x.size()
   var from: Int = @offset(core.x.start, core.y.start)
   var to = core.index_of(Cell { x: core.x.start, y: core.y.start, z })
-  proof if is_ready {
-    prove every index in 0..field.size { core.cell_at(index).y >= core.y.start } by {
-      space.cell_finds_index(core, index)
-    }
-  }
-
+  proof if is_ready { space.cells_are_inside(core) }
   for y in core.y.start..core.y.end {
     invariant from == @position(core.x.start, y), to == core.index(core.x.start, y, z)
-    invariant if is_ready { @has_stored(plane, z, core, y, old field, field) }
+    invariant if is_ready { @has_stored(now, z, core, y, was.now, patch.now) }
+    invariant if is_ready { @has_stored(before, z, core, y, was.before, patch.before) }
 
-    field[to..to + length].copy_from(plane[from..from + length])
+    patch.now[to..to + length].copy_from(now[from..from + length])
+    patch.before[to..to + length].copy_from(before[from..from + length])
     proof if is_ready { space.row_is_contiguous(core, core.x, y, z) }
     from += @row_size
     to += length

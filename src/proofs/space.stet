@@ -81,3 +81,13 @@ pub spec fn Region.is_part_of(self, whole: Region) -> Bool {
     and whole.y.start <= @y.start < @y.end <= whole.y.end
     and whole.z.start <= @z.start < @z.end <= whole.z.end
 }
+
+pub proof fn cells_are_inside(region: Region) {
+  require region.x.start < region.x.end, region.y.start < region.y.end
+  claim every index in 0..region.cell_count() {
+    cell = region.cell_at(index)
+    region.contains(cell.x, cell.y, cell.z)
+  } by {
+    cell_finds_index(region, index)
+  }
+}

@@ -212,11 +212,6 @@ proof fn plane_is_stepped(
   unfold job.holds(plane, margin, z, step + 1)
 }
 
-// Whether it's the tile's pressures after this many steps.
-spec fn Patch.is_after(self, problem: Problem, steps: Int) -> Bool {
-  wave.is_field(problem, @core, @now, steps) and wave.is_field(problem, @core, @before, steps - 1)
-}
-
 // Whether there's a patch for each tile, with that tile's core.
 spec fn are_tiles(problem: Problem, tiles: Tiling, patches: [Patch]) -> Bool {
   tiles.is_of(problem.grid.region)

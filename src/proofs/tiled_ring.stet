@@ -1,10 +1,6 @@
 // How far each plane in a window's ring has got, partway through a round.
 part of tiled
 
-spec fn is_zeros(plane: [F32]) -> Bool {
-  every found in plane { identical(found, F32(0)) }
-}
-
 proof fn zeros_are_bordered(layout: Layout, plane: [F32]) {
   require is_zeros(plane), plane.size == layout.plane_size
   claim is_bordered(layout, plane)
@@ -370,13 +366,6 @@ proof fn plane_is_stored(
       valid_cell_is_held(job, plane, margin, steps, cell.x, cell.y, z)
     }
   }
-}
-
-// Whether it's the right size for its core, which is part of the hall.
-spec fn Patch.fits(self, problem: Problem) -> Bool {
-  @core.is_part_of(problem.grid.region)
-    and @now.size == @core.cell_count()
-    and @before.size == @core.cell_count()
 }
 
 // Whether they're the microphones of this core, with a sample for each of these steps.

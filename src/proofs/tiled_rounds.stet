@@ -103,13 +103,6 @@ proof fn first_round_is_ready(
   }
 }
 
-spec fn Patch.is_silent(self) -> Bool {
-  @now.size == max(@core.cell_count(), 0)
-    and @before.size == @now.size
-    and is_zeros(@now)
-    and is_zeros(@before)
-}
-
 // Whether the field has the final pressures of the tiles before `tile`, and of its rows before this
 // one.
 spec fn is_joined(

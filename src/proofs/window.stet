@@ -169,3 +169,22 @@ pub spec fn Layout.has_advanced(
     }
   }
 }
+
+pub spec fn Patch.is_silent(self) -> Bool {
+  @now.size == max(@core.cell_count(), 0)
+    and @before.size == @now.size
+    and is_zeros(@now)
+    and is_zeros(@before)
+}
+
+// Whether it's the tile's pressures after this many steps.
+pub spec fn Patch.is_after(self, problem: Problem, steps: Int) -> Bool {
+  wave.is_field(problem, @core, @now, steps) and wave.is_field(problem, @core, @before, steps - 1)
+}
+
+// Whether it's the right size for its core, which is part of the hall.
+pub spec fn Patch.fits(self, problem: Problem) -> Bool {
+  @core.is_part_of(problem.grid.region)
+    and @now.size == @core.cell_count()
+    and @before.size == @core.cell_count()
+}
