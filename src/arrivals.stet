@@ -67,7 +67,6 @@ pub fn Listener.new(seats: Size, steps: Size, reach: Size, count: Size) -> Liste
   claim result.recordings.size == seats,
     every recording in result.recordings { recording.is_empty() }
 
-  proof unfold is_shortlist([], 0.0, [], reach, count)
   Listener {
     reach,
     count,
@@ -98,18 +97,9 @@ fn is_peak(
 
   claim result == is_peak_of(recording, reach, sample)
 
-  proof unfold is_peak_of(recording, reach, sample)
   own = height(recent, seat, sample)
   for distance in 1..reach + 1 {
-    invariant every later in sample + 1..sample + distance { not (recording[later].abs() > own) }
-    invariant every earlier in max(sample - distance + 1, 0)..sample {
-      not (recording[earlier].abs() >= own)
-    }
-
     if height(recent, seat, sample + distance) > own { return false }
-    prove if distance <= sample {
-      identical(height(recent, seat, sample - distance), recording[sample - distance].abs())
-    }
 
     if distance <= sample and height(recent, seat, sample - distance) >= own { return false }
   }
@@ -135,9 +125,7 @@ fn keep_highest(edit peaks: List<Peak>, count: Size) {
     sorting_keeps_the_lead(old peaks, peaks, count, height, sample)
   }
 
-  spec ranked = peaks
   peaks.truncate(count)
-  proof highest_are_first(old peaks, ranked, peaks, count)
 }
 
 // Adds a peak to a seat's list, and drops the weakest once it's half as long again as it need be.
@@ -157,15 +145,12 @@ fn add_peak(
 
   spec judged = peak.sample + 1
   peaks.push(peak)
-  proof peak_is_added(old peaks, peaks, to_beat, recording, reach, count, peak)
   if peaks.size > count + count / 2 {
     spec all = peaks
     keep_highest(edit peaks, count)
     if peaks.last() is some(weakest) { to_beat = weakest.pressure.abs() }
     proof weakest_are_dropped(all, peaks, old to_beat, to_beat, recording, reach, count, judged)
   }
-
-  proof unfold is_shortlist(peaks, to_beat, recording, reach, count)
 }
 
 // Takes the next step's sample at each seat.
@@ -195,35 +180,15 @@ pub fn Listener.hear(edit self, pressures: [F32]) {
   if sample < 0 {
     prove every seat, recording in @recordings {
       is_shortlist(@peaks[seat], @to_beat[seat], recording, @reach, @count)
-    } by {
-      sample_is_passed_over(@peaks[seat], @to_beat[seat], recording, @reach, @count, sample)
     }
 
     return
   }
 
   for seat, pressure in @recent[sample % @recent.size] {
-    invariant @peaks.size == @recordings.size, @to_beat.size == @recordings.size
-    invariant every done in 0..seat {
-      is_shortlist(@peaks[done], @to_beat[done], @recordings[done], @reach, @count)
-    }
-
-    invariant every later in seat..@recordings.size {
-      is_shortlist_before(
-        @peaks[later],
-        @to_beat[later],
-        @recordings[later],
-        @reach,
-        @count,
-        sample,
-      )
-    }
-
     spec recording = @recordings[seat]
     prove is_recent(@recent, seat, sample, recording[sample])
-    prove @to_beat[seat] >= 0.0 by {
-      unfold is_shortlist_before(@peaks[seat], @to_beat[seat], recording, @reach, @count, sample)
-    }
+    prove @to_beat[seat] >= 0.0
 
     if pressure.abs() > @to_beat[seat]
         and is_peak(@recent, proof_only(recording), seat, sample, @reach) {
@@ -235,8 +200,6 @@ pub fn Listener.hear(edit self, pressures: [F32]) {
         proof_only(recording),
         proof_only(@reach),
       )
-    } else {
-      proof sample_is_passed_over(@peaks[seat], @to_beat[seat], recording, @reach, @count, sample)
     }
   }
 }
@@ -249,10 +212,6 @@ pub fn Listener.strongest(self, seat: Int) -> List<Peak> {
   spec recording = @recordings[seat]
   spec judged = recording.size - @reach
   var peaks = copy @peaks[seat]
-  proof {
-    unfold is_shortlist(peaks, @to_beat[seat], recording, @reach, @count)
-    unfold is_shortlist_before(peaks, @to_beat[seat], recording, @reach, @count, judged)
-  }
 
   keep_highest(edit peaks, @count)
   spec highest = peaks
@@ -267,14 +226,9 @@ pub fn Listener.strongest(self, seat: Int) -> List<Peak> {
       @count,
       judged,
     )
-    unfold is_shortlist_before(peaks, @to_beat[seat], recording, @reach, @count, judged)
   }
 
   peaks.sort_by(peak => peak.sample)
-  prove are_distinct(peaks)
-  prove every at in 0..recording.size { not is_peak_of(recording, @reach, at) or at < judged } by {
-    unfold is_peak_of(recording, @reach, at)
-  }
 
   peaks
 }

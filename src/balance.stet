@@ -76,10 +76,7 @@ pub fn move_cuts(cuts: [Int], wanted: [Int], reach: Int, thinnest: Int) -> List<
 
     invariant every j in 1..k { moved[j] - moved[j - 1] >= thinnest }
 
-    proof {
-      cuts_rise(cuts, thinnest, 0, k)
-      cuts_rise(cuts, thinnest, k, last)
-    }
+    proof { cuts_rise(cuts, thinnest, k, last) }
 
     lowest = max(cuts[k] - reach, moved[k - 1] + thinnest)
     highest = min(cuts[k] + reach, cuts[last] - (last - k) * thinnest)

@@ -73,13 +73,6 @@ pub fn Exchange.new(setup: Setup) -> Exchange {
 
   // The slabs start out crowded around the source, since there's no work anywhere else.
   even = List.filled_by(slabs + 1, k => k * hall.end / slabs)
-  prove balance.are_apart(even, 2 * depth) by {
-    if slabs > 1 {
-      prove every k in 1..slabs + 1 {
-        k * hall.end / slabs - (k - 1) * hall.end / slabs >= 2 * depth
-      }
-    }
-  }
 
   wanted = balance.fair_cuts(loud.grown(depth * slabs, hall), List.filled(slabs, 1.0))
   cuts = balance.move_cuts(even, wanted, reach: hall.end, thinnest: 2 * depth)
@@ -155,14 +148,6 @@ fn deliver(take reports: List<Report>, edit orders: [Orders], edit pool: List<Pl
   }
 
   for k, report in take reports {
-    invariant are_delivered(old reports, k, old orders, orders)
-    invariant every setup: Setup {
-      if setup.are_planes(old pool)
-          and every each in old reports { setup.are_planes(each.sent.spare) } {
-        setup.are_planes(pool)
-      }
-    }
-
     Report { recording, sent, planes, .. } = take report
     Halos { front, back, spare } = take sent
     pool.append(spare)
@@ -178,8 +163,7 @@ fn share_spares(edit orders: [Orders], edit pool: List<Plane>) {
   claim every k, next in orders { next.has_spares_added((old orders)[k], old pool) }
   claim pool.size <= (old pool).size and identical(pool, (old pool)[..pool.size])
 
-  for k, edit next in orders {
-    invariant every j in 0..k { orders[j].has_spares_added((old orders)[j], old pool) }
+  for edit next in orders {
     invariant pool.size <= (old pool).size and identical(pool, (old pool)[..pool.size])
 
     wanted = next.round?.planes_given_up() else 0
@@ -210,7 +194,6 @@ fn Exchange.start_next_round(edit self) {
   spec delivered = orders
   share_spares(edit orders, edit @spare)
   proof if was.is_sound() {
-    prove are_reports(@setup, all, was.cuts, was.steps_done, was.steps_ordered)
     results_are_whole(@setup, all, was.cuts, was.steps_done, was.steps_ordered, delivered[0])
     prove orders[0].have_results(@setup, was.steps_done, was.steps_ordered)
     prove every k in 0..orders.size { @is_planned(k, orders[k]) }

@@ -104,7 +104,6 @@ fn Profiles.of_plane(edit self, solids: [Block], x: Int, height: Int) -> List<In
   in_plane = solids.filter(solid => solid.region.x.has(x))
   var changes = List.filled(height + 3, false)
   for done, solid in in_plane {
-    invariant changes.size == height + 3
     invariant every each in in_plane[..done] {
       changes.get(each.region.z.start + 1) == true and changes.get(each.region.z.end + 1) == true
     }
@@ -145,11 +144,7 @@ fn Profiles.admittances(self, number: Int, width: Int) -> List<Admittance?> {
   claim every at, found in result { identical(found, @material(number, at - 1)) }
 
   var row = List<Admittance?>.filled(width + 2, none)
-  for done, crossing in @crossings[number] {
-    invariant every at, found in row {
-      identical(found, across(@crossings[number][..done], at - 1))
-    }
-
+  for crossing in @crossings[number] {
     admittance = Admittance(F64.from_bits(crossing.admittance_bits))
     row[crossing.span.start + 1..crossing.span.end + 1].fill(admittance)
   }
@@ -168,8 +163,6 @@ fn FoldedGrid.add_row(edit self, profiles: Profiles, kind: [Int; 5]) -> Offset {
   start = @weights.size
   @weights.grow_by(2 * @row_size, silent)
   for y in 0..@region.y.end {
-    invariant @extends(old self), @weights.size == start + 2 * @row_size
-    invariant every vector in @weights { is_weight(vector) }
     invariant every other in 0..lanes * @row_size {
       y <= other < @region.y.end or @has_cell(start, other, profiles.surroundings(kind, other))
     }
@@ -186,9 +179,6 @@ fn FoldedGrid.add_row(edit self, profiles: Profiles, kind: [Int; 5]) -> Offset {
     weights = Weights(@coupling, rows[0][at] is none, neighbors)
     prove identical(Surroundings { here: rows[0][at], neighbors }, profiles.surroundings(kind, y))
     place = @place(y)
-    prove every other in 0..lanes * @row_size {
-      other == y or other % @row_size != place.vector or other / @row_size != place.lane
-    }
 
     @weights[start + place.vector][place.lane] = weights.open_faces
     @weights[start + @row_size + place.vector][place.lane] = weights.gain

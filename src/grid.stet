@@ -164,9 +164,7 @@ fn admittances(solids: [Block], crossing: [Int], length: Int) -> List<Admittance
     every at, found in result { identical(found, along(solids, crossing, at - 1)) }
 
   var row = List<Admittance?>.filled(length + 2, none)
-  for done, index in crossing {
-    invariant every at, found in row { identical(found, along(solids, crossing[..done], at - 1)) }
-
+  for index in crossing {
     solid = solids[index]
     row[solid.region.x.start + 1..solid.region.x.end + 1].fill(admittance(solid.absorption))
   }
@@ -222,10 +220,6 @@ fn Grid.add_row(edit self, solids: [Block], crossings: [List<Int>]) {
     ]
 
     weights = Weights(@coupling, rows[0][at] is none, neighbors)
-    prove identical(
-      Surroundings { here: rows[0][at], neighbors },
-      surroundings_along(solids, crossings, at - 1),
-    )
     @open_faces.push(weights.open_faces)
     @gains.push(weights.gain)
   }

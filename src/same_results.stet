@@ -103,9 +103,6 @@ proof fn sample_is_the_sweeps(
 
   row = tables.table_row(samples, problem.seats.size, step)
   prove setup.is_heard(row, step + 1)
-  unfold setup.is_heard(row, step + 1)
-  unfold tables.table_row(samples, problem.seats.size, step)
-  prove identical(row[seat], setup.pressure(problem.seats[seat], step + 1))
   slab.slabs_follow_the_formula(setup, problem, problem.seats[seat], step + 1)
 }
 
@@ -134,9 +131,7 @@ proof fn level_is_the_sweeps(
     expected.field.get(z * cells + at) is some(pressure) and bytes.le32(4 * at) == pressure.bits()
   } by {
     (x, y) = (at % region.x.end, at / region.x.end)
-    prove region.contains(x, y, z) and region.index(x, y, z) == z * cells + at
     wave.read_field(problem, region, expected.field, problem.steps, x, y, z)
-    wave.pressure_is_bounded(problem, x, y, z, problem.steps)
     slab.slabs_follow_the_formula(setup, problem, Cell { x, y, z }, problem.steps)
   }
 }

@@ -104,7 +104,6 @@ fn Setup.silent_planes(self, count: Int) -> List<Plane> {
   claim @are_planes(result)
 
   planes = List.filled_by(count, _ => List.filled(plane_size(@layout.region), silent))
-  prove every plane in planes { @is_plane(plane) } by { zeros_are_a_plane(self, plane, 0) }
   planes
 }
 
@@ -141,9 +140,7 @@ fn Setup.merge_step(self, recordings: [Recording], lag: Int, edit row: [F32]) {
       }
     } by {
       unfold @is_complete(recording)
-      prove identical(heard, table_row(recording.samples, owned.size, lag)) by {
-        unfold table_row(recording.samples, owned.size, lag)
-      }
+      prove identical(heard, table_row(recording.samples, owned.size, lag))
     }
 
     for at, sample in heard {
@@ -170,7 +167,6 @@ pub fn Setup.merge(self, recordings: [Recording], edit samples: List<F32>) {
   (seats, start, steps) = (@seats.size, samples.size, recordings.first()?.round.depth else 0)
   samples.grow_by(steps * seats, 0.0)
   for lag in 0..steps {
-    invariant identical(samples[..start], old samples)
     invariant if is_ready {
       every done in 0..lag {
         @is_heard(table_row(samples[start..], seats, done), first_step + done + 1)
@@ -180,8 +176,6 @@ pub fn Setup.merge(self, recordings: [Recording], edit samples: List<F32>) {
     spec was = samples[start..]
     @merge_step(recordings, lag, edit samples[start..].chunk(lag, seats))
     proof if is_ready {
-      prove is_only_change(was, samples[start..], seats, lag)
-      unfold table_row(samples[start..], seats, lag)
       prove every done in 0..lag {
         identical(table_row(samples[start..], seats, done), table_row(was, seats, done))
       } by {
@@ -212,15 +206,6 @@ inline fn put_line(
 
   edit line = bytes[4 * first..4 * (first + count)]
   for x in 0..count {
-    invariant every at in 0..count {
-      line.le32(4 * at)
-        == if at < x {
-          lane_bits(block, at * row_size + place.vector, place.lane)
-        } else {
-          was.le32(4 * (first + at))
-        }
-    }
-
     line.store_le32(4 * x, block[x * row_size + place.vector][place.lane].bits())
   }
 }
@@ -262,10 +247,6 @@ pub fn Setup.copy_field(self, field: [Plane], rows: Span, z: Int, edit bytes: [u
         } by {
           read_when_ready(self, field[first + x], first + x, z, k, @steps)
         }
-      }
-
-      prove every at in block.size..block.size + row_size {
-        at / row_size == x and at % row_size == at - block.size
       }
 
       block.extend(field[first + x][start..start + row_size])
@@ -317,9 +298,7 @@ pub fn Slab.new(setup: Setup, core: Span) -> Slab {
 
   held = core.grown(setup.plan.depth, Span { start: -1, end: setup.layout.region.x.end + 1 })
   planes = setup.silent_planes(held.size())
-  prove every at, plane in planes { setup.is_plane_after(plane, held.start + at, 0) } by {
-    zeros_are_a_plane(setup, plane, held.start + at)
-  }
+  prove every at, plane in planes { setup.is_plane_after(plane, held.start + at, 0) }
 
   Slab { first: held.start, planes }
 }
@@ -597,7 +576,6 @@ inline fn Setup.copy_rows(self, from: [Vector], edit to: [Vector], rows: Span) {
     (start, end) = (@row_start(rows.start, sheet), @row_start(rows.end, sheet))
     to[start..end].copy_from(from[start..end])
     proof if is_ready {
-      prove @is_sheet_copied(from, was, to, rows, sheet)
       still_a_plane(self, was, to, rows, sheet)
       prove every z in 0..@layout.region.z.end {
         every other in 0..2 {
@@ -698,10 +676,7 @@ inline fn Slab.take_stage(
 
   (x, rows, step) = (lead - stage.lag, stage.rows, round.first_step + stage.lag)
   if not stage.planes.has(x) {
-    proof if is_ready {
-      skipped_stage_is_idle(setup, round, strip, stage, lead)
-      moves_on(setup, self, samples, round, from, to)
-    }
+    proof if is_ready { skipped_stage_is_idle(setup, round, strip, stage, lead) }
 
     return
   }
@@ -718,8 +693,6 @@ inline fn Slab.take_stage(
   }
 
   proof if is_ready {
-    unfold table_row(old samples, seats, stage.lag)
-    unfold table_row(samples, seats, stage.lag)
     stage_is_recorded(setup, round, strip, stage, lead, old samples, samples)
   }
 }
@@ -757,7 +730,6 @@ fn Slab.advance_strip(
   end = max(min(leads.end, reached.end + round.depth), first)
   spec first_lag = max(strip.start - region.z.end + 1, 0)
   proof if is_ready {
-    silent_leads_are_idle(setup, round, strip, leads.start, first)
     moves_on(
       setup,
       self,
@@ -774,21 +746,7 @@ fn Slab.advance_strip(
         and setup.has_samples(round, wavefront(strip, lead, 0), samples)
     }
 
-    invariant if is_ready {
-      @has_kept(setup, old self, leads.start - round.depth + 1, strip.start - round.depth + 1)
-    }
-
-    proof if is_ready {
-      empty_lags_are_idle(setup, round, strip, lead)
-      moves_on(
-        setup,
-        self,
-        samples,
-        round,
-        wavefront(strip, lead, 0),
-        wavefront(strip, lead, first_lag),
-      )
-    }
+    proof if is_ready { empty_lags_are_idle(setup, round, strip, lead) }
 
     for at, stage in stages {
       invariant if is_ready {
@@ -802,23 +760,9 @@ fn Slab.advance_strip(
 
       @take_stage(setup, round, proof_only(strip), stage, lead, seats, edit samples)
     }
-
-    proof if is_ready {
-      moves_on(
-        setup,
-        self,
-        samples,
-        round,
-        wavefront(strip, lead, min(strip.end, round.depth)),
-        wavefront(strip, lead + 1, 0),
-      )
-    }
   }
 
-  proof if is_ready {
-    silent_leads_are_idle(setup, round, strip, end, leads.end)
-    moves_on(setup, self, samples, round, wavefront(strip, end, 0), wavefront(strip, leads.end, 0))
-  }
+  proof if is_ready { silent_leads_are_idle(setup, round, strip, end, leads.end) }
 }
 
 // Takes one strip of rows through a round. `for_front` and `for_back` are the planes that the
@@ -859,14 +803,10 @@ inline fn Slab.finish_strip(
     edit samples,
   )
   spec paused = self
-  prove if is_ready { setup.are_planes(@planes) } by {
-    unfold @is_at(setup, round, wavefront(strip, pause, 0))
-  }
+  prove if is_ready { setup.are_planes(@planes) }
 
   @copy_rows(setup, for_front, finished, -for_front.size())
   proof if is_ready {
-    prove paused.has_copies(setup, for_front, -for_front.size(), strip.start - last_lag, steps)
-    prove paused.has_copies(setup, for_back, for_back.size(), strip.start - last_lag, steps)
     copies_are_made(
       setup,
       paused,
@@ -878,19 +818,15 @@ inline fn Slab.finish_strip(
       -for_front.size(),
       strip.start - last_lag,
     )
-    prove @has_copies(setup, for_back, for_back.size(), strip.start - last_lag, steps)
   }
 
   @advance_strip(setup, round, strip, Span { start: pause, end }, edit samples)
   spec ended = self
-  prove if is_ready { setup.are_planes(@planes) } by {
-    unfold @is_at(setup, round, wavefront(strip, end, 0))
-  }
+  prove if is_ready { setup.are_planes(@planes) }
 
   @copy_rows(setup, for_back, finished, for_back.size())
   proof if is_ready {
     prove ended.has_copies(setup, for_front, -for_front.size(), finished.end, steps)
-    prove ended.has_copies(setup, for_back, for_back.size(), strip.start - last_lag, steps)
     copies_are_made(
       setup,
       ended,
@@ -901,16 +837,6 @@ inline fn Slab.finish_strip(
       finished,
       for_back.size(),
       strip.start - last_lag,
-    )
-    prove @has_copies(setup, for_front, -for_front.size(), finished.end, steps)
-    next_strip_is_idle(setup, round, strip)
-    moves_on(
-      setup,
-      self,
-      samples,
-      round,
-      wavefront(strip, end, 0),
-      round.strip_start(strip.end, setup.plan.strip),
     )
   }
 }
@@ -998,8 +924,6 @@ pub fn Slab.find_loud(self, setup: ProofOnly<Setup>, round: Round) -> Span {
   (reachable, loud) = (round.reachable(), round.loud)
   var start = loud.start, end = loud.end
   for x in reachable.start..min(reachable.end, loud.start) {
-    invariant every other in reachable.start..x { @is_silent(other) }
-
     if not @is_silent(x) {
       start = x
       break
@@ -1007,8 +931,6 @@ pub fn Slab.find_loud(self, setup: ProofOnly<Setup>, round: Round) -> Span {
   }
 
   for x in reverse max(reachable.start, loud.end)..reachable.end {
-    invariant every other in x..reachable.end { @is_silent(other) }
-
     if not @is_silent(x) {
       end = x + 1
       break

@@ -63,8 +63,6 @@ simd fn advance_short_rows<n>(layout: FoldedGrid, band: Band, edit before: [Vect
   fetches_per_row = Offset(upcoming.size.ceil_div(row_starts.size))
   var next_fetch: Size = 0
   for row, start in row_starts {
-    invariant band.has_advanced(layout, row * n, old before, before)
-
     fetch = next_fetch
     next_fetch = min(fetch + fetches_per_row, upcoming.size)
     if start == solid_row { continue }
@@ -77,17 +75,12 @@ simd fn advance_short_rows<n>(layout: FoldedGrid, band: Band, edit before: [Vect
     line[n + 1] = from_lane_after(line[1])
     for k in 0..n {
       invariant band.has_advanced(layout, first + k, old before, before)
-      invariant identical(line[0], from_lane_before(now[first + 2 * n - 1]))
-      invariant identical(line[n + 1], from_lane_after(now[first + n]))
-      invariant every j in 1..min(k + 2, n + 1) { identical(line[j], now[first + n + j - 1]) }
 
       at = first + k
       if k % 3 == 0 { upcoming.prefetch(fetch + k / 3) }  // That's enough at the usual depths.
       if k < n - 1 { line[k + 2] = now[at + n + 1] }
       around = sum(front[at], back[at], line[k], line[k + 2], now[at], now[at + 2 * n])
-      prove at / n == row and at % n == k
       before[at] = next(around, line[k + 1], before[at], weights[k], weights[n + k], coupling)
-      prove identical(before[at], band.ahead(layout, at, (old before)[at]))
     }
   }
 }
@@ -160,7 +153,6 @@ inline fn advance_rows(
       around = sum(front[at], back[at], left, right, below[at], above[at])
       before[at] =
         next(around, here, before[at], open_faces[at - first], gains[at - first], coupling)
-      prove identical(before[at], band.ahead(layout, at, (old before)[at]))
       left = copy here
       here = copy right
     }
@@ -168,7 +160,6 @@ inline fn advance_rows(
     at = end - 1
     around = sum(front[at], back[at], left, last_right, below[at], above[at])
     before[at] = next(around, here, before[at], open_faces[at - first], gains[at - first], coupling)
-    prove identical(before[at], band.ahead(layout, at, (old before)[at]))
   }
 }
 

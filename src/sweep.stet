@@ -66,20 +66,12 @@ pub fn solve(problem: Problem) -> Solution {
   var now = List.filled(region.volume(), F32(0)), before = List.filled(region.volume(), F32(0))
   var recordings = List.filled(problem.seats.size, List<F32>())
   for step in 0..problem.steps {
-    invariant wave.is_field(problem, region, now, step),
-      wave.is_field(problem, region, before, step - 1)
-    invariant recordings.size == problem.seats.size
-    invariant every seat, cell in problem.seats {
-      wave.is_recording(problem, cell, recordings[seat], step)
-    }
-
     advance(problem, proof_only(step), now, edit before)
     swap(edit now, edit before)
     spec swept = now
     if step < problem.pulse.size { now[region.index_of(problem.source)] += problem.pulse[step] }
     proof source_is_sounded(problem, step, swept, now)
     for seat, cell in problem.seats {
-      invariant recordings.size == problem.seats.size
       invariant every other, place in problem.seats {
         wave.is_recording(
           problem,

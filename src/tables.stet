@@ -18,10 +18,6 @@ pub spec fn is_only_change(was: [F32], table: [F32], width: Int, row: Int) -> Bo
 pub proof fn other_row_is_kept(was: [F32], table: [F32], width: Int, row: Int, other: Int) {
   require is_only_change(was, table, width, row), other != row, width >= 0
   claim identical(table_row(table, width, other), table_row(was, width, other))
-
-  unfold table_row(table, width, other)
-  unfold table_row(was, width, other)
-  prove other * width + width <= row * width or row * width + width <= other * width
 }
 
 pub spec fn is_zeros(floats: [F32]) -> Bool {

@@ -133,15 +133,6 @@ inline fn Job.step_plane(self, valid: Region, z: Int, step: Int, stack: Stack, e
   (source, time) = (@problem.source, @round.first_step + step - 1)
   if z == source.z and time < @problem.pulse.size and valid.has(source) {
     before[@layout.offset(source.x, source.y)] += @problem.pulse[time]
-    proof if is_ready {
-      window.only_row_is_written(
-        @layout,
-        stepped,
-        before,
-        Span { start: source.x, end: source.x + 1 },
-        source.y,
-      )
-    }
   }
 
   proof if is_ready {
@@ -162,11 +153,6 @@ fn record_plane(edit microphones: [Microphone], layout: Layout, z: Int, plane: [
 
   first = microphones.partition_point(microphone => microphone.cell.z < z)
   for at in first..microphones.size {
-    invariant every other in at..microphones.size { identical(microphones[other], was[other]) }
-    invariant if is_in_order(was) {
-      every other in 0..at { microphones[other].has_heard(was[other], layout, z, plane) }
-    }
-
     edit microphone = microphones[at]
     if microphone.cell.z > z { break }
     microphone.samples.push(plane[layout.offset(microphone.cell.x, microphone.cell.y)])
@@ -180,18 +166,10 @@ inline fn Job.bring_in(self, tiles: Tiling, patches: [Patch], newest: Int, edit 
     and @is_at(old work, newest, 0)
   claim if is_ready { @is_at(work, newest, 1) }
 
-  if not @loaded.z.has(newest) {
-    proof if is_ready { window_moves_on(self, work, newest, 0, newest, 1) }
-    return
-  }
+  if not @loaded.z.has(newest) { return }
 
   spec size = @layout.plane_size
   proof if is_ready {
-    unfold @is_at(work, newest, 0)
-    unfold is_clean(@layout, work.moments[0])
-    unfold is_clean(@layout, work.moments[1])
-    prove is_bordered(@layout, @plane(work.moments[0], newest))
-      and is_bordered(@layout, @plane(work.moments[1], newest))
     unfold table_row(work.moments[0], size, @slot(newest))
     unfold table_row(work.moments[1], size, @slot(newest))
   }
@@ -318,7 +296,7 @@ inline fn Job.send_out(self, newest: Int, work: Window, edit patch: Patch) {
   )
   @layout.store(now, before, z, edit patch)
   proof if is_ready {
-    prove @has_plane(work, z, depth) by { unfold @is_at(work, newest + 1, 0) }
+    prove @has_plane(work, z, depth)
     unfold table_row(work.moments[depth % 2], @layout.plane_size, @slot(z))
     unfold table_row(work.moments[(depth + 1) % 2], @layout.plane_size, @slot(z))
     plane_is_stored(self, now, 0, z, @round.first_step + depth, (old patch).now, patch.now)
@@ -370,8 +348,6 @@ fn advance_tile(
   proof if is_ready {
     prove job.is_sound()
     zeros_are_clean(job.layout, work.moments[0])
-    zeros_are_clean(job.layout, work.moments[1])
-    unfold job.is_at(work, loaded.z.start, 0)
     space.cells_are_inside(core)
   }
 
@@ -428,16 +404,6 @@ fn advance_tiles(
   }
 
   for index in 0..next.size {
-    invariant if is_ready {
-      every at in 0..index {
-        is_done(problem, (old next)[at], next[at], (old microphones)[at], microphones[at], steps)
-      }
-    }
-
-    proof if is_ready {
-      unfold is_waiting(problem, next[index], microphones[index], round.first_step)
-    }
-
     advance_tile(
       problem,
       tiles,
@@ -447,16 +413,6 @@ fn advance_tiles(
       edit next[index],
       edit microphones[index],
     )
-    proof if is_ready {
-      unfold is_done(
-        problem,
-        (old next)[index],
-        next[index],
-        (old microphones)[index],
-        microphones[index],
-        steps,
-      )
-    }
   }
 }
 
@@ -562,13 +518,7 @@ fn place_microphones(problem: Problem, tiles: Tiling) -> List<List<Microphone>> 
     microphones[owner].push(Microphone { seat, cell, samples: [] })
   }
 
-  for tile in 0..microphones.size {
-    invariant are_new(problem, tiles, microphones),
-      has_each_seat(problem, tiles, microphones, problem.seats.size)
-    invariant every done in 0..tile { is_in_order(microphones[done]) }
-
-    microphones[tile].sort_by(microphone => microphone.cell.z)
-  }
+  for tile in 0..microphones.size { microphones[tile].sort_by(microphone => microphone.cell.z) }
 
   microphones
 }
@@ -610,13 +560,8 @@ fn run_rounds(
     }
 
     round = Round { first_step, depth: min(plan.depth, problem.steps - first_step) }
-    spec (spare, placed) = (next, microphones)
     proof if is_ready {
-      prove every tile, patch in next {
-        is_waiting(problem, patch, microphones[tile], first_step)
-      } by {
-        unfold is_waiting(problem, patch, microphones[tile], first_step)
-      }
+      prove every tile, patch in next { is_waiting(problem, patch, microphones[tile], first_step) }
     }
 
     run_round(problem, tiles, round, patches, share, edit windows, edit next, edit microphones)
@@ -627,8 +572,6 @@ fn run_rounds(
           and patch.is_after(problem, first_step)
           and are_same_seats((old microphones)[tile], microphones[tile])
           and are_recorded(problem, patch.core, microphones[tile], first_step)
-      } by {
-        unfold is_done(problem, spare[tile], patch, placed[tile], microphones[tile], first_step)
       }
     }
 
@@ -651,10 +594,6 @@ fn collect_recordings(
 
   var recordings = List.filled(problem.seats.size, List<F32>())
   for tile, owned in take microphones {
-    invariant if are_finished(problem, all) {
-      every done in 0..tile { are_collected(problem, all[done], recordings) }
-    }
-
     for at, microphone in take owned {
       invariant if are_finished(problem, all) {
         every done in 0..tile { are_collected(problem, all[done], recordings) }
@@ -679,7 +618,6 @@ pub fn solve(problem: Problem, plan: Plan) -> Solution {
 
   tiles = Tiling(problem.grid.region, plan.tile)
   var microphones = place_microphones(problem, tiles)
-  proof unfold is_solvable(problem)
   patches = run_rounds(problem, plan, tiles, edit microphones)
   prove if is_solvable(problem) {
     are_finished(problem, microphones)

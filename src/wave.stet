@@ -121,12 +121,9 @@ pub proof fn pressure_is_bounded(problem: Problem, x: Int, y: Int, z: Int, steps
   claim -1e30 <= pressure(problem, x, y, z, steps) <= 1e30
 
   if steps > 0 and problem.grid.region.contains(x, y, z) {
-    unfold is_bounded(problem)
     space.index_finds_cell(problem.grid.region, x, y, z)
     prove pressure_at(problem, problem.grid.region, problem.grid.region.index(x, y, z), steps).abs()
       <= 1e30
-  } else {
-    unfold pressure(problem, x, y, z, steps)
   }
 }
 
@@ -180,11 +177,6 @@ pub proof fn silent_cell_stays_silent(
   claim identical(stepped(problem, x, y, z, step, open_faces, 0.0), F32(0))
 
   pressure_is_bounded(problem, x - 1, y, z, step)
-  pressure_is_bounded(problem, x + 1, y, z, step)
-  pressure_is_bounded(problem, x, y - 1, z, step)
-  pressure_is_bounded(problem, x, y + 1, z, step)
-  pressure_is_bounded(problem, x, y, z - 1, step)
-  pressure_is_bounded(problem, x, y, z + 1, step)
   total_is_bounded(
     pressure(problem, x - 1, y, z, step),
     pressure(problem, x + 1, y, z, step),
@@ -205,7 +197,6 @@ pub proof fn solid_cell_is_silent(problem: Problem, x: Int, y: Int, z: Int, step
   decreases max(steps, 0)
   claim identical(pressure(problem, x, y, z, steps), F32(0))
 
-  unfold pressure(problem, x, y, z, steps)
   if steps > 0 {
     solid_cell_is_silent(problem, x, y, z, steps - 1)
     solid_cell_is_silent(problem, x, y, z, steps - 2)

@@ -129,8 +129,6 @@ pub fn Layout.clear_padding(self, edit plane: [F32], hall_length: Int) {
   if hall_length >= @region.x.end { return }
   padding = Span { start: hall_length, end: @region.x.end }
   for y in @region.y.start..@region.y.end {
-    invariant if hall_length >= @region.x.start { @has_cleared(old plane, plane, hall_length, y) }
-
     spec was = plane
     plane[@offset(padding.start, y)..@offset(padding.end, y)].fill(0.0)
     proof if hall_length >= @region.x.start { only_row_is_written(self, was, plane, padding, y) }
@@ -155,7 +153,6 @@ pub inline fn Layout.store(self, now: [F32], before: [F32], z: Int, edit patch: 
   length = core.x.size()
   var from: Int = @offset(core.x.start, core.y.start)
   var to = core.index_of(Cell { x: core.x.start, y: core.y.start, z })
-  proof if is_ready { space.cells_are_inside(core) }
   for y in core.y.start..core.y.end {
     invariant from == @position(core.x.start, y), to == core.index(core.x.start, y, z)
     invariant if is_ready { @has_stored(now, z, core, y, was.now, patch.now) }
@@ -258,8 +255,6 @@ inline fn advance_row(
 
     var ahead = [F32(0); lanes]
     for lane in 0..lanes {
-      invariant every done in 0..lane { identical(ahead[done], ahead_of[at + done]) }
-
       x = at + lane
       around = ((row[x] + row[x + 2]) + (left[x] + right[x])) + (below[x] + above[x])
       pull = coupling * (around - open_faces[x] * row[x + 1])

@@ -40,10 +40,6 @@ proof fn ring_moves_on(
   }
 
   claim has_latest(recent, recordings, heard + 1)
-
-  prove every at in max(heard + 1 - recent.size, 0)..heard {
-    at % recent.size != heard % recent.size
-  }
 }
 
 // Whether none is silent, and no two are at the same sample.
@@ -114,60 +110,6 @@ proof fn shortlist_is_kept(
 
   spec judged = earlier.size - reach
   claim is_shortlist_before(peaks, to_beat, recording, reach, count, judged)
-
-  prove every at in 0..judged {
-    is_peak_of(recording, reach, at) == is_peak_of(earlier, reach, at)
-  } by {
-    unfold is_peak_of(recording, reach, at)
-    unfold is_peak_of(earlier, reach, at)
-  }
-
-  unfold is_shortlist_before(peaks, to_beat, earlier, reach, count, judged)
-  unfold is_shortlist_before(peaks, to_beat, recording, reach, count, judged)
-}
-
-proof fn sample_is_passed_over(
-  peaks: [Peak],
-  to_beat: F32,
-  recording: [F32],
-  reach: Int,
-  count: Int,
-  sample: Int,
-) {
-  require is_shortlist_before(peaks, to_beat, recording, reach, count, sample),
-    recording.size == sample + reach + 1,
-    reach >= 0
-  require sample < 0
-    or not (recording[sample].abs() > to_beat)
-    or not is_peak_of(recording, reach, sample)
-  claim is_shortlist(peaks, to_beat, recording, reach, count)
-
-  unfold is_peak_of(recording, reach, sample)
-  unfold is_shortlist_before(peaks, to_beat, recording, reach, count, sample)
-  unfold is_shortlist_before(peaks, to_beat, recording, reach, count, sample + 1)
-}
-
-proof fn peak_is_added(
-  was: [Peak],
-  peaks: [Peak],
-  to_beat: F32,
-  recording: [F32],
-  reach: Int,
-  count: Int,
-  peak: Peak,
-) {
-  require is_shortlist_before(was, to_beat, recording, reach, count, peak.sample),
-    peak.is_in(recording, reach),
-    identical(peaks, was + [peak])
-  claim is_shortlist_before(peaks, to_beat, recording, reach, count, peak.sample + 1),
-    are_distinct(peaks)
-
-  prove peak.pressure.abs() > 0.0 by { unfold is_peak_of(recording, reach, peak.sample) }
-  prove peaks[was.size].sample == peak.sample
-  prove every at in 0..was.size { identical(peaks[at], was[at]) }
-
-  unfold is_shortlist_before(was, to_beat, recording, reach, count, peak.sample)
-  unfold is_shortlist_before(peaks, to_beat, recording, reach, count, peak.sample + 1)
 }
 
 // Whether `kept` are the first `count` of `all`, once those are ranked.
@@ -197,43 +139,9 @@ proof fn sorting_keeps_the_lead(was: [Peak], ranked: [Peak], count: Int, height:
   claim is_outranked(ranked, count, height, sample)
 
   prove was[..count].count(peak => peak.beats(height, sample)) == count
-  prove was.count(peak => peak.beats(height, sample)) >= count
   prove ranked.count(peak => peak.beats(height, sample)) >= count
   prove every at in 0..count { ranked[at].beats(height, sample) } by {
     prove every later in at..ranked.size { not ranked[later].beats(height, sample) }
-    prove ranked[at..].count(peak => peak.beats(height, sample)) == 0
-    prove ranked[..at].count(peak => peak.beats(height, sample)) <= at
-  }
-}
-
-proof fn highest_are_first(all: [Peak], ranked: [Peak], kept: [Peak], count: Int) {
-  require is_permutation(ranked, all),
-    is_ranked(ranked),
-    are_distinct(ranked),
-    count >= 0,
-    identical(kept, ranked[..min(count, ranked.size)])
-  require every height: F32 {
-    every sample: Int {
-      not is_outranked(all, count, height, sample) or is_outranked(ranked, count, height, sample)
-    }
-  }
-
-  claim are_highest(kept, all, count)
-
-  prove every at, peak in ranked {
-    if at < count {
-      kept[at].sample == peak.sample
-    } else {
-      is_outranked(kept, count, peak.pressure.abs(), peak.sample)
-    }
-  }
-
-  prove every peak in all {
-    any other in ranked { identical(other, peak) }
-  }
-
-  prove every peak in ranked {
-    any other in all { identical(other, peak) }
   }
 }
 
@@ -253,15 +161,4 @@ proof fn weakest_are_dropped(
   require identical(to_beat, was_to_beat)
     or (kept.size == count and count > 0 and identical(to_beat, kept[count - 1].pressure.abs()))
   claim is_shortlist_before(kept, to_beat, recording, reach, count, judged)
-
-  unfold is_shortlist_before(all, was_to_beat, recording, reach, count, judged)
-  prove every peak in kept { peak.is_in(recording, reach) and peak.sample < judged }
-  prove to_beat >= 0.0 and (to_beat == 0.0 or is_outranked(kept, count, to_beat, judged))
-  prove every at in 0..min(judged, recording.size) {
-    not is_peak_of(recording, reach, at)
-      or (any peak in kept { peak.sample == at })
-      or is_outranked(kept, count, recording[at].abs(), at)
-  }
-
-  unfold is_shortlist_before(kept, to_beat, recording, reach, count, judged)
 }

@@ -114,20 +114,12 @@ proof fn round_is_allowed(exchange: Exchange, k: Int, round: Round) {
   require exchange.is_due(k, round), round.depth <= exchange.depth
   require exchange.setup.is_all_in(round.loud, round.first_step)
   claim exchange.setup.allows(round)
-
-  cuts_leave_room(exchange.setup, exchange.cuts, k)
-  cuts_leave_room(exchange.setup, exchange.cuts, k + 1)
 }
 
 proof fn cuts_leave_room(setup: Setup, cuts: [Int], k: Int) {
   require are_cuts(setup, cuts), 0 <= k < cuts.size
   claim if 0 < k < cuts.size - 1 {
     2 * setup.plan.depth <= cuts[k] <= setup.layout.region.x.end - 2 * setup.plan.depth
-  }
-
-  if 0 < k < cuts.size - 1 {
-    balance.cuts_rise(cuts, 1, 1, k)
-    balance.cuts_rise(cuts, 1, k, cuts.size - 2)
   }
 }
 

@@ -98,10 +98,7 @@ proof fn others_are_irrelevant(solids: [Block], x: Int, y: Int, z: Int) {
     grid.material(solids, x, y, z),
   )
 
-  if solids.last() is some(last) {
-    others_are_irrelevant(solids[..solids.size - 1], x, y, z)
-    prove identical(solids, solids[..solids.size - 1] + [last])
-  }
+  if solids.last() is some(last) { others_are_irrelevant(solids[..solids.size - 1], x, y, z) }
 }
 
 // A row is like the one below it, unless a solid starts or ends between them.
@@ -121,10 +118,6 @@ proof fn kinds_are_kept(
 ) {
   require folded.has_kind(was, start, kind), was.crossings.is_prefix_of(profiles.crossings)
   claim folded.has_kind(profiles, start, kind)
-
-  prove every y in 0..lanes * folded.row_size {
-    identical(profiles.surroundings(kind, y), was.surroundings(kind, y))
-  }
 }
 
 pub spec fn FoldedGrid.gain_at(self, x: Int, y: Int, z: Int) -> F32 {

@@ -112,8 +112,6 @@ pub proof fn cell_has_weights(plain: Grid, solids: [Block], x: Int, y: Int, z: I
   spec weights = surroundings(solids, x, y, z).weights(plain.coupling)
   claim identical(plain.open_faces_at(x, y, z), weights.open_faces),
     identical(plain.gain_at(x, y, z), weights.gain)
-
-  prove plain.has_cell(plain.start_of(y, z), x, weights)
 }
 
 // Whether the cells that pad each row are solid.
@@ -130,19 +128,4 @@ pub spec fn Grid.is_padded(self) -> Bool {
 pub proof fn padding_is_solid(plain: Grid, solids: [Block]) {
   require plain.is_of(solids)
   claim plain.is_padded()
-
-  prove every z in 0..plain.region.z.end {
-    every y in 0..plain.region.y.end {
-      every x in plain.region.x.end..plain.padded_length() {
-        identical(plain.open_faces_at(x, y, z), F32(0))
-          and identical(plain.gain_at(x, y, z), F32(0))
-      }
-    }
-  } by {
-    prove plain.has_cell(
-      plain.start_of(y, z),
-      x,
-      surroundings(solids, x, y, z).weights(plain.coupling),
-    )
-  }
 }

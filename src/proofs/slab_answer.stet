@@ -157,11 +157,7 @@ proof fn grids_agree(setup: Setup, plain: Grid, solids: [Block]) {
   } by {
     y = lane * n + k
     prove 0 <= y < lanes * n and y % n == k and y / n == lane
-    prove setup.layout.has_cell(setup.layout.start_of(x, z), y, grid.surroundings(solids, x, y, z))
-    if y < plain.region.y.end { grid.cell_has_weights(plain, solids, x, y, z) }
   }
-
-  unfold setup.has_all_weights(plain)
 }
 
 proof fn source_has_its_gain(layout: FoldedGrid, plain: Grid, solids: [Block], source: Cell) {
@@ -174,12 +170,6 @@ proof fn source_has_its_gain(layout: FoldedGrid, plain: Grid, solids: [Block], s
   claim identical(
     layout.gain_at(source.x, source.y, source.z),
     plain.gain_at(source.x, source.y, source.z),
-  )
-
-  prove layout.has_cell(
-    layout.start_of(source.x, source.z),
-    source.y,
-    grid.surroundings(solids, source.x, source.y, source.z),
   )
 
   grid.cell_has_weights(plain, solids, source.x, source.y, source.z)
@@ -245,17 +235,4 @@ proof fn line_is_put(
   }
 
   claim setup.has_put(bytes, rows, z, first, first + count, row + 1)
-
-  prove 0 <= y / n < lanes
-  prove every at in 0..bytes.size / 4 {
-    (start <= at < start + count) == (at / length == row and first <= at % length < first + count)
-  }
-
-  prove every at in start..min(start + count, bytes.size / 4) {
-    bytes.le32(4 * at) == setup.pressure_at(at % length, y, z, setup.steps).bits()
-  } by {
-    index = (at - start) * n + y % n
-    prove 0 <= index < block.size and index / n == at - start and index % n == y % n
-    prove at % length == first + at - start
-  }
 }

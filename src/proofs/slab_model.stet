@@ -197,22 +197,6 @@ proof fn read_when_ready(setup: Setup, plane: [Vector], x: Int, z: Int, k: Int, 
 
   spec at = setup.offset(z, step % 2) + k
   claim 0 <= at < plane.size and identical(plane[at], setup.vector(x, z, k, step))
-
-  unfold setup.is_plane(plane)
-  prove 0 <= at < plane.size
-  prove identical(plane[at], setup.sheet_row(plane, z, step % 2)[k])
-  if setup.layout.region.z.has(z) {
-    unfold setup.row(plane, z)
-    unfold setup.row_after(x, z, step)
-    unfold setup.row_after(x, z, step + 1)
-    prove identical(setup.sheet_row(plane, z, step % 2), setup.sheet_row_after(x, z, step))
-  } else {
-    unfold setup.vector(x, z, k, step)
-    prove identical(
-      setup.sheet_row(plane, -1, 1)[k],
-      setup.sheet_row(plane, setup.layout.region.z.end, 0)[k],
-    )
-  }
 }
 
 proof fn read_earlier_step(setup: Setup, plane: [Vector], x: Int, z: Int, k: Int, step: Int) {
@@ -224,13 +208,6 @@ proof fn read_earlier_step(setup: Setup, plane: [Vector], x: Int, z: Int, k: Int
 
   spec at = setup.offset(z, (step + 1) % 2) + k
   claim 0 <= at < plane.size and identical(plane[at], setup.vector(x, z, k, step - 1))
-
-  unfold setup.is_plane(plane)
-  unfold setup.row(plane, z)
-  unfold setup.row_after(x, z, step)
-  prove identical(setup.sheet_row(plane, z, (step + 1) % 2), setup.sheet_row_after(x, z, step - 1))
-  prove 0 <= at < plane.size
-  prove identical(plane[at], setup.sheet_row(plane, z, (step + 1) % 2)[k])
 }
 
 // If what a band reads is ready, then what it works out is right.
@@ -257,11 +234,6 @@ proof fn band_is_right(
   (z, k) = (rows.start + at / n, at % n)
   (previous, following) = (if k == 0 { n - 1 } else { k - 1 }, if k == n - 1 { 0 } else { k + 1 })
   prove rows.has(z)
-  prove setup.offset(z, step % 2) + k == setup.offset(rows.start, step % 2) + at
-  prove setup.offset(z, (step + 1) % 2) + k == start + at
-  prove setup.offset(z - 1, step % 2) == setup.offset(z, step % 2) - n
-  prove setup.offset(z + 1, step % 2) == setup.offset(z, step % 2) + n
-  prove at - k + n <= (rows.end - rows.start) * n
   read_earlier_step(setup, plane, x, z, k, step)
   read_when_ready(setup, plane, x, z, k, step)
   read_when_ready(setup, plane, x, z, previous, step)
@@ -270,15 +242,6 @@ proof fn band_is_right(
   read_when_ready(setup, plane, x, z + 1, k, step)
   read_when_ready(setup, front, x - 1, z, k, step)
   read_when_ready(setup, back, x + 1, z, k, step)
-  now = band.around(n, at)
-  prove identical(now.here, setup.vector(x, z, k, step))
-  prove identical(now.front, setup.vector(x - 1, z, k, step))
-  prove identical(now.back, setup.vector(x + 1, z, k, step))
-  prove identical(now.previous, setup.vector(x, z, previous, step))
-  prove identical(now.following, setup.vector(x, z, following, step))
-  prove identical(now.below, setup.vector(x, z - 1, k, step))
-  prove identical(now.above, setup.vector(x, z + 1, k, step))
-  unfold setup.vector(x, z, k, step + 1)
 }
 
 // Whether only the vectors from `start` up to `end` have changed.
@@ -308,15 +271,6 @@ proof fn other_row_is_kept(
     setup.offset(rows.end, written),
   )
   claim identical(setup.sheet_row(plane, z, sheet), setup.sheet_row(was, z, sheet))
-
-  prove setup.offset(z, sheet) + setup.layout.row_size <= setup.offset(rows.start, written)
-      or setup.offset(z, sheet) >= setup.offset(rows.end, written) by {
-    cases sheet == 0, written == 0
-  }
-
-  prove every k in 0..setup.layout.row_size {
-    identical(setup.sheet_row(plane, z, sheet)[k], setup.sheet_row(was, z, sheet)[k])
-  }
 }
 
 proof fn still_a_plane(setup: Setup, was: [Vector], plane: [Vector], rows: Span, written: Int) {
@@ -330,12 +284,6 @@ proof fn still_a_plane(setup: Setup, was: [Vector], plane: [Vector], rows: Span,
     setup.offset(rows.end, written),
   )
   claim setup.is_plane(plane)
-
-  unfold setup.is_plane(was)
-  unfold setup.is_plane(plane)
-  other_row_is_kept(setup, was, plane, rows, written, -1, 0)
-  other_row_is_kept(setup, was, plane, rows, written, setup.layout.region.z.end, 0)
-  other_row_is_kept(setup, was, plane, rows, written, setup.layout.region.z.end, 1)
 }
 
 // Whether these rows of the next sheet have this step's pressures, and nothing else has changed.
@@ -377,7 +325,6 @@ proof fn row_has_advanced(
   )
 
   (n, written) = (setup.layout.row_size, (step + 1) % 2)
-  unfold setup.row(was, z)
   unfold setup.row(plane, z)
   other_row_is_kept(setup, was, plane, rows, written, z, step % 2)
   if rows.has(z) {
@@ -385,17 +332,6 @@ proof fn row_has_advanced(
     prove setup.offset(z, written) == start + (z - rows.start) * n
     prove start <= setup.offset(z, written)
       and setup.offset(z, written) + n <= setup.offset(rows.end, written)
-    prove every k in 0..n {
-      identical(setup.sheet_row(plane, z, written)[k], setup.sheet_row_after(x, z, step + 1)[k])
-    } by {
-      at = setup.offset(z, written) + k
-      prove (at - start) / n == z - rows.start and (at - start) % n == k
-      prove identical(plane[at], setup.vector(x, z, k, step + 1))
-    }
-
-    prove identical(setup.sheet_row(plane, z, written), setup.sheet_row_after(x, z, step + 1))
-    unfold setup.row_after(x, z, step)
-    unfold setup.row_after(x, z, step + 1)
   } else {
     other_row_is_kept(setup, was, plane, rows, written, z, written)
   }

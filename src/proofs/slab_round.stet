@@ -150,32 +150,6 @@ proof fn row_is_copied(
     setup.sheet_row(plane, z, sheet),
     setup.sheet_row(if sheet == written and rows.has(z) { from } else { was }, z, sheet),
   )
-
-  if sheet == written and rows.has(z) {
-    prove setup.offset(rows.start, sheet) <= setup.offset(z, sheet)
-    prove setup.offset(z, sheet) + setup.layout.row_size <= setup.offset(rows.end, sheet)
-    prove every k in 0..setup.layout.row_size {
-      identical(setup.sheet_row(plane, z, sheet)[k], setup.sheet_row(from, z, sheet)[k])
-    }
-  } else {
-    other_row_is_kept(setup, was, plane, rows, written, z, sheet)
-  }
-}
-
-proof fn zeros_are_a_plane(setup: Setup, plane: [Vector], x: Int) {
-  require is_zeros(plane), plane.size == setup.offset(setup.layout.region.z.end + 1, 1)
-  claim setup.is_plane_after(plane, x, 0)
-
-  unfold setup.is_plane(plane)
-  silent_at_first(setup, x)
-  prove every z in 0..setup.layout.region.z.end {
-    identical(setup.row(plane, z), setup.row_after(x, z, 0))
-  } by {
-    silent_row_is_zeros(setup, x, z, 0)
-    unfold setup.row(plane, z)
-    prove identical(setup.sheet_row(plane, z, 0), setup.row_of_zeros().even)
-    prove identical(setup.sheet_row(plane, z, 1), setup.row_of_zeros().even)
-  }
 }
 
 // Where a strip's wavefront starts.
@@ -202,29 +176,12 @@ proof fn round_begins(setup: Setup, own: Slab, round: Round) {
   } by {
     prove identical(own.row(setup, x, z), setup.row_after(x, z, steps))
     if 0 <= x < setup.layout.region.x.end {
-      prove round.steps_taken(at, x, z) == round.silent_steps(x)
       if round.silent_steps(x) > 0 {
         plane_stays_silent(setup, round.loud, steps, x, round.silent_steps(x))
         silent_row_is_zeros(setup, x, z, steps)
-        silent_row_is_zeros(setup, x, z, steps + round.silent_steps(x))
       }
-    } else {
-      wall_is_silent(setup, x, steps)
-      silent_row_is_zeros(setup, x, z, steps)
     }
   }
-
-  unfold own.is_at(setup, round, at)
-}
-
-// A strip ends where the next begins.
-proof fn next_strip_is_idle(setup: Setup, round: Round, strip: Span) {
-  require setup.allows(round), 0 <= strip.start < strip.end
-
-  spec from = wavefront(strip, round.core.end + round.depth - 1, 0)
-  claim setup.is_idle(round, from, round.strip_start(strip.end, setup.plan.strip))
-
-  unfold setup.is_idle(round, from, round.strip_start(strip.end, setup.plan.strip))
 }
 
 // Finished rows are copied, and only onto rows that are spent.
@@ -257,29 +214,6 @@ proof fn copies_are_made(
   }
 
   claim own.is_at(setup, round, at), own.has_copies(setup, planes, shift, rows.end, steps)
-
-  held = setup.with_halos(round.core, round.depth)
-  unfold was.is_at(setup, round, at)
-  prove every x in held.start..held.end {
-    every z in 0..setup.layout.region.z.end { own.row_is_at(setup, round, at, x, z) }
-  } by {
-    prove was.row_is_at(setup, round, at, x, z)
-    if planes.start <= x - shift < planes.end and rows.has(z) {
-      prove round.steps_taken(at, x - shift, z) == round.depth and round.is_spent(at, x, z)
-    }
-  }
-
-  unfold own.is_at(setup, round, at)
-  prove every x in planes.start + shift..planes.end + shift {
-    every z in 0..rows.end {
-      identical(own.row(setup, x, z), setup.row_after(x - shift, z, steps))
-    }
-  } by {
-    if rows.has(z) {
-      prove round.steps_taken(at, x - shift, z) == round.depth
-      prove was.row_is_at(setup, round, at, x - shift, z)
-    }
-  }
 }
 
 proof fn round_ends(setup: Setup, own: Slab, round: Round, at: Wavefront) {
@@ -294,17 +228,12 @@ proof fn round_ends(setup: Setup, own: Slab, round: Round, at: Wavefront) {
     kept.end <= own.first + own.planes.size
   claim every x in kept.start..kept.end { setup.is_plane_after(own.plane(x), x, steps) }
 
-  unfold own.is_at(setup, round, at)
   prove every x in kept.start..kept.end {
     every z in 0..setup.layout.region.z.end {
       identical(own.row(setup, x, z), setup.row_after(x, z, steps))
     }
   } by {
-    prove own.row_is_at(setup, round, at, x, z)
-    if not (0 <= x < setup.layout.region.x.end) {
-      wall_is_silent(setup, x, steps)
-      silent_row_is_zeros(setup, x, z, steps)
-    }
+    if not (0 <= x < setup.layout.region.x.end) { wall_is_silent(setup, x, steps) }
   }
 }
 

@@ -77,21 +77,6 @@ pub spec fn Setup.are_complete(self, recordings: [Recording], first_step: Int, d
     }
 }
 
-proof fn samples_move_on(
-  setup: Setup,
-  samples: [F32],
-  round: Round,
-  from: Wavefront,
-  to: Wavefront,
-) {
-  require setup.has_samples(round, from, samples), setup.is_idle(round, from, to)
-  claim setup.has_samples(round, to, samples)
-
-  unfold setup.has_samples(round, from, samples)
-  unfold setup.has_samples(round, to, samples)
-  unfold setup.is_idle(round, from, to)
-}
-
 proof fn moves_on(
   setup: Setup,
   own: Slab,
@@ -104,9 +89,6 @@ proof fn moves_on(
     setup.has_samples(round, from, samples),
     setup.is_idle(round, from, to)
   claim own.is_at(setup, round, to), setup.has_samples(round, to, samples)
-
-  slab_moves_on(setup, own, round, from, to)
-  samples_move_on(setup, samples, round, from, to)
 }
 
 // A seat in a plane that's skipped keeps its zeros, which is what it hears.
@@ -116,15 +98,9 @@ proof fn samples_begin(setup: Setup, round: Round, samples: [F32]) {
   claim setup.has_samples(round, round.strip_start(0, setup.plan.strip), samples)
 
   (at, seats) = (round.strip_start(0, setup.plan.strip), setup.owned(round.core))
-  prove 0
-    <= setup.count_before(round.core.start)
-    <= setup.count_before(round.core.end)
-    <= setup.microphones.size
   prove every lag in 0..round.depth {
     setup.has_row(round, at, table_row(samples, seats, lag), lag)
   } by {
-    unfold table_row(samples, seats, lag)
-    prove 0 <= lag * seats and lag * seats + seats <= samples.size
     prove every index in 0..seats {
       cell = setup.microphones[setup.count_before(round.core.start) + index].cell
       lag >= round.steps_taken(at, cell.x, cell.z)
@@ -142,8 +118,6 @@ proof fn samples_begin(setup: Setup, round: Round, samples: [F32]) {
       )
     }
   }
-
-  unfold setup.has_samples(round, at, samples)
 }
 
 // Whether `row` is `was`, with new samples for the core's microphones in these rows of plane `x`.
@@ -203,29 +177,6 @@ proof fn stage_is_recorded(
 
   (from, to) = (wavefront(strip, lead, stage.lag), wavefront(strip, lead, stage.lag + 1))
   unfold setup.has_samples(round, from, was)
-  prove every lag in 0..round.depth {
-    setup.has_row(round, to, table_row(samples, seats, lag), lag)
-  } by {
-    (before, row) = (table_row(was, seats, lag), table_row(samples, seats, lag))
-    prove setup.has_row(round, from, before, lag)
-    if lag != stage.lag {
-      tables.other_row_is_kept(was, samples, seats, stage.lag, lag)
-    }
-
-    prove every index in 0..seats {
-      setup.microphones.get(setup.count_before(round.core.start) + index) is some(microphone)
-        and (lag >= round.steps_taken(to, microphone.cell.x, microphone.cell.z)
-          or identical(row[index], setup.pressure(microphone.cell, round.first_step + lag + 1)))
-    } by {
-      cell = setup.microphones[setup.count_before(round.core.start) + index].cell
-      prove round.core.has(cell.x)
-      stage_takes_one_step(setup, round, strip, stage, lead, cell.x, cell.z)
-      prove lag >= round.steps_taken(from, cell.x, cell.z)
-        or identical(before[index], setup.pressure(cell, round.first_step + lag + 1))
-    }
-  }
-
-  unfold setup.has_samples(round, to, samples)
 }
 
 proof fn samples_end(setup: Setup, recording: Recording, at: Wavefront) {
@@ -238,7 +189,6 @@ proof fn samples_end(setup: Setup, recording: Recording, at: Wavefront) {
   claim setup.is_complete(recording)
 
   unfold setup.has_samples(round, at, recording.samples)
-  unfold setup.is_complete(recording)
 }
 
 // Whether `row` has this step's sample for each of the first `count` microphones.
@@ -261,20 +211,4 @@ pub proof fn samples_follow_on(
     identical(samples[..earlier.size], earlier)
   require setup.are_heard(earlier, 0, steps), setup.are_heard(samples[earlier.size..], steps, more)
   claim setup.are_heard(samples, 0, steps + more)
-
-  (seats, later) = (setup.seats.size, samples[earlier.size..])
-  prove every step in 0..steps + more {
-    setup.is_heard(table_row(samples, seats, step), step + 1)
-  } by {
-    unfold table_row(samples, seats, step)
-    if step < steps {
-      unfold table_row(earlier, seats, step)
-      prove 0 <= step * seats and step * seats + seats <= earlier.size
-      prove identical(table_row(samples, seats, step), table_row(earlier, seats, step))
-    } else {
-      unfold table_row(later, seats, step - steps)
-      prove 0 <= (step - steps) * seats and (step - steps) * seats + seats <= later.size
-      prove identical(table_row(samples, seats, step), table_row(later, seats, step - steps))
-    }
-  }
 }

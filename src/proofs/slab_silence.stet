@@ -21,11 +21,7 @@ pub spec fn Setup.is_all_in(self, loud: Span, steps: Int) -> Bool {
     and every x in 0..@layout.region.x.end { loud.start <= x < loud.end or @is_silent(x, steps) }
 }
 
-pub proof fn silent_at_first(setup: Setup, x: Int) {
-  claim setup.is_silent(x, 0)
-
-  unfold setup.is_silent(x, 0)
-}
+pub proof fn silent_at_first(setup: Setup, x: Int) { claim setup.is_silent(x, 0) }
 
 // Sound moves by at most a plane in a step.
 proof fn stays_silent(setup: Setup, loud: Span, steps: Int, x: Int, z: Int, k: Int, more: Int) {
@@ -34,7 +30,6 @@ proof fn stays_silent(setup: Setup, loud: Span, steps: Int, x: Int, z: Int, k: I
   decreases more + 1
   claim identical(setup.vector(x, z, k, steps + more), silent)
 
-  unfold setup.vector(x, z, k, steps + more)
   if more <= 0 {
     unfold setup.is_silent(x, steps)
   } else {
@@ -55,7 +50,6 @@ proof fn plane_stays_silent(setup: Setup, loud: Span, steps: Int, x: Int, more: 
   require setup.is_all_in(loud, steps), 0 <= more < distance(loud, x)
   claim setup.is_silent(x, steps + more)
 
-  unfold setup.is_silent(x, steps + more)
   prove every z in 0..setup.layout.region.z.end {
     every k in 0..setup.layout.row_size {
       identical(setup.vector(x, z, k, steps + more), silent)
@@ -73,7 +67,6 @@ proof fn zero_is_plain(setup: Setup, x: Int, z: Int, k: Int, steps: Int) {
   decreases max(steps, 0)
   claim stencil.has_plain_zeros(setup.vector(x, z, k, steps))
 
-  unfold setup.vector(x, z, k, steps)
   if steps > 0 { zero_is_plain(setup, x, z, k, steps - 2) }
 }
 
@@ -116,18 +109,11 @@ spec fn Slab.plane(self, x: Int) -> [Vector] {
 proof fn wall_is_silent(setup: Setup, x: Int, steps: Int) {
   require not setup.layout.region.x.has(x)
   claim setup.is_silent(x, steps)
-
-  unfold setup.is_silent(x, steps)
 }
 
 proof fn silent_row_is_zeros(setup: Setup, x: Int, z: Int, steps: Int) {
   require setup.is_silent(x, steps), setup.layout.region.z.has(z)
   claim identical(setup.row_after(x, z, steps), setup.row_of_zeros())
-
-  unfold setup.is_silent(x, steps)
-  unfold setup.row_after(x, z, steps)
-  prove identical(setup.sheet_row_after(x, z, steps), setup.row_of_zeros().even)
-  prove identical(setup.sheet_row_after(x, z, steps - 1), setup.row_of_zeros().even)
 }
 
 spec fn Setup.row_of_zeros(self) -> Row {

@@ -99,15 +99,6 @@ spec fn Setup.is_idle(self, round: Round, from: Wavefront, to: Wavefront) -> Boo
   }
 }
 
-proof fn slab_moves_on(setup: Setup, own: Slab, round: Round, from: Wavefront, to: Wavefront) {
-  require own.is_at(setup, round, from), setup.is_idle(round, from, to)
-  claim own.is_at(setup, round, to)
-
-  unfold own.is_at(setup, round, from)
-  unfold own.is_at(setup, round, to)
-  unfold setup.is_idle(round, from, to)
-}
-
 // Whether it's what `Setup.stages` makes for its lag.
 spec fn Setup.is_stage(self, round: Round, strip: Span, stage: Stage) -> Bool {
   (lag, height, halo) = (stage.lag, @layout.region.z.end, round.depth - 1 - stage.lag)
@@ -118,30 +109,6 @@ spec fn Setup.is_stage(self, round: Round, strip: Span, stage: Stage) -> Bool {
     and stage.planes.start == max(max(round.core.start - halo, 0), round.loud.start - lag - 1)
     and stage.planes.end
       == min(min(round.core.end + halo, @layout.region.x.end), round.loud.end + lag + 1)
-}
-
-// A stage takes just its own rows through their next step.
-proof fn stage_takes_one_step(
-  setup: Setup,
-  round: Round,
-  strip: Span,
-  stage: Stage,
-  lead: Int,
-  x: Int,
-  z: Int,
-) {
-  require setup.is_stage(round, strip, stage),
-    round.core.start < round.core.end,
-    round.loud.start < round.loud.end
-  require 0 <= x < setup.layout.region.x.end, 0 <= z < setup.layout.region.z.end
-
-  spec before = round.steps_taken(wavefront(strip, lead, stage.lag), x, z)
-  spec after = round.steps_taken(wavefront(strip, lead, stage.lag + 1), x, z)
-  claim if x == lead - stage.lag and stage.planes.has(x) and stage.rows.has(z) {
-    before == stage.lag and after == stage.lag + 1
-  } else {
-    after == before
-  }
 }
 
 // Each row that a stage reads is still there, has had the step before, and hasn't had the one
@@ -172,16 +139,15 @@ proof fn neighbor_is_ready(
   }
 
   at = wavefront(strip, lead, stage.lag)
-  prove own.row_is_at(setup, round, at, x_read, z_read) by { unfold own.is_at(setup, round, at) }
+  prove own.row_is_at(setup, round, at, x_read, z_read)
   if 0 <= x_read < setup.layout.region.x.end {
+    // No copy for a neighbor has taken its place.
     prove not round.is_spent(at, x_read, z_read)
+
+    // A row keeps two steps, so it has this one if it's no more than a step ahead.
     prove stage.lag <= round.steps_taken(at, x_read, z_read) <= stage.lag + 1
-    if x_read == lead - stage.lag and z_read == z {
-      stage_takes_one_step(setup, round, strip, stage, lead, x_read, z)
-    }
   } else {
     wall_is_silent(setup, x_read, step)
-    silent_row_is_zeros(setup, x_read, z_read, step)
   }
 }
 
@@ -209,26 +175,12 @@ proof fn stage_is_ready(
     unfold own.is_at(setup, round, wavefront(strip, lead, stage.lag))
   }
 
-  prove every z in rows.start..rows.end {
-    identical(own.row(setup, x, z), setup.row_after(x, z, step))
-  } by {
-    neighbor_is_ready(setup, own, round, strip, stage, lead, z, x, z)
-  }
-
   prove every z in rows.start..rows.end { setup.is_ready(own.plane(x - 1), x - 1, z, step) } by {
     neighbor_is_ready(setup, own, round, strip, stage, lead, z, x - 1, z)
   }
 
   prove every z in rows.start..rows.end { setup.is_ready(own.plane(x + 1), x + 1, z, step) } by {
     neighbor_is_ready(setup, own, round, strip, stage, lead, z, x + 1, z)
-  }
-
-  if rows.start > 0 {
-    neighbor_is_ready(setup, own, round, strip, stage, lead, rows.start, x, rows.start - 1)
-  }
-
-  if rows.end < setup.layout.region.z.end {
-    neighbor_is_ready(setup, own, round, strip, stage, lead, rows.end - 1, x, rows.end)
   }
 }
 
@@ -258,20 +210,7 @@ proof fn stage_is_done(
   claim own.is_at(setup, round, wavefront(strip, lead, stage.lag + 1))
 
   (from, to) = (wavefront(strip, lead, stage.lag), wavefront(strip, lead, stage.lag + 1))
-  held = setup.with_halos(round.core, round.depth)
   unfold was.is_at(setup, round, from)
-  prove every x in held.start..held.end {
-    every z in 0..setup.layout.region.z.end { own.row_is_at(setup, round, to, x, z) }
-  } by {
-    prove was.row_is_at(setup, round, from, x, z)
-    if 0 <= x < setup.layout.region.x.end {
-      stage_takes_one_step(setup, round, strip, stage, lead, x, z)
-    }
-
-    cases x == lead - stage.lag
-  }
-
-  unfold own.is_at(setup, round, to)
 }
 
 proof fn skipped_stage_is_idle(setup: Setup, round: Round, strip: Span, stage: Stage, lead: Int) {
@@ -283,17 +222,6 @@ proof fn skipped_stage_is_idle(setup: Setup, round: Round, strip: Span, stage: S
     wavefront(strip, lead, stage.lag),
     wavefront(strip, lead, stage.lag + 1),
   )
-
-  (from, to) = (wavefront(strip, lead, stage.lag), wavefront(strip, lead, stage.lag + 1))
-  prove every x in 0..setup.layout.region.x.end {
-    every z in 0..setup.layout.region.z.end {
-      round.steps_taken(from, x, z) == round.steps_taken(to, x, z)
-    }
-  } by {
-    stage_takes_one_step(setup, round, strip, stage, lead, x, z)
-  }
-
-  unfold setup.is_idle(round, from, to)
 }
 
 // The lags that have no rows in a strip, before and after its stages.
@@ -309,17 +237,6 @@ proof fn empty_lags_are_idle(setup: Setup, round: Round, strip: Span, lead: Int)
     wavefront(strip, lead, min(strip.end, round.depth)),
     wavefront(strip, lead + 1, 0),
   )
-
-  unfold setup.is_idle(
-    round,
-    wavefront(strip, lead, 0),
-    wavefront(strip, lead, max(strip.start - setup.layout.region.z.end + 1, 0)),
-  )
-  unfold setup.is_idle(
-    round,
-    wavefront(strip, lead, min(strip.end, round.depth)),
-    wavefront(strip, lead + 1, 0),
-  )
 }
 
 // The leads that sound can't reach.
@@ -329,8 +246,6 @@ proof fn silent_leads_are_idle(setup: Setup, round: Round, strip: Span, from: In
     or to <= max(round.loud.start - round.depth, 0)
     or from >= min(round.loud.end + round.depth, setup.layout.region.x.end) + round.depth
   claim setup.is_idle(round, wavefront(strip, from, 0), wavefront(strip, to, 0))
-
-  unfold setup.is_idle(round, wavefront(strip, from, 0), wavefront(strip, to, 0))
 }
 
 // Whether the rows below `bottom`, and the planes in front of `front`, are as they were.

@@ -35,10 +35,8 @@ pub proof fn index_finds_cell(region: Region, x: Int, y: Int, z: Int) {
 
   (length, width) = (region.x.end - region.x.start, region.y.end - region.y.start)
   row = (z - region.z.start) * width + (y - region.y.start)
-  prove 0 <= row < width * (region.z.end - region.z.start)
   prove index / length == row and index % length == x - region.x.start
   prove row / width == z - region.z.start and row % width == y - region.y.start
-  unfold region.cell_at(index)
 }
 
 pub proof fn cell_finds_index(region: Region, index: Int) {
@@ -51,8 +49,6 @@ pub proof fn cell_finds_index(region: Region, index: Int) {
 
   (length, width) = (region.x.end - region.x.start, region.y.end - region.y.start)
   prove index / length < width * (region.z.end - region.z.start)
-  prove index / length / width < region.z.end - region.z.start
-  unfold region.cell_at(index)
 }
 
 // The cells of part of a row have consecutive indexes, and no other cell has one of those.
@@ -68,7 +64,6 @@ pub proof fn row_is_contiguous(region: Region, xs: Span, y: Int, z: Int) {
       not (cell.y == y and cell.z == z and xs.start <= cell.x < xs.end)
     }
   } by {
-    cell_finds_index(region, index)
     if first <= index < first + xs.end - xs.start {
       index_finds_cell(region, xs.start + index - first, y, z)
     }

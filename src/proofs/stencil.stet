@@ -96,9 +96,6 @@ pub proof fn silence_stays(layout: FoldedGrid, start: Int, k: Int) {
   prove folded.is_weight(open_faces) and folded.is_weight(gains)
   prove identical(from_lane_before(silent), silent) and identical(from_lane_after(silent), silent)
   prove identical(sum(silent, silent, silent, silent, silent, silent), silent)
-  prove every lane in 0..lanes {
-    identical(next(silent, silent, silent, open_faces, gains, layout.coupling)[lane], F32(0))
-  }
 
   prove identical(next(silent, silent, silent, open_faces, gains, layout.coupling), silent)
 }

@@ -47,8 +47,6 @@ proof fn cell_in_list(
 
   if problem.grid.region.contains(x, y, z) {
     wave.read_field(problem, problem.grid.region, field, steps, x, y, z)
-  } else {
-    unfold wave.pressure(problem, x, y, z, steps)
   }
 }
 
@@ -93,9 +91,4 @@ proof fn source_is_sounded(problem: Problem, step: Int, swept: [F32], field: [F3
   claim wave.is_field(problem, region, field, step + 1)
 
   space.index_finds_cell(region, problem.source.x, problem.source.y, problem.source.z)
-  prove every index in 0..field.size {
-    identical(field[index], wave.pressure_at(problem, region, index, step + 1))
-  } by {
-    space.cell_finds_index(region, index)
-  }
 }

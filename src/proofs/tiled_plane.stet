@@ -73,9 +73,6 @@ spec fn Job.holds(self, plane: [F32], margin: Int, z: Int, steps: Int) -> Bool {
 proof fn narrower_is_held(job: Job, plane: [F32], margin: Int, narrower: Int, z: Int, steps: Int) {
   require job.holds(plane, margin, z, steps), narrower <= margin
   claim job.holds(plane, narrower, z, steps), is_bordered(job.layout, plane)
-
-  unfold job.holds(plane, margin, z, steps)
-  unfold job.holds(plane, narrower, z, steps)
 }
 
 // A neighbor of a valid cell was valid a step earlier, or is outside the hall and is 0.
@@ -99,12 +96,6 @@ proof fn read_neighbor(
     job.layout.value(plane, x_read, y_read),
     wave.pressure(job.problem, x_read, y_read, z, steps),
   )
-
-  unfold job.holds(plane, margin + 1, z, steps)
-  if not job.is_valid(margin + 1, x_read, y_read) {
-    unfold is_bordered(job.layout, plane)
-    unfold wave.pressure(job.problem, x_read, y_read, z, steps)
-  }
 }
 
 // Whether all that this step of plane `z` reads is ready.
@@ -145,11 +136,8 @@ proof fn cell_is_stepped(
   read_neighbor(job, stack.now, margin, z, step, x, y, x, y + 1)
   read_neighbor(job, stack.below, margin, z - 1, step, x, y, x, y)
   read_neighbor(job, stack.above, margin, z + 1, step, x, y, x, y)
-  unfold wave.pressure(job.problem, x, y, z, step + 1)
   if x >= job.problem.grid.region.x.end {
     unfold is_solvable(job.problem)
-    unfold wave.pressure(job.problem, x, y, z, step)
-    unfold wave.pressure(job.problem, x, y, z, step - 1)
     wave.silent_cell_stays_silent(job.problem, x, y, z, step, 0.0)
   }
 }
@@ -194,11 +182,7 @@ proof fn plane_is_stepped(
   claim job.holds(plane, margin, z, step + 1)
 
   region = job.layout.region
-  narrower_is_held(job, was, margin + 1, margin, z, step - 1)
-  prove is_bordered(job.layout, plane) by {
-    unfold is_bordered(job.layout, was)
-    unfold is_bordered(job.layout, plane)
-  }
+  prove is_bordered(job.layout, plane)
 
   prove every y in region.y.start..region.y.end {
     every x in region.x.start..region.x.end {
@@ -208,8 +192,6 @@ proof fn plane_is_stepped(
   } by {
     cell_is_stepped(job, stack, was, margin, step, x, y, z)
   }
-
-  unfold job.holds(plane, margin, z, step + 1)
 }
 
 // Whether there's a patch for each tile, with that tile's core.
@@ -266,11 +248,6 @@ proof fn patch_is_loaded(
 
   claim job.is_loading(plane, z, steps, core.y.start, core.y.end, end)
 
-  prove is_bordered(job.layout, plane) by {
-    unfold is_bordered(job.layout, was)
-    unfold is_bordered(job.layout, plane)
-  }
-
   prove every y in ys.start..ys.end {
     every x in xs.start..xs.end {
       identical(job.layout.value(plane, x, y), wave.pressure(job.problem, x, y, z, steps))
@@ -284,21 +261,4 @@ proof fn plane_is_loaded(job: Job, was: [F32], plane: [F32], z: Int, steps: Int)
   require job.is_sound(), job.is_loading(was, z, steps, job.loaded.y.end, 0, 0)
   require job.layout.has_cleared(was, plane, job.problem.grid.region.x.end, job.layout.region.y.end)
   claim job.holds(plane, job.round.depth, z, steps)
-
-  prove is_bordered(job.layout, plane) by {
-    unfold is_bordered(job.layout, was)
-    unfold is_bordered(job.layout, plane)
-  }
-
-  region = job.layout.region
-  prove every y in region.y.start..region.y.end {
-    every x in region.x.start..region.x.end {
-      not job.is_valid(job.round.depth, x, y)
-        or identical(job.layout.value(plane, x, y), wave.pressure(job.problem, x, y, z, steps))
-    }
-  } by {
-    if x >= job.problem.grid.region.x.end { unfold wave.pressure(job.problem, x, y, z, steps) }
-  }
-
-  unfold job.holds(plane, job.round.depth, z, steps)
 }

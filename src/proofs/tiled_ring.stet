@@ -1,24 +1,6 @@
 // How far each plane in a window's ring has got, partway through a round.
 part of tiled
 
-proof fn zeros_are_bordered(layout: Layout, plane: [F32]) {
-  require is_zeros(plane), plane.size == layout.plane_size
-  claim is_bordered(layout, plane)
-
-  unfold is_bordered(layout, plane)
-}
-
-// The plane of zeros stands for the floor and the ceiling.
-proof fn zeros_hold_the_outside(job: Job, plane: [F32], margin: Int, z: Int, steps: Int) {
-  require is_zeros(plane),
-    plane.size == job.layout.plane_size,
-    z < 0 or z >= job.problem.grid.region.z.end
-  claim job.holds(plane, margin, z, steps)
-
-  zeros_are_bordered(job.layout, plane)
-  unfold job.holds(plane, margin, z, steps)
-}
-
 spec fn Job.slot(self, z: Int) -> Int {
   if @loaded.z.start <= z < @loaded.z.end {
     (z - @loaded.z.start) % @layout.ring_planes
@@ -47,22 +29,6 @@ spec fn is_clean(layout: Layout, moment: [F32]) -> Bool {
 proof fn zeros_are_clean(layout: Layout, moment: [F32]) {
   require is_zeros(moment), moment.size == (layout.ring_planes + 1) * layout.plane_size
   claim is_clean(layout, moment)
-
-  size = layout.plane_size
-  prove every slot in 0..layout.ring_planes + 1 {
-    is_zeros(table_row(moment, size, slot)) and table_row(moment, size, slot).size == size
-  } by {
-    unfold table_row(moment, size, slot)
-    prove 0 <= slot * size and slot * size + size <= moment.size
-  }
-
-  prove every slot in 0..layout.ring_planes {
-    is_bordered(layout, table_row(moment, size, slot))
-  } by {
-    zeros_are_bordered(layout, table_row(moment, size, slot))
-  }
-
-  unfold is_clean(layout, moment)
 }
 
 // Whether only plane `z` has changed, and it still has its border.
@@ -85,16 +51,6 @@ proof fn other_planes_are_kept(job: Job, was: [F32], moment: [F32], z: Int) {
   (size, ring) = (job.layout.plane_size, job.layout.ring_planes)
   prove every slot in 0..ring + 1 {
     slot == job.slot(z) or identical(table_row(moment, size, slot), table_row(was, size, slot))
-  } by {
-    tables.other_row_is_kept(was, moment, size, job.slot(z), slot)
-  }
-
-  unfold is_clean(job.layout, was)
-  unfold is_clean(job.layout, moment)
-  prove every other in z - job.round.depth - 1..z + job.round.depth + 2 {
-    other == z or (job.slot(other) != job.slot(z) and 0 <= job.slot(other) <= ring)
-  } by {
-    if job.loaded.z.start <= other < job.loaded.z.end { prove -ring < other - z < ring }
   }
 }
 
@@ -145,22 +101,8 @@ proof fn plane_has_come_in(job: Job, was: Window, work: Window, newest: Int) {
 
   claim job.is_at(work, newest, 1)
 
-  unfold job.is_at(was, newest, 0)
-  unfold job.holds(
-    job.plane(work.moments[0], newest),
-    job.round.depth,
-    newest,
-    job.round.first_step,
-  )
-  unfold job.holds(
-    job.plane(work.moments[1], newest),
-    job.round.depth,
-    newest,
-    job.round.first_step - 1,
-  )
   other_planes_are_kept(job, was.moments[0], work.moments[0], newest)
   other_planes_are_kept(job, was.moments[1], work.moments[1], newest)
-  unfold job.is_at(work, newest, 1)
 }
 
 // Whether no plane takes a step between these two points.
@@ -180,9 +122,6 @@ proof fn window_moves_on(
 ) {
   require job.is_at(work, newest, step), job.is_idle(newest, step, later, later_step)
   claim job.is_at(work, later, later_step)
-
-  unfold job.is_at(work, newest, step)
-  unfold job.is_at(work, later, later_step)
 }
 
 // Whether plane `newest - step` is due for that step.
@@ -207,8 +146,8 @@ proof fn plane_is_ready(job: Job, work: Window, newest: Int, step: Int, z: Int) 
 
   unfold job.is_at(work, newest, step)
   if job.loaded.z.start <= z < job.loaded.z.end {
-    taken = job.steps_taken(newest, step, z)
-    prove step - 1 <= taken <= step and job.has_plane(work, z, taken)
+    // A window keeps two steps, so it has this one if the plane is no more than a step ahead.
+    prove step - 1 <= job.steps_taken(newest, step, z) <= step
     if z == newest - step {
       narrower_is_held(
         job,
@@ -219,9 +158,6 @@ proof fn plane_is_ready(job: Job, work: Window, newest: Int, step: Int, z: Int) 
         steps - 1,
       )
     }
-  } else {
-    unfold is_clean(job.layout, work.moments[(step + 1) % 2])
-    zeros_hold_the_outside(job, job.plane(work.moments[(step + 1) % 2], z), margin, z, steps)
   }
 }
 
@@ -245,27 +181,7 @@ proof fn plane_has_stepped(job: Job, was: Window, work: Window, newest: Int, ste
 
   claim job.is_at(work, newest, step + 1), job.has_plane(work, z, step)
 
-  plane_is_ready(job, was, newest, step, z)
-  unfold job.is_at(was, newest, step)
-  unfold job.holds(
-    job.plane(work.moments[step % 2], z),
-    job.round.depth - step,
-    z,
-    job.round.first_step + step,
-  )
   other_planes_are_kept(job, was.moments[step % 2], work.moments[step % 2], z)
-  prove job.has_plane(work, z, step)
-  prove every other in max(job.loaded.z.start, newest - job.round.depth - 1)..job.loaded.z.end {
-    job.steps_taken(newest, step + 1, other) < 0
-      or job.has_plane(work, other, job.steps_taken(newest, step + 1, other))
-  } by {
-    if other != z {
-      prove job.steps_taken(newest, step + 1, other) == job.steps_taken(newest, step, other)
-      prove job.has_plane(was, other, job.steps_taken(newest, step, other))
-    }
-  }
-
-  unfold job.is_at(work, newest, step + 1)
 }
 
 // Whether they're in this core, in order of height, and each is at its seat.
@@ -321,8 +237,6 @@ proof fn valid_cell_is_held(
     job.holds(plane, margin, z, steps),
     job.core.contains(x, y, z)
   claim identical(job.layout.value(plane, x, y), wave.pressure(job.problem, x, y, z, steps))
-
-  unfold job.holds(plane, margin, z, steps)
 }
 
 // Whether the patch has the round's results for its planes below `top`.
@@ -355,17 +269,6 @@ proof fn plane_is_stored(
     job.is_stored(was, z, steps)
   require job.layout.has_stored(plane, z, job.core, job.core.y.end, was, field)
   claim job.is_stored(field, z + 1, steps)
-
-  prove every index in 0..field.size {
-    job.core.cell_at(index).z > z
-      or identical(field[index], wave.pressure_at(job.problem, job.core, index, steps))
-  } by {
-    cell = job.core.cell_at(index)
-    space.cell_finds_index(job.core, index)
-    if cell.z == z {
-      valid_cell_is_held(job, plane, margin, steps, cell.x, cell.y, z)
-    }
-  }
 }
 
 // Whether they're the microphones of this core, with a sample for each of these steps.

@@ -170,7 +170,6 @@ proof fn row_is_joined(
 
   claim is_joined(problem, tiles, field, tile, y + 1, z)
 
-  tiling.core_is_in_the_hall(tiles, region, tile, core)
   space.row_is_contiguous(region, core.x, y, z)
   owners_have_their_cells(problem, tiles, patches)
   prove every index in max(to, 0)..min(to + core.x.end - core.x.start, field.size) {

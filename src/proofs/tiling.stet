@@ -39,14 +39,10 @@ pub proof fn number_finds_pieces(tiling: Tiling, column: Int, row: Int, level: I
         and tiling.y.is_piece(row, core.y)
         and tiling.z.is_piece(level, core.z)
     }
-  } by {
-    unfold tiling.is_core(tile, core)
   }
 
   line = level * tiling.y.pieces() + row
-  prove 0 <= line < tiling.y.pieces() * tiling.z.pieces()
   prove tile / tiling.x.pieces() == line and tile % tiling.x.pieces() == column
-  prove line / tiling.y.pieces() == level and line % tiling.y.pieces() == row
 }
 
 pub proof fn core_is_in_the_hall(tiling: Tiling, region: Region, tile: Int, core: Region) {
@@ -56,9 +52,7 @@ pub proof fn core_is_in_the_hall(tiling: Tiling, region: Region, tile: Int, core
     tiling.is_core(tile, core)
   claim core.is_part_of(region)
 
-  unfold tiling.is_core(tile, core)
   prove tile / tiling.x.pieces() < tiling.y.pieces() * tiling.z.pieces()
-  prove tile / tiling.x.pieces() / tiling.y.pieces() < tiling.z.pieces()
 }
 
 pub spec fn Tiling.owner_of(self, x: Int, y: Int, z: Int) -> Int {

@@ -47,8 +47,6 @@ pub proof fn only_row_is_written(
       (y == row and written.start <= x < written.end)
         or identical(layout.value(plane, x, y), layout.value(was, x, y))
     }
-  } by {
-    cases y < row, y > row
   }
 }
 
