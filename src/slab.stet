@@ -103,8 +103,7 @@ fn Setup.silent_planes(self, count: Int) -> List<Plane> {
 
   claim @are_planes(result)
 
-  planes = List.filled_by(count, _ => List.filled(plane_size(@layout.region), silent))
-  planes
+  List.filled_by(count, _ => List.filled(plane_size(@layout.region), silent))
 }
 
 fn Setup.microphones_in(self, planes: Span) -> [Microphone] {
@@ -237,16 +236,8 @@ pub fn Setup.copy_field(self, field: [Plane], rows: Span, z: Int, edit bytes: [u
         }
       }
 
-      prove if is_ready {
-        every k in 0..row_size {
-          identical(field[first + x].get(start + k), @vector(first + x, z, k, @steps))
-        }
-      } by {
-        prove every k in 0..row_size {
-          identical(field[first + x].get(start + k), @vector(first + x, z, k, @steps))
-        } by {
-          read_when_ready(self, field[first + x], first + x, z, k, @steps)
-        }
+      proof if is_ready {
+        read_row_when_ready(self, field[first + x], first + x, z, @steps)
       }
 
       block.extend(field[first + x][start..start + row_size])
@@ -373,8 +364,8 @@ fn Slab.send(edit self, core: Span, for_front: Span, for_back: Span, hall: Span)
 // Some vectors of plane `x`, which will be needed soon.
 data Upcoming { x: Int, vectors: Span }
 
-// Does one step for some rows of plane `x`, except for sounding the source.
-inline fn Setup.advance_plane(
+// Works out the next sheet's rows, and leaves the pulse to the caller.
+inline fn Setup.advance_sheet(
   self,
   front: [Vector],
   edit plane: [Vector],
@@ -384,95 +375,48 @@ inline fn Setup.advance_plane(
   step: Int,
   upcoming: [Vector],
 ) {
-  spec can = @can_advance(front, old plane, back, x, rows, step)
-  claim if can { @has_advanced(old plane, plane, x, rows, step) }
+  spec is_ready = @can_advance(front, old plane, back, x, rows, step)
+  claim if is_ready { @has_stepped(old plane, plane, x, rows, step) }
 
   (now, start) = (@row_start(rows.start, step), @row_start(rows.start, step + 1))
   (below, end) = (now - @layout.row_size, start + rows.size() * @layout.row_size)
   row_starts = @layout.row_starts_at(x)[rows.start..rows.end]
-  prove if can { end == @offset(rows.end, (step + 1) % 2) }
-  prove if can {
-    now + (end - start) + @layout.row_size <= start or end <= below
-  }
-
-  prove if can { now + (end - start) + @layout.row_size <= plane.size } by {
-    unfold @is_plane(plane)
-  }
-
+  (in_front, behind) = (front[now..], back[now..])
   spec was = plane
+  proof if is_ready { sheets_are_apart(self, plane, rows, step) }
   plane.edit_split(max(below, start), (low, high) => {
     if now < start {
-      band = Band {
-        row_starts,
-        now: low[below..],
-        front: front[now..],
-        back: back[now..],
-        upcoming,
-      }
-
+      band = Band { row_starts, now: low[below..], front: in_front, back: behind, upcoming }
       advance_band(@layout, band, edit high[..end - start])
-      proof if can {
-        prove @is_band(band, front, was, back, x, rows, step)
-        prove every at in 0..end - start { @is_stepped(high[at], x, rows, step, at) } by {
-          band_is_right(self, band, front, was, back, x, rows, step, at)
-        }
+      proof if is_ready {
+        whole_band_is_right(self, band, front, was, back, x, rows, step)
       }
     } else {
-      band = Band { row_starts, now: high, front: front[now..], back: back[now..], upcoming }
+      band = Band { row_starts, now: high, front: in_front, back: behind, upcoming }
       advance_band(@layout, band, edit low[start..end])
-      proof if can {
-        prove @is_band(band, front, was, back, x, rows, step)
-        prove every at in 0..end - start { @is_stepped(low[start + at], x, rows, step, at) } by {
-          band_is_right(self, band, front, was, back, x, rows, step, at)
-        }
+      proof if is_ready {
+        whole_band_is_right(self, band, front, was, back, x, rows, step)
       }
     }
   })
+}
 
-  prove if can { is_same_outside(was, plane, start, end) }
-  prove if can {
-    every at in start..end { @is_stepped(plane[at], x, rows, step, at - start) }
-  }
+// Every slab whose halo holds the source has to sound it.
+inline fn Setup.sound(self, edit plane: [Vector], x: Int, rows: Span, step: Int) {
+  claim if step >= 0 { @has_sounded(old plane, plane, x, rows, step) }
 
-  spec stepped = plane
-
-  // Every slab whose halo holds the source has to sound it.
   if x == @source.x and step < @pulse.size and rows.has(@source.z) {
     place = @layout.place(@source.y)
     at = @row_start(@source.z, step + 1) + place.vector
-    prove if can {
-      start <= at < end
-        and (at - start) / @layout.row_size == @source.z - rows.start
-        and (at - start) % @layout.row_size == place.vector
+    proof if step >= 0 {
+      offset_finds_vector(self, rows, (step + 1) % 2, @source.z, place.vector)
     }
 
     plane[at][place.lane] += @pulse[step]
   }
-
-  proof if can {
-    prove every at in start..end {
-      identical(
-        plane[at],
-        @sounded(
-          x,
-          rows.start + (at - start) / @layout.row_size,
-          (at - start) % @layout.row_size,
-          step,
-          stepped[at],
-        ),
-      )
-    }
-
-    prove @has_written(was, plane, x, rows, step)
-    still_a_plane(self, was, plane, rows, (step + 1) % 2)
-    prove every z in 0..@layout.region.z.end {
-      identical(@row(plane, z), if rows.has(z) { @row_after(x, z, step + 1) } else { @row(was, z) })
-    } by {
-      row_has_advanced(self, was, plane, x, rows, step, z)
-    }
-  }
 }
 
+// Does one step for some rows of plane `x`.
 inline fn Slab.advance_rows(
   edit self,
   setup: Setup,
@@ -481,14 +425,7 @@ inline fn Slab.advance_rows(
   step: Int,
   soon: Upcoming,
 ) {
-  claim if setup.can_advance(
-    (old self).plane(x - 1),
-    (old self).plane(x),
-    (old self).plane(x + 1),
-    x,
-    rows,
-    step,
-  ) {
+  claim if (old self).can_advance(setup, x, rows, step) {
     @has_advanced(setup, old self, x, rows, step)
   }
 
@@ -499,7 +436,14 @@ inline fn Slab.advance_rows(
       []
     }
 
-    setup.advance_plane(fronts[fronts.size - 1], edit plane, backs[0], x, rows, step, upcoming)
+    (front, back) = (fronts[fronts.size - 1], backs[0])
+    spec was = plane
+    setup.advance_sheet(front, edit plane, back, x, rows, step, upcoming)
+    spec stepped = plane
+    setup.sound(edit plane, x, rows, step)
+    proof if setup.can_advance(front, was, back, x, rows, step) {
+      rows_have_advanced(setup, was, stepped, plane, x, rows, step)
+    }
   })
 }
 
@@ -561,33 +505,12 @@ inline fn Setup.copy_rows(self, from: [Vector], edit to: [Vector], rows: Span) {
   }
 
   for sheet in 0..2 {
-    invariant if is_ready {
-      @is_plane(to) and every z in 0..@layout.region.z.end {
-        every other in 0..2 {
-          identical(
-            @sheet_row(to, z, other),
-            @sheet_row(if other < sheet and rows.has(z) { from } else { old to }, z, other),
-          )
-        }
-      }
-    }
+    invariant if is_ready { @has_copied_sheets(from, old to, to, rows, sheet) }
 
     spec was = to
     (start, end) = (@row_start(rows.start, sheet), @row_start(rows.end, sheet))
     to[start..end].copy_from(from[start..end])
-    proof if is_ready {
-      still_a_plane(self, was, to, rows, sheet)
-      prove every z in 0..@layout.region.z.end {
-        every other in 0..2 {
-          identical(
-            @sheet_row(to, z, other),
-            @sheet_row(if other == sheet and rows.has(z) { from } else { was }, z, other),
-          )
-        }
-      } by {
-        row_is_copied(self, from, was, to, rows, sheet, z, other)
-      }
-    }
+    proof if is_ready { sheet_is_copied(self, from, old to, was, to, rows, sheet) }
   }
 }
 

@@ -73,38 +73,13 @@ fn Job.load_plane(
           and @is_loading(before, z, steps - 1, bottom, top, column * tiles.x.side)
       }
 
-      tile = tiles.tile_at(column, row, z / tiles.z.side)
-      patch = patches[tile]
-      spec (now_was, before_was) = (now, before)
-      proof if is_ready {
-        prove tile == tiles.number(column, row, z / tiles.z.side)
-        tiling.number_finds_pieces(tiles, column, row, z / tiles.z.side)
-        tiling.core_is_in_the_hall(tiles, @problem.grid.region, tile, patch.core)
-        prove @layout.covers(patch.core.x.grown(0, @loaded.x), patch.core.y.grown(0, @loaded.y))
-      }
-
+      patch = patches[tiles.tile_at(column, row, z / tiles.z.side)]
+      spec (now_was, before_was, end) = (now, before, (column + 1) * tiles.x.side)
+      proof if is_ready { patch_is_in_the_halo(self, tiles, patches, column, row, z) }
       @layout.load(patch, @loaded, z, edit now, edit before)
       proof if is_ready {
-        patch_is_loaded(
-          self,
-          now_was,
-          now,
-          z,
-          steps,
-          patch.core,
-          patch.now,
-          (column + 1) * tiles.x.side,
-        )
-        patch_is_loaded(
-          self,
-          before_was,
-          before,
-          z,
-          steps - 1,
-          patch.core,
-          patch.before,
-          (column + 1) * tiles.x.side,
-        )
+        patch_is_loaded(self, now_was, now, z, steps, patch.core, patch.now, end)
+        patch_is_loaded(self, before_was, before, z, steps - 1, patch.core, patch.before, end)
       }
     }
   }
@@ -246,34 +221,7 @@ inline fn Job.take_step(
   latest = plane_of(work.moments[step % 2], @layout, z)
   record_plane(edit microphones, @layout, z, latest)
   proof if is_ready {
-    prove every at in 0..microphones.size {
-      cell = microphones[at].cell
-      wave.is_recording(
-        @problem,
-        cell,
-        microphones[at].samples,
-        @round.first_step + max(@steps_taken(newest, step + 1, cell.z), 0),
-      )
-    } by {
-      cell = microphones[at].cell
-      prove wave.is_recording(
-        @problem,
-        cell,
-        (old microphones)[at].samples,
-        @round.first_step + max(@steps_taken(newest, step, cell.z), 0),
-      )
-      if cell.z == z {
-        valid_cell_is_held(
-          self,
-          latest,
-          @round.depth - step,
-          @round.first_step + step,
-          cell.x,
-          cell.y,
-          z,
-        )
-      }
-    }
+    step_is_recorded(self, old microphones, microphones, latest, newest, step)
   }
 }
 

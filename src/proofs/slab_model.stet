@@ -336,3 +336,131 @@ proof fn row_has_advanced(
     other_row_is_kept(setup, was, plane, rows, written, z, written)
   }
 }
+
+// The rows that a step writes are clear of those that it reads.
+proof fn sheets_are_apart(setup: Setup, plane: [Vector], rows: Span, step: Int) {
+  require setup.is_plane(plane), 0 <= rows.start < rows.end <= setup.layout.region.z.end, step >= 0
+
+  spec n = setup.layout.row_size
+  spec size = (rows.end - rows.start) * n
+  spec now = setup.offset(rows.start, step % 2)
+  spec start = setup.offset(rows.start, (step + 1) % 2)
+  claim start + size == setup.offset(rows.end, (step + 1) % 2), now + size + n <= plane.size
+  claim now + size + n <= start or start + size <= now - n
+
+  unfold setup.is_plane(plane)
+}
+
+proof fn whole_band_is_right(
+  setup: Setup,
+  band: Band,
+  front: [Vector],
+  plane: [Vector],
+  back: [Vector],
+  x: Int,
+  rows: Span,
+  step: Int,
+) {
+  require setup.can_advance(front, plane, back, x, rows, step),
+    setup.is_band(band, front, plane, back, x, rows, step)
+
+  spec start = setup.offset(rows.start, (step + 1) % 2)
+  claim every at in 0..(rows.end - rows.start) * setup.layout.row_size {
+    0 <= start + at < plane.size
+      and setup.is_stepped(band.ahead(setup.layout, at, plane[start + at]), x, rows, step, at)
+  } by {
+    band_is_right(setup, band, front, plane, back, x, rows, step, at)
+  }
+}
+
+// Whether these rows of the next sheet lack only the pulse, and nothing else has changed.
+spec fn Setup.has_stepped(
+  self,
+  was: [Vector],
+  plane: [Vector],
+  x: Int,
+  rows: Span,
+  step: Int,
+) -> Bool {
+  (start, end) = (@offset(rows.start, (step + 1) % 2), @offset(rows.end, (step + 1) % 2))
+  is_same_outside(was, plane, start, end)
+    and 0 <= start
+    and end <= plane.size
+    and every at in start..end { @is_stepped(plane[at], x, rows, step, at - start) }
+}
+
+// Whether the pulse has been added, if the source is in these rows, and nothing else has changed.
+spec fn Setup.has_sounded(
+  self,
+  was: [Vector],
+  plane: [Vector],
+  x: Int,
+  rows: Span,
+  step: Int,
+) -> Bool {
+  (n, start, end) =
+    (@layout.row_size, @offset(rows.start, (step + 1) % 2), @offset(rows.end, (step + 1) % 2))
+  is_same_outside(was, plane, start, end) and every at in max(start, 0)..min(end, plane.size) {
+    (z, k) = (rows.start + (at - start) / n, (at - start) % n)
+    identical(plane[at], @sounded(x, z, k, step, was[at]))
+  }
+}
+
+proof fn offset_finds_vector(setup: Setup, rows: Span, sheet: Int, z: Int, k: Int) {
+  spec n = setup.layout.row_size
+
+  require rows.start <= z < rows.end, 0 <= k < n
+
+  spec at = setup.offset(z, sheet) + k - setup.offset(rows.start, sheet)
+  claim 0 <= at,
+    setup.offset(z, sheet) + k < setup.offset(rows.end, sheet),
+    at / n == z - rows.start,
+    at % n == k
+}
+
+proof fn rows_have_advanced(
+  setup: Setup,
+  was: [Vector],
+  stepped: [Vector],
+  plane: [Vector],
+  x: Int,
+  rows: Span,
+  step: Int,
+) {
+  require setup.is_plane(was), 0 <= rows.start < rows.end <= setup.layout.region.z.end, step >= 0
+  require every z in rows.start..rows.end {
+    identical(setup.row(was, z), setup.row_after(x, z, step))
+  }
+
+  require setup.has_stepped(was, stepped, x, rows, step),
+    setup.has_sounded(stepped, plane, x, rows, step)
+  claim setup.has_advanced(was, plane, x, rows, step)
+
+  prove setup.has_written(was, plane, x, rows, step)
+
+  still_a_plane(setup, was, plane, rows, (step + 1) % 2)
+  prove every z in 0..setup.layout.region.z.end {
+    identical(
+      setup.row(plane, z),
+      if rows.has(z) { setup.row_after(x, z, step + 1) } else { setup.row(was, z) },
+    )
+  } by {
+    row_has_advanced(setup, was, plane, x, rows, step, z)
+  }
+}
+
+spec fn Slab.can_advance(self, setup: Setup, x: Int, rows: Span, step: Int) -> Bool {
+  setup.can_advance(@plane(x - 1), @plane(x), @plane(x + 1), x, rows, step)
+}
+
+proof fn read_row_when_ready(setup: Setup, plane: [Vector], x: Int, z: Int, step: Int) {
+  require setup.is_plane(plane),
+    step >= 0,
+    setup.layout.region.z.has(z),
+    setup.is_ready(plane, x, z, step)
+  claim every k in 0..setup.layout.row_size {
+    identical(plane.get(setup.offset(z, step % 2) + k), setup.vector(x, z, k, step))
+  } by {
+    read_when_ready(setup, plane, x, z, k, step)
+  }
+}

@@ -260,3 +260,46 @@ spec fn Slab.has_done_strips(
     and @has_copies(setup, for_front, for_front.start - for_front.end, top, steps)
     and @has_copies(setup, for_back, for_back.end - for_back.start, top, steps)
 }
+
+// Whether these rows of the first `count` sheets are those of `from`, and the rest are as they
+// were.
+spec fn Setup.has_copied_sheets(
+  self,
+  from: [Vector],
+  was: [Vector],
+  plane: [Vector],
+  rows: Span,
+  count: Int,
+) -> Bool {
+  @is_plane(plane) and every z in 0..@layout.region.z.end {
+    every sheet in 0..2 {
+      source = if sheet < count and rows.has(z) { from } else { was }
+      identical(@sheet_row(plane, z, sheet), @sheet_row(source, z, sheet))
+    }
+  }
+}
+
+proof fn sheet_is_copied(
+  setup: Setup,
+  from: [Vector],
+  first: [Vector],
+  was: [Vector],
+  plane: [Vector],
+  rows: Span,
+  written: Int,
+) {
+  require 0 <= rows.start <= rows.end <= setup.layout.region.z.end, 0 <= written <= 1
+  require setup.has_copied_sheets(from, first, was, rows, written),
+    setup.is_sheet_copied(from, was, plane, rows, written)
+  claim setup.has_copied_sheets(from, first, plane, rows, written + 1)
+
+  still_a_plane(setup, was, plane, rows, written)
+  prove every z in 0..setup.layout.region.z.end {
+    every sheet in 0..2 {
+      source = if sheet == written and rows.has(z) { from } else { was }
+      identical(setup.sheet_row(plane, z, sheet), setup.sheet_row(source, z, sheet))
+    }
+  } by {
+    row_is_copied(setup, from, was, plane, rows, written, z, sheet)
+  }
+}

@@ -262,3 +262,30 @@ proof fn plane_is_loaded(job: Job, was: [F32], plane: [F32], z: Int, steps: Int)
   require job.layout.has_cleared(was, plane, job.problem.grid.region.x.end, job.layout.region.y.end)
   claim job.holds(plane, job.round.depth, z, steps)
 }
+
+// A patch whose pieces touch the halo is one that the window can take some of plane `z` from.
+proof fn patch_is_in_the_halo(
+  job: Job,
+  tiles: Tiling,
+  patches: [Patch],
+  column: Int,
+  row: Int,
+  z: Int,
+) {
+  require job.is_sound(), are_tiles(job.problem, tiles, patches), job.loaded.z.has(z)
+  require job.loaded.x.start / tiles.x.side <= column, column * tiles.x.side < job.loaded.x.end
+  require job.loaded.y.start / tiles.y.side <= row, row * tiles.y.side < job.loaded.y.end
+
+  spec tile = tiles.number(column, row, z / tiles.z.side)
+  spec core = patches[tile].core
+  claim 0 <= tile < patches.size
+    and core.is_part_of(job.problem.grid.region)
+    and tiles.x.is_piece(column, core.x)
+    and tiles.y.is_piece(row, core.y)
+    and core.z.has(z)
+    and job.layout.covers(core.x.grown(0, job.loaded.x), core.y.grown(0, job.loaded.y))
+
+  tiling.number_finds_pieces(tiles, column, row, z / tiles.z.side)
+  tiling.core_is_in_the_hall(tiles, job.problem.grid.region, tile, core)
+  prove job.loaded.x.start < core.x.end and job.loaded.y.start < core.y.end
+}

@@ -282,3 +282,43 @@ spec fn are_recorded(
     wave.is_recording(problem, microphone.cell, microphone.samples, steps)
   }
 }
+
+proof fn step_is_recorded(
+  job: Job,
+  was: [Microphone],
+  microphones: [Microphone],
+  plane: [F32],
+  newest: Int,
+  step: Int,
+) {
+  spec z = newest - step
+  spec margin = job.round.depth - step
+
+  require job.is_sound(),
+    job.is_due(newest, step),
+    job.holds(plane, margin, z, job.round.first_step + step)
+  require are_placed(job.problem, job.core, was),
+    job.has_recorded(was, newest, step),
+    microphones.size == was.size
+  require every at, microphone in microphones {
+    microphone.has_heard(was[at], job.layout, z, plane)
+  }
+
+  claim job.has_recorded(microphones, newest, step + 1)
+
+  prove every at, microphone in microphones {
+    taken = max(job.steps_taken(newest, step + 1, microphone.cell.z), 0)
+    wave.is_recording(
+      job.problem,
+      microphone.cell,
+      microphone.samples,
+      job.round.first_step + taken,
+    )
+  } by {
+    (cell, taken) = (microphone.cell, max(job.steps_taken(newest, step, microphone.cell.z), 0))
+    prove wave.is_recording(job.problem, cell, was[at].samples, job.round.first_step + taken)
+    if cell.z == z {
+      valid_cell_is_held(job, plane, margin, job.round.first_step + step, cell.x, cell.y, z)
+    }
+  }
+}
