@@ -4,11 +4,9 @@
 // the field. Toward each neighbor it has a private halo of `depth` planes. Those are used up by the
 // end of a round, so it refills them with copies of its own outer planes, and sends them to the
 // neighbor to be that slab's next halo.
-part proofs/slab_model
-part proofs/slab_silence
-part proofs/slab_wavefront
-part proofs/slab_round
-part proofs/slab_samples, proofs/slab_answer
+part slab_rows, slab_strips, slab_results
+part proofs/slab_model, proofs/slab_silence, proofs/slab_wavefront
+part proofs/slab_round, proofs/slab_samples, proofs/slab_answer
 
 import ./folded { FoldedGrid, Place, Vector, silent }
 import ./grid { Grid, lanes }
@@ -113,154 +111,6 @@ fn Setup.microphones_in(self, planes: Span) -> [Microphone] {
 // What one slab's seats heard in a round, in a row for each step.
 pub type Recording { pub readonly round: Round, samples: List<F32> }
 
-// Fills in every seat's sample for one step of a round.
-fn Setup.merge_step(self, recordings: [Recording], lag: Int, edit row: [F32]) {
-  spec first_step = recordings.first()?.round.first_step else 0
-  spec depth = recordings.first()?.round.depth else 0
-  spec is_ready = @are_complete(recordings, first_step, depth)
-    and 0 <= lag < depth
-    and (old row).size == @seats.size
-  claim if is_ready { @is_heard(row, first_step + lag + 1) }
-
-  for k, recording in recordings {
-    invariant if is_ready {
-      @has_merged(
-        row,
-        if k == 0 { 0 } else { @count_before(recordings[k - 1].round.core.end) },
-        first_step + lag + 1,
-      )
-    }
-
-    owned = @microphones_in(recording.round.core)
-    heard = recording.samples.chunk(lag, owned.size)
-    prove if is_ready {
-      every at, sample in heard {
-        identical(sample, @pressure(owned[at].cell, first_step + lag + 1))
-      }
-    } by {
-      unfold @is_complete(recording)
-      prove identical(heard, table_row(recording.samples, owned.size, lag))
-    }
-
-    for at, sample in heard {
-      invariant if is_ready {
-        @has_merged(row, @count_before(recording.round.core.start) + at, first_step + lag + 1)
-      }
-
-      row[owned[at].seat] = sample
-    }
-  }
-
-  proof if is_ready { unfold @is_heard(row, first_step + lag + 1) }
-}
-
-// Adds a row to `samples` for each step of a round, given every slab's recording of it.
-pub fn Setup.merge(self, recordings: [Recording], edit samples: List<F32>) {
-  spec first_step = recordings.first()?.round.first_step else 0
-  spec depth = recordings.first()?.round.depth else 0
-  spec is_ready = @are_complete(recordings, first_step, depth)
-  claim samples.size >= (old samples).size and identical(samples[..(old samples).size], old samples)
-  claim if recordings.is_empty() { identical(samples, old samples) }
-  claim if is_ready { @are_heard(samples[(old samples).size..], first_step, depth) }
-
-  (seats, start, steps) = (@seats.size, samples.size, recordings.first()?.round.depth else 0)
-  samples.grow_by(steps * seats, 0.0)
-  for lag in 0..steps {
-    invariant if is_ready {
-      every done in 0..lag {
-        @is_heard(table_row(samples[start..], seats, done), first_step + done + 1)
-      }
-    }
-
-    spec was = samples[start..]
-    @merge_step(recordings, lag, edit samples[start..].chunk(lag, seats))
-    proof if is_ready {
-      prove every done in 0..lag {
-        identical(table_row(samples[start..], seats, done), table_row(was, seats, done))
-      } by {
-        tables.other_row_is_kept(was, samples[start..], seats, lag, done)
-      }
-    }
-  }
-}
-
-// Writes the cell that's at `place` in each of a block's `count` rows, from word `first` on.
-inline fn put_line(
-  edit bytes: [u8],
-  first: Int,
-  count: Int,
-  block: [Vector],
-  row_size: Int,
-  place: Place,
-) {
-  spec was = old bytes
-  claim every at in 0..bytes.size / 4 {
-    bytes.le32(4 * at)
-      == if first <= at < first + count {
-        lane_bits(block, (at - first) * row_size + place.vector, place.lane)
-      } else {
-        was.le32(4 * at)
-      }
-  }
-
-  edit line = bytes[4 * first..4 * (first + count)]
-  for x in 0..count {
-    line.store_le32(4 * x, block[x * row_size + place.vector][place.lane].bits())
-  }
-}
-
-// Writes some rows of the final field as little-endian floats, with x changing fastest.
-pub fn Setup.copy_field(self, field: [Plane], rows: Span, z: Int, edit bytes: [u8]) {
-  spec is_ready = field.size == @layout.region.x.end
-    and @is_run(field, 0, @steps)
-    and 0 <= rows.start <= rows.end <= @layout.region.y.end
-    and @layout.region.z.has(z)
-  claim if is_ready { @has_put(bytes, rows, z, field.size, field.size, 0) }
-
-  (start, row_size, length) = (@row_start(z, @steps), @layout.row_size, field.size)
-  places = List.filled_by(rows.size(), row => @layout.place(rows.start + row))
-
-  // This goes through 16 planes at a time, so as to write whole cache lines.
-  var block = List<Vector>(), first = 0
-  while first < length {
-    invariant 0 <= first <= length
-    invariant if is_ready { @has_put(bytes, rows, z, first, first, 0) }
-
-    count = min(16, length - first)
-    block.clear()
-    for x in 0..count {
-      invariant block.size == x * row_size
-      invariant if is_ready {
-        every at, vector in block {
-          identical(vector, @vector(first + at / row_size, z, at % row_size, @steps))
-        }
-      }
-
-      proof if is_ready {
-        read_row_when_ready(self, field[first + x], first + x, z, @steps)
-      }
-
-      block.extend(field[first + x][start..start + row_size])
-    }
-
-    for plane in field[first + count..].first_items(16) {
-      for at in start..start + row_size { plane.prefetch(at) }
-    }
-
-    for row, place in places {
-      invariant if is_ready { @has_put(bytes, rows, z, first, first + count, row) }
-
-      spec was = bytes
-      put_line(edit bytes, row * length + first, count, block, row_size, place)
-      proof if is_ready {
-        line_is_put(self, was, bytes, block, rows, z, first, count, row)
-      }
-    }
-
-    first += count
-  }
-}
-
 // The planes that go to a slab's two neighbors, or that come from them.
 //
 // A slab whose core is shrinking has more to send than its halos hold, and one whose core is
@@ -359,409 +209,6 @@ fn Slab.send(edit self, core: Span, for_front: Span, for_back: Span, hall: Span)
   }
 
   sent
-}
-
-// Some vectors of plane `x`, which will be needed soon.
-data Upcoming { x: Int, vectors: Span }
-
-// Works out the next sheet's rows, and leaves the pulse to the caller.
-inline fn Setup.advance_sheet(
-  self,
-  front: [Vector],
-  edit plane: [Vector],
-  back: [Vector],
-  x: Int,
-  rows: Span,
-  step: Int,
-  upcoming: [Vector],
-) {
-  spec is_ready = @can_advance(front, old plane, back, x, rows, step)
-  claim if is_ready { @has_stepped(old plane, plane, x, rows, step) }
-
-  (now, start) = (@row_start(rows.start, step), @row_start(rows.start, step + 1))
-  (below, end) = (now - @layout.row_size, start + rows.size() * @layout.row_size)
-  row_starts = @layout.row_starts_at(x)[rows.start..rows.end]
-  (in_front, behind) = (front[now..], back[now..])
-  spec was = plane
-  proof if is_ready { sheets_are_apart(self, plane, rows, step) }
-  plane.edit_split(max(below, start), (low, high) => {
-    if now < start {
-      band = Band { row_starts, now: low[below..], front: in_front, back: behind, upcoming }
-      advance_band(@layout, band, edit high[..end - start])
-      proof if is_ready {
-        whole_band_is_right(self, band, front, was, back, x, rows, step)
-      }
-    } else {
-      band = Band { row_starts, now: high, front: in_front, back: behind, upcoming }
-      advance_band(@layout, band, edit low[start..end])
-      proof if is_ready {
-        whole_band_is_right(self, band, front, was, back, x, rows, step)
-      }
-    }
-  })
-}
-
-// Every slab whose halo holds the source has to sound it.
-inline fn Setup.sound(self, edit plane: [Vector], x: Int, rows: Span, step: Int) {
-  claim if step >= 0 { @has_sounded(old plane, plane, x, rows, step) }
-
-  if x == @source.x and step < @pulse.size and rows.has(@source.z) {
-    place = @layout.place(@source.y)
-    at = @row_start(@source.z, step + 1) + place.vector
-    proof if step >= 0 {
-      offset_finds_vector(self, rows, (step + 1) % 2, @source.z, place.vector)
-    }
-
-    plane[at][place.lane] += @pulse[step]
-  }
-}
-
-// Does one step for some rows of plane `x`.
-inline fn Slab.advance_rows(
-  edit self,
-  setup: Setup,
-  x: Int,
-  rows: Span,
-  step: Int,
-  soon: Upcoming,
-) {
-  claim if (old self).can_advance(setup, x, rows, step) {
-    @has_advanced(setup, old self, x, rows, step)
-  }
-
-  @planes.edit_item(x - @first, (fronts, plane, backs) => {
-    upcoming: [Vector] = if backs.get(soon.x - x - 1) is some(far) {
-      far[soon.vectors.start..soon.vectors.end]
-    } else {
-      []
-    }
-
-    (front, back) = (fronts[fronts.size - 1], backs[0])
-    spec was = plane
-    setup.advance_sheet(front, edit plane, back, x, rows, step, upcoming)
-    spec stepped = plane
-    setup.sound(edit plane, x, rows, step)
-    proof if setup.can_advance(front, was, back, x, rows, step) {
-      rows_have_advanced(setup, was, stepped, plane, x, rows, step)
-    }
-  })
-}
-
-// Reads the seats that are in some rows of plane `x`, which have just had a step. `samples` is that
-// step's row of the recording.
-inline fn Slab.record(
-  self,
-  setup: Setup,
-  core: Span,
-  x: Int,
-  rows: Span,
-  step: Int,
-  edit samples: [F32],
-) {
-  spec is_ready = 0 <= core.start <= x < core.end <= setup.layout.region.x.end
-    and step >= 0
-    and (old samples).size == setup.owned(core)
-    and setup.is_plane(@plane(x))
-    and every z in rows.start..rows.end {
-      identical(@row(setup, x, z), setup.row_after(x, z, step + 1))
-    }
-
-  claim if is_ready { setup.is_recorded(core, x, rows, step, old samples, samples) }
-
-  skipped = setup.microphones_before[x] - setup.microphones_before[core.start]
-  for index, microphone in setup.microphones_in(Span { start: x, end: x + 1 }) {
-    invariant if is_ready {
-      every other, sample in samples {
-        cell = setup.microphones[setup.count_before(core.start) + other].cell
-        identical(
-          sample,
-          if skipped <= other < skipped + index and rows.has(cell.z) {
-            setup.pressure(cell, step + 1)
-          } else {
-            (old samples)[other]
-          },
-        )
-      }
-    }
-
-    if rows.has(microphone.cell.z) {
-      at = setup.row_start(microphone.cell.z, step + 1) + microphone.place.vector
-      proof if is_ready {
-        read_when_ready(setup, @plane(x), x, microphone.cell.z, microphone.place.vector, step + 1)
-      }
-
-      samples[skipped + index] = @planes[x - @first][at][microphone.place.lane]
-    }
-  }
-}
-
-// Copies these rows of both sheets.
-inline fn Setup.copy_rows(self, from: [Vector], edit to: [Vector], rows: Span) {
-  spec is_ready = @is_plane(old to) and 0 <= rows.start <= rows.end <= @layout.region.z.end
-  claim if is_ready {
-    @is_plane(to) and every z in 0..@layout.region.z.end {
-      identical(@row(to, z), @row(if rows.has(z) { from } else { old to }, z))
-    }
-  }
-
-  for sheet in 0..2 {
-    invariant if is_ready { @has_copied_sheets(from, old to, to, rows, sheet) }
-
-    spec was = to
-    (start, end) = (@row_start(rows.start, sheet), @row_start(rows.end, sheet))
-    to[start..end].copy_from(from[start..end])
-    proof if is_ready { sheet_is_copied(self, from, old to, was, to, rows, sheet) }
-  }
-}
-
-// Copies some rows from each of these planes to the one that's `shift` further back.
-fn Slab.copy_rows(edit self, setup: Setup, planes: Span, rows: Span, shift: Int) {
-  spec is_ready = setup.are_planes(old @planes)
-    and 0 <= rows.start <= rows.end <= setup.layout.region.z.end
-    and shift.abs() >= planes.end - planes.start
-  claim if is_ready {
-    @has_copied(setup, old self, planes.start, planes.end, rows, shift)
-  }
-
-  for x in planes.start..planes.end {
-    invariant if is_ready { @has_copied(setup, old self, planes.start, x, rows, shift) }
-
-    @planes.edit_two(
-      x - @first,
-      x + shift - @first,
-      (from, to) => setup.copy_rows(from, edit to, rows),
-    )
-  }
-}
-
-// The rows of a strip, in the step that's `lag` after a round's first.
-fn leaning(strip: Span, lag: Int, height: Int) -> Span {
-  Span { start: (strip.start - lag).clamp(0, height), end: (strip.end - lag).clamp(0, height) }
-}
-
-// One step of a round, within one strip. `to_fetch` is its share of bringing in each new plane.
-data Stage { lag: Int, planes: Span, rows: Span, to_fetch: Span }
-
-fn Setup.stages(self, round: Round, strip: Span) -> List<Stage> {
-  spec first_lag = max(strip.start - @layout.region.z.end + 1, 0)
-  claim result.size == max(min(strip.end, round.depth) - first_lag, 0)
-  claim every at, stage in result { stage.lag == first_lag + at }
-  claim if strip.start < strip.end {
-    every stage in result { @is_stage(round, strip, stage) }
-  }
-
-  (region, height) = (@layout.region, @layout.region.z.end)
-  lowest = max(strip.start - round.depth, 0)
-  used = (min(strip.end + 1, height) - lowest) * @layout.row_size
-  share = used.ceil_div(max(round.depth / 2, 1))
-
-  var stages = List<Stage>()
-  for lag in max(strip.start - height + 1, 0)..min(strip.end, round.depth) {
-    valid = valid_region(Region { ..region, x: round.core }, round.depth - 1 - lag, region)
-
-    // Even lags fetch the strip's part of one sheet, and odd lags that of the other.
-    (sheet, done) = (@row_start(lowest, lag), lag / 2 * share)
-    stages.push(Stage {
-      lag,
-      // Sound moves by at most a plane in a step, and silence with silence around it stays silent.
-      planes: round.loud.grown(lag + 1, valid.x),
-      rows: leaning(strip, lag, height),
-      to_fetch: Span { start: sheet + min(done, used), end: sheet + min(done + share, used) },
-    })
-  }
-
-  stages
-}
-
-// Does a stage's step in the plane that's its lag behind `lead`, if it has work there.
-inline fn Slab.take_stage(
-  edit self,
-  setup: Setup,
-  round: Round,
-  strip: ProofOnly<Span>,
-  stage: Stage,
-  lead: Int,
-  seats: Int,
-  edit samples: [F32],
-) {
-  spec from = wavefront(strip, lead, stage.lag)
-  spec to = wavefront(strip, lead, stage.lag + 1)
-  spec is_ready = setup.allows(round)
-    and setup.is_stage(round, strip, stage)
-    and (old self).is_at(setup, round, from)
-    and setup.has_samples(round, from, old samples)
-    and seats == setup.owned(round.core)
-  claim if is_ready {
-    @is_at(setup, round, to) and @has_kept(setup, old self, lead - stage.lag, stage.rows.start)
-  }
-
-  claim if is_ready { setup.has_samples(round, to, samples) }
-
-  (x, rows, step) = (lead - stage.lag, stage.rows, round.first_step + stage.lag)
-  if not stage.planes.has(x) {
-    proof if is_ready { skipped_stage_is_idle(setup, round, strip, stage, lead) }
-
-    return
-  }
-
-  proof if is_ready { stage_is_ready(setup, self, round, strip, stage, lead) }
-  @advance_rows(setup, x, rows, step, Upcoming { x: lead + 2, vectors: stage.to_fetch })
-  proof if is_ready {
-    stage_is_done(setup, old self, self, round, strip, stage, lead)
-  }
-
-  // Only a seat's owner records it.
-  if round.core.has(x) {
-    @record(setup, round.core, x, rows, step, edit samples.chunk(stage.lag, seats))
-  }
-
-  proof if is_ready {
-    stage_is_recorded(setup, round, strip, stage, lead, old samples, samples)
-  }
-}
-
-// Moves a strip's wavefront on. At each of the `leads`, the round's first step is done in that
-// plane, and each later step is one plane and one row behind the one before it. So whatever a step
-// reads is ready, what it overwrites isn't needed, and only `depth + 2` planes have to be in cache.
-fn Slab.advance_strip(
-  edit self,
-  setup: Setup,
-  round: Round,
-  strip: Span,
-  leads: Span,
-  edit samples: [F32],
-) {
-  spec is_ready = setup.allows(round)
-    and 0 <= strip.start < strip.end
-    and strip.start < setup.layout.region.z.end + round.depth - 1
-    and leads.start <= leads.end
-    and (old self).is_at(setup, round, wavefront(strip, leads.start, 0))
-    and setup.has_samples(round, wavefront(strip, leads.start, 0), old samples)
-  claim if is_ready {
-    @is_at(setup, round, wavefront(strip, leads.end, 0))
-      and setup.has_samples(round, wavefront(strip, leads.end, 0), samples)
-  }
-
-  claim if is_ready {
-    @has_kept(setup, old self, leads.start - round.depth + 1, strip.start - round.depth + 1)
-  }
-
-  (region, seats) = (setup.layout.region, setup.microphones_in(round.core).size)
-  reached = round.loud.grown(round.depth, region.x)
-  stages = setup.stages(round, strip)
-  first = min(max(leads.start, reached.start), leads.end)
-  end = max(min(leads.end, reached.end + round.depth), first)
-  spec first_lag = max(strip.start - region.z.end + 1, 0)
-  proof if is_ready {
-    moves_on(
-      setup,
-      self,
-      samples,
-      round,
-      wavefront(strip, leads.start, 0),
-      wavefront(strip, first, 0),
-    )
-  }
-
-  for lead in first..end {
-    invariant if is_ready {
-      @is_at(setup, round, wavefront(strip, lead, 0))
-        and setup.has_samples(round, wavefront(strip, lead, 0), samples)
-    }
-
-    proof if is_ready { empty_lags_are_idle(setup, round, strip, lead) }
-
-    for at, stage in stages {
-      invariant if is_ready {
-        @is_at(setup, round, wavefront(strip, lead, first_lag + at))
-          and setup.has_samples(round, wavefront(strip, lead, first_lag + at), samples)
-      }
-
-      invariant if is_ready {
-        @has_kept(setup, old self, leads.start - round.depth + 1, strip.start - round.depth + 1)
-      }
-
-      @take_stage(setup, round, proof_only(strip), stage, lead, seats, edit samples)
-    }
-  }
-
-  proof if is_ready { silent_leads_are_idle(setup, round, strip, end, leads.end) }
-}
-
-// Takes one strip of rows through a round. `for_front` and `for_back` are the planes that the
-// neighbors need. They're copied as soon as they're finished, while they're still in cache.
-inline fn Slab.finish_strip(
-  edit self,
-  setup: Setup,
-  round: Round,
-  strip: Span,
-  for_front: Span,
-  for_back: Span,
-  edit samples: [F32],
-) {
-  spec is_ready = setup.allows(round)
-    and setup.are_outer(round, for_front, for_back)
-    and 0 <= strip.start < setup.layout.region.z.end + round.depth - 1
-    and strip.end == strip.start + setup.plan.strip
-    and (old self).has_done_strips(setup, round, for_front, for_back, strip.start)
-    and setup.has_samples(round, round.strip_start(strip.start, setup.plan.strip), old samples)
-  claim if is_ready {
-    @has_done_strips(setup, round, for_front, for_back, strip.end)
-  }
-
-  claim if is_ready {
-    setup.has_samples(round, round.strip_start(strip.end, setup.plan.strip), samples)
-  }
-
-  (core, last_lag) = (round.core, round.depth - 1)
-  finished = leaning(strip, last_lag, setup.layout.region.z.end)
-  (pause, end) = (for_front.end + last_lag, core.end + last_lag)
-  spec steps = round.first_step + round.depth
-
-  @advance_strip(
-    setup,
-    round,
-    strip,
-    Span { start: core.start - last_lag, end: pause },
-    edit samples,
-  )
-  spec paused = self
-  prove if is_ready { setup.are_planes(@planes) }
-
-  @copy_rows(setup, for_front, finished, -for_front.size())
-  proof if is_ready {
-    copies_are_made(
-      setup,
-      paused,
-      self,
-      round,
-      wavefront(strip, pause, 0),
-      for_front,
-      finished,
-      -for_front.size(),
-      strip.start - last_lag,
-    )
-  }
-
-  @advance_strip(setup, round, strip, Span { start: pause, end }, edit samples)
-  spec ended = self
-  prove if is_ready { setup.are_planes(@planes) }
-
-  @copy_rows(setup, for_back, finished, for_back.size())
-  proof if is_ready {
-    prove ended.has_copies(setup, for_front, -for_front.size(), finished.end, steps)
-    copies_are_made(
-      setup,
-      ended,
-      self,
-      round,
-      wavefront(strip, end, 0),
-      for_back,
-      finished,
-      for_back.size(),
-      strip.start - last_lag,
-    )
-  }
 }
 
 // Takes the slab through a round, a strip of rows at a time from the floor up. It's given the halos
