@@ -25,27 +25,39 @@ pub spec fn next(
 pub spec fn pressure(problem: Problem, x: Int, y: Int, z: Int, steps: Int) -> F32 {
   opaque
 
-  decreases steps
+  decreases (max(steps, 0), 0)
 
   if steps <= 0 or not problem.grid.region.contains(x, y, z) { return 0.0 }
-  (grid, step) = (problem.grid, steps - 1)
-  around = total(
-    pressure(problem, x - 1, y, z, step),
-    pressure(problem, x + 1, y, z, step),
-    pressure(problem, x, y - 1, z, step),
-    pressure(problem, x, y + 1, z, step),
-    pressure(problem, x, y, z - 1, step),
-    pressure(problem, x, y, z + 1, step),
-  )
+  (open_faces, gain) = (problem.grid.open_faces_at(x, y, z), problem.grid.gain_at(x, y, z))
+  sounded(problem, x, y, z, steps - 1, stepped(problem, x, y, z, steps - 1, open_faces, gain))
+}
+
+// What a step works out for a cell that has these weights, before the pulse is added.
+pub spec fn stepped(
+  problem: Problem,
+  x: Int,
+  y: Int,
+  z: Int,
+  step: Int,
+  open_faces: F32,
+  gain: F32,
+) -> F32 {
+  decreases (max(step, 0), 2)
 
   (now, before) = (pressure(problem, x, y, z, step), pressure(problem, x, y, z, step - 1))
-  sounded(
-    problem,
-    x,
-    y,
-    z,
-    step,
-    next(around, now, before, grid.open_faces_at(x, y, z), grid.gain_at(x, y, z), grid.coupling),
+  next(around(problem, x, y, z, step), now, before, open_faces, gain, problem.grid.coupling)
+}
+
+pub spec fn around(problem: Problem, x: Int, y: Int, z: Int, steps: Int) -> F32 {
+  decreases (max(steps, 0), 1)
+
+  total(
+    pressure(problem, x - 1, y, z, steps),
+    pressure(problem, x + 1, y, z, steps),
+    pressure(problem, x, y - 1, z, steps),
+    pressure(problem, x, y + 1, z, steps),
+    pressure(problem, x, y, z - 1, steps),
+    pressure(problem, x, y, z + 1, steps),
   )
 }
 
@@ -125,31 +137,6 @@ pub proof fn pressure_is_bounded(problem: Problem, x: Int, y: Int, z: Int, steps
     prove pressure_at(problem, problem.grid.region, problem.grid.region.index(x, y, z), steps).abs()
       <= 1e30
   }
-}
-
-// What a step works out for a cell that has these weights, before the pulse is added.
-pub spec fn stepped(
-  problem: Problem,
-  x: Int,
-  y: Int,
-  z: Int,
-  step: Int,
-  open_faces: F32,
-  gain: F32,
-) -> F32 {
-  (now, before) = (pressure(problem, x, y, z, step), pressure(problem, x, y, z, step - 1))
-  next(around(problem, x, y, z, step), now, before, open_faces, gain, problem.grid.coupling)
-}
-
-pub spec fn around(problem: Problem, x: Int, y: Int, z: Int, steps: Int) -> F32 {
-  total(
-    pressure(problem, x - 1, y, z, steps),
-    pressure(problem, x + 1, y, z, steps),
-    pressure(problem, x, y - 1, z, steps),
-    pressure(problem, x, y + 1, z, steps),
-    pressure(problem, x, y, z - 1, steps),
-    pressure(problem, x, y, z + 1, steps),
-  )
 }
 
 proof fn no_gain_keeps_zero(around: F32, open_faces: F32, coupling: F32) {

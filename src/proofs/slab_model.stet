@@ -5,34 +5,20 @@ part of slab
 pub spec fn Setup.vector(self, x: Int, z: Int, k: Int, steps: Int) -> Vector {
   opaque
 
-  decreases steps
+  decreases (max(steps, 0), 0)
 
   if steps <= 0 or not (0 <= x < @layout.region.x.end and 0 <= z < @layout.region.z.end) {
     return silent
   }
 
-  (last, step) = (@layout.row_size - 1, steps - 1)
-  now = Around {
-    here: @vector(x, z, k, step),
-    front: @vector(x - 1, z, k, step),
-    back: @vector(x + 1, z, k, step),
-    previous: @vector(x, z, if k == 0 { last } else { k - 1 }, step),
-    following: @vector(x, z, if k == last { 0 } else { k + 1 }, step),
-    below: @vector(x, z - 1, k, step),
-    above: @vector(x, z + 1, k, step),
-  }
-
-  @sounded(
-    x,
-    z,
-    k,
-    step,
-    vector_ahead(@layout, @layout.start_of(x, z), k, now, @vector(x, z, k, step - 1)),
-  )
+  (now, before) = (@around(x, z, k, steps - 1), @vector(x, z, k, steps - 2))
+  @sounded(x, z, k, steps - 1, vector_ahead(@layout, @layout.start_of(x, z), k, now, before))
 }
 
 // What the next step of that vector reads.
 spec fn Setup.around(self, x: Int, z: Int, k: Int, steps: Int) -> Around {
+  decreases (max(steps, 0), 1)
+
   last = @layout.row_size - 1
   Around {
     here: @vector(x, z, k, steps),
