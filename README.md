@@ -94,23 +94,46 @@ results saved, on four cores of a Xeon that other work was slowing down:
 On that machine, 1000 steps of the sample hall take 0.16 s.
 
 ## What's proved, and what's tested
+The proofs are about runs that finish. Indexes and integer arithmetic are checked at run time, so a
+slip there stops the run.
+
 **Proved:**
-- No cell size, speed and rate that break the Courant stability limit can be simulated. That check
-  refuses nothing else, and the default rate is the lowest that passes it.
-- For any `--tile` size, each cell belongs to exactly one tile.
-- When the cuts between slabs are moved, the hall's ends stay put, no cut moves further than it's
-  allowed to, and no slab gets thinner than it's allowed to. That those allowances are the right
-  ones, and that the planes then go to the right slabs, is only tested.
-- The region that a tile works on shrinks slowly enough: each neighbor of a cell in it was in it a
-  step earlier, and it ends as the tile's core. That the solvers keep to those regions is only tested.
+- **However the work is divided, the final field and every recording match the plain sweep bit for
+  bit, with one sample for each seat and step.** That's for any hall whose pressures stay below
+  10³⁰ Pa, and that they do is only tested. The two claims are in src/same_results.stet.
+  - With `--tile`, it holds for any tile size, depth and thread count.
+  - With slabs, it holds for any plan that fits the hall, any order of the slabs' rounds, and any
+    times that the clock reports. So each row is read only when it's ready, each slab gets the planes
+    and halos that its next core needs, and each plane that's skipped is silent. The proof runs the
+    real slabs and their exchange from one loop, which stands in for the threads.
+- Each cell has exactly one owner, for any `--tile` size and in every round of slabs.
+- Whenever slabs are chosen, the plan fits the hall, has no more slabs than threads or cores, and has
+  any `--depth` that was given. The cuts can then always be moved: the hall's ends stay put, no cut
+  moves by more than a halo's width, and each slab stays thick enough to fill its neighbors' halos.
+- No hall is accepted if its rate breaks the Courant stability limit, or is above 5 × speed ÷ cell.
+  Both limits are worked out exactly, and the lowest rate is the least that meets the first. After
+  rounding, the coupling is still under 1/3, the shortest wave still meets its stability condition,
+  and no cell's gain is above 1.
+- The arrivals that are picked from a seat's samples are the strongest peaks of its whole recording,
+  with the earlier preferred on a tie, in time order.
+
+**Checked at run time:**
+- A hall's source and seats are inside it, and the source isn't in a block.
+- Each report that a slab's thread hands in is its first for the round that's under way, and is for
+  its own core.
 
 **Only tested:**
-- The field and the recordings match the plain sweep bit for bit, with one sample for each seat and
-  step. That's tried on generated halls and divisions, and on the built program with real threads.
+- The slabs' threads (src/slabs.stet) pass orders and reports just as the proof's loop does, and all
+  finish. That's tried in simulated orders, and on the built program with real threads.
   slow/concert.sh tries the whole concert hall.
-- Accepted halls stay bounded despite rounding, and the other unstable settings are refused.
+- Accepted halls stay bounded despite rounding, a negative absorption is refused, and a hall within
+  the limits is accepted.
 - Arrival times and levels agree with mirror-image geometry, and walls absorb the share that's given.
-- Reading the description, picking arrivals and writing the files. slow/every_float.stet checks the
-  digits of every pressure between -1 and 1.
+  All three solvers share the pulse and the formula for a cell's weights, so the proof that they
+  agree doesn't show that those are right.
+- Reading the description, passing the samples on to be picked from, and writing the files.
+  slow/every_float.stet checks the digits of every pressure between -1 and 1.
+- A signal leaves no temporary file, with any of the solvers.
 
-Indexes and integer arithmetic are checked at run time.
+src/wave.stet has the formula that every solver is proved to follow, and src/proofs/ has the lemmas.
+To read a solver without its proofs, run `stet doc src/tiled.stet --code`.
