@@ -177,18 +177,11 @@ pub fn Listener.hear(edit self, pressures: [F32]) {
     shortlist_is_kept(@peaks[seat], @to_beat[seat], earlier[seat], recording, @reach, @count)
   }
 
-  if sample < 0 {
-    prove every seat, recording in @recordings {
-      is_shortlist(@peaks[seat], @to_beat[seat], recording, @reach, @count)
-    }
-
-    return
-  }
+  if sample < 0 { return }
 
   for seat, pressure in @recent[sample % @recent.size] {
     spec recording = @recordings[seat]
     prove is_recent(@recent, seat, sample, recording[sample])
-    prove @to_beat[seat] >= 0.0
 
     if pressure.abs() > @to_beat[seat]
         and is_peak(@recent, proof_only(recording), seat, sample, @reach) {

@@ -23,7 +23,6 @@ inline fn Setup.advance_sheet(
   row_starts = @layout.row_starts_at(x)[rows.start..rows.end]
   (in_front, behind) = (front[now..], back[now..])
   spec was = plane
-  proof if is_ready { sheets_are_apart(self, plane, rows, step) }
   plane.edit_split(max(below, start), (low, high) => {
     if now < start {
       band = Band { row_starts, now: low[below..], front: in_front, back: behind, upcoming }

@@ -65,11 +65,7 @@ inline fn Slab.take_stage(
   claim if is_ready { setup.has_samples(round, to, samples) }
 
   (x, rows, step) = (lead - stage.lag, stage.rows, round.first_step + stage.lag)
-  if not stage.planes.has(x) {
-    proof if is_ready { skipped_stage_is_idle(setup, round, strip, stage, lead) }
-
-    return
-  }
+  if not stage.planes.has(x) { return }
 
   proof if is_ready { stage_is_ready(setup, self, round, strip, stage, lead) }
   @advance_rows(setup, x, rows, step, Upcoming { x: lead + 2, vectors: stage.to_fetch })
@@ -183,7 +179,6 @@ inline fn Slab.finish_strip(
   (core, last_lag) = (round.core, round.depth - 1)
   finished = leaning(strip, last_lag, setup.layout.region.z.end)
   (pause, end) = (for_front.end + last_lag, core.end + last_lag)
-  spec steps = round.first_step + round.depth
 
   @advance_strip(
     setup,
@@ -193,7 +188,6 @@ inline fn Slab.finish_strip(
     edit samples,
   )
   spec paused = self
-  prove if is_ready { setup.are_planes(@planes) }
 
   @copy_rows(setup, for_front, finished, -for_front.size())
   proof if is_ready {
@@ -216,7 +210,6 @@ inline fn Slab.finish_strip(
 
   @copy_rows(setup, for_back, finished, for_back.size())
   proof if is_ready {
-    prove ended.has_copies(setup, for_front, -for_front.size(), finished.end, steps)
     copies_are_made(
       setup,
       ended,

@@ -144,12 +144,6 @@ proof fn no_gain_keeps_zero(around: F32, open_faces: F32, coupling: F32) {
   claim identical(next(around, 0.0, 0.0, open_faces, 0.0, coupling), F32(0))
 }
 
-proof fn total_is_bounded(a: F32, b: F32, c: F32, d: F32, e: F32, f: F32) {
-  require -1e30 <= a <= 1e30, -1e30 <= b <= 1e30, -1e30 <= c <= 1e30
-  require -1e30 <= d <= 1e30, -1e30 <= e <= 1e30, -1e30 <= f <= 1e30
-  claim -1e31 <= total(a, b, c, d, e, f) <= 1e31
-}
-
 pub proof fn silent_cell_stays_silent(
   problem: Problem,
   x: Int,
@@ -164,14 +158,6 @@ pub proof fn silent_cell_stays_silent(
   claim identical(stepped(problem, x, y, z, step, open_faces, 0.0), F32(0))
 
   pressure_is_bounded(problem, x - 1, y, z, step)
-  total_is_bounded(
-    pressure(problem, x - 1, y, z, step),
-    pressure(problem, x + 1, y, z, step),
-    pressure(problem, x, y - 1, z, step),
-    pressure(problem, x, y + 1, z, step),
-    pressure(problem, x, y, z - 1, step),
-    pressure(problem, x, y, z + 1, step),
-  )
   no_gain_keeps_zero(around(problem, x, y, z, step), open_faces, problem.grid.coupling)
 }
 

@@ -58,23 +58,14 @@ proof fn lane_is_right(
   claim identical(setup.vector(x, z, k, steps)[lane], wave.pressure(problem, x, y, z, steps))
 
   (layout, n, step) = (setup.layout, setup.layout.row_size, steps - 1)
-  unfold wave.pressure(problem, x, y, z, steps)
-  if steps <= 0 or not (0 <= x < layout.region.x.end and 0 <= z < layout.region.z.end) {
-    unfold setup.vector(x, z, k, steps)
-    return
-  }
+  if steps <= 0 or not (0 <= x < layout.region.x.end and 0 <= z < layout.region.z.end) { return }
 
   (start, now, before) =
     (layout.start_of(x, z), setup.around(x, z, k, step), setup.vector(x, z, k, step - 1))
   ahead = vector_ahead(layout, start, k, now, before)
-  prove setup.has_weights(problem.grid, x, z, k, lane) by {
-    unfold setup.has_all_weights(problem.grid)
-  }
+  prove setup.has_weights(problem.grid, x, z, k, lane)
 
   prove (y == setup.source.y) == (k == setup.source.y % n and lane == setup.source.y / n)
-  prove identical(setup.vector(x, z, k, steps), setup.sounded(x, z, k, step, ahead)) by {
-    unfold setup.vector(x, z, k, steps)
-  }
 
   prove identical(
     setup.vector(x, z, k, steps)[lane],
@@ -82,12 +73,7 @@ proof fn lane_is_right(
   )
   lane_is_right(setup, problem, x, z, k, lane, step - 1)
   if start == folded.solid_row {
-    if y < layout.region.y.end {
-      wave.solid_cell_is_silent(problem, x, y, z, steps)
-      wave.solid_cell_is_silent(problem, x, y, z, step - 1)
-    } else {
-      unfold wave.pressure(problem, x, y, z, step - 1)
-    }
+    if y < layout.region.y.end { wave.solid_cell_is_silent(problem, x, y, z, steps) }
 
     return
   }
@@ -102,8 +88,6 @@ proof fn lane_is_right(
       lane_is_right(setup, problem, x, z, k - 1, lane, step)
     } else if lane > 0 {
       lane_is_right(setup, problem, x, z, n - 1, lane - 1, step)
-    } else {
-      unfold wave.pressure(problem, x, y - 1, z, step)
     }
   }
 
@@ -112,16 +96,12 @@ proof fn lane_is_right(
       lane_is_right(setup, problem, x, z, k + 1, lane, step)
     } else if lane < lanes - 1 {
       lane_is_right(setup, problem, x, z, 0, lane + 1, step)
-    } else {
-      unfold wave.pressure(problem, x, y + 1, z, step)
     }
   }
 
   (open_faces, gain) = (layout.weight(start + k)[lane], layout.weight(start + n + k)[lane])
   prove identical(ahead[lane], wave.stepped(problem, x, y, z, step, open_faces, gain))
   if y >= layout.region.y.end {
-    unfold wave.pressure(problem, x, y, z, step)
-    unfold wave.pressure(problem, x, y, z, step - 1)
     prove folded.is_weight(layout.weight(start + k))
     wave.silent_cell_stays_silent(problem, x, y, z, step, open_faces)
   }
@@ -171,8 +151,6 @@ proof fn source_has_its_gain(layout: FoldedGrid, plain: Grid, solids: [Block], s
     layout.gain_at(source.x, source.y, source.z),
     plain.gain_at(source.x, source.y, source.z),
   )
-
-  grid.cell_has_weights(plain, solids, source.x, source.y, source.z)
 }
 
 spec fn lane_bits(block: [Vector], at: Int, lane: Int) -> u32? { block.get(at)?.get(lane)?.bits() }

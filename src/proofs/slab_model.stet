@@ -323,20 +323,6 @@ proof fn row_has_advanced(
   }
 }
 
-// The rows that a step writes are clear of those that it reads.
-proof fn sheets_are_apart(setup: Setup, plane: [Vector], rows: Span, step: Int) {
-  require setup.is_plane(plane), 0 <= rows.start < rows.end <= setup.layout.region.z.end, step >= 0
-
-  spec n = setup.layout.row_size
-  spec size = (rows.end - rows.start) * n
-  spec now = setup.offset(rows.start, step % 2)
-  spec start = setup.offset(rows.start, (step + 1) % 2)
-  claim start + size == setup.offset(rows.end, (step + 1) % 2), now + size + n <= plane.size
-  claim now + size + n <= start or start + size <= now - n
-
-  unfold setup.is_plane(plane)
-}
-
 proof fn whole_band_is_right(
   setup: Setup,
   band: Band,
@@ -422,8 +408,6 @@ proof fn rows_have_advanced(
     setup.has_sounded(stepped, plane, x, rows, step)
   claim setup.has_advanced(was, plane, x, rows, step)
 
-  prove setup.has_written(was, plane, x, rows, step)
-
   still_a_plane(setup, was, plane, rows, (step + 1) % 2)
   prove every z in 0..setup.layout.region.z.end {
     identical(
@@ -446,7 +430,5 @@ proof fn read_row_when_ready(setup: Setup, plane: [Vector], x: Int, z: Int, step
     setup.is_ready(plane, x, z, step)
   claim every k in 0..setup.layout.row_size {
     identical(plane.get(setup.offset(z, step % 2) + k), setup.vector(x, z, k, step))
-  } by {
-    read_when_ready(setup, plane, x, z, k, step)
   }
 }

@@ -232,8 +232,6 @@ proof fn round_ends(setup: Setup, own: Slab, round: Round, at: Wavefront) {
     every z in 0..setup.layout.region.z.end {
       identical(own.row(setup, x, z), setup.row_after(x, z, steps))
     }
-  } by {
-    if not (0 <= x < setup.layout.region.x.end) { wall_is_silent(setup, x, steps) }
   }
 }
 

@@ -187,8 +187,6 @@ proof fn samples_end(setup: Setup, recording: Recording, at: Wavefront) {
     at.bottom >= setup.layout.region.z.end + round.depth - 1
 
   claim setup.is_complete(recording)
-
-  unfold setup.has_samples(round, at, recording.samples)
 }
 
 // Whether `row` has this step's sample for each of the first `count` microphones.

@@ -30,9 +30,7 @@ proof fn stays_silent(setup: Setup, loud: Span, steps: Int, x: Int, z: Int, k: I
   decreases more + 1
   claim identical(setup.vector(x, z, k, steps + more), silent)
 
-  if more <= 0 {
-    unfold setup.is_silent(x, steps)
-  } else {
+  if more > 0 {
     last = setup.layout.row_size - 1
     stays_silent(setup, loud, steps, x, z, k, more - 2)
     stays_silent(setup, loud, steps, x, z, k, more - 1)
@@ -81,7 +79,6 @@ proof fn found_silent(setup: Setup, plane: [Vector], x: Int, steps: Int) {
   require every vector in plane { vector == silent }
   claim setup.is_silent(x, steps)
 
-  unfold setup.is_silent(x, steps)
   prove every z in 0..setup.layout.region.z.end {
     every k in 0..setup.layout.row_size {
       identical(setup.vector(x, z, k, steps), silent)
@@ -91,7 +88,6 @@ proof fn found_silent(setup: Setup, plane: [Vector], x: Int, steps: Int) {
     read_when_ready(setup, plane, x, z, k, steps)
     read_earlier_step(setup, plane, x, z, k, steps)
     zero_is_plain(setup, x, z, k, steps)
-    zero_is_plain(setup, x, z, k, steps - 1)
   }
 }
 

@@ -139,7 +139,6 @@ proof fn neighbor_is_ready(
   }
 
   at = wavefront(strip, lead, stage.lag)
-  prove own.row_is_at(setup, round, at, x_read, z_read)
   if 0 <= x_read < setup.layout.region.x.end {
     // No copy for a neighbor has taken its place.
     prove not round.is_spent(at, x_read, z_read)
@@ -208,20 +207,6 @@ proof fn stage_is_done(
   require was.is_at(setup, round, wavefront(strip, lead, stage.lag))
   require own.has_advanced(setup, was, lead - stage.lag, stage.rows, round.first_step + stage.lag)
   claim own.is_at(setup, round, wavefront(strip, lead, stage.lag + 1))
-
-  (from, to) = (wavefront(strip, lead, stage.lag), wavefront(strip, lead, stage.lag + 1))
-  unfold was.is_at(setup, round, from)
-}
-
-proof fn skipped_stage_is_idle(setup: Setup, round: Round, strip: Span, stage: Stage, lead: Int) {
-  require setup.allows(round),
-    setup.is_stage(round, strip, stage),
-    not (stage.planes.start <= lead - stage.lag < stage.planes.end)
-  claim setup.is_idle(
-    round,
-    wavefront(strip, lead, stage.lag),
-    wavefront(strip, lead, stage.lag + 1),
-  )
 }
 
 // The lags that have no rows in a strip, before and after its stages.

@@ -70,11 +70,6 @@ spec fn Job.holds(self, plane: [F32], margin: Int, z: Int, steps: Int) -> Bool {
   }
 }
 
-proof fn narrower_is_held(job: Job, plane: [F32], margin: Int, narrower: Int, z: Int, steps: Int) {
-  require job.holds(plane, margin, z, steps), narrower <= margin
-  claim job.holds(plane, narrower, z, steps), is_bordered(job.layout, plane)
-}
-
 // A neighbor of a valid cell was valid a step earlier, or is outside the hall and is 0.
 proof fn read_neighbor(
   job: Job,
@@ -137,7 +132,6 @@ proof fn cell_is_stepped(
   read_neighbor(job, stack.below, margin, z - 1, step, x, y, x, y)
   read_neighbor(job, stack.above, margin, z + 1, step, x, y, x, y)
   if x >= job.problem.grid.region.x.end {
-    unfold is_solvable(job.problem)
     wave.silent_cell_stays_silent(job.problem, x, y, z, step, 0.0)
   }
 }
@@ -182,7 +176,6 @@ proof fn plane_is_stepped(
   claim job.holds(plane, margin, z, step + 1)
 
   region = job.layout.region
-  prove is_bordered(job.layout, plane)
 
   prove every y in region.y.start..region.y.end {
     every x in region.x.start..region.x.end {
@@ -286,6 +279,4 @@ proof fn patch_is_in_the_halo(
     and job.layout.covers(core.x.grown(0, job.loaded.x), core.y.grown(0, job.loaded.y))
 
   tiling.number_finds_pieces(tiles, column, row, z / tiles.z.side)
-  tiling.core_is_in_the_hall(tiles, job.problem.grid.region, tile, core)
-  prove job.loaded.x.start < core.x.end and job.loaded.y.start < core.y.end
 }

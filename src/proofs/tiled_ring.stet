@@ -148,16 +148,6 @@ proof fn plane_is_ready(job: Job, work: Window, newest: Int, step: Int, z: Int) 
   if job.loaded.z.start <= z < job.loaded.z.end {
     // A window keeps two steps, so it has this one if the plane is no more than a step ahead.
     prove step - 1 <= job.steps_taken(newest, step, z) <= step
-    if z == newest - step {
-      narrower_is_held(
-        job,
-        job.plane(work.moments[step % 2], z),
-        min(margin + 1, job.round.depth),
-        margin,
-        z,
-        steps - 1,
-      )
-    }
   }
 }
 
@@ -221,22 +211,6 @@ spec fn Microphone.has_heard(self, was: Microphone, layout: Layout, z: Int, plan
         was.samples
       },
     )
-}
-
-proof fn valid_cell_is_held(
-  job: Job,
-  plane: [F32],
-  margin: Int,
-  steps: Int,
-  x: Int,
-  y: Int,
-  z: Int,
-) {
-  require job.is_sound(),
-    margin >= 0,
-    job.holds(plane, margin, z, steps),
-    job.core.contains(x, y, z)
-  claim identical(job.layout.value(plane, x, y), wave.pressure(job.problem, x, y, z, steps))
 }
 
 // Whether the patch has the round's results for its planes below `top`.
@@ -305,20 +279,4 @@ proof fn step_is_recorded(
   }
 
   claim job.has_recorded(microphones, newest, step + 1)
-
-  prove every at, microphone in microphones {
-    taken = max(job.steps_taken(newest, step + 1, microphone.cell.z), 0)
-    wave.is_recording(
-      job.problem,
-      microphone.cell,
-      microphone.samples,
-      job.round.first_step + taken,
-    )
-  } by {
-    (cell, taken) = (microphone.cell, max(job.steps_taken(newest, step, microphone.cell.z), 0))
-    prove wave.is_recording(job.problem, cell, was[at].samples, job.round.first_step + taken)
-    if cell.z == z {
-      valid_cell_is_held(job, plane, margin, job.round.first_step + step, cell.x, cell.y, z)
-    }
-  }
 }

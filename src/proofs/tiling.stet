@@ -40,9 +40,6 @@ pub proof fn number_finds_pieces(tiling: Tiling, column: Int, row: Int, level: I
         and tiling.z.is_piece(level, core.z)
     }
   }
-
-  line = level * tiling.y.pieces() + row
-  prove tile / tiling.x.pieces() == line and tile % tiling.x.pieces() == column
 }
 
 pub proof fn core_is_in_the_hall(tiling: Tiling, region: Region, tile: Int, core: Region) {
@@ -51,8 +48,6 @@ pub proof fn core_is_in_the_hall(tiling: Tiling, region: Region, tile: Int, core
     0 <= tile < tiling.tiles(),
     tiling.is_core(tile, core)
   claim core.is_part_of(region)
-
-  prove tile / tiling.x.pieces() < tiling.y.pieces() * tiling.z.pieces()
 }
 
 pub spec fn Tiling.owner_of(self, x: Int, y: Int, z: Int) -> Int {
