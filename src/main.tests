@@ -1,5 +1,7 @@
 // These tests run the real main on a simulated machine.
-import server/scenarios { CommandResult, read_file, read_file_bytes, run_command, write_file }
+import server/scenarios {
+  CommandResult, main_host, read_file, read_file_bytes, run_command, write_file,
+}
 
 const small_hall = """
   size 4 2 1.5
@@ -205,5 +207,24 @@ test "a field that's saved in several bands is in order" with scenarios {
 
     field = read_file_bytes("out/field.npy") else panic("the field wasn't saved")
     expect field[128..].load_le32s(bits => bits) == expected.map(pressure => pressure.bits())
+  })
+}
+
+const result_names: List<Text> = ["arrivals.csv", "field.npy", "pressure.csv"]
+
+fn results_in(folder: Str) -> List<List<u8>?> {
+  result_names.map(name => read_file_bytes("{folder}/{name}"))
+}
+
+test "a disk that fills up while the field is saved leaves the last run's results" with scenarios {
+  with_tool(() => {
+    expect run_command("hall out -n 3").exit_code == 0
+    last = results_in("out")
+
+    // That's room for both tables, and not for the field.
+    main_host().edit_disk(disk => { disk.free_bytes = 2000 })
+    ran = run_command("hall out -n 5")
+    expect ran.exit_code == 3 and ran.stderr.contains("field.npy")
+    expect results_in("out") == last
   })
 }
