@@ -1,6 +1,7 @@
 // These tests run the real main on a simulated machine.
+import io
 import server/scenarios {
-  CommandResult, main_host, read_file, read_file_bytes, run_command, write_file,
+  CommandResult, main_host, read_file, read_file_bytes, run_command, start_command, write_file,
 }
 
 const small_hall = """
@@ -227,4 +228,49 @@ test "a disk that fills up while the field is saved leaves the last run's result
     expect ran.exit_code == 3 and ran.stderr.contains("field.npy")
     expect results_in("out") == last
   })
+}
+
+// `out` must hold all of one run's results and nothing else. Each run is named by its own folder.
+fn check_out_is_one_of(runs: [Str]) {
+  expect runs.any(run => results_in(run) == results_in("out"))
+  expect main_host().run_function(() => io.list_names("out")) == result_names
+}
+
+// The run with 3 steps is saved in `last` and `out`, and the one with 5 in `next`.
+fn with_earlier_results(scene: fn()) {
+  with_tool(() => {
+    for command in ["hall last -n 3", "hall out -n 3", "hall next -n 5"] {
+      expect run_command(command).exit_code == 0
+    }
+
+    scene()
+  })
+}
+
+test "however little room there is, all the results are replaced or none" with scenarios {
+  room = 150 * each(0..30)
+  with_earlier_results(() => {
+    main_host().edit_disk(disk => { disk.free_bytes = room })
+    ran = run_command("hall out -n 5")
+    needed = results_in("next").sum(file => file?.size else 0)
+    check_out_is_one_of([if room < needed { "last" } else { "next" }])
+    expect ran.exit_code == if room < needed { 3 } else { 0 }
+  })
+}
+
+test "whenever a signal comes, all the results are replaced or none" with scenarios {
+  (delay, division) = (50ms * each(1..30), each("", "--plain"))
+  with_earlier_results(() => {
+    main_host().set_disk_fault(:slow(100ms))
+    running = start_command("hall out -n 5 {division}")
+    scenarios.wait(delay)
+    running.signal(:term)
+    exit_code = running.wait_for_exit(10s)
+    expect exit_code == 0 or exit_code == 143
+    check_out_is_one_of(if exit_code == 0 { ["next"] } else { ["last", "next"] })
+  })
+}
+
+test "two runs that save to one folder don't mix their results" with scenarios {
+  with_tool(() => scenarios.check_concurrent("hall out -n 3", "hall out -n 5"))
 }
