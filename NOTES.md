@@ -26,8 +26,12 @@
 - The air absorbs 0.001% of a wave's pressure in each cell, and the hall leaks very slightly, so even
   a rigid hall falls silent in the end. A pressure under 10⁻²⁰ Pa is stored as 0.
 - Lengths and the speed go up to 1,000,000, and the rate up to 2,000,000,000.
-- Each result file is replaced whole, but a run that fails may have replaced only some of the three.
-- A run that's stopped by Ctrl-C, SIGTERM or SIGHUP leaves no temporary file, and replaces no file that
-  it hadn't finished. One that's killed, or takes over 5 seconds to stop, may leave a hidden one.
+- The three result files are replaced together, once all are written, so the disk needs room for the
+  old and the new. Of two runs that share a folder, the last to finish wins. Only a kill, a power cut
+  or a disk error during the three renames can leave a mix of two runs. So can two runs that finish at
+  once on a disk that has no locks.
+- A result file can't be a symbolic link, though the folder can.
+- A run that's stopped by Ctrl-C, SIGTERM or SIGHUP leaves no temporary file. One that's killed, or
+  takes over 5 seconds to stop, may leave hidden ones, which the next run in that folder removes.
 - The memory estimate counts 8 bytes for each seat and step, though samples are usually saved as they
   come. So a mistyped `--steps` is refused, and doesn't fill the disk.

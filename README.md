@@ -15,7 +15,7 @@ sound at 1 m:
     mid-stalls       56.6 ms -26.3 dB    85.2 ms -26.6 dB   112.9 ms -28.8 dB
     ...
 
-It saves three files in the folder, replacing any of the same names:
+It saves three files in the folder. Once all are written, they replace any of the same names:
 
 | File | Holds |
 |-|-|
@@ -133,6 +133,7 @@ slip there stops the run.
   agree doesn't show that those are right.
 - Reading the description, passing the samples on to be picked from, and writing the files.
   slow/every_float.stet checks the digits of every pressure between -1 and 1.
+- A full disk, a signal or a second run doesn't leave a folder with a mix of two runs' results.
 - A signal leaves no temporary file, with any of the solvers.
 
 src/wave.stet has the formula that every solver is proved to follow, and src/proofs/ has the lemmas.

@@ -3,7 +3,6 @@
 // Reads a hall description, simulates a pulse from its stage, and saves what each seat hears.
 import cli
 import cores
-import file_changes
 import io
 import sockets
 import system
@@ -14,7 +13,8 @@ import ./footprint
 import ./hall { Hall }
 import ./hall_file
 import ./planning { Depth, Division, SlabPlan, Threads }
-import ./report
+import ./report { SeatArrivals }
+import ./results
 import ./simulation { Problem }
 import ./slab { Setup }
 import ./slabs { Meeting }
@@ -68,24 +68,14 @@ fn check_memory(bytes_needed: F64) {
   }
 }
 
-type ResultPaths { pressure: Path, arrivals: Path, field: Path }
-
 // This comes before the simulation, so that a long run isn't lost to a mistyped folder.
-fn prepare_folder(out: Path, hall_path: Path) -> ResultPaths {
-  paths = ResultPaths {
-    pressure: "{out}/pressure.csv",
-    arrivals: "{out}/arrivals.csv",
-    field: "{out}/field.npy",
-  }
-
+fn prepare_folder(out: Path, hall_path: Path) {
   io.make_folders(out)
-  for path in [paths.pressure, paths.arrivals, paths.field] {
-    if io.is_same_file(path, hall_path) {
+  for name in results.names {
+    if io.is_same_file("{out}/{name}", hall_path) {
       fail Failure.unusable_path("the results would overwrite the hall description")
     }
   }
-
-  paths
 }
 
 fn choose_division(options: Options, room: Hall) -> Division {
@@ -95,16 +85,14 @@ fn choose_division(options: Options, room: Hall) -> Division {
 }
 
 // Runs the solver, saving the pressures as they come.
-fn write_results<S: Solver>(options: Options, room: Hall, edit solver: S, paths: ResultPaths) {
+fn write_results<S: Solver>(options: Options, room: Hall, edit solver: S) {
   var listener = report.new_listener(room, options.steps, options.arrivals)
-  file_changes.save_by_writer(paths.pressure, (edit out) => {
-    report.write_pressures(room, options.steps, edit solver, edit listener, edit out)
-  })
-
-  heard = report.list_arrivals(room, listener)
-  io.save(paths.arrivals, report.arrivals_csv(heard))
-  file_changes.save_by_writer(paths.field, (edit out) => {
-    report.write_field(room.region, solver, edit out)
+  var heard = List<SeatArrivals>()
+  results.replace_all(options.out.path(), (edit pressure, edit arrivals, edit field) => {
+    report.write_pressures(room, options.steps, edit solver, edit listener, edit pressure)
+    heard = report.list_arrivals(room, listener)
+    arrivals.add(report.arrivals_csv(heard))
+    report.write_field(room.region, solver, edit field)
   })
 
   io.with_stdout(add => add(report.summary(heard)))
@@ -125,41 +113,41 @@ fn stop_cleanly_at_signal<E>(work: fn() fails E) {
 const cells_for_huge_pages = 8_000_000
 
 // pressure.csv is being written for the whole run.
-fn simulate_in_slabs(options: Options, room: Hall, plan: SlabPlan, paths: ResultPaths) {
+fn simulate_in_slabs(options: Options, room: Hall, plan: SlabPlan) {
   proved require plan.fits(room.region)
 
   if room.region.volume() >= cells_for_huge_pages { cores.use_huge_pages() }
   setup = Setup(room, options.steps, plan)
   with Meeting = Exchange(setup) {
     stop_cleanly_at_signal(() => {
-      slabs.solve(setup, (take solver) => write_results(options, room, edit solver, paths))
+      slabs.solve(setup, (take solver) => write_results(options, room, edit solver))
     })
   }
 }
 
-fn simulate_hall(options: Options, room: Hall, division: Division, paths: ResultPaths) {
+fn simulate_hall(options: Options, room: Hall, division: Division) {
   proved require if division is :slabs(plan) { plan.fits(room.region) }
 
   // The other two solvers write nothing, so a signal may end them at once.
   solution = match division {
-    :slabs(plan) => return simulate_in_slabs(options, room, plan, paths)
+    :slabs(plan) => return simulate_in_slabs(options, room, plan)
     :tiles(plan) => tiled.solve(Problem(room, options.steps), plan)
     :plain => sweep.solve(Problem(room, options.steps))
   }
 
   var replay = Replay { region: room.region, solution }
-  stop_cleanly_at_signal(() => write_results(options, room, edit replay, paths))
+  stop_cleanly_at_signal(() => write_results(options, room, edit replay))
 }
 
 fn run(options: Options) {
   room = read_hall(options.hall)
   division = choose_division(options, room)
   check_memory(footprint.bytes_needed(room, options.steps, division))
-  paths = prepare_folder(options.out.path(), options.hall.path()) catch io.Error(e) {
+  prepare_folder(options.out.path(), options.hall.path()) catch io.Error(e) {
     fail Failure.unusable_path("{e}")
   }
 
-  simulate_hall(options, room, division, paths) catch e {
+  simulate_hall(options, room, division) catch e {
     fail Failure.write_failed("the results are incomplete: {e}")
   }
 }

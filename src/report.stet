@@ -1,10 +1,10 @@
 // Writes a solution in the formats that README.md describes.
-import file_changes { Writer }
 import tasks
 import unicode
 import ./arrivals { Listener }
 import ./digits
 import ./hall { Hall }
+import ./results { Draft }
 import ./simulation
 import ./solver { Solver }
 import ./space { Region }
@@ -33,7 +33,7 @@ pub fn write_pressures<S: Solver>(
   steps: Size,
   edit solver: S,
   edit listener: Listener,
-  edit out: Writer,
+  edit out: Draft,
 ) {
   out.add("step,time_ms,{room.seats.map(seat => seat.name).join(",")}\n")
 
@@ -110,7 +110,7 @@ pub fn summary(seats: [SeatArrivals]) -> Text {
 const cells_per_band = 1 << 17
 
 // NumPy's .npy format, version 1.0, whose header is padded to a multiple of 64 bytes.
-pub fn write_field<S: Solver>(region: Region, solver: S, edit out: Writer) {
+pub fn write_field<S: Solver>(region: Region, solver: S, edit out: Draft) {
   shape = "({region.z.size()}, {region.y.size()}, {region.x.size()})"
   header = "\{'descr': '<f4', 'fortran_order': False, 'shape': {shape}}".pad_end(117) + "\n"
   out.add([0x93])

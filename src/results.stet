@@ -1,0 +1,89 @@
+// Replaces a folder's three result files together. They're written as hidden drafts, and none gets
+// its name until all are on the disk, so that the folder doesn't end up with a mix of two runs.
+import file_changes { PendingFile, SaveOptions }
+import io
+import system { Disk, FsError }
+import tasks
+
+const pressure_name = "pressure.csv"
+const arrivals_name = "arrivals.csv"
+const field_name = "field.npy"
+pub const names: List<Text> = [pressure_name, arrivals_name, field_name]
+
+const buffer_size = 1 << 18
+
+// A result file that doesn't have its name yet.
+pub type Draft { path: Text, pending: PendingFile, written: Size = 0, buffer: List<u8> = [] }
+
+fn Draft.error(self, reason: FsError) -> io.Error { io.Error { path: @path, reason } }
+
+pub fn Draft.add(edit self, bytes: [u8]) {
+  if @buffer.size + bytes.size > buffer_size { @flush() }
+  if bytes.size > buffer_size { @write(bytes) } else { @buffer.extend(bytes) }
+}
+
+fn Draft.write(edit self, bytes: [u8]) {
+  if tasks.is_canceled() { fail @error(:canceled) }
+  @pending.file.write_at(@written, bytes) catch reason { fail @error(reason) }
+  @written += bytes.size
+}
+
+fn Draft.flush(edit self) {
+  var bytes = replace(edit @buffer, [])
+  @write(bytes)
+  bytes.clear()
+  @buffer = bytes
+}
+
+// A large file can take longer to sync than a signal allows, so this is a wait that can be
+// canceled.
+fn Draft.sync(edit self) {
+  @flush()
+  match Disk.sync_yielding(@pending.file, false) {
+    :done => {}
+    :failed(reason) => fail @error(reason)
+    :canceled => fail @error(:canceled)
+    :timed_out | :malformed => fail @error(:other)
+  }
+}
+
+// The draft is removed unless `f` commits it.
+fn with_draft<E>(folder: io.Folder, name: Str, f: fn(edit Draft) fails E | io.Error) {
+  file_changes.with_uncommitted_file_in(folder, name, SaveOptions { mode: 0o666 }, pending => {
+    var draft = Draft { path: folder.name_of(name), pending }
+    f(edit draft)
+  })
+}
+
+// Calls `f` with drafts of the pressures, the arrivals and the field.
+fn with_drafts<E>(folder: io.Folder, f: fn(edit Draft, edit Draft, edit Draft) fails E | io.Error) {
+  with_draft(folder, pressure_name, (edit pressure) => {
+    with_draft(folder, arrivals_name, (edit arrivals) => {
+      with_draft(folder, field_name, (edit field) => f(edit pressure, edit arrivals, edit field))
+    })
+  })
+}
+
+// Waits for any other run that's naming its drafts. Returns none on a disk that has no locks.
+fn take_turn(folder: io.Folder) -> io.Lock? {
+  folder.lock() catch io.Error { reason: :unsupported, .. } { none }
+}
+
+// `fill` writes the pressures, the arrivals and the field. If it fails, nothing is replaced.
+pub fn replace_all<E>(out: Path, fill: fn(edit Draft, edit Draft, edit Draft) fails E | io.Error) {
+  folder = io.Folder.open_to_edit(out)
+  with_drafts(folder, (edit pressure, edit arrivals, edit field) => {
+    fill(edit pressure, edit arrivals, edit field)
+    pressure.sync()
+    arrivals.sync()
+    field.sync()
+
+    // A signal mustn't come between these.
+    _lock = take_turn(folder)
+    tasks.uncanceled(forever, () => {
+      pressure.pending.commit()
+      arrivals.pending.commit()
+      field.pending.commit()
+    })
+  })
+}
