@@ -1,4 +1,5 @@
 // These tests run the real main on a simulated machine.
+import file_details
 import io
 import server/scenarios {
   CommandResult, main_host, read_file, read_file_bytes, run_command, start_command, write_file,
@@ -273,4 +274,13 @@ test "whenever a signal comes, all the results are replaced or none" with scenar
 
 test "two runs that save to one folder don't mix their results" with scenarios {
   with_tool(() => scenarios.check_concurrent("hall out -n 3", "hall out -n 5"))
+}
+
+test "a folder that can't be written is a wrong path" with scenarios {
+  with_tool(() => {
+    write_file("out/notes", "")
+    main_host().run_function(() => file_details.chmod("out", 0o555))
+    stderr = "hall-echo: \"out/pressure.csv\": access is denied\n"
+    expect run_command("hall out -n 3 --plain") == CommandResult { exit_code: 2, stderr }
+  })
 }
