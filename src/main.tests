@@ -284,3 +284,29 @@ test "a folder that can't be written is a wrong path" with scenarios {
     expect run_command("hall out -n 3 --plain") == CommandResult { exit_code: 2, stderr }
   })
 }
+
+type Obstacle = folder | read_only_file | link | dangling_link
+
+// These runs would take minutes, so they only pass if they're refused at the start.
+test "whatever is in a result's way is found before the simulation" with scenarios {
+  (obstacle, name) = (each(Obstacle.all), each(result_names))
+  division = each("", "--plain", "--tile 5x3x2")
+  with_tool(() => {
+    write_file("out/notes", "mine")
+    path: Path = "out/{name}"
+    main_host().run_function(() => match obstacle {
+      :folder => io.make_folders(path)
+      :read_only_file => {
+        io.save(path, "")
+        file_details.chmod(path, 0o444)
+      }
+      :link => file_details.make_symlink("notes", path)
+      :dangling_link => file_details.make_symlink("other", path)
+    })
+
+    ran = run_command("hall out -n 20000000 {division}")
+    expect ran.exit_code == 2 and ran.stderr.contains("out/{name}")
+    expect main_host().run_function(() => io.list_names("out")) == [name, "notes"].sorted()
+    expect saved("out/notes") == "mine"
+  })
+}
