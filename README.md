@@ -39,7 +39,8 @@ To see that the division makes no difference:
     diff -r tmp/plain tmp/tiled
 
 It exits with 1 if the hall is refused or the run can't fit in memory, with 2 for a wrong command
-line or path, and with 3 if some results couldn't be written.
+line or a path that can't be used, and with 3 if writing the results fails, as on a full disk. The
+folder is tried before the simulation starts.
 
 ## Describing a hall
 Lines may come in any order, and `#` starts a comment. Lengths are in meters, to the millimeter. x

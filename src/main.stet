@@ -68,7 +68,7 @@ fn check_memory(bytes_needed: F64) {
   }
 }
 
-// This comes before the simulation, so that a long run isn't lost to a mistyped folder.
+// This comes before the simulation, so that a long run isn't lost to a folder that can't be used.
 fn prepare_folder(out: Path, hall_path: Path) {
   io.make_folders(out)
   for name in results.names {
@@ -76,6 +76,8 @@ fn prepare_folder(out: Path, hall_path: Path) {
       fail Failure.unusable_path("the results would overwrite the hall description")
     }
   }
+
+  stop_cleanly_at_signal(() => results.check_writable(out))
 }
 
 fn choose_division(options: Options, room: Hall) -> Division {

@@ -131,7 +131,7 @@ test "the results never overwrite the hall description" with scenarios {
 
 test "results that can't be saved exit with 3" with scenarios {
   with_tool(() => {
-    write_file("out/field.npy/in-the-way", "")
+    main_host().edit_disk(disk => { disk.free_bytes = 0 })
     ran = run_command("hall out -n 1")
     expect ran.exit_code == 3 and ran.stderr.contains("the results are incomplete")
   })
@@ -194,8 +194,10 @@ test "slabs that run at the same time save what --plain does, in any order" with
 
 test "the other slabs stop if the pressures can't be saved" with scenarios {
   with_three_cores(() => {
-    write_file("out/pressure.csv/in-the-way", "")
-    ran = run_command("hall out -n 14 --depth 3")
+    // With this many seats, the first write comes early in the run.
+    write_file("crowded", slab_hall + List.filled_by(2000, n => "seat s{n} 17 3 2\n").join(""))
+    main_host().edit_disk(disk => { disk.free_bytes = 0 })
+    ran = run_command("crowded out -n 100 --depth 3")
     expect ran.exit_code == 3 and ran.stderr.contains("the results are incomplete")
   })
 }

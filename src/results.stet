@@ -64,6 +64,11 @@ fn with_drafts<E>(folder: io.Folder, f: fn(edit Draft, edit Draft, edit Draft) f
   })
 }
 
+// Fails as `replace_all` would if the folder can't take the results, and changes nothing.
+pub fn check_writable(out: Path) {
+  with_drafts(io.Folder.open_to_edit(out), (edit _pressure, edit _arrivals, edit _field) => {})
+}
+
 // Waits for any other run that's naming its drafts. Returns none on a disk that has no locks.
 fn take_turn(folder: io.Folder) -> io.Lock? {
   folder.lock() catch io.Error { reason: :unsupported, .. } { none }

@@ -6,9 +6,10 @@ shoebox="$(dirname "$0")/../halls/shoebox.hall"
 "$PROGRAM" "$shoebox" out --steps 10 > /dev/null
 cp -R out expected
 
+# The empty ones that try the folder at the start don't count.
 wait_for_temporary_file() {
   tries=0
-  while [ "$(ls -A out | wc -l)" -eq 3 ]; do
+  until [ -s out/.pressure.csv.* ]; do
     test "$tries" -lt 6000
     sleep 0.01
     tries=$((tries + 1))
