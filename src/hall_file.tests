@@ -110,3 +110,9 @@ test "whatever the numbers, a hall is refused or has its seats and source inside
   expect parsed.region.has(parsed.source)
   expect parsed.seats.all(seat => parsed.region.has(seat.cell))
 }
+
+test "a comment ends at a lone carriage return" {
+  parsed = parse(smallest + "# From a spreadsheet\rseat B 1 1 1\rwall back 1\r")
+  expect parsed.seats.map(seat => seat.name) == ["A1", "B"]
+  expect parsed.walls[Int(Wall.back)] == 1.0
+}
