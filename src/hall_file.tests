@@ -116,3 +116,25 @@ test "a comment ends at a lone carriage return" {
   expect parsed.seats.map(seat => seat.name) == ["A1", "B"]
   expect parsed.walls[Int(Wall.back)] == 1.0
 }
+
+type LineEnd = lf | cr_lf | cr
+
+test "line ends and comments change neither the hall nor a refusal's line" (
+  ends: [(LineEnd, Bool); 12],
+) {
+  var text = ""
+  for at, row in full.lines() {
+    (end, has_comment) = ends[at]
+
+    // The space keeps a blank line's LF from joining a CR before it.
+    text.add(if has_comment { "{row}# seat X 1 1 1" } else { "{row} " })
+    text.add(match end {
+      :lf => "\n"
+      :cr_lf => "\r\n"
+      :cr => "\r"
+    })
+  }
+
+  expect parse(text) == parse(full)
+  expect refusal_of(text + "door 1") == "13: unknown keyword door"
+}
