@@ -25,6 +25,7 @@
 - A seat with no arrivals has no rows in arrivals.csv, and the summary says "no arrivals".
 - The air absorbs 0.001% of a wave's pressure in each cell, and the hall leaks very slightly, so even
   a rigid hall falls silent in the end. A pressure under 10⁻²⁰ Pa is stored as 0.
+- A description is UTF-8, and its lines may end in LF, CR LF or CR.
 - Lengths and the speed go up to 1,000,000, and the rate up to 2,000,000,000.
 - The three result files are replaced together, once all are written, so the disk needs room for the
   old and the new. Of two runs that share a folder, the last to finish wins. Only a kill, a power cut

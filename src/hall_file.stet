@@ -57,7 +57,10 @@ type Description { lines: List<Line> }
 
 fn Description.read(text: Str) -> Description {
   var description = Description { lines: [] }
-  for index, row in text.trim_prefix("\u{feff}").lines() {
+
+  // A lone CR ends a line too, or a comment would hide the lines after it.
+  rows = text.trim_prefix("\u{feff}").replace("\r\n", "\n").replace("\r", "\n")
+  for index, row in rows.lines() {
     (content, _) = row.cut('#')
     words = content.words().list()
     first = words.first() else continue
