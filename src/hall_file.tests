@@ -138,3 +138,9 @@ test "line ends and comments change neither the hall nor a refusal's line" (
   expect parse(text) == parse(full)
   expect refusal_of(text + "door 1") == "13: unknown keyword door"
 }
+
+test "a seat can't take the name of one of pressure.csv's own columns" {
+  name = each("step", "time_ms")
+  expect refusal_of(smallest + "seat {name} 1 1 1")
+    == "5: a seat can't be named {name}, which is a column of pressure.csv"
+}
