@@ -312,3 +312,14 @@ test "whatever is in a result's way is found before the simulation" with scenari
     expect saved("out/notes") == "mine"
   })
 }
+
+test "no seat's column can be mistaken for another" with scenarios {
+  with_tool(() => {
+    expect run_command("hall out -n 1").exit_code == 0
+    for column in saved("out/pressure.csv").lines()[0].split(',') {
+      write_file("clash", small_hall + "seat {column} 1 1 1")
+      ran = run_command("clash out -n 1")
+      expect ran.exit_code == 1 and ran.stderr.starts_with("hall-echo: clash:7: ")
+    }
+  })
+}
