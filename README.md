@@ -51,7 +51,7 @@ runs from the front wall to the back, y from left to right, and z up from the fl
 | `size LENGTH WIDTH HEIGHT` | Required. It's rounded to whole cells. |
 | `cell METERS` | Required. The side of a cell. Halving it doubles the pitch that the grid can carry. |
 | `source X Y Z` | Required. Where the pulse starts. |
-| `seat NAME X Y Z` | One or more. A name has letters, digits, `_`, `.` and `-`. |
+| `seat NAME X Y Z` | One or more. A name has letters, digits, `_`, `.` and `-`. It can't start with `-`, or be `step` or `time_ms`. |
 | `wall SIDE ABSORPTION` | SIDE is `front`, `back`, `left`, `right`, `floor` or `ceiling`. A wall with no line is rigid. |
 | `block X1 Y1 Z1 X2 Y2 Z2 ABSORPTION` | A solid box between two corners. It fills the cells whose centers it covers, and a later block wins. |
 | `speed METERS_PER_SECOND` | The speed of sound, 343 by default. |

@@ -27,6 +27,9 @@ fn put_pressures(edit text: [u8], pressures: [F32]) -> Size {
 
 pub data Canceled {}
 
+// The columns of pressure.csv that come before the seats'.
+pub const leading_columns: List<Text> = ["step", "time_ms"]
+
 // Runs the solver to its last step, and passes each step's samples to the file and the listener.
 pub fn write_pressures<S: Solver>(
   room: Hall,
@@ -35,7 +38,7 @@ pub fn write_pressures<S: Solver>(
   edit listener: Listener,
   edit out: Draft,
 ) {
-  out.add("step,time_ms,{room.seats.map(seat => seat.name).join(",")}\n")
+  out.add("{leading_columns.join(",")},{room.seats.map(seat => seat.name).join(",")}\n")
 
   seats = room.seats.size
   var text = List.filled(seats * (1 + digits.room), u8(0)), samples = List<F32>(), sample = 0
