@@ -42,3 +42,8 @@ test "a slab is thick enough to give both of its neighbors their halos" (
     expect depth is none or depth == plan.depth
   }
 }
+
+test "more threads than cores don't cut the sample hall into slivers" {
+  expect divide(Region.of_size(160, 96, 68), none, 50, 256, 4) is :tiles(plan)
+    and plan.tile == TileSize { x: 160, y: 48, z: 34 }
+}
