@@ -47,3 +47,17 @@ test "more threads than cores don't cut the sample hall into slivers" {
   expect divide(Region.of_size(160, 96, 68), none, 50, 256, 4) is :tiles(plan)
     and plan.tile == TileSize { x: 160, y: 48, z: 34 }
 }
+
+test "threads beyond the cores don't change how the hall is cut" (
+  size: [Length; 3],
+  depth: Depth?,
+  cores: Few,
+  extra: Few,
+) {
+  hall = Region.of_size(size[0], size[1], size[2])
+  found = divide(hall, none, depth, cores + extra, cores)
+  match divide(hall, none, depth, cores, cores) {
+    :tiles(expected) => { expect found is :tiles(plan) and plan.tile == expected.tile }
+    expected => { expect found == expected }
+  }
+}
