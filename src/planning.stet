@@ -148,14 +148,13 @@ pub fn divide(
     :plain => false
   }
 
-  // Slabs all run at once, so each needs a core.
-  if tile is none and choose_slabs(region, depth, min(threads, cores)) is some(plan) {
-    return :slabs(plan)
-  }
+  // Each slab needs a core, and a cut for a thread that has none would only add a halo.
+  running = min(threads, cores)
+  if tile is none and choose_slabs(region, depth, running) is some(plan) { return :slabs(plan) }
 
   tile_depth = depth else usual_depth
   :tiles(Plan {
-    tile: tile else choose_tile(region, tile_depth, threads),
+    tile: tile else choose_tile(region, tile_depth, running),
     depth: tile_depth,
     threads,
   })
