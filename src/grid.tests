@@ -54,3 +54,17 @@ test "the leak leaves the shortest wave stable, even at the very limit" {
   text = "size 0.002 0.002 0.002\ncell 0.001\nspeed 10.864\nrate 18817\nsource 0 0 0\nseat A 0 0 0"
   expect F64(Grid(hall_file.parse(text)).coupling) * (12.0 + F64(leak)) < 4.0
 }
+
+test "a curved ceiling of many blocks is quick to lay out" {
+  var text = "size 200 300 200\ncell 1\nsource 0 0 0\nseat A 1 1 1\n"
+  for x in 0..200 {
+    for y in 0..300 {
+      z = 199 - ((x - 100).pow(2) + (y - 150).pow(2)) / 2000
+      text.add("block {x} {y} {z} {x + 1} {y + 1} 200 0.1\n")
+    }
+  }
+
+  room = hall_file.parse(text)
+  grid = Grid(room)
+  for z in 180..200 { check_cell(room, grid, Cell { x: 7, y: 31, z }) }
+}
