@@ -1,4 +1,5 @@
 import ./any_hall
+import ./hall_file
 import ./grid { Grid }
 import ./hall_file
 
@@ -30,4 +31,24 @@ test "a row is only solid if blocks fill all of it" {
   folded = FoldedGrid(hall_file.parse("size 3 3 2\ncell 1\nsource 2 0 0\nseat A 2 0 0\n{blocks}"))
   expect folded.row_starts_at(0).map(start => start == solid_row) == [false, false]
   expect folded.row_starts_at(1).map(start => start == solid_row) == [true, false]
+}
+
+// A layout whose work is rows times blocks can't finish this within a test's limit.
+test "both grids are quick to lay out, whichever side of the hall is curved" {
+  axis = each(0, 1, 2)
+  var text = "size 240 240 240\ncell 1\nsource 0 0 0\nseat A 1 1 1\n"
+  for u in 0..240 {
+    for v in 0..240 {
+      var near: List<Int> = [u, v], far: List<Int> = [u + 1, v + 1]
+      near.insert(axis, 239 - ((u - 120).pow(2) + (v - 120).pow(2)) / 4000)
+      far.insert(axis, 240)
+      text.add("block {(near + far).map(at => "{at}").join(" ")} 0.1\n")
+    }
+  }
+
+  room = hall_file.parse(text)
+  (plain, folded) = (Grid(room), FoldedGrid(room))
+  for at in 0..240 {
+    expect folded.gain(at, at, at) == plain.gains[plain.row_start(at, at) + at]
+  }
 }
