@@ -1,5 +1,4 @@
 import ./any_hall
-import ./hall_file
 import ./grid { Grid }
 import ./hall_file
 

@@ -6,11 +6,12 @@ import ./space { Region }
 import ./tiling { Cuts, Tiling }
 import ./window { Layout }
 
-const bytes_per_cell = 8.0             // Two moments, in 32 bits each.
-const bytes_per_sample = 8.0           // A growing list may have twice the room that it needs.
-const bytes_per_tile = 300.0           // Two patches and a list of seats, without their contents.
-const bytes_per_row = 16.0             // Where the row's kind is stored, in a growing list.
-const bytes_per_cell_in_a_row = 100.0  // The five rows of admittances that make a kind of row.
+const bytes_per_cell = 8.0              // Two moments, in 32 bits each.
+const bytes_per_sample = 8.0            // A growing list may have twice the room that it needs.
+const bytes_per_tile = 300.0            // Two patches and a list of seats, without their contents.
+const bytes_per_row = 16.0              // Where the row's kind is stored, in a growing list.
+const bytes_per_cell_in_a_row = 100.0   // The five rows of admittances that make a kind of row.
+const bytes_per_row_in_a_level = 400.0  // The lists of the solids that cross it, at a few heights.
 
 fn side_with_halos(cuts: Cuts, depth: Int) -> Int { min(cuts.side + 2 * depth, cuts.length) }
 
@@ -36,6 +37,7 @@ pub fn bytes_needed(room: Hall, steps: Int, division: Division) -> F64 {
   plain = bytes_per_cell * F64(region.volume())
     + bytes_per_row * F64(region.y.size() * region.z.size())
     + bytes_per_cell_in_a_row * F64(region.x.size())
+    + bytes_per_row_in_a_level * F64(region.y.size())
 
   samples + match division {
     :plain => plain

@@ -67,20 +67,28 @@ pub fn Grid.new(room: Hall) -> Grid {
   }
 
   // A row is decided by which solids cross it and the four rows around it.
-  var known = Map<List<List<Int>>, Int>()
+  var known = Map<List<List<Int>>, Int>(), levels = Levels(solids, region.y.end, 0)
   for row in 0..region.y.end * region.z.end {
     invariant grid.region == region, identical(grid.coupling, room.scale.coupling())
     invariant grid.open_faces.size == grid.gains.size,
       grid.gains.size % lanes == 0,
       grid.row_starts.size == row
+    invariant levels.are_of(solids, region.y.end)
     invariant every kind, start in known { grid.has_kind(solids, start, kind) }
     invariant every done, start in grid.row_starts {
       grid.has_row_of(solids, start, done % region.y.end, done / region.y.end)
     }
 
     (y, z) = (row % region.y.end, row / region.y.end)
-    rows = [(y, z), (y - 1, z), (y + 1, z), (y, z - 1), (y, z + 1)]
-    crossings = rows.map(((row_y, row_z)) => solids_crossing(solids, row_y, row_z))
+    if levels.z != z { levels = Levels(solids, region.y.end, z) }
+    crossings: List<List<Int>> = [
+      levels.here[y + 1],
+      levels.here[y],
+      levels.here[y + 2],
+      levels.below[y + 1],
+      levels.above[y + 1],
+    ]
+
     if not known.has(crossings) {
       known[crossings] = grid.gains.size
       grid.add_row(solids, crossings)
@@ -131,21 +139,43 @@ fn wall_blocks(room: Hall) -> List<Block> {
   List.filled_by(6, wall => Block { region: slabs[wall], absorption: room.walls[wall] })
 }
 
-fn solids_crossing(solids: [Block], y: Int, z: Int) -> List<Int> {
-  claim every x: Int {
-    identical(along(solids, result, x), material(solids, x, y, z))
-  }
+// For each row at height `z`, from y = -1 to y = width, the solids that cross it. A curved surface
+// takes thousands of blocks, so each is handed to its rows, and no row searches them all.
+fn solids_crossing(solids: [Block], width: Int, z: Int) -> List<List<Int>> {
+  require width >= 0
+  claim is_level(solids, width, result, z)
 
-  var crossing = List<Int>()
+  var level = List.filled(width + 2, List<Int>())
   for index, solid in solids {
-    invariant every x: Int {
-      identical(along(solids, crossing, x), material(solids[..index], x, y, z))
-    }
+    invariant level.size == width + 2
+    invariant every at, crossing in level { is_crossing(solids, index, crossing, at - 1, z) }
 
-    if solid.region.y.has(y) and solid.region.z.has(z) { crossing.push(index) }
+    if not solid.region.z.has(z) { continue }
+    for y in solid.region.y.start..solid.region.y.end {
+      invariant level.size == width + 2
+      invariant every at, crossing in level {
+        is_crossing(solids, if at - 1 < y { index + 1 } else { index }, crossing, at - 1, z)
+      }
+
+      level[y + 1].push(index)
+    }
   }
 
-  crossing
+  level
+}
+
+// The solids that cross the rows at height `z`, and those just below and above them.
+data Levels { z: Int, below: List<List<Int>>, here: List<List<Int>>, above: List<List<Int>> }
+
+fn Levels.new(solids: [Block], width: Int, z: Int) -> Levels {
+  claim result.z == z, result.are_of(solids, width)
+
+  Levels {
+    z,
+    below: solids_crossing(solids, width, z - 1),
+    here: solids_crossing(solids, width, z),
+    above: solids_crossing(solids, width, z + 1),
+  }
 }
 
 // How readily a surface gives way to pressure: 0 if it's rigid, and 1 if it matches air.

@@ -28,7 +28,7 @@ fn check_cell(room: Hall, grid: Grid, cell: Cell) {
     total += absorption / (1.0 + (1.0 - absorption).sqrt()).powi(2)
   }
 
-  courant = 343.0 / 0.25 / F64(room.scale.rate)
+  courant = 343.0 / room.scale.cell_meters() / F64(room.scale.rate)
   expect grid.open_faces[at] == F32(open_faces) + leak
   expect F64(grid.gains[at]).is_near(2.0 / (2.0 + courant * total), 0.000001)
   expect 0.0 < grid.gains[at] <= 1.0  // A gain above 1 would add energy.

@@ -65,6 +65,24 @@ spec fn along(solids: [Block], crossing: [Int], x: Int) -> Admittance? {
   }
 }
 
+// Whether it lists those of the first `count` solids that cross this row.
+spec fn is_crossing(solids: [Block], count: Int, crossing: [Int], y: Int, z: Int) -> Bool {
+  0 <= count <= solids.size and every x: Int {
+    identical(along(solids, crossing, x), material(solids[..count], x, y, z))
+  }
+}
+
+spec fn is_level(solids: [Block], width: Int, level: [List<Int>], z: Int) -> Bool {
+  level.size == width + 2
+    and every at, crossing in level { is_crossing(solids, solids.size, crossing, at - 1, z) }
+}
+
+spec fn Levels.are_of(self, solids: [Block], width: Int) -> Bool {
+  is_level(solids, width, @below, @z - 1)
+    and is_level(solids, width, @here, @z)
+    and is_level(solids, width, @above, @z + 1)
+}
+
 spec fn surroundings_along(solids: [Block], crossings: [List<Int>], x: Int) -> Surroundings {
   require crossings.size == 5
 
