@@ -2,7 +2,10 @@
 # A run that's stopped by a signal ends by that signal, quietly, and leaves the last results alone.
 set -eu
 
-shoebox="$(dirname "$0")/../halls/shoebox.hall"
+# The extra seats soon give a draft something to hold.
+shoebox=crowded.hall
+cp "$(dirname "$0")/../halls/shoebox.hall" "$shoebox"
+seq -f 'seat s%g 5 11 3' 200 >> "$shoebox"
 "$PROGRAM" "$shoebox" out --steps 10 > /dev/null
 cp -R out expected
 
@@ -38,14 +41,14 @@ check() {
 }
 
 # Slabs save the pressures as they simulate.
-check TERM 143 wait_for_temporary_file "$shoebox" --steps 2000000 -j 1
-check TERM 143 wait_for_temporary_file "$shoebox" --steps 2000000 -j 4
-check INT 130 wait_for_temporary_file "$shoebox" --steps 2000000
-check HUP 129 wait_for_temporary_file "$shoebox" --steps 2000000
+check TERM 143 wait_for_temporary_file "$shoebox" --steps 200000 -j 1
+check TERM 143 wait_for_temporary_file "$shoebox" --steps 200000 -j 4
+check INT 130 wait_for_temporary_file "$shoebox" --steps 200000
+check HUP 129 wait_for_temporary_file "$shoebox" --steps 200000
 
 # The other solvers simulate first.
-check TERM 143 "sleep 0.5" "$shoebox" --steps 2000000 --plain
-check TERM 143 "sleep 0.5" "$shoebox" --steps 2000000 --tile 32x32x32
+check TERM 143 "sleep 0.5" "$shoebox" --steps 200000 --plain
+check TERM 143 "sleep 0.5" "$shoebox" --steps 200000 --tile 32x32x32
 
 # This hall is quick to simulate, and takes over a second to save.
 printf 'size 2 2 2\ncell 1\nsource 0 0 0\nseat A 1 1 1\n' > tiny.hall
