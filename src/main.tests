@@ -278,6 +278,14 @@ test "two runs that save to one folder don't mix their results" with scenarios {
   with_tool(() => scenarios.check_concurrent("hall out -n 3", "hall out -n 5"))
 }
 
+test "results are saved on a disk that has no locks" with scenarios {
+  with_earlier_results(() => {
+    main_host().edit_disk(disk => { disk.has_flock = false })
+    expect run_command("hall out -n 5").exit_code == 0
+    check_out_is_one_of(["next"])
+  })
+}
+
 test "a folder that can't be written is a wrong path" with scenarios {
   with_tool(() => {
     write_file("out/notes", "")

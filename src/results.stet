@@ -83,7 +83,7 @@ pub fn replace_all<E>(out: Path, fill: fn(edit Draft, edit Draft, edit Draft) fa
     arrivals.sync()
     field.sync()
 
-    // A signal mustn't come between these.
+    // Neither another run nor a signal may come between these.
     _lock = take_turn(folder)
     tasks.uncanceled(forever, () => {
       pressure.pending.commit()
