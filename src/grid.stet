@@ -147,18 +147,10 @@ fn solids_crossing(solids: [Block], width: Int, z: Int) -> List<List<Int>> {
 
   var level = List.filled(width + 2, List<Int>())
   for index, solid in solids {
-    invariant level.size == width + 2
     invariant every at, crossing in level { is_crossing(solids, index, crossing, at - 1, z) }
 
     if not solid.region.z.has(z) { continue }
-    for y in solid.region.y.start..solid.region.y.end {
-      invariant level.size == width + 2
-      invariant every at, crossing in level {
-        is_crossing(solids, if at - 1 < y { index + 1 } else { index }, crossing, at - 1, z)
-      }
-
-      level[y + 1].push(index)
-    }
+    for y in solid.region.y.start..solid.region.y.end { level[y + 1].push(index) }
   }
 
   level
