@@ -3,6 +3,14 @@
 ## Open questions about the spec
 - **What counts as one arrival?** The spec doesn't say. Here it's a peak of pressure, of either sign,
   with nothing larger within half a period of the pulse. Echoes that are closer than that merge.
+- **Should a very faint peak be listed?** Here there's no floor, so the grid's ripple can be listed at
+  a time when no echo is due, which falls short of rule 4. A floor would also hide real, faint echoes.
+- **Should a gap that the grid closes be refused?** Here it isn't, so a slot that's narrower than a
+  cell can silently seal off a seat, which falls short of rule 5. Refusing it would also refuse
+  harmless slivers between blocks.
+- **Should the memory estimate count samples that are saved as they come?** Here it counts 8 bytes for
+  each seat and step, to catch a wildly mistyped `--steps`. So it refuses some long runs that would
+  fit, and it doesn't stop all that would fill the disk.
 - **What is "the final field"?** Here it's the pressure in every cell after the last step.
 - **Is a very high step rate unstable?** In exact arithmetic it isn't, but in 32-bit floats a rigid
   hall's pressure then drifts without limit. So a rate above 5 × speed ÷ cell is refused too.
@@ -24,7 +32,7 @@
 - Of two equally strong arrivals, the earlier is preferred.
 - A seat with no arrivals has no rows in arrivals.csv, and the summary says "no arrivals".
 - The air absorbs 0.001% of a wave's pressure in each cell, and the hall leaks very slightly, so even
-  a rigid hall falls silent in the end. A pressure under 10⁻²⁰ Pa is stored as 0.
+  a rigid hall dies away in the end. A pressure under 10⁻²⁰ Pa is stored as 0.
 - A description is UTF-8, and its lines may end in LF, CR LF or CR.
 - Lengths and the speed go up to 1,000,000, and the rate up to 2,000,000,000.
 - The three result files are replaced together, once all are written, so the disk needs room for the
@@ -34,5 +42,6 @@
 - A result file can't be a symbolic link, though the folder can.
 - A run that's stopped by Ctrl-C, SIGTERM or SIGHUP leaves no temporary file. One that's killed, or
   takes over 5 seconds to stop, may leave hidden ones, which the next run in that folder removes.
-- The memory estimate counts 8 bytes for each seat and step, though samples are usually saved as they
-  come. So a mistyped `--steps` is refused, and doesn't fill the disk.
+  Slabs only stop between rounds, which can take that long in a huge hall with a large `--depth`.
+- The memory estimate leaves out the tables for a hall's surfaces. With thousands of blocks that are
+  each only a few cells wide, a run can take 40% more than it says.

@@ -62,13 +62,22 @@ Absorption is the share of a head-on wave's energy that a surface takes, from 0 
 Published tables usually average over all angles, which gives a higher number for the same surface.
 
 A rate that's too low, a rate above 5 × speed ÷ cell, and a negative absorption are refused as
-unstable. Anything that the grid would lose is refused too, such as a block too thin to fill a cell,
-or a seat inside a block.
+unstable. So that nothing is lost, a block too thin to fill a cell is refused too, and so is a seat or
+a source in a cell that a block fills.
+
+A block's faces move to the nearest edge of a cell. So a gap between solids that's narrower than a
+cell may close, with no warning, and a seat that's just inside a block may end up in the air.
 
 ## How it works
 The scheme is the 7-point leapfrog in 32-bit floats, with locally reacting walls. The pulse is a
 Ricker wavelet. The source and the seats sit at the centers of their cells. As on any such grid,
-higher pitches travel a little slowly, so a distant arrival can be a millisecond or two late.
+higher pitches travel a little slowly. With the default pulse and 25 cm cells, an arrival from 40 m
+away can be a millisecond or two late and 1.5 dB low. With the highest pulse it can be 6 ms late and
+7 dB low, and one echo can be listed as several.
+
+Any peak counts as an arrival, however faint. If a seat has heard fewer echoes than `--arrivals` asks
+for, the rest can be the grid's own ripple, which is about 120 dB below the direct sound with the
+default pulse, and about 40 dB below with the highest.
 
 In each round, a thread takes a tile with a private halo `depth` cells wide, and advances it `depth`
 steps, losing a cell of halo with each. The tile passes through the cache a plane at a time, with
@@ -116,7 +125,7 @@ slip there stops the run.
   rounding, the coupling is still under 1/3, the shortest wave still meets its stability condition,
   and no cell's gain is above 1.
 - The arrivals that are picked from a seat's samples are the strongest peaks of its whole recording,
-  with the earlier preferred on a tie, in time order.
+  with the earlier preferred on a tie, in time order. That doesn't show that each peak is an echo.
 
 **Checked at run time:**
 - A hall's source and seats are inside it, and the source isn't in a block.
@@ -135,7 +144,7 @@ slip there stops the run.
 - Reading the description, passing the samples on to be picked from, and writing the files.
   slow/every_float.stet checks the digits of every pressure between -1 and 1.
 - A full disk, a signal or a second run doesn't leave a folder with a mix of two runs' results.
-- A signal leaves no temporary file, with any of the solvers.
+- A signal leaves no temporary file, with any of the solvers, if the run can stop within 5 seconds.
 
 src/wave.stet has the formula that every solver is proved to follow, and src/proofs/ has the lemmas.
 To read a solver without its proofs, run `stet doc src/tiled.stet --code`.
