@@ -1,8 +1,6 @@
 # Notes
 
 ## Open questions about the spec
-- **What counts as one arrival?** The spec doesn't say. Here it's a peak of pressure, of either sign,
-  with nothing larger within half a period of the pulse. Echoes that are closer than that merge.
 - **Should a very faint peak be listed?** Here there's no floor, so the grid's ripple can be listed at
   a time when no echo is due, which falls short of rule 4. A floor would also hide real, faint echoes.
 - **Should a gap that the grid closes be refused?** Here it isn't, so a slot that's narrower than a
@@ -11,12 +9,6 @@
 - **Should the memory estimate count samples that are saved as they come?** Here it counts 8 bytes for
   each seat and step, to catch a wildly mistyped `--steps`. So it refuses some long runs that would
   fit, and it doesn't stop all that would fill the disk.
-- **What is "the final field"?** Here it's the pressure in every cell after the last step.
-- **Is a very high step rate unstable?** In exact arithmetic it isn't, but in 32-bit floats a rigid
-  hall's pressure then drifts without limit. So a rate above 5 × speed ÷ cell is refused too.
-- **Must a whole tile be cache-sized, and copied in each round?** Here the default tile is a slab
-  that passes through the cache in strips. It keeps its private copy between rounds, and only its halo
-  is copied again. It still repeats the halo's arithmetic, in a shrinking trapezoid.
 
 ## Rules that must always hold
 1. My results never depend on how the work was divided. The final field and every seat's recording
@@ -28,9 +20,16 @@
 5. Nothing in my hall description is silently dropped. A line that can't be honored is refused.
 
 ## Other rules
+- One arrival is a peak of pressure, of either sign, with nothing larger within half a period of the
+  pulse. Echoes that are closer than that merge.
 - An arrival within half a period of the last step isn't listed, since a larger one could follow it.
 - Of two equally strong arrivals, the earlier is preferred.
 - A seat with no arrivals has no rows in arrivals.csv, and the summary says "no arrivals".
+- The final field is the pressure in every cell after the last step.
+- A rate above 5 × speed ÷ cell is refused as unstable, since in 32-bit floats a rigid hall's pressure
+  would drift without limit.
+- A slab counts as a cache-sized tile, since it passes through the cache in strips. It keeps its
+  private copy between rounds, and only its halo is copied again.
 - The air absorbs 0.001% of a wave's pressure in each cell, and the hall leaks very slightly, so even
   a rigid hall dies away in the end. A pressure under 10⁻²⁰ Pa is stored as 0.
 - A description is UTF-8, and its lines may end in LF, CR LF or CR.
@@ -42,6 +41,8 @@
 - A result file can't be a symbolic link, though the folder can.
 - A run that's stopped by Ctrl-C, SIGTERM or SIGHUP leaves no temporary file. One that's killed, or
   takes over 5 seconds to stop, may leave hidden ones, which the next run in that folder removes.
-  Slabs only stop between rounds, which can take that long in a huge hall with a large `--depth`.
+  Slabs only stop between rounds, which can take that long in a huge hall with a large `--depth`. The
+  owner accepts that.
 - The memory estimate leaves out the tables for a hall's surfaces. With thousands of blocks that are
-  each only a few cells wide, a run can take 40% more than it says.
+  each only a few cells wide, a run can take 40% more than it says. The owner accepts that.
+- The owner also accepts the highest pulse's error, as README.md gives it.
