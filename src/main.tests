@@ -331,3 +331,39 @@ test "no seat's column can be mistaken for another" with scenarios {
     }
   })
 }
+
+test "real echoes are listed until they're 60 dB down" with scenarios {
+  duct = "size 20 0.25 0.25\ncell 0.25\nsource 2 0 0\nseat a 7 0 0\npulse 40\n"
+  stdout = "a     9.2 ms  41.5 dB    84.5 ms  31.5 dB   126.6 ms  21.5 dB   201.9 ms  11.5 dB"
+    + "   243.9 ms   1.5 dB   319.3 ms  -8.4 dB   361.3 ms -18.2 dB\n"
+  with_tool(() => {
+    write_file("duct", duct + "wall front 0.9\nwall back 0.9\n")
+    expect run_command("duct out -n 1500 --arrivals 50") == CommandResult { stdout }
+  })
+}
+
+const dead_hall = """
+  size 6 5 4
+  cell 0.25
+  source 2 2 2
+  seat close 2.5 2 2
+  seat far 5 4 3
+  wall front 0.7
+  wall back 0.7
+  wall left 0.7
+  wall right 0.7
+  wall floor 0.7
+  wall ceiling 0.7
+  """
+
+test "each seat has its own floor, printed and saved, however the work is divided" with scenarios {
+  division = each("", "--plain", "--tile 16x7x9 --depth 2 -j 3")
+  stdout = "close     1.4 ms   6.6 dB    36.8 ms -30.7 dB    47.7 ms -37.2 dB\n"
+    + "far      11.5 ms -16.2 dB    50.2 ms -48.1 dB    74.6 ms -60.3 dB    88.9 ms -69.2 dB\n"
+  with_tool(() => {
+    write_file("dead", dead_hall)
+    expect run_command("dead out -n 500 --arrivals 50 {division}") == CommandResult { stdout }
+    expect saved("out/arrivals.csv").lines()[1..].map(row => "{row.cut(',').0}")
+      == ["close", "close", "close", "far", "far", "far", "far"]
+  })
+}

@@ -32,3 +32,9 @@ awk -F, '
   NR == 4 { expect(2 * 7.875, 1 / 9) }
   END { exit failed || NR != 4 }
 ' out/arrivals.csv
+
+# No echo is due here before 110 ms, so only the grid's ripple follows the direct sound.
+printf 'size 40 40 40\ncell 0.25\nsource 20 20 20\nseat near 22 20 20\n' > open.hall
+"$PROGRAM" open.hall out --steps 230 > printed.txt
+echo 'near     6.1 ms  -6.1 dB' | diff - printed.txt
+test "$(wc -l < out/arrivals.csv)" -eq 2
