@@ -25,21 +25,28 @@ spec fn Peak.beats(self, height: F32, sample: Int) -> Bool {
   @pressure.abs() > height or (@pressure.abs() == height and @sample < sample)
 }
 
+// Whether a peak of this height is more than 60 dB below it. The product is exact in 64 bits.
+spec fn Peak.drowns(self, height: F32) -> Bool { 1000.0 * F64(height) < F64(@pressure.abs()) }
+
 spec fn Peak.is_in(self, recording: [F32], reach: Int) -> Bool {
   0 <= @sample < recording.size
     and is_peak_of(recording, reach, @sample)
     and identical(@pressure, recording[@sample])
 }
 
-// Whether they're the recording's `count` strongest peaks, or all if there are fewer, in time
-// order.
+// Whether they're the `count` strongest of the recording's peaks that are within 60 dB of its very
+// strongest, or all of those if there are fewer, in time order.
 pub spec fn are_strongest(chosen: [Peak], recording: [F32], reach: Int, count: Int) -> Bool {
   chosen.size <= count
     and (every peak in chosen { peak.is_in(recording, reach) })
+    and (every peak in chosen {
+      every other in chosen { not other.drowns(peak.pressure.abs()) }
+    })
     and (every at in 1..chosen.size { chosen[at - 1].sample < chosen[at].sample })
     and every at in 0..recording.size {
       not is_peak_of(recording, reach, at)
         or (any peak in chosen { peak.sample == at })
+        or (any peak in chosen { peak.drowns(recording[at].abs()) })
         or (chosen.size == count and every peak in chosen { peak.beats(recording[at].abs(), at) })
     }
 }

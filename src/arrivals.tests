@@ -14,13 +14,16 @@ fn is_plain_peak(recording: [F32], at: Size, reach: Size) -> Bool {
 }
 
 // Returns the positions of the `count` highest peaks, or of all if there are fewer, in time order.
-// Of two that are equally high, the earlier is preferred.
+// Of two that are equally high, the earlier is preferred. Any that's under a thousandth of another
+// is left out.
 fn plain_strongest(recording: [F32], reach: Size, count: Size) -> List<Int> {
   var peaks = List<Int>()
   for at in 0..recording.size {
     if is_plain_peak(recording, at, reach) { peaks.push(at) }
   }
 
+  heights = peaks.map(at => F64(recording[at].abs()))
+  peaks.retain(at => heights.all(other => other / F64(recording[at].abs()) <= 1000.0))
   peaks.sort_by(at => -recording[at].abs())
   peaks.truncate(count)
   peaks.sort()
@@ -91,6 +94,35 @@ test "a listener picks what the model does, at each seat" (
     List.filled_by(samples.size, at => F32(at % 3 * at)),  // Each peak here beats the last.
   ]
 
+  expect listen(recordings, reach, count)
+    == recordings.map(recording => plain_strongest(recording, reach, count))
+}
+
+test "exactly a thousandth of the strongest stays, and the next float down goes" {
+  (loud, faint) = (each(F32(1000), F32(-1000)), each(F32(1), F32(-1)))
+  fainter = F32.from_bits(faint.bits() - 1)
+  expect strongest([faint, fainter, loud, fainter, faint], 0, 9) == [0, 2, 4]
+}
+
+test "a peak that only rounds to a thousandth in 32 bits goes" {
+  faint: F32 = 0.01  // It's really 0.00999999978.
+  expect faint * 1000.0 == 10.0 and faint == 10.0 / 1000.0
+  expect strongest([10.0, faint], 0, 9) == [0]
+}
+
+test "a pulse that the recording cuts off doesn't set the floor" {
+  expect strongest([0.0, 1.0, 0.0, 0.0, 5000.0], 1, 9) == [1]
+}
+
+type Decade = Int where 0 <= it <= 5
+
+test "a listener picks what the model does, over a range of 140 dB" (
+  samples: List<(i8, Decade)>,
+  reach: Small,
+  count: u8,
+) {
+  loud = samples.map(((digits, decade)) => F32(Int(digits) * 10.pow(decade)))
+  recordings = [loud, loud.reversed().map(pressure => pressure / 1_048_576.0)]
   expect listen(recordings, reach, count)
     == recordings.map(recording => plain_strongest(recording, reach, count))
 }
