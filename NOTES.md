@@ -1,8 +1,6 @@
 # Notes
 
 ## Open questions about the spec
-- **Should a very faint peak be listed?** Here there's no floor, so the grid's ripple can be listed at
-  a time when no echo is due, which falls short of rule 4. A floor would also hide real, faint echoes.
 - **Should a gap that the grid closes be refused?** Here it isn't, so a slot that's narrower than a
   cell can silently seal off a seat, which falls short of rule 5. Refusing it would also refuse
   harmless slivers between blocks.
@@ -18,11 +16,14 @@
    blows up.
 4. Echoes come when the hall's shape says that they should, and as loud as its surfaces allow.
 5. Nothing in my hall description is silently dropped. A line that can't be honored is refused.
+6. A seat's listed arrivals are its strongest peaks within 60 dB of its strongest one, up to the number
+   that I asked for, however the work is divided.
 
 ## Other rules
 - One arrival is a peak of pressure, of either sign, with nothing larger within half a period of the
   pulse. Echoes that are closer than that merge.
 - An arrival within half a period of the last step isn't listed, since a larger one could follow it.
+  Nor does it count as the seat's strongest.
 - Of two equally strong arrivals, the earlier is preferred.
 - A seat with no arrivals has no rows in arrivals.csv, and the summary says "no arrivals".
 - The final field is the pressure in every cell after the last step.

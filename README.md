@@ -26,7 +26,7 @@ It saves three files in the folder. Once all are written, they replace any of th
 | Option | Default | |
 |-|-|-|
 | `-n`, `--steps N` | 1000 | How many steps to simulate. With 25 cm cells, 1000 are 0.42 s. |
-| `--arrivals N` | 5 | How many arrivals to list for each seat. |
+| `--arrivals N` | 5 | The most arrivals to list for each seat. |
 | `--tile XxYxZ` | to suit the hall | The cells in a tile, without its halo. Giving a size is usually several times slower. |
 | `--depth N` | to suit the hall | How many steps a tile takes at a time. |
 | `-j`, `--threads N` | one for each core | How many threads share the tiles. No more run at once than there are cores, and a small hall may use fewer. |
@@ -75,9 +75,11 @@ higher pitches travel a little slowly. With the default pulse and 25 cm cells, a
 away can be a millisecond or two late and 1.5 dB low. With the highest pulse it can be 6 ms late and
 7 dB low, and one echo can be listed as several.
 
-Any peak counts as an arrival, however faint. If a seat has heard fewer echoes than `--arrivals` asks
-for, the rest can be the grid's own ripple, which is about 120 dB below the direct sound with the
-default pulse, and about 40 dB below with the highest.
+The grid has a ripple of its own, which is about 120 dB below the direct sound with the default pulse.
+So an arrival is left out if it's more than 60 dB below the same seat's strongest, which means that
+its pressure, of either sign, is under a thousandth of that one's. That has two limits. Real echoes
+that are that faint go too. And the highest pulses' ripple, which can be only about 40 dB below the
+direct sound, can still be listed.
 
 In each round, a thread takes a tile with a private halo `depth` cells wide, and advances it `depth`
 steps, losing a cell of halo with each. The tile passes through the cache a plane at a time, with
@@ -124,8 +126,9 @@ slip there stops the run.
   Both limits are worked out exactly, and the lowest rate is the least that meets the first. After
   rounding, the coupling is still under 1/3, the shortest wave still meets its stability condition,
   and no cell's gain is above 1.
-- The arrivals that are picked from a seat's samples are the strongest peaks of its whole recording,
-  with the earlier preferred on a tie, in time order. That doesn't show that each peak is an echo.
+- The arrivals that are picked from a seat's samples are the strongest peaks of its whole recording
+  that are within 60 dB of the very strongest, up to the number asked for, with the earlier preferred
+  on a tie, in time order. That doesn't show that each peak is an echo.
 
 **Checked at run time:**
 - A hall's source and seats are inside it, and the source isn't in a block.

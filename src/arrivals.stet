@@ -204,7 +204,34 @@ pub fn Listener.hear(edit self, pressures: [F32]) {
   }
 }
 
-// A seat's highest peaks so far, in time order.
+// Drops those that are more than 60 dB below the first, since they may be the grid's own ripple.
+fn drop_faint(edit ranked: List<Peak>) {
+  proved require are_distinct(ranked), is_ranked(ranked)
+  claim are_audible(ranked, old ranked)
+
+  strongest = ranked.first() else return
+  ranked.retain(peak => 1000.0 * F64(peak.pressure.abs()) >= F64(strongest.pressure.abs()))
+  prove every peak in ranked { not strongest.drowns(peak.pressure.abs()) }
+  prove every peak in ranked { peak.pressure.abs() <= strongest.pressure.abs() }
+  prove not strongest.drowns(strongest.pressure.abs())
+  prove any peak in ranked { identical(peak, strongest) }
+  prove every peak in ranked {
+    every other in ranked { not other.drowns(peak.pressure.abs()) }
+  } by {
+    louder_drowns_too(other, strongest, peak.pressure.abs())
+  }
+
+  prove every peak in old ranked {
+    strongest.drowns(peak.pressure.abs())
+      or 1000.0 * F64(peak.pressure.abs()) >= F64(strongest.pressure.abs())
+  }
+
+  prove every peak in old ranked {
+    strongest.drowns(peak.pressure.abs()) or any other in ranked { identical(other, peak) }
+  }
+}
+
+// A seat's highest peaks so far, down to a thousandth of the very highest, in time order.
 pub fn Listener.strongest(self, seat: Int) -> List<Peak> {
   require 0 <= seat < @peaks.size
   claim are_strongest(result, @recordings[seat], @reach, @count)
@@ -228,7 +255,10 @@ pub fn Listener.strongest(self, seat: Int) -> List<Peak> {
     )
   }
 
+  drop_faint(edit peaks)
   peaks.sort_by(peak => peak.sample)
+  prove are_distinct(peaks)
+  proof audible_are_strongest(peaks, highest, @to_beat[seat], recording, @reach, @count)
 
   peaks
 }

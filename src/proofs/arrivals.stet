@@ -162,3 +162,73 @@ proof fn weakest_are_dropped(
     or (kept.size == count and count > 0 and identical(to_beat, kept[count - 1].pressure.abs()))
   claim is_shortlist_before(kept, to_beat, recording, reach, count, judged)
 }
+
+// Whether `kept` are those of `all` that no other drowns, in any order.
+spec fn are_audible(kept: [Peak], all: [Peak]) -> Bool {
+  kept.size <= all.size
+    and are_distinct(kept)
+    and (every peak in kept {
+      any other in all { identical(other, peak) }
+    })
+    and (every peak in kept {
+      every other in kept { not other.drowns(peak.pressure.abs()) }
+    })
+    and (every peak in all {
+      any other in kept {
+        other.sample == peak.sample or other.drowns(peak.pressure.abs())
+      }
+    })
+    and (kept.size == all.size or any peak in all {
+      any other in kept { other.drowns(peak.pressure.abs()) }
+    })
+}
+
+proof fn louder_drowns_too(loud: Peak, louder: Peak, height: F32) {
+  require loud.pressure.abs() <= louder.pressure.abs()
+  claim if loud.drowns(height) { louder.drowns(height) }
+
+  (low, high) = (loud.pressure.abs(), louder.pressure.abs())
+  if high <= F32.max_value() {
+    prove 0.0 <= low <= F32.max_value() and 0.0 <= high
+    prove F64(low) <= F64(high)
+  } else {
+    prove identical(high, F32.infinity())
+    prove F64(high) == F64.infinity()
+  }
+}
+
+proof fn fainter_is_drowned_too(loud: Peak, height: F32, lower: F32) {
+  require loud.drowns(height), lower <= height
+  claim loud.drowns(lower)
+}
+
+// Dropping a faint peak makes no room for another, since any that it beat is fainter still.
+proof fn audible_are_strongest(
+  kept: [Peak],
+  highest: [Peak],
+  to_beat: F32,
+  recording: [F32],
+  reach: Size,
+  count: Size,
+) {
+  require is_shortlist(highest, to_beat, recording, reach, count), highest.size <= count
+  require are_audible(kept, highest),
+    every at in 1..kept.size { kept[at - 1].sample < kept[at].sample }
+  claim are_strongest(kept, recording, reach, count)
+
+  prove every peak in highest { peak.is_in(recording, reach) }
+  prove every peak in kept { peak.is_in(recording, reach) }
+  prove every at in 0..recording.size {
+    if kept.size < count and is_outranked(highest, count, recording[at].abs(), at) {
+      any loud in kept { loud.drowns(recording[at].abs()) }
+    }
+  } by {
+    prove every peak in highest {
+      every loud in kept {
+        if loud.drowns(peak.pressure.abs()) { loud.drowns(recording[at].abs()) }
+      }
+    } by {
+      fainter_is_drowned_too(loud, peak.pressure.abs(), recording[at].abs())
+    }
+  }
+}
