@@ -367,3 +367,15 @@ test "each seat has its own floor, printed and saved, however the work is divide
       == ["close", "close", "close", "far", "far", "far", "far"]
   })
 }
+
+test "too many steps for the seats isn't called a lack of memory" with scenarios {
+  with_tool(() => {
+    write_file("crowded", small_hall + List.filled_by(1810, n => "seat s{n} 1 1 1\n").join(""))
+    stderr = "hall-echo: --steps is too large for this many seats (1812)\n"
+    expect run_command("crowded out --steps 2000000") == CommandResult { exit_code: 1, stderr }
+
+    write_file("one", "size 10 6 4\ncell 0.25\nsource 2 3 2\nseat a 8 3 2\n")
+    ran = run_command("one out --steps 1000000000000")
+    expect ran.exit_code == 1 and ran.stdout == "" and ran.stderr.contains("--steps is too large")
+  })
+}
