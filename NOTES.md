@@ -4,9 +4,6 @@
 - **Should a gap that the grid closes be refused?** Here it isn't, so a slot that's narrower than a
   cell can silently seal off a seat, which falls short of rule 5. Refusing it would also refuse
   harmless slivers between blocks.
-- **Should the memory estimate count samples that are saved as they come?** Here it counts 8 bytes for
-  each seat and step, to catch a wildly mistyped `--steps`. So it refuses some long runs that would
-  fit, and it doesn't stop all that would fill the disk.
 
 ## Rules that must always hold
 1. My results never depend on how the work was divided. The final field and every seat's recording
@@ -44,6 +41,10 @@
   takes over 5 seconds to stop, may leave hidden ones, which the next run in that folder removes.
   Slabs only stop between rounds, which can take that long in a huge hall with a large `--depth`. The
   owner accepts that.
+- The memory estimate counts 8 bytes for each seat and step, even if they're saved as they come, to
+  catch a mistyped `--steps`. So it refuses some long runs that would fit, and it doesn't stop all that
+  would fill the disk. If the grid doesn't fit even without them, the message gives the whole estimate,
+  with the samples.
 - The memory estimate leaves out the tables for a hall's surfaces. With thousands of blocks that are
   each only a few cells wide, a run can take 40% more than it says. The owner accepts that.
 - The owner also accepts the highest pulse's error, as README.md gives it.

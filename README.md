@@ -42,6 +42,10 @@ It exits with 1 if the hall is refused or the run can't fit in memory, with 2 fo
 line or a path that can't be used, and with 3 if writing the results fails, as on a full disk. The
 folder is tried before the simulation starts.
 
+To catch a mistyped `--steps`, the memory estimate counts every seat's samples, though most runs don't
+hold them. If only they take it past the available memory, the run is refused with 1, and the message
+says that `--steps` is too large for this many seats.
+
 ## Describing a hall
 Lines may come in any order, and `#` starts a comment. Lengths are in meters, to the millimeter. x
 runs from the front wall to the back, y from left to right, and z up from the floor.

@@ -28,18 +28,21 @@ fn extra_for_tiles(region: Region, plan: Plan, depth: Int) -> F64 {
   bytes_per_cell * (F64(region.volume()) + windows) + bytes_per_tile * F64(tiles.count())
 }
 
-pub fn bytes_needed(room: Hall, steps: Int, division: Division) -> F64 {
-  region = room.region
+// Slabs only hold every sample if the pulse is very low, so a run may need far less than this.
+// They're all counted anyway, so that a mistyped number of steps is refused too, and doesn't fill
+// the disk.
+pub fn bytes_of_samples(room: Hall, steps: Int) -> F64 {
+  bytes_per_sample * F64(room.seats.size) * F64(steps)
+}
 
-  // Slabs only hold every sample if the pulse is very low. They're all counted anyway, so that a
-  // mistyped number of steps is refused too, and doesn't fill the disk.
-  samples = bytes_per_sample * F64(room.seats.size) * F64(steps)
+// What the run needs besides its samples.
+pub fn bytes_of_grid(region: Region, steps: Int, division: Division) -> F64 {
   plain = bytes_per_cell * F64(region.volume())
     + bytes_per_row * F64(region.y.size() * region.z.size())
     + bytes_per_cell_in_a_row * F64(region.x.size())
     + bytes_per_row_in_a_level * F64(region.y.size())
 
-  samples + match division {
+  match division {
     :plain => plain
     :tiles(plan) => plain + extra_for_tiles(region, plan, min(plan.depth, steps))
     :slabs(plan) => plan.bytes(region)

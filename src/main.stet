@@ -59,12 +59,19 @@ fn read_hall(file: cli.File) -> Hall {
 }
 
 // If the machine can't say how much memory it has, the run goes ahead.
-fn check_memory(bytes_needed: F64) {
-  if Machine.memory() is :ok(memory) and bytes_needed > F64(memory.available) {
-    (needed, available) = (bytes_needed / 1e9, F64(memory.available) / 1e9)
+fn check_size(room: Hall, steps: Count, division: Division) {
+  :ok(memory) = Machine.memory() else return
+  grid_bytes = footprint.bytes_of_grid(room.region, steps, division)
+  all_bytes = grid_bytes + footprint.bytes_of_samples(room, steps)
+  if grid_bytes > F64(memory.available) {
+    (needed, available) = (all_bytes / 1e9, F64(memory.available) / 1e9)
     fail Failure.refused(
       "this run needs {needed.to_fixed(1)} GB of memory, and {available.to_fixed(1)} GB is available"
     )
+  }
+
+  if all_bytes > F64(memory.available) {
+    fail Failure.refused("--steps is too large for this many seats ({room.seats.size})")
   }
 }
 
@@ -144,7 +151,7 @@ fn simulate_hall(options: Options, room: Hall, division: Division) {
 fn run(options: Options) {
   room = read_hall(options.hall)
   division = choose_division(options, room)
-  check_memory(footprint.bytes_needed(room, options.steps, division))
+  check_size(room, options.steps, division)
   prepare_folder(options.out.path(), options.hall.path()) catch io.Error(e) {
     fail Failure.unusable_path("{e}")
   }

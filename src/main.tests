@@ -154,11 +154,16 @@ test "a division that makes no sense exits with 2" with scenarios {
 }
 
 test "a run that can't fit in memory is refused" with scenarios {
-  arguments = each("fine out", "fine out --plain", "hall out --steps 1000000000000")
+  (arguments, reason) = each(
+    ("fine out", "GB of memory"),
+    ("fine out --plain", "GB of memory"),
+    ("hall out --steps 1000000000000", "--steps is too large"),
+  )
+
   with_tool(() => {
     write_file("fine", small_hall.replace("cell 0.25", "cell 0.001"))
     ran = run_command(arguments)
-    expect ran.exit_code == 1 and ran.stderr.contains("GB of memory")
+    expect ran.exit_code == 1 and ran.stderr.contains(reason)
   })
 }
 
