@@ -416,3 +416,64 @@ test "the samples count toward the estimate, on top of the grid" with scenarios 
     expect try_size("--plain -n {most + 1}").exit_code == 1
   })
 }
+
+const open_hall = "size 10 6 4\ncell 0.25\nsource 2 3 2\n"
+
+// Its slot is 20 cm wide, and covers no cell's center.
+const closed_partition = "block 5 0 0 5.5 2.9 4 0.1\nblock 5 3.1 0 5.5 6 4 0.1\n"
+
+test "a seat behind a slot that the grid closes is refused, and no folder is made" with scenarios {
+  division = each("", "--plain", "--tile 16x7x9 --depth 2")
+  stderr = "hall-echo: hall:4: seat behind is sealed off from the source: "
+    + "a gap narrower than a cell may have closed\n"
+  with_tool(() => {
+    write_file("hall", open_hall + "seat behind 8 3 2\n" + closed_partition)
+    expect run_command("hall out -n 200 {division}") == CommandResult { exit_code: 1, stderr }
+    expect not main_host().run_function(() => io.exists("out"))
+  })
+}
+
+test "air that only meets at an edge is sealed, and the first seat in it is named" with scenarios {
+  seats = "seat before 4 3 2\nseat behind 8 3 2\nseat also 7 1 1\n"
+  blocks = "block 5 0 0 5.25 3 4 0.1\nblock 5.25 3 0 5.5 6 4 0.1\n"
+  with_earlier_results(() => {
+    write_file("hall", open_hall + seats + blocks)
+    ran = run_command("hall out -n 200")
+    expect ran.exit_code == 1 and ran.stdout == ""
+    expect ran.stderr.starts_with("hall-echo: hall:5: seat behind is sealed off")
+    check_out_is_one_of(["last"])
+  })
+}
+
+test "a seat that sound hasn't had time to reach, through an open slot, is accepted"
+    with scenarios {
+  blocks = "block 5 0 0 5.5 3 4 0.1\nblock 5 3.2 0 5.5 6 4 0.1\n"
+  with_tool(() => {
+    write_file("hall", open_hall + "seat behind 8 3 2\n" + blocks)
+    expect run_command("hall out -n 10") == CommandResult { stdout: "behind  no arrivals\n" }
+  })
+}
+
+test "a sealed space with no seat in it is accepted" with scenarios {
+  with_tool(() => {
+    write_file("hall", open_hall + "seat before 4 3 2\n" + closed_partition)
+    expect run_command("hall out -n 200 --arrivals 1")
+      == CommandResult { stdout: "before    47.3 ms  -1.1 dB\n" }
+  })
+}
+
+test "the other refusals come before the one for a sealed seat" with scenarios {
+  sealed = open_hall + "seat behind 8 3 2\nblock 5 0 0 5.5 6 4 0.1\n"
+  (text, steps, reason) = each(
+    (sealed + "seat buried 5.2 1 1", 1, "hall:6: the seat is in a cell that a block fills"),
+    (sealed + "rate 2000", 1, "hall:6: unstable"),
+    (sealed.replace("cell 0.25", "cell 0.001"), 1, "GB of memory"),
+    (sealed, 1_000_000_000_000, "--steps is too large"),
+  )
+
+  with_tool(() => {
+    write_file("hall", text)
+    ran = run_command("hall out -n {steps}")
+    expect ran.exit_code == 1 and ran.stderr.contains(reason)
+  })
+}
