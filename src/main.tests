@@ -4,6 +4,7 @@ import io
 import server/scenarios {
   CommandResult, main_host, read_file, read_file_bytes, run_command, start_command, write_file,
 }
+import ./any_maze
 
 const small_hall = """
   size 4 2 1.5
@@ -475,5 +476,21 @@ test "the other refusals come before the one for a sealed seat" with scenarios {
     write_file("hall", text)
     ran = run_command("hall out -n {steps}")
     expect ran.exit_code == 1 and ran.stderr.contains(reason)
+  })
+}
+
+test "a hall is simulated just if air leads to every seat" (_run: u32) with scenarios {
+  text = any_maze.describe()
+  room = hall_file.parse(text)
+  reachable = any_maze.reachable_cells(room)
+  with_tool(() => {
+    write_file("hall", text)
+    ran = run_command("hall out -n 1 --plain")
+    if room.seats.find_where(seat => not reachable.has(seat.cell)) is some(at) {
+      expect ran.exit_code == 1 and not main_host().run_function(() => io.exists("out"))
+      expect ran.stderr.starts_with("hall-echo: hall:{at + 1}: seat s{at + 1} is sealed off")
+    } else {
+      expect ran.exit_code == 0
+    }
   })
 }
