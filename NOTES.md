@@ -1,9 +1,7 @@
 # Notes
 
 ## Open questions about the spec
-- **Should a gap that the grid closes be refused?** Here it isn't, so a slot that's narrower than a
-  cell can silently seal off a seat, which falls short of rule 5. Refusing it would also refuse
-  harmless slivers between blocks.
+None.
 
 ## Rules that must always hold
 1. My results never depend on how the work was divided. The final field and every seat's recording
@@ -15,6 +13,8 @@
 5. Nothing in my hall description is silently dropped. A line that can't be honored is refused.
 6. A seat's listed arrivals are its strongest peaks within 60 dB of its strongest one, up to the number
    that I asked for, however the work is divided.
+7. A hall is refused as sealed off only if a seat has no path of air to the source, and no such hall
+   is simulated.
 
 ## Other rules
 - One arrival is a peak of pressure, of either sign, with nothing larger within half a period of the
@@ -30,6 +30,8 @@
   private copy between rounds, and only its halo is copied again.
 - The air absorbs 0.001% of a wave's pressure in each cell, and the hall leaks very slightly, so even
   a rigid hall dies away in the end. A pressure under 10⁻²⁰ Pa is stored as 0.
+- A sealed seat is reported after every other refusal that exits with 1, but before the results folder
+  is tried, since trying it would touch it.
 - A description is UTF-8, and its lines may end in LF, CR LF or CR.
 - Lengths and the speed go up to 1,000,000, and the rate up to 2,000,000,000.
 - The three result files are replaced together, once all are written, so the disk needs room for the

@@ -70,7 +70,13 @@ unstable. So that nothing is lost, a block too thin to fill a cell is refused to
 a source in a cell that a block fills.
 
 A block's faces move to the nearest edge of a cell. So a gap between solids that's narrower than a
-cell may close, with no warning, and a seat that's just inside a block may end up in the air.
+cell may close, and a seat that's just inside a block may end up in the air.
+
+A hall is refused if a seat is sealed off, whether a gap closed or there was none. That means that its
+cell can't be reached from the source's through air cells that share a face. Touching at an edge or a
+corner doesn't count. The message gives the first such seat's line, and the results folder isn't
+touched. A sealed space with no seat is accepted, and so is a closed gap that seals off no seat, with
+no warning.
 
 ## How it works
 The scheme is the 7-point leapfrog in 32-bit floats, with locally reacting walls. The pulse is a
@@ -148,6 +154,7 @@ slip there stops the run.
 - Arrival times and levels agree with mirror-image geometry, and walls absorb the share that's given.
   All three solvers share the pulse and the formula for a cell's weights, so the proof that they
   agree doesn't show that those are right.
+- A hall is refused as sealed off just if a seat has no path of air to the source.
 - Reading the description, passing the samples on to be picked from, and writing the files.
   slow/every_float.stet checks the digits of every pressure between -1 and 1.
 - A full disk, a signal or a second run doesn't leave a folder with a mix of two runs' results.

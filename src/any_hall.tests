@@ -29,9 +29,9 @@ pub fn generate_wide() -> Hall {
 // Its blocks may overlap, and its seats may share a cell with each other or with the source.
 pub fn furnish(region: Region) -> Hall {
   source = any_cell(region)
-  var seats: List<Seat> = [Seat { name: "source", cell: source }]
+  var seats: List<Seat> = [Seat { name: "source", cell: source, line: 1 }]
   for number in 0..Sim.below(5) {
-    seats.push(Seat { name: "s{number}", cell: any_cell(region) })
+    seats.push(Seat { name: "s{number}", cell: any_cell(region), line: 2 + number })
   }
 
   var blocks = List<Block>()

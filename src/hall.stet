@@ -9,7 +9,9 @@ pub type Absorption = F64 where 0.0 <= it <= 1.0
 pub type Wall = front | back | left | right | floor | ceiling
 
 pub data Block { region: Region, absorption: Absorption }
-pub data Seat { name: Text, cell: Cell }
+
+// `line` is where the description gives it.
+pub data Seat { name: Text, cell: Cell, line: Int }
 
 pub data Hall {
   scale: Scale,

@@ -237,7 +237,7 @@ fn read_seats(description: Description, rulers: Rulers, blocks: [Block]) -> List
     }
 
     if not names.add(name) { fail line.refusal("seat {name} was already given") }
-    seats.push(Seat { name, cell: rulers.cell_in_air(line, 1, blocks) })
+    seats.push(Seat { name, cell: rulers.cell_in_air(line, 1, blocks), line: line.number })
   }
 
   seats

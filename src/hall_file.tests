@@ -33,8 +33,8 @@ test "a description is measured in cells" {
   expect parsed.blocks == [Block { region: stage, absorption: 0.1 }]
   expect parsed.source == Cell { x: 4, y: 12, z: 6 }
   expect parsed.seats == [
-    Seat { name: "A1", cell: Cell { x: 32, y: 8, z: 4 } },
-    Seat { name: "corner", cell: Cell { x: 39, y: 23, z: 0 } },
+    Seat { name: "A1", cell: Cell { x: 32, y: 8, z: 4 }, line: 11 },
+    Seat { name: "corner", cell: Cell { x: 39, y: 23, z: 0 }, line: 12 },
   ]
 }
 

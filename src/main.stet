@@ -8,6 +8,7 @@ import sockets
 import system
 import tasks
 import unix { Machine }
+import ./air
 import ./exchange { Exchange }
 import ./footprint
 import ./hall { Hall }
@@ -72,6 +73,16 @@ fn check_size(room: Hall, steps: Count, division: Division) {
 
   if all_bytes > F64(memory.available) {
     fail Failure.refused("--steps is too large for this many seats ({room.seats.size})")
+  }
+}
+
+fn check_air_paths(file: cli.File, room: Hall) {
+  if air.find_sealed_seat(room) is some(at) {
+    seat = room.seats[at]
+    fail Failure.refused(
+      "{file}:{seat.line}: seat {seat.name} is sealed off from the source: "
+        + "a gap narrower than a cell may have closed"
+    )
   }
 }
 
@@ -152,6 +163,7 @@ fn run(options: Options) {
   room = read_hall(options.hall)
   division = choose_division(options, room)
   check_size(room, options.steps, division)
+  check_air_paths(options.hall, room)
   prepare_folder(options.out.path(), options.hall.path()) catch io.Error(e) {
     fail Failure.unusable_path("{e}")
   }
