@@ -139,6 +139,8 @@ slip there stops the run.
 - The arrivals that are picked from a seat's samples are the strongest peaks of its whole recording
   that are within 60 dB of the very strongest, up to the number asked for, with the earlier preferred
   on a tie, in time order. That doesn't show that each peak is an echo.
+- The check for sealed seats refuses a hall just if a seat has no path of air to the source, and it
+  finds the first such seat. No such hall is simulated.
 
 **Checked at run time:**
 - A hall's source and seats are inside it, and the source isn't in a block.
@@ -154,7 +156,8 @@ slip there stops the run.
 - Arrival times and levels agree with mirror-image geometry, and walls absorb the share that's given.
   All three solvers share the pulse and the formula for a cell's weights, so the proof that they
   agree doesn't show that those are right.
-- A hall is refused as sealed off just if a seat has no path of air to the source.
+- The order of the refusals and their wording, with a sealed seat's line, and that they leave the
+  results folder alone.
 - Reading the description, passing the samples on to be picked from, and writing the files.
   slow/every_float.stet checks the digits of every pressure between -1 and 1.
 - A full disk, a signal or a second run doesn't leave a folder with a mix of two runs' results.

@@ -2,67 +2,67 @@
 //
 // It cuts the hall along every face of every block, which leaves boxes that are all air or all
 // solid, and searches those. So a finer grid makes no more boxes to search.
+part proofs/air
+
 import ./hall { Hall }
 import ./space { Cell, Region, Span }
 
-// Cuts one side of the hall at both ends of each span. Returns the number of the layer that each
-// position is in, and last, how many layers there are.
-fn number_layers(length: Int, spans: [Span]) -> List<Int> {
-  var is_cut = List.filled(length + 1, false)
-  is_cut[length] = true
-  for span in spans {
-    is_cut[span.start] = true
-    is_cut[span.end] = true
-  }
-
-  var layers = List.filled(length + 1, 0)
-  for at in 1..length + 1 {
-    layers[at] = layers[at - 1] + if is_cut[at] { 1 } else { 0 }
-  }
-
-  layers
-}
-
-// The boxes make a grid of their own, in which each is one cell.
-type Boxes { x: List<Int>, y: List<Int>, z: List<Int> }
-
-fn Boxes.new(room: Hall) -> Boxes {
-  Boxes {
-    x: number_layers(room.region.x.end, room.blocks.map(block => block.region.x)),
-    y: number_layers(room.region.y.end, room.blocks.map(block => block.region.y)),
-    z: number_layers(room.region.z.end, room.blocks.map(block => block.region.z)),
-  }
-}
-
-fn Boxes.holding(self, cell: Cell) -> Cell { Cell { x: @x[cell.x], y: @y[cell.y], z: @z[cell.z] } }
-
-// `region` is the hall or one of its blocks.
-fn Boxes.filling(self, region: Region) -> Region {
-  Region {
-    x: Span { start: @x[region.x.start], end: @x[region.x.end] },
-    y: Span { start: @y[region.y.start], end: @y[region.y.end] },
-    z: Span { start: @z[region.z.start], end: @z[region.z.end] },
-  }
-}
+// A hall's shape: the cells of `whole` are air, except for those in `solids`.
+data Maze { whole: Region, solids: List<Region>, start: Cell }
 
 type Mark = air | solid | reached
 
-// A mark for each cell of `whole`, in the order of `Region.index_of`.
-fn mark_solids(whole: Region, solids: [Region]) -> List<Mark> {
-  var marks = List.filled(whole.volume(), Mark.air)
-  for solid in solids {
-    for z in solid.z.start..solid.z.end {
-      for y in solid.y.start..solid.y.end {
-        first = whole.index_of(Cell { x: solid.x.start, y, z })
-        marks[first..first + solid.x.size()].fill(:solid)
+// A mark for each cell, in the order of `Region.index_of`.
+fn Maze.mark_solids(self) -> List<Mark> {
+  proved require @whole.has(@start), every solid in @solids { is_inside(solid, @whole) }
+  claim result.size == @whole.cell_count()
+  claim every cell: Cell {
+    if @whole.has(cell) {
+      @mark(result, cell) == if @is_air(cell) { Mark.air } else { Mark.solid }
+    }
+  }
+
+  var marks = List.filled(@whole.volume(), Mark.air)
+  proof cells_have_own_marks(@whole)
+  for done, solid in @solids {
+    invariant marks.size == @whole.cell_count()
+    invariant every cell: Cell {
+      if @whole.has(cell) {
+        @mark(marks, cell) == if is_clear(@solids[..done], cell) { Mark.air } else { Mark.solid }
       }
     }
+
+    @mark_solid(edit marks, solid)
   }
 
   marks
 }
 
+fn Maze.mark_solid(self, edit marks: [Mark], solid: Region) {
+  proved require is_inside(solid, @whole), marks.size == @whole.cell_count()
+  claim @has_filled(old marks, marks, solid, solid.y.start, solid.z.end)
+
+  for z in solid.z.start..solid.z.end {
+    invariant @has_filled(old marks, marks, solid, solid.y.start, z)
+
+    for y in solid.y.start..solid.y.end {
+      invariant @has_filled(old marks, marks, solid, y, z)
+
+      first = @whole.index_of(Cell { x: solid.x.start, y, z })
+      marks[first..first + solid.x.size()].fill(:solid)
+      proof row_has_own_marks(@whole, solid.x, y, z)
+    }
+  }
+}
+
 fn neighbors(cell: Cell) -> [Cell; 6] {
+  claim every next in result { shares_face(cell, next) }
+  claim every next: Cell {
+    if shares_face(cell, next) {
+      any at in 0..6 { result[at] == next }
+    }
+  }
+
   [
     Cell { ..cell, x: cell.x - 1 },
     Cell { ..cell, x: cell.x + 1 },
@@ -73,27 +73,164 @@ fn neighbors(cell: Cell) -> [Cell; 6] {
   ]
 }
 
-// Marks all the air that's joined to `start`. Taking the nearest first keeps the queue short.
-fn flood(whole: Region, edit marks: [Mark], start: Cell) {
-  var pending = Deque<Cell>()
-  marks[whole.index_of(start)] = :reached
-  pending.push_back(start)
-  while pending.pop_front() is some(cell) {
-    for next in neighbors(cell) {
-      if whole.has(next) and marks[whole.index_of(next)] is :air {
-        marks[whole.index_of(next)] = :reached
-        pending.push_back(next)
-      }
+// Marks the air beside `cell` as reached, and adds it to `found`.
+fn Maze.spread(self, edit marks: [Mark], cell: Cell, edit found: List<Cell>) {
+  proved require @is_sound(marks), @has_path(cell), every each in found { @has_path(each) }
+  claim @is_sound(marks), every each in found { @has_path(each) }
+  claim @has_spread(old marks, marks, found), (old found).is_prefix_of(found)
+  claim @is_explored(marks, cell)
+
+  around = neighbors(cell)
+  for done, next in around {
+    invariant @is_sound(marks), every each in found { @has_path(each) }
+    invariant @has_spread(old marks, marks, found), (old found).is_prefix_of(found)
+    invariant every at in 0..done { @mark(marks, around[at]) is not :air }
+
+    spec before = marks
+    if @whole.has(next) and marks[@whole.index_of(next)] is :air {
+      prove @mark(marks, next) is :air
+      proof path_goes_on(self, cell, next)
+      marks[@whole.index_of(next)] = :reached
+      found.push(next)
+      proof one_is_reached(self, before, marks, next)
     }
+  }
+}
+
+// Marks all the air that's joined to the start. Taking the nearest first keeps the lists short.
+fn Maze.flood(self) -> List<Mark> {
+  proved require @is_air(@start), every solid in @solids { is_inside(solid, @whole) }
+  claim result.size == @whole.cell_count()
+  claim every cell: Cell { (@mark(result, cell) is :reached) == @has_path(cell) }
+
+  var marks = @mark_solids(), edge: List<Cell> = [@start]
+  spec unreached = marks
+  marks[@whole.index_of(@start)] = :reached
+  proof one_is_reached(self, unreached, marks, @start)
+  proof is_a_path(self, @start, Moves { count: 0 })
+  while not edge.is_empty() {
+    invariant @is_sound(marks), every cell in edge { @has_path(cell) }
+    invariant @is_edge(marks, edge)
+
+    spec before = marks
+    var found = List<Cell>()
+    for done, cell in edge {
+      invariant @is_sound(marks), every each in found { @has_path(each) }
+      invariant @has_spread(before, marks, found)
+      invariant every at in 0..done { @is_explored(marks, edge[at]) }
+
+      @spread(edit marks, cell, edit found)
+    }
+
+    proof edge_moves_on(self, before, marks, edge, found)
+    edge = found
+  }
+
+  proof all_are_reached(self, marks, edge)
+  marks
+}
+
+// Cuts one side of the hall at both ends of each span. Returns the number of the layer that each
+// position is in, and last, how many layers there are.
+fn number_layers(length: Int, spans: [Span]) -> List<Int> {
+  claim are_layers(result, length), every span in spans { is_cut_around(result, span) }
+
+  var is_cut = List.filled(length + 1, false)
+  is_cut[length] = true
+  for done, span in spans {
+    invariant is_cut.size == length + 1, is_cut[length]
+    invariant every each in spans[..done] {
+      is_cut.get(each.start) == true and is_cut.get(each.end) == true
+    }
+
+    is_cut[span.start] = true
+    is_cut[span.end] = true
+  }
+
+  var layers = List.filled(length + 1, 0)
+  for at in 1..length + 1 {
+    invariant layers.size == length + 1, layers[0] == 0
+    invariant every done in 1..at {
+      layers[done] == layers[done - 1] + if is_cut[done] { 1 } else { 0 }
+    }
+
+    invariant every j in 0..at {
+      every i in 0..j { layers[i] <= layers[j] }
+    }
+
+    layers[at] = layers[at - 1] + if is_cut[at] { 1 } else { 0 }
+  }
+
+  layers
+}
+
+// The boxes make a maze of their own, in which each is one cell.
+type Boxes { x: List<Int>, y: List<Int>, z: List<Int> }
+
+fn Boxes.new(maze: Maze) -> Boxes {
+  proved require maze.whole.is_grid()
+  claim result.are_of(maze)
+
+  Boxes {
+    x: number_layers(maze.whole.x.end, maze.solids.map(solid => solid.x)),
+    y: number_layers(maze.whole.y.end, maze.solids.map(solid => solid.y)),
+    z: number_layers(maze.whole.z.end, maze.solids.map(solid => solid.z)),
+  }
+}
+
+fn Boxes.holding(self, cell: Cell) -> Cell {
+  claim result == @box_of(cell)
+
+  Cell { x: @x[cell.x], y: @y[cell.y], z: @z[cell.z] }
+}
+
+// `region` is the hall or one of its blocks.
+fn Boxes.filling(self, region: Region) -> Region {
+  claim result == @boxes_of(region)
+
+  Region {
+    x: Span { start: @x[region.x.start], end: @x[region.x.end] },
+    y: Span { start: @y[region.y.start], end: @y[region.y.end] },
+    z: Span { start: @z[region.z.start], end: @z[region.z.end] },
+  }
+}
+
+fn Boxes.shrink(self, maze: Maze) -> Maze {
+  proved require @are_of(maze)
+  claim @turn(maze, result)
+
+  Maze {
+    whole: @filling(maze.whole),
+    solids: maze.solids.map(solid => @filling(solid)),
+    start: @holding(maze.start),
   }
 }
 
 // The position of the first seat that can't be reached from the source through air cells that share
 // a face.
 pub fn find_sealed_seat(room: Hall) -> Int? {
-  boxes = Boxes(room)
-  whole = boxes.filling(room.region)
-  var marks = mark_solids(whole, room.blocks.map(block => boxes.filling(block.region)))
-  flood(whole, edit marks, boxes.holding(room.source))
-  room.seats.find_where(seat => marks[whole.index_of(boxes.holding(seat.cell))] is not :reached)
+  claim if result is some(at) {
+    0 <= at < room.seats.size and not has_path(room, room.seats[at].cell)
+  }
+
+  claim every at in 0..(result else room.seats.size) { has_path(room, room.seats[at].cell) }
+
+  solids = room.blocks.map(block => block.region)
+  fine = Maze { whole: room.region, solids, start: room.source }
+  boxes = Boxes(fine)
+  coarse = boxes.shrink(fine)
+  proof box_is_like_its_cell(boxes, fine, coarse, fine.start)
+  marks = coarse.flood()
+  prove fine == maze_of(room)
+  prove every seat in room.seats {
+    coarse.whole.has(boxes.box_of(seat.cell))
+      and has_path(room, seat.cell) == (coarse.mark(marks, boxes.box_of(seat.cell)) is :reached)
+  } by {
+    box_is_like_its_cell(boxes, fine, coarse, seat.cell)
+    paths_are_alike(boxes, fine, coarse, seat.cell)
+  }
+
+  room.seats.find_where(
+    seat => marks[coarse.whole.index_of(boxes.holding(seat.cell))] is not :reached
+  )
 }

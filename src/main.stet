@@ -77,6 +77,8 @@ fn check_size(room: Hall, steps: Count, division: Division) {
 }
 
 fn check_air_paths(file: cli.File, room: Hall) {
+  claim succeeds == air.reaches_every_seat(room)
+
   if air.find_sealed_seat(room) is some(at) {
     seat = room.seats[at]
     fail Failure.refused(
@@ -146,6 +148,7 @@ fn simulate_in_slabs(options: Options, room: Hall, plan: SlabPlan) {
 }
 
 fn simulate_hall(options: Options, room: Hall, division: Division) {
+  proved require air.reaches_every_seat(room)
   proved require if division is :slabs(plan) { plan.fits(room.region) }
 
   // The other two solvers write nothing, so a signal may end them at once.
