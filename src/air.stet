@@ -55,44 +55,89 @@ fn Maze.mark_solid(self, edit marks: [Mark], solid: Region) {
   }
 }
 
-fn neighbors(cell: Cell) -> [Cell; 6] {
-  claim every next in result { shares_face(cell, next) }
+fn Maze.is_unreached(self, marks: [Mark], cell: Cell) -> Bool {
+  claim result == (@mark(marks, cell) is :air)
+
+  @whole.has(cell) and marks[@whole.index_of(cell)] is :air
+}
+
+// Part of a row. The flood takes a whole run at a time, since its marks are together in memory.
+data Run { x: Span, y: Int, z: Int }
+
+// The cells that are in it, or share a face with one that is.
+fn Run.neighbors(self) -> [Run; 5] {
+  proved require @x.start < @x.end
   claim every next: Cell {
-    if shares_face(cell, next) {
-      any at in 0..6 { result[at] == next }
-    }
+    @touches(next) == any at in 0..5 { result[at].has(next) }
   }
 
   [
-    Cell { ..cell, x: cell.x - 1 },
-    Cell { ..cell, x: cell.x + 1 },
-    Cell { ..cell, y: cell.y - 1 },
-    Cell { ..cell, y: cell.y + 1 },
-    Cell { ..cell, z: cell.z - 1 },
-    Cell { ..cell, z: cell.z + 1 },
+    Run { ..self, x: Span { start: @x.start - 1, end: @x.end + 1 } },
+    Run { ..self, y: @y - 1 },
+    Run { ..self, y: @y + 1 },
+    Run { ..self, z: @z - 1 },
+    Run { ..self, z: @z + 1 },
   ]
 }
 
-// Marks the air beside `cell` as reached, and adds it to `found`.
-fn Maze.spread(self, edit marks: [Mark], cell: Cell, edit found: List<Cell>) {
-  proved require @is_sound(marks), @has_path(cell), every each in found { @has_path(each) }
-  claim @is_sound(marks), every each in found { @has_path(each) }
+// Marks this cell as reached, with the air on both sides of it in its row.
+fn Maze.reach_run(self, edit marks: [Mark], cell: Cell) -> Run {
+  proved require @is_sound(marks), @has_path(cell)
+  claim result.has(cell), @has_paths(result), @has_reached(old marks, marks, result)
+
+  var run = Run { x: Span { start: cell.x, end: cell.x + 1 }, y: cell.y, z: cell.z }
+  while @is_unreached(marks, Cell { ..cell, x: run.x.start - 1 }) {
+    invariant run.has(cell),
+      @has_paths(run),
+      @whole.x.start <= run.x.start,
+      run.x.end <= @whole.x.end
+
+    proof path_goes_on(self, Cell { ..cell, x: run.x.start }, Cell { ..cell, x: run.x.start - 1 })
+    run.x.start -= 1
+  }
+
+  while @is_unreached(marks, Cell { ..cell, x: run.x.end }) {
+    invariant run.has(cell),
+      @has_paths(run),
+      @whole.x.start <= run.x.start,
+      run.x.end <= @whole.x.end
+
+    proof path_goes_on(self, Cell { ..cell, x: run.x.end - 1 }, Cell { ..cell, x: run.x.end })
+    run.x.end += 1
+  }
+
+  first = @whole.index_of(Cell { ..cell, x: run.x.start })
+  marks[first..first + run.x.size()].fill(:reached)
+  proof row_has_own_marks(@whole, run.x, run.y, run.z)
+  run
+}
+
+// Marks the runs of air that touch this one as reached, and adds them to `found`.
+fn Maze.spread(self, edit marks: [Mark], run: Run, edit found: List<Run>) {
+  proved require @is_sound(marks), @has_paths(run), every each in found { @has_paths(each) }
+  claim @is_sound(marks), every each in found { @has_paths(each) }
   claim @has_spread(old marks, marks, found), (old found).is_prefix_of(found)
-  claim @is_explored(marks, cell)
+  claim every next: Cell { not run.touches(next) or @mark(marks, next) is not :air }
 
-  around = neighbors(cell)
-  for done, next in around {
-    invariant @is_sound(marks), every each in found { @has_path(each) }
+  around = run.neighbors()
+  for done, beside in around {
+    invariant @is_sound(marks), every each in found { @has_paths(each) }
     invariant @has_spread(old marks, marks, found), (old found).is_prefix_of(found)
-    invariant every at in 0..done { @mark(marks, around[at]) is not :air }
+    invariant every at in 0..done { @is_done_before(marks, around[at], around[at].x.end) }
 
-    spec before = marks
-    if @whole.has(next) and marks[@whole.index_of(next)] is :air {
-      prove @mark(marks, next) is :air
-      proof path_goes_on(self, cell, next)
-      marks[@whole.index_of(next)] = :reached
-      found.push(next)
-      proof one_is_reached(self, before, marks, next)
+    for x in beside.x.start..beside.x.end {
+      invariant @is_sound(marks), every each in found { @has_paths(each) }
+      invariant @has_spread(old marks, marks, found), (old found).is_prefix_of(found)
+      invariant every at in 0..done { @is_done_before(marks, around[at], around[at].x.end) }
+      invariant @is_done_before(marks, beside, x)
+
+      next = Cell { x, y: beside.y, z: beside.z }
+      if @is_unreached(marks, next) {
+        prove beside.has(next)
+        prove run.touches(next)
+        proof if not run.has(next) { path_goes_on(self, run.nearest(next), next) }
+        found.push(@reach_run(edit marks, next))
+      }
     }
   }
 }
@@ -103,23 +148,23 @@ fn Maze.flood(self) -> List<Mark> {
   claim result.size == @whole.cell_count()
   claim every cell: Cell { (@mark(result, cell) is :reached) == @has_path(cell) }
 
-  var marks = @mark_solids(), edge: List<Cell> = [@start]
-  spec unreached = marks
-  marks[@whole.index_of(@start)] = :reached
-  proof one_is_reached(self, unreached, marks, @start)
+  var marks = @mark_solids()
   proof is_a_path(self, @start, Moves { count: 0 })
+  var edge: List<Run> = [@reach_run(edit marks, @start)]
   while not edge.is_empty() {
-    invariant @is_sound(marks), every cell in edge { @has_path(cell) }
+    invariant @is_sound(marks), every run in edge { @has_paths(run) }
     invariant @is_edge(marks, edge)
 
     spec before = marks
-    var found = List<Cell>()
-    for done, cell in edge {
-      invariant @is_sound(marks), every each in found { @has_path(each) }
+    var found = List<Run>()
+    for done, run in edge {
+      invariant @is_sound(marks), every each in found { @has_paths(each) }
       invariant @has_spread(before, marks, found)
-      invariant every at in 0..done { @is_explored(marks, edge[at]) }
+      invariant every at in 0..done {
+        every next: Cell { not edge[at].touches(next) or @mark(marks, next) is not :air }
+      }
 
-      @spread(edit marks, cell, edit found)
+      @spread(edit marks, run, edit found)
     }
 
     proof edge_moves_on(self, before, marks, edge, found)

@@ -110,17 +110,33 @@ spec fn Maze.has_filled(self, was: [Mark], marks: [Mark], solid: Region, y: Int,
   }
 }
 
-proof fn one_is_reached(maze: Maze, was: [Mark], marks: [Mark], next: Cell) {
-  require maze.whole.has(next), was.size == maze.whole.cell_count(), marks.size == was.size
-  require every at, mark in marks {
-    mark == if at == slot(maze.whole, next) { Mark.reached } else { was[at] }
-  }
+spec fn Run.has(self, cell: Cell) -> Bool { @x.has(cell.x) and cell.y == @y and cell.z == @z }
 
-  claim every cell: Cell {
-    maze.mark(marks, cell) == if cell == next { Mark.reached } else { maze.mark(was, cell) }
-  } by {
-    space.index_finds_cell(maze.whole, next.x, next.y, next.z)
-    if maze.whole.has(cell) { space.index_finds_cell(maze.whole, cell.x, cell.y, cell.z) }
+spec fn Run.nearest(self, cell: Cell) -> Cell {
+  Cell { x: max(@x.start, min(cell.x, @x.end - 1)), y: @y, z: @z }
+}
+
+spec fn Run.touches(self, cell: Cell) -> Bool { distance(@nearest(cell), cell) <= 1 }
+
+spec fn is_among(runs: [Run], cell: Cell) -> Bool {
+  any run in runs { run.has(cell) }
+}
+
+spec fn Maze.has_paths(self, run: Run) -> Bool {
+  run.x.start < run.x.end and every cell: Cell { not run.has(cell) or @has_path(cell) }
+}
+
+// Whether this run has been marked, and nothing else has changed.
+spec fn Maze.has_reached(self, was: [Mark], marks: [Mark], run: Run) -> Bool {
+  every cell: Cell {
+    @mark(marks, cell) == if run.has(cell) { Mark.reached } else { @mark(was, cell) }
+  }
+}
+
+// Whether the run has no air left to reach before `x`.
+spec fn Maze.is_done_before(self, marks: [Mark], run: Run, x: Int) -> Bool {
+  every cell: Cell {
+    not run.has(cell) or cell.x >= x or @mark(marks, cell) is not :air
   }
 }
 
@@ -139,26 +155,30 @@ spec fn Maze.is_explored(self, marks: [Mark], cell: Cell) -> Bool {
 }
 
 // Whether the only change is that some cells of `found` have been reached.
-spec fn Maze.has_spread(self, was: [Mark], marks: [Mark], found: [Cell]) -> Bool {
+spec fn Maze.has_spread(self, was: [Mark], marks: [Mark], found: [Run]) -> Bool {
   every cell: Cell {
-    @mark(marks, cell) == @mark(was, cell) or (@mark(marks, cell) is :reached and found.has(cell))
+    @mark(marks, cell) == @mark(was, cell)
+      or (@mark(marks, cell) is :reached and is_among(found, cell))
   }
 }
 
 // Whether the flood has started, and can only go on from these cells.
-spec fn Maze.is_edge(self, marks: [Mark], edge: [Cell]) -> Bool {
+spec fn Maze.is_edge(self, marks: [Mark], edge: [Run]) -> Bool {
   @mark(marks, @start) is :reached and every cell: Cell {
-    @mark(marks, cell) is not :reached or edge.has(cell) or @is_explored(marks, cell)
+    @mark(marks, cell) is not :reached or is_among(edge, cell) or @is_explored(marks, cell)
   }
 }
 
-proof fn edge_moves_on(maze: Maze, was: [Mark], marks: [Mark], edge: [Cell], found: [Cell]) {
+proof fn edge_moves_on(maze: Maze, was: [Mark], marks: [Mark], edge: [Run], found: [Run]) {
   require maze.is_edge(was, edge), maze.has_spread(was, marks, found)
-  require every cell in edge { maze.is_explored(marks, cell) }
+  require every run in edge {
+    every next: Cell { not run.touches(next) or maze.mark(marks, next) is not :air }
+  }
+
   claim maze.is_edge(marks, found)
 }
 
-proof fn is_reached(maze: Maze, marks: [Mark], edge: [Cell], cell: Cell, moves: Int) {
+proof fn is_reached(maze: Maze, marks: [Mark], edge: [Run], cell: Cell, moves: Int) {
   require maze.is_sound(marks),
     maze.is_edge(marks, edge),
     edge.is_empty(),
@@ -177,7 +197,7 @@ proof fn is_reached(maze: Maze, marks: [Mark], edge: [Cell], cell: Cell, moves: 
   }
 }
 
-proof fn all_are_reached(maze: Maze, marks: [Mark], edge: [Cell]) {
+proof fn all_are_reached(maze: Maze, marks: [Mark], edge: [Run]) {
   require maze.is_sound(marks), maze.is_edge(marks, edge), edge.is_empty()
   claim every cell: Cell {
     if maze.has_path(cell) { maze.mark(marks, cell) is :reached }
