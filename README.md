@@ -91,6 +91,10 @@ its pressure, of either sign, is under a thousandth of that one's. That has two 
 that are that faint go too. And the highest pulses' ripple, which can be only about 40 dB below the
 direct sound, can still be listed.
 
+To look for sealed seats, src/air.stet cuts the hall along the blocks' faces, and floods the boxes that
+this leaves. That takes milliseconds for the concert hall below. With a face on every plane
+of the grid, it takes about 2 seconds for each 100 million cells.
+
 In each round, a thread takes a tile with a private halo `depth` cells wide, and advances it `depth`
 steps, losing a cell of halo with each. The tile passes through the cache a plane at a time, with
 each step one plane behind the last, so only `depth + 2` planes need to be there. Only a seat's owner
