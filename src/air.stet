@@ -23,9 +23,7 @@ fn Maze.mark_solids(self) -> List<Mark> {
   }
 
   var marks = List.filled(@whole.volume(), Mark.air)
-  proof cells_have_own_marks(@whole)
   for done, solid in @solids {
-    invariant marks.size == @whole.cell_count()
     invariant every cell: Cell {
       if @whole.has(cell) {
         @mark(marks, cell) == if is_clear(@solids[..done], cell) { Mark.air } else { Mark.solid }
@@ -43,8 +41,6 @@ fn Maze.mark_solid(self, edit marks: [Mark], solid: Region) {
   claim @has_filled(old marks, marks, solid, solid.y.start, solid.z.end)
 
   for z in solid.z.start..solid.z.end {
-    invariant @has_filled(old marks, marks, solid, solid.y.start, z)
-
     for y in solid.y.start..solid.y.end {
       invariant @has_filled(old marks, marks, solid, y, z)
 
@@ -87,11 +83,6 @@ fn Maze.reach_run(self, edit marks: [Mark], cell: Cell) -> Run {
 
   var run = Run { x: Span { start: cell.x, end: cell.x + 1 }, y: cell.y, z: cell.z }
   while @is_unreached(marks, Cell { ..cell, x: run.x.start - 1 }) {
-    invariant run.has(cell),
-      @has_paths(run),
-      @whole.x.start <= run.x.start,
-      run.x.end <= @whole.x.end
-
     proof path_goes_on(self, Cell { ..cell, x: run.x.start }, Cell { ..cell, x: run.x.start - 1 })
     run.x.start -= 1
   }
@@ -121,10 +112,6 @@ fn Maze.spread(self, edit marks: [Mark], run: Run, edit found: List<Run>) {
 
   around = run.neighbors()
   for done, beside in around {
-    invariant @is_sound(marks), every each in found { @has_paths(each) }
-    invariant @has_spread(old marks, marks, found), (old found).is_prefix_of(found)
-    invariant every at in 0..done { @is_done_before(marks, around[at], around[at].x.end) }
-
     for x in beside.x.start..beside.x.end {
       invariant @is_sound(marks), every each in found { @has_paths(each) }
       invariant @has_spread(old marks, marks, found), (old found).is_prefix_of(found)
@@ -133,7 +120,6 @@ fn Maze.spread(self, edit marks: [Mark], run: Run, edit found: List<Run>) {
 
       next = Cell { x, y: beside.y, z: beside.z }
       if @is_unreached(marks, next) {
-        prove beside.has(next)
         prove run.touches(next)
         proof if not run.has(next) { path_goes_on(self, run.nearest(next), next) }
         found.push(@reach_run(edit marks, next))
@@ -149,23 +135,14 @@ fn Maze.flood(self) -> List<Mark> {
   claim every cell: Cell { (@mark(result, cell) is :reached) == @has_path(cell) }
 
   var marks = @mark_solids()
-  proof is_a_path(self, @start, Moves { count: 0 })
   var edge: List<Run> = [@reach_run(edit marks, @start)]
   while not edge.is_empty() {
     invariant @is_sound(marks), every run in edge { @has_paths(run) }
-    invariant @is_edge(marks, edge)
+    invariant @is_edge(marks, edge)  // So once the edge is empty, there's nowhere left to go.
 
     spec before = marks
     var found = List<Run>()
-    for done, run in edge {
-      invariant @is_sound(marks), every each in found { @has_paths(each) }
-      invariant @has_spread(before, marks, found)
-      invariant every at in 0..done {
-        every next: Cell { not edge[at].touches(next) or @mark(marks, next) is not :air }
-      }
-
-      @spread(edit marks, run, edit found)
-    }
+    for run in edge { @spread(edit marks, run, edit found) }
 
     proof edge_moves_on(self, before, marks, edge, found)
     edge = found
@@ -183,7 +160,6 @@ fn number_layers(length: Int, spans: [Span]) -> List<Int> {
   var is_cut = List.filled(length + 1, false)
   is_cut[length] = true
   for done, span in spans {
-    invariant is_cut.size == length + 1, is_cut[length]
     invariant every each in spans[..done] {
       is_cut.get(each.start) == true and is_cut.get(each.end) == true
     }
@@ -194,7 +170,6 @@ fn number_layers(length: Int, spans: [Span]) -> List<Int> {
 
   var layers = List.filled(length + 1, 0)
   for at in 1..length + 1 {
-    invariant layers.size == length + 1, layers[0] == 0
     invariant every done in 1..at {
       layers[done] == layers[done - 1] + if is_cut[done] { 1 } else { 0 }
     }
@@ -264,14 +239,11 @@ pub fn find_sealed_seat(room: Hall) -> Int? {
   fine = Maze { whole: room.region, solids, start: room.source }
   boxes = Boxes(fine)
   coarse = boxes.shrink(fine)
-  proof box_is_like_its_cell(boxes, fine, coarse, fine.start)
   marks = coarse.flood()
-  prove fine == maze_of(room)
   prove every seat in room.seats {
     coarse.whole.has(boxes.box_of(seat.cell))
       and has_path(room, seat.cell) == (coarse.mark(marks, boxes.box_of(seat.cell)) is :reached)
   } by {
-    box_is_like_its_cell(boxes, fine, coarse, seat.cell)
     paths_are_alike(boxes, fine, coarse, seat.cell)
   }
 

@@ -212,9 +212,7 @@ fn drop_faint(edit ranked: List<Peak>) {
   strongest = ranked.first() else return
   ranked.retain(peak => 1000.0 * F64(peak.pressure.abs()) >= F64(strongest.pressure.abs()))
   prove every peak in ranked { not strongest.drowns(peak.pressure.abs()) }
-  prove every peak in ranked { peak.pressure.abs() <= strongest.pressure.abs() }
   prove not strongest.drowns(strongest.pressure.abs())
-  prove any peak in ranked { identical(peak, strongest) }
   prove every peak in ranked {
     every other in ranked { not other.drowns(peak.pressure.abs()) }
   } by {

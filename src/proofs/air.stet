@@ -79,14 +79,6 @@ spec fn Maze.mark(self, marks: [Mark], cell: Cell) -> Mark {
   if @whole.has(cell) { marks.get(slot(@whole, cell)) else Mark.solid } else { Mark.solid }
 }
 
-proof fn cells_have_own_marks(whole: Region) {
-  claim every cell: Cell {
-    if whole.has(cell) { 0 <= slot(whole, cell) < whole.cell_count() }
-  } by {
-    space.index_finds_cell(whole, cell.x, cell.y, cell.z)
-  }
-}
-
 proof fn row_has_own_marks(whole: Region, xs: Span, y: Int, z: Int) {
   require whole.x.start <= xs.start, xs.end <= whole.x.end, whole.y.has(y), whole.z.has(z)
 
@@ -98,7 +90,6 @@ proof fn row_has_own_marks(whole: Region, xs: Span, y: Int, z: Int) {
     }
   } by {
     space.index_finds_cell(whole, cell.x, cell.y, cell.z)
-    if xs.start < xs.end { space.row_is_contiguous(whole, xs, y, z) }
   }
 }
 
@@ -263,32 +254,6 @@ spec fn Boxes.turn(self, fine: Maze, coarse: Maze) -> Bool {
     and every at in 0..fine.solids.size { coarse.solids[at] == @boxes_of(fine.solids[at]) }
 }
 
-proof fn layer_is_inside_or_out(layers: [Int], length: Int, span: Span, at: Int) {
-  require are_layers(layers, length), is_cut_around(layers, span), 0 <= at < length
-  claim (span.start <= at < span.end) == (layers[span.start] <= layers[at] < layers[span.end])
-}
-
-proof fn box_is_like_its_cell(boxes: Boxes, fine: Maze, coarse: Maze, cell: Cell) {
-  require boxes.turn(fine, coarse), fine.whole.has(cell)
-  claim coarse.whole.has(boxes.box_of(cell)), coarse.is_air(boxes.box_of(cell)) == fine.is_air(cell)
-
-  layer_is_inside_or_out(boxes.x, fine.whole.x.end, fine.whole.x, cell.x)
-  layer_is_inside_or_out(boxes.y, fine.whole.y.end, fine.whole.y, cell.y)
-  layer_is_inside_or_out(boxes.z, fine.whole.z.end, fine.whole.z, cell.z)
-  prove every at in 0..fine.solids.size {
-    coarse.solids[at].has(boxes.box_of(cell)) == fine.solids[at].has(cell)
-  } by {
-    layer_is_inside_or_out(boxes.x, fine.whole.x.end, fine.solids[at].x, cell.x)
-    layer_is_inside_or_out(boxes.y, fine.whole.y.end, fine.solids[at].y, cell.y)
-    layer_is_inside_or_out(boxes.z, fine.whole.z.end, fine.solids[at].z, cell.z)
-  }
-}
-
-proof fn neighbors_stay_near(boxes: Boxes, fine: Maze, a: Cell, b: Cell) {
-  require boxes.are_of(fine), fine.whole.has(a), fine.whole.has(b), shares_face(a, b)
-  claim boxes.box_of(a) == boxes.box_of(b) or shares_face(boxes.box_of(a), boxes.box_of(b))
-}
-
 // Each move of a path stays in its box, or goes to the next.
 proof fn box_has_path(boxes: Boxes, fine: Maze, coarse: Maze, cell: Cell, moves: Int) {
   require boxes.turn(fine, coarse), fine.is_within(cell, moves)
@@ -296,15 +261,11 @@ proof fn box_has_path(boxes: Boxes, fine: Maze, coarse: Maze, cell: Cell, moves:
   claim coarse.has_path(boxes.box_of(cell))
 
   box = boxes.box_of(cell)
-  box_is_like_its_cell(boxes, fine, coarse, cell)
-  if cell == fine.start {
-    is_a_path(coarse, box, Moves { count: 0 })
-  } else {
+  if cell != fine.start {
     prove every last: Cell {
       if shares_face(last, cell) and fine.is_within(last, moves - 1) { coarse.has_path(box) }
     } by {
       box_has_path(boxes, fine, coarse, last, moves - 1)
-      neighbors_stay_near(boxes, fine, last, cell)
       if boxes.box_of(last) != box { path_goes_on(coarse, boxes.box_of(last), box) }
     }
   }
@@ -329,8 +290,6 @@ proof fn path_fills_box(boxes: Boxes, fine: Maze, coarse: Maze, from: Cell, cell
 
   if cell != from {
     last = step_toward(cell, from)
-    box_is_like_its_cell(boxes, fine, coarse, from)
-    box_is_like_its_cell(boxes, fine, coarse, cell)
     path_fills_box(boxes, fine, coarse, from, last)
     path_goes_on(fine, last, cell)
   }
@@ -388,7 +347,6 @@ proof fn cell_has_path(boxes: Boxes, fine: Maze, coarse: Maze, cell: Cell, moves
 
   box = boxes.box_of(cell)
   if box == coarse.start {
-    is_a_path(fine, fine.start, Moves { count: 0 })
     path_fills_box(boxes, fine, coarse, fine.start, cell)
   } else {
     prove every last: Cell {
@@ -397,8 +355,9 @@ proof fn cell_has_path(boxes: Boxes, fine: Maze, coarse: Maze, cell: Cell, moves
       (exit, entry) = (boxes.doorway(last, box), boxes.doorway(box, last))
       doorways_meet(boxes, fine, last, box)
       cell_has_path(boxes, fine, coarse, exit, moves - 1)
-      box_is_like_its_cell(boxes, fine, coarse, entry)
       path_goes_on(fine, exit, entry)
+
+      // From the doorway, it stays inside the last box.
       path_fills_box(boxes, fine, coarse, entry, cell)
     }
   }

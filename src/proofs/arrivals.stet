@@ -188,13 +188,7 @@ proof fn louder_drowns_too(loud: Peak, louder: Peak, height: F32) {
   claim if loud.drowns(height) { louder.drowns(height) }
 
   (low, high) = (loud.pressure.abs(), louder.pressure.abs())
-  if high <= F32.max_value() {
-    prove 0.0 <= low <= F32.max_value() and 0.0 <= high
-    prove F64(low) <= F64(high)
-  } else {
-    prove identical(high, F32.infinity())
-    prove F64(high) == F64.infinity()
-  }
+  if high <= F32.max_value() { prove F64(low) <= F64(high) }
 }
 
 proof fn fainter_is_drowned_too(loud: Peak, height: F32, lower: F32) {
@@ -216,8 +210,6 @@ proof fn audible_are_strongest(
     every at in 1..kept.size { kept[at - 1].sample < kept[at].sample }
   claim are_strongest(kept, recording, reach, count)
 
-  prove every peak in highest { peak.is_in(recording, reach) }
-  prove every peak in kept { peak.is_in(recording, reach) }
   prove every at in 0..recording.size {
     if kept.size < count and is_outranked(highest, count, recording[at].abs(), at) {
       any loud in kept { loud.drowns(recording[at].abs()) }
