@@ -15,6 +15,11 @@ None.
    that I asked for, however the work is divided.
 7. A hall is refused as sealed off only if a seat has no path of air to the source, and no such hall
    is simulated.
+8. A seat's figures are what the rules give for its whole recording. measures.csv is the same, byte
+   for byte, whatever `--arrivals` says and however the work is divided.
+9. A ranking lists every seat exactly once, and never a better seat above a worse.
+10. All the result files in my folder come from the same run. Only a kill, a power cut or a disk error
+    while they're renamed can leave a mix. So can two runs that finish at once on a disk with no locks.
 
 ## Other rules
 - One arrival is a peak of pressure, of either sign, with nothing larger within half a period of the
@@ -23,6 +28,10 @@ None.
   Nor does it count as the seat's strongest.
 - Of two equally strong arrivals, the earlier is preferred.
 - A seat with no arrivals has no rows in arrivals.csv, and the summary says "no arrivals".
+- A ranking compares the figures before they're rounded, so seats that show the same figure may not be
+  tied.
+- Clarity counts every sample, even those too near the last step to be arrivals. Its sums are taken in
+  time order, in 64-bit floats.
 - The final field is the pressure in every cell after the last step.
 - A rate above 5 × speed ÷ cell is refused as unstable, since in 32-bit floats a rigid hall's pressure
   would drift without limit.
@@ -34,10 +43,8 @@ None.
   is tried, since trying it would touch it.
 - A description is UTF-8, and its lines may end in LF, CR LF or CR.
 - Lengths and the speed go up to 1,000,000, and the rate up to 2,000,000,000.
-- The three result files are replaced together, once all are written, so the disk needs room for the
-  old and the new. Of two runs that share a folder, the last to finish wins. Only a kill, a power cut
-  or a disk error during the three renames can leave a mix of two runs. So can two runs that finish at
-  once on a disk that has no locks.
+- The four result files are replaced together, once all are written, so the disk needs room for the
+  old and the new. Of two runs that share a folder, the last to finish wins.
 - A result file can't be a symbolic link, though the folder can.
 - A run that's stopped by Ctrl-C, SIGTERM or SIGHUP leaves no temporary file. One that's killed, or
   takes over 5 seconds to stop, may leave hidden ones, which the next run in that folder removes.
