@@ -1,4 +1,4 @@
-// Picks out each seat's strongest arrivals as the samples come, without keeping the recordings.
+// Picks out each seat's arrivals as the samples come, without keeping the recordings.
 part proofs/arrivals
 
 pub data Peak { sample: Int, pressure: F32 }
@@ -51,36 +51,54 @@ pub spec fn are_strongest(chosen: [Peak], recording: [F32], reach: Int, count: I
     }
 }
 
+spec fn are_in_time_order(peaks: [Peak]) -> Bool {
+  every j in 0..peaks.size {
+    every i in 0..j { peaks[i].sample < peaks[j].sample }
+  }
+}
+
+// Whether they're all of the recording's peaks that are within 60 dB of its strongest, in time
+// order.
+pub spec fn are_arrivals(peaks: [Peak], recording: [F32], reach: Int) -> Bool {
+  are_in_time_order(peaks)
+    and (every peak in peaks { peak.is_in(recording, reach) })
+    and (every peak in peaks {
+      every other in peaks { not other.drowns(peak.pressure.abs()) }
+    })
+    and every at in 0..recording.size {
+      not is_peak_of(recording, reach, at)
+        or any peak in peaks { peak.sample == at or peak.drowns(recording[at].abs()) }
+    }
+}
+
 pub type Listener {
   pub readonly reach: Size,
-  pub readonly count: Size,
   steps: Size,
   heard: Size = 0,
   recent: List<List<F32>>,  // The latest steps' samples, in a ring.
-  peaks: List<List<Peak>>,  // For each seat, those that may be among its strongest.
-  to_beat: List<F32>,  // For each seat, the height that a later peak has to exceed.
+  peaks: List<List<Peak>>,  // For each seat, those that no earlier one drowns.
+  loudest: List<F32>,  // For each seat, the height of its highest peak.
   pub readonly recordings: ProofOnly<List<List<F32>>>,  // All that each seat has heard.
 }
   claim @heard <= @steps, @recent.size == min(2 * @reach + 1, @steps)
-  claim @peaks.size == @recordings.size, @to_beat.size == @recordings.size
+  claim @peaks.size == @recordings.size, @loudest.size == @recordings.size
   claim has_latest(@recent, @recordings, @heard)
   claim every seat, recording in @recordings {
-    is_shortlist(@peaks[seat], @to_beat[seat], recording, @reach, @count)
+    is_shortlist(@peaks[seat], @loudest[seat], recording, @reach)
   }
 
-// It keeps the `count` highest peaks, each of which is the largest sample within `reach` of it.
-pub fn Listener.new(seats: Size, steps: Size, reach: Size, count: Size) -> Listener {
-  claim result.reach == reach, result.count == count
+// It listens for peaks, each of which is the largest sample within `reach` of it.
+pub fn Listener.new(seats: Size, steps: Size, reach: Size) -> Listener {
+  claim result.reach == reach
   claim result.recordings.size == seats,
     every recording in result.recordings { recording.is_empty() }
 
   Listener {
     reach,
-    count,
     steps,
     recent: List.filled(min(2 * reach + 1, steps), List.filled(seats, F32(0))),
     peaks: List.filled(seats, List<Peak>()),
-    to_beat: List.filled(seats, F32(0)),
+    loudest: List.filled(seats, F32(0)),
     recordings: proof_only(range_list(0, seats).map(_ => List<F32>())),
   }
 }
@@ -114,51 +132,8 @@ fn is_peak(
   true
 }
 
-// Leaves the `count` highest, in order of height. Of two that are equally high, the earlier is
-// preferred.
-fn keep_highest(edit peaks: List<Peak>, count: Size) {
-  proved require are_distinct(peaks)
-  claim are_highest(peaks, old peaks, count)
-
-  peaks.sort_by(peak => (-peak.pressure.abs(), peak.sample))
-  prove are_distinct(peaks)
-  prove is_ranked(peaks)
-  prove every height: F32 {
-    every sample: Int {
-      not is_outranked(old peaks, count, height, sample)
-        or is_outranked(peaks, count, height, sample)
-    }
-  } by {
-    sorting_keeps_the_lead(old peaks, peaks, count, height, sample)
-  }
-
-  peaks.truncate(count)
-}
-
-// Adds a peak to a seat's list, and drops the weakest once it's half as long again as it need be.
-fn add_peak(
-  edit peaks: List<Peak>,
-  edit to_beat: F32,
-  peak: Peak,
-  count: Size,
-  recording: ProofOnly<List<F32>>,
-  reach: ProofOnly<Size>,
-) {
-  proved require peak.is_in(recording, reach),
-    recording.size == peak.sample + reach + 1,
-    peak.sample < 1 << 57
-  proved require is_shortlist_before(peaks, to_beat, recording, reach, count, peak.sample)
-  claim is_shortlist(peaks, to_beat, recording, reach, count)
-
-  spec judged = peak.sample + 1
-  peaks.push(peak)
-  if peaks.size > count + count / 2 {
-    spec all = peaks
-    keep_highest(edit peaks, count)
-    if peaks.last() is some(weakest) { to_beat = weakest.pressure.abs() }
-    proof weakest_are_dropped(all, peaks, old to_beat, to_beat, recording, reach, count, judged)
-  }
-}
+// What's more than 60 dB below a seat's loudest peak may be the grid's own ripple.
+fn is_audible(pressure: F32, loudest: F32) -> Bool { 1000.0 * F64(pressure.abs()) >= F64(loudest) }
 
 // Takes the next step's sample at each seat.
 //
@@ -166,7 +141,7 @@ fn add_peak(
 // is right, since they could be the leading edge of a later arrival.
 pub fn Listener.hear(edit self, pressures: [F32]) {
   require @heard < @steps, pressures.size == @peaks.size
-  claim @reach == old @reach, @count == old @count, @recordings.size == (old @recordings).size
+  claim @reach == old @reach, @recordings.size == (old @recordings).size
   claim every seat, recording in @recordings {
     identical(recording, (old @recordings)[seat] + [pressures[seat]])
   }
@@ -179,9 +154,9 @@ pub fn Listener.hear(edit self, pressures: [F32]) {
   proof ring_moves_on(old @recent, @recent, earlier, @recordings, @heard, pressures)
   @heard += 1
   prove every seat, recording in @recordings {
-    is_shortlist_before(@peaks[seat], @to_beat[seat], recording, @reach, @count, sample)
+    is_shortlist_before(@peaks[seat], @loudest[seat], recording, @reach, sample)
   } by {
-    shortlist_is_kept(@peaks[seat], @to_beat[seat], earlier[seat], recording, @reach, @count)
+    shortlist_is_kept(@peaks[seat], @loudest[seat], earlier[seat], recording, @reach)
   }
 
   if sample < 0 { return }
@@ -190,73 +165,32 @@ pub fn Listener.hear(edit self, pressures: [F32]) {
     spec recording = @recordings[seat]
     prove is_recent(@recent, seat, sample, recording[sample])
 
-    if pressure.abs() > @to_beat[seat]
+    if pressure.abs() > 0.0
+        and is_audible(pressure, @loudest[seat])
         and is_peak(@recent, proof_only(recording), seat, sample, @reach) {
-      add_peak(
-        edit @peaks[seat],
-        edit @to_beat[seat],
-        Peak { sample, pressure },
-        @count,
-        proof_only(recording),
-        proof_only(@reach),
-      )
+      @peaks[seat].push(Peak { sample, pressure })
+      if pressure.abs() > @loudest[seat] { @loudest[seat] = pressure.abs() }
     }
   }
 }
 
-// Drops those that are more than 60 dB below the first, since they may be the grid's own ripple.
-fn drop_faint(edit ranked: List<Peak>) {
-  proved require are_distinct(ranked), is_ranked(ranked)
-  claim are_audible(ranked, old ranked)
+// A seat's peaks so far, down to a thousandth of the highest, in time order.
+pub fn Listener.arrivals(self, seat: Int) -> List<Peak> {
+  require 0 <= seat < @peaks.size
+  claim are_arrivals(result, @recordings[seat], @reach)
 
-  strongest = ranked.first() else return
-  ranked.retain(peak => 1000.0 * F64(peak.pressure.abs()) >= F64(strongest.pressure.abs()))
-  prove every peak in ranked { not strongest.drowns(peak.pressure.abs()) }
-  prove not strongest.drowns(strongest.pressure.abs())
-  prove every peak in ranked {
-    every other in ranked { not other.drowns(peak.pressure.abs()) }
-  } by {
-    louder_drowns_too(other, strongest, peak.pressure.abs())
-  }
-
-  prove every peak in old ranked {
-    strongest.drowns(peak.pressure.abs())
-      or 1000.0 * F64(peak.pressure.abs()) >= F64(strongest.pressure.abs())
-  }
-
-  prove every peak in old ranked {
-    strongest.drowns(peak.pressure.abs()) or any other in ranked { identical(other, peak) }
-  }
+  @peaks[seat].filter(peak => is_audible(peak.pressure, @loudest[seat]))
 }
 
-// A seat's highest peaks so far, down to a thousandth of the very highest, in time order.
-pub fn Listener.strongest(self, seat: Int) -> List<Peak> {
+// The `count` highest of a seat's arrivals, in time order. Of two that are equally high, the
+// earlier is preferred.
+pub fn Listener.strongest(self, seat: Int, count: Size) -> List<Peak> {
   require 0 <= seat < @peaks.size
-  claim are_strongest(result, @recordings[seat], @reach, @count)
+  claim are_strongest(result, @recordings[seat], @reach, count)
 
-  spec recording = @recordings[seat]
-  spec judged = recording.size - @reach
-  var peaks = copy @peaks[seat]
-
-  keep_highest(edit peaks, @count)
-  spec highest = peaks
-  proof {
-    weakest_are_dropped(
-      @peaks[seat],
-      peaks,
-      @to_beat[seat],
-      @to_beat[seat],
-      recording,
-      @reach,
-      @count,
-      judged,
-    )
-  }
-
-  drop_faint(edit peaks)
+  var peaks = @arrivals(seat)
+  peaks.sort_by(peak => (-peak.pressure.abs(), peak.sample))
+  peaks.truncate(count)
   peaks.sort_by(peak => peak.sample)
-  prove are_distinct(peaks)
-  proof audible_are_strongest(peaks, highest, @to_beat[seat], recording, @reach, @count)
-
   peaks
 }

@@ -32,10 +32,10 @@ fn plain_strongest(recording: [F32], reach: Size, count: Size) -> List<Int> {
 
 // What a listener hears at each of some seats, whose recordings are equally long.
 fn listen(recordings: [List<F32>], reach: Size, count: Size) -> List<List<Int>> {
-  var listener = Listener(recordings.size, recordings[0].size, reach, count)
+  var listener = Listener(recordings.size, recordings[0].size, reach)
   for at in 0..recordings[0].size { listener.hear(recordings.map(recording => recording[at])) }
   List.filled_by(recordings.size, seat => {
-    peaks = listener.strongest(seat)
+    peaks = listener.strongest(seat, count)
     expect peaks.all(peak => peak.pressure == recordings[seat][peak.sample])
     peaks.map(peak => peak.sample)
   })
@@ -125,4 +125,22 @@ test "a listener picks what the model does, over a range of 140 dB" (
   recordings = [loud, loud.reversed().map(pressure => pressure / 1_048_576.0)]
   expect listen(recordings, reach, count)
     == recordings.map(recording => plain_strongest(recording, reach, count))
+}
+
+test "a listener keeps every arrival that the model finds" (
+  samples: List<(i8, Decade)>,
+  reach: Small,
+) {
+  recording = samples.map(((digits, decade)) => F32(Int(digits) * 10.pow(decade)))
+  var listener = Listener(1, recording.size, reach)
+  for pressure in recording { listener.hear([pressure]) }
+  expect listener.arrivals(0).map(peak => peak.sample)
+    == plain_strongest(recording, reach, recording.size)
+}
+
+test "peaks that are already too faint take no room" {
+  var listener = Listener(1, 1000, 1)
+  listener.hear([2000.0])
+  for at in 1..1000 { listener.hear([F32(at % 2)]) }
+  expect listener.peaks[0].size == 1
 }

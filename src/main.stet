@@ -108,11 +108,11 @@ fn choose_division(options: Options, room: Hall) -> Division {
 
 // Runs the solver, saving the pressures as they come.
 fn write_results<S: Solver>(options: Options, room: Hall, edit solver: S) {
-  var listener = report.new_listener(room, options.steps, options.arrivals)
+  var listener = report.new_listener(room, options.steps)
   var heard = List<SeatArrivals>()
   results.replace_all(options.out.path(), (edit pressure, edit arrivals, edit field) => {
     report.write_pressures(room, options.steps, edit solver, edit listener, edit pressure)
-    heard = report.list_arrivals(room, listener)
+    heard = report.list_arrivals(room, listener, options.arrivals)
     arrivals.add(report.arrivals_csv(heard))
     report.write_field(room.region, solver, edit field)
   })

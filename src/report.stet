@@ -64,16 +64,16 @@ fn Arrival.decibels(self) -> F64 { 20.0 * F64(@pressure.abs()).log10() }
 
 pub type SeatArrivals { name: Text, strongest: List<Arrival> }
 
-// Listens for each seat's `count` strongest arrivals.
-pub fn new_listener(room: Hall, steps: Size, count: Size) -> Listener {
+pub fn new_listener(room: Hall, steps: Size) -> Listener {
   // Half a period covers the pulse's side lobes, which are 0.39 of one from its peak.
   half_period = (F64(room.scale.rate) / room.pulse_hertz / 2.0).ceil()
-  Listener(room.seats.size, steps, half_period.to_int_clamped(0, steps), count)
+  Listener(room.seats.size, steps, half_period.to_int_clamped(0, steps))
 }
 
-pub fn list_arrivals(room: Hall, listener: Listener) -> List<SeatArrivals> {
+// Each seat's `count` strongest arrivals.
+pub fn list_arrivals(room: Hall, listener: Listener, count: Size) -> List<SeatArrivals> {
   List.filled_by(room.seats.size, seat => {
-    strongest = listener.strongest(seat).map(peak => {
+    strongest = listener.strongest(seat, count).map(peak => {
       Arrival { milliseconds: milliseconds(room, peak.sample), pressure: peak.pressure }
     })
 
