@@ -21,7 +21,7 @@ spec fn is_peak_of(recording: [F32], reach: Int, at: Int) -> Bool {
 }
 
 // Whether it's preferred to a peak of this height at this sample.
-spec fn Peak.beats(self, height: F32, sample: Int) -> Bool {
+pub spec fn Peak.beats(self, height: F32, sample: Int) -> Bool {
   @pressure.abs() > height or (@pressure.abs() == height and @sample < sample)
 }
 
@@ -51,7 +51,7 @@ pub spec fn are_strongest(chosen: [Peak], recording: [F32], reach: Int, count: I
     }
 }
 
-spec fn are_in_time_order(peaks: [Peak]) -> Bool {
+pub spec fn are_in_time_order(peaks: [Peak]) -> Bool {
   every j in 0..peaks.size {
     every i in 0..j { peaks[i].sample < peaks[j].sample }
   }

@@ -1,0 +1,80 @@
+// The figures for what a seat hears, which README.md defines. Delays are counted in steps.
+import ./arrivals { Peak, are_in_time_order }
+import ./scale { StepsPerSecond }
+
+// `decibels` is its level against the strongest early arrival.
+pub data Echo { delay: Int, decibels: F64 }
+
+spec fn is_strong(peak: Peak, heard: [Peak]) -> Bool {
+  every other in heard { 10.0 * F64(peak.pressure.abs()) >= F64(other.pressure.abs()) }
+}
+
+// Whether it's the earliest strong arrival after this sample, or none if there's no such arrival.
+spec fn is_next_strong(found: Peak?, heard: [Peak], sample: Int) -> Bool {
+  next = found
+    else return every peak in heard { peak.sample <= sample or not is_strong(peak, heard) }
+
+  (any peak in heard { identical(peak, next) })
+    and next.sample > sample
+    and is_strong(next, heard)
+    and every peak in heard {
+      if sample < peak.sample < next.sample { not is_strong(peak, heard) }
+    }
+}
+
+// Whether it's more than 50 ms after the first sound.
+spec fn is_late(peak: Peak, first: Peak, rate: Int) -> Bool {
+  1000 * (peak.sample - first.sample) > 50 * rate
+}
+
+// Whether no arrival on its side of the 50 ms mark is stronger, or as strong and earlier.
+spec fn leads_its_side(peak: Peak, heard: [Peak], first: Peak, rate: Int) -> Bool {
+  every other in heard {
+    is_late(other, first, rate) != is_late(peak, first, rate)
+      or not other.beats(peak.pressure.abs(), peak.sample)
+  }
+}
+
+spec fn is_echo(found: Echo?, heard: [Peak], first: Peak, rate: Int) -> Bool {
+  echo = found else return every peak in heard { not is_late(peak, first, rate) }
+  any late in heard {
+    any early in heard {
+      is_late(late, first, rate)
+        and not is_late(early, first, rate)
+        and leads_its_side(late, heard, first, rate)
+        and leads_its_side(early, heard, first, rate)
+        and echo.delay == late.sample - first.sample
+        and identical(
+          echo.decibels,
+          20.0 * (F64(late.pressure.abs()) / F64(early.pressure.abs())).log10(),
+        )
+    }
+  }
+}
+
+// The most steps that take no longer than this.
+fn steps_within(milliseconds: u8, rate: StepsPerSecond) -> Size { Int(milliseconds) * rate / 1000 }
+
+// The earliest arrival after this sample that has at least a tenth of the strongest's pressure.
+fn next_strong(heard: [Peak], sample: Int) -> Peak? {
+  proved require are_in_time_order(heard), every peak in heard { peak.pressure.abs() > 0.0 }
+  claim is_next_strong(result, heard, sample)
+
+  strongest = try heard.max_by(peak => peak.pressure.abs())
+  heard.first_where(peak => {
+    peak.sample > sample and 10.0 * F64(peak.pressure.abs()) >= F64(strongest.pressure.abs())
+  })
+}
+
+fn find_echo(heard: [Peak], first: Peak, rate: StepsPerSecond) -> Echo? {
+  proved require are_in_time_order(heard), every peak in heard { peak.pressure.abs() > 0.0 }
+  claim is_echo(result, heard, first, rate)
+
+  mark = first.sample + steps_within(50, rate)
+  first_late = try heard.find_where(peak => peak.sample > mark)
+  early =
+    heard[..first_late].max_by(peak => peak.pressure.abs()) else panic("the first sound is early")
+  late = try heard[first_late..].max_by(peak => peak.pressure.abs())
+  ratio = F64(late.pressure.abs()) / F64(early.pressure.abs())
+  Echo { delay: late.sample - first.sample, decibels: 20.0 * ratio.log10() }
+}
