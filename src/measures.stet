@@ -1,6 +1,9 @@
 // The figures for what a seat hears, which README.md defines. Delays are counted in steps.
-import ./arrivals { Peak, are_in_time_order }
+import ./arrivals { Listener, Peak, are_in_time_order }
+import ./clarity { Energy }
 import ./scale { StepsPerSecond }
+
+pub data Figures { first: Peak, gap: Int?, echo: Echo?, clarity: F64? }
 
 // `decibels` is its level against the strongest early arrival.
 pub data Echo { delay: Int, decibels: F64 }
@@ -77,4 +80,33 @@ fn find_echo(heard: [Peak], first: Peak, rate: StepsPerSecond) -> Echo? {
   late = try heard[first_late..].max_by(peak => peak.pressure.abs())
   ratio = F64(late.pressure.abs()) / F64(early.pressure.abs())
   Echo { delay: late.sample - first.sample, decibels: 20.0 * ratio.log10() }
+}
+
+// Keeps what it takes to work out every seat's arrivals and figures.
+pub type Meter { pub readonly listener: Listener, energies: List<Energy>, rate: StepsPerSecond }
+
+pub fn Meter.new(seats: Size, steps: Size, reach: Size, rate: StepsPerSecond) -> Meter {
+  Meter {
+    listener: Listener(seats, steps, reach),
+    energies: List.filled(seats, Energy(steps, reach, steps_within(80, rate))),
+    rate,
+  }
+}
+
+// Takes the next step's sample at each seat.
+pub fn Meter.hear(edit self, pressures: [F32]) {
+  @listener.hear(pressures)
+  for seat, edit energy in @energies { energy.hear(pressures[seat]) }
+}
+
+// A seat's figures, once every step has been heard. A seat with no arrivals has none.
+pub fn Meter.figures(self, seat: Int) -> Figures? {
+  heard = @listener.arrivals(seat)
+  first = try next_strong(heard, -1)
+  Figures {
+    first,
+    gap: next_strong(heard, first.sample).map(next => next.sample - first.sample),
+    echo: find_echo(heard, first, @rate),
+    clarity: @energies[seat].clarity(first),
+  }
 }
