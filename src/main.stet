@@ -13,6 +13,7 @@ import ./exchange { Exchange }
 import ./footprint
 import ./hall { Hall }
 import ./hall_file
+import ./measures { Figures }
 import ./planning { Depth, Division, SlabPlan, Threads }
 import ./report { SeatArrivals }
 import ./results
@@ -27,7 +28,7 @@ import ./tiling { TileSize }
 // Predicts when the early, low-pitched echoes of a stage sound reach each seat of a hall.
 data Options {
   hall: cli.File,       // the hall description
-  out: cli.File,        // the folder for pressure.csv, arrivals.csv and field.npy
+  out: cli.File,        // the folder for pressure.csv, arrivals.csv, measures.csv and field.npy
   steps: Count = 1000,  // how many time steps to simulate
   arrivals: Count = 5,  // how many arrivals to list for each seat
   tile: TileSize?,      // the cells in a tile, as in 160x48x32
@@ -108,14 +109,19 @@ fn choose_division(options: Options, room: Hall) -> Division {
 
 // Runs the solver, saving the pressures as they come.
 fn write_results<S: Solver>(options: Options, room: Hall, edit solver: S) {
-  var listener = report.new_listener(room, options.steps)
-  var heard = List<SeatArrivals>()
-  results.replace_all(options.out.path(), (edit pressure, edit arrivals, edit field) => {
-    report.write_pressures(room, options.steps, edit solver, edit listener, edit pressure)
-    heard = report.list_arrivals(room, listener, options.arrivals)
-    arrivals.add(report.arrivals_csv(heard))
-    report.write_field(room.region, solver, edit field)
-  })
+  var meter = report.new_meter(room, options.steps)
+  var heard = List<SeatArrivals>(), figures = List<Figures?>()
+  results.replace_all(
+    options.out.path(),
+    (edit pressure, edit arrivals, edit measured, edit field) => {
+      report.write_pressures(room, options.steps, edit solver, edit meter, edit pressure)
+      heard = report.list_arrivals(room, meter.listener, options.arrivals)
+      figures = List.filled_by(room.seats.size, seat => meter.figures(seat))
+      arrivals.add(report.arrivals_csv(heard))
+      measured.add(report.measures_csv(room, figures))
+      report.write_field(room.region, solver, edit field)
+    },
+  )
 
   io.with_stdout(add => add(report.summary(heard)))
 }

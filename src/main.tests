@@ -123,10 +123,12 @@ test "a wrong command line exits with 2" with scenarios {
 }
 
 test "the results never overwrite the hall description" with scenarios {
+  name = each(result_names)
   with_tool(() => {
-    write_file("arrivals.csv", small_hall)
-    expect run_command("arrivals.csv .").exit_code == 2
-    expect saved("arrivals.csv") == small_hall
+    write_file(name, small_hall)
+    ran = run_command("{name} .")
+    expect ran.exit_code == 2 and ran.stdout == "" and ran.stderr.contains("overwrite")
+    expect saved(name) == small_hall
   })
 }
 
@@ -142,7 +144,7 @@ test "every way to divide the work saves what --plain does" with scenarios {
   division = each("", "--tile 5x3x2 --depth 4 -j 3", "--depth 999999999999", "--threads 256")
   with_tool(() => {
     expect run_command("hall tiled -n 70 {division}") == run_command("hall plain -n 70 --plain")
-    for name in ["pressure.csv", "arrivals.csv", "field.npy"] {
+    for name in result_names {
       expect read_file_bytes("tiled/{name}") is some(found)
         and found == read_file_bytes("plain/{name}")
     }
@@ -191,7 +193,7 @@ test "slabs that run at the same time save what --plain does, in any order" with
   with_three_cores(() => {
     expected = run_command("hall plain -n 14 --plain")
     simulate(only: [], () => { expect run_command("hall tiled -n 14 --depth 3") == expected })
-    for name in ["pressure.csv", "arrivals.csv", "field.npy"] {
+    for name in result_names {
       expect read_file_bytes("tiled/{name}") is some(found)
         and found == read_file_bytes("plain/{name}")
     }
@@ -220,7 +222,7 @@ test "a field that's saved in several bands is in order" with scenarios {
   })
 }
 
-const result_names: List<Text> = ["arrivals.csv", "field.npy", "pressure.csv"]
+const result_names: List<Text> = ["arrivals.csv", "field.npy", "measures.csv", "pressure.csv"]
 
 fn results_in(folder: Str) -> List<List<u8>?> {
   result_names.map(name => read_file_bytes("{folder}/{name}"))
@@ -231,7 +233,7 @@ test "a disk that fills up while the field is saved leaves the last run's result
     expect run_command("hall out -n 3").exit_code == 0
     last = results_in("out")
 
-    // That's room for both tables, and not for the field.
+    // That's room for the tables, and not for the field.
     main_host().edit_disk(disk => { disk.free_bytes = 2000 })
     ran = run_command("hall out -n 5")
     expect ran.exit_code == 3 and ran.stderr.contains("field.npy")
@@ -492,5 +494,55 @@ test "a hall is simulated just if air leads to every seat" (_run: u32) with scen
     } else {
       expect ran.exit_code == 0
     }
+  })
+}
+
+const balcony_hall = """
+  size 24 10 7
+  cell 0.5
+  pulse 60
+  source 3 4 2
+  wall front 0.3
+  wall back 0.05
+  wall left 0.5
+  wall right 0.5
+  wall floor 0.3
+  wall ceiling 0.5
+  block 19 0 3.5 24 10 4 0.3
+  seat front 7 5 1
+  seat middle 13 3 1
+  seat under 21 6 1
+  seat balcony 21 5 5
+
+  """
+
+const measures_header = "seat,first_ms,first_db,gap_ms,echo_ms,echo_db,c80_db\n"
+
+// These figures were worked out from pressure.csv by a separate program.
+test "the figures are saved, whatever --arrivals says and however the work is divided"
+    with scenarios {
+  options = each("--arrivals 1", "--plain --arrivals 999", "--tile 13x7x5 --depth 3 -j 3")
+  rows = """
+    front,13.6880,-10.84,18.5029,92.5147,-22.61,22.77
+    middle,30.5088,-19.06,18.5029,64.7603,-12.33,
+    under,54.0580,-29.60,20.1850,59.7140,-15.94,
+    balcony,48.1707,-29.93,20.1850,66.4424,-12.73,
+
+    """
+  with_tool(() => {
+    write_file("hall", balcony_hall)
+    expect run_command("hall out -n 330 {options}").exit_code == 0
+    expect saved("out/measures.csv") == measures_header + rows
+  })
+}
+
+test "a first sound is as arrivals.csv gives it, and a seat with none has six empty fields"
+    with scenarios {
+  with_tool(() => {
+    write_file("hall", balcony_hall)
+    expect run_command("hall out -n 60").exit_code == 0
+    first = "{saved("out/arrivals.csv").lines()[1].cut_last(',').0}"
+    expect saved("out/measures.csv")
+      == measures_header + "{first},,,,\nmiddle,,,,,,\nunder,,,,,,\nbalcony,,,,,,\n"
   })
 }

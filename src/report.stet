@@ -1,9 +1,10 @@
 // Writes a solution in the formats that README.md describes.
 import tasks
 import unicode
-import ./arrivals { Listener }
+import ./arrivals { Listener, Peak }
 import ./digits
 import ./hall { Hall }
+import ./measures { Figures, Meter }
 import ./results { Draft }
 import ./simulation
 import ./solver { Solver }
@@ -30,12 +31,12 @@ pub data Canceled {}
 // The columns of pressure.csv that come before the seats'.
 pub const leading_columns: List<Text> = ["step", "time_ms"]
 
-// Runs the solver to its last step, and passes each step's samples to the file and the listener.
+// Runs the solver to its last step, and passes each step's samples to the file and the meter.
 pub fn write_pressures<S: Solver>(
   room: Hall,
   steps: Size,
   edit solver: S,
-  edit listener: Listener,
+  edit meter: Meter,
   edit out: Draft,
 ) {
   out.add("{leading_columns.join(",")},{room.seats.map(seat => seat.name).join(",")}\n")
@@ -51,7 +52,7 @@ pub fn write_pressures<S: Solver>(
       size = put_pressures(edit text, pressures)
       out.add(text[..size])
       out.add("\n")
-      listener.hear(pressures)
+      meter.hear(pressures)
       sample += 1
     }
   }
@@ -59,24 +60,25 @@ pub fn write_pressures<S: Solver>(
 
 type Arrival { milliseconds: F64, pressure: F32 }
 
+fn Arrival.new(room: Hall, peak: Peak) -> Arrival {
+  Arrival { milliseconds: milliseconds(room, peak.sample), pressure: peak.pressure }
+}
+
 // The level against the direct sound at 1 meter, which is 1 pascal.
 fn Arrival.decibels(self) -> F64 { 20.0 * F64(@pressure.abs()).log10() }
 
 pub type SeatArrivals { name: Text, strongest: List<Arrival> }
 
-pub fn new_listener(room: Hall, steps: Size) -> Listener {
+pub fn new_meter(room: Hall, steps: Size) -> Meter {
   // Half a period covers the pulse's side lobes, which are 0.39 of one from its peak.
   half_period = (F64(room.scale.rate) / room.pulse_hertz / 2.0).ceil()
-  Listener(room.seats.size, steps, half_period.to_int_clamped(0, steps))
+  Meter(room.seats.size, steps, half_period.to_int_clamped(0, steps), room.scale.rate)
 }
 
 // Each seat's `count` strongest arrivals.
 pub fn list_arrivals(room: Hall, listener: Listener, count: Size) -> List<SeatArrivals> {
   List.filled_by(room.seats.size, seat => {
-    strongest = listener.strongest(seat, count).map(peak => {
-      Arrival { milliseconds: milliseconds(room, peak.sample), pressure: peak.pressure }
-    })
-
+    strongest = listener.strongest(seat, count).map(peak => Arrival(room, peak))
     SeatArrivals { name: room.seats[seat].name, strongest }
   })
 }
@@ -108,6 +110,40 @@ pub fn summary(seats: [SeatArrivals]) -> Text {
   }
 
   unicode.format_table(rows, [])
+}
+
+fn delay_milliseconds(room: Hall, steps: Int) -> F64 { room.scale.seconds(1000 * steps) }
+
+// The figures' columns, with the decimals that each has in measures.csv.
+table Column | places: Size {
+  first_ms   | 4
+  first_db   | 2
+  gap_ms     | 4
+  echo_ms    | 4
+  echo_db    | 2
+  c80_db     | 2
+}
+
+fn Column.value(self, room: Hall, seat: Figures?) -> F64? {
+  figures = try seat
+  match self {
+    :first_ms => Arrival(room, figures.first).milliseconds
+    :first_db => Arrival(room, figures.first).decibels()
+    :gap_ms => delay_milliseconds(room, try figures.gap)
+    :echo_ms => delay_milliseconds(room, try figures.echo?.delay)
+    :echo_db => figures.echo?.decibels
+    :c80_db => figures.clarity
+  }
+}
+
+pub fn measures_csv(room: Hall, seats: [Figures?]) -> Text {
+  var text = "seat,{Column.all.map(column => column.name).join(",")}\n"
+  for seat, figures in seats {
+    cells = Column.all.map(column => column.value(room, figures)?.to_fixed(column.places) else "")
+    text.add("{room.seats[seat].name},{cells.join(",")}\n")
+  }
+
+  text
 }
 
 const cells_per_band = 1 << 17

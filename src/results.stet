@@ -1,4 +1,4 @@
-// Replaces a folder's three result files together. They're written as hidden drafts, and none gets
+// Replaces a folder's four result files together. They're written as hidden drafts, and none gets
 // its name until all are on the disk, so that the folder doesn't end up with a mix of two runs.
 import file_changes { PendingFile, SaveOptions }
 import io
@@ -7,8 +7,9 @@ import tasks
 
 const pressure_name = "pressure.csv"
 const arrivals_name = "arrivals.csv"
+const measures_name = "measures.csv"
 const field_name = "field.npy"
-pub const names: List<Text> = [pressure_name, arrivals_name, field_name]
+pub const names: List<Text> = [pressure_name, arrivals_name, measures_name, field_name]
 
 const buffer_size = 1 << 18
 
@@ -55,18 +56,28 @@ fn with_draft<E>(folder: io.Folder, name: Str, f: fn(edit Draft) fails E | io.Er
   })
 }
 
-// Calls `f` with drafts of the pressures, the arrivals and the field.
-fn with_drafts<E>(folder: io.Folder, f: fn(edit Draft, edit Draft, edit Draft) fails E | io.Error) {
+// Calls `f` with drafts of the pressures, the arrivals, the measures and the field.
+fn with_drafts<E>(
+  folder: io.Folder,
+  f: fn(edit Draft, edit Draft, edit Draft, edit Draft) fails E | io.Error,
+) {
   with_draft(folder, pressure_name, (edit pressure) => {
     with_draft(folder, arrivals_name, (edit arrivals) => {
-      with_draft(folder, field_name, (edit field) => f(edit pressure, edit arrivals, edit field))
+      with_draft(folder, measures_name, (edit measures) => {
+        with_draft(folder, field_name, (edit field) => {
+          f(edit pressure, edit arrivals, edit measures, edit field)
+        })
+      })
     })
   })
 }
 
 // Fails as `replace_all` would if the folder can't take the results, and changes nothing.
 pub fn check_writable(out: Path) {
-  with_drafts(io.Folder.open_to_edit(out), (edit _pressure, edit _arrivals, edit _field) => {})
+  with_drafts(
+    io.Folder.open_to_edit(out),
+    (edit _pressure, edit _arrivals, edit _measures, edit _field) => {},
+  )
 }
 
 // Waits for any other run that's naming its drafts. Returns none on a disk that has no locks.
@@ -74,13 +85,18 @@ fn take_turn(folder: io.Folder) -> io.Lock? {
   folder.lock() catch io.Error { reason: :unsupported, .. } { none }
 }
 
-// `fill` writes the pressures, the arrivals and the field. If it fails, nothing is replaced.
-pub fn replace_all<E>(out: Path, fill: fn(edit Draft, edit Draft, edit Draft) fails E | io.Error) {
+// `fill` writes the pressures, the arrivals, the measures and the field. If it fails, nothing is
+// replaced.
+pub fn replace_all<E>(
+  out: Path,
+  fill: fn(edit Draft, edit Draft, edit Draft, edit Draft) fails E | io.Error,
+) {
   folder = io.Folder.open_to_edit(out)
-  with_drafts(folder, (edit pressure, edit arrivals, edit field) => {
-    fill(edit pressure, edit arrivals, edit field)
+  with_drafts(folder, (edit pressure, edit arrivals, edit measures, edit field) => {
+    fill(edit pressure, edit arrivals, edit measures, edit field)
     pressure.sync()
     arrivals.sync()
+    measures.sync()
     field.sync()
 
     // Neither another run nor a signal may come between these.
@@ -88,6 +104,7 @@ pub fn replace_all<E>(out: Path, fill: fn(edit Draft, edit Draft, edit Draft) fa
     tasks.uncanceled(forever, () => {
       pressure.pending.commit()
       arrivals.pending.commit()
+      measures.pending.commit()
       field.pending.commit()
     })
   })
