@@ -15,6 +15,7 @@ import ./hall { Hall }
 import ./hall_file
 import ./measures { Figures }
 import ./planning { Depth, Division, SlabPlan, Threads }
+import ./ranking { Measure }
 import ./report { SeatArrivals }
 import ./results
 import ./simulation { Problem }
@@ -31,6 +32,7 @@ data Options {
   out: cli.File,        // the folder for pressure.csv, arrivals.csv, measures.csv and field.npy
   steps: Count = 1000,  // how many time steps to simulate
   arrivals: Count = 5,  // how many arrivals to list for each seat
+  worst: Measure?,      // print every seat's figures, with the worst first
   tile: TileSize?,      // the cells in a tile, as in 160x48x32
   depth: Depth?,        // how many steps a tile takes at a time
   threads: Threads?,    // how many threads share the tiles
@@ -43,6 +45,7 @@ Options is cli.Cli {
   hall as "HALL",
   out as "OUT",
   steps as "-n --steps",
+  worst as "--worst",
   tile as "--tile XxYxZ",
   threads as "-j --threads"
 }
@@ -107,6 +110,17 @@ fn choose_division(options: Options, room: Hall) -> Division {
   planning.divide(room.region, options.tile, options.depth, threads, cores.count())
 }
 
+fn print_ranking(room: Hall, figures: [Figures?], measure: Measure) {
+  order = ranking.worst_first(figures, measure)
+  io.with_stdout(add => add(report.measures_table(room, figures, order)))
+
+  lacking = figures.count(seat => seat?.clarity is none)
+  if measure is :clarity and lacking > 0 {
+    seats = lacking.with_noun("seat has", "seats have")
+    io.print_error("hall-echo: {seats} no clarity figure, and more --steps may give it")
+  }
+}
+
 // Runs the solver, saving the pressures as they come.
 fn write_results<S: Solver>(options: Options, room: Hall, edit solver: S) {
   var meter = report.new_meter(room, options.steps)
@@ -123,6 +137,7 @@ fn write_results<S: Solver>(options: Options, room: Hall, edit solver: S) {
     },
   )
 
+  if options.worst is some(measure) { return print_ranking(room, figures, measure) }
   io.with_stdout(add => add(report.summary(heard)))
 }
 

@@ -546,3 +546,120 @@ test "a first sound is as arrivals.csv gives it, and a seat with none has six em
       == measures_header + "{first},,,,\nmiddle,,,,,,\nunder,,,,,,\nbalcony,,,,,,\n"
   })
 }
+
+fn check_run(description: Str, options: Str, expected: CommandResult) {
+  with_tool(() => {
+    write_file("hall", description)
+    expect run_command("hall out {options}") == expected
+  })
+}
+
+test "--worst echo puts the loudest echo first, of all the arrivals" with scenarios {
+  stdout = """
+    seat     first_ms  first_db  gap_ms  echo_ms  echo_db  c80_db
+    middle       30.5     -19.1    18.5     64.8    -12.3    19.0
+    balcony      48.2     -29.9    20.2     66.4    -12.7    18.3
+    under        54.1     -29.6    20.2     59.7    -15.9    13.5
+    front        13.7     -10.8    18.5     92.5    -22.6    22.7
+
+    """
+  check_run(balcony_hall, "-n 1200 --worst echo --arrivals 1", CommandResult { stdout })
+}
+
+test "--worst clarity puts the lowest first" with scenarios {
+  stdout = """
+    seat     first_ms  first_db  gap_ms  echo_ms  echo_db  c80_db
+    under        54.1     -29.6    20.2     59.7    -15.9    13.5
+    balcony      48.2     -29.9    20.2     66.4    -12.7    18.3
+    middle       30.5     -19.1    18.5     64.8    -12.3    19.0
+    front        13.7     -10.8    18.5     92.5    -22.6    22.7
+
+    """
+  check_run(balcony_hall, "-n 1200 --worst clarity --tile 13x7x5 --depth 3 -j 3", CommandResult {
+    stdout,
+  })
+}
+
+test "seats that lack clarity come last, and are counted" with scenarios {
+  front = "seat front 7 5 1\n"
+  text = balcony_hall.replace(front, "") + front
+  stderr = "hall-echo: 3 seats have no clarity figure, and more --steps may give it\n"
+  stdout = """
+    seat     first_ms  first_db  gap_ms  echo_ms  echo_db  c80_db
+    front        13.7     -10.8    18.5     92.5    -22.6    22.8
+    middle       30.5     -19.1    18.5     64.8    -12.3       -
+    under        54.1     -29.6    20.2     59.7    -15.9       -
+    balcony      48.2     -29.9    20.2     66.4    -12.7       -
+
+    """
+  check_run(text, "-n 330 --worst clarity", CommandResult { stdout, stderr })
+}
+
+test "equal gaps keep the description's order" with scenarios {
+  text = "size 20 0.25 0.25\ncell 0.25\nsource 2 0 0\n"
+    + "wall front 0.5\nwall back 0.5\nseat d 9 0 0\nseat b 12 0 0\nseat e 5.5 0 0\nseat a 7 0 0\n"
+  stdout = """
+    seat  first_ms  first_db  gap_ms  echo_ms  echo_db  c80_db
+    e         12.8      35.1    12.6     84.6     -2.2     0.9
+    d         23.3      35.2    12.2     63.9     -2.4     4.6
+    b         32.1      35.3    12.2     58.5     -5.2     4.6
+    a         17.4      35.1    12.2     75.7     -2.3     2.8
+
+    """
+  check_run(text, "-n 2000 --worst gap", CommandResult { stdout })
+}
+
+test "an arrival exactly 50 ms after the first sound isn't an echo" with scenarios {
+  text = "size 20 0.25 0.25\ncell 0.25\nspeed 340\nrate 2460\nsource 0 0 0\n"
+    + "wall front 1\nwall back 0.5\nseat exactly 11.5 0 0\nseat over 11.25 0 0\n"
+  stdout = """
+    seat     first_ms  first_db  gap_ms  echo_ms  echo_db  c80_db
+    over         36.0      35.3    51.2     51.2     -2.4    24.2
+    exactly      36.8      35.4    50.0    115.9    -23.6    24.2
+
+    """
+  check_run(text, "-n 900 --worst echo", CommandResult { stdout })
+}
+
+test "a shaded seat's first sound is its first strong arrival" with scenarios {
+  text = "size 24 16 1\ncell 0.25\nsource 3 2 0.5\nwall front 1\nwall back 1\nwall left 1\n"
+    + "block 6 0 0 7 12 1 1\nseat shade 8 1 0.5\nseat deep 12 2 0.5\nseat open 3 8 0.5\n"
+  stdout = """
+    seat   first_ms  first_db  gap_ms  echo_ms  echo_db  c80_db
+    shade      65.0     -50.3    22.3     79.1    -17.6       -
+    open       19.1      -0.7    49.2     62.7    -22.8    23.7
+    deep       86.4     -21.5    14.7     54.7    -25.3       -
+
+    """
+  check_run(text, "-n 600 --worst echo --plain", CommandResult { stdout })
+}
+
+test "seats with no arrivals are ranked too" with scenarios {
+  stdout = """
+    seat     first_ms  first_db  gap_ms  echo_ms  echo_db  c80_db
+    front        13.7     -10.8       -        -        -       -
+    middle          -         -       -        -        -       -
+    under           -         -       -        -        -       -
+    balcony         -         -       -        -        -       -
+
+    """
+  check_run(balcony_hall, "-n 60 --worst gap", CommandResult { stdout })
+}
+
+test "--worst changes no saved file" with scenarios {
+  word = each("echo", "gap", "clarity")
+  with_tool(() => {
+    write_file("hall", balcony_hall)
+    expect run_command("hall unranked -n 400").exit_code == 0
+    expect run_command("hall out -n 400 --worst {word}").exit_code == 0
+    check_out_is_one_of(["unranked"])
+  })
+}
+
+test "any other word after --worst exits with 2" with scenarios {
+  word = each("", "loudness", "Echo", "clar")
+  with_tool(() => {
+    ran = run_command("hall out --worst {word}")
+    expect ran.exit_code == 2 and ran.stdout == "" and read_file("out/measures.csv") is none
+  })
+}

@@ -3,10 +3,13 @@ import ./arrivals { Listener, Peak, are_in_time_order }
 import ./clarity { Energy }
 import ./scale { StepsPerSecond }
 
-pub data Figures { first: Peak, gap: Int?, echo: Echo?, clarity: F64? }
+// Any two of these can be ranked.
+pub type Decibels = F64 where not it.is_nan()
+
+pub data Figures { first: Peak, gap: Int?, echo: Echo?, clarity: Decibels? }
 
 // `decibels` is its level against the strongest early arrival.
-pub data Echo { delay: Int, decibels: F64 }
+pub data Echo { delay: Int, decibels: Decibels }
 
 spec fn is_strong(peak: Peak, heard: [Peak]) -> Bool {
   every other in heard { 10.0 * F64(peak.pressure.abs()) >= F64(other.pressure.abs()) }

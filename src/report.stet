@@ -1,6 +1,6 @@
 // Writes a solution in the formats that README.md describes.
 import tasks
-import unicode
+import unicode { Align }
 import ./arrivals { Listener, Peak }
 import ./digits
 import ./hall { Hall }
@@ -144,6 +144,17 @@ pub fn measures_csv(room: Hall, seats: [Figures?]) -> Text {
   }
 
   text
+}
+
+// A table of the seats' figures in this order, for a person to read.
+pub fn measures_table(room: Hall, seats: [Figures?], order: [Int]) -> Text {
+  var rows: List<List<Text>> = [["seat"] + Column.all.map(column => "{column.name}")]
+  for seat in order {
+    cells = Column.all.map(column => column.value(room, seats[seat])?.to_fixed(1) else "-")
+    rows.push([room.seats[seat].name] + cells)
+  }
+
+  unicode.format_table(rows, [Align.left] + Column.all.map(_ => Align.right))
 }
 
 const cells_per_band = 1 << 17
