@@ -161,15 +161,23 @@ pub fn Listener.hear(edit self, pressures: [F32]) {
 
   if sample < 0 { return }
 
+  // Most samples are on a slope, and these two rows rule them out without a search of the ring.
+  near = min(@reach, 1)
+  previous = @recent[max(sample - near, 0) % @recent.size]
+  next = @recent[(sample + near) % @recent.size]
+
   for seat, pressure in @recent[sample % @recent.size] {
     spec recording = @recordings[seat]
     prove is_recent(@recent, seat, sample, recording[sample])
 
-    if pressure.abs() > 0.0
+    own = pressure.abs()
+    if (previous[seat].abs() > own) | (next[seat].abs() > own) { continue }
+
+    if own > 0.0
         and is_audible(pressure, @loudest[seat])
         and is_peak(@recent, proof_only(recording), seat, sample, @reach) {
       @peaks[seat].push(Peak { sample, pressure })
-      if pressure.abs() > @loudest[seat] { @loudest[seat] = pressure.abs() }
+      if own > @loudest[seat] { @loudest[seat] = own }
     }
   }
 }
