@@ -5,7 +5,7 @@ pub data Peak { sample: Int, pressure: F32 }
 
 // The plain rule. A peak isn't silent, and is the largest sample within `reach` of it, or the first
 // of the largest. One that's too near the end to tell isn't a peak.
-spec fn is_peak_of(recording: [F32], reach: Int, at: Int) -> Bool {
+pub spec fn is_peak_of(recording: [F32], reach: Int, at: Int) -> Bool {
   opaque
 
   0 <= at
@@ -135,6 +135,26 @@ fn is_peak(
 // What's more than 60 dB below a seat's loudest peak may be the grid's own ripple.
 fn is_audible(pressure: F32, loudest: F32) -> Bool { 1000.0 * F64(pressure.abs()) >= F64(loudest) }
 
+fn add_peak(
+  edit peaks: List<Peak>,
+  edit loudest: F32,
+  peak: Peak,
+  recording: ProofOnly<List<F32>>,
+  reach: ProofOnly<Size>,
+) {
+  proved require peak.is_in(recording, reach), recording.size == peak.sample + reach + 1
+  proved require is_shortlist_before(peaks, loudest, recording, reach, peak.sample)
+  claim is_shortlist(peaks, loudest, recording, reach)
+
+  peaks.push(peak)
+  if peak.pressure.abs() > loudest { loudest = peak.pressure.abs() }
+  prove every pressure in recording {
+    if is_audible(pressure, loudest) { is_audible(pressure, old loudest) }
+  } by {
+    widening_keeps_order(old loudest, loudest)
+  }
+}
+
 // Takes the next step's sample at each seat.
 //
 // A sample is only judged once those within reach of it have come. So the last few never are, which
@@ -169,6 +189,8 @@ pub fn Listener.hear(edit self, pressures: [F32]) {
   for seat, pressure in @recent[sample % @recent.size] {
     spec recording = @recordings[seat]
     prove is_recent(@recent, seat, sample, recording[sample])
+    prove is_recent(@recent, seat, max(sample - near, 0), recording[max(sample - near, 0)])
+    prove is_recent(@recent, seat, sample + near, recording[sample + near])
 
     own = pressure.abs()
     if (previous[seat].abs() > own) | (next[seat].abs() > own) { continue }
@@ -176,8 +198,14 @@ pub fn Listener.hear(edit self, pressures: [F32]) {
     if own > 0.0
         and is_audible(pressure, @loudest[seat])
         and is_peak(@recent, proof_only(recording), seat, sample, @reach) {
-      @peaks[seat].push(Peak { sample, pressure })
-      if own > @loudest[seat] { @loudest[seat] = own }
+      peak = Peak { sample, pressure }
+      add_peak(
+        edit @peaks[seat],
+        edit @loudest[seat],
+        peak,
+        proof_only(recording),
+        proof_only(@reach),
+      )
     }
   }
 }
@@ -187,18 +215,33 @@ pub fn Listener.arrivals(self, seat: Int) -> List<Peak> {
   require 0 <= seat < @peaks.size
   claim are_arrivals(result, @recordings[seat], @reach)
 
-  @peaks[seat].filter(peak => is_audible(peak.pressure, @loudest[seat]))
+  audible = @peaks[seat].filter(peak => is_audible(peak.pressure, @loudest[seat]))
+  proof audible_are_arrivals(audible, @peaks[seat], @loudest[seat], @recordings[seat], @reach)
+  audible
 }
 
-// The `count` highest of a seat's arrivals, in time order. Of two that are equally high, the
-// earlier is preferred.
+// Leaves the `count` highest, in order of height. Of two that are equally high, the earlier is
+// preferred.
+fn keep_highest(edit peaks: List<Peak>, count: Size) {
+  proved require are_distinct(peaks)
+  claim are_highest(peaks, old peaks, count)
+
+  peaks.sort_by(peak => (-peak.pressure.abs(), peak.sample))
+  prove are_distinct(peaks)
+  prove is_ranked(peaks)
+  peaks.truncate(count)
+}
+
+// The `count` highest of a seat's arrivals, in time order.
 pub fn Listener.strongest(self, seat: Int, count: Size) -> List<Peak> {
   require 0 <= seat < @peaks.size
   claim are_strongest(result, @recordings[seat], @reach, count)
 
   var peaks = @arrivals(seat)
-  peaks.sort_by(peak => (-peak.pressure.abs(), peak.sample))
-  peaks.truncate(count)
+  spec all = peaks
+  keep_highest(edit peaks, count)
   peaks.sort_by(peak => peak.sample)
+  prove are_distinct(peaks)
+  proof highest_are_strongest(peaks, all, @recordings[seat], @reach, count)
   peaks
 }

@@ -67,6 +67,10 @@ fn next_strong(heard: [Peak], sample: Int) -> Peak? {
   claim is_next_strong(result, heard, sample)
 
   strongest = try heard.max_by(peak => peak.pressure.abs())
+  prove every other in heard { F64(other.pressure.abs()) <= F64(strongest.pressure.abs()) } by {
+    arrivals.widening_keeps_order(other.pressure.abs(), strongest.pressure.abs())
+  }
+
   heard.first_where(peak => {
     peak.sample > sample and 10.0 * F64(peak.pressure.abs()) >= F64(strongest.pressure.abs())
   })

@@ -86,3 +86,126 @@ proof fn shortlist_is_kept(
   spec judged = earlier.size - reach
   claim is_shortlist_before(peaks, loudest, recording, reach, judged)
 }
+
+pub proof fn widening_keeps_order(low: F32, high: F32) {
+  require 0.0 <= low <= high
+  claim F64(low) <= F64(high)
+
+  if high <= F32.max_value() { prove F64(low) <= F64(high) }
+}
+
+proof fn audible_is_not_drowned(pressure: F32, other: Peak, loudest: F32) {
+  require is_audible(pressure, loudest), other.pressure.abs() <= loudest
+  claim not other.drowns(pressure.abs())
+
+  widening_keeps_order(other.pressure.abs(), loudest)
+}
+
+proof fn loudest_is_audible(pressure: F32) {
+  require pressure.abs() > 0.0
+  claim is_audible(pressure, pressure.abs())
+
+  if pressure.abs() <= F32.max_value() { prove is_audible(pressure, pressure.abs()) }
+}
+
+proof fn inaudible_is_drowned(pressure: F32, loudest: F32) {
+  require pressure.abs() > 0.0, loudest >= 0.0, not is_audible(pressure, loudest)
+  claim loudest != 0.0, 1000.0 * F64(pressure.abs()) < F64(loudest)
+}
+
+proof fn audible_are_arrivals(
+  kept: [Peak],
+  all: [Peak],
+  loudest: F32,
+  recording: [F32],
+  reach: Size,
+) {
+  require is_shortlist(all, loudest, recording, reach), are_in_time_order(kept)
+  require every peak in kept {
+    is_audible(peak.pressure, loudest) and any other in all { identical(other, peak) }
+  }
+
+  require every peak in all {
+    not is_audible(peak.pressure, loudest) or any other in kept { identical(other, peak) }
+  }
+
+  claim are_arrivals(kept, recording, reach)
+
+  prove every peak in kept {
+    every other in kept { not other.drowns(peak.pressure.abs()) }
+  } by {
+    audible_is_not_drowned(peak.pressure, other, loudest)
+  }
+
+  prove every peak in all { is_audible(peak.pressure, peak.pressure.abs()) } by {
+    loudest_is_audible(peak.pressure)
+  }
+
+  prove loudest == 0.0 or any peak in kept { identical(peak.pressure.abs(), loudest) }
+  prove every at in 0..recording.size {
+    if is_peak_of(recording, reach, at) and not is_audible(recording[at], loudest) {
+      any peak in kept { peak.drowns(recording[at].abs()) }
+    }
+  } by {
+    inaudible_is_drowned(recording[at], loudest)
+  }
+}
+
+// Whether none is silent, and no two are at the same sample.
+spec fn are_distinct(peaks: [Peak]) -> Bool {
+  (every peak in peaks { peak.pressure.abs() > 0.0 }) and every j in 0..peaks.size {
+    every i in 0..j { peaks[i].sample != peaks[j].sample }
+  }
+}
+
+spec fn is_ranked(peaks: [Peak]) -> Bool {
+  every j in 0..peaks.size {
+    every i in 0..j { peaks[i].beats(peaks[j].pressure.abs(), peaks[j].sample) }
+  }
+}
+
+// Whether `kept` are the `count` of `all` that beat the rest, in any order.
+spec fn are_highest(kept: [Peak], all: [Peak], count: Int) -> Bool {
+  kept.size == min(count, all.size)
+    and are_distinct(kept)
+    and (every peak in kept {
+      any other in all { identical(other, peak) }
+    })
+    and every peak in all {
+      (any other in kept { other.sample == peak.sample })
+        or (kept.size == count
+          and every other in kept { other.beats(peak.pressure.abs(), peak.sample) })
+    }
+}
+
+proof fn louder_drowns_too(loud: Peak, louder: Peak, height: F32) {
+  require loud.pressure.abs() <= louder.pressure.abs()
+  claim if loud.drowns(height) { louder.drowns(height) }
+
+  widening_keeps_order(loud.pressure.abs(), louder.pressure.abs())
+}
+
+// What a dropped arrival drowns, those that beat it drown too.
+proof fn highest_are_strongest(
+  kept: [Peak],
+  all: [Peak],
+  recording: [F32],
+  reach: Size,
+  count: Size,
+) {
+  require are_arrivals(all, recording, reach), are_highest(kept, all, count)
+  require every at in 1..kept.size { kept[at - 1].sample < kept[at].sample }
+  claim are_strongest(kept, recording, reach, count)
+
+  prove every loud in all {
+    every height: F32 {
+      if count > 0 and loud.drowns(height) {
+        any peak in kept { peak.drowns(height) }
+      }
+    }
+  } by {
+    if not (any peak in kept { peak.sample == loud.sample }) {
+      louder_drowns_too(loud, kept[0], height)
+    }
+  }
+}
