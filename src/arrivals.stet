@@ -26,7 +26,7 @@ pub spec fn Peak.beats(self, height: F32, sample: Int) -> Bool {
 }
 
 // Whether a peak of this height is more than 60 dB below it. The product is exact in 64 bits.
-spec fn Peak.drowns(self, height: F32) -> Bool { 1000.0 * F64(height) < F64(@pressure.abs()) }
+pub spec fn Peak.drowns(self, height: F32) -> Bool { 1000.0 * F64(height) < F64(@pressure.abs()) }
 
 spec fn Peak.is_in(self, recording: [F32], reach: Int) -> Bool {
   0 <= @sample < recording.size

@@ -2,7 +2,7 @@
 fn clarity_from(first: Int, recording: [F32]) -> Text? {
   var energy = Energy(recording.size, 1, 2)
   for pressure in recording { energy.hear(pressure) }
-  energy.clarity(Peak { sample: first, pressure: recording[first] })?.to_fixed(2)
+  energy.clarity(first)?.to_fixed(2)
 }
 
 test "early runs from the start up to and including the mark" {

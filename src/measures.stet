@@ -1,6 +1,8 @@
 // The figures for what a seat hears, which README.md defines. Delays are counted in steps.
-import ./arrivals { Listener, Peak, are_in_time_order }
-import ./clarity { Energy }
+part proofs/measures
+
+import ./arrivals { Listener, Peak, are_arrivals, are_in_time_order, is_peak_of }
+import ./clarity { Energy, clarity_of, is_highest_yet }
 import ./scale { StepsPerSecond }
 
 // Any two of these can be ranked.
@@ -26,6 +28,13 @@ spec fn is_next_strong(found: Peak?, heard: [Peak], sample: Int) -> Bool {
     and every peak in heard {
       if sample < peak.sample < next.sample { not is_strong(peak, heard) }
     }
+}
+
+spec fn is_gap(found: Int?, heard: [Peak], first: Peak) -> Bool {
+  gap = found else return is_next_strong(none, heard, first.sample)
+  any next in heard {
+    is_next_strong(next, heard, first.sample) and gap == next.sample - first.sample
+  }
 }
 
 // Whether it's more than 50 ms after the first sound.
@@ -58,6 +67,15 @@ spec fn is_echo(found: Echo?, heard: [Peak], first: Peak, rate: Int) -> Bool {
   }
 }
 
+// Whether they're the figures for this recording, whose arrivals are `heard`.
+spec fn are_figures(found: Figures?, heard: [Peak], recording: [F32], rate: Int) -> Bool {
+  figures = found else return heard.is_empty()
+  is_next_strong(figures.first, heard, -1)
+    and is_gap(figures.gap, heard, figures.first)
+    and is_echo(figures.echo, heard, figures.first, rate)
+    and identical(figures.clarity, clarity_of(recording, figures.first.sample + 80 * rate / 1000))
+}
+
 // The most steps that take no longer than this.
 fn steps_within(milliseconds: u8, rate: StepsPerSecond) -> Size { Int(milliseconds) * rate / 1000 }
 
@@ -65,11 +83,15 @@ fn steps_within(milliseconds: u8, rate: StepsPerSecond) -> Size { Int(millisecon
 fn next_strong(heard: [Peak], sample: Int) -> Peak? {
   proved require are_in_time_order(heard), every peak in heard { peak.pressure.abs() > 0.0 }
   claim is_next_strong(result, heard, sample)
+  claim heard.is_empty() or any peak in heard { is_strong(peak, heard) }
 
   strongest = try heard.max_by(peak => peak.pressure.abs())
   prove every other in heard { F64(other.pressure.abs()) <= F64(strongest.pressure.abs()) } by {
     arrivals.widening_keeps_order(other.pressure.abs(), strongest.pressure.abs())
   }
+
+  proof strongest_is_strong(strongest.pressure)
+  prove is_strong(strongest, heard)
 
   heard.first_where(peak => {
     peak.sample > sample and 10.0 * F64(peak.pressure.abs()) >= F64(strongest.pressure.abs())
@@ -90,9 +112,23 @@ fn find_echo(heard: [Peak], first: Peak, rate: StepsPerSecond) -> Echo? {
 }
 
 // Keeps what it takes to work out every seat's arrivals and figures.
-pub type Meter { pub readonly listener: Listener, energies: List<Energy>, rate: StepsPerSecond }
+pub type Meter {
+  pub readonly listener: Listener,
+  energies: List<Energy>,
+  pub readonly rate: StepsPerSecond,
+}
+  claim @energies.size == @listener.recordings.size
+  claim every seat, energy in @energies {
+    identical(energy.recording, @listener.recordings[seat])
+      and energy.reach == @listener.reach
+      and energy.window == 80 * @rate / 1000
+  }
 
 pub fn Meter.new(seats: Size, steps: Size, reach: Size, rate: StepsPerSecond) -> Meter {
+  claim result.listener.reach == reach, result.rate == rate
+  claim result.listener.recordings.size == seats,
+    every recording in result.listener.recordings { recording.is_empty() }
+
   Meter {
     listener: Listener(seats, steps, reach),
     energies: List.filled(seats, Energy(steps, reach, steps_within(80, rate))),
@@ -102,18 +138,31 @@ pub fn Meter.new(seats: Size, steps: Size, reach: Size, rate: StepsPerSecond) ->
 
 // Takes the next step's sample at each seat.
 pub fn Meter.hear(edit self, pressures: [F32]) {
+  spec earlier = old @listener.recordings
+  claim @listener.reach == old @listener.reach, @rate == old @rate
+  claim @listener.recordings.size == earlier.size
+  claim every seat, recording in @listener.recordings {
+    identical(recording, earlier[seat] + [pressures[seat]])
+  }
+
   @listener.hear(pressures)
   for seat, edit energy in @energies { energy.hear(pressures[seat]) }
 }
 
 // A seat's figures, once every step has been heard. A seat with no arrivals has none.
 pub fn Meter.figures(self, seat: Int) -> Figures? {
+  require 0 <= seat < @energies.size
+  spec recording = @listener.recordings[seat]
+  claim are_arrivals(@listener.arrivals(seat), recording, @listener.reach)
+  claim are_figures(result, @listener.arrivals(seat), recording, @rate)
+
   heard = @listener.arrivals(seat)
   first = try next_strong(heard, -1)
+  proof first_sound_is_highest_yet(first, heard, recording, @listener.reach)
   Figures {
     first,
     gap: next_strong(heard, first.sample).map(next => next.sample - first.sample),
     echo: find_echo(heard, first, @rate),
-    clarity: @energies[seat].clarity(first),
+    clarity: @energies[seat].clarity(first.sample),
   }
 }
