@@ -32,6 +32,7 @@ None.
   tied.
 - Clarity counts every sample, even those too near the last step to be arrivals. Its sums are taken in
   time order, in 64-bit floats.
+- A level that's just under 0 keeps its sign, as -0.00, in the figures as in arrivals.csv.
 - The final field is the pressure in every cell after the last step.
 - A rate above 5 × speed ÷ cell is refused as unstable, since in 32-bit floats a rigid hall's pressure
   would drift without limit.
@@ -56,4 +57,5 @@ None.
   with the samples.
 - The memory estimate leaves out the tables for a hall's surfaces. With thousands of blocks that are
   each only a few cells wide, a run can take 40% more than it says. The owner accepts that.
+- The memory estimate adds nothing for the arrivals that are kept for the figures.
 - The owner also accepts the highest pulse's error, as README.md gives it.

@@ -2,8 +2,8 @@
 
 Predicts when the early, low-pitched echoes of a stage sound reach each seat of a concert hall. It
 turns a hall description into a 3D grid, sends a pulse through it by finite differences, and saves
-each seat's pressure over time with its strongest arrivals. The results are the same, bit for bit,
-however the work is divided.
+each seat's pressure over time with its strongest arrivals, and figures that rank the seats. The
+results are the same, bit for bit, however the work is divided.
 
     stet build -o tmp/hall-echo
     tmp/hall-echo halls/shoebox.hall tmp/results --arrivals 3
@@ -15,18 +15,20 @@ sound at 1 m:
     mid-stalls       56.6 ms -26.3 dB    85.2 ms -26.6 dB   112.9 ms -28.8 dB
     ...
 
-It saves three files in the folder. Once all are written, they replace any of the same names:
+It saves four files in the folder. Once all are written, they replace any of the same names:
 
 | File | Holds |
 |-|-|
 | pressure.csv | A row for each step and a column for each seat, in pascals. Times start below 0, as the pulse rises. |
 | arrivals.csv | Each seat's strongest arrivals, in time order. |
+| measures.csv | Each seat's figures, in the description's order. They're explained below. |
 | field.npy | Every cell's pressure after the last step, as a NumPy array of 32-bit floats indexed `[z, y, x]`. |
 
 | Option | Default | |
 |-|-|-|
 | `-n`, `--steps N` | 1000 | How many steps to simulate. With 25 cm cells, 1000 are 0.42 s. |
 | `--arrivals N` | 5 | The most arrivals to list for each seat. |
+| `--worst NAME` | | Print every seat's figures, with the worst `echo`, `gap` or `clarity` first. |
 | `--tile XxYxZ` | to suit the hall | The cells in a tile, without its halo. Giving a size is usually several times slower. |
 | `--depth N` | to suit the hall | How many steps a tile takes at a time. |
 | `-j`, `--threads N` | one for each core | How many threads share the tiles. No more run at once than there are cores, and a small hall may use fewer. |
@@ -45,6 +47,37 @@ folder is tried before the simulation starts.
 To catch a mistyped `--steps`, the memory estimate counts every seat's samples, though most runs don't
 hold them. If only they take it past the available memory, the run is refused with 1, and the message
 says that `--steps` is too large for this many seats.
+
+## What each seat hears
+The figures in measures.csv use all of a seat's arrivals within 60 dB of its strongest, whatever
+`--arrivals` says. An arrival is *strong* if its pressure is at least a tenth of the strongest's.
+Signs are ignored, delays are counted in whole steps, and nothing is rounded until it's written.
+
+| Columns | Figure |
+|-|-|
+| `first_ms`, `first_db` | **First sound:** the earliest strong arrival's time and level, as arrivals.csv would give them. |
+| `gap_ms` | **Gap:** the delay from the first sound to the next strong arrival. |
+| `echo_ms`, `echo_db` | **Echo:** the strongest arrival more than 50 ms after the first sound, strong or not, and the earlier on a tie. These are its delay from the first sound, and its level against the strongest arrival up to and including that 50 ms mark. Above 0 dB, it's louder than any early arrival. |
+| `c80_db` | **Clarity:** 10 × log10(early ÷ late). Early is the sum of the squared samples from the run's start up to and including 80 ms after the first sound, and late is the sum for the rest. |
+
+A short run flatters a seat. So clarity is given only if late is above 0, and the last tenth of the
+steps, rounded up, holds at most a hundredth as much as late. Times have four decimals and levels two.
+A figure that doesn't exist is an empty field, so a seat with no arrivals has six.
+
+The figures have limits:
+- They're for the pulse's low pitches only, so they can't be compared with a hall's usual C80.
+- A shaded seat's first sound may be a reflection, if the direct sound isn't strong there.
+- Sound that comes after the last step can change any of them, even where clarity is given.
+
+`--worst echo`, `--worst gap` or `--worst clarity` prints every seat in place of the summary, with the
+highest `echo_db`, the longest gap or the lowest clarity first. It changes no saved file.
+
+    seat    first_ms  first_db  gap_ms  echo_ms  echo_db  c80_db
+    front       13.7     -10.8    18.5     92.5    -22.6    22.8
+    middle      30.5     -19.1    18.5     64.8    -12.3       -
+
+Seats without that figure come last. They keep the description's order, and so do ties. With
+`--worst clarity`, a line on standard error says how many lack it, if any do. More `--steps` may give it.
 
 ## Describing a hall
 Lines may come in any order, and `#` starts a comment. Lengths are in meters, to the millimeter. x
@@ -95,6 +128,12 @@ To look for sealed seats, src/air.stet cuts the hall along the blocks' faces, an
 this leaves. That takes milliseconds for the concert hall below. With a face on every plane
 of the grid, it takes about 2 seconds for each 100 million cells.
 
+The figures are worked out without keeping the recordings. Each seat keeps its arrivals, and an early
+and a late sum for each peak that could turn out to be its first sound (src/clarity.stet). For the
+concert hall below, that adds 3 or 4 MB, and under a tenth to the time. In a hall that hardly absorbs,
+the arrivals go on, and take up to about a byte for each seat and step. If it's also tiny, with a
+thousand seats, the figures can take over half of the run's time.
+
 In each round, a thread takes a tile with a private halo `depth` cells wide, and advances it `depth`
 steps, losing a cell of halo with each. The tile passes through the cache a plane at a time, with
 each step one plane behind the last, so only `depth + 2` planes need to be there. Only a seat's owner
@@ -109,8 +148,8 @@ records it. src/sweep.stet is the plain solver, and there are two tiled ones:
   back. They're used for `--tile`, and for a hall that's very short, narrow or wide, or a `--depth`
   that's too deep for slabs. A run takes about 16 bytes a cell.
 
-halls/concert.sh describes a hall with 125 blocks and 1,800 seats. These are its runs with all the
-results saved, on four cores of a Xeon that other work was slowing down:
+halls/concert.sh describes a hall with 125 blocks and 1,800 seats. These are its runs, before the
+cost of the figures, on four cores of a Xeon that other work was slowing down:
 
 | Cells | Steps | Defaults | `--threads 1` | `--plain` |
 |-|-|-|-|-|
@@ -143,6 +182,11 @@ slip there stops the run.
 - The arrivals that are picked from a seat's samples are the strongest peaks of its whole recording
   that are within 60 dB of the very strongest, up to the number asked for, with the earlier preferred
   on a tie, in time order. That doesn't show that each peak is an echo.
+- A seat's first sound, gap, echo and clarity are what the rules above give for all the samples that
+  were passed on for it, and each is missing just when the rules say so. That's with delays in steps,
+  and sums in 64-bit floats.
+- A ranking's order has every seat exactly once, and never a better seat above a worse. Seats without
+  the figure come last, and ties keep the description's order.
 - The check for sealed seats refuses a hall just if a seat has no path of air to the source, and it
   finds the first such seat. No such hall is simulated.
 
@@ -164,6 +208,9 @@ slip there stops the run.
   results folder alone.
 - Reading the description, passing the samples on to be picked from, and writing the files.
   slow/every_float.stet checks the digits of every pressure between -1 and 1.
+- Turning the figures' steps into milliseconds and the first sound's pressure into a level, and printing
+  the ranking.
+- measures.csv has the same bytes for any `--arrivals`, `--worst` and division of the work.
 - A full disk, a signal or a second run doesn't leave a folder with a mix of two runs' results.
 - A signal leaves no temporary file, with any of the solvers, if the run can stop within 5 seconds.
 
