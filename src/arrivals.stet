@@ -227,8 +227,6 @@ fn keep_highest(edit peaks: List<Peak>, count: Size) {
   claim are_highest(peaks, old peaks, count)
 
   peaks.sort_by(peak => (-peak.pressure.abs(), peak.sample))
-  prove are_distinct(peaks)
-  prove is_ranked(peaks)
   peaks.truncate(count)
 }
 
@@ -241,7 +239,6 @@ pub fn Listener.strongest(self, seat: Int, count: Size) -> List<Peak> {
   spec all = peaks
   keep_highest(edit peaks, count)
   peaks.sort_by(peak => peak.sample)
-  prove are_distinct(peaks)
   proof highest_are_strongest(peaks, all, @recordings[seat], @reach, count)
   peaks
 }

@@ -82,24 +82,9 @@ fn add_to_each(
 ) {
   proved require earlier.size == sample, every split in splits { split.divides(earlier, window) }
   claim firsts(splits) == firsts(old splits)
-  claim every split in splits { split.divides(earlier + [pressure], window) } by {
-    one_more_sample(earlier, pressure, split.first + window + 1)
-  }
+  claim every split in splits { split.divides(earlier + [pressure], window) }
 
-  for at, edit split in splits {
-    invariant every other in 0..splits.size {
-      identical(
-        splits[other],
-        if other < at {
-          (old splits)[other].with_sample(sample, pressure, window)
-        } else {
-          (old splits)[other]
-        },
-      )
-    }
-
-    split = split.with_sample(sample, pressure, window)
-  }
+  for edit split in splits { split = split.with_sample(sample, pressure, window) }
 }
 
 pub fn Energy.hear(edit self, pressure: F32) {
@@ -129,7 +114,6 @@ pub fn Energy.hear(edit self, pressure: F32) {
   @total += squared(pressure)
   if sample >= 9 * @steps / 10 { @tail += squared(pressure) }
   add_to_each(edit @splits, sample, pressure, @window, proof_only(earlier))
-  proof one_more_sample(earlier, pressure, 9 * @steps / 10)
   @heard += 1
 }
 

@@ -91,7 +91,6 @@ fn next_strong(heard: [Peak], sample: Int) -> Peak? {
   }
 
   proof strongest_is_strong(strongest.pressure)
-  prove is_strong(strongest, heard)
 
   heard.first_where(peak => {
     peak.sample > sample and 10.0 * F64(peak.pressure.abs()) >= F64(strongest.pressure.abs())

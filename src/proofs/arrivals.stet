@@ -104,8 +104,6 @@ proof fn audible_is_not_drowned(pressure: F32, other: Peak, loudest: F32) {
 proof fn loudest_is_audible(pressure: F32) {
   require pressure.abs() > 0.0
   claim is_audible(pressure, pressure.abs())
-
-  if pressure.abs() <= F32.max_value() { prove is_audible(pressure, pressure.abs()) }
 }
 
 proof fn inaudible_is_drowned(pressure: F32, loudest: F32) {
@@ -155,12 +153,6 @@ proof fn audible_are_arrivals(
 spec fn are_distinct(peaks: [Peak]) -> Bool {
   (every peak in peaks { peak.pressure.abs() > 0.0 }) and every j in 0..peaks.size {
     every i in 0..j { peaks[i].sample != peaks[j].sample }
-  }
-}
-
-spec fn is_ranked(peaks: [Peak]) -> Bool {
-  every j in 0..peaks.size {
-    every i in 0..j { peaks[i].beats(peaks[j].pressure.abs(), peaks[j].sample) }
   }
 }
 

@@ -6,20 +6,6 @@ spec fn Split.divides(self, recording: [F32], window: Int) -> Bool {
     and identical(@late, energy_from(recording, @first + window + 1))
 }
 
-proof fn one_more_sample(earlier: [F32], pressure: F32, cut: Int) {
-  spec recording = earlier + [pressure]
-  spec before = energy_before(earlier, cut)
-  spec from = energy_from(earlier, cut)
-  claim identical(
-    energy_before(recording, cut),
-    if earlier.size < cut { before + squared(pressure) } else { before },
-  )
-  claim identical(
-    energy_from(recording, cut),
-    if earlier.size < cut { from } else { from + squared(pressure) },
-  )
-}
-
 spec fn firsts(splits: [Split]) -> [Int] { splits.map(split => Int(split.first)) }
 
 // Whether it's a peak, or will be unless a larger sample comes within reach.

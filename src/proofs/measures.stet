@@ -8,8 +8,6 @@ spec fn is_under_a_tenth(pressure: F32, other: F32) -> Bool {
 proof fn strongest_is_strong(pressure: F32) {
   require pressure.abs() > 0.0
   claim not is_under_a_tenth(pressure, pressure)
-
-  if pressure.abs() <= F32.max_value() { prove not is_under_a_tenth(pressure, pressure) }
 }
 
 proof fn weak_is_below_strong(weak: F32, strong: F32, loud: Peak) {
