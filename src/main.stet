@@ -116,7 +116,7 @@ fn print_ranking(room: Hall, figures: [Figures?], measure: Measure) {
 
   lacking = figures.count(seat => seat?.clarity is none)
   if measure is :clarity and lacking > 0 {
-    seats = lacking.with_noun("seat has", "seats have")
+    seats = if lacking == 1 { "1 seat has" } else { "{lacking} seats have" }
     io.print_error("hall-echo: {seats} no clarity figure, and more --steps may give it")
   }
 }
