@@ -131,8 +131,8 @@ of the grid, it takes about 2 seconds for each 100 million cells.
 The figures are worked out without keeping the recordings. Each seat keeps its arrivals, and an early
 and a late sum for each peak that could turn out to be its first sound (src/clarity.stet). For the
 concert hall below, that adds 3 or 4 MB, and under a tenth to the time. In a hall that hardly absorbs,
-the arrivals go on, and take up to about a byte for each seat and step. If it's also tiny, with a
-thousand seats, the figures can take over half of the run's time.
+the arrivals go on, and take up to about a byte for each seat and step. If it's also tiny, with
+dozens of seats or more, the figures can take over half of the run's time.
 
 In each round, a thread takes a tile with a private halo `depth` cells wide, and advances it `depth`
 steps, losing a cell of halo with each. The tile passes through the cache a plane at a time, with
