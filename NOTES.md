@@ -1,7 +1,9 @@
 # Notes
 
 ## Open questions about the spec
-None.
+- The ticket for `--no-pressure` doesn't say what becomes of a pressure.csv that an earlier run left in
+  the folder. Keeping it would break rule 10, so it's removed, as a full run would have replaced it.
+  Would the owner rather have such a run refused?
 
 ## Rules that must always hold
 1. My results never depend on how the work was divided. The final field and every seat's recording
@@ -20,6 +22,8 @@ None.
 9. A ranking lists every seat exactly once, and never a better seat above a worse.
 10. All the result files in my folder come from the same run. Only a kill, a power cut or a disk error
     while they're renamed can leave a mix. So can two runs that finish at once on a disk with no locks.
+11. With `--no-pressure`, arrivals.csv, measures.csv, field.npy and what's printed are the same, byte for
+    byte, as without it, however the work is divided.
 
 ## Other rules
 - One arrival is a peak of pressure, of either sign, with nothing larger within half a period of the
@@ -44,17 +48,21 @@ None.
   is tried, since trying it would touch it.
 - A description is UTF-8, and its lines may end in LF, CR LF or CR.
 - Lengths and the speed go up to 1,000,000, and the rate up to 2,000,000,000.
-- The four result files are replaced together, once all are written, so the disk needs room for the
-  old and the new. Of two runs that share a folder, the last to finish wins.
+- A run's result files replace the old ones together, once all are written, so the disk needs room for
+  the old and the new. Of two runs that share a folder, the last to finish wins.
+- `--no-pressure` removes an earlier pressure.csv just before the three new files get their names, so a
+  run that fails or is stopped before then keeps it.
+- `--no-pressure` removes no pressure.csv that a full run would refuse to replace: a read-only file, a
+  link, a folder, a pipe or the hall description. The run is refused with 2, before it simulates.
 - A result file can't be a symbolic link, though the folder can.
 - A run that's stopped by Ctrl-C, SIGTERM or SIGHUP leaves no temporary file. One that's killed, or
-  takes over 5 seconds to stop, may leave hidden ones, which the next run in that folder removes.
-  Slabs only stop between rounds, which can take that long in a huge hall with a large `--depth`. The
-  owner accepts that.
-- The memory estimate counts 8 bytes for each seat and step, even if they're saved as they come, to
-  catch a mistyped `--steps`. So it refuses some long runs that would fit, and it doesn't stop all that
-  would fill the disk. If the grid doesn't fit even without them, the message gives the whole estimate,
-  with the samples.
+  takes over 5 seconds to stop, may leave hidden ones, which the next run in that folder removes,
+  with or without `--no-pressure`. Slabs only stop between rounds, which can take that long in a huge
+  hall with a large `--depth`. The owner accepts that.
+- The memory estimate counts 8 bytes for each seat and step, even if they're saved as they come or not
+  at all, to catch a mistyped `--steps`. So it refuses some long runs that would fit, and it doesn't
+  stop all that would fill the disk. If the grid doesn't fit even without them, the message gives the
+  whole estimate, with the samples.
 - The memory estimate leaves out the tables for a hall's surfaces. With thousands of blocks that are
   each only a few cells wide, a run can take 40% more than it says. The owner accepts that.
 - The memory estimate adds nothing for the arrivals that are kept for the figures.
