@@ -37,6 +37,7 @@ data Options {
   depth: Depth?,        // how many steps a tile takes at a time
   threads: Threads?,    // how many threads share the tiles
   plain: Bool,          // sweep the whole grid at each step, on one thread
+  no_pressure: Bool,    // don't save pressure.csv, and remove an earlier run's
 }
   where not plain or (tile is none and depth is none and threads is none),
     "--plain can't be used with --tile, --depth or --threads"
@@ -93,15 +94,16 @@ fn check_air_paths(file: cli.File, room: Hall) {
 }
 
 // This comes before the simulation, so that a long run isn't lost to a folder that can't be used.
-fn prepare_folder(out: Path, hall_path: Path) {
+fn prepare_folder(options: Options) {
+  out = options.out.path()
   io.make_folders(out)
   for name in results.names {
-    if io.is_same_file("{out}/{name}", hall_path) {
+    if io.is_same_file("{out}/{name}", options.hall.path()) {
       fail Failure.unusable_path("the results would overwrite the hall description")
     }
   }
 
-  stop_cleanly_at_signal(() => results.check_writable(out))
+  stop_cleanly_at_signal(() => results.check_writable(out, not options.no_pressure))
 }
 
 fn choose_division(options: Options, room: Hall) -> Division {
@@ -121,14 +123,15 @@ fn print_ranking(room: Hall, figures: [Figures?], measure: Measure) {
   }
 }
 
-// Runs the solver, saving the pressures as they come.
+// Runs the solver, saving the pressures as they come unless they're skipped.
 fn write_results<S: Solver>(options: Options, room: Hall, edit solver: S) {
   var meter = report.new_meter(room, options.steps)
   var heard = List<SeatArrivals>(), figures = List<Figures?>()
   results.replace_all(
     options.out.path(),
+    not options.no_pressure,
     (edit pressure, edit arrivals, edit measured, edit field) => {
-      report.write_pressures(room, options.steps, edit solver, edit meter, edit pressure)
+      report.record_samples(room, options.steps, edit solver, edit meter, edit pressure)
       heard = report.list_arrivals(room, meter.listener, options.arrivals)
       figures = List.filled_by(room.seats.size, seat => meter.figures(seat))
       arrivals.add(report.arrivals_csv(heard))
@@ -155,7 +158,7 @@ fn stop_cleanly_at_signal<E>(work: fn() fails E) {
 // Huge pages make a hall of 23 million cells 5% faster, and do nothing for one of 1.5 million.
 const cells_for_huge_pages = 8_000_000
 
-// pressure.csv is being written for the whole run.
+// The results' drafts are open for the whole run.
 fn simulate_in_slabs(options: Options, room: Hall, plan: SlabPlan) {
   proved require plan.fits(room.region)
 
@@ -188,9 +191,7 @@ fn run(options: Options) {
   division = choose_division(options, room)
   check_size(room, options.steps, division)
   check_air_paths(options.hall, room)
-  prepare_folder(options.out.path(), options.hall.path()) catch io.Error(e) {
-    fail Failure.unusable_path("{e}")
-  }
+  prepare_folder(options) catch io.Error(e) { fail Failure.unusable_path("{e}") }
 
   simulate_hall(options, room, division) catch e {
     fail Failure.write_failed("the results are incomplete: {e}")

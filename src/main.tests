@@ -123,10 +123,10 @@ test "a wrong command line exits with 2" with scenarios {
 }
 
 test "the results never overwrite the hall description" with scenarios {
-  name = each(result_names)
+  (name, option) = (each(result_names), each("", "--no-pressure"))
   with_tool(() => {
     write_file(name, small_hall)
-    ran = run_command("{name} .")
+    ran = run_command("{name} . {option}")
     expect ran.exit_code == 2 and ran.stdout == "" and ran.stderr.contains("overwrite")
     expect saved(name) == small_hall
   })
@@ -324,6 +324,8 @@ test "whatever is in a result's way is found before the simulation" with scenari
 
     ran = run_command("hall out -n 20000000 {division}")
     expect ran.exit_code == 2 and ran.stderr.contains("out/{name}")
+    skipping = run_command("hall out -n 20000000 {division} --no-pressure")
+    expect skipping.exit_code == 2 and skipping.stderr.lines().last() == ran.stderr.lines().last()
     expect main_host().run_function(() => io.list_names("out")) == [name, "notes"].sorted()
     expect saved("out/notes") == "mine"
   })
@@ -415,8 +417,10 @@ test "a refusal blames --steps just if fewer would do, and memory otherwise" wit
 test "the samples count toward the estimate, on top of the grid" with scenarios {
   most = ((8 << 30) - 11_712) / 16
   with_tool(() => {
-    expect try_size("--plain -n {most}").exit_code == 2
-    expect try_size("--plain -n {most + 1}").exit_code == 1
+    for option in ["", "--no-pressure"] {
+      expect try_size("--plain -n {most} {option}").exit_code == 2
+      expect try_size("--plain -n {most + 1} {option}").exit_code == 1
+    }
   })
 }
 
@@ -661,5 +665,125 @@ test "any other word after --worst exits with 2" with scenarios {
   with_tool(() => {
     ran = run_command("hall out --worst {word}")
     expect ran.exit_code == 2 and ran.stdout == "" and read_file("out/measures.csv") is none
+  })
+}
+
+const names_without_pressure: List<Text> = ["arrivals.csv", "field.npy", "measures.csv"]
+
+// `out` must hold the other three results of the full run in `full`, and nothing else.
+fn check_out_lacks_only_pressure(full: Str) {
+  expect main_host().run_function(() => io.list_names("out")) == names_without_pressure
+  for name in names_without_pressure {
+    expect read_file_bytes("out/{name}") == read_file_bytes("{full}/{name}")
+  }
+}
+
+const short_balcony_hall = """
+  size 18 9 6
+  cell 0.5
+  pulse 60
+  source 3 4 2
+  wall front 0.3
+  wall back 0.1
+  wall left 0.5
+  wall right 0.4
+  wall floor 0.3
+  wall ceiling 0.5
+  block 14 0 3 18 9 3.5 0.3
+  seat front 6 5 1
+  seat middle 11 3 1
+  seat under 16 6 1
+  seat balcony 16 5 4.5
+
+  """
+
+fn check_run_without_pressure(options: Str, expected: CommandResult) {
+  with_tool(() => {
+    write_file("hall", short_balcony_hall)
+    expect run_command("hall out {options} --no-pressure") == expected
+    expect run_command("hall full {options}") == expected
+    check_out_lacks_only_pressure("full")
+  })
+}
+
+test "--no-pressure prints the same summary, and saves the other three files" with scenarios {
+  stdout = """
+    front      11.2 ms -10.2 dB    28.0 ms -10.5 dB    81.8 ms -24.2 dB
+    middle     24.6 ms -17.2 dB    41.4 ms -25.3 dB    75.9 ms -26.6 dB
+    under      33.0 ms -25.6 dB    49.9 ms -25.4 dB    59.1 ms -26.5 dB
+    balcony    33.9 ms -26.9 dB    49.0 ms -25.4 dB    71.7 ms -30.7 dB
+
+    """
+  check_run_without_pressure("--steps 600 --arrivals 3", CommandResult { stdout })
+}
+
+test "--no-pressure prints the same ranking" with scenarios {
+  stdout = """
+    seat     first_ms  first_db  gap_ms  echo_ms  echo_db  c80_db
+    middle       24.6     -17.2    16.8     51.3     -9.4    14.6
+    under        33.0     -25.6    16.8    113.5    -13.3    13.1
+    front        11.2     -10.2    16.8     70.6    -14.0    20.8
+    balcony      33.9     -26.9    15.1    100.1    -14.1    13.0
+
+    """
+  check_run_without_pressure("--steps 900 --worst echo --plain", CommandResult { stdout })
+}
+
+test "--no-pressure prints the same note about seats that lack clarity" with scenarios {
+  stderr = "hall-echo: 1 seat has no clarity figure, and more --steps may give it\n"
+  stdout = """
+    seat     first_ms  first_db  gap_ms  echo_ms  echo_db  c80_db
+    balcony      33.9     -26.9    15.1    100.1    -14.1    13.0
+    middle       24.6     -17.2    16.8     51.3     -9.4    14.7
+    front        11.2     -10.2    16.8     70.6    -14.0    20.8
+    under        33.0     -25.6    16.8    113.5    -13.3       -
+
+    """
+  options = "--steps 300 --worst clarity --tile 11x7x5 --depth 3 --threads 3"
+  check_run_without_pressure(options, CommandResult { stdout, stderr })
+}
+
+test "--no-pressure takes no value, and --help lists it" with scenarios {
+  stdout =
+    "front    no arrivals\nmiddle   no arrivals\nunder    no arrivals\nbalcony  no arrivals\n"
+  with_tool(() => {
+    write_file("hall", short_balcony_hall)
+    expect run_command("--no-pressure hall runs/first --steps 1") == CommandResult { stdout }
+    expect main_host().run_function(() => io.list_names("runs/first")) == names_without_pressure
+    expect run_command("hall out --no-pressure=yes").exit_code == 2
+    expect run_command("--help").stdout.contains("--no-pressure")
+  })
+}
+
+test "a run that's refused is refused in the same words with --no-pressure" with scenarios {
+  seated = open_hall + "seat a 8 3 2\n"
+  (text, steps, reason) = each(
+    (seated, 1_000_000_000_000, "--steps is too large"),
+    (seated + "block 5 0 0 5.5 6 4 0.1\n", 200, "sealed"),
+    (seated + "rate 2000", 1, "unstable"),
+    (seated + "seat time_ms 1 1 1", 1, "hall:5: "),
+    (seated.replace("cell 0.25", "cell 0.001"), 1, "GB of memory"),
+  )
+
+  with_earlier_results(() => {
+    write_file("hall", text)
+    ran = run_command("hall out --steps {steps} --no-pressure")
+    expect ran.exit_code == 1 and ran.stdout == "" and ran.stderr.contains(reason)
+    expect ran == run_command("hall out --steps {steps}")
+    check_out_is_one_of(["last"])
+  })
+}
+
+test "--no-pressure removes an earlier run's pressures, and none of my files" with scenarios {
+  division = each("", "--plain", "--tile 5x3x2")
+  with_earlier_results(() => {
+    write_file("out/pressure.csv.old", "mine")
+    expect run_command("hall out -n 5 --no-pressure {division}").exit_code == 0
+    expect saved("out/pressure.csv.old") == "mine"
+    scenarios.remove_file("out/pressure.csv.old")
+    check_out_lacks_only_pressure("next")
+
+    expect run_command("hall out -n 3 {division}").exit_code == 0
+    check_out_is_one_of(["last"])
   })
 }

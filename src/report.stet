@@ -31,15 +31,18 @@ pub data Canceled {}
 // The columns of pressure.csv that come before the seats'.
 pub const leading_columns: List<Text> = ["step", "time_ms"]
 
-// Runs the solver to its last step, and passes each step's samples to the file and the meter.
-pub fn write_pressures<S: Solver>(
+// Runs the solver to its last step, and passes each step's samples to the meter, and to the draft
+// of pressure.csv if there is one.
+pub fn record_samples<S: Solver>(
   room: Hall,
   steps: Size,
   edit solver: S,
   edit meter: Meter,
-  edit out: Draft,
+  edit draft: Draft?,
 ) {
-  out.add("{leading_columns.join(",")},{room.seats.map(seat => seat.name).join(",")}\n")
+  if edit draft is some(out) {
+    out.add("{leading_columns.join(",")},{room.seats.map(seat => seat.name).join(",")}\n")
+  }
 
   seats = room.seats.size
   var text = List.filled(seats * (1 + digits.room), u8(0)), samples = List<F32>(), sample = 0
@@ -48,10 +51,13 @@ pub fn write_pressures<S: Solver>(
     samples.clear()
     solver.advance(edit samples)
     for pressures in samples.chunks(seats) {
-      out.add("{sample + 1},{milliseconds(room, sample).to_fixed(4)}")
-      size = put_pressures(edit text, pressures)
-      out.add(text[..size])
-      out.add("\n")
+      if edit draft is some(out) {
+        out.add("{sample + 1},{milliseconds(room, sample).to_fixed(4)}")
+        size = put_pressures(edit text, pressures)
+        out.add(text[..size])
+        out.add("\n")
+      }
+
       meter.hear(pressures)
       sample += 1
     }

@@ -1,5 +1,6 @@
 // Replaces a folder's four result files together. They're written as hidden drafts, and none gets
 // its name until all are on the disk, so that the folder doesn't end up with a mix of two runs.
+// For the same reason, a run that skips pressure.csv removes the last one.
 import file_changes { PendingFile, SaveOptions }
 import io
 import system { Disk, FsError }
@@ -49,22 +50,49 @@ fn Draft.sync(edit self) {
 }
 
 // The draft is removed unless `f` commits it.
-fn with_draft<E>(folder: io.Folder, name: Str, f: fn(edit Draft) fails E | io.Error) {
+fn with_draft<E>(folder: io.Folder, name: Str, f: fn(take Draft) fails E | io.Error) {
   file_changes.with_uncommitted_file_in(folder, name, SaveOptions { mode: 0o666 }, pending => {
-    var draft = Draft { path: folder.name_of(name), pending }
-    f(edit draft)
+    f(Draft { path: folder.name_of(name), pending })
   })
+}
+
+// Fails as making a draft would if `name` is anything but a file that we may write. What a run
+// may not replace, it may not remove either.
+fn check_removable(folder: io.Folder, name: Str) {
+  _ = folder.open_to_write(name, create: false) catch e {
+    if e.reason is :missing { return }
+    fail if e.reason is :link { folder.error(name, :denied) } else { e }
+  }
+}
+
+// Calls `f` with a draft of the pressures, or with none if they aren't to be saved.
+fn with_pressure_draft<E>(
+  folder: io.Folder,
+  saves_pressure: Bool,
+  f: fn(edit Draft?) fails E | io.Error,
+) {
+  if saves_pressure {
+    with_draft(folder, pressure_name, (take draft) => {
+      var pressure: Draft? = draft
+      f(edit pressure)
+    })
+  } else {
+    check_removable(folder, pressure_name)
+    var pressure: Draft? = none
+    f(edit pressure)
+  }
 }
 
 // Calls `f` with drafts of the pressures, the arrivals, the measures and the field.
 fn with_drafts<E>(
   folder: io.Folder,
-  f: fn(edit Draft, edit Draft, edit Draft, edit Draft) fails E | io.Error,
+  saves_pressure: Bool,
+  f: fn(edit Draft?, edit Draft, edit Draft, edit Draft) fails E | io.Error,
 ) {
-  with_draft(folder, pressure_name, (edit pressure) => {
-    with_draft(folder, arrivals_name, (edit arrivals) => {
-      with_draft(folder, measures_name, (edit measures) => {
-        with_draft(folder, field_name, (edit field) => {
+  with_pressure_draft(folder, saves_pressure, (edit pressure) => {
+    with_draft(folder, arrivals_name, (take arrivals) => {
+      with_draft(folder, measures_name, (take measures) => {
+        with_draft(folder, field_name, (take field) => {
           f(edit pressure, edit arrivals, edit measures, edit field)
         })
       })
@@ -73,9 +101,10 @@ fn with_drafts<E>(
 }
 
 // Fails as `replace_all` would if the folder can't take the results, and changes nothing.
-pub fn check_writable(out: Path) {
+pub fn check_writable(out: Path, saves_pressure: Bool) {
   with_drafts(
     io.Folder.open_to_edit(out),
+    saves_pressure,
     (edit _pressure, edit _arrivals, edit _measures, edit _field) => {},
   )
 }
@@ -85,16 +114,17 @@ fn take_turn(folder: io.Folder) -> io.Lock? {
   folder.lock() catch io.Error { reason: :unsupported, .. } { none }
 }
 
-// `fill` writes the pressures, the arrivals, the measures and the field. If it fails, nothing is
-// replaced.
+// `fill` writes the pressures if they're to be saved, the arrivals, the measures and the field. If
+// it fails, nothing is replaced or removed.
 pub fn replace_all<E>(
   out: Path,
-  fill: fn(edit Draft, edit Draft, edit Draft, edit Draft) fails E | io.Error,
+  saves_pressure: Bool,
+  fill: fn(edit Draft?, edit Draft, edit Draft, edit Draft) fails E | io.Error,
 ) {
   folder = io.Folder.open_to_edit(out)
-  with_drafts(folder, (edit pressure, edit arrivals, edit measures, edit field) => {
+  with_drafts(folder, saves_pressure, (edit pressure, edit arrivals, edit measures, edit field) => {
     fill(edit pressure, edit arrivals, edit measures, edit field)
-    pressure.sync()
+    if edit pressure is some(draft) { draft.sync() }
     arrivals.sync()
     measures.sync()
     field.sync()
@@ -102,7 +132,7 @@ pub fn replace_all<E>(
     // Neither another run nor a signal may come between these.
     _lock = take_turn(folder)
     tasks.uncanceled(forever, () => {
-      pressure.pending.commit()
+      if pressure is some(draft) { draft.pending.commit() } else { folder.remove(pressure_name) }
       arrivals.pending.commit()
       measures.pending.commit()
       field.pending.commit()
