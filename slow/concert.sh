@@ -2,7 +2,7 @@
 # Usage: slow/concert.sh PROGRAM
 #
 # Runs the whole concert hall at both sizes, and checks that the default division saves the same
-# bytes as the plain sweep. That takes a few minutes.
+# bytes as the plain sweep, with and without pressure.csv. That takes a few minutes.
 set -eu
 
 work=$(mktemp -d)
@@ -13,6 +13,9 @@ for run in 0.25:4800 0.1:3000; do
   "$1" "$work/hall" "$work/plain" --steps "${run#*:}" --plain > "$work/plain.txt"
   "$1" "$work/hall" "$work/tiled" --steps "${run#*:}" > "$work/tiled.txt"
   diff -rq "$work/plain" "$work/tiled"
+  cmp "$work/plain.txt" "$work/tiled.txt"
+  "$1" "$work/hall" "$work/tiled" --steps "${run#*:}" --no-pressure > "$work/tiled.txt"
+  test "$(diff -rq "$work/plain" "$work/tiled")" = "Only in $work/plain: pressure.csv"
   cmp "$work/plain.txt" "$work/tiled.txt"
   echo "${run%:*} m cells: the same"
 done

@@ -787,3 +787,55 @@ test "--no-pressure removes an earlier run's pressures, and none of my files" wi
     check_out_is_one_of(["last"])
   })
 }
+
+test "--no-pressure needs room for just three files, and keeps the last results without it"
+    with scenarios {
+  (spare, division) = (each(-1, 0), each("", "--plain"))
+  with_earlier_results(() => {
+    needed = names_without_pressure.sum(name => read_file_bytes("next/{name}")?.size else 0)
+    main_host().edit_disk(disk => { disk.free_bytes = needed + spare })
+    ran = run_command("hall out -n 5 --no-pressure {division}")
+    expect ran.exit_code == if spare < 0 { 3 } else { 0 }
+    if spare < 0 { check_out_is_one_of(["last"]) } else { check_out_lacks_only_pressure("next") }
+  })
+}
+
+test "whenever a signal comes, the old pressures go just if the other results are replaced"
+    with scenarios {
+  (delay, division) = (50ms * each(1..30), each("", "--plain"))
+  with_earlier_results(() => {
+    main_host().set_disk_fault(:slow(100ms))
+    running = start_command("hall out -n 5 --no-pressure {division}")
+    scenarios.wait(delay)
+    running.signal(:term)
+    exit_code = running.wait_for_exit(10s)
+    expect exit_code == 0 or exit_code == 143
+    if exit_code == 143 and read_file("out/pressure.csv") is not none {
+      check_out_is_one_of(["last"])
+    } else {
+      check_out_lacks_only_pressure("next")
+    }
+  })
+}
+
+test "two runs don't mix their results if either skips the pressures" with scenarios {
+  (first, second) =
+    each(("--no-pressure", ""), ("", "--no-pressure"), ("--no-pressure", "--no-pressure"))
+
+  with_tool(() => {
+    expect run_command("hall out -n 1").exit_code == 0
+    scenarios.check_concurrent("hall out -n 3 {first}", "hall out -n 5 {second}")
+  })
+}
+
+test "slabs that run at the same time save the same with --no-pressure, in any order"
+    with scenarios {
+  with_three_cores(() => {
+    expected = run_command("hall plain -n 14 --plain")
+    simulate(only: [], () => {
+      expect run_command("hall out -n 14 --depth 3 --no-pressure") == expected
+    })
+
+    check_out_lacks_only_pressure("plain")
+  })
+}

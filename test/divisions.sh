@@ -19,7 +19,12 @@ check() {
     rm -rf tiled
     # The division is several arguments, so it isn't quoted.
     "$PROGRAM" "$hall" tiled --steps "$steps" $division > tiled.txt
-    diff -rq plain tiled && cmp plain.txt tiled.txt || { echo "$hall: $division differs"; exit 1; }
+    case $division in
+      *--no-pressure) expected="Only in plain: pressure.csv" ;;
+      *) expected= ;;
+    esac
+    test "$(diff -rq plain tiled 2>&1)" = "$expected" && cmp plain.txt tiled.txt ||
+      { echo "$hall: $division differs"; exit 1; }
   done
 }
 
@@ -30,7 +35,7 @@ check "$(dirname "$0")/../halls/shoebox.hall" 1000 \
 
 # Many blocks and seats, with rows that are all solid.
 "$(dirname "$0")/../halls/concert.sh" 0.25 > concert.hall
-check concert.hall 600 "" "-j 3 --depth 4"
+check concert.hall 600 "" "-j 3 --depth 4" "--no-pressure"
 
 # Slabs whose rows are too long to unroll, and which pass through the cache in several strips.
 cat > wide.hall <<'END'
@@ -59,4 +64,4 @@ seat d 37 7 5
 END
 check odd.hall 301 \
   "--tile 1x1x1 --depth 1" "--tile 1x1x1 --depth 3" "--tile 16x2x2 --depth 17 -j 4" \
-  "--tile 5x3x2 --depth 300 -j 256"
+  "--tile 5x3x2 --depth 300 -j 256" "--plain --no-pressure" "--tile 5x3x2 -j 3 --no-pressure"

@@ -45,6 +45,8 @@ check TERM 143 wait_for_temporary_file "$shoebox" --steps 200000 -j 1
 check TERM 143 wait_for_temporary_file "$shoebox" --steps 200000 -j 4
 check INT 130 wait_for_temporary_file "$shoebox" --steps 200000
 check HUP 129 wait_for_temporary_file "$shoebox" --steps 200000
+check TERM 143 "sleep 0.5" "$shoebox" --steps 200000 -j 1 --no-pressure
+check INT 130 "sleep 0.5" "$shoebox" --steps 200000 --no-pressure
 
 # The other solvers simulate first.
 check TERM 143 "sleep 0.5" "$shoebox" --steps 200000 --plain
