@@ -59,6 +59,8 @@
   takes over 5 seconds to stop, may leave hidden ones, which the next run in that folder removes,
   with or without `--no-pressure`. Slabs only stop between rounds, which can take that long in a huge
   hall with a large `--depth`. The owner accepts that.
+- To clear those, `--no-pressure` removes every abandoned temporary file of that kind in the folder,
+  even another Stet program's. It leaves those that are in use.
 - The memory estimate counts 8 bytes for each seat and step, even if they're saved as they come or not
   at all, to catch a mistyped `--steps`. So it refuses some long runs that would fit, and it doesn't
   stop all that would fill the disk. If the grid doesn't fit even without them, the message gives the

@@ -839,3 +839,47 @@ test "slabs that run at the same time save the same with --no-pressure, in any o
     check_out_lacks_only_pressure("plain")
   })
 }
+
+fn has_pressure_draft() -> Bool {
+  main_host().edit_disk(disk => {
+    disk.files.any((path, bytes) => path.contains("out/.pressure.csv.") and not bytes.is_empty())
+  })
+}
+
+// Starts a full run, and returns once it has a draft of pressure.csv with something in it.
+fn start_saving_pressures() -> scenarios.HostProcess {
+  main_host().set_disk_fault(:slow(1s))
+  running = start_command("hall out -n 5")
+  while not has_pressure_draft() {
+    expect running.exit_code() is none
+    scenarios.wait(100ms)
+  }
+
+  main_host().set_disk_fault(:ok)
+  running
+}
+
+test "--no-pressure removes the draft of pressure.csv that a killed run left" with scenarios {
+  with_earlier_results(() => {
+    running = start_saving_pressures()
+    running.signal(:kill)
+    _ = running.wait_for_exit(10s)
+
+    expect run_command("hall out -n 3 --no-pressure").exit_code == 0
+    check_out_lacks_only_pressure("last")
+  })
+}
+
+test "--no-pressure leaves a running run's drafts, even on a disk with no locks" with scenarios {
+  has_locks = each(true, false)
+  with_earlier_results(() => {
+    main_host().edit_disk(disk => { disk.has_flock = has_locks })
+    running = start_saving_pressures()
+    running.signal(:stop)
+    expect run_command("hall out -n 3 --no-pressure").exit_code == 0
+
+    running.signal(:cont)
+    expect running.wait_for_exit(60s) == 0
+    check_out_is_one_of(["next"])
+  })
+}
