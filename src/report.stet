@@ -40,6 +40,8 @@ pub fn record_samples<S: Solver>(
   edit meter: Meter,
   edit draft: Draft?,
 ) {
+  claim (draft is none) == (old draft is none)
+
   if edit draft is some(out) {
     out.add("{leading_columns.join(",")},{room.seats.map(seat => seat.name).join(",")}\n")
   }

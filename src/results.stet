@@ -102,6 +102,8 @@ fn with_drafts<E>(
 
 // Fails as `replace_all` would if the folder can't take the results, and changes nothing.
 pub fn check_writable(out: Path, saves_pressure: Bool) {
+  claim before with_draft(_, name, _) { saves_pressure or name != pressure_name }
+
   with_drafts(
     io.Folder.open_to_edit(out),
     saves_pressure,
@@ -121,6 +123,21 @@ pub fn replace_all<E>(
   saves_pressure: Bool,
   fill: fn(edit Draft?, edit Draft, edit Draft, edit Draft) fails E | io.Error,
 ) {
+  // Skipped pressures get no draft, and no new result is named until the old ones are gone.
+  claim before with_draft(_, name, _) { saves_pressure or name != pressure_name }
+  claim before PendingFile.commit(_) {
+    saves_pressure or io.Folder.remove(path: pressure_name) returned _
+  }
+
+  // The old pressures only go if they're skipped, and once the other three files are on the disk.
+  claim before io.Folder.remove(_, name, _) {
+    name == pressure_name
+      and not saves_pressure
+      and check_removable(name: pressure_name) returned _
+      and Draft.sync.calls.size == 3
+      and Draft.sync never failed
+  }
+
   folder = io.Folder.open_to_edit(out)
 
   // A new draft removes the one that a killed run left, but there won't be one for the pressures.
