@@ -15,7 +15,8 @@ sound at 1 m:
     mid-stalls       56.6 ms -26.3 dB    85.2 ms -26.6 dB   112.9 ms -28.8 dB
     ...
 
-It saves four files in the folder. Once all are written, they replace any of the same names:
+It saves four files in the folder, or three with `--no-pressure`. Once all are written, they replace
+any of the same names:
 
 | File | Holds |
 |-|-|
@@ -33,6 +34,14 @@ It saves four files in the folder. Once all are written, they replace any of the
 | `--depth N` | to suit the hall | How many steps a tile takes at a time. |
 | `-j`, `--threads N` | one for each core | How many threads share the tiles. No more run at once than there are cores, and a small hall may use fewer. |
 | `--plain` | | Sweep the whole grid at each step, on one thread. |
+| `--no-pressure` | | Don't save pressure.csv, and remove an earlier run's. |
+
+With many seats, pressure.csv is most of what's saved: 122 of the 129 MB for the concert hall below,
+with 25 cm cells. `--no-pressure` doesn't write it, even as a temporary file, and is a little quicker.
+The other three files and what's printed are the same, byte for byte, and the same halls and `--steps`
+are refused. **If the folder has a pressure.csv, it's removed** once the new files are written, so
+that all the results there come from one run. If it's read-only, or isn't a plain file, the run is
+refused with 2, as it is without the option.
 
 To see that the division makes no difference:
 
@@ -189,6 +198,9 @@ slip there stops the run.
   the figure come last, and ties keep the description's order.
 - The check for sealed seats refuses a hall just if a seat has no path of air to the source, and it
   finds the first such seat. No such hall is simulated.
+- A save that's told to skip pressure.csv starts no temporary file for it, and gives no new result its
+  name until any old pressure.csv has been removed. A save that isn't told to doesn't remove it. That
+  `--no-pressure` is what tells it is only tested.
 
 **Checked at run time:**
 - A hall's source and seats are inside it, and the source isn't in a block.
@@ -211,6 +223,8 @@ slip there stops the run.
 - Turning the figures' steps into milliseconds and the first sound's pressure into a level, and printing
   the ranking.
 - measures.csv has the same bytes for any `--arrivals`, `--worst` and division of the work.
+- `--no-pressure` changes nothing in the other three files, in what's printed or in a hall's refusal.
+  It clears what a killed run left, and keeps a pressure.csv that a full run wouldn't replace.
 - A full disk, a signal or a second run doesn't leave a folder with a mix of two runs' results.
 - A signal leaves no temporary file, with any of the solvers, if the run can stop within 5 seconds.
 
