@@ -102,7 +102,9 @@ fn with_drafts<E>(
 
 // Fails as `replace_all` would if the folder can't take the results, and changes nothing.
 pub fn check_writable(out: Path, saves_pressure: Bool) {
-  claim before with_draft(_, name, _) { saves_pressure or name != pressure_name }
+  claim before file_changes.with_uncommitted_file_in(_, name, _, _) {
+    saves_pressure or name != pressure_name
+  }
 
   with_drafts(
     io.Folder.open_to_edit(out),
@@ -124,7 +126,10 @@ pub fn replace_all<E>(
   fill: fn(edit Draft?, edit Draft, edit Draft, edit Draft) fails E | io.Error,
 ) {
   // Skipped pressures get no draft, and no new result is named until the old ones are gone.
-  claim before with_draft(_, name, _) { saves_pressure or name != pressure_name }
+  claim before file_changes.with_uncommitted_file_in(_, name, _, _) {
+    saves_pressure or name != pressure_name
+  }
+
   claim before PendingFile.commit(_) {
     saves_pressure or io.Folder.remove(path: pressure_name) returned _
   }
@@ -137,6 +142,20 @@ pub fn replace_all<E>(
       and Draft.sync.calls.size == 3
       and Draft.sync never failed
   }
+
+  // Nothing else here makes, names or removes a result.
+  claim never uses files except [
+    files.read,
+    Draft.write,
+    Draft.sync,
+    PendingFile.commit,
+    check_removable,
+    take_turn,
+    file_changes.remove_temps,
+    file_changes.with_uncommitted_file_in,
+    io.Folder.open_to_edit,
+    io.Folder.remove,
+  ]
 
   folder = io.Folder.open_to_edit(out)
 
