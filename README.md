@@ -176,31 +176,35 @@ slip there stops the run.
   bit, with one sample for each seat and step.** That's for any hall whose pressures stay below
   10³⁰ Pa, and that they do is only tested. The two claims are in src/same_results.stet.
   - With `--tile`, it holds for any tile size, depth and thread count.
-  - With slabs, it holds for any plan that fits the hall, any order of the slabs' rounds, and any
-    times that the clock reports. So each row is read only when it's ready, each slab gets the planes
-    and halos that its next core needs, and each plane that's skipped is silent. The proof runs the
-    real slabs and their exchange from one loop, which stands in for the threads.
-- Each cell has exactly one owner, for any `--tile` size and in every round of slabs.
-- Whenever slabs are chosen, the plan fits the hall, has no more slabs than threads or cores, and has
-  any `--depth` that was given. The cuts can then always be moved: the hall's ends stay put, no cut
-  moves by more than a halo's width, and each slab stays thick enough to fill its neighbors' halos.
-- No hall is accepted if its rate breaks the Courant stability limit, or is above 5 × speed ÷ cell.
-  Both limits are worked out exactly, and the lowest rate is the least that meets the first. After
-  rounding, the coupling is still under 1/3, the shortest wave still meets its stability condition,
-  and no cell's gain is above 1.
-- The arrivals that are picked from a seat's samples are the strongest peaks of its whole recording
-  that are within 60 dB of the very strongest, up to the number asked for, with the earlier preferred
-  on a tie, in time order. That doesn't show that each peak is an echo.
-- A seat's first sound, gap, echo and clarity are what the rules above give for all the samples that
-  were passed on for it, and each is missing just when the rules say so. That's with delays in steps,
-  and sums in 64-bit floats.
-- A ranking's order has every seat exactly once, and never a better seat above a worse. Seats without
-  the figure come last, and ties keep the description's order.
-- The check for sealed seats refuses a hall just if a seat has no path of air to the source, and it
-  finds the first such seat. No such hall is simulated.
-- A save that's told to skip pressure.csv starts no temporary file for it, and gives no new result its
-  name until any old pressure.csv has been removed. A save that isn't told to doesn't remove it. That
-  `--no-pressure` is what tells it is only tested.
+  - With slabs, it holds for any that the program can choose, whichever takes its turn first and
+    however long each takes. The proof runs the real slabs from one loop, which stands in for the
+    threads.
+- Each cell belongs to exactly one tile or slab at a time.
+- There are never more slabs than threads or cores, and they use any `--depth` that was given. As the
+  cuts between them move, each slab stays thick enough to fill its neighbors' halos.
+- No hall is accepted if its rate is below √3 × speed ÷ cell, or above 5 × speed ÷ cell. Both limits
+  are worked out exactly. After rounding to 32 bits, the grid's shortest wave still meets its stability
+  condition, and no cell's gain is above 1. That an accepted hall never blows up is only tested.
+- A seat's listed arrivals are its strongest peaks within 60 dB of the very strongest, up to the number
+  asked for. They're in time order, and the earlier is preferred on a tie.
+- A seat's first sound, gap, echo and clarity are what the rules above give for its samples, and each
+  is missing exactly when the rules say so.
+- A ranking has every seat exactly once, and never a better seat above a worse. Seats without the
+  figure come last, and ties keep the description's order.
+- The check for sealed seats refuses a hall exactly when a seat has no path to the source through the
+  grid's air cells, and it finds the first such seat. No such hall is simulated.
+- When pressure.csv is skipped, no temporary file is started for it, and any old one is removed before
+  the new results get their names. A save of all four files doesn't remove it first. That
+  `--no-pressure` chooses between the two is only tested.
+
+The proofs about arrivals and figures share these limits:
+- A *peak* is a sample with nothing larger within a set number of steps. That this number is half a
+  period of the pulse, rounded up, is only tested. A sample that's nearer than that to the last step
+  is never a peak, however loud it is.
+- They don't show that each peak is a real echo. With a low pulse and small cells, some aren't, and
+  clarity can be several decibels too low. REVIEWS.md has examples.
+- They start from the samples that are handed in, and end with times in steps. Handing in the samples,
+  and working out the milliseconds and an arrival's level, are only tested.
 
 **Checked at run time:**
 - A hall's source and seats are inside it, and the source isn't in a block.
@@ -218,10 +222,8 @@ slip there stops the run.
   agree doesn't show that those are right.
 - The order of the refusals and their wording, with a sealed seat's line, and that they leave the
   results folder alone.
-- Reading the description, passing the samples on to be picked from, and writing the files.
+- Reading the description, writing the files, and printing the summary and the ranking.
   slow/every_float.stet checks the digits of every pressure between -1 and 1.
-- Turning the figures' steps into milliseconds and the first sound's pressure into a level, and printing
-  the ranking.
 - measures.csv has the same bytes for any `--arrivals`, `--worst` and division of the work.
 - `--no-pressure` changes nothing in the other three files, in what's printed or in a hall's refusal.
   It clears what a killed run left, and keeps a pressure.csv that a full run wouldn't replace.
