@@ -883,3 +883,35 @@ test "--no-pressure leaves a running run's drafts, even on a disk with no locks"
     check_out_is_one_of(["next"])
   })
 }
+
+fn walls_that_absorb(share: Str) -> Text {
+  hall.Wall.all.map(wall => "wall {wall.name} {share}\n").join("")
+}
+
+test "a pulse that's too low for the cells is refused" with scenarios {
+  text = "size 6 5 4\ncell 0.05\npulse 10\nsource 1 1 1\nseat a 4 3 1.5\n"
+  stderr = "hall-echo: hall:3: with this hall and cell size, the pulse must be at least 53.594 Hz\n"
+  with_tool(() => {
+    write_file("hall", text + walls_that_absorb("0.05"))
+
+    // The folder is a file, so a run that's accepted stops with 2 and doesn't take minutes.
+    expect run_command("hall hall --steps 20000") == CommandResult { exit_code: 1, stderr }
+  })
+}
+
+test "a pulse that's just too low is refused" with scenarios {
+  (text, lowest) = each(
+    ("size 2 40 1\ncell 0.25\nspeed 320\npulse 9.999\nsource 1 1 0.5\nseat a 1 12 0.5\n", 10),
+    ("size 4 5 6\ncell 0.25\nspeed 360\npulse 29.999\nsource 1 1 1\nseat a 3 3 1.5\n", 30),
+  )
+
+  stderr =
+    "hall-echo: hall:4: with this hall and cell size, the pulse must be at least {lowest} Hz\n"
+  check_run(text, "--steps 10", CommandResult { exit_code: 1, stderr })
+}
+
+test "a pulse that's exactly at both limits is accepted" with scenarios {
+  text = "size 2 16 1\ncell 0.25\nspeed 320\npulse 10\nsource 1 1 0.5\nseat a 1 12 0.5\n"
+    + "wall left 0.5\nwall right 0.5\n"
+  check_run(text, "--steps 1200 --arrivals 1", CommandResult { stdout: "a    20.0 ms  29.7 dB\n" })
+}
