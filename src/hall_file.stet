@@ -128,7 +128,27 @@ fn read_scale(description: Description) -> Scale {
   chosen
 }
 
-fn read_pulse(description: Description, grid_scale: Scale) -> F64 {
+// Its wavelength, speed ÷ pulse, is over 128 cells or over twice the hall's longest side. But one
+// of 16 cells or less is never too low.
+spec fn is_too_low(millihertz: Int, grid_scale: Scale, region: Region) -> Bool {
+  (speed, per_cell) = (1000 * grid_scale.speed, millihertz * grid_scale.cell)
+  longest_side = max(region.x.size(), max(region.y.size(), region.z.size()))
+  (speed > 128 * per_cell or speed > 2 * longest_side * per_cell) and speed > 16 * per_cell
+}
+
+fn read_pulse(description: Description, grid_scale: Scale, region: Region) -> F64 {
+  // A pulse that's given is used, unless it's too low or too high.
+  claim if description.optional(:pulse) is some(given)
+      and Thousandths.read(given.operands[0]) is some(pitch) {
+    wanted = F64(pitch.units) / 1000.0
+    is_too_high = wanted > grid_scale.frequency_of_wavelength(8)
+    if is_too_low(pitch.units, grid_scale, region) or is_too_high {
+      fails
+    } else {
+      succeeds and result == wanted
+    }
+  }
+
   line =
     description.optional(:pulse) else return grid_scale.frequency_of_wavelength(usual_wavelength)
   hertz = F64(line.thousandths(0)) / 1000.0
@@ -252,14 +272,15 @@ pub fn parse(text: Str) -> Hall {
   description = Description.read(text)
   grid_scale = read_scale(description)
   rulers = Rulers.read(description.required(:size), grid_scale.cell)
+  region = Region.of_size(rulers.x.cell_count(), rulers.y.cell_count(), rulers.z.cell_count())
   blocks = description.all(:block).map(line => rulers.block(line))
 
   Hall {
     scale: grid_scale,
-    region: Region.of_size(rulers.x.cell_count(), rulers.y.cell_count(), rulers.z.cell_count()),
+    region,
     walls: read_walls(description),
     source: rulers.cell_in_air(description.required(:source), 0, blocks),
-    pulse_hertz: read_pulse(description, grid_scale),
+    pulse_hertz: read_pulse(description, grid_scale, region),
     seats: read_seats(description, rulers, blocks),
     blocks,
   }

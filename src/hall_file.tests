@@ -144,3 +144,35 @@ test "a seat can't take the name of one of pressure.csv's own columns" {
   expect refusal_of(smallest + "seat {name} 1 1 1")
     == "5: a seat can't be named {name}, which is a column of pressure.csv"
 }
+
+// The model: whether speed ÷ pulse is a wavelength that's allowed in a hall of this many cells.
+fn is_high_enough(millihertz: Int, cell: Int, speed: Int, sides: [Int]) -> Bool {
+  cells = (1000 * speed).ceil_div(millihertz * cell)
+  cells <= 16 or (cells <= 128 and sides.any(side => cells <= 2 * side))
+}
+
+test "a low pulse is refused by its wavelength, and told the lowest that will do" (_run: u32) {
+  cell = sim.one_of([1, 50, 250, 1 + Sim.below(2000)])
+  speed = sim.one_of([320_000, 343_000, 1000 + Sim.below(999_999_000)])
+  sides = List.filled_by(3, _ => sim.one_of([1, 8, 9, 63, 64, 65, 1 + Sim.below(80)]))
+
+  // Each length is rounded to its whole cells, from above or below.
+  lengths = sides.map(side => Thousandths.units(side * cell + Sim.below(cell) - (cell - 1) / 2))
+  text = "size {lengths[0]} {lengths[1]} {lengths[2]}\n"
+    + "cell {Thousandths.units(cell)}\nspeed {Thousandths.units(speed)}\n"
+    + "source 0 0 0\nseat a 0 0 0\n"
+  expect refusal_of(text) == "accepted"
+
+  refusal = refusal_of(text + "pulse 0.001")
+  expect refusal.starts_with("6: ") and refusal.ends_with(" Hz")
+  (_, some(given)) = refusal.trim_suffix(" Hz").cut_text("at least ") else panic("it gives one")
+  lowest = (Thousandths.read(given) else panic("it has three decimals at most")).units
+
+  highest = 1000 * speed / (8 * cell)
+  for millihertz in [lowest - 1, lowest, 1 + Sim.below(lowest), 1 + Sim.below(highest)] {
+    is_accepted = is_high_enough(millihertz, cell, speed, sides)
+    expect is_accepted == (millihertz >= lowest)
+    expect refusal_of(text + "pulse {Thousandths.units(millihertz)}")
+      == if is_accepted { "accepted" } else { refusal }
+  }
+}

@@ -915,3 +915,16 @@ test "a pulse that's exactly at both limits is accepted" with scenarios {
     + "wall left 0.5\nwall right 0.5\n"
   check_run(text, "--steps 1200 --arrivals 1", CommandResult { stdout: "a    20.0 ms  29.7 dB\n" })
 }
+
+// Its lowest resonance is at 343 Hz, so it has nothing to ring at but the grid's leak.
+test "no pulse that's accepted gives a rigid box more than a faint false echo" with scenarios {
+  pulse = each("", "pulse 2", "pulse 10", "pulse 20", "pulse 40", "pulse 85.75")
+  with_tool(() => {
+    write_file("hall", "size 0.5 0.5 0.5\ncell 0.25\nsource 0 0 0\nseat a 0.5 0.5 0\n{pulse}")
+    ran = run_command("hall out -n 6000 --no-pressure")
+    if ran.exit_code == 1 and ran.stderr.contains("hall:5: ") { return }
+
+    echo_db = saved("out/measures.csv").lines()[1].split(',').list()[5]
+    expect echo_db.is_empty() or (echo_db.to_float() is some(level) and level < -30.0)
+  })
+}
