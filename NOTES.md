@@ -24,8 +24,11 @@
     while they're renamed can leave a mix. So can two runs that finish at once on a disk with no locks.
 11. With `--no-pressure`, arrivals.csv, measures.csv, field.npy and what's printed are the same, byte for
     byte, as without it, however the work is divided.
+12. A pulse is refused as too low exactly when its wavelength is over 16 cells, and is also over 128
+    cells or over twice the hall's longest side in whole cells.
 
 ## Other rules
+- A pulse of 0 or less is refused in the same words as one that's too low.
 - One arrival is a peak of pressure, of either sign, with nothing larger within half a period of the
   pulse. Echoes that are closer than that merge.
 - An arrival within half a period of the last step isn't listed, since a larger one could follow it.

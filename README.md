@@ -102,7 +102,12 @@ runs from the front wall to the back, y from left to right, and z up from the fl
 | `block X1 Y1 Z1 X2 Y2 Z2 ABSORPTION` | A solid box between two corners. It fills the cells whose centers it covers, and a later block wins. |
 | `speed METERS_PER_SECOND` | The speed of sound, 343 by default. |
 | `rate STEPS_PER_SECOND` | By default the lowest that's stable, √3 × speed ÷ cell, which is also the most accurate. |
-| `pulse HERTZ` | The pulse's strongest pitch. By default its wavelength is 16 cells, which is 86 Hz for 25 cm, and it can't be under 8. |
+| `pulse HERTZ` | The pulse's strongest pitch. By default its wavelength is 16 cells, which is 86 Hz for 25 cm. Its limits are below. |
+
+A pulse's wavelength, speed ÷ pulse, can't be under 8 cells. Nor can it be over 128 cells, or over twice
+the hall's longest side in whole cells, but 16 cells or less is never too long. A pulse that's exactly at
+a limit is accepted, and one that's too low is refused with the lowest that would do. Near that limit, a
+small, hard room can still get a faint false echo, or figures that are a few decibels out.
 
 Absorption is the share of a head-on wave's energy that a surface takes, from 0 to 1, at every pitch.
 Published tables usually average over all angles, which gives a higher number for the same surface.
@@ -185,6 +190,9 @@ slip there stops the run.
 - No hall is accepted if its rate is below √3 × speed ÷ cell, or above 5 × speed ÷ cell. Both limits
   are worked out exactly. After rounding to 32 bits, the grid's shortest wave still meets its stability
   condition, and no cell's gain is above 1. That an accepted hall never blows up is only tested.
+- A pulse that's given is refused exactly when it's too low or too high, and is otherwise used as
+  given. The lower limit is worked out exactly. Which of the two a refusal names, and the lowest pulse
+  that it gives, are only tested.
 - A seat's listed arrivals are its strongest peaks within 60 dB of the very strongest, up to the number
   asked for. They're in time order, and the earlier is preferred on a tie.
 - A seat's first sound, gap, echo and clarity are what the rules above give for its samples, and each
@@ -201,8 +209,7 @@ The proofs about arrivals and figures share these limits:
 - A *peak* is a sample with nothing larger within a set number of steps. That this number is half a
   period of the pulse, rounded up, is only tested. A sample that's nearer than that to the last step
   is never a peak, however loud it is.
-- They don't show that each peak is a real echo. With a low pulse and small cells, some aren't, and
-  clarity can be several decibels too low. REVIEWS.md has examples.
+- They don't show that each peak is a real echo. Near either limit of the pulse, some aren't.
 - They start from the samples that are handed in, and end with times in steps. Handing in the samples,
   and working out the milliseconds and an arrival's level, are only tested.
 

@@ -13,6 +13,9 @@ const usual_wavelength = 16
 // A pulse reaches 2.5 times its strongest pitch, and the grid can't carry waves of under 3.2 cells.
 const shortest_wavelength = 8
 
+// A longer wave rings against the grid's leak, which gives echoes that the hall doesn't have.
+const longest_wavelength = 128
+
 type Thousandths = Decimal(3)
 
 // `line` is none if no one line is at fault.
@@ -136,6 +139,14 @@ spec fn is_too_low(millihertz: Int, grid_scale: Scale, region: Region) -> Bool {
   (speed > 128 * per_cell or speed > 2 * longest_side * per_cell) and speed > 16 * per_cell
 }
 
+// In millihertz, rounded up. A wave that's below the hall's lowest resonance rings against the leak
+// too, but the default pulse has to suit any hall.
+fn lowest_pulse(grid_scale: Scale, region: Region) -> Int {
+  longest_side = max(region.x.size(), max(region.y.size(), region.z.size()))
+  wavelength = (2 * longest_side).clamp(usual_wavelength, longest_wavelength)
+  (1000 * grid_scale.speed).ceil_div(wavelength * grid_scale.cell)
+}
+
 fn read_pulse(description: Description, grid_scale: Scale, region: Region) -> F64 {
   // A pulse that's given is used, unless it's too low or too high.
   claim if description.optional(:pulse) is some(given)
@@ -151,10 +162,16 @@ fn read_pulse(description: Description, grid_scale: Scale, region: Region) -> F6
 
   line =
     description.optional(:pulse) else return grid_scale.frequency_of_wavelength(usual_wavelength)
-  hertz = F64(line.thousandths(0)) / 1000.0
+  (millihertz, lowest) = (line.thousandths(0), lowest_pulse(grid_scale, region))
+  if millihertz < lowest {
+    limit = Thousandths.units(lowest).text().without_trailing_zeros()
+    fail line.refusal("with this hall and cell size, the pulse must be at least {limit} Hz")
+  }
+
+  hertz = F64(millihertz) / 1000.0
   highest = grid_scale.frequency_of_wavelength(shortest_wavelength)
-  if not (0.0 < hertz <= highest) {
-    fail line.refusal("with this cell size, the pulse must be above 0 and at most {highest} Hz")
+  if hertz > highest {
+    fail line.refusal("with this cell size, the pulse must be at most {highest} Hz")
   }
 
   hertz

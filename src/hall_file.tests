@@ -69,7 +69,8 @@ table BadLine    | text: Str               | reason: Str {
   no_speed       | "speed 0"               | "the speed must be"
   split_rate     | "rate 2400.5"           | "the rate must be a whole number"
   high_pulse     | "pulse 171.501"         | "at most 171.5 Hz"
-  no_pulse       | "pulse 0"               | "must be above 0"
+  no_pulse       | "pulse 0"               | "at least 17.15 Hz"
+  minus_pulse    | "pulse -50"             | "at least 17.15 Hz"
   unknown_wall   | "wall roof 0.1"         | "not roof"
   over_absorbing | "wall left 1.1"         | "absorption must be from 0 to 1"
   not_a_number   | "wall left nan"         | "expected a number, not nan"
