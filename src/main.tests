@@ -928,3 +928,13 @@ test "no pulse that's accepted gives a rigid box more than a faint false echo" w
     expect echo_db.is_empty() or (echo_db.to_float() is some(level) and level < -30.0)
   })
 }
+
+fn absorption_warning(place: Str) -> Text {
+  "hall-echo: {place}: a surface with an absorption above 0.9 reflects more than its absorption says\n"
+}
+
+test "a wall that absorbs everything gets a warning, and the same numbers" with scenarios {
+  text = "size 20 0.25 0.25\ncell 0.25\nsource 0 0 0\nseat a 5 0 0\nwall front 1\nwall back 1\n"
+  stdout = "a    17.4 ms  35.1 dB   102.0 ms  15.4 dB   134.0 ms  -3.6 dB   223.6 ms -22.1 dB\n"
+  check_run(text, "", CommandResult { stdout, stderr: absorption_warning("hall:5") })
+}
