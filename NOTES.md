@@ -11,7 +11,8 @@
 2. Each of my seats gets exactly one sample per step, even where halos overlap.
 3. Settings that would make the simulation unstable are refused, and a hall that's accepted never
    blows up.
-4. Echoes come when the hall's shape says that they should, and as loud as its surfaces allow.
+4. Echoes come when the hall's shape says that they should, and as loud as its surfaces allow. A surface
+   with an absorption above 0.9 reflects more than that, so I'm warned of it before the simulation.
 5. Nothing in my hall description is silently dropped. A line that can't be honored is refused.
 6. A seat's listed arrivals are its strongest peaks within 60 dB of its strongest one, up to the number
    that I asked for, however the work is divided.
@@ -29,6 +30,7 @@
 
 ## Other rules
 - A pulse of 0 or less is refused in the same words as one that's too low.
+- A `wall` or `block` line above 0.9 gets the warning even if blocks hide all of its surface.
 - One arrival is a peak of pressure, of either sign, with nothing larger within half a period of the
   pulse. Echoes that are closer than that merge.
 - An arrival within half a period of the last step isn't listed, since a larger one could follow it.

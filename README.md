@@ -112,6 +112,18 @@ small, hard room can still get a faint false echo, or figures that are a few dec
 Absorption is the share of a head-on wave's energy that a surface takes, from 0 to 1, at every pitch.
 Published tables usually average over all angles, which gives a higher number for the same surface.
 
+**A surface above 0.9 reflects more than its absorption says,** so it can't stand for an open side. These
+are its head-on echoes against the direct sound, with 25 cm cells and the default pulse:
+
+| Absorption | 0.9 | 0.95 | 0.99 | 1 |
+|-|-|-|-|-|
+| The right echo | -10 dB | -13 dB | -20 dB | none |
+| The program's | -8.7 dB | -11.3 dB | -16.3 dB | -19.7 dB |
+
+Smaller cells with the same `pulse` reduce the error. With `pulse 85.75`, that last echo is -24.9 dB with
+12.5 cm cells, and -32.8 dB with 5 cm. If any `wall` or `block` line is above 0.9, one warning on standard
+error names the first. It comes once every check has passed, and then the hall is simulated as usual.
+
 A rate that's too low, a rate above 5 × speed ÷ cell, and a negative absorption are refused as
 unstable. So that nothing is lost, a block too thin to fill a cell is refused too, and so is a seat or
 a source in a cell that a block fills.
@@ -224,9 +236,10 @@ The proofs about arrivals and figures share these limits:
   slow/concert.sh tries the whole concert hall.
 - Accepted halls stay bounded despite rounding, a negative absorption is refused, and a hall within
   the limits is accepted.
-- Arrival times and levels agree with mirror-image geometry, and walls absorb the share that's given.
-  All three solvers share the pulse and the formula for a cell's weights, so the proof that they
-  agree doesn't show that those are right.
+- Arrival times and levels agree with mirror-image geometry, and walls absorb the share that's given,
+  but for the error above. All three solvers share the pulse and the formula for a cell's weights, so
+  the proof that they agree doesn't show that those are right.
+- The warning about absorption names the first line above 0.9, after the checks and before simulating.
 - The order of the refusals and their wording, with a sealed seat's line, and that they leave the
   results folder alone.
 - Reading the description, writing the files, and printing the summary and the ranking.

@@ -190,6 +190,17 @@ fn read_walls(description: Description) -> [Absorption; 6] {
   walls
 }
 
+fn find_inaccurate_line(description: Description) -> Int? {
+  for line in description.lines {
+    if line.keyword is not :wall | :block { continue }
+    if line.absorption(line.operands.size - 1) > hall.highest_accurate_absorption {
+      return line.number
+    }
+  }
+
+  none
+}
+
 // Turns distances along one side of the hall into cells.
 type Ruler { length: Millimeters, cell: Millimeters }
 
@@ -300,5 +311,6 @@ pub fn parse(text: Str) -> Hall {
     pulse_hertz: read_pulse(description, grid_scale, region),
     seats: read_seats(description, rulers, blocks),
     blocks,
+    inaccurate_line: find_inaccurate_line(description),
   }
 }

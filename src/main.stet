@@ -106,6 +106,14 @@ fn prepare_folder(options: Options) {
   stop_cleanly_at_signal(() => results.check_writable(out, not options.no_pressure))
 }
 
+fn warn_of_absorption(file: cli.File, room: Hall) {
+  line = room.inaccurate_line else return
+  print_message(
+    "{file}:{line}: a surface with an absorption above {hall.highest_accurate_absorption} "
+      + "reflects more than its absorption says"
+  )
+}
+
 fn choose_division(options: Options, room: Hall) -> Division {
   if options.plain { return :plain }
   threads = options.threads else cores.count()
@@ -192,15 +200,19 @@ fn run(options: Options) {
   check_size(room, options.steps, division)
   check_air_paths(options.hall, room)
   prepare_folder(options) catch io.Error(e) { fail Failure.unusable_path("{e}") }
+  warn_of_absorption(options.hall, room)
 
   simulate_hall(options, room, division) catch e {
     fail Failure.write_failed("the results are incomplete: {e}")
   }
 }
 
-// Prints the message on standard error, with any control characters escaped, and returns the code.
+// Prints one line on standard error, with any control characters escaped.
+fn print_message(message: Str) { Log.line("hall-echo: {system.unquoted_line(message)}") }
+
 fn report_error(exit_code: u8, message: Str) -> u8 {
-  io.report(exit_code, "hall-echo: {system.unquoted_line(message)}")
+  print_message(message)
+  exit_code
 }
 
 fn main() -> u8 {

@@ -623,7 +623,8 @@ test "an arrival exactly 50 ms after the first sound isn't an echo" with scenari
     exactly      36.8      35.4    50.0    115.9    -23.6    24.2
 
     """
-  check_run(text, "-n 900 --worst echo", CommandResult { stdout })
+  stderr = absorption_warning("hall:6")
+  check_run(text, "-n 900 --worst echo", CommandResult { stdout, stderr })
 }
 
 test "a shaded seat's first sound is its first strong arrival" with scenarios {
@@ -636,7 +637,8 @@ test "a shaded seat's first sound is its first strong arrival" with scenarios {
     deep       86.4     -21.5    14.7     54.7    -25.3       -
 
     """
-  check_run(text, "-n 600 --worst echo --plain", CommandResult { stdout })
+  stderr = absorption_warning("hall:4")
+  check_run(text, "-n 600 --worst echo --plain", CommandResult { stdout, stderr })
 }
 
 test "seats with no arrivals are ranked too" with scenarios {
