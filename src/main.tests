@@ -977,3 +977,17 @@ test "a run that's refused gets no warning" with scenarios {
     expect ran.exit_code == exit_code and not ran.stderr.contains("absorption")
   })
 }
+
+test "--worst echo says that a seat whose echo hasn't come yet needs more steps" with scenarios {
+  text = "size 100 0.25 0.25\ncell 0.25\nsource 0 0 0\nseat a 5 0 0\nseat b 70 0 0\n"
+    + "wall front 1\nblock 99 0 0 100 0.25 0.25 0.2\n"
+  stderr = absorption_warning("hall:6")
+    + "hall-echo: 1 seat has no echo figure, and more --steps may give it\n"
+  stdout = """
+    seat  first_ms  first_db  gap_ms  echo_ms  echo_db  c80_db
+    b        208.4      36.0   169.5    169.5     -1.3       -
+    a         17.4      35.1       -        -        -       -
+
+    """
+  check_run(text, "--worst echo", CommandResult { stdout, stderr })
+}
