@@ -991,3 +991,26 @@ test "--worst echo says that a seat whose echo hasn't come yet needs more steps"
     """
   check_run(text, "--worst echo", CommandResult { stdout, stderr })
 }
+
+// From 5 steps to 900, the seats get their gaps, then their echoes and then their clarity.
+test "any ranking counts the seats that lack its own figure" with scenarios {
+  (measure, steps) = (each(Measure.all), each(5, 60, 100, 130, 160, 200, 300, 900))
+  column = match measure {
+    :gap => 3
+    :echo => 5
+    :clarity => 6
+  }
+
+  with_tool(() => {
+    write_file("hall", short_balcony_hall)
+    ran = run_command("hall out -n {steps} --worst {measure.name} --no-pressure")
+    rows = saved("out/measures.csv").lines()[1..]
+    advice = "no {measure.name} figure, and more --steps may give it\n"
+    expect ran.exit_code == 0
+    expect ran.stderr == match rows.count(row => row.split(',').list()[column].is_empty()) {
+      0 => ""
+      1 => "hall-echo: 1 seat has {advice}"
+      lacking => "hall-echo: {lacking} seats have {advice}"
+    }
+  })
+}
