@@ -85,8 +85,9 @@ highest `echo_db`, the longest gap or the lowest clarity first. It changes no sa
     front       13.7     -10.8    18.5     92.5    -22.6    22.8
     middle      30.5     -19.1    18.5     64.8    -12.3       -
 
-Seats without that figure come last. They keep the description's order, and so do ties. With
-`--worst clarity`, a line on standard error says how many lack it, if any do. More `--steps` may give it.
+Seats without that figure come last. They keep the description's order, and so do ties. A line on
+standard error says how many lack it, if any do. More `--steps` may give it, and may show that such a
+seat is the worst.
 
 ## Describing a hall
 Lines may come in any order, and `#` starts a comment. Lengths are in meters, to the millimeter. x

@@ -124,10 +124,10 @@ fn print_ranking(room: Hall, figures: [Figures?], measure: Measure) {
   order = ranking.worst_first(figures, measure)
   io.with_stdout(add => add(report.measures_table(room, figures, order)))
 
-  lacking = figures.count(seat => seat?.clarity is none)
-  if measure is :clarity and lacking > 0 {
+  lacking = figures.count(seat => measure.is_lacking(seat))
+  if lacking > 0 {
     seats = if lacking == 1 { "1 seat has" } else { "{lacking} seats have" }
-    io.print_error("hall-echo: {seats} no clarity figure, and more --steps may give it")
+    io.print_error("hall-echo: {seats} no {measure.name} figure, and more --steps may give it")
   }
 }
 

@@ -650,7 +650,8 @@ test "seats with no arrivals are ranked too" with scenarios {
     balcony         -         -       -        -        -       -
 
     """
-  check_run(balcony_hall, "-n 60 --worst gap", CommandResult { stdout })
+  stderr = "hall-echo: 4 seats have no gap figure, and more --steps may give it\n"
+  check_run(balcony_hall, "-n 60 --worst gap", CommandResult { stdout, stderr })
 }
 
 test "--worst changes no saved file" with scenarios {

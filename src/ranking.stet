@@ -3,6 +3,14 @@ import ./measures { Figures }
 
 pub type Measure = echo | gap | clarity
 
+pub fn Measure.is_lacking(self, seat: Figures?) -> Bool {
+  match self {
+    :echo => seat?.echo is none
+    :gap => seat?.gap is none
+    :clarity => seat?.clarity is none
+  }
+}
+
 // Whether `a` has to come above `b`. A seat with the figure comes above one without it.
 spec fn is_worse(a: Figures?, b: Figures?, measure: Measure) -> Bool {
   match measure {
