@@ -1015,3 +1015,12 @@ test "any ranking counts the seats that lack its own figure" with scenarios {
     }
   })
 }
+
+test "a folder that can be written but not listed is a wrong path" with scenarios {
+  stderr = "hall-echo: \"out\": access is denied\n"
+  with_tool(() => {
+    write_file("out/notes", "")
+    main_host().run_function(() => file_details.chmod("out", 0o333))
+    expect run_command("hall out -n 3 --plain") == CommandResult { exit_code: 2, stderr }
+  })
+}
