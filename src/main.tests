@@ -1024,3 +1024,34 @@ test "a folder that can be written but not listed is a wrong path" with scenario
     expect run_command("hall out -n 3 --plain") == CommandResult { exit_code: 2, stderr }
   })
 }
+
+// The names and the bytes of all the files in `out`, whatever its mode.
+fn files_in_out() -> Map<Text, List<u8>> {
+  var files = main_host().edit_disk(disk => copy disk.files)
+  files.retain((path, _) => path.contains("out/"))
+  files
+}
+
+test "whatever a folder's mode, a run is saved in it, or is refused at once and changes nothing"
+    with scenarios {
+  (mode, has_locks) = (0o111 * each(0..8), each(true, false))
+  options =
+    each("", "--plain", "--tile 5x3x2", "--no-pressure", "--worst gap --no-pressure --plain")
+  with_earlier_results(() => {
+    running = start_saving_pressures()
+    running.signal(:kill)
+    _ = running.wait_for_exit(10s)
+    main_host().run_function(() => file_details.chmod("out", mode))
+    main_host().edit_disk(disk => { disk.has_flock = has_locks })
+
+    earlier = files_in_out()
+    if mode == 0o777 {
+      expect run_command("hall out -n 5 {options}").exit_code == 0
+    } else {
+      // This would take minutes, so it only passes if it's refused at the start.
+      ran = run_command("hall out -n 20000000 {options}")
+      expect ran.exit_code == 2 and ran.stdout == "" and ran.stderr.contains("access is denied")
+      expect files_in_out() == earlier
+    }
+  })
+}

@@ -106,6 +106,9 @@ pub fn check_writable(out: Path, saves_pressure: Bool) {
     saves_pressure or name != pressure_name
   }
 
+  // Even a trial draft removes a leftover, so none is made in a folder that can't be listed.
+  claim before file_changes.with_uncommitted_file_in(_, _, _, _) { io.Folder.list_names returned _ }
+
   with_drafts(
     io.Folder.open_to_edit(out),
     saves_pressure,
