@@ -59,6 +59,7 @@
   run that fails or is stopped before then keeps it.
 - `--no-pressure` removes no pressure.csv that a full run would refuse to replace: a read-only file, a
   link, a folder, a pipe or the hall description. The run is refused with 2, before it simulates.
+- A folder that can't be listed is refused with 2 and left as it was, even on a disk with no locks.
 - A result file can't be a symbolic link, though the folder can.
 - A run that's stopped by Ctrl-C, SIGTERM or SIGHUP leaves no temporary file. One that's killed, or
   takes over 5 seconds to stop, may leave hidden ones, which the next run in that folder removes,

@@ -51,7 +51,7 @@ To see that the division makes no difference:
 
 It exits with 1 if the hall is refused or the run can't fit in memory, with 2 for a wrong command
 line or a path that can't be used, and with 3 if writing the results fails, as on a full disk. The
-folder is tried before the simulation starts.
+folder is tried before the simulation starts, and you have to be able to list it as well as write in it.
 
 To catch a mistyped `--steps`, the memory estimate counts every seat's samples, though most runs don't
 hold them. If only they take it past the available memory, the run is refused with 1, and the message
@@ -248,6 +248,7 @@ The proofs about arrivals and figures share these limits:
 - measures.csv has the same bytes for any `--arrivals`, `--worst` and division of the work.
 - `--no-pressure` changes nothing in the other three files, in what's printed or in a hall's refusal.
   It clears what a killed run left, and keeps a pressure.csv that a full run wouldn't replace.
+- A folder whose mode won't do is refused with 2 before the simulation, and is left as it was.
 - A full disk, a signal or a second run doesn't leave a folder with a mix of two runs' results.
 - A signal leaves no temporary file, with any of the solvers, if the run can stop within 5 seconds.
 

@@ -109,8 +109,12 @@ pub fn check_writable(out: Path, saves_pressure: Bool) {
   // Even a trial draft removes a leftover, so none is made in a folder that can't be listed.
   claim before file_changes.with_uncommitted_file_in(_, _, _, _) { io.Folder.list_names returned _ }
 
+  // A draft only takes the right to write in the folder. `take_turn` needs to read it too.
+  folder = io.Folder.open_to_edit(out)
+  _ = folder.list_names()
+
   with_drafts(
-    io.Folder.open_to_edit(out),
+    folder,
     saves_pressure,
     (edit _pressure, edit _arrivals, edit _measures, edit _field) => {},
   )
