@@ -1055,3 +1055,26 @@ test "whatever a folder's mode, a run is saved in it, or is refused at once and 
     }
   })
 }
+
+test "--no-pressure leaves a file that looks like another program's leftover" with scenarios {
+  box = "size 1.5 1 1\ncell 0.25\nsource 0.25 0.25 0.25\nseat a 1.25 0.75 0.5\n"
+  duct = "size 10 0.25 0.25\ncell 0.25\nsource 2 0 0\nseat a 5 0 0\n"
+    + "wall left 0\nwall back 0.9\nblock 9 0 0 10 0.25 0.25 0.901\nwall front 0.95\n"
+  other = "out/.other.txt.0123456789abcdef.saving~"
+  stderr = "hall-echo: 1 seat has no gap figure, and more --steps may give it\n"
+  stdout = """
+    seat  first_ms  first_db  gap_ms  echo_ms  echo_db  c80_db
+    a          6.1      14.4       -        -        -       -
+
+    """
+  with_tool(() => {
+    write_file("hall", box + walls_that_absorb("0.5"))
+    write_file(other, duct)
+    expect run_command("hall out --steps 80 --worst gap --no-pressure")
+      == CommandResult { stdout, stderr }
+    expect run_command("{other} second --steps 300 --arrivals 2") == CommandResult {
+      stdout: "a    11.5 ms  35.1 dB    34.3 ms  25.9 dB\n",
+      stderr: absorption_warning("{other}:7"),
+    }
+  })
+}
