@@ -26,6 +26,15 @@ import ./sweep
 import ./tiled
 import ./tiling { TileSize }
 
+// Nothing else in the program changes a file. src/results.stet has the claims about these.
+claim never uses files except [
+  files.read,
+  io.make_folders,
+  results.check_writable,
+  results.replace_all,
+  results.Draft.add,
+]
+
 // Predicts when the early, low-pitched echoes of a stage sound reach each seat of a hall.
 data Options {
   hall: cli.File,       // the hall description

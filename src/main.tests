@@ -1078,3 +1078,51 @@ test "--no-pressure leaves a file that looks like another program's leftover" wi
     }
   })
 }
+
+// Each name is like a leftover's in some of its parts, but never in all.
+fn any_other_name() -> Text {
+  parts: List<(List<Text>, List<Text>)> = [
+    (["."], ["", "..", "a."]),
+    (result_names, ["other.txt", "pressure", "pressure.csv.old", "old.field.npy", "Field.npy"]),
+    (
+      [".0123456789abcdef"],
+      ["", ".old", ".0123456789abcd", ".0123456789abcdeg", "0123456789abcdef"],
+    ),
+    (["", "-2"], ["-", "-old", "-2-2", ".2", "0"]),
+    ([".saving~"], ["", ".saving", ".saving~.txt", ".tmp"]),
+  ]
+
+  odd_part = Sim.below(parts.size)
+  var name = ""
+  for at, (alike, unlike) in parts {
+    name.add(sim.one_of(if at == odd_part or Sim.below(8) == 0 { unlike } else { alike }))
+  }
+
+  name
+}
+
+test "no run removes or changes any other file, whatever it's called" (_run: u32) with scenarios {
+  others = List.filled_by(30, _ => any_other_name()).filter(name => not result_names.has(name))
+  options = sim.one_of(["--no-pressure", "--no-pressure --plain", "", "--plain"])
+  with_tool(() => {
+    for name in others { write_file("out/{name}", name) }
+    expect run_command("hall out -n 1 {options}").exit_code == 0
+    for name in others { expect read_file("out/{name}") == name }
+  })
+}
+
+test "no run removes a folder or a link that's named like a leftover" with scenarios {
+  option = each("", "--no-pressure")
+  (folder, link) = (".field.npy.0123456789abcdef.saving~", ".pressure.csv.0123456789abcdef.saving~")
+  with_tool(() => {
+    write_file("out/notes", "mine")
+    main_host().run_function(() => {
+      io.make_folders("out/{folder}")
+      file_details.make_symlink("notes", "out/{link}")
+    })
+
+    expect run_command("hall out -n 1 {option}").exit_code == 0
+    names = main_host().run_function(() => io.list_names("out"))
+    expect names.has(folder) and names.has(link) and saved("out/notes") == "mine"
+  })
+}

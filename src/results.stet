@@ -103,8 +103,15 @@ fn with_drafts<E>(
 // Fails as `replace_all` would if the folder can't take the results, and changes nothing.
 pub fn check_writable(out: Path, saves_pressure: Bool) {
   claim before file_changes.with_uncommitted_file_in(_, name, _, _) {
-    saves_pressure or name != pressure_name
+    names.has(name) and (saves_pressure or name != pressure_name)
   }
+
+  claim never uses files except [
+    files.read,
+    check_removable,
+    file_changes.with_uncommitted_file_in,
+    io.Folder.open_to_edit,
+  ]
 
   // Even a trial draft removes a leftover, so none is made in a folder that can't be listed.
   claim before file_changes.with_uncommitted_file_in(_, _, _, _) { io.Folder.list_names returned _ }
@@ -134,7 +141,7 @@ pub fn replace_all<E>(
 ) {
   // Skipped pressures get no draft, and no new result is named until the old ones are gone.
   claim before file_changes.with_uncommitted_file_in(_, name, _, _) {
-    saves_pressure or name != pressure_name
+    names.has(name) and (saves_pressure or name != pressure_name)
   }
 
   claim before PendingFile.commit(_) {
@@ -150,7 +157,7 @@ pub fn replace_all<E>(
       and Draft.sync never failed
   }
 
-  // Nothing else here makes, names or removes a result.
+  // Nothing else here makes, names or removes a file.
   claim never uses files except [
     files.read,
     Draft.write,
@@ -158,7 +165,6 @@ pub fn replace_all<E>(
     PendingFile.commit,
     check_removable,
     take_turn,
-    file_changes.remove_temps,
     file_changes.with_uncommitted_file_in,
     io.Folder.open_to_edit,
     io.Folder.remove,
