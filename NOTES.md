@@ -1,9 +1,7 @@
 # Notes
 
 ## Open questions about the spec
-- The ticket for `--no-pressure` doesn't say what becomes of a pressure.csv that an earlier run left in
-  the folder. Keeping it would break rule 10, so it's removed, as a full run would have replaced it.
-  Would the owner rather have such a run refused?
+None.
 
 ## Rules that must always hold
 1. My results never depend on how the work was divided. The final field and every seat's recording
@@ -27,6 +25,8 @@
     byte, as without it, however the work is divided.
 12. A pulse is refused as too low exactly when its wavelength is over 16 cells, and is also over 128
     cells or over twice the hall's longest side in whole cells.
+13. A run never removes or changes a file that isn't one of its four results or their leftovers, nor
+    a leftover that's in use.
 
 ## Other rules
 - A pulse of 0 or less is refused in the same words as one that's too low.
@@ -65,8 +65,8 @@
   takes over 5 seconds to stop, may leave hidden ones, which the next run in that folder removes,
   with or without `--no-pressure`. Slabs only stop between rounds, which can take that long in a huge
   hall with a large `--depth`. The owner accepts that.
-- To clear those, `--no-pressure` removes every abandoned temporary file of that kind in the folder,
-  even another Stet program's. It leaves those that are in use.
+- A leftover is known by its name: a dot, a result's name, a dot, 16 hex digits, perhaps a dash and a
+  number, and `.saving~`. A link or a folder with such a name isn't one.
 - The memory estimate counts 8 bytes for each seat and step, even if they're saved as they come or not
   at all, to catch a mistyped `--steps`. So it refuses some long runs that would fit, and it doesn't
   stop all that would fill the disk. If the grid doesn't fit even without them, the message gives the

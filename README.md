@@ -43,6 +43,11 @@ are refused. **If the folder has a pressure.csv, it's removed** once the new fil
 that all the results there come from one run. If it's read-only, or isn't a plain file, the run is
 refused with 2, as it is without the option.
 
+A run that's killed can leave hidden files, with names like `.field.npy.616f4264a64f674c.saving~`. The
+next run in that folder removes them, even with `--no-pressure`, and touches no other file but its
+results. It leaves one that's in use, or that it may not remove. If it can't tell whether one is in use,
+as on a disk with no locks, it leaves that for a later run that can.
+
 To see that the division makes no difference:
 
     tmp/hall-echo halls/shoebox.hall tmp/plain --plain
@@ -217,6 +222,9 @@ slip there stops the run.
 - When pressure.csv is skipped, no temporary file is started for it, and any old one is removed before
   the new results get their names. A save of all four files doesn't remove it first. That
   `--no-pressure` chooses between the two is only tested.
+- Apart from making the folder, a run only saves its four results, and removes pressure.csv and
+  leftovers. It removes a leftover only once it has locked it. Telling a leftover by its name, and that
+  a running run holds that lock, are only tested. So is what Stet's library does for each save.
 
 The proofs about arrivals and figures share these limits:
 - A *peak* is a sample with nothing larger within a set number of steps. That this number is half a

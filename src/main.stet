@@ -13,6 +13,7 @@ import ./exchange { Exchange }
 import ./footprint
 import ./hall { Hall }
 import ./hall_file
+import ./leftovers
 import ./measures { Figures }
 import ./planning { Depth, Division, SlabPlan, Threads }
 import ./ranking { Measure }
@@ -26,10 +27,11 @@ import ./sweep
 import ./tiled
 import ./tiling { TileSize }
 
-// Nothing else in the program changes a file. src/results.stet has the claims about these.
+// Nothing else in the program changes a file. The two modules have claims about what these may do.
 claim never uses files except [
   files.read,
   io.make_folders,
+  leftovers.remove_all,
   results.check_writable,
   results.replace_all,
   results.Draft.add,
@@ -113,6 +115,9 @@ fn prepare_folder(options: Options) {
   }
 
   stop_cleanly_at_signal(() => results.check_writable(out, not options.no_pressure))
+
+  // A new draft removes the one that a killed run left, but there won't be one for the pressures.
+  if options.no_pressure { leftovers.remove_all(out) }
 }
 
 fn warn_of_absorption(file: cli.File, room: Hall) {

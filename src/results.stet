@@ -171,10 +171,6 @@ pub fn replace_all<E>(
   ]
 
   folder = io.Folder.open_to_edit(out)
-
-  // A new draft removes the one that a killed run left, but there won't be one for the pressures.
-  if not saves_pressure { _ = file_changes.remove_temps(out) }
-
   with_drafts(folder, saves_pressure, (edit pressure, edit arrivals, edit measures, edit field) => {
     fill(edit pressure, edit arrivals, edit measures, edit field)
     if edit pressure is some(draft) { draft.sync() }
