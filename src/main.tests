@@ -1126,3 +1126,37 @@ test "no run removes a folder or a link that's named like a leftover" with scena
     expect names.has(folder) and names.has(link) and saved("out/notes") == "mine"
   })
 }
+
+fn count_pressure_drafts() -> Int {
+  main_host().edit_disk(disk => disk.files.count((path, _) => path.contains("out/.pressure.csv.")))
+}
+
+// Starts full runs in `out`, and suspends each while it has its drafts.
+fn start_overlapping_runs(count: Size) -> List<scenarios.HostProcess> {
+  main_host().set_disk_fault(:slow(1s))
+  runs = List.filled_by(count, earlier => {
+    running = start_command("hall out -n 5")
+    while count_pressure_drafts() == earlier {
+      expect running.exit_code() is none
+      scenarios.wait(100ms)
+    }
+
+    running.signal(:stop)
+    running
+  })
+
+  main_host().set_disk_fault(:ok)
+  runs
+}
+
+test "a full run clears the leftovers of two killed runs that overlapped" with scenarios {
+  with_earlier_results(() => {
+    for running in start_overlapping_runs(2) {
+      running.signal(:kill)
+      _ = running.wait_for_exit(10s)
+    }
+
+    expect run_command("hall out -n 3").exit_code == 0
+    check_out_is_one_of(["last"])
+  })
+}
