@@ -1160,3 +1160,28 @@ test "a full run clears the leftovers of two killed runs that overlapped" with s
     check_out_is_one_of(["last"])
   })
 }
+
+test "any run clears the drafts of just the runs that were killed" with scenarios {
+  option = each("", "--no-pressure")
+  is_killed = [each(true, false), each(true, false), each(true, false)]
+  with_earlier_results(() => {
+    runs = start_overlapping_runs(3)
+    for at, running in runs {
+      if not is_killed[at] { continue }
+      running.signal(:kill)
+      _ = running.wait_for_exit(10s)
+    }
+
+    expect run_command("hall out -n 3 {option}").exit_code == 0
+    expect count_pressure_drafts() == is_killed.count(killed => not killed)
+
+    for at, running in runs {
+      if is_killed[at] { continue }
+      running.signal(:cont)
+      expect running.wait_for_exit(60s) == 0
+      expect results_in("out") == results_in("next")
+    }
+
+    expect main_host().run_function(() => io.list_names("out")).all(name => result_names.has(name))
+  })
+}
