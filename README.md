@@ -255,7 +255,8 @@ The proofs about arrivals and figures share these limits:
   slow/every_float.stet checks the digits of every pressure between -1 and 1.
 - measures.csv has the same bytes for any `--arrivals`, `--worst` and division of the work.
 - `--no-pressure` changes nothing in the other three files, in what's printed or in a hall's refusal.
-  It clears what a killed run left, and keeps a pressure.csv that a full run wouldn't replace.
+  It keeps a pressure.csv that a full run wouldn't replace.
+- Any run clears what killed runs left, and leaves the drafts of those that are still running.
 - A folder whose mode won't do is refused with 2 before the simulation, and is left as it was.
 - A full disk, a signal or a second run doesn't leave a folder with a mix of two runs' results.
 - A signal leaves no temporary file, with any of the solvers, if the run can stop within 5 seconds.

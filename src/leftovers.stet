@@ -1,4 +1,5 @@
-// Removes the drafts of the results that killed runs left behind.
+// Removes the drafts of the results that killed runs left behind. A new draft only removes the
+// one whose name it takes, which misses those of runs that overlapped, and of a skipped result.
 //
 // `file_changes.remove_temps` would remove other files' drafts too. So this has to know how std
 // names a draft and marks it as in use, which the tests with killed and running runs check.

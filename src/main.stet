@@ -115,9 +115,7 @@ fn prepare_folder(options: Options) {
   }
 
   stop_cleanly_at_signal(() => results.check_writable(out, not options.no_pressure))
-
-  // A new draft removes the one that a killed run left, but there won't be one for the pressures.
-  if options.no_pressure { leftovers.remove_all(out) }
+  leftovers.remove_all(out)
 }
 
 fn warn_of_absorption(file: cli.File, room: Hall) {
