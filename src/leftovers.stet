@@ -38,7 +38,8 @@ pub fn remove_all(out: Path) {
   claim before io.Folder.remove(_, name, _) {
     is_results_draft(name)
       and last io.Folder.open_to_write(path: name) returned _
-      and last Disk.lock returned :done
+      and last Disk.lock(_, in_use_byte, 1, :exclusive) returned :done
+      and after io.Folder.open_to_write(_, _, _, _, _) returned _ { Disk.lock called }
   }
 
   // No file is made or written.
