@@ -208,9 +208,9 @@ slip there stops the run.
 - No hall is accepted if its rate is below √3 × speed ÷ cell, or above 5 × speed ÷ cell. Both limits
   are worked out exactly. After rounding to 32 bits, the grid's shortest wave still meets its stability
   condition, and no cell's gain is above 1. That an accepted hall never blows up is only tested.
-- A pulse that's given is refused exactly when it's too low or too high, and is otherwise used as
-  given. The lower limit is worked out exactly. Which of the two a refusal names, and the lowest pulse
-  that it gives, are only tested.
+- A pulse that's given as a valid number is refused exactly when it's too low or too high for the
+  hall's grid. The lower limit is worked out exactly. Working out the grid, which of the two a refusal
+  names, and the lowest pulse that it gives, are only tested.
 - A seat's listed arrivals are its strongest peaks within 60 dB of the very strongest, up to the number
   asked for. They're in time order, and the earlier is preferred on a tie.
 - A seat's first sound, gap, echo and clarity are what the rules above give for its samples, and each
@@ -223,14 +223,16 @@ slip there stops the run.
   the new results get their names. A save of all four files doesn't remove it first. That
   `--no-pressure` chooses between the two is only tested.
 - Apart from making the folder, a run only saves its four results, and removes pressure.csv and
-  leftovers. It removes a leftover only once it has locked it. Telling a leftover by its name, and that
-  a running run holds that lock, are only tested. So is what Stet's library does for each save.
+  leftovers. It removes a leftover only once it has opened it and taken a lock. Telling a leftover by
+  its name, and that the lock keeps it from one that's in use, are only tested. So is what Stet's library
+  does for each save.
 
 The proofs about arrivals and figures share these limits:
 - A *peak* is a sample with nothing larger within a set number of steps. That this number is half a
   period of the pulse, rounded up, is only tested. A sample that's nearer than that to the last step
   is never a peak, however loud it is.
-- They don't show that each peak is a real echo. Near either limit of the pulse, some aren't.
+- They don't show that each peak is a real echo. Near either limit of the pulse, or from a surface
+  above 0.9, some aren't.
 - They start from the samples that are handed in, and end with times in steps. Handing in the samples,
   and working out the milliseconds and an arrival's level, are only tested.
 
