@@ -6,6 +6,7 @@ None.
 ## Rules that must always hold
 1. My results never depend on how the work was divided. The final field and every seat's recording
    match a plain sweep of the whole grid bit for bit, for any tile size, tile depth and thread count.
+   The other files, and what's printed, are the same byte for byte.
 2. Each of my seats gets exactly one sample per step, even where halos overlap.
 3. Settings that would make the simulation unstable are refused, and a hall that's accepted never
    blows up.
@@ -13,16 +14,15 @@ None.
    with an absorption above 0.9 reflects more than that, so I'm warned of it before the simulation.
 5. Nothing in my hall description is silently dropped. A line that can't be honored is refused.
 6. A seat's listed arrivals are its strongest peaks within 60 dB of its strongest one, up to the number
-   that I asked for, however the work is divided.
+   that I asked for.
 7. A hall is refused as sealed off only if a seat has no path of air to the source, and no such hall
    is simulated.
-8. A seat's figures are what the rules give for its whole recording. measures.csv is the same, byte
-   for byte, whatever `--arrivals` says and however the work is divided.
+8. A seat's figures are what the rules give for its whole recording, whatever `--arrivals` says.
 9. A ranking lists every seat exactly once, and never a better seat above a worse.
 10. All the result files in my folder come from the same run. Only a kill, a power cut or a disk error
     while they're renamed can leave a mix. So can two runs that finish at once on a disk with no locks.
 11. With `--no-pressure`, arrivals.csv, measures.csv, field.npy and what's printed are the same, byte for
-    byte, as without it, however the work is divided.
+    byte, as without it.
 12. A pulse is refused as too low exactly when its wavelength is over 16 cells, and is also over 128
     cells or over twice the hall's longest side in whole cells.
 13. A run never removes or changes a file that isn't one of its four results or their leftovers, nor
@@ -32,9 +32,8 @@ None.
 - A pulse of 0 or less is refused in the same words as one that's too low.
 - A `wall` or `block` line above 0.9 gets the warning even if blocks hide all of its surface.
 - One arrival is a peak of pressure, of either sign, with nothing larger within half a period of the
-  pulse. Echoes that are closer than that merge.
-- An arrival within half a period of the last step isn't listed, since a larger one could follow it.
-  Nor does it count as the seat's strongest.
+  pulse. Echoes that are closer than that merge. A peak that's nearer than that to the last step isn't
+  listed, and doesn't count as the seat's strongest, since a larger one could follow it.
 - Of two equally strong arrivals, the earlier is preferred.
 - A seat with no arrivals has no rows in arrivals.csv, and the summary says "no arrivals".
 - A ranking compares the figures before they're rounded, so seats that show the same figure may not be
@@ -54,13 +53,11 @@ None.
 - A description is UTF-8, and its lines may end in LF, CR LF or CR.
 - Lengths and the speed go up to 1,000,000, and the rate up to 2,000,000,000.
 - A run's result files replace the old ones together, once all are written, so the disk needs room for
-  the old and the new. Of two runs that share a folder, the last to finish wins.
-- `--no-pressure` removes an earlier pressure.csv just before the three new files get their names, so a
-  run that fails or is stopped before then keeps it.
-- `--no-pressure` removes no pressure.csv that a full run would refuse to replace: a read-only file, a
-  link, a folder, a pipe or the hall description. The run is refused with 2, before it simulates.
+  the old and the new. `--no-pressure` removes an earlier pressure.csv just before that, so a run that
+  fails or is stopped sooner keeps it. Of two runs that share a folder, the last to finish wins.
+- A run won't replace or remove a result that's a read-only file, a symbolic link, a folder, a pipe or
+  the hall description. It's refused with 2, before it simulates. The folder itself can be a link.
 - A folder that can't be listed is refused with 2 and left as it was, even on a disk with no locks.
-- A result file can't be a symbolic link, though the folder can.
 - A run that's stopped by Ctrl-C, SIGTERM or SIGHUP leaves no temporary file. One that's killed, or
   takes over 5 seconds to stop, may leave hidden ones, which the next run in that folder removes,
   with or without `--no-pressure`. Slabs only stop between rounds, which can take that long in a huge
@@ -70,8 +67,7 @@ None.
 - The memory estimate counts 8 bytes for each seat and step, even if they're saved as they come or not
   at all, to catch a mistyped `--steps`. So it refuses some long runs that would fit, and it doesn't
   stop all that would fill the disk. If the grid doesn't fit even without them, the message gives the
-  whole estimate, with the samples.
-- The memory estimate leaves out the tables for a hall's surfaces. With thousands of blocks that are
-  each only a few cells wide, a run can take 40% more than it says. The owner accepts that.
-- The memory estimate adds nothing for the arrivals that are kept for the figures.
+  whole estimate, with the samples. It leaves out the arrivals that are kept for the figures, and the
+  tables for a hall's surfaces. With thousands of blocks that are each only a few cells wide, a run
+  can take 40% more than it says. The owner accepts that.
 - The owner also accepts the highest pulse's error, as README.md gives it.
