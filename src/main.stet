@@ -227,7 +227,7 @@ fn report_error(exit_code: u8, message: Str) -> u8 {
   exit_code
 }
 
-fn main() -> u8 {
+pub fn main() -> u8 {
   options = cli.read<Options>("hall-echo") catch e { return cli.report(e) }
   run(options) catch failure {
     return match failure {

@@ -6,29 +6,17 @@ import server/scenarios {
   CommandResult, main_host, read_file, read_file_bytes, run_command, start_command, write_file,
 }
 import ./any_maze
-
-const small_hall = """
-  size 4 2 1.5
-  cell 0.25
-  wall back 0.3
-  source 1 1 0.75
-  seat near 1.5 1 0.75
-  seat far 3.9 0.2 0.2
-
-  """
-
-fn with_tool(scene: fn()) {
-  scenarios.run(main, autostart: false, files: [("hall", small_hall)], scene)
+import ./end_to_end/tool {
+  check_refused, check_run, names_in, result_names, results_in, saved, saved_rows, set_free_bytes,
+  set_has_locks, set_mode, small_hall, with_earlier_results, with_hall,
 }
-
-fn saved(path: Str) -> Text { read_file(path) else panic("{path} wasn't saved") }
 
 test "the files hold the solution, bit for bit, with a row for each step" with scenarios {
   solution = sweep.solve(Problem(hall_file.parse(small_hall), 70))
-  with_tool(() => {
+  with_hall(small_hall, () => {
     expect run_command("hall out --steps 70").exit_code == 0
 
-    rows = saved("out/pressure.csv").lines().map(row => row.split(',').map(cell => "{cell}"))
+    rows = saved_rows("out/pressure.csv")
     expect rows.size == 71
     expect rows[0] == ["step", "time_ms", "near", "far"]
     expect rows[1] == ["1", "-17.0720", "0", "0"]
@@ -51,9 +39,8 @@ test "the files hold the solution, bit for bit, with a row for each step" with s
 test "many seats' rows stay in order from one batch to the next" with scenarios {
   crowded = small_hall + List.filled_by(1500, n => "seat s{n} {n % 4} {n % 3} 1\n").join("")
   recordings = sweep.solve(Problem(hall_file.parse(crowded), 50)).recordings
-  with_tool(() => {
-    write_file("crowded", crowded)
-    expect run_command("crowded out --steps 50").exit_code == 0
+  with_hall(crowded, () => {
+    expect run_command("hall out --steps 50").exit_code == 0
 
     table = saved("out/pressure.csv")
     expect table.lines().size == 51
@@ -65,13 +52,13 @@ test "many seats' rows stay in order from one batch to the next" with scenarios 
 }
 
 test "arrivals are saved and printed, and a seat with none says so" with scenarios {
-  with_tool(() => {
-    write_file("open", "size 9 9 9\ncell 0.25\nsource 4 4 4\nseat A1 5 4 4\nseat corner 9 9 9")
-    expect run_command("open out -n 64 --arrivals 1")
+  text = "size 9 9 9\ncell 0.25\nsource 4 4 4\nseat A1 5 4 4\nseat corner 9 9 9"
+  with_hall(text, () => {
+    expect run_command("hall out -n 64 --arrivals 1")
       == CommandResult { stdout: "A1         2.7 ms   0.0 dB\ncorner  no arrivals\n" }
 
     // Sound takes 2.9 ms to go 1 meter, and step 48 is the nearest to that.
-    pressure = saved("out/pressure.csv").lines()[48].split(',').list()[2]
+    pressure = saved_rows("out/pressure.csv")[48][2]
     expect saved("out/arrivals.csv")
       == "seat,time_ms,level_db,pressure_pa\nA1,2.7008,0.05,{pressure}\n"
   })
@@ -81,11 +68,10 @@ test "arrivals are saved and printed, and a seat with none says so" with scenari
 test "the saved arrivals are the strongest peaks of the saved pressures" with scenarios {
   division = each("--plain", "--tile 5x3x2 --depth 4", "--depth 7")
   reach = 14  // Half a period is 2377 / 85.75 / 2 steps.
-  with_tool(() => {
-    write_file("wide", small_hall.replace("size 4 2 1.5", "size 4 4 2"))
-    expect run_command("wide out -n 240 --arrivals 3 {division}").exit_code == 0
+  with_hall(small_hall.replace("size 4 2 1.5", "size 4 4 2"), () => {
+    expect run_command("hall out -n 240 --arrivals 3 {division}").exit_code == 0
 
-    rows = saved("out/pressure.csv").lines()[1..].map(row => row.split(',').map(cell => "{cell}"))
+    rows = saved_rows("out/pressure.csv")[1..]
     var expected = List<Text>()
     for seat, name in ["near", "far"] {
       heights = rows.map(row => (row[2 + seat].to_f32() else panic("it's a number")).abs())
@@ -99,22 +85,21 @@ test "the saved arrivals are the strongest peaks of the saved pressures" with sc
       for at in peaks[..3].sorted() { expected.push("{name} {rows[at][1]} {rows[at][2 + seat]}") }
     }
 
-    listed = saved("out/arrivals.csv").lines()[1..].map(row => row.split(',').map(cell => "{cell}"))
+    listed = saved_rows("out/arrivals.csv")[1..]
     expect listed.map(row => "{row[0]} {row[1]} {row[3]}") == expected
   })
 }
 
 test "an unstable hall is refused before anything is written" with scenarios {
-  with_tool(() => {
-    write_file("slow", small_hall + "rate 2000")
-    stderr = "hall-echo: slow:7: unstable: this cell size and speed need a rate of at least 2377\n"
-    expect run_command("slow out") == CommandResult { exit_code: 1, stderr }
+  with_hall(small_hall + "rate 2000", () => {
+    stderr = "hall-echo: hall:7: unstable: this cell size and speed need a rate of at least 2377\n"
+    expect run_command("hall out") == CommandResult { exit_code: 1, stderr }
     expect read_file("out/pressure.csv") is none
   })
 }
 
 test "a wrong command line exits with 2" with scenarios {
-  with_tool(() => {
+  with_hall(small_hall, () => {
     expect run_command("x out")
       == CommandResult { exit_code: 2, stderr: "hall-echo: \"x\": no such file or folder\n" }
     for arguments in ["hall", "hall hall", "hall out --steps 0", "hall out --arrivals -1"] {
@@ -125,7 +110,7 @@ test "a wrong command line exits with 2" with scenarios {
 
 test "the results never overwrite the hall description" with scenarios {
   (name, option) = (each(result_names), each("", "--no-pressure"))
-  with_tool(() => {
+  with_hall(small_hall, () => {
     write_file(name, small_hall)
     ran = run_command("{name} . {option}")
     expect ran.exit_code == 2 and ran.stdout == "" and ran.stderr.contains("overwrite")
@@ -134,8 +119,8 @@ test "the results never overwrite the hall description" with scenarios {
 }
 
 test "results that can't be saved exit with 3" with scenarios {
-  with_tool(() => {
-    main_host().edit_disk(disk => { disk.free_bytes = 0 })
+  with_hall(small_hall, () => {
+    set_free_bytes(0)
     ran = run_command("hall out -n 1")
     expect ran.exit_code == 3 and ran.stderr.contains("the results are incomplete")
   })
@@ -143,7 +128,7 @@ test "results that can't be saved exit with 3" with scenarios {
 
 test "every way to divide the work saves what --plain does" with scenarios {
   division = each("", "--tile 5x3x2 --depth 4 -j 3", "--depth 999999999999", "--threads 256")
-  with_tool(() => {
+  with_hall(small_hall, () => {
     expect run_command("hall tiled -n 70 {division}") == run_command("hall plain -n 70 --plain")
     for name in result_names {
       expect read_file_bytes("tiled/{name}") is some(found)
@@ -154,21 +139,19 @@ test "every way to divide the work saves what --plain does" with scenarios {
 
 test "a division that makes no sense exits with 2" with scenarios {
   division = each("--tile 0x1x1", "--tile 4x4", "--depth 0", "-j 0", "--plain --depth 2")
-  with_tool(() => { expect run_command("hall out {division}").exit_code == 2 })
+  with_hall(small_hall, () => { expect run_command("hall out {division}").exit_code == 2 })
 }
 
 test "a run that can't fit in memory is refused" with scenarios {
-  (arguments, reason) = each(
-    ("fine out", "GB of memory"),
-    ("fine out --plain", "GB of memory"),
-    ("hall out --steps 1000000000000", "--steps is too large"),
+  fine = small_hall.replace("cell 0.25", "cell 0.001")
+  (text, options, reason) = each(
+    (fine, "", "GB of memory"),
+    (fine, "--plain", "GB of memory"),
+    (small_hall, "--steps 1000000000000", "--steps is too large"),
+    (open_hall + "seat a 8 3 2\n", "--steps 1000000000000", "--steps is too large"),
   )
 
-  with_tool(() => {
-    write_file("fine", small_hall.replace("cell 0.25", "cell 0.001"))
-    ran = run_command(arguments)
-    expect ran.exit_code == 1 and ran.stderr.contains(reason)
-  })
+  check_refused(text, options, reason)
 }
 
 // It has enough cells for three slabs, and the source is near a cut.
@@ -205,7 +188,7 @@ test "the other slabs stop if the pressures can't be saved" with scenarios {
   with_three_cores(() => {
     // With this many seats, the first write comes early in the run.
     write_file("crowded", slab_hall + List.filled_by(2000, n => "seat s{n} 17 3 2\n").join(""))
-    main_host().edit_disk(disk => { disk.free_bytes = 0 })
+    set_free_bytes(0)
     ran = run_command("crowded out -n 100 --depth 3")
     expect ran.exit_code == 3 and ran.stderr.contains("the results are incomplete")
   })
@@ -214,28 +197,21 @@ test "the other slabs stop if the pressures can't be saved" with scenarios {
 test "a field that's saved in several bands is in order" with scenarios {
   broad = "size 400 330 2\ncell 1\npulse 40\nsource 200 328 0\nseat A 0 0 0"
   expected = sweep.solve(Problem(hall_file.parse(broad), 4)).field
-  with_tool(() => {
-    write_file("broad", broad)
-    expect run_command("broad out -n 4 -j 1").exit_code == 0
+  with_hall(broad, () => {
+    expect run_command("hall out -n 4 -j 1").exit_code == 0
 
     field = read_file_bytes("out/field.npy") else panic("the field wasn't saved")
     expect field[128..].load_le32s(bits => bits) == expected.map(pressure => pressure.bits())
   })
 }
 
-const result_names: List<Text> = ["arrivals.csv", "field.npy", "measures.csv", "pressure.csv"]
-
-fn results_in(folder: Str) -> List<List<u8>?> {
-  result_names.map(name => read_file_bytes("{folder}/{name}"))
-}
-
 test "a disk that fills up while the field is saved leaves the last run's results" with scenarios {
-  with_tool(() => {
+  with_hall(small_hall, () => {
     expect run_command("hall out -n 3").exit_code == 0
     last = results_in("out")
 
     // That's room for the tables, and not for the field.
-    main_host().edit_disk(disk => { disk.free_bytes = 2000 })
+    set_free_bytes(2000)
     ran = run_command("hall out -n 5")
     expect ran.exit_code == 3 and ran.stderr.contains("field.npy")
     expect results_in("out") == last
@@ -245,24 +221,13 @@ test "a disk that fills up while the field is saved leaves the last run's result
 // `out` must hold all of one run's results and nothing else. Each run is named by its own folder.
 fn check_out_is_one_of(runs: [Str]) {
   expect runs.any(run => results_in(run) == results_in("out"))
-  expect main_host().run_function(() => io.list_names("out")) == result_names
-}
-
-// The run with 3 steps is saved in `last` and `out`, and the one with 5 in `next`.
-fn with_earlier_results(scene: fn()) {
-  with_tool(() => {
-    for command in ["hall last -n 3", "hall out -n 3", "hall next -n 5"] {
-      expect run_command(command).exit_code == 0
-    }
-
-    scene()
-  })
+  expect names_in("out") == result_names
 }
 
 test "however little room there is, all the results are replaced or none" with scenarios {
   room = 150 * each(0..30)
   with_earlier_results(() => {
-    main_host().edit_disk(disk => { disk.free_bytes = room })
+    set_free_bytes(room)
     ran = run_command("hall out -n 5")
     needed = results_in("next").sum(file => file?.size else 0)
     check_out_is_one_of([if room < needed { "last" } else { "next" }])
@@ -284,21 +249,21 @@ test "whenever a signal comes, all the results are replaced or none" with scenar
 }
 
 test "two runs that save to one folder don't mix their results" with scenarios {
-  with_tool(() => scenarios.check_concurrent("hall out -n 3", "hall out -n 5"))
+  with_hall(small_hall, () => scenarios.check_concurrent("hall out -n 3", "hall out -n 5"))
 }
 
 test "results are saved on a disk that has no locks" with scenarios {
   with_earlier_results(() => {
-    main_host().edit_disk(disk => { disk.has_flock = false })
+    set_has_locks(false)
     expect run_command("hall out -n 5").exit_code == 0
     check_out_is_one_of(["next"])
   })
 }
 
 test "a folder that can't be written is a wrong path" with scenarios {
-  with_tool(() => {
+  with_hall(small_hall, () => {
     write_file("out/notes", "")
-    main_host().run_function(() => file_details.chmod("out", 0o555))
+    set_mode("out", 0o555)
     stderr = "hall-echo: \"out/pressure.csv\": access is denied\n"
     expect run_command("hall out -n 3 --plain") == CommandResult { exit_code: 2, stderr }
   })
@@ -310,7 +275,7 @@ type Obstacle = folder | read_only_file | link | dangling_link
 test "whatever is in a result's way is found before the simulation" with scenarios {
   (obstacle, name) = (each(Obstacle.all), each(result_names))
   division = each("", "--plain", "--tile 5x3x2")
-  with_tool(() => {
+  with_hall(small_hall, () => {
     write_file("out/notes", "mine")
     path: Path = "out/{name}"
     main_host().run_function(() => match obstacle {
@@ -327,15 +292,15 @@ test "whatever is in a result's way is found before the simulation" with scenari
     expect ran.exit_code == 2 and ran.stderr.contains("out/{name}")
     skipping = run_command("hall out -n 20000000 {division} --no-pressure")
     expect skipping.exit_code == 2 and skipping.stderr.lines().last() == ran.stderr.lines().last()
-    expect main_host().run_function(() => io.list_names("out")) == [name, "notes"].sorted()
+    expect names_in("out") == [name, "notes"].sorted()
     expect saved("out/notes") == "mine"
   })
 }
 
 test "no seat's column can be mistaken for another" with scenarios {
-  with_tool(() => {
+  with_hall(small_hall, () => {
     expect run_command("hall out -n 1").exit_code == 0
-    for column in saved("out/pressure.csv").lines()[0].split(',') {
+    for column in saved_rows("out/pressure.csv")[0] {
       write_file("clash", small_hall + "seat {column} 1 1 1")
       ran = run_command("clash out -n 1")
       expect ran.exit_code == 1 and ran.stderr.starts_with("hall-echo: clash:7: ")
@@ -345,12 +310,10 @@ test "no seat's column can be mistaken for another" with scenarios {
 
 test "real echoes are listed until they're 60 dB down" with scenarios {
   duct = "size 20 0.25 0.25\ncell 0.25\nsource 2 0 0\nseat a 7 0 0\npulse 40\n"
+    + "wall front 0.9\nwall back 0.9\n"
   stdout = "a     9.2 ms  41.5 dB    84.5 ms  31.5 dB   126.6 ms  21.5 dB   201.9 ms  11.5 dB"
     + "   243.9 ms   1.5 dB   319.3 ms  -8.4 dB   361.3 ms -18.2 dB\n"
-  with_tool(() => {
-    write_file("duct", duct + "wall front 0.9\nwall back 0.9\n")
-    expect run_command("duct out -n 1500 --arrivals 50") == CommandResult { stdout }
-  })
+  check_run(duct, "-n 1500 --arrivals 50", CommandResult { stdout })
 }
 
 const dead_hall = """
@@ -371,24 +334,17 @@ test "each seat has its own floor, printed and saved, however the work is divide
   division = each("", "--plain", "--tile 16x7x9 --depth 2 -j 3")
   stdout = "close     1.4 ms   6.6 dB    36.8 ms -30.7 dB    47.7 ms -37.2 dB\n"
     + "far      11.5 ms -16.2 dB    50.2 ms -48.1 dB    74.6 ms -60.3 dB    88.9 ms -69.2 dB\n"
-  with_tool(() => {
-    write_file("dead", dead_hall)
-    expect run_command("dead out -n 500 --arrivals 50 {division}") == CommandResult { stdout }
-    expect saved("out/arrivals.csv").lines()[1..].map(row => "{row.cut(',').0}")
+  with_hall(dead_hall, () => {
+    expect run_command("hall out -n 500 --arrivals 50 {division}") == CommandResult { stdout }
+    expect saved_rows("out/arrivals.csv")[1..].map(row => row[0])
       == ["close", "close", "close", "far", "far", "far", "far"]
   })
 }
 
 test "too many steps for the seats isn't called a lack of memory" with scenarios {
-  with_tool(() => {
-    write_file("crowded", small_hall + List.filled_by(1810, n => "seat s{n} 1 1 1\n").join(""))
-    stderr = "hall-echo: --steps is too large for this many seats (1812)\n"
-    expect run_command("crowded out --steps 2000000") == CommandResult { exit_code: 1, stderr }
-
-    write_file("one", "size 10 6 4\ncell 0.25\nsource 2 3 2\nseat a 8 3 2\n")
-    ran = run_command("one out --steps 1000000000000")
-    expect ran.exit_code == 1 and ran.stdout == "" and ran.stderr.contains("--steps is too large")
-  })
+  stderr = "hall-echo: --steps is too large for this many seats (1812)\n"
+  crowded = small_hall + List.filled_by(1810, n => "seat s{n} 1 1 1\n").join("")
+  check_run(crowded, "--steps 2000000", CommandResult { exit_code: 1, stderr })
 }
 
 // A run that's accepted stops before it simulates, with 2, since the folder that it's given is a
@@ -398,9 +354,8 @@ fn try_size(options: Str) -> CommandResult { run_command("hall hall {options}") 
 test "a refusal blames --steps just if fewer would do, and memory otherwise" with scenarios {
   (cell, extra_seats) = (each("0.25", "0.003", "0.001"), each(0, 50))
   division = each("", "--plain", "--tile 256x64x64")
-  with_tool(() => {
-    seats = List.filled_by(extra_seats, n => "seat s{n} 1 1 1\n").join("")
-    write_file("hall", small_hall.replace("cell 0.25", "cell {cell}") + seats)
+  seats = List.filled_by(extra_seats, n => "seat s{n} 1 1 1\n").join("")
+  with_hall(small_hall.replace("cell 0.25", "cell {cell}") + seats, () => {
     would_fewer_do = try_size("-n 1 {division}").exit_code == 2
 
     // With two seats and 3 mm cells, 400 million steps and the grid are only too much together.
@@ -417,7 +372,7 @@ test "a refusal blames --steps just if fewer would do, and memory otherwise" wit
 // The simulated machine has 8 GiB available. The grid counts for 11,712 bytes, and a step for 16.
 test "the samples count toward the estimate, on top of the grid" with scenarios {
   most = ((8 << 30) - 11_712) / 16
-  with_tool(() => {
+  with_hall(small_hall, () => {
     for option in ["", "--no-pressure"] {
       expect try_size("--plain -n {most} {option}").exit_code == 2
       expect try_size("--plain -n {most + 1} {option}").exit_code == 1
@@ -434,8 +389,7 @@ test "a seat behind a slot that the grid closes is refused, and no folder is mad
   division = each("", "--plain", "--tile 16x7x9 --depth 2")
   stderr = "hall-echo: hall:4: seat behind is sealed off from the source: "
     + "a gap narrower than a cell may have closed\n"
-  with_tool(() => {
-    write_file("hall", open_hall + "seat behind 8 3 2\n" + closed_partition)
+  with_hall(open_hall + "seat behind 8 3 2\n" + closed_partition, () => {
     expect run_command("hall out -n 200 {division}") == CommandResult { exit_code: 1, stderr }
     expect not main_host().run_function(() => io.exists("out"))
   })
@@ -456,18 +410,13 @@ test "air that only meets at an edge is sealed, and the first seat in it is name
 test "a seat that sound hasn't had time to reach, through an open slot, is accepted"
     with scenarios {
   blocks = "block 5 0 0 5.5 3 4 0.1\nblock 5 3.2 0 5.5 6 4 0.1\n"
-  with_tool(() => {
-    write_file("hall", open_hall + "seat behind 8 3 2\n" + blocks)
-    expect run_command("hall out -n 10") == CommandResult { stdout: "behind  no arrivals\n" }
-  })
+  text = open_hall + "seat behind 8 3 2\n" + blocks
+  check_run(text, "-n 10", CommandResult { stdout: "behind  no arrivals\n" })
 }
 
 test "a sealed space with no seat in it is accepted" with scenarios {
-  with_tool(() => {
-    write_file("hall", open_hall + "seat before 4 3 2\n" + closed_partition)
-    expect run_command("hall out -n 200 --arrivals 1")
-      == CommandResult { stdout: "before    47.3 ms  -1.1 dB\n" }
-  })
+  text = open_hall + "seat before 4 3 2\n" + closed_partition
+  check_run(text, "-n 200 --arrivals 1", CommandResult { stdout: "before    47.3 ms  -1.1 dB\n" })
 }
 
 test "the other refusals come before the one for a sealed seat" with scenarios {
@@ -479,19 +428,14 @@ test "the other refusals come before the one for a sealed seat" with scenarios {
     (sealed, 1_000_000_000_000, "--steps is too large"),
   )
 
-  with_tool(() => {
-    write_file("hall", text)
-    ran = run_command("hall out -n {steps}")
-    expect ran.exit_code == 1 and ran.stderr.contains(reason)
-  })
+  check_refused(text, "-n {steps}", reason)
 }
 
 test "a hall is simulated just if air leads to every seat" (_run: u32) with scenarios {
   text = any_maze.describe()
   room = hall_file.parse(text)
   reachable = any_maze.reachable_cells(room)
-  with_tool(() => {
-    write_file("hall", text)
+  with_hall(text, () => {
     ran = run_command("hall out -n 1 --plain")
     if room.seats.find_where(seat => not reachable.has(seat.cell)) is some(at) {
       expect ran.exit_code == 1 and not main_host().run_function(() => io.exists("out"))
@@ -534,8 +478,7 @@ test "the figures are saved, whatever --arrivals says and however the work is di
     balcony,48.1707,-29.93,20.1850,66.4424,-12.73,
 
     """
-  with_tool(() => {
-    write_file("hall", balcony_hall)
+  with_hall(balcony_hall, () => {
     expect run_command("hall out -n 330 {options}").exit_code == 0
     expect saved("out/measures.csv") == measures_header + rows
   })
@@ -543,19 +486,11 @@ test "the figures are saved, whatever --arrivals says and however the work is di
 
 test "a first sound is as arrivals.csv gives it, and a seat with none has six empty fields"
     with scenarios {
-  with_tool(() => {
-    write_file("hall", balcony_hall)
+  with_hall(balcony_hall, () => {
     expect run_command("hall out -n 60").exit_code == 0
     first = "{saved("out/arrivals.csv").lines()[1].cut_last(',').0}"
     expect saved("out/measures.csv")
       == measures_header + "{first},,,,\nmiddle,,,,,,\nunder,,,,,,\nbalcony,,,,,,\n"
-  })
-}
-
-fn check_run(description: Str, options: Str, expected: CommandResult) {
-  with_tool(() => {
-    write_file("hall", description)
-    expect run_command("hall out {options}") == expected
   })
 }
 
@@ -656,8 +591,7 @@ test "seats with no arrivals are ranked too" with scenarios {
 
 test "--worst changes no saved file" with scenarios {
   word = each("echo", "gap", "clarity")
-  with_tool(() => {
-    write_file("hall", balcony_hall)
+  with_hall(balcony_hall, () => {
     expect run_command("hall unranked -n 400").exit_code == 0
     expect run_command("hall out -n 400 --worst {word}").exit_code == 0
     check_out_is_one_of(["unranked"])
@@ -666,7 +600,7 @@ test "--worst changes no saved file" with scenarios {
 
 test "any other word after --worst exits with 2" with scenarios {
   word = each("", "loudness", "Echo", "clar")
-  with_tool(() => {
+  with_hall(small_hall, () => {
     ran = run_command("hall out --worst {word}")
     expect ran.exit_code == 2 and ran.stdout == "" and read_file("out/measures.csv") is none
   })
@@ -676,7 +610,7 @@ const names_without_pressure: List<Text> = ["arrivals.csv", "field.npy", "measur
 
 // `out` must hold the other three results of the full run in `full`, and nothing else.
 fn check_out_lacks_only_pressure(full: Str) {
-  expect main_host().run_function(() => io.list_names("out")) == names_without_pressure
+  expect names_in("out") == names_without_pressure
   for name in names_without_pressure {
     expect read_file_bytes("out/{name}") == read_file_bytes("{full}/{name}")
   }
@@ -702,8 +636,7 @@ const short_balcony_hall = """
   """
 
 fn check_run_without_pressure(options: Str, expected: CommandResult) {
-  with_tool(() => {
-    write_file("hall", short_balcony_hall)
+  with_hall(short_balcony_hall, () => {
     expect run_command("hall out {options} --no-pressure") == expected
     expect run_command("hall full {options}") == expected
     check_out_lacks_only_pressure("full")
@@ -750,10 +683,9 @@ test "--no-pressure prints the same note about seats that lack clarity" with sce
 test "--no-pressure takes no value, and --help lists it" with scenarios {
   stdout =
     "front    no arrivals\nmiddle   no arrivals\nunder    no arrivals\nbalcony  no arrivals\n"
-  with_tool(() => {
-    write_file("hall", short_balcony_hall)
+  with_hall(short_balcony_hall, () => {
     expect run_command("--no-pressure hall runs/first --steps 1") == CommandResult { stdout }
-    expect main_host().run_function(() => io.list_names("runs/first")) == names_without_pressure
+    expect names_in("runs/first") == names_without_pressure
     expect run_command("hall out --no-pressure=yes").exit_code == 2
     expect run_command("--help").stdout.contains("--no-pressure")
   })
@@ -797,7 +729,7 @@ test "--no-pressure needs room for just three files, and keeps the last results 
   (spare, division) = (each(-1, 0), each("", "--plain"))
   with_earlier_results(() => {
     needed = names_without_pressure.sum(name => read_file_bytes("next/{name}")?.size else 0)
-    main_host().edit_disk(disk => { disk.free_bytes = needed + spare })
+    set_free_bytes(needed + spare)
     ran = run_command("hall out -n 5 --no-pressure {division}")
     expect ran.exit_code == if spare < 0 { 3 } else { 0 }
     if spare < 0 { check_out_is_one_of(["last"]) } else { check_out_lacks_only_pressure("next") }
@@ -826,7 +758,7 @@ test "two runs don't mix their results if either skips the pressures" with scena
   (first, second) =
     each(("--no-pressure", ""), ("", "--no-pressure"), ("--no-pressure", "--no-pressure"))
 
-  with_tool(() => {
+  with_hall(small_hall, () => {
     expect run_command("hall out -n 1").exit_code == 0
     scenarios.check_concurrent("hall out -n 3 {first}", "hall out -n 5 {second}")
   })
@@ -877,7 +809,7 @@ test "--no-pressure removes the draft of pressure.csv that a killed run left" wi
 test "--no-pressure leaves a running run's drafts, even on a disk with no locks" with scenarios {
   has_locks = each(true, false)
   with_earlier_results(() => {
-    main_host().edit_disk(disk => { disk.has_flock = has_locks })
+    set_has_locks(has_locks)
     running = start_saving_pressures()
     running.signal(:stop)
     expect run_command("hall out -n 3 --no-pressure").exit_code == 0
@@ -895,9 +827,7 @@ fn walls_that_absorb(share: Str) -> Text {
 test "a pulse that's too low for the cells is refused" with scenarios {
   text = "size 6 5 4\ncell 0.05\npulse 10\nsource 1 1 1\nseat a 4 3 1.5\n"
   stderr = "hall-echo: hall:3: with this hall and cell size, the pulse must be at least 53.594 Hz\n"
-  with_tool(() => {
-    write_file("hall", text + walls_that_absorb("0.05"))
-
+  with_hall(text + walls_that_absorb("0.05"), () => {
     // The folder is a file, so a run that's accepted stops with 2 and doesn't take minutes.
     expect run_command("hall hall --steps 20000") == CommandResult { exit_code: 1, stderr }
   })
@@ -923,12 +853,11 @@ test "a pulse that's exactly at both limits is accepted" with scenarios {
 // Its lowest resonance is at 343 Hz, so it has nothing to ring at but the grid's leak.
 test "no pulse that's accepted gives a rigid box more than a faint false echo" with scenarios {
   pulse = each("", "pulse 2", "pulse 10", "pulse 20", "pulse 40", "pulse 85.75")
-  with_tool(() => {
-    write_file("hall", "size 0.5 0.5 0.5\ncell 0.25\nsource 0 0 0\nseat a 0.5 0.5 0\n{pulse}")
+  with_hall("size 0.5 0.5 0.5\ncell 0.25\nsource 0 0 0\nseat a 0.5 0.5 0\n{pulse}", () => {
     ran = run_command("hall out -n 6000 --no-pressure")
     if ran.exit_code == 1 and ran.stderr.contains("hall:5: ") { return }
 
-    echo_db = saved("out/measures.csv").lines()[1].split(',').list()[5]
+    echo_db = saved_rows("out/measures.csv")[1][5]
     expect echo_db.is_empty() or (echo_db.to_float() is some(level) and level < -30.0)
   })
 }
@@ -971,8 +900,7 @@ test "a run that's refused gets no warning" with scenarios {
     (absorbing_hall, "hall taken", 2),
   )
 
-  with_tool(() => {
-    write_file("hall", text)
+  with_hall(text, () => {
     write_file("taken/field.npy/notes", "")
     ran = run_command(arguments)
     expect ran.exit_code == exit_code and not ran.stderr.contains("absorption")
@@ -1002,13 +930,12 @@ test "any ranking counts the seats that lack its own figure" with scenarios {
     :clarity => 6
   }
 
-  with_tool(() => {
-    write_file("hall", short_balcony_hall)
+  with_hall(short_balcony_hall, () => {
     ran = run_command("hall out -n {steps} --worst {measure.name} --no-pressure")
-    rows = saved("out/measures.csv").lines()[1..]
+    rows = saved_rows("out/measures.csv")[1..]
     advice = "no {measure.name} figure, and more --steps may give it\n"
     expect ran.exit_code == 0
-    expect ran.stderr == match rows.count(row => row.split(',').list()[column].is_empty()) {
+    expect ran.stderr == match rows.count(row => row[column].is_empty()) {
       0 => ""
       1 => "hall-echo: 1 seat has {advice}"
       lacking => "hall-echo: {lacking} seats have {advice}"
@@ -1018,9 +945,9 @@ test "any ranking counts the seats that lack its own figure" with scenarios {
 
 test "a folder that can be written but not listed is a wrong path" with scenarios {
   stderr = "hall-echo: \"out\": access is denied\n"
-  with_tool(() => {
+  with_hall(small_hall, () => {
     write_file("out/notes", "")
-    main_host().run_function(() => file_details.chmod("out", 0o333))
+    set_mode("out", 0o333)
     expect run_command("hall out -n 3 --plain") == CommandResult { exit_code: 2, stderr }
   })
 }
@@ -1041,8 +968,8 @@ test "whatever a folder's mode, a run is saved in it, or is refused at once and 
     running = start_saving_pressures()
     running.signal(:kill)
     _ = running.wait_for_exit(10s)
-    main_host().run_function(() => file_details.chmod("out", mode))
-    main_host().edit_disk(disk => { disk.has_flock = has_locks })
+    set_mode("out", mode)
+    set_has_locks(has_locks)
 
     earlier = files_in_out()
     if mode == 0o777 {
@@ -1067,8 +994,7 @@ test "--no-pressure leaves a file that looks like another program's leftover" wi
     a          6.1      14.4       -        -        -       -
 
     """
-  with_tool(() => {
-    write_file("hall", box + walls_that_absorb("0.5"))
+  with_hall(box + walls_that_absorb("0.5"), () => {
     write_file(other, duct)
     expect run_command("hall out --steps 80 --worst gap --no-pressure")
       == CommandResult { stdout, stderr }
@@ -1104,7 +1030,7 @@ fn any_other_name() -> Text {
 test "no run removes or changes any other file, whatever it's called" (_run: u32) with scenarios {
   others = List.filled_by(30, _ => any_other_name()).filter(name => not result_names.has(name))
   options = sim.one_of(["--no-pressure", "--no-pressure --plain", "", "--plain"])
-  with_tool(() => {
+  with_hall(small_hall, () => {
     for name in others { write_file("out/{name}", name) }
     expect run_command("hall out -n 1 {options}").exit_code == 0
     for name in others { expect read_file("out/{name}") == name }
@@ -1114,7 +1040,7 @@ test "no run removes or changes any other file, whatever it's called" (_run: u32
 test "no run removes a folder or a link that's named like a leftover" with scenarios {
   option = each("", "--no-pressure")
   (folder, link) = (".field.npy.0123456789abcdef.saving~", ".pressure.csv.0123456789abcdef.saving~")
-  with_tool(() => {
+  with_hall(small_hall, () => {
     write_file("out/notes", "mine")
     main_host().run_function(() => {
       io.make_folders("out/{folder}")
@@ -1122,7 +1048,7 @@ test "no run removes a folder or a link that's named like a leftover" with scena
     })
 
     expect run_command("hall out -n 1 {option}").exit_code == 0
-    names = main_host().run_function(() => io.list_names("out"))
+    names = names_in("out")
     expect names.has(folder) and names.has(link) and saved("out/notes") == "mine"
   })
 }
@@ -1182,6 +1108,6 @@ test "any run clears the drafts of just the runs that were killed" with scenario
       expect results_in("out") == results_in("next")
     }
 
-    expect main_host().run_function(() => io.list_names("out")).all(name => result_names.has(name))
+    expect names_in("out").all(name => result_names.has(name))
   })
 }

@@ -1,0 +1,71 @@
+// The helpers that the end-to-end tests share. Those tests run the real main on a simulated
+// machine, with a description in the file `hall`, and mostly save its results in the folder `out`.
+import file_details
+import io
+import server/scenarios { CommandResult, main_host, read_file, read_file_bytes, run_command }
+import /src/main
+
+pub const small_hall = """
+  size 4 2 1.5
+  cell 0.25
+  wall back 0.3
+  source 1 1 0.75
+  seat near 1.5 1 0.75
+  seat far 3.9 0.2 0.2
+
+  """
+
+pub fn with_hall(description: Str, scene: fn()) {
+  scenarios.run(main.main, autostart: false, files: [("hall", description)], scene)
+}
+
+// The small hall's run with 3 steps is saved in `last` and `out`, and the one with 5 in `next`.
+pub fn with_earlier_results(scene: fn()) {
+  with_hall(small_hall, () => {
+    for command in ["hall last -n 3", "hall out -n 3", "hall next -n 5"] {
+      expect run_command(command).exit_code == 0
+    }
+
+    scene()
+  })
+}
+
+pub fn check_run(description: Str, options: Str, expected: CommandResult) {
+  with_hall(description, () => { expect run_command("hall out {options}") == expected })
+}
+
+pub fn check_refused(description: Str, options: Str, reason: Str) {
+  with_hall(description, () => {
+    ran = run_command("hall out {options}")
+    expect ran.exit_code == 1 and ran.stdout == "" and ran.stderr.contains(reason)
+  })
+}
+
+pub fn saved(path: Str) -> Text { read_file(path) else panic("{path} wasn't saved") }
+
+// The cells of a CSV file. Row 0 is its header.
+pub fn saved_rows(path: Str) -> List<List<Text>> {
+  saved(path).lines().map(row => row.split(',').map(cell => "{cell}"))
+}
+
+pub fn names_in(folder: Path) -> List<Text> {
+  main_host().run_function(() => io.list_names(folder))
+}
+
+pub const result_names: List<Text> = ["arrivals.csv", "field.npy", "measures.csv", "pressure.csv"]
+
+pub fn results_in(folder: Str) -> List<List<u8>?> {
+  result_names.map(name => read_file_bytes("{folder}/{name}"))
+}
+
+pub fn set_free_bytes(bytes: Size) {
+  main_host().edit_disk(disk => { disk.free_bytes = bytes })
+}
+
+pub fn set_has_locks(has_locks: Bool) {
+  main_host().edit_disk(disk => { disk.has_flock = has_locks })
+}
+
+pub fn set_mode(path: Path, mode: Int) {
+  main_host().run_function(() => file_details.chmod(path, mode))
+}
