@@ -7,8 +7,9 @@ import server/scenarios {
 }
 import ./any_maze
 import ./end_to_end/tool {
-  check_refused, check_run, names_in, result_names, results_in, saved, saved_rows, set_free_bytes,
-  set_has_locks, set_mode, small_hall, with_earlier_results, with_hall,
+  check_out_matches, check_refused, check_run, names_in, names_saved_with, seats_at, result_names,
+  results_in, saved, saved_rows, set_free_bytes, set_has_locks, set_mode, small_hall,
+  with_earlier_results, with_hall,
 }
 
 test "the files hold the solution, bit for bit, with a row for each step" with scenarios {
@@ -129,11 +130,8 @@ test "results that can't be saved exit with 3" with scenarios {
 test "every way to divide the work saves what --plain does" with scenarios {
   division = each("", "--tile 5x3x2 --depth 4 -j 3", "--depth 999999999999", "--threads 256")
   with_hall(small_hall, () => {
-    expect run_command("hall tiled -n 70 {division}") == run_command("hall plain -n 70 --plain")
-    for name in result_names {
-      expect read_file_bytes("tiled/{name}") is some(found)
-        and found == read_file_bytes("plain/{name}")
-    }
+    expect run_command("hall out -n 70 {division}") == run_command("hall plain -n 70 --plain")
+    check_out_matches("plain")
   })
 }
 
@@ -174,20 +172,21 @@ fn with_three_cores(scene: fn()) {
 }
 
 test "slabs that run at the same time save what --plain does, in any order" with scenarios {
+  option = each("", "--no-pressure")
   with_three_cores(() => {
     expected = run_command("hall plain -n 14 --plain")
-    simulate(only: [], () => { expect run_command("hall tiled -n 14 --depth 3") == expected })
-    for name in result_names {
-      expect read_file_bytes("tiled/{name}") is some(found)
-        and found == read_file_bytes("plain/{name}")
-    }
+    simulate(only: [], () => {
+      expect run_command("hall out -n 14 --depth 3 {option}") == expected
+    })
+
+    check_out_matches("plain", option)
   })
 }
 
 test "the other slabs stop if the pressures can't be saved" with scenarios {
   with_three_cores(() => {
     // With this many seats, the first write comes early in the run.
-    write_file("crowded", slab_hall + List.filled_by(2000, n => "seat s{n} 17 3 2\n").join(""))
+    write_file("crowded", slab_hall + seats_at("17 3 2", 2000))
     set_free_bytes(0)
     ran = run_command("crowded out -n 100 --depth 3")
     expect ran.exit_code == 3 and ran.stderr.contains("the results are incomplete")
@@ -218,45 +217,39 @@ test "a disk that fills up while the field is saved leaves the last run's result
   })
 }
 
-// `out` must hold all of one run's results and nothing else. Each run is named by its own folder.
-fn check_out_is_one_of(runs: [Str]) {
-  expect runs.any(run => results_in(run) == results_in("out"))
-  expect names_in("out") == result_names
-}
-
 test "however little room there is, all the results are replaced or none" with scenarios {
   room = 150 * each(0..30)
   with_earlier_results(() => {
     set_free_bytes(room)
     ran = run_command("hall out -n 5")
     needed = results_in("next").sum(file => file?.size else 0)
-    check_out_is_one_of([if room < needed { "last" } else { "next" }])
+    check_out_matches(if room < needed { "last" } else { "next" })
     expect ran.exit_code == if room < needed { 3 } else { 0 }
   })
 }
 
 test "whenever a signal comes, all the results are replaced or none" with scenarios {
-  (delay, division) = (50ms * each(1..30), each("", "--plain"))
+  (delay, division, option) = (50ms * each(1..30), each("", "--plain"), each("", "--no-pressure"))
   with_earlier_results(() => {
     main_host().set_disk_fault(:slow(100ms))
-    running = start_command("hall out -n 5 {division}")
+    running = start_command("hall out -n 5 {division} {option}")
     scenarios.wait(delay)
     running.signal(:term)
     exit_code = running.wait_for_exit(10s)
     expect exit_code == 0 or exit_code == 143
-    check_out_is_one_of(if exit_code == 0 { ["next"] } else { ["last", "next"] })
+    if exit_code == 143 and results_in("out") == results_in("last") {
+      check_out_matches("last")
+    } else {
+      check_out_matches("next", option)
+    }
   })
-}
-
-test "two runs that save to one folder don't mix their results" with scenarios {
-  with_hall(small_hall, () => scenarios.check_concurrent("hall out -n 3", "hall out -n 5"))
 }
 
 test "results are saved on a disk that has no locks" with scenarios {
   with_earlier_results(() => {
     set_has_locks(false)
     expect run_command("hall out -n 5").exit_code == 0
-    check_out_is_one_of(["next"])
+    check_out_matches("next")
   })
 }
 
@@ -343,7 +336,7 @@ test "each seat has its own floor, printed and saved, however the work is divide
 
 test "too many steps for the seats isn't called a lack of memory" with scenarios {
   stderr = "hall-echo: --steps is too large for this many seats (1812)\n"
-  crowded = small_hall + List.filled_by(1810, n => "seat s{n} 1 1 1\n").join("")
+  crowded = small_hall + seats_at("1 1 1", 1810)
   check_run(crowded, "--steps 2000000", CommandResult { exit_code: 1, stderr })
 }
 
@@ -354,7 +347,7 @@ fn try_size(options: Str) -> CommandResult { run_command("hall hall {options}") 
 test "a refusal blames --steps just if fewer would do, and memory otherwise" with scenarios {
   (cell, extra_seats) = (each("0.25", "0.003", "0.001"), each(0, 50))
   division = each("", "--plain", "--tile 256x64x64")
-  seats = List.filled_by(extra_seats, n => "seat s{n} 1 1 1\n").join("")
+  seats = seats_at("1 1 1", extra_seats)
   with_hall(small_hall.replace("cell 0.25", "cell {cell}") + seats, () => {
     would_fewer_do = try_size("-n 1 {division}").exit_code == 2
 
@@ -403,7 +396,7 @@ test "air that only meets at an edge is sealed, and the first seat in it is name
     ran = run_command("hall out -n 200")
     expect ran.exit_code == 1 and ran.stdout == ""
     expect ran.stderr.starts_with("hall-echo: hall:5: seat behind is sealed off")
-    check_out_is_one_of(["last"])
+    check_out_matches("last")
   })
 }
 
@@ -594,7 +587,7 @@ test "--worst changes no saved file" with scenarios {
   with_hall(balcony_hall, () => {
     expect run_command("hall unranked -n 400").exit_code == 0
     expect run_command("hall out -n 400 --worst {word}").exit_code == 0
-    check_out_is_one_of(["unranked"])
+    check_out_matches("unranked")
   })
 }
 
@@ -604,16 +597,6 @@ test "any other word after --worst exits with 2" with scenarios {
     ran = run_command("hall out --worst {word}")
     expect ran.exit_code == 2 and ran.stdout == "" and read_file("out/measures.csv") is none
   })
-}
-
-const names_without_pressure: List<Text> = ["arrivals.csv", "field.npy", "measures.csv"]
-
-// `out` must hold the other three results of the full run in `full`, and nothing else.
-fn check_out_lacks_only_pressure(full: Str) {
-  expect names_in("out") == names_without_pressure
-  for name in names_without_pressure {
-    expect read_file_bytes("out/{name}") == read_file_bytes("{full}/{name}")
-  }
 }
 
 const short_balcony_hall = """
@@ -639,7 +622,7 @@ fn check_run_without_pressure(options: Str, expected: CommandResult) {
   with_hall(short_balcony_hall, () => {
     expect run_command("hall out {options} --no-pressure") == expected
     expect run_command("hall full {options}") == expected
-    check_out_lacks_only_pressure("full")
+    check_out_matches("full", "--no-pressure")
   })
 }
 
@@ -685,7 +668,7 @@ test "--no-pressure takes no value, and --help lists it" with scenarios {
     "front    no arrivals\nmiddle   no arrivals\nunder    no arrivals\nbalcony  no arrivals\n"
   with_hall(short_balcony_hall, () => {
     expect run_command("--no-pressure hall runs/first --steps 1") == CommandResult { stdout }
-    expect names_in("runs/first") == names_without_pressure
+    expect names_in("runs/first") == names_saved_with("--no-pressure")
     expect run_command("hall out --no-pressure=yes").exit_code == 2
     expect run_command("--help").stdout.contains("--no-pressure")
   })
@@ -706,7 +689,7 @@ test "a run that's refused is refused in the same words with --no-pressure" with
     ran = run_command("hall out --steps {steps} --no-pressure")
     expect ran.exit_code == 1 and ran.stdout == "" and ran.stderr.contains(reason)
     expect ran == run_command("hall out --steps {steps}")
-    check_out_is_one_of(["last"])
+    check_out_matches("last")
   })
 }
 
@@ -717,10 +700,10 @@ test "--no-pressure removes an earlier run's pressures, and none of my files" wi
     expect run_command("hall out -n 5 --no-pressure {division}").exit_code == 0
     expect saved("out/pressure.csv.old") == "mine"
     scenarios.remove_file("out/pressure.csv.old")
-    check_out_lacks_only_pressure("next")
+    check_out_matches("next", "--no-pressure")
 
     expect run_command("hall out -n 3 {division}").exit_code == 0
-    check_out_is_one_of(["last"])
+    check_out_matches("last")
   })
 }
 
@@ -728,81 +711,62 @@ test "--no-pressure needs room for just three files, and keeps the last results 
     with scenarios {
   (spare, division) = (each(-1, 0), each("", "--plain"))
   with_earlier_results(() => {
-    needed = names_without_pressure.sum(name => read_file_bytes("next/{name}")?.size else 0)
+    needed =
+      names_saved_with("--no-pressure").sum(name => read_file_bytes("next/{name}")?.size else 0)
     set_free_bytes(needed + spare)
     ran = run_command("hall out -n 5 --no-pressure {division}")
     expect ran.exit_code == if spare < 0 { 3 } else { 0 }
-    if spare < 0 { check_out_is_one_of(["last"]) } else { check_out_lacks_only_pressure("next") }
+    if spare < 0 { check_out_matches("last") } else { check_out_matches("next", "--no-pressure") }
   })
 }
 
-test "whenever a signal comes, the old pressures go just if the other results are replaced"
-    with scenarios {
-  (delay, division) = (50ms * each(1..30), each("", "--plain"))
-  with_earlier_results(() => {
-    main_host().set_disk_fault(:slow(100ms))
-    running = start_command("hall out -n 5 --no-pressure {division}")
-    scenarios.wait(delay)
-    running.signal(:term)
-    exit_code = running.wait_for_exit(10s)
-    expect exit_code == 0 or exit_code == 143
-    if exit_code == 143 and read_file("out/pressure.csv") is not none {
-      check_out_is_one_of(["last"])
-    } else {
-      check_out_lacks_only_pressure("next")
-    }
-  })
-}
-
-test "two runs don't mix their results if either skips the pressures" with scenarios {
-  (first, second) =
-    each(("--no-pressure", ""), ("", "--no-pressure"), ("--no-pressure", "--no-pressure"))
-
+test "two runs that save to one folder don't mix their results" with scenarios {
+  (first, second) = (each("", "--no-pressure"), each("", "--no-pressure"))
+  has_earlier_results = each(true, false)
   with_hall(small_hall, () => {
-    expect run_command("hall out -n 1").exit_code == 0
+    if has_earlier_results { expect run_command("hall out -n 1").exit_code == 0 }
     scenarios.check_concurrent("hall out -n 3 {first}", "hall out -n 5 {second}")
   })
 }
 
-test "slabs that run at the same time save the same with --no-pressure, in any order"
-    with scenarios {
-  with_three_cores(() => {
-    expected = run_command("hall plain -n 14 --plain")
-    simulate(only: [], () => {
-      expect run_command("hall out -n 14 --depth 3 --no-pressure") == expected
-    })
+// How far a run has got with its draft of pressure.csv. One that's only made may be the empty one
+// that tries the folder.
+type Stage = made | written
 
-    check_out_lacks_only_pressure("plain")
-  })
-}
-
-fn has_pressure_draft() -> Bool {
+fn count_pressure_drafts(stage: Stage) -> Int {
   main_host().edit_disk(disk => {
-    disk.files.any((path, bytes) => path.contains("out/.pressure.csv.") and not bytes.is_empty())
+    disk.files.count((path, bytes) => {
+      path.contains("out/.pressure.csv.") and (stage is :made or not bytes.is_empty())
+    })
   })
 }
 
-// Starts a full run, and returns once it has a draft of pressure.csv with something in it.
-fn start_saving_pressures() -> scenarios.HostProcess {
+// Starts another full run in `out`, and suspends it once its draft has reached this stage.
+fn start_suspended_run(stage: Stage) -> scenarios.HostProcess {
+  earlier = count_pressure_drafts(stage)
   main_host().set_disk_fault(:slow(1s))
   running = start_command("hall out -n 5")
-  while not has_pressure_draft() {
+  while count_pressure_drafts(stage) == earlier {
     expect running.exit_code() is none
     scenarios.wait(100ms)
   }
 
+  running.signal(:stop)
   main_host().set_disk_fault(:ok)
   running
 }
 
+fn kill(running: scenarios.HostProcess) {
+  running.signal(:kill)
+  _ = running.wait_for_exit(10s)
+}
+
 test "--no-pressure removes the draft of pressure.csv that a killed run left" with scenarios {
   with_earlier_results(() => {
-    running = start_saving_pressures()
-    running.signal(:kill)
-    _ = running.wait_for_exit(10s)
+    kill(start_suspended_run(:written))
 
     expect run_command("hall out -n 3 --no-pressure").exit_code == 0
-    check_out_lacks_only_pressure("last")
+    check_out_matches("last", "--no-pressure")
   })
 }
 
@@ -810,13 +774,12 @@ test "--no-pressure leaves a running run's drafts, even on a disk with no locks"
   has_locks = each(true, false)
   with_earlier_results(() => {
     set_has_locks(has_locks)
-    running = start_saving_pressures()
-    running.signal(:stop)
+    running = start_suspended_run(:written)
     expect run_command("hall out -n 3 --no-pressure").exit_code == 0
 
     running.signal(:cont)
     expect running.wait_for_exit(60s) == 0
-    check_out_is_one_of(["next"])
+    check_out_matches("next")
   })
 }
 
@@ -965,9 +928,7 @@ test "whatever a folder's mode, a run is saved in it, or is refused at once and 
   options =
     each("", "--plain", "--tile 5x3x2", "--no-pressure", "--worst gap --no-pressure --plain")
   with_earlier_results(() => {
-    running = start_saving_pressures()
-    running.signal(:kill)
-    _ = running.wait_for_exit(10s)
+    kill(start_suspended_run(:written))
     set_mode("out", mode)
     set_has_locks(has_locks)
 
@@ -1053,37 +1014,11 @@ test "no run removes a folder or a link that's named like a leftover" with scena
   })
 }
 
-fn count_pressure_drafts() -> Int {
-  main_host().edit_disk(disk => disk.files.count((path, _) => path.contains("out/.pressure.csv.")))
-}
-
-// Starts full runs in `out`, and suspends each while it has its drafts.
-fn start_overlapping_runs(count: Size) -> List<scenarios.HostProcess> {
-  main_host().set_disk_fault(:slow(1s))
-  runs = List.filled_by(count, earlier => {
-    running = start_command("hall out -n 5")
-    while count_pressure_drafts() == earlier {
-      expect running.exit_code() is none
-      scenarios.wait(100ms)
-    }
-
-    running.signal(:stop)
-    running
-  })
-
-  main_host().set_disk_fault(:ok)
-  runs
-}
-
 test "a full run clears the leftovers of two killed runs that overlapped" with scenarios {
   with_earlier_results(() => {
-    for running in start_overlapping_runs(2) {
-      running.signal(:kill)
-      _ = running.wait_for_exit(10s)
-    }
-
+    for running in List.filled_by(2, _ => start_suspended_run(:made)) { kill(running) }
     expect run_command("hall out -n 3").exit_code == 0
-    check_out_is_one_of(["last"])
+    check_out_matches("last")
   })
 }
 
@@ -1091,15 +1026,13 @@ test "any run clears the drafts of just the runs that were killed" with scenario
   option = each("", "--no-pressure")
   is_killed = [each(true, false), each(true, false), each(true, false)]
   with_earlier_results(() => {
-    runs = start_overlapping_runs(3)
+    runs = List.filled_by(3, _ => start_suspended_run(:made))
     for at, running in runs {
-      if not is_killed[at] { continue }
-      running.signal(:kill)
-      _ = running.wait_for_exit(10s)
+      if is_killed[at] { kill(running) }
     }
 
     expect run_command("hall out -n 3 {option}").exit_code == 0
-    expect count_pressure_drafts() == is_killed.count(killed => not killed)
+    expect count_pressure_drafts(:made) == is_killed.count(killed => not killed)
 
     for at, running in runs {
       if is_killed[at] { continue }

@@ -15,6 +15,11 @@ pub const small_hall = """
 
   """
 
+// Lines for `count` more seats, all in one place.
+pub fn seats_at(place: Str, count: Size) -> Text {
+  List.filled_by(count, n => "seat s{n} {place}\n").join("")
+}
+
 pub fn with_hall(description: Str, scene: fn()) {
   scenarios.run(main.main, autostart: false, files: [("hall", description)], scene)
 }
@@ -54,8 +59,22 @@ pub fn names_in(folder: Path) -> List<Text> {
 
 pub const result_names: List<Text> = ["arrivals.csv", "field.npy", "measures.csv", "pressure.csv"]
 
+// The results that a run saves with this option, which is "--no-pressure" or nothing.
+pub fn names_saved_with(option: Str) -> List<Text> {
+  result_names.filter(name => name != "pressure.csv" or option != "--no-pressure")
+}
+
 pub fn results_in(folder: Str) -> List<List<u8>?> {
   result_names.map(name => read_file_bytes("{folder}/{name}"))
+}
+
+// `out` must hold the results that `option` saves and nothing else, each as it is in the folder
+// `full_run`.
+pub fn check_out_matches(full_run: Str, option: Str = "") {
+  expect names_in("out") == names_saved_with(option)
+  for name in names_saved_with(option) {
+    expect read_file_bytes("out/{name}") == read_file_bytes("{full_run}/{name}")
+  }
 }
 
 pub fn set_free_bytes(bytes: Size) {
