@@ -5,91 +5,15 @@ import sim
 import server/scenarios {
   CommandResult, main_host, read_file, read_file_bytes, run_command, start_command, write_file,
 }
-import ./any_maze
+import ./end_to_end/halls {
+  balcony_hall, open_hall, seats_at, short_balcony_hall, small_hall, walls_that_absorb,
+}
 import ./end_to_end/tool {
-  check_out_matches, check_refused, check_run, names_in, names_saved_with, seats_at, result_names,
-  results_in, saved, saved_rows, set_free_bytes, set_has_locks, set_mode, small_hall,
+  absorption_warning, check_out_matches, check_refused, check_run, names_in, names_saved_with,
+  result_names, results_in, saved, saved_rows, set_free_bytes, set_has_locks, set_mode,
   with_earlier_results, with_hall,
 }
-
-test "the files hold the solution, bit for bit, with a row for each step" with scenarios {
-  solution = sweep.solve(Problem(hall_file.parse(small_hall), 70))
-  with_hall(small_hall, () => {
-    expect run_command("hall out --steps 70").exit_code == 0
-
-    rows = saved_rows("out/pressure.csv")
-    expect rows.size == 71
-    expect rows[0] == ["step", "time_ms", "near", "far"]
-    expect rows[1] == ["1", "-17.0720", "0", "0"]
-    for sample, row in rows[1..] {
-      expect row[0] == "{sample + 1}"
-      for seat in 0..2 {
-        expect row[2 + seat].to_f32()?.bits() == solution.recordings[seat][sample].bits()
-      }
-    }
-
-    field = read_file_bytes("out/field.npy") else panic("the field wasn't saved")
-    header = "\{'descr': '<f4', 'fortran_order': False, 'shape': (6, 8, 16)}"
-    expect field[..10] == [0x93, 'N', 'U', 'M', 'P', 'Y', 1, 0, 118, 0]
-    expect field[10..128].trim_end() == header.bytes and field[127] == '\n'
-    expect field.size == 128 + 4 * solution.field.size
-    for at, pressure in solution.field { expect field.le32(128 + 4 * at) == pressure.bits() }
-  })
-}
-
-test "many seats' rows stay in order from one batch to the next" with scenarios {
-  crowded = small_hall + List.filled_by(1500, n => "seat s{n} {n % 4} {n % 3} 1\n").join("")
-  recordings = sweep.solve(Problem(hall_file.parse(crowded), 50)).recordings
-  with_hall(crowded, () => {
-    expect run_command("hall out --steps 50").exit_code == 0
-
-    table = saved("out/pressure.csv")
-    expect table.lines().size == 51
-    for sample, row in table.lines()[1..] {
-      expect row.starts_with("{sample + 1},")
-      expect row.ends_with(recordings.map(recording => ",{recording[sample]}").join(""))
-    }
-  })
-}
-
-test "arrivals are saved and printed, and a seat with none says so" with scenarios {
-  text = "size 9 9 9\ncell 0.25\nsource 4 4 4\nseat A1 5 4 4\nseat corner 9 9 9"
-  with_hall(text, () => {
-    expect run_command("hall out -n 64 --arrivals 1")
-      == CommandResult { stdout: "A1         2.7 ms   0.0 dB\ncorner  no arrivals\n" }
-
-    // Sound takes 2.9 ms to go 1 meter, and step 48 is the nearest to that.
-    pressure = saved_rows("out/pressure.csv")[48][2]
-    expect saved("out/arrivals.csv")
-      == "seat,time_ms,level_db,pressure_pa\nA1,2.7008,0.05,{pressure}\n"
-  })
-}
-
-// The listener is proved. This checks that it's given each sample, and the right reach.
-test "the saved arrivals are the strongest peaks of the saved pressures" with scenarios {
-  division = each("--plain", "--tile 5x3x2 --depth 4", "--depth 7")
-  reach = 14  // Half a period is 2377 / 85.75 / 2 steps.
-  with_hall(small_hall.replace("size 4 2 1.5", "size 4 4 2"), () => {
-    expect run_command("hall out -n 240 --arrivals 3 {division}").exit_code == 0
-
-    rows = saved_rows("out/pressure.csv")[1..]
-    var expected = List<Text>()
-    for seat, name in ["near", "far"] {
-      heights = rows.map(row => (row[2 + seat].to_f32() else panic("it's a number")).abs())
-      var peaks = List.filled_by(heights.size - reach, at => at).filter(at => {
-        heights[max(at - reach, 0)..at].all(earlier => earlier < heights[at])
-          and heights[at..=at + reach].all(later => later <= heights[at])
-      })
-
-      expect peaks.size > 4  // That's enough for the listener to drop some.
-      peaks.sort_by(at => -heights[at])
-      for at in peaks[..3].sorted() { expected.push("{name} {rows[at][1]} {rows[at][2 + seat]}") }
-    }
-
-    listed = saved_rows("out/arrivals.csv")[1..]
-    expect listed.map(row => "{row[0]} {row[1]} {row[3]}") == expected
-  })
-}
+import ./any_maze
 
 test "an unstable hall is refused before anything is written" with scenarios {
   with_hall(small_hall + "rate 2000", () => {
@@ -193,17 +117,6 @@ test "the other slabs stop if the pressures can't be saved" with scenarios {
   })
 }
 
-test "a field that's saved in several bands is in order" with scenarios {
-  broad = "size 400 330 2\ncell 1\npulse 40\nsource 200 328 0\nseat A 0 0 0"
-  expected = sweep.solve(Problem(hall_file.parse(broad), 4)).field
-  with_hall(broad, () => {
-    expect run_command("hall out -n 4 -j 1").exit_code == 0
-
-    field = read_file_bytes("out/field.npy") else panic("the field wasn't saved")
-    expect field[128..].load_le32s(bits => bits) == expected.map(pressure => pressure.bits())
-  })
-}
-
 test "a disk that fills up while the field is saved leaves the last run's results" with scenarios {
   with_hall(small_hall, () => {
     expect run_command("hall out -n 3").exit_code == 0
@@ -290,50 +203,6 @@ test "whatever is in a result's way is found before the simulation" with scenari
   })
 }
 
-test "no seat's column can be mistaken for another" with scenarios {
-  with_hall(small_hall, () => {
-    expect run_command("hall out -n 1").exit_code == 0
-    for column in saved_rows("out/pressure.csv")[0] {
-      write_file("clash", small_hall + "seat {column} 1 1 1")
-      ran = run_command("clash out -n 1")
-      expect ran.exit_code == 1 and ran.stderr.starts_with("hall-echo: clash:7: ")
-    }
-  })
-}
-
-test "real echoes are listed until they're 60 dB down" with scenarios {
-  duct = "size 20 0.25 0.25\ncell 0.25\nsource 2 0 0\nseat a 7 0 0\npulse 40\n"
-    + "wall front 0.9\nwall back 0.9\n"
-  stdout = "a     9.2 ms  41.5 dB    84.5 ms  31.5 dB   126.6 ms  21.5 dB   201.9 ms  11.5 dB"
-    + "   243.9 ms   1.5 dB   319.3 ms  -8.4 dB   361.3 ms -18.2 dB\n"
-  check_run(duct, "-n 1500 --arrivals 50", CommandResult { stdout })
-}
-
-const dead_hall = """
-  size 6 5 4
-  cell 0.25
-  source 2 2 2
-  seat close 2.5 2 2
-  seat far 5 4 3
-  wall front 0.7
-  wall back 0.7
-  wall left 0.7
-  wall right 0.7
-  wall floor 0.7
-  wall ceiling 0.7
-  """
-
-test "each seat has its own floor, printed and saved, however the work is divided" with scenarios {
-  division = each("", "--plain", "--tile 16x7x9 --depth 2 -j 3")
-  stdout = "close     1.4 ms   6.6 dB    36.8 ms -30.7 dB    47.7 ms -37.2 dB\n"
-    + "far      11.5 ms -16.2 dB    50.2 ms -48.1 dB    74.6 ms -60.3 dB    88.9 ms -69.2 dB\n"
-  with_hall(dead_hall, () => {
-    expect run_command("hall out -n 500 --arrivals 50 {division}") == CommandResult { stdout }
-    expect saved_rows("out/arrivals.csv")[1..].map(row => row[0])
-      == ["close", "close", "close", "far", "far", "far", "far"]
-  })
-}
-
 test "too many steps for the seats isn't called a lack of memory" with scenarios {
   stderr = "hall-echo: --steps is too large for this many seats (1812)\n"
   crowded = small_hall + seats_at("1 1 1", 1810)
@@ -372,8 +241,6 @@ test "the samples count toward the estimate, on top of the grid" with scenarios 
     }
   })
 }
-
-const open_hall = "size 10 6 4\ncell 0.25\nsource 2 3 2\n"
 
 // Its slot is 20 cm wide, and covers no cell's center.
 const closed_partition = "block 5 0 0 5.5 2.9 4 0.1\nblock 5 3.1 0 5.5 6 4 0.1\n"
@@ -438,25 +305,6 @@ test "a hall is simulated just if air leads to every seat" (_run: u32) with scen
     }
   })
 }
-
-const balcony_hall = """
-  size 24 10 7
-  cell 0.5
-  pulse 60
-  source 3 4 2
-  wall front 0.3
-  wall back 0.05
-  wall left 0.5
-  wall right 0.5
-  wall floor 0.3
-  wall ceiling 0.5
-  block 19 0 3.5 24 10 4 0.3
-  seat front 7 5 1
-  seat middle 13 3 1
-  seat under 21 6 1
-  seat balcony 21 5 5
-
-  """
 
 const measures_header = "seat,first_ms,first_db,gap_ms,echo_ms,echo_db,c80_db\n"
 
@@ -598,25 +446,6 @@ test "any other word after --worst exits with 2" with scenarios {
     expect ran.exit_code == 2 and ran.stdout == "" and read_file("out/measures.csv") is none
   })
 }
-
-const short_balcony_hall = """
-  size 18 9 6
-  cell 0.5
-  pulse 60
-  source 3 4 2
-  wall front 0.3
-  wall back 0.1
-  wall left 0.5
-  wall right 0.4
-  wall floor 0.3
-  wall ceiling 0.5
-  block 14 0 3 18 9 3.5 0.3
-  seat front 6 5 1
-  seat middle 11 3 1
-  seat under 16 6 1
-  seat balcony 16 5 4.5
-
-  """
 
 fn check_run_without_pressure(options: Str, expected: CommandResult) {
   with_hall(short_balcony_hall, () => {
@@ -783,10 +612,6 @@ test "--no-pressure leaves a running run's drafts, even on a disk with no locks"
   })
 }
 
-fn walls_that_absorb(share: Str) -> Text {
-  hall.Wall.all.map(wall => "wall {wall.name} {share}\n").join("")
-}
-
 test "a pulse that's too low for the cells is refused" with scenarios {
   text = "size 6 5 4\ncell 0.05\npulse 10\nsource 1 1 1\nseat a 4 3 1.5\n"
   stderr = "hall-echo: hall:3: with this hall and cell size, the pulse must be at least 53.594 Hz\n"
@@ -823,10 +648,6 @@ test "no pulse that's accepted gives a rigid box more than a faint false echo" w
     echo_db = saved_rows("out/measures.csv")[1][5]
     expect echo_db.is_empty() or (echo_db.to_float() is some(level) and level < -30.0)
   })
-}
-
-fn absorption_warning(place: Str) -> Text {
-  "hall-echo: {place}: a surface with an absorption above 0.9 reflects more than its absorption says\n"
 }
 
 test "a wall that absorbs everything gets a warning, and the same numbers" with scenarios {

@@ -4,21 +4,7 @@ import file_details
 import io
 import server/scenarios { CommandResult, main_host, read_file, read_file_bytes, run_command }
 import /src/main
-
-pub const small_hall = """
-  size 4 2 1.5
-  cell 0.25
-  wall back 0.3
-  source 1 1 0.75
-  seat near 1.5 1 0.75
-  seat far 3.9 0.2 0.2
-
-  """
-
-// Lines for `count` more seats, all in one place.
-pub fn seats_at(place: Str, count: Size) -> Text {
-  List.filled_by(count, n => "seat s{n} {place}\n").join("")
-}
+import ./halls { small_hall }
 
 pub fn with_hall(description: Str, scene: fn()) {
   scenarios.run(main.main, autostart: false, files: [("hall", description)], scene)
@@ -44,6 +30,10 @@ pub fn check_refused(description: Str, options: Str, reason: Str) {
     ran = run_command("hall out {options}")
     expect ran.exit_code == 1 and ran.stdout == "" and ran.stderr.contains(reason)
   })
+}
+
+pub fn absorption_warning(place: Str) -> Text {
+  "hall-echo: {place}: a surface with an absorption above 0.9 reflects more than its absorption says\n"
 }
 
 pub fn saved(path: Str) -> Text { read_file(path) else panic("{path} wasn't saved") }
