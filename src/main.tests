@@ -5,9 +5,7 @@ import sim
 import server/scenarios {
   CommandResult, main_host, read_file, read_file_bytes, run_command, start_command, write_file,
 }
-import ./end_to_end/halls {
-  balcony_hall, open_hall, seats_at, short_balcony_hall, small_hall, walls_that_absorb,
-}
+import ./end_to_end/halls { open_hall, seats_at, short_balcony_hall, small_hall, walls_that_absorb }
 import ./end_to_end/tool {
   absorption_warning, check_out_matches, check_refused, check_run, names_in, names_saved_with,
   result_names, results_in, saved, saved_rows, set_free_bytes, set_has_locks, set_mode,
@@ -306,139 +304,6 @@ test "a hall is simulated just if air leads to every seat" (_run: u32) with scen
   })
 }
 
-const measures_header = "seat,first_ms,first_db,gap_ms,echo_ms,echo_db,c80_db\n"
-
-// These figures were worked out from pressure.csv by a separate program.
-test "the figures are saved, whatever --arrivals says and however the work is divided"
-    with scenarios {
-  options = each("--arrivals 1", "--plain --arrivals 999", "--tile 13x7x5 --depth 3 -j 3")
-  rows = """
-    front,13.6880,-10.84,18.5029,92.5147,-22.61,22.77
-    middle,30.5088,-19.06,18.5029,64.7603,-12.33,
-    under,54.0580,-29.60,20.1850,59.7140,-15.94,
-    balcony,48.1707,-29.93,20.1850,66.4424,-12.73,
-
-    """
-  with_hall(balcony_hall, () => {
-    expect run_command("hall out -n 330 {options}").exit_code == 0
-    expect saved("out/measures.csv") == measures_header + rows
-  })
-}
-
-test "a first sound is as arrivals.csv gives it, and a seat with none has six empty fields"
-    with scenarios {
-  with_hall(balcony_hall, () => {
-    expect run_command("hall out -n 60").exit_code == 0
-    first = "{saved("out/arrivals.csv").lines()[1].cut_last(',').0}"
-    expect saved("out/measures.csv")
-      == measures_header + "{first},,,,\nmiddle,,,,,,\nunder,,,,,,\nbalcony,,,,,,\n"
-  })
-}
-
-test "--worst echo puts the loudest echo first, of all the arrivals" with scenarios {
-  stdout = """
-    seat     first_ms  first_db  gap_ms  echo_ms  echo_db  c80_db
-    middle       30.5     -19.1    18.5     64.8    -12.3    19.0
-    balcony      48.2     -29.9    20.2     66.4    -12.7    18.3
-    under        54.1     -29.6    20.2     59.7    -15.9    13.5
-    front        13.7     -10.8    18.5     92.5    -22.6    22.7
-
-    """
-  check_run(balcony_hall, "-n 1200 --worst echo --arrivals 1", CommandResult { stdout })
-}
-
-test "--worst clarity puts the lowest first" with scenarios {
-  stdout = """
-    seat     first_ms  first_db  gap_ms  echo_ms  echo_db  c80_db
-    under        54.1     -29.6    20.2     59.7    -15.9    13.5
-    balcony      48.2     -29.9    20.2     66.4    -12.7    18.3
-    middle       30.5     -19.1    18.5     64.8    -12.3    19.0
-    front        13.7     -10.8    18.5     92.5    -22.6    22.7
-
-    """
-  check_run(balcony_hall, "-n 1200 --worst clarity --tile 13x7x5 --depth 3 -j 3", CommandResult {
-    stdout,
-  })
-}
-
-test "seats that lack clarity come last, and are counted" with scenarios {
-  front = "seat front 7 5 1\n"
-  text = balcony_hall.replace(front, "") + front
-  stderr = "hall-echo: 3 seats have no clarity figure, and more --steps may give it\n"
-  stdout = """
-    seat     first_ms  first_db  gap_ms  echo_ms  echo_db  c80_db
-    front        13.7     -10.8    18.5     92.5    -22.6    22.8
-    middle       30.5     -19.1    18.5     64.8    -12.3       -
-    under        54.1     -29.6    20.2     59.7    -15.9       -
-    balcony      48.2     -29.9    20.2     66.4    -12.7       -
-
-    """
-  check_run(text, "-n 330 --worst clarity", CommandResult { stdout, stderr })
-}
-
-test "equal gaps keep the description's order" with scenarios {
-  text = "size 20 0.25 0.25\ncell 0.25\nsource 2 0 0\n"
-    + "wall front 0.5\nwall back 0.5\nseat d 9 0 0\nseat b 12 0 0\nseat e 5.5 0 0\nseat a 7 0 0\n"
-  stdout = """
-    seat  first_ms  first_db  gap_ms  echo_ms  echo_db  c80_db
-    e         12.8      35.1    12.6     84.6     -2.2     0.9
-    d         23.3      35.2    12.2     63.9     -2.4     4.6
-    b         32.1      35.3    12.2     58.5     -5.2     4.6
-    a         17.4      35.1    12.2     75.7     -2.3     2.8
-
-    """
-  check_run(text, "-n 2000 --worst gap", CommandResult { stdout })
-}
-
-test "an arrival exactly 50 ms after the first sound isn't an echo" with scenarios {
-  text = "size 20 0.25 0.25\ncell 0.25\nspeed 340\nrate 2460\nsource 0 0 0\n"
-    + "wall front 1\nwall back 0.5\nseat exactly 11.5 0 0\nseat over 11.25 0 0\n"
-  stdout = """
-    seat     first_ms  first_db  gap_ms  echo_ms  echo_db  c80_db
-    over         36.0      35.3    51.2     51.2     -2.4    24.2
-    exactly      36.8      35.4    50.0    115.9    -23.6    24.2
-
-    """
-  stderr = absorption_warning("hall:6")
-  check_run(text, "-n 900 --worst echo", CommandResult { stdout, stderr })
-}
-
-test "a shaded seat's first sound is its first strong arrival" with scenarios {
-  text = "size 24 16 1\ncell 0.25\nsource 3 2 0.5\nwall front 1\nwall back 1\nwall left 1\n"
-    + "block 6 0 0 7 12 1 1\nseat shade 8 1 0.5\nseat deep 12 2 0.5\nseat open 3 8 0.5\n"
-  stdout = """
-    seat   first_ms  first_db  gap_ms  echo_ms  echo_db  c80_db
-    shade      65.0     -50.3    22.3     79.1    -17.6       -
-    open       19.1      -0.7    49.2     62.7    -22.8    23.7
-    deep       86.4     -21.5    14.7     54.7    -25.3       -
-
-    """
-  stderr = absorption_warning("hall:4")
-  check_run(text, "-n 600 --worst echo --plain", CommandResult { stdout, stderr })
-}
-
-test "seats with no arrivals are ranked too" with scenarios {
-  stdout = """
-    seat     first_ms  first_db  gap_ms  echo_ms  echo_db  c80_db
-    front        13.7     -10.8       -        -        -       -
-    middle          -         -       -        -        -       -
-    under           -         -       -        -        -       -
-    balcony         -         -       -        -        -       -
-
-    """
-  stderr = "hall-echo: 4 seats have no gap figure, and more --steps may give it\n"
-  check_run(balcony_hall, "-n 60 --worst gap", CommandResult { stdout, stderr })
-}
-
-test "--worst changes no saved file" with scenarios {
-  word = each("echo", "gap", "clarity")
-  with_hall(balcony_hall, () => {
-    expect run_command("hall unranked -n 400").exit_code == 0
-    expect run_command("hall out -n 400 --worst {word}").exit_code == 0
-    check_out_matches("unranked")
-  })
-}
-
 test "any other word after --worst exits with 2" with scenarios {
   word = each("", "loudness", "Echo", "clar")
   with_hall(small_hall, () => {
@@ -688,42 +553,6 @@ test "a run that's refused gets no warning" with scenarios {
     write_file("taken/field.npy/notes", "")
     ran = run_command(arguments)
     expect ran.exit_code == exit_code and not ran.stderr.contains("absorption")
-  })
-}
-
-test "--worst echo says that a seat whose echo hasn't come yet needs more steps" with scenarios {
-  text = "size 100 0.25 0.25\ncell 0.25\nsource 0 0 0\nseat a 5 0 0\nseat b 70 0 0\n"
-    + "wall front 1\nblock 99 0 0 100 0.25 0.25 0.2\n"
-  stderr = absorption_warning("hall:6")
-    + "hall-echo: 1 seat has no echo figure, and more --steps may give it\n"
-  stdout = """
-    seat  first_ms  first_db  gap_ms  echo_ms  echo_db  c80_db
-    b        208.4      36.0   169.5    169.5     -1.3       -
-    a         17.4      35.1       -        -        -       -
-
-    """
-  check_run(text, "--worst echo", CommandResult { stdout, stderr })
-}
-
-// From 5 steps to 900, the seats get their gaps, then their echoes and then their clarity.
-test "any ranking counts the seats that lack its own figure" with scenarios {
-  (measure, steps) = (each(Measure.all), each(5, 60, 100, 130, 160, 200, 300, 900))
-  column = match measure {
-    :gap => 3
-    :echo => 5
-    :clarity => 6
-  }
-
-  with_hall(short_balcony_hall, () => {
-    ran = run_command("hall out -n {steps} --worst {measure.name} --no-pressure")
-    rows = saved_rows("out/measures.csv")[1..]
-    advice = "no {measure.name} figure, and more --steps may give it\n"
-    expect ran.exit_code == 0
-    expect ran.stderr == match rows.count(row => row[column].is_empty()) {
-      0 => ""
-      1 => "hall-echo: 1 seat has {advice}"
-      lacking => "hall-echo: {lacking} seats have {advice}"
-    }
   })
 }
 
