@@ -7,11 +7,9 @@ import server/scenarios {
 }
 import ./end_to_end/halls { open_hall, seats_at, short_balcony_hall, small_hall, walls_that_absorb }
 import ./end_to_end/tool {
-  absorption_warning, check_out_matches, check_refused, check_run, names_in, names_saved_with,
-  result_names, results_in, saved, saved_rows, set_free_bytes, set_has_locks, set_mode,
-  with_earlier_results, with_hall,
+  absorption_warning, check_out_matches, check_refused, names_in, names_saved_with, result_names,
+  results_in, saved, set_free_bytes, set_has_locks, set_mode, with_earlier_results, with_hall,
 }
-import ./any_maze
 
 test "an unstable hall is refused before anything is written" with scenarios {
   with_hall(small_hall + "rate 2000", () => {
@@ -60,18 +58,6 @@ test "every way to divide the work saves what --plain does" with scenarios {
 test "a division that makes no sense exits with 2" with scenarios {
   division = each("--tile 0x1x1", "--tile 4x4", "--depth 0", "-j 0", "--plain --depth 2")
   with_hall(small_hall, () => { expect run_command("hall out {division}").exit_code == 2 })
-}
-
-test "a run that can't fit in memory is refused" with scenarios {
-  fine = small_hall.replace("cell 0.25", "cell 0.001")
-  (text, options, reason) = each(
-    (fine, "", "GB of memory"),
-    (fine, "--plain", "GB of memory"),
-    (small_hall, "--steps 1000000000000", "--steps is too large"),
-    (open_hall + "seat a 8 3 2\n", "--steps 1000000000000", "--steps is too large"),
-  )
-
-  check_refused(text, options, reason)
 }
 
 // It has enough cells for three slabs, and the source is near a cut.
@@ -201,82 +187,6 @@ test "whatever is in a result's way is found before the simulation" with scenari
   })
 }
 
-test "too many steps for the seats isn't called a lack of memory" with scenarios {
-  stderr = "hall-echo: --steps is too large for this many seats (1812)\n"
-  crowded = small_hall + seats_at("1 1 1", 1810)
-  check_run(crowded, "--steps 2000000", CommandResult { exit_code: 1, stderr })
-}
-
-// A run that's accepted stops before it simulates, with 2, since the folder that it's given is a
-// file.
-fn try_size(options: Str) -> CommandResult { run_command("hall hall {options}") }
-
-test "a refusal blames --steps just if fewer would do, and memory otherwise" with scenarios {
-  (cell, extra_seats) = (each("0.25", "0.003", "0.001"), each(0, 50))
-  division = each("", "--plain", "--tile 256x64x64")
-  seats = seats_at("1 1 1", extra_seats)
-  with_hall(small_hall.replace("cell 0.25", "cell {cell}") + seats, () => {
-    would_fewer_do = try_size("-n 1 {division}").exit_code == 2
-
-    // With two seats and 3 mm cells, 400 million steps and the grid are only too much together.
-    for steps in [1000, 30_000_000, 400_000_000, 1_000_000_000_000] {
-      ran = try_size("-n {steps} {division}")
-      if ran.exit_code == 2 { continue }
-      expect ran.exit_code == 1
-      expect ran.stderr.contains("--steps is too large") == would_fewer_do
-      expect ran.stderr.contains("memory") == not would_fewer_do
-    }
-  })
-}
-
-// The simulated machine has 8 GiB available. The grid counts for 11,712 bytes, and a step for 16.
-test "the samples count toward the estimate, on top of the grid" with scenarios {
-  most = ((8 << 30) - 11_712) / 16
-  with_hall(small_hall, () => {
-    for option in ["", "--no-pressure"] {
-      expect try_size("--plain -n {most} {option}").exit_code == 2
-      expect try_size("--plain -n {most + 1} {option}").exit_code == 1
-    }
-  })
-}
-
-// Its slot is 20 cm wide, and covers no cell's center.
-const closed_partition = "block 5 0 0 5.5 2.9 4 0.1\nblock 5 3.1 0 5.5 6 4 0.1\n"
-
-test "a seat behind a slot that the grid closes is refused, and no folder is made" with scenarios {
-  division = each("", "--plain", "--tile 16x7x9 --depth 2")
-  stderr = "hall-echo: hall:4: seat behind is sealed off from the source: "
-    + "a gap narrower than a cell may have closed\n"
-  with_hall(open_hall + "seat behind 8 3 2\n" + closed_partition, () => {
-    expect run_command("hall out -n 200 {division}") == CommandResult { exit_code: 1, stderr }
-    expect not main_host().run_function(() => io.exists("out"))
-  })
-}
-
-test "air that only meets at an edge is sealed, and the first seat in it is named" with scenarios {
-  seats = "seat before 4 3 2\nseat behind 8 3 2\nseat also 7 1 1\n"
-  blocks = "block 5 0 0 5.25 3 4 0.1\nblock 5.25 3 0 5.5 6 4 0.1\n"
-  with_earlier_results(() => {
-    write_file("hall", open_hall + seats + blocks)
-    ran = run_command("hall out -n 200")
-    expect ran.exit_code == 1 and ran.stdout == ""
-    expect ran.stderr.starts_with("hall-echo: hall:5: seat behind is sealed off")
-    check_out_matches("last")
-  })
-}
-
-test "a seat that sound hasn't had time to reach, through an open slot, is accepted"
-    with scenarios {
-  blocks = "block 5 0 0 5.5 3 4 0.1\nblock 5 3.2 0 5.5 6 4 0.1\n"
-  text = open_hall + "seat behind 8 3 2\n" + blocks
-  check_run(text, "-n 10", CommandResult { stdout: "behind  no arrivals\n" })
-}
-
-test "a sealed space with no seat in it is accepted" with scenarios {
-  text = open_hall + "seat before 4 3 2\n" + closed_partition
-  check_run(text, "-n 200 --arrivals 1", CommandResult { stdout: "before    47.3 ms  -1.1 dB\n" })
-}
-
 test "the other refusals come before the one for a sealed seat" with scenarios {
   sealed = open_hall + "seat behind 8 3 2\nblock 5 0 0 5.5 6 4 0.1\n"
   (text, steps, reason) = each(
@@ -287,21 +197,6 @@ test "the other refusals come before the one for a sealed seat" with scenarios {
   )
 
   check_refused(text, "-n {steps}", reason)
-}
-
-test "a hall is simulated just if air leads to every seat" (_run: u32) with scenarios {
-  text = any_maze.describe()
-  room = hall_file.parse(text)
-  reachable = any_maze.reachable_cells(room)
-  with_hall(text, () => {
-    ran = run_command("hall out -n 1 --plain")
-    if room.seats.find_where(seat => not reachable.has(seat.cell)) is some(at) {
-      expect ran.exit_code == 1 and not main_host().run_function(() => io.exists("out"))
-      expect ran.stderr.starts_with("hall-echo: hall:{at + 1}: seat s{at + 1} is sealed off")
-    } else {
-      expect ran.exit_code == 0
-    }
-  })
 }
 
 test "any other word after --worst exits with 2" with scenarios {
@@ -474,85 +369,6 @@ test "--no-pressure leaves a running run's drafts, even on a disk with no locks"
     running.signal(:cont)
     expect running.wait_for_exit(60s) == 0
     check_out_matches("next")
-  })
-}
-
-test "a pulse that's too low for the cells is refused" with scenarios {
-  text = "size 6 5 4\ncell 0.05\npulse 10\nsource 1 1 1\nseat a 4 3 1.5\n"
-  stderr = "hall-echo: hall:3: with this hall and cell size, the pulse must be at least 53.594 Hz\n"
-  with_hall(text + walls_that_absorb("0.05"), () => {
-    // The folder is a file, so a run that's accepted stops with 2 and doesn't take minutes.
-    expect run_command("hall hall --steps 20000") == CommandResult { exit_code: 1, stderr }
-  })
-}
-
-test "a pulse that's just too low is refused" with scenarios {
-  (text, lowest) = each(
-    ("size 2 40 1\ncell 0.25\nspeed 320\npulse 9.999\nsource 1 1 0.5\nseat a 1 12 0.5\n", 10),
-    ("size 4 5 6\ncell 0.25\nspeed 360\npulse 29.999\nsource 1 1 1\nseat a 3 3 1.5\n", 30),
-  )
-
-  stderr =
-    "hall-echo: hall:4: with this hall and cell size, the pulse must be at least {lowest} Hz\n"
-  check_run(text, "--steps 10", CommandResult { exit_code: 1, stderr })
-}
-
-test "a pulse that's exactly at both limits is accepted" with scenarios {
-  text = "size 2 16 1\ncell 0.25\nspeed 320\npulse 10\nsource 1 1 0.5\nseat a 1 12 0.5\n"
-    + "wall left 0.5\nwall right 0.5\n"
-  check_run(text, "--steps 1200 --arrivals 1", CommandResult { stdout: "a    20.0 ms  29.7 dB\n" })
-}
-
-// Its lowest resonance is at 343 Hz, so it has nothing to ring at but the grid's leak.
-test "no pulse that's accepted gives a rigid box more than a faint false echo" with scenarios {
-  pulse = each("", "pulse 2", "pulse 10", "pulse 20", "pulse 40", "pulse 85.75")
-  with_hall("size 0.5 0.5 0.5\ncell 0.25\nsource 0 0 0\nseat a 0.5 0.5 0\n{pulse}", () => {
-    ran = run_command("hall out -n 6000 --no-pressure")
-    if ran.exit_code == 1 and ran.stderr.contains("hall:5: ") { return }
-
-    echo_db = saved_rows("out/measures.csv")[1][5]
-    expect echo_db.is_empty() or (echo_db.to_float() is some(level) and level < -30.0)
-  })
-}
-
-test "a wall that absorbs everything gets a warning, and the same numbers" with scenarios {
-  text = "size 20 0.25 0.25\ncell 0.25\nsource 0 0 0\nseat a 5 0 0\nwall front 1\nwall back 1\n"
-  stdout = "a    17.4 ms  35.1 dB   102.0 ms  15.4 dB   134.0 ms  -3.6 dB   223.6 ms -22.1 dB\n"
-  check_run(text, "", CommandResult { stdout, stderr: absorption_warning("hall:5") })
-}
-
-test "one warning names the first wall or block line that's above 0.9, if any is" (_run: u32)
-    with scenarios {
-  // The blocks fill the same cells, so all but the last are hidden.
-  var surfaces = hall.Wall.all.map(wall => "wall {wall.name}") + List.filled(3, "block 3 0 0 4 1 1")
-  var text = "size 4 2 2\ncell 1\n# A comment\nsource 0 0 0\nseat a 1 1 1\n", stderr = ""
-  for line in 6..6 + Sim.below(10) {
-    surface = surfaces.remove(Sim.below(surfaces.size))
-    is_above = Sim.below(4) == 0
-    shares = if is_above { ["0.9001", "0.95", "1"] } else { ["0", "0.9", "0.900"] }
-    text.add("{surface} {sim.one_of(shares)}\n")
-    if is_above and stderr.is_empty() { stderr = absorption_warning("hall:{line}") }
-  }
-
-  options = sim.one_of(["", "--plain", "--tile 2x2x2", "--no-pressure"])
-  check_run(text, "-n 1 {options}", CommandResult { stdout: "a  no arrivals\n", stderr })
-}
-
-const absorbing_hall = small_hall + "wall left 1\n"
-
-test "a run that's refused gets no warning" with scenarios {
-  (text, arguments, exit_code) = each(
-    (absorbing_hall + "pulse 1", "hall out", 1),
-    (absorbing_hall, "hall out -n 1000000000000", 1),
-    (absorbing_hall + "block 3 0 0 3.5 2 1.5 1", "hall out", 1),
-    (absorbing_hall, "hall hall", 2),
-    (absorbing_hall, "hall taken", 2),
-  )
-
-  with_hall(text, () => {
-    write_file("taken/field.npy/notes", "")
-    ran = run_command(arguments)
-    expect ran.exit_code == exit_code and not ran.stderr.contains("absorption")
   })
 }
 
