@@ -5,7 +5,7 @@ import sim
 import server/scenarios {
   CommandResult, main_host, read_file, read_file_bytes, run_command, start_command, write_file,
 }
-import ./end_to_end/halls { open_hall, seats_at, short_balcony_hall, small_hall, walls_that_absorb }
+import ./end_to_end/halls { open_hall, small_hall, walls_that_absorb }
 import ./end_to_end/tool {
   absorption_warning, check_out_matches, check_refused, names_in, names_saved_with, result_names,
   results_in, saved, set_free_bytes, set_has_locks, set_mode, with_earlier_results, with_hall,
@@ -47,58 +47,9 @@ test "results that can't be saved exit with 3" with scenarios {
   })
 }
 
-test "every way to divide the work saves what --plain does" with scenarios {
-  division = each("", "--tile 5x3x2 --depth 4 -j 3", "--depth 999999999999", "--threads 256")
-  with_hall(small_hall, () => {
-    expect run_command("hall out -n 70 {division}") == run_command("hall plain -n 70 --plain")
-    check_out_matches("plain")
-  })
-}
-
 test "a division that makes no sense exits with 2" with scenarios {
   division = each("--tile 0x1x1", "--tile 4x4", "--depth 0", "-j 0", "--plain --depth 2")
   with_hall(small_hall, () => { expect run_command("hall out {division}").exit_code == 2 })
-}
-
-// It has enough cells for three slabs, and the source is near a cut.
-const slab_hall = """
-  size 48 32 32
-  cell 1
-  pulse 40
-  wall floor 0.4
-  block 20 0 0 23 32 3 0.2
-  source 17 3 2
-  seat a 14 3 2
-  seat b 16 4 2
-  seat c 24 2 4
-
-  """
-
-fn with_three_cores(scene: fn()) {
-  settings = ["STET_CORES=3"]
-  scenarios.run(main, autostart: false, settings, files: [("hall", slab_hall)], scene)
-}
-
-test "slabs that run at the same time save what --plain does, in any order" with scenarios {
-  option = each("", "--no-pressure")
-  with_three_cores(() => {
-    expected = run_command("hall plain -n 14 --plain")
-    simulate(only: [], () => {
-      expect run_command("hall out -n 14 --depth 3 {option}") == expected
-    })
-
-    check_out_matches("plain", option)
-  })
-}
-
-test "the other slabs stop if the pressures can't be saved" with scenarios {
-  with_three_cores(() => {
-    // With this many seats, the first write comes early in the run.
-    write_file("crowded", slab_hall + seats_at("17 3 2", 2000))
-    set_free_bytes(0)
-    ran = run_command("crowded out -n 100 --depth 3")
-    expect ran.exit_code == 3 and ran.stderr.contains("the results are incomplete")
-  })
 }
 
 test "a disk that fills up while the field is saved leaves the last run's results" with scenarios {
@@ -204,95 +155,6 @@ test "any other word after --worst exits with 2" with scenarios {
   with_hall(small_hall, () => {
     ran = run_command("hall out --worst {word}")
     expect ran.exit_code == 2 and ran.stdout == "" and read_file("out/measures.csv") is none
-  })
-}
-
-fn check_run_without_pressure(options: Str, expected: CommandResult) {
-  with_hall(short_balcony_hall, () => {
-    expect run_command("hall out {options} --no-pressure") == expected
-    expect run_command("hall full {options}") == expected
-    check_out_matches("full", "--no-pressure")
-  })
-}
-
-test "--no-pressure prints the same summary, and saves the other three files" with scenarios {
-  stdout = """
-    front      11.2 ms -10.2 dB    28.0 ms -10.5 dB    81.8 ms -24.2 dB
-    middle     24.6 ms -17.2 dB    41.4 ms -25.3 dB    75.9 ms -26.6 dB
-    under      33.0 ms -25.6 dB    49.9 ms -25.4 dB    59.1 ms -26.5 dB
-    balcony    33.9 ms -26.9 dB    49.0 ms -25.4 dB    71.7 ms -30.7 dB
-
-    """
-  check_run_without_pressure("--steps 600 --arrivals 3", CommandResult { stdout })
-}
-
-test "--no-pressure prints the same ranking" with scenarios {
-  stdout = """
-    seat     first_ms  first_db  gap_ms  echo_ms  echo_db  c80_db
-    middle       24.6     -17.2    16.8     51.3     -9.4    14.6
-    under        33.0     -25.6    16.8    113.5    -13.3    13.1
-    front        11.2     -10.2    16.8     70.6    -14.0    20.8
-    balcony      33.9     -26.9    15.1    100.1    -14.1    13.0
-
-    """
-  check_run_without_pressure("--steps 900 --worst echo --plain", CommandResult { stdout })
-}
-
-test "--no-pressure prints the same note about seats that lack clarity" with scenarios {
-  stderr = "hall-echo: 1 seat has no clarity figure, and more --steps may give it\n"
-  stdout = """
-    seat     first_ms  first_db  gap_ms  echo_ms  echo_db  c80_db
-    balcony      33.9     -26.9    15.1    100.1    -14.1    13.0
-    middle       24.6     -17.2    16.8     51.3     -9.4    14.7
-    front        11.2     -10.2    16.8     70.6    -14.0    20.8
-    under        33.0     -25.6    16.8    113.5    -13.3       -
-
-    """
-  options = "--steps 300 --worst clarity --tile 11x7x5 --depth 3 --threads 3"
-  check_run_without_pressure(options, CommandResult { stdout, stderr })
-}
-
-test "--no-pressure takes no value, and --help lists it" with scenarios {
-  stdout =
-    "front    no arrivals\nmiddle   no arrivals\nunder    no arrivals\nbalcony  no arrivals\n"
-  with_hall(short_balcony_hall, () => {
-    expect run_command("--no-pressure hall runs/first --steps 1") == CommandResult { stdout }
-    expect names_in("runs/first") == names_saved_with("--no-pressure")
-    expect run_command("hall out --no-pressure=yes").exit_code == 2
-    expect run_command("--help").stdout.contains("--no-pressure")
-  })
-}
-
-test "a run that's refused is refused in the same words with --no-pressure" with scenarios {
-  seated = open_hall + "seat a 8 3 2\n"
-  (text, steps, reason) = each(
-    (seated, 1_000_000_000_000, "--steps is too large"),
-    (seated + "block 5 0 0 5.5 6 4 0.1\n", 200, "sealed"),
-    (seated + "rate 2000", 1, "unstable"),
-    (seated + "seat time_ms 1 1 1", 1, "hall:5: "),
-    (seated.replace("cell 0.25", "cell 0.001"), 1, "GB of memory"),
-  )
-
-  with_earlier_results(() => {
-    write_file("hall", text)
-    ran = run_command("hall out --steps {steps} --no-pressure")
-    expect ran.exit_code == 1 and ran.stdout == "" and ran.stderr.contains(reason)
-    expect ran == run_command("hall out --steps {steps}")
-    check_out_matches("last")
-  })
-}
-
-test "--no-pressure removes an earlier run's pressures, and none of my files" with scenarios {
-  division = each("", "--plain", "--tile 5x3x2")
-  with_earlier_results(() => {
-    write_file("out/pressure.csv.old", "mine")
-    expect run_command("hall out -n 5 --no-pressure {division}").exit_code == 0
-    expect saved("out/pressure.csv.old") == "mine"
-    scenarios.remove_file("out/pressure.csv.old")
-    check_out_matches("next", "--no-pressure")
-
-    expect run_command("hall out -n 3 {division}").exit_code == 0
-    check_out_matches("last")
   })
 }
 

@@ -1,9 +1,9 @@
 // The warning about a surface whose absorption is above 0.9.
 import sim
 import server/scenarios { CommandResult, run_command, write_file }
+import /src/hall { Wall }
 import ./halls { small_hall }
 import ./tool { absorption_warning, check_run, with_hall }
-import ../hall
 
 const absorbing_hall = small_hall + "wall left 1\n"
 
@@ -16,7 +16,7 @@ test "a wall that absorbs everything gets a warning, and the same numbers" with 
 test "one warning names the first wall or block line that's above 0.9, if any is" (_run: u32)
     with scenarios {
   // The blocks fill the same cells, so all but the last are hidden.
-  var surfaces = hall.Wall.all.map(wall => "wall {wall.name}") + List.filled(3, "block 3 0 0 4 1 1")
+  var surfaces = Wall.all.map(wall => "wall {wall.name}") + List.filled(3, "block 3 0 0 4 1 1")
   var text = "size 4 2 2\ncell 1\n# A comment\nsource 0 0 0\nseat a 1 1 1\n", stderr = ""
   for line in 6..6 + Sim.below(10) {
     surface = surfaces.remove(Sim.below(surfaces.size))
