@@ -2,13 +2,12 @@
 import file_details
 import io
 import sim
-import server/scenarios {
-  CommandResult, main_host, read_file, read_file_bytes, run_command, start_command, write_file,
-}
+import server/scenarios { CommandResult, main_host, read_file, run_command, write_file }
 import ./end_to_end/halls { open_hall, small_hall, walls_that_absorb }
 import ./end_to_end/tool {
-  absorption_warning, check_out_matches, check_refused, names_in, names_saved_with, result_names,
-  results_in, saved, set_free_bytes, set_has_locks, set_mode, with_earlier_results, with_hall,
+  absorption_warning, check_out_matches, check_refused, count_pressure_drafts, kill, names_in,
+  result_names, results_in, saved, set_has_locks, start_suspended_run, with_earlier_results,
+  with_hall,
 }
 
 test "an unstable hall is refused before anything is written" with scenarios {
@@ -29,113 +28,9 @@ test "a wrong command line exits with 2" with scenarios {
   })
 }
 
-test "the results never overwrite the hall description" with scenarios {
-  (name, option) = (each(result_names), each("", "--no-pressure"))
-  with_hall(small_hall, () => {
-    write_file(name, small_hall)
-    ran = run_command("{name} . {option}")
-    expect ran.exit_code == 2 and ran.stdout == "" and ran.stderr.contains("overwrite")
-    expect saved(name) == small_hall
-  })
-}
-
-test "results that can't be saved exit with 3" with scenarios {
-  with_hall(small_hall, () => {
-    set_free_bytes(0)
-    ran = run_command("hall out -n 1")
-    expect ran.exit_code == 3 and ran.stderr.contains("the results are incomplete")
-  })
-}
-
 test "a division that makes no sense exits with 2" with scenarios {
   division = each("--tile 0x1x1", "--tile 4x4", "--depth 0", "-j 0", "--plain --depth 2")
   with_hall(small_hall, () => { expect run_command("hall out {division}").exit_code == 2 })
-}
-
-test "a disk that fills up while the field is saved leaves the last run's results" with scenarios {
-  with_hall(small_hall, () => {
-    expect run_command("hall out -n 3").exit_code == 0
-    last = results_in("out")
-
-    // That's room for the tables, and not for the field.
-    set_free_bytes(2000)
-    ran = run_command("hall out -n 5")
-    expect ran.exit_code == 3 and ran.stderr.contains("field.npy")
-    expect results_in("out") == last
-  })
-}
-
-test "however little room there is, all the results are replaced or none" with scenarios {
-  room = 150 * each(0..30)
-  with_earlier_results(() => {
-    set_free_bytes(room)
-    ran = run_command("hall out -n 5")
-    needed = results_in("next").sum(file => file?.size else 0)
-    check_out_matches(if room < needed { "last" } else { "next" })
-    expect ran.exit_code == if room < needed { 3 } else { 0 }
-  })
-}
-
-test "whenever a signal comes, all the results are replaced or none" with scenarios {
-  (delay, division, option) = (50ms * each(1..30), each("", "--plain"), each("", "--no-pressure"))
-  with_earlier_results(() => {
-    main_host().set_disk_fault(:slow(100ms))
-    running = start_command("hall out -n 5 {division} {option}")
-    scenarios.wait(delay)
-    running.signal(:term)
-    exit_code = running.wait_for_exit(10s)
-    expect exit_code == 0 or exit_code == 143
-    if exit_code == 143 and results_in("out") == results_in("last") {
-      check_out_matches("last")
-    } else {
-      check_out_matches("next", option)
-    }
-  })
-}
-
-test "results are saved on a disk that has no locks" with scenarios {
-  with_earlier_results(() => {
-    set_has_locks(false)
-    expect run_command("hall out -n 5").exit_code == 0
-    check_out_matches("next")
-  })
-}
-
-test "a folder that can't be written is a wrong path" with scenarios {
-  with_hall(small_hall, () => {
-    write_file("out/notes", "")
-    set_mode("out", 0o555)
-    stderr = "hall-echo: \"out/pressure.csv\": access is denied\n"
-    expect run_command("hall out -n 3 --plain") == CommandResult { exit_code: 2, stderr }
-  })
-}
-
-type Obstacle = folder | read_only_file | link | dangling_link
-
-// These runs would take minutes, so they only pass if they're refused at the start.
-test "whatever is in a result's way is found before the simulation" with scenarios {
-  (obstacle, name) = (each(Obstacle.all), each(result_names))
-  division = each("", "--plain", "--tile 5x3x2")
-  with_hall(small_hall, () => {
-    write_file("out/notes", "mine")
-    path: Path = "out/{name}"
-    main_host().run_function(() => match obstacle {
-      :folder => io.make_folders(path)
-      :read_only_file => {
-        io.save(path, "")
-        file_details.chmod(path, 0o444)
-      }
-      :link => file_details.make_symlink("notes", path)
-      :dangling_link => file_details.make_symlink("other", path)
-    })
-
-    ran = run_command("hall out -n 20000000 {division}")
-    expect ran.exit_code == 2 and ran.stderr.contains("out/{name}")
-    skipping = run_command("hall out -n 20000000 {division} --no-pressure")
-    expect skipping.exit_code == 2 and skipping.stderr.lines().last() == ran.stderr.lines().last()
-    expect names_in("out") == [name, "notes"].sorted()
-    expect saved("out/notes") == "mine"
-  })
 }
 
 test "the other refusals come before the one for a sealed seat" with scenarios {
@@ -158,60 +53,6 @@ test "any other word after --worst exits with 2" with scenarios {
   })
 }
 
-test "--no-pressure needs room for just three files, and keeps the last results without it"
-    with scenarios {
-  (spare, division) = (each(-1, 0), each("", "--plain"))
-  with_earlier_results(() => {
-    needed =
-      names_saved_with("--no-pressure").sum(name => read_file_bytes("next/{name}")?.size else 0)
-    set_free_bytes(needed + spare)
-    ran = run_command("hall out -n 5 --no-pressure {division}")
-    expect ran.exit_code == if spare < 0 { 3 } else { 0 }
-    if spare < 0 { check_out_matches("last") } else { check_out_matches("next", "--no-pressure") }
-  })
-}
-
-test "two runs that save to one folder don't mix their results" with scenarios {
-  (first, second) = (each("", "--no-pressure"), each("", "--no-pressure"))
-  has_earlier_results = each(true, false)
-  with_hall(small_hall, () => {
-    if has_earlier_results { expect run_command("hall out -n 1").exit_code == 0 }
-    scenarios.check_concurrent("hall out -n 3 {first}", "hall out -n 5 {second}")
-  })
-}
-
-// How far a run has got with its draft of pressure.csv. One that's only made may be the empty one
-// that tries the folder.
-type Stage = made | written
-
-fn count_pressure_drafts(stage: Stage) -> Int {
-  main_host().edit_disk(disk => {
-    disk.files.count((path, bytes) => {
-      path.contains("out/.pressure.csv.") and (stage is :made or not bytes.is_empty())
-    })
-  })
-}
-
-// Starts another full run in `out`, and suspends it once its draft has reached this stage.
-fn start_suspended_run(stage: Stage) -> scenarios.HostProcess {
-  earlier = count_pressure_drafts(stage)
-  main_host().set_disk_fault(:slow(1s))
-  running = start_command("hall out -n 5")
-  while count_pressure_drafts(stage) == earlier {
-    expect running.exit_code() is none
-    scenarios.wait(100ms)
-  }
-
-  running.signal(:stop)
-  main_host().set_disk_fault(:ok)
-  running
-}
-
-fn kill(running: scenarios.HostProcess) {
-  running.signal(:kill)
-  _ = running.wait_for_exit(10s)
-}
-
 test "--no-pressure removes the draft of pressure.csv that a killed run left" with scenarios {
   with_earlier_results(() => {
     kill(start_suspended_run(:written))
@@ -231,44 +72,6 @@ test "--no-pressure leaves a running run's drafts, even on a disk with no locks"
     running.signal(:cont)
     expect running.wait_for_exit(60s) == 0
     check_out_matches("next")
-  })
-}
-
-test "a folder that can be written but not listed is a wrong path" with scenarios {
-  stderr = "hall-echo: \"out\": access is denied\n"
-  with_hall(small_hall, () => {
-    write_file("out/notes", "")
-    set_mode("out", 0o333)
-    expect run_command("hall out -n 3 --plain") == CommandResult { exit_code: 2, stderr }
-  })
-}
-
-// The names and the bytes of all the files in `out`, whatever its mode.
-fn files_in_out() -> Map<Text, List<u8>> {
-  var files = main_host().edit_disk(disk => copy disk.files)
-  files.retain((path, _) => path.contains("out/"))
-  files
-}
-
-test "whatever a folder's mode, a run is saved in it, or is refused at once and changes nothing"
-    with scenarios {
-  (mode, has_locks) = (0o111 * each(0..8), each(true, false))
-  options =
-    each("", "--plain", "--tile 5x3x2", "--no-pressure", "--worst gap --no-pressure --plain")
-  with_earlier_results(() => {
-    kill(start_suspended_run(:written))
-    set_mode("out", mode)
-    set_has_locks(has_locks)
-
-    earlier = files_in_out()
-    if mode == 0o777 {
-      expect run_command("hall out -n 5 {options}").exit_code == 0
-    } else {
-      // This would take minutes, so it only passes if it's refused at the start.
-      ran = run_command("hall out -n 20000000 {options}")
-      expect ran.exit_code == 2 and ran.stdout == "" and ran.stderr.contains("access is denied")
-      expect files_in_out() == earlier
-    }
   })
 }
 

@@ -2,7 +2,9 @@
 // machine, with a description in the file `hall`, and mostly save its results in the folder `out`.
 import file_details
 import io
-import server/scenarios { CommandResult, main_host, read_file, read_file_bytes, run_command }
+import server/scenarios {
+  CommandResult, main_host, read_file, read_file_bytes, run_command, start_command,
+}
 import /src/main
 import ./halls { small_hall }
 
@@ -77,4 +79,36 @@ pub fn set_has_locks(has_locks: Bool) {
 
 pub fn set_mode(path: Path, mode: Int) {
   main_host().run_function(() => file_details.chmod(path, mode))
+}
+
+// How far a run has got with its draft of pressure.csv. One that's only made may be the empty one
+// that tries the folder.
+pub type Stage = made | written
+
+pub fn count_pressure_drafts(stage: Stage) -> Int {
+  main_host().edit_disk(disk => {
+    disk.files.count((path, bytes) => {
+      path.contains("out/.pressure.csv.") and (stage is :made or not bytes.is_empty())
+    })
+  })
+}
+
+// Starts another full run in `out`, and suspends it once its draft has reached this stage.
+pub fn start_suspended_run(stage: Stage) -> scenarios.HostProcess {
+  earlier = count_pressure_drafts(stage)
+  main_host().set_disk_fault(:slow(1s))
+  running = start_command("hall out -n 5")
+  while count_pressure_drafts(stage) == earlier {
+    expect running.exit_code() is none
+    scenarios.wait(100ms)
+  }
+
+  running.signal(:stop)
+  main_host().set_disk_fault(:ok)
+  running
+}
+
+pub fn kill(running: scenarios.HostProcess) {
+  running.signal(:kill)
+  _ = running.wait_for_exit(10s)
 }
