@@ -18,7 +18,7 @@ import ./measures { Figures }
 import ./planning { Depth, Division, SlabPlan, Threads }
 import ./ranking { Measure }
 import ./report { SeatArrivals }
-import ./results
+import ./results { Destination }
 import ./simulation { Problem }
 import ./slab { Setup }
 import ./slabs { Meeting }
@@ -63,6 +63,10 @@ Options is cli.Cli {
 }
 
 type Count = Int where 1 <= it <= 1_000_000_000_000
+
+fn Options.destination(self) -> Destination {
+  Destination { folder: @out.path(), skips_pressure: @no_pressure }
+}
 
 // The ways that a run can fail. Each one holds the message for the user.
 type Failure = refused(Text) | unusable_path(Text) | write_failed(Text)
@@ -114,7 +118,7 @@ fn prepare_folder(options: Options) {
     }
   }
 
-  stop_cleanly_at_signal(() => results.check_writable(out, not options.no_pressure))
+  stop_cleanly_at_signal(() => results.check_writable(options.destination()))
   leftovers.remove_all(out)
 }
 
@@ -147,18 +151,14 @@ fn print_ranking(room: Hall, figures: [Figures?], measure: Measure) {
 fn write_results<S: Solver>(options: Options, room: Hall, edit solver: S) {
   var meter = report.new_meter(room, options.steps)
   var heard = List<SeatArrivals>(), figures = List<Figures?>()
-  results.replace_all(
-    options.out.path(),
-    not options.no_pressure,
-    (edit pressure, edit arrivals, edit measured, edit field) => {
-      report.record_samples(room, options.steps, edit solver, edit meter, edit pressure)
-      heard = report.list_arrivals(room, meter.listener, options.arrivals)
-      figures = List.filled_by(room.seats.size, seat => meter.figures(seat))
-      arrivals.add(report.arrivals_csv(heard))
-      measured.add(report.measures_csv(room, figures))
-      report.write_field(room.region, solver, edit field)
-    },
-  )
+  results.replace_all(options.destination(), (edit drafts) => {
+    report.record_samples(room, options.steps, edit solver, edit meter, edit drafts.pressure)
+    heard = report.list_arrivals(room, meter.listener, options.arrivals)
+    figures = List.filled_by(room.seats.size, seat => meter.figures(seat))
+    drafts.arrivals.add(report.arrivals_csv(heard))
+    drafts.measures.add(report.measures_csv(room, figures))
+    report.write_field(room.region, solver, edit drafts.field)
+  })
 
   if options.worst is some(measure) { return print_ranking(room, figures, measure) }
   io.with_stdout(add => add(report.summary(heard)))

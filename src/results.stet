@@ -12,6 +12,9 @@ const measures_name = "measures.csv"
 const field_name = "field.npy"
 pub const names: List<Text> = [pressure_name, arrivals_name, measures_name, field_name]
 
+// Where a run saves its results, and whether pressure.csv is left out of them.
+pub data Destination { folder: Path, skips_pressure: Bool }
+
 const buffer_size = 1 << 18
 
 // A result file that doesn't have its name yet.
@@ -49,11 +52,36 @@ fn Draft.sync(edit self) {
   }
 }
 
+// One run's drafts. `pressure` is none if the pressures are skipped.
+pub data Drafts { pressure: Draft?, arrivals: Draft, measures: Draft, field: Draft }
+
 // The draft is removed unless `f` commits it.
 fn with_draft<E>(folder: io.Folder, name: Str, f: fn(take Draft) fails E | io.Error) {
   file_changes.with_uncommitted_file_in(folder, name, SaveOptions { mode: 0o666 }, pending => {
     f(Draft { path: folder.name_of(name), pending })
   })
+}
+
+// Calls `f` with `pressure` and new drafts of the three results that every run saves.
+fn with_other_drafts<E>(
+  folder: io.Folder,
+  take pressure: Draft?,
+  f: fn(edit Drafts) fails E | io.Error,
+) {
+  with_draft(folder, arrivals_name, (take arrivals) => {
+    with_draft(folder, measures_name, (take measures) => {
+      with_draft(folder, field_name, (take field) => {
+        var drafts = Drafts { pressure, arrivals, measures, field }
+        f(edit drafts)
+      })
+    })
+  })
+}
+
+// Calls `f` with a draft of each result that's to be saved.
+fn with_drafts<E>(folder: io.Folder, out: Destination, f: fn(edit Drafts) fails E | io.Error) {
+  if out.skips_pressure { return with_other_drafts(folder, none, f) }
+  with_draft(folder, pressure_name, (take pressure) => with_other_drafts(folder, pressure, f))
 }
 
 // Fails as making a draft would if `name` is anything but a file that we may write. What a run
@@ -65,45 +93,11 @@ fn check_removable(folder: io.Folder, name: Str) {
   }
 }
 
-// Calls `f` with a draft of the pressures, or with none if they aren't to be saved.
-fn with_pressure_draft<E>(
-  folder: io.Folder,
-  saves_pressure: Bool,
-  f: fn(edit Draft?) fails E | io.Error,
-) {
-  if saves_pressure {
-    with_draft(folder, pressure_name, (take draft) => {
-      var pressure: Draft? = draft
-      f(edit pressure)
-    })
-  } else {
-    check_removable(folder, pressure_name)
-    var pressure: Draft? = none
-    f(edit pressure)
-  }
-}
-
-// Calls `f` with drafts of the pressures, the arrivals, the measures and the field.
-fn with_drafts<E>(
-  folder: io.Folder,
-  saves_pressure: Bool,
-  f: fn(edit Draft?, edit Draft, edit Draft, edit Draft) fails E | io.Error,
-) {
-  with_pressure_draft(folder, saves_pressure, (edit pressure) => {
-    with_draft(folder, arrivals_name, (take arrivals) => {
-      with_draft(folder, measures_name, (take measures) => {
-        with_draft(folder, field_name, (take field) => {
-          f(edit pressure, edit arrivals, edit measures, edit field)
-        })
-      })
-    })
-  })
-}
-
-// Fails as `replace_all` would if the folder can't take the results, and changes nothing.
-pub fn check_writable(out: Path, saves_pressure: Bool) {
+// Fails as `replace_all` would if the folder can't take the results. It makes trial drafts and
+// drops them, which leaves the results as they were, but may remove a killed run's leftovers.
+pub fn check_writable(out: Destination) {
   claim before file_changes.with_uncommitted_file_in(_, name, _, _) {
-    names.has(name) and (saves_pressure or name != pressure_name)
+    names.has(name) and not (out.skips_pressure and name == pressure_name)
   }
 
   claim never uses files except [
@@ -113,18 +107,15 @@ pub fn check_writable(out: Path, saves_pressure: Bool) {
     io.Folder.open_to_edit,
   ]
 
-  // Even a trial draft removes a leftover, so none is made in a folder that can't be listed.
+  // A folder that can't be listed gets no trial draft, so it keeps even its leftovers.
   claim before file_changes.with_uncommitted_file_in(_, _, _, _) { io.Folder.list_names returned _ }
 
   // A draft only takes the right to write in the folder. `take_turn` needs to read it too.
-  folder = io.Folder.open_to_edit(out)
+  folder = io.Folder.open_to_edit(out.folder)
   _ = folder.list_names()
 
-  with_drafts(
-    folder,
-    saves_pressure,
-    (edit _pressure, edit _arrivals, edit _measures, edit _field) => {},
-  )
+  if out.skips_pressure { check_removable(folder, pressure_name) }
+  with_drafts(folder, out, (edit _drafts) => {})
 }
 
 // Waits for any other run that's naming its drafts. Returns none on a disk that has no locks.
@@ -132,26 +123,21 @@ fn take_turn(folder: io.Folder) -> io.Lock? {
   folder.lock() catch io.Error { reason: :unsupported, .. } { none }
 }
 
-// `fill` writes the pressures if they're to be saved, the arrivals, the measures and the field. If
-// it fails, nothing is replaced or removed.
-pub fn replace_all<E>(
-  out: Path,
-  saves_pressure: Bool,
-  fill: fn(edit Draft?, edit Draft, edit Draft, edit Draft) fails E | io.Error,
-) {
+// `fill` writes the drafts. If it fails, no result is replaced or removed.
+pub fn replace_all<E>(out: Destination, fill: fn(edit Drafts) fails E | io.Error) {
   // Skipped pressures get no draft, and no new result is named until the old ones are gone.
   claim before file_changes.with_uncommitted_file_in(_, name, _, _) {
-    names.has(name) and (saves_pressure or name != pressure_name)
+    names.has(name) and not (out.skips_pressure and name == pressure_name)
   }
 
   claim before PendingFile.commit(_) {
-    saves_pressure or io.Folder.remove(path: pressure_name) returned _
+    not out.skips_pressure or io.Folder.remove(path: pressure_name) returned _
   }
 
   // The old pressures only go if they're skipped, and once the other three files are on the disk.
   claim before io.Folder.remove(_, name, _) {
     name == pressure_name
-      and not saves_pressure
+      and out.skips_pressure
       and check_removable(name: pressure_name) returned _
       and Draft.sync.calls.size == 3
       and Draft.sync never failed
@@ -170,21 +156,26 @@ pub fn replace_all<E>(
     io.Folder.remove,
   ]
 
-  folder = io.Folder.open_to_edit(out)
-  with_drafts(folder, saves_pressure, (edit pressure, edit arrivals, edit measures, edit field) => {
-    fill(edit pressure, edit arrivals, edit measures, edit field)
-    if edit pressure is some(draft) { draft.sync() }
-    arrivals.sync()
-    measures.sync()
-    field.sync()
+  folder = io.Folder.open_to_edit(out.folder)
+  if out.skips_pressure { check_removable(folder, pressure_name) }
+  with_drafts(folder, out, (edit drafts) => {
+    fill(edit drafts)
+    if edit drafts.pressure is some(pressure) { pressure.sync() }
+    drafts.arrivals.sync()
+    drafts.measures.sync()
+    drafts.field.sync()
 
     // Neither another run nor a signal may come between these.
     _lock = take_turn(folder)
     tasks.uncanceled(forever, () => {
-      if pressure is some(draft) { draft.pending.commit() } else { folder.remove(pressure_name) }
-      arrivals.pending.commit()
-      measures.pending.commit()
-      field.pending.commit()
+      match drafts.pressure {
+        some(pressure) => pressure.pending.commit()
+        none => folder.remove(pressure_name)
+      }
+
+      drafts.arrivals.pending.commit()
+      drafts.measures.pending.commit()
+      drafts.field.pending.commit()
     })
   })
 }
