@@ -1,7 +1,16 @@
 // Picks out each seat's arrivals as the samples come, without keeping the recordings.
 part proofs/arrivals
 
+import ./hall { Hall }
+
 pub data Peak { sample: Int, pressure: F32 }
+
+// An arrival is a peak with nothing larger within this many steps, which is half a period of the
+// pulse. That covers the pulse's side lobes, which are 0.39 of a period from its peak.
+pub fn reach_in(room: Hall, steps: Size) -> Size {
+  half_period = (F64(room.scale.rate) / room.pulse_hertz / 2.0).ceil()
+  half_period.to_int_clamped(0, steps)
+}
 
 // The plain rule. A peak isn't silent, and is the largest sample within `reach` of it, or the first
 // of the largest. One that's too near the end to tell isn't a peak.

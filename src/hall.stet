@@ -16,6 +16,10 @@ pub data Block { region: Region, absorption: Absorption }
 // `line` is where the description gives it.
 pub data Seat { name: Text, cell: Cell, line: Int }
 
+// A seat's name heads its column of pressure.csv. These columns come first, so no seat may take
+// their names.
+pub const leading_columns: List<Text> = ["step", "time_ms"]
+
 pub data Hall {
   scale: Scale,
   region: Region,

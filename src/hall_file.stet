@@ -1,7 +1,6 @@
 // Reads a hall description, whose format is in README.md. Nothing in it is ignored: a line that
 // can't be honored is refused.
 import ./hall { Absorption, Block, Hall, Seat, Wall }
-import ./report
 import ./scale { Millimeters, MillimetersPerSecond, Scale, StepsPerSecond }
 import ./space { Cell, Region, Span, max_cells }
 
@@ -280,7 +279,7 @@ fn read_seats(description: Description, rulers: Rulers, blocks: [Block]) -> List
       fail line.refusal("a seat's name has only A-Z, a-z, 0-9, _, . and -, and can't start with -")
     }
 
-    if report.leading_columns.has(name) {
+    if hall.leading_columns.has(name) {
       fail line.refusal("a seat can't be named {name}, which is a column of pressure.csv")
     }
 

@@ -17,6 +17,7 @@ import ./leftovers
 import ./measures { Figures }
 import ./planning { Depth, Division, SlabPlan, Threads }
 import ./ranking { Measure }
+import ./recording
 import ./report { SeatArrivals }
 import ./results { Destination }
 import ./simulation { Problem }
@@ -149,10 +150,9 @@ fn print_ranking(room: Hall, figures: [Figures?], measure: Measure) {
 
 // Runs the solver, saving the pressures as they come unless they're skipped.
 fn write_results<S: Solver>(options: Options, room: Hall, edit solver: S) {
-  var meter = report.new_meter(room, options.steps)
   var heard = List<SeatArrivals>(), figures = List<Figures?>()
   results.replace_all(options.destination(), (edit drafts) => {
-    report.record_samples(room, options.steps, edit solver, edit meter, edit drafts.pressure)
+    meter = recording.record_samples(room, options.steps, edit solver, edit drafts.pressure)
     heard = report.list_arrivals(room, meter.listener, options.arrivals)
     figures = List.filled_by(room.seats.size, seat => meter.figures(seat))
     drafts.arrivals.add(report.arrivals_csv(heard))

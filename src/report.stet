@@ -1,10 +1,9 @@
 // Writes a solution in the formats that README.md describes.
-import tasks
 import unicode { Align }
 import ./arrivals { Listener, Peak }
 import ./digits
 import ./hall { Hall }
-import ./measures { Figures, Meter }
+import ./measures { Figures }
 import ./results { Draft }
 import ./simulation
 import ./solver { Solver }
@@ -26,44 +25,22 @@ fn put_pressures(edit text: [u8], pressures: [F32]) -> Size {
   at
 }
 
-pub data Canceled {}
+pub fn pressure_header(room: Hall) -> Text {
+  "{hall.leading_columns.join(",")},{room.seats.map(seat => seat.name).join(",")}\n"
+}
 
-// The columns of pressure.csv that come before the seats'.
-pub const leading_columns: List<Text> = ["step", "time_ms"]
+// Writes the rows of pressure.csv, and keeps the room for one row's digits between them.
+pub type PressureRows { text: List<u8> }
 
-// Runs the solver to its last step, and passes each step's samples to the meter, and to the draft
-// of pressure.csv if there is one.
-pub fn record_samples<S: Solver>(
-  room: Hall,
-  steps: Size,
-  edit solver: S,
-  edit meter: Meter,
-  edit draft: Draft?,
-) {
-  claim (draft is none) == (old draft is none)
+pub fn PressureRows.new(room: Hall) -> PressureRows {
+  PressureRows { text: List.filled(room.seats.size * (1 + digits.room), u8(0)) }
+}
 
-  if edit draft is some(out) {
-    out.add("{leading_columns.join(",")},{room.seats.map(seat => seat.name).join(",")}\n")
-  }
-
-  seats = room.seats.size
-  var text = List.filled(seats * (1 + digits.room), u8(0)), samples = List<F32>(), sample = 0
-  while sample < steps {
-    if not tasks.yield_now() { fail Canceled {} }
-    samples.clear()
-    solver.advance(edit samples)
-    for pressures in samples.chunks(seats) {
-      if edit draft is some(out) {
-        out.add("{sample + 1},{milliseconds(room, sample).to_fixed(4)}")
-        size = put_pressures(edit text, pressures)
-        out.add(text[..size])
-        out.add("\n")
-      }
-
-      meter.hear(pressures)
-      sample += 1
-    }
-  }
+pub fn PressureRows.write(edit self, room: Hall, sample: Int, pressures: [F32], edit out: Draft) {
+  out.add("{sample + 1},{milliseconds(room, sample).to_fixed(4)}")
+  size = put_pressures(edit @text, pressures)
+  out.add(@text[..size])
+  out.add("\n")
 }
 
 type Arrival { milliseconds: F64, pressure: F32 }
@@ -76,12 +53,6 @@ fn Arrival.new(room: Hall, peak: Peak) -> Arrival {
 fn Arrival.decibels(self) -> F64 { 20.0 * F64(@pressure.abs()).log10() }
 
 pub type SeatArrivals { name: Text, strongest: List<Arrival> }
-
-pub fn new_meter(room: Hall, steps: Size) -> Meter {
-  // Half a period covers the pulse's side lobes, which are 0.39 of one from its peak.
-  half_period = (F64(room.scale.rate) / room.pulse_hertz / 2.0).ceil()
-  Meter(room.seats.size, steps, half_period.to_int_clamped(0, steps), room.scale.rate)
-}
 
 // Each seat's `count` strongest arrivals.
 pub fn list_arrivals(room: Hall, listener: Listener, count: Size) -> List<SeatArrivals> {

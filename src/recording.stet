@@ -1,0 +1,39 @@
+// Runs a solver to its last step, and records what each seat hears as the samples come.
+import tasks
+import ./arrivals
+import ./hall { Hall }
+import ./measures { Meter }
+import ./report { PressureRows }
+import ./results { Draft }
+import ./solver { Solver }
+
+pub data Canceled {}
+
+// Returns a meter that has heard every sample. They also go to the draft of pressure.csv, if there
+// is one.
+pub fn record_samples<S: Solver>(
+  room: Hall,
+  steps: Size,
+  edit solver: S,
+  edit draft: Draft?,
+) -> Meter {
+  claim (draft is none) == (old draft is none)
+
+  if edit draft is some(out) { out.add(report.pressure_header(room)) }
+
+  seats = room.seats.size
+  var meter = Meter(seats, steps, arrivals.reach_in(room, steps), room.scale.rate)
+  var rows = PressureRows(room), samples = List<F32>(), sample = 0
+  while sample < steps {
+    if not tasks.yield_now() { fail Canceled {} }
+    samples.clear()
+    solver.advance(edit samples)
+    for pressures in samples.chunks(seats) {
+      if edit draft is some(out) { rows.write(room, sample, pressures, edit out) }
+      meter.hear(pressures)
+      sample += 1
+    }
+  }
+
+  meter
+}
