@@ -14,11 +14,10 @@ import ./footprint
 import ./hall { Hall }
 import ./hall_file
 import ./leftovers
-import ./measures { Figures }
 import ./planning { Depth, Division, SlabPlan, Threads }
 import ./ranking { Measure }
 import ./recording
-import ./report { SeatArrivals }
+import ./report { SeatResult }
 import ./results { Destination }
 import ./simulation { Problem }
 import ./slab { Setup }
@@ -137,31 +136,31 @@ fn choose_division(options: Options, room: Hall) -> Division {
   planning.divide(room.region, options.tile, options.depth, threads, cores.count())
 }
 
-fn print_ranking(room: Hall, figures: [Figures?], measure: Measure) {
+fn print_ranking(room: Hall, seats: [SeatResult], measure: Measure) {
+  figures = seats.map(seat => seat.figures)
   order = ranking.worst_first(figures, measure)
-  io.with_stdout(add => add(report.measures_table(room, figures, order)))
+  io.with_stdout(add => add(report.measures_table(room, seats, order)))
 
   lacking = figures.count(seat => measure.is_lacking(seat))
   if lacking > 0 {
-    seats = if lacking == 1 { "1 seat has" } else { "{lacking} seats have" }
-    io.print_error("hall-echo: {seats} no {measure.name} figure, and more --steps may give it")
+    subject = if lacking == 1 { "1 seat has" } else { "{lacking} seats have" }
+    io.print_error("hall-echo: {subject} no {measure.name} figure, and more --steps may give it")
   }
 }
 
 // Runs the solver, saving the pressures as they come unless they're skipped.
 fn write_results<S: Solver>(options: Options, room: Hall, edit solver: S) {
-  var heard = List<SeatArrivals>(), figures = List<Figures?>()
+  var seats = List<SeatResult>()
   results.replace_all(options.destination(), (edit drafts) => {
     meter = recording.record_samples(room, options.steps, edit solver, edit drafts.pressure)
-    heard = report.list_arrivals(room, meter.listener, options.arrivals)
-    figures = List.filled_by(room.seats.size, seat => meter.figures(seat))
-    drafts.arrivals.add(report.arrivals_csv(heard))
-    drafts.measures.add(report.measures_csv(room, figures))
+    seats = recording.seat_results(room, meter, options.arrivals)
+    drafts.arrivals.add(report.arrivals_csv(room, seats))
+    drafts.measures.add(report.measures_csv(room, seats))
     report.write_field(room.region, solver, edit drafts.field)
   })
 
-  if options.worst is some(measure) { return print_ranking(room, figures, measure) }
-  io.with_stdout(add => add(report.summary(heard)))
+  if options.worst is some(measure) { return print_ranking(room, seats, measure) }
+  io.with_stdout(add => add(report.summary(room, seats)))
 }
 
 // A signal cancels `work` before it ends the program, or a half-written file would be left behind.

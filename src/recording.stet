@@ -3,7 +3,7 @@ import tasks
 import ./arrivals
 import ./hall { Hall }
 import ./measures { Meter }
-import ./report { PressureRows }
+import ./report { PressureRows, SeatResult }
 import ./results { Draft }
 import ./solver { Solver }
 
@@ -36,4 +36,13 @@ pub fn record_samples<S: Solver>(
   }
 
   meter
+}
+
+// Each seat's figures, and up to `most_arrivals` of its strongest arrivals.
+pub fn seat_results(room: Hall, meter: Meter, most_arrivals: Size) -> List<SeatResult> {
+  List.filled_by(room.seats.size, seat => SeatResult {
+    name: room.seats[seat].name,
+    arrivals: meter.listener.strongest(seat, most_arrivals),
+    figures: meter.figures(seat),
+  })
 }

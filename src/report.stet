@@ -1,6 +1,6 @@
 // Writes a solution in the formats that README.md describes.
 import unicode { Align }
-import ./arrivals { Listener, Peak }
+import ./arrivals { Peak }
 import ./digits
 import ./hall { Hall }
 import ./measures { Figures }
@@ -10,7 +10,16 @@ import ./solver { Solver }
 import ./space { Region }
 import ./tiling { Cuts }
 
+// What one seat heard. Its times are in steps, and only become milliseconds as they're written.
+// `arrivals` has just those that are to be listed, and `figures` is none if it had none at all.
+pub data SeatResult { name: Text, arrivals: List<Peak>, figures: Figures? }
+
 fn milliseconds(room: Hall, sample: Int) -> F64 { 1000.0 * simulation.sample_seconds(room, sample) }
+
+fn delay_milliseconds(room: Hall, steps: Int) -> F64 { room.scale.seconds(1000 * steps) }
+
+// The level against the direct sound at 1 meter, which is 1 pascal.
+fn decibels(pressure: F32) -> F64 { 20.0 * F64(pressure.abs()).log10() }
 
 // Writes a comma and the digits of each pressure, and returns how many bytes that took. Each has
 // the digits that it takes to read back the same bits.
@@ -43,31 +52,12 @@ pub fn PressureRows.write(edit self, room: Hall, sample: Int, pressures: [F32], 
   out.add("\n")
 }
 
-type Arrival { milliseconds: F64, pressure: F32 }
-
-fn Arrival.new(room: Hall, peak: Peak) -> Arrival {
-  Arrival { milliseconds: milliseconds(room, peak.sample), pressure: peak.pressure }
-}
-
-// The level against the direct sound at 1 meter, which is 1 pascal.
-fn Arrival.decibels(self) -> F64 { 20.0 * F64(@pressure.abs()).log10() }
-
-pub type SeatArrivals { name: Text, strongest: List<Arrival> }
-
-// Each seat's `count` strongest arrivals.
-pub fn list_arrivals(room: Hall, listener: Listener, count: Size) -> List<SeatArrivals> {
-  List.filled_by(room.seats.size, seat => {
-    strongest = listener.strongest(seat, count).map(peak => Arrival(room, peak))
-    SeatArrivals { name: room.seats[seat].name, strongest }
-  })
-}
-
-pub fn arrivals_csv(seats: [SeatArrivals]) -> Text {
+pub fn arrivals_csv(room: Hall, seats: [SeatResult]) -> Text {
   var text = "seat,time_ms,level_db,pressure_pa\n"
   for seat in seats {
-    for arrival in seat.strongest {
-      text.add("{seat.name},{arrival.milliseconds.to_fixed(4)},")
-      text.add("{arrival.decibels().to_fixed(2)},{arrival.pressure}\n")
+    for arrival in seat.arrivals {
+      text.add("{seat.name},{milliseconds(room, arrival.sample).to_fixed(4)},")
+      text.add("{decibels(arrival.pressure).to_fixed(2)},{arrival.pressure}\n")
     }
   }
 
@@ -75,23 +65,22 @@ pub fn arrivals_csv(seats: [SeatArrivals]) -> Text {
 }
 
 // A line for each seat, for a person to read.
-pub fn summary(seats: [SeatArrivals]) -> Text {
+pub fn summary(room: Hall, seats: [SeatResult]) -> Text {
   var rows = List<List<Text>>()
   for seat in seats {
     var row: List<Text> = [seat.name]
-    for arrival in seat.strongest {
-      time = arrival.milliseconds.to_fixed(1).pad_start(6)
-      row.push("{time} ms {arrival.decibels().to_fixed(1).pad_start(5)} dB")
+    for arrival in seat.arrivals {
+      time = milliseconds(room, arrival.sample).to_fixed(1).pad_start(6)
+      level = decibels(arrival.pressure).to_fixed(1).pad_start(5)
+      row.push("{time} ms {level} dB")
     }
 
-    if seat.strongest.is_empty() { row.push("no arrivals") }
+    if seat.arrivals.is_empty() { row.push("no arrivals") }
     rows.push(row)
   }
 
   unicode.format_table(rows, [])
 }
-
-fn delay_milliseconds(room: Hall, steps: Int) -> F64 { room.scale.seconds(1000 * steps) }
 
 // The figures' columns, with the decimals that each has in measures.csv.
 table Column | places: Size {
@@ -103,11 +92,11 @@ table Column | places: Size {
   c80_db     | 2
 }
 
-fn Column.value(self, room: Hall, seat: Figures?) -> F64? {
-  figures = try seat
+fn Column.value(self, room: Hall, seat: SeatResult) -> F64? {
+  figures = try seat.figures
   match self {
-    :first_ms => Arrival(room, figures.first).milliseconds
-    :first_db => Arrival(room, figures.first).decibels()
+    :first_ms => milliseconds(room, figures.first.sample)
+    :first_db => decibels(figures.first.pressure)
     :gap_ms => delay_milliseconds(room, try figures.gap)
     :echo_ms => delay_milliseconds(room, try figures.echo?.delay)
     :echo_db => figures.echo?.decibels
@@ -115,22 +104,23 @@ fn Column.value(self, room: Hall, seat: Figures?) -> F64? {
   }
 }
 
-pub fn measures_csv(room: Hall, seats: [Figures?]) -> Text {
+pub fn measures_csv(room: Hall, seats: [SeatResult]) -> Text {
   var text = "seat,{Column.all.map(column => column.name).join(",")}\n"
-  for seat, figures in seats {
-    cells = Column.all.map(column => column.value(room, figures)?.to_fixed(column.places) else "")
-    text.add("{room.seats[seat].name},{cells.join(",")}\n")
+  for seat in seats {
+    cells = Column.all.map(column => column.value(room, seat)?.to_fixed(column.places) else "")
+    text.add("{seat.name},{cells.join(",")}\n")
   }
 
   text
 }
 
 // A table of the seats' figures in this order, for a person to read.
-pub fn measures_table(room: Hall, seats: [Figures?], order: [Int]) -> Text {
+pub fn measures_table(room: Hall, seats: [SeatResult], order: [Int]) -> Text {
   var rows: List<List<Text>> = [["seat"] + Column.all.map(column => "{column.name}")]
-  for seat in order {
-    cells = Column.all.map(column => column.value(room, seats[seat])?.to_fixed(1) else "-")
-    rows.push([room.seats[seat].name] + cells)
+  for at in order {
+    seat = seats[at]
+    cells = Column.all.map(column => column.value(room, seat)?.to_fixed(1) else "-")
+    rows.push([seat.name] + cells)
   }
 
   unicode.format_table(rows, [Align.left] + Column.all.map(_ => Align.right))
