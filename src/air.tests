@@ -4,7 +4,7 @@ import ./hall_file
 
 fn is_sealed(size: Str, seat: Str, blocks: [Text]) -> Bool {
   lines = blocks.map(corners => "block {corners} 0\n").join("")
-  room = hall_file.parse("size {size}\ncell 1\nsource 0 0 0\nseat A {seat}\n{lines}")
+  room = hall_file.parse("size {size}\ncell 1\nsource 0 0 0\nseat A {seat}\n{lines}").hall
   find_sealed_seat(room) is not none
 }
 
@@ -20,7 +20,7 @@ test "a seat in the source's cell isn't sealed, even if that's the only air" {
 }
 
 test "just the cells that the model reaches have a path" (_run: u32) {
-  var room = hall_file.parse(any_maze.describe())
+  var room = hall_file.parse(any_maze.describe()).hall
   reachable = any_maze.reachable_cells(room)
   expect find_sealed_seat(room) == room.seats.find_where(seat => not reachable.has(seat.cell))
 

@@ -75,14 +75,15 @@ test "so does each size of row, with walls in the first and last lanes" {
   room = hall_file.parse(
     "size 2 {width} 2\ncell 1\npulse 40\nwall right 0.3\nblock 0 2 0 1 4 1 0.5\n"
       + "source 1 {each(0, width - 4)} 1\nseat A 0 0 0\nseat B 1 {width} 0"
-  )
+  ).hall
 
   check_against_sweep(room, 30, SlabPlan { slabs: 1, depth: 4, strip: 9 })
 }
 
 test "seats and a source in overlapping halos get one sample a step" {
   seats = List.filled_by(12, x => "seat s{x} {x} {x % 3} {x % 4}\n").join("")
-  room = hall_file.parse("size 12 3 4\ncell 1\npulse 40\nsource {each(0, 3, 4, 11)} 1 2\n{seats}")
+  room =
+    hall_file.parse("size 12 3 4\ncell 1\npulse 40\nsource {each(0, 3, 4, 11)} 1 2\n{seats}").hall
   (slabs, depth) = each((6, 1), (3, 2), (2, 3), (1, 23))
   check_against_sweep(room, 23, SlabPlan { slabs, depth, strip: each(1, 3) })
 }
@@ -90,7 +91,7 @@ test "seats and a source in overlapping halos get one sample a step" {
 test "silent planes are skipped, ahead of the wave and behind a block that seals the hall" {
   room = hall_file.parse(
     "size 200 2 2\ncell 1\nblock 60 0 0 61 2 2 0\nsource 70 0 0\nseat A 9 0 0\nseat B 120 1 1"
-  )
+  ).hall
 
   plan = SlabPlan { slabs: each(1, 3), depth: 5, strip: 9 }
   check_against_sweep(room, 100, plan)

@@ -21,13 +21,14 @@ test "each cell has the plain grid's weights, and the padding is solid" (_run: u
 }
 
 test "an empty hall has nine kinds of row, besides the solid one" {
-  folded = FoldedGrid(hall_file.parse("size 20 30 40\ncell 1\nsource 1 1 1\nseat A 2 2 2"))
+  folded = FoldedGrid(hall_file.parse("size 20 30 40\ncell 1\nsource 1 1 1\nseat A 2 2 2").hall)
   expect folded.weights.size == 10 * 2 * folded.row_size
 }
 
 test "a row is only solid if blocks fill all of it" {
   blocks = "block 0 0 0 2 2 1 0\nblock 1 2 0 2 3 2 0"
-  folded = FoldedGrid(hall_file.parse("size 3 3 2\ncell 1\nsource 2 0 0\nseat A 2 0 0\n{blocks}"))
+  folded =
+    FoldedGrid(hall_file.parse("size 3 3 2\ncell 1\nsource 2 0 0\nseat A 2 0 0\n{blocks}").hall)
   expect folded.row_starts_at(0).map(start => start == solid_row) == [false, false]
   expect folded.row_starts_at(1).map(start => start == solid_row) == [true, false]
 }
@@ -45,7 +46,7 @@ test "both grids are quick to lay out, whichever side of the hall is curved" {
     }
   }
 
-  room = hall_file.parse(text)
+  room = hall_file.parse(text).hall
   (plain, folded) = (Grid(room), FoldedGrid(room))
   for at in 0..240 {
     expect folded.gain(at, at, at) == plain.gains[plain.row_start(at, at) + at]

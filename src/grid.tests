@@ -45,14 +45,14 @@ test "shared rows give each cell what its own neighbors call for" (_run: u32) {
 }
 
 test "an empty hall has nine kinds of row" {
-  grid = Grid(hall_file.parse("size 20 30 40\ncell 1\nsource 1 1 1\nseat A 2 2 2"))
+  grid = Grid(hall_file.parse("size 20 30 40\ncell 1\nsource 1 1 1\nseat A 2 2 2").hall)
   expect grid.gains.size == 9 * 32
 }
 
 // That wave changes sign from each cell to the next, and it grows if this product reaches 4.
 test "the leak leaves the shortest wave stable, even at the very limit" {
   text = "size 0.002 0.002 0.002\ncell 0.001\nspeed 10.864\nrate 18817\nsource 0 0 0\nseat A 0 0 0"
-  expect F64(Grid(hall_file.parse(text)).coupling) * (12.0 + F64(leak)) < 4.0
+  expect F64(Grid(hall_file.parse(text).hall).coupling) * (12.0 + F64(leak)) < 4.0
 }
 
 test "a curved ceiling of many blocks is quick to lay out" {
@@ -64,7 +64,7 @@ test "a curved ceiling of many blocks is quick to lay out" {
     }
   }
 
-  room = hall_file.parse(text)
+  room = hall_file.parse(text).hall
   grid = Grid(room)
   for z in 180..200 { check_cell(room, grid, Cell { x: 7, y: 31, z }) }
 }

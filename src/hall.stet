@@ -5,9 +5,6 @@ import ./space { Cell, Region }
 // The share of a head-on wave's energy that a surface takes. A negative one would add energy.
 pub type Absorption = F64 where 0.0 <= it <= 1.0
 
-// The grid's surfaces reflect a little too much, and above this absorption that's much of the echo.
-pub const highest_accurate_absorption = 0.9
-
 // The stage is at the front, where x is 0. y is 0 at the left wall, and z is 0 at the floor.
 pub type Wall = front | back | left | right | floor | ceiling
 
@@ -28,7 +25,6 @@ pub data Hall {
   source: Cell,
   pulse_hertz: F64,
   seats: List<Seat>,
-  inaccurate_line: Int? = none,  // The first that's above `highest_accurate_absorption`.
 }
   where region.is_grid()
     and region.has(source)

@@ -15,10 +15,19 @@ const shortest_wavelength = 8
 // A longer wave rings against the grid's leak, which gives echoes that the hall doesn't have.
 const longest_wavelength = 128
 
+// The grid's surfaces reflect a little too much, and above this absorption that's much of the echo.
+const highest_accurate_absorption = 0.9
+
 type Thousandths = Decimal(3)
 
 // `line` is none if no one line is at fault.
 pub data Refusal { line: Int?, reason: Text }
+
+// A line that's honored, but gives less accurate results than it seems to ask for.
+pub data Warning { line: Int, reason: Text }
+
+// `absorption_warning` is for the first line whose absorption is too high to be accurate.
+pub data Parsed { hall: Hall, absorption_warning: Warning? }
 
 table Keyword | operands: Str                  | repeats: Bool {
   size        | "LENGTH WIDTH HEIGHT"          | false
@@ -47,13 +56,25 @@ fn Line.length(self, at: Int) -> Millimeters {
   Millimeters.of(@thousandths(at)) else fail @refusal("a length must be from 0.001 to 1000000")
 }
 
-fn Line.absorption(self, at: Int) -> Absorption {
-  share = @operands[at].to_float() else fail @refusal("expected a number, not {@operands[at]}")
+// Every absorption is read through this, so none that's too high to be accurate goes unnoticed.
+type AbsorptionReader { high_lines: List<Int> = [] }
+
+fn AbsorptionReader.read(edit self, line: Line, at: Int) -> Absorption {
+  share = line.operands[at].to_float()
+    else fail line.refusal("expected a number, not {line.operands[at]}")
   if share < 0.0 {
-    fail @refusal("unstable: a negative absorption would add energy at each echo")
+    fail line.refusal("unstable: a negative absorption would add energy at each echo")
   }
 
-  Absorption.of(share) else fail @refusal("absorption must be from 0 to 1")
+  absorption = Absorption.of(share) else fail line.refusal("absorption must be from 0 to 1")
+  if absorption > highest_accurate_absorption { @high_lines.push(line.number) }
+  absorption
+}
+
+fn AbsorptionReader.warning(self) -> Warning? {
+  reason = "a surface with an absorption above {highest_accurate_absorption} "
+    + "reflects more than its absorption says"
+  Warning { line: try @high_lines.min(), reason }
 }
 
 type Description { lines: List<Line> }
@@ -176,28 +197,17 @@ fn read_pulse(description: Description, grid_scale: Scale, region: Region) -> F6
   hertz
 }
 
-fn read_walls(description: Description) -> [Absorption; 6] {
+fn read_walls(description: Description, edit absorptions: AbsorptionReader) -> [Absorption; 6] {
   var walls: [Absorption; 6] = [0.0; 6], seen = Set<Text>()
   for line in description.all(:wall) {
     side = line.operands[0]
     wall = Wall.from_name(side)
       else fail line.refusal("a wall is front, back, left, right, floor or ceiling, not {side}")
     if not seen.add(side) { fail line.refusal("wall {side} was already given") }
-    walls[Int(wall)] = line.absorption(1)
+    walls[Int(wall)] = absorptions.read(line, 1)
   }
 
   walls
-}
-
-fn find_inaccurate_line(description: Description) -> Int? {
-  for line in description.lines {
-    if line.keyword is not :wall | :block { continue }
-    if line.absorption(line.operands.size - 1) > hall.highest_accurate_absorption {
-      return line.number
-    }
-  }
-
-  none
 }
 
 // Turns distances along one side of the hall into cells.
@@ -245,9 +255,9 @@ fn Rulers.read(line: Line, cell: Millimeters) -> Rulers {
   Rulers { x, y, z }
 }
 
-fn Rulers.block(self, line: Line) -> Block {
+fn Rulers.block(self, line: Line, edit absorptions: AbsorptionReader) -> Block {
   region = Region { x: @x.span(line, 0), y: @y.span(line, 1), z: @z.span(line, 2) }
-  Block { region, absorption: line.absorption(6) }
+  Block { region, absorption: absorptions.read(line, 6) }
 }
 
 fn Rulers.cell_in_air(self, line: Line, at: Int, blocks: [Block]) -> Cell {
@@ -290,26 +300,28 @@ fn read_seats(description: Description, rulers: Rulers, blocks: [Block]) -> List
   seats
 }
 
-pub fn parse(text: Str) -> Hall {
+pub fn parse(text: Str) -> Parsed {
   // A Scale's rate can't be too low. This is the other limit.
   claim if succeeds {
-    scale.is_steady(result.scale.cell, result.scale.speed, result.scale.rate)
+    scale.is_steady(result.hall.scale.cell, result.hall.scale.speed, result.hall.scale.rate)
   }
 
   description = Description.read(text)
   grid_scale = read_scale(description)
   rulers = Rulers.read(description.required(:size), grid_scale.cell)
   region = Region.of_size(rulers.x.cell_count(), rulers.y.cell_count(), rulers.z.cell_count())
-  blocks = description.all(:block).map(line => rulers.block(line))
+  var absorptions = AbsorptionReader {}
+  blocks = description.all(:block).map(line => rulers.block(line, edit absorptions))
 
-  Hall {
+  room = Hall {
     scale: grid_scale,
     region,
-    walls: read_walls(description),
+    walls: read_walls(description, edit absorptions),
     source: rulers.cell_in_air(description.required(:source), 0, blocks),
     pulse_hertz: read_pulse(description, grid_scale, region),
     seats: read_seats(description, rulers, blocks),
     blocks,
-    inaccurate_line: find_inaccurate_line(description),
   }
+
+  Parsed { hall: room, absorption_warning: absorptions.warning() }
 }

@@ -24,24 +24,24 @@ fn refusal_of(text: Str) -> Text {
 }
 
 test "a description is measured in cells" {
-  parsed = parse(full)
-  expect parsed.region == Region.of_size(40, 24, 17)
-  expect (parsed.scale.cell, parsed.scale.speed, parsed.scale.rate) == (250, 340_000, 3000)
-  expect parsed.pulse_hertz == 100.0
-  expect parsed.walls == [0.0, 1.0, 0.0, 0.0, 0.5, 0.0]
+  room = parse(full).hall
+  expect room.region == Region.of_size(40, 24, 17)
+  expect (room.scale.cell, room.scale.speed, room.scale.rate) == (250, 340_000, 3000)
+  expect room.pulse_hertz == 100.0
+  expect room.walls == [0.0, 1.0, 0.0, 0.0, 0.5, 0.0]
   stage = Region { ..Region.of_size(8, 0, 4), y: Span { start: 1, end: 24 } }
-  expect parsed.blocks == [Block { region: stage, absorption: 0.1 }]
-  expect parsed.source == Cell { x: 4, y: 12, z: 6 }
-  expect parsed.seats == [
+  expect room.blocks == [Block { region: stage, absorption: 0.1 }]
+  expect room.source == Cell { x: 4, y: 12, z: 6 }
+  expect room.seats == [
     Seat { name: "A1", cell: Cell { x: 32, y: 8, z: 4 }, line: 11 },
     Seat { name: "corner", cell: Cell { x: 39, y: 23, z: 0 }, line: 12 },
   ]
 }
 
 test "the defaults are air, the lowest stable rate and rigid walls" {
-  parsed = parse(smallest)
-  expect (parsed.scale.speed, parsed.scale.rate, parsed.pulse_hertz) == (343_000, 2377, 85.75)
-  expect parsed.walls == [0.0; 6]
+  room = parse(smallest).hall
+  expect (room.scale.speed, room.scale.rate, room.pulse_hertz) == (343_000, 2377, 85.75)
+  expect room.walls == [0.0; 6]
 }
 
 test "unstable settings are refused" {
@@ -54,6 +54,12 @@ test "unstable settings are refused" {
   expect refusal_of(smallest + "rate 2377\nspeed 344").starts_with("5: unstable")
   expect refusal_of(smallest + "wall left -0.01").starts_with("5: unstable")
   expect refusal_of(smallest + "block 4 0 0 5 1 1 -1").starts_with("5: unstable")
+}
+
+test "the warning names the first high absorption, whether it's a wall's or a block's" {
+  (wall, block) = ("wall back 0.95\n", "block 4 0 0 5 1 1 1\n")
+  expect parse(smallest + "wall left 0.9\n").absorption_warning is none
+  expect parse(smallest + each(wall + block, block + wall)).absorption_warning?.line == 5
 }
 
 table BadLine    | text: Str               | reason: Str {
@@ -107,15 +113,15 @@ test "whatever the numbers, a hall is refused or has its seats and source inside
     if row.size > 1 { row[1 + Sim.below(row.size - 1)] = sim.one_of(odd) }
   }
 
-  parsed = parse(rows.map(row => row.join(" ")).join("\n")) catch _ { return }
-  expect parsed.region.has(parsed.source)
-  expect parsed.seats.all(seat => parsed.region.has(seat.cell))
+  room = (parse(rows.map(row => row.join(" ")).join("\n")) catch _ { return }).hall
+  expect room.region.has(room.source)
+  expect room.seats.all(seat => room.region.has(seat.cell))
 }
 
 test "a comment ends at a lone carriage return" {
-  parsed = parse(smallest + "# From a spreadsheet\rseat B 1 1 1\rwall back 1\r")
-  expect parsed.seats.map(seat => seat.name) == ["A1", "B"]
-  expect parsed.walls[Int(Wall.back)] == 1.0
+  room = parse(smallest + "# From a spreadsheet\rseat B 1 1 1\rwall back 1\r").hall
+  expect room.seats.map(seat => seat.name) == ["A1", "B"]
+  expect room.walls[Int(Wall.back)] == 1.0
 }
 
 type LineEnd = lf | cr_lf | cr

@@ -12,7 +12,7 @@ import ./air
 import ./exchange { Exchange }
 import ./footprint
 import ./hall { Hall }
-import ./hall_file
+import ./hall_file { Parsed }
 import ./leftovers
 import ./planning { Depth, Division, SlabPlan, Threads }
 import ./ranking { Measure }
@@ -71,7 +71,7 @@ fn Options.destination(self) -> Destination {
 // The ways that a run can fail. Each one holds the message for the user.
 type Failure = refused(Text) | unusable_path(Text) | write_failed(Text)
 
-fn read_hall(file: cli.File) -> Hall {
+fn read_hall(file: cli.File) -> Parsed {
   text = io.read_text(file.path()) catch e { fail Failure.unusable_path("{e}") }
   hall_file.parse(text) catch refusal {
     place = if refusal.line is some(line) { "{file}:{line}" } else { "{file}" }
@@ -120,14 +120,6 @@ fn prepare_folder(options: Options) {
 
   stop_cleanly_at_signal(() => results.check_writable(options.destination()))
   leftovers.remove_all(out)
-}
-
-fn warn_of_absorption(file: cli.File, room: Hall) {
-  line = room.inaccurate_line else return
-  print_message(
-    "{file}:{line}: a surface with an absorption above {hall.highest_accurate_absorption} "
-      + "reflects more than its absorption says"
-  )
 }
 
 fn choose_division(options: Options, room: Hall) -> Division {
@@ -206,12 +198,14 @@ fn simulate_hall(options: Options, room: Hall, division: Division) {
 }
 
 fn run(options: Options) {
-  room = read_hall(options.hall)
+  Parsed { hall: room, absorption_warning } = read_hall(options.hall)
   division = choose_division(options, room)
   check_size(room, options.steps, division)
   check_air_paths(options.hall, room)
   prepare_folder(options) catch io.Error(e) { fail Failure.unusable_path("{e}") }
-  warn_of_absorption(options.hall, room)
+  if absorption_warning is some(warning) {
+    print_message("{options.hall}:{warning.line}: {warning.reason}")
+  }
 
   simulate_hall(options, room, division) catch e {
     fail Failure.write_failed("the results are incomplete: {e}")

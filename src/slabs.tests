@@ -9,7 +9,7 @@ const duct =
   "size 14 1 1\ncell 1\npulse 40\nsource 5 0 0\nseat a 3 0 0\nseat b 7 0 0\nseat c 10 0 0"
 
 test "threads that meet in any order give the sweep's bits" {
-  (room, steps) = (hall_file.parse(duct), 9)
+  (room, steps) = (hall_file.parse(duct).hall, 9)
   expected = sweep.solve(Problem(room, steps))
   (slabs, depth) = each((2, 3), (3, 2), (4, 1))
   setup = Setup(room, steps, SlabPlan { slabs, depth, strip: 9 })

@@ -21,7 +21,7 @@ fn loudest(samples: [F32]) -> F32 {
 }
 
 test "direct sound travels at its speed, and falls off from 1 pascal at 1 meter" {
-  room = hall_file.parse("size 9 9 9\ncell 0.25\nsource 4 4 4\nseat A 5 4 4\nseat B 5 5 4.5")
+  room = hall_file.parse("size 9 9 9\ncell 0.25\nsource 4 4 4\nseat A 5 4 4\nseat B 5 5 4.5").hall
   recordings = solve(Problem(room, 56)).recordings
   for seat, meters in [1.0, 1.5] {
     (time, pressure) = peak_between(room, recordings[seat], -20.0, 20.0)
@@ -55,7 +55,7 @@ test "an echo comes on time, with the energy that the surface didn't absorb" {
     ("size 62 0.25 0.25\nsource 40 0 0\nseat A 45 0 0", "block 60 0 0 62 0.25 0.25"),
   )
 
-  room = hall_file.parse("{shape}\n{far_end} {absorption}\ncell 0.25\npulse 30")
+  room = hall_file.parse("{shape}\n{far_end} {absorption}\ncell 0.25\npulse 30").hall
   recording = solve(Problem(room, 520)).recordings[0]
   (direct, direct_time) = energy_between(room, recording, -50.0, 58.0)
   (echo, echo_time) = energy_between(room, recording, 58.0, 170.0)
@@ -66,7 +66,7 @@ test "an echo comes on time, with the energy that the surface didn't absorb" {
 test "no sound passes through a block that seals the hall" {
   room = hall_file.parse(
     "size 4 1 1\ncell 0.25\nblock 2 0 0 2.25 1 1 0.5\nsource 1 0 0\nseat A 1.9 0 0\nseat B 2.3 0 0"
-  )
+  ).hall
 
   recordings = solve(Problem(room, 200)).recordings
   expect loudest(recordings[0]) > 0.1
@@ -77,7 +77,7 @@ test "a rigid hall at the edge of stability rings on without growing" {
   room = hall_file.parse(
     "size 0.006 0.005 0.004\ncell 0.001\nspeed 10.864\nrate 18817\npulse 1358\n"
       + "source 0 0 0\nseat A 0.006 0.005 0.004"
-  )
+  ).hall
 
   recording = solve(Problem(room, 20_000)).recordings[0]
   expect (loudest(recording[18_000..]) / loudest(recording[..2000])).is_near(1.0, 0.2)
@@ -90,7 +90,7 @@ test "no hall blows up" (_run: u32) {
 
 test "rounding errors don't build up in a sealed, rigid pocket" {
   (size, rate) = (each("0.25 0.25 0.25", "0.75 0.5 0.25"), each(2377, 6860))
-  room = hall_file.parse("size {size}\ncell 0.25\nrate {rate}\nsource 0 0 0\nseat A 0 0 0")
+  room = hall_file.parse("size {size}\ncell 0.25\nrate {rate}\nsource 0 0 0\nseat A 0 0 0").hall
   recording = solve(Problem(room, 1_000_000)).recordings[0]
   expect loudest(recording[900_000..]) < 0.2 * loudest(recording[..1000])
 }

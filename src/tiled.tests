@@ -47,18 +47,24 @@ const seats_at_a_corner = """
 
 test "seats in overlapping halos get one sample a step, for every small tile" {
   size = TileSize { x: each(1, 2, 5), y: each(1, 2, 3), z: each(1, 2, 4) }
-  check_against_sweep(Problem(hall_file.parse(seats_at_a_corner), 23), size, each(1, 2, 3, 7, 23))
+  check_against_sweep(
+    Problem(hall_file.parse(seats_at_a_corner).hall, 23),
+    size,
+    each(1, 2, 3, 7, 23),
+  )
 }
 
 test "a tall tile goes round its ring many times" {
-  room =
-    hall_file.parse("size 3 3 40\ncell 1\npulse 40\nsource 1 1 19\nseat A 0 0 21\nseat B 2 2 39")
+  room = hall_file.parse(
+    "size 3 3 40\ncell 1\npulse 40\nsource 1 1 19\nseat A 0 0 21\nseat B 2 2 39"
+  ).hall
   check_against_sweep(Problem(room, 61), TileSize { x: 3, y: 2, z: each(20, 40) }, each(1, 2, 5, 6))
 }
 
 test "halos of over a vector shrink along x" {
-  room =
-    hall_file.parse("size 130 2 2\ncell 1\npulse 40\nsource 63 1 1\nseat A 64 0 0\nseat B 5 1 1")
+  room = hall_file.parse(
+    "size 130 2 2\ncell 1\npulse 40\nsource 63 1 1\nseat A 64 0 0\nseat B 5 1 1"
+  ).hall
   size = TileSize { x: each(16, 23, 64), y: 2, z: 2 }
   check_against_sweep(Problem(room, 150), size, each(15, 16, 17, 33))
 }

@@ -7,7 +7,7 @@ import ./halls { small_hall }
 import ./tool { saved, saved_rows, with_hall }
 
 test "the files hold the solution, bit for bit, with a row for each step" with scenarios {
-  solution = sweep.solve(Problem(hall_file.parse(small_hall), 70))
+  solution = sweep.solve(Problem(hall_file.parse(small_hall).hall, 70))
   with_hall(small_hall, () => {
     expect run_command("hall out --steps 70").exit_code == 0
 
@@ -33,7 +33,7 @@ test "the files hold the solution, bit for bit, with a row for each step" with s
 
 test "many seats' rows stay in order from one batch to the next" with scenarios {
   crowded = small_hall + List.filled_by(1500, n => "seat s{n} {n % 4} {n % 3} 1\n").join("")
-  recordings = sweep.solve(Problem(hall_file.parse(crowded), 50)).recordings
+  recordings = sweep.solve(Problem(hall_file.parse(crowded).hall, 50)).recordings
   with_hall(crowded, () => {
     expect run_command("hall out --steps 50").exit_code == 0
 
@@ -48,7 +48,7 @@ test "many seats' rows stay in order from one batch to the next" with scenarios 
 
 test "a field that's saved in several bands is in order" with scenarios {
   broad = "size 400 330 2\ncell 1\npulse 40\nsource 200 328 0\nseat A 0 0 0"
-  expected = sweep.solve(Problem(hall_file.parse(broad), 4)).field
+  expected = sweep.solve(Problem(hall_file.parse(broad).hall, 4)).field
   with_hall(broad, () => {
     expect run_command("hall out -n 4 -j 1").exit_code == 0
 

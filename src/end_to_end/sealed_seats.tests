@@ -45,7 +45,7 @@ test "a sealed space with no seat in it is accepted" with scenarios {
 
 test "a hall is simulated just if air leads to every seat" (_run: u32) with scenarios {
   text = any_maze.describe()
-  room = hall_file.parse(text)
+  room = hall_file.parse(text).hall
   reachable = any_maze.reachable_cells(room)
   with_hall(text, () => {
     ran = run_command("hall out -n 1 --plain")
