@@ -5,27 +5,27 @@ import cli
 import cores
 import io
 import sockets
-import system
 import tasks
 import unix { Machine }
 import ./air
+import ./command_line { Count, Options }
 import ./exchange { Exchange }
 import ./footprint
 import ./hall { Hall }
 import ./hall_file { Parsed }
 import ./leftovers
-import ./planning { Depth, Division, SlabPlan, Threads }
-import ./ranking { Measure }
+import ./messages { Failure }
+import ./planning { Division, SlabPlan }
+import ./printing
 import ./recording
 import ./report { SeatResult }
-import ./results { Destination }
+import ./results
 import ./simulation { Problem }
 import ./slab { Setup }
 import ./slabs { Meeting }
 import ./solver { Replay, Solver }
 import ./sweep
 import ./tiled
-import ./tiling { TileSize }
 
 // Nothing else in the program changes a file. The two modules have claims about what these may do.
 claim never uses files except [
@@ -37,45 +37,10 @@ claim never uses files except [
   results.Draft.add,
 ]
 
-// Predicts when the early, low-pitched echoes of a stage sound reach each seat of a hall.
-data Options {
-  hall: cli.File,       // the hall description
-  out: cli.File,        // the folder for pressure.csv, arrivals.csv, measures.csv and field.npy
-  steps: Count = 1000,  // how many time steps to simulate
-  arrivals: Count = 5,  // how many arrivals to list for each seat
-  worst: Measure?,      // print every seat's figures, with the worst first
-  tile: TileSize?,      // the cells in a tile, as in 160x48x32
-  depth: Depth?,        // how many steps a tile takes at a time
-  threads: Threads?,    // how many threads share the tiles
-  plain: Bool,          // sweep the whole grid at each step, on one thread
-  no_pressure: Bool,    // don't save pressure.csv, and remove an earlier run's
-}
-  where not plain or (tile is none and depth is none and threads is none),
-    "--plain can't be used with --tile, --depth or --threads"
-
-Options is cli.Cli {
-  hall as "HALL",
-  out as "OUT",
-  steps as "-n --steps",
-  worst as "--worst",
-  tile as "--tile XxYxZ",
-  threads as "-j --threads"
-}
-
-type Count = Int where 1 <= it <= 1_000_000_000_000
-
-fn Options.destination(self) -> Destination {
-  Destination { folder: @out.path(), skips_pressure: @no_pressure }
-}
-
-// The ways that a run can fail. Each one holds the message for the user.
-type Failure = refused(Text) | unusable_path(Text) | write_failed(Text)
-
 fn read_hall(file: cli.File) -> Parsed {
   text = io.read_text(file.path()) catch e { fail Failure.unusable_path("{e}") }
   hall_file.parse(text) catch refusal {
-    place = if refusal.line is some(line) { "{file}:{line}" } else { "{file}" }
-    fail Failure.refused("{place}: {refusal.reason}")
+    fail Failure.refused(messages.about(file, refusal.line, refusal.reason))
   }
 }
 
@@ -101,10 +66,9 @@ fn check_air_paths(file: cli.File, room: Hall) {
 
   if air.find_sealed_seat(room) is some(at) {
     seat = room.seats[at]
-    fail Failure.refused(
-      "{file}:{seat.line}: seat {seat.name} is sealed off from the source: "
-        + "a gap narrower than a cell may have closed"
-    )
+    reason = "seat {seat.name} is sealed off from the source: "
+      + "a gap narrower than a cell may have closed"
+    fail Failure.refused(messages.about(file, seat.line, reason))
   }
 }
 
@@ -128,20 +92,8 @@ fn choose_division(options: Options, room: Hall) -> Division {
   planning.divide(room.region, options.tile, options.depth, threads, cores.count())
 }
 
-fn print_ranking(room: Hall, seats: [SeatResult], measure: Measure) {
-  figures = seats.map(seat => seat.figures)
-  order = ranking.worst_first(figures, measure)
-  io.with_stdout(add => add(report.measures_table(room, seats, order)))
-
-  lacking = figures.count(seat => measure.is_lacking(seat))
-  if lacking > 0 {
-    subject = if lacking == 1 { "1 seat has" } else { "{lacking} seats have" }
-    io.print_error("hall-echo: {subject} no {measure.name} figure, and more --steps may give it")
-  }
-}
-
 // Runs the solver, saving the pressures as they come unless they're skipped.
-fn write_results<S: Solver>(options: Options, room: Hall, edit solver: S) {
+fn save_results<S: Solver>(options: Options, room: Hall, edit solver: S) -> List<SeatResult> {
   var seats = List<SeatResult>()
   results.replace_all(options.destination(), (edit drafts) => {
     meter = recording.record_samples(room, options.steps, edit solver, edit drafts.pressure)
@@ -151,8 +103,12 @@ fn write_results<S: Solver>(options: Options, room: Hall, edit solver: S) {
     report.write_field(room.region, solver, edit drafts.field)
   })
 
-  if options.worst is some(measure) { return print_ranking(room, seats, measure) }
-  io.with_stdout(add => add(report.summary(room, seats)))
+  seats
+}
+
+fn save_and_print<S: Solver>(options: Options, room: Hall, edit solver: S) {
+  seats = save_results(options, room, edit solver)
+  printing.print_results(room, seats, options.worst)
 }
 
 // A signal cancels `work` before it ends the program, or a half-written file would be left behind.
@@ -177,7 +133,7 @@ fn simulate_in_slabs(options: Options, room: Hall, plan: SlabPlan) {
   setup = Setup(room, options.steps, plan)
   with Meeting = Exchange(setup) {
     stop_cleanly_at_signal(() => {
-      slabs.solve(setup, (take solver) => write_results(options, room, edit solver))
+      slabs.solve(setup, (take solver) => save_and_print(options, room, edit solver))
     })
   }
 }
@@ -194,7 +150,7 @@ fn simulate_hall(options: Options, room: Hall, division: Division) {
   }
 
   var replay = Replay { region: room.region, solution }
-  stop_cleanly_at_signal(() => write_results(options, room, edit replay))
+  stop_cleanly_at_signal(() => save_and_print(options, room, edit replay))
 }
 
 fn run(options: Options) {
@@ -204,7 +160,7 @@ fn run(options: Options) {
   check_air_paths(options.hall, room)
   prepare_folder(options) catch io.Error(e) { fail Failure.unusable_path("{e}") }
   if absorption_warning is some(warning) {
-    print_message("{options.hall}:{warning.line}: {warning.reason}")
+    messages.print(messages.about(options.hall, warning.line, warning.reason))
   }
 
   simulate_hall(options, room, division) catch e {
@@ -212,23 +168,8 @@ fn run(options: Options) {
   }
 }
 
-// Prints one line on standard error, with any control characters escaped.
-fn print_message(message: Str) { Log.line("hall-echo: {system.unquoted_line(message)}") }
-
-fn report_error(exit_code: u8, message: Str) -> u8 {
-  print_message(message)
-  exit_code
-}
-
 pub fn main() -> u8 {
   options = cli.read<Options>("hall-echo") catch e { return cli.report(e) }
-  run(options) catch failure {
-    return match failure {
-      :refused(message) => report_error(1, message)
-      :unusable_path(message) => report_error(2, message)
-      :write_failed(message) => report_error(3, message)
-    }
-  }
-
+  run(options) catch failure { return messages.report(failure) }
   0
 }
