@@ -1,6 +1,7 @@
-// Runs a solver to its last step, and records what each seat hears as the samples come.
+// Runs a solver to its last step, works out what each seat heard, and saves the results.
 import tasks
 import ./arrivals
+import ./command_line { Options }
 import ./hall { Hall }
 import ./measures { Meter }
 import ./report { PressureRows, SeatResult }
@@ -11,12 +12,7 @@ pub data Canceled {}
 
 // Returns a meter that has heard every sample. They also go to the draft of pressure.csv, if there
 // is one.
-pub fn record_samples<S: Solver>(
-  room: Hall,
-  steps: Size,
-  edit solver: S,
-  edit draft: Draft?,
-) -> Meter {
+fn record_samples<S: Solver>(room: Hall, steps: Size, edit solver: S, edit draft: Draft?) -> Meter {
   claim (draft is none) == (old draft is none)
 
   if edit draft is some(out) { out.add(report.pressure_header(room)) }
@@ -39,10 +35,24 @@ pub fn record_samples<S: Solver>(
 }
 
 // Each seat's figures, and up to `most_arrivals` of its strongest arrivals.
-pub fn seat_results(room: Hall, meter: Meter, most_arrivals: Size) -> List<SeatResult> {
+fn seat_results(room: Hall, meter: Meter, most_arrivals: Size) -> List<SeatResult> {
   List.filled_by(room.seats.size, seat => SeatResult {
     name: room.seats[seat].name,
     arrivals: meter.listener.strongest(seat, most_arrivals),
     figures: meter.figures(seat),
   })
+}
+
+// The pressures are saved as they come, unless they're skipped.
+pub fn save_results<S: Solver>(options: Options, room: Hall, edit solver: S) -> List<SeatResult> {
+  var seats = List<SeatResult>()
+  results.replace_all(options.destination(), (edit drafts) => {
+    meter = record_samples(room, options.steps, edit solver, edit drafts.pressure)
+    seats = seat_results(room, meter, options.arrivals)
+    drafts.arrivals.add(report.arrivals_csv(room, seats))
+    drafts.measures.add(report.measures_csv(room, seats))
+    report.write_field(room.region, solver, edit drafts.field)
+  })
+
+  seats
 }
