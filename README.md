@@ -242,7 +242,7 @@ The proofs about arrivals and figures share these limits:
   its own core.
 
 **Only tested:**
-- The slabs' threads (src/slabs.stet) pass orders and reports just as the proof's loop does, and all
+- The slabs' threads (src/slab_threads.stet) pass orders and reports just as the proof's loop does, and all
   finish. That's tried in simulated orders, and on the built program with real threads.
   slow/concert.sh tries the whole concert hall.
 - Accepted halls stay bounded despite rounding, a negative absorption is refused, and a hall within

@@ -1,7 +1,7 @@
 // Estimates a run's memory before it starts, so that a mistyped cell size gets a message and
 // doesn't exhaust the machine. It counts in floats, which can't overflow.
 import ./hall { Hall }
-import ./planning { Division, Plan }
+import ./planning { Division, TilePlan }
 import ./space { Region }
 import ./tiling { Cuts, Tiling }
 import ./window { Layout }
@@ -16,7 +16,7 @@ const bytes_per_row_in_a_level = 400.0  // The lists of the solids that cross it
 fn side_with_halos(cuts: Cuts, depth: Int) -> Int { min(cuts.side + 2 * depth, cuts.length) }
 
 // The second copy of the field, and the threads' windows.
-fn extra_for_tiles(region: Region, plan: Plan, depth: Int) -> F64 {
+fn extra_for_tiles(region: Region, plan: TilePlan, depth: Int) -> F64 {
   tiles = Tiling(region, plan.tile)
   loaded = Region.of_size(
     side_with_halos(tiles.x, depth),

@@ -123,11 +123,11 @@ pub fn solids_in(room: Hall) -> List<Block> {
   solids
 }
 
-// The walls, as slabs that are one cell thick and lie just outside the hall.
+// The walls, as blocks that are one cell thick and lie just outside the hall.
 fn wall_blocks(room: Hall) -> List<Block> {
   region = room.region
   below = Span { start: -1, end: 0 }
-  slabs = [
+  sides = [
     Region { ..region, x: below },
     Region { ..region, x: Span { start: region.x.end, end: region.x.end + 1 } },
     Region { ..region, y: below },
@@ -136,7 +136,7 @@ fn wall_blocks(room: Hall) -> List<Block> {
     Region { ..region, z: Span { start: region.z.end, end: region.z.end + 1 } },
   ]
 
-  List.filled_by(6, wall => Block { region: slabs[wall], absorption: room.walls[wall] })
+  List.filled_by(6, wall => Block { region: sides[wall], absorption: room.walls[wall] })
 }
 
 // For each row at height `z`, from y = -1 to y = width, the solids that cross it. A curved surface

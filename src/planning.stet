@@ -9,9 +9,9 @@ import ./tiling { Cuts, Side, TileSize, Tiling }
 pub type Depth = Int where 1 <= it <= 1_000_000_000_000
 pub type Threads = Int where 1 <= it <= 256
 
-pub type Division = plain | tiles(Plan) | slabs(SlabPlan)
+pub type Division = plain | tiles(TilePlan) | slabs(SlabPlan)
 
-pub data Plan { tile: TileSize, depth: Depth, threads: Threads }
+pub data TilePlan { tile: TileSize, depth: Depth, threads: Threads }
 
 // `strip` is how many rows of a slab pass through the cache at a time.
 pub data SlabPlan { slabs: Threads, depth: Depth, strip: Side }
@@ -153,7 +153,7 @@ pub fn divide(
   if tile is none and choose_slabs(region, depth, running) is some(plan) { return :slabs(plan) }
 
   tile_depth = depth else usual_depth
-  :tiles(Plan {
+  :tiles(TilePlan {
     tile: tile else choose_tile(region, tile_depth, running),
     depth: tile_depth,
     threads,

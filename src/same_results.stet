@@ -4,7 +4,7 @@
 // Both claims are for halls whose pressures stay below 10³⁰ Pa, and for runs that return.
 import ./exchange { Turn }
 import ./hall { Hall }
-import ./planning { Plan, SlabPlan }
+import ./planning { TilePlan, SlabPlan }
 import ./simulation { Problem, Solution }
 import ./slab { Plane, Setup }
 import ./space { Cell }
@@ -14,7 +14,7 @@ import ./tiled
 import ./wave
 
 // For any tile size, depth and thread count.
-pub proof fn tiles_match_the_sweep(room: Hall, steps: Size, plan: Plan) {
+pub proof fn tiles_match_the_sweep(room: Hall, steps: Size, plan: TilePlan) {
   claim if Problem(room, steps) returns problem
       and wave.is_bounded(problem)
       and sweep.solve(problem) returns expected

@@ -10,7 +10,7 @@ import ./recording
 import ./signals
 import ./simulation { Problem }
 import ./slab { Setup }
-import ./slabs { Meeting }
+import ./slab_threads { Meeting }
 import ./solver { Replay, Solver }
 import ./sweep
 import ./tiled
@@ -37,7 +37,7 @@ fn simulate_in_slabs(options: Options, room: Hall, plan: SlabPlan) {
   setup = Setup(room, options.steps, plan)
   with Meeting = Exchange(setup) {
     signals.stop_cleanly(() => {
-      slabs.solve(setup, (take solver) => save_and_print(options, room, edit solver))
+      slab_threads.solve(setup, (take solver) => save_and_print(options, room, edit solver))
     })
   }
 }

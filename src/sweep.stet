@@ -1,6 +1,6 @@
 // The plain solver, which sweeps the whole grid once for each step. It defines the right answer,
 // down to the order of each addition, so it's kept simple and shares no stepping code with the
-// tiled solver.
+// other two solvers.
 part proofs/sweep
 
 import ./simulation { Problem, Solution, silence }

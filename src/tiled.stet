@@ -1,11 +1,12 @@
-// The fast solver. In each *round*, threads take tiles and advance them by several steps.
+// The solver for tiles of any size, which is used for --tile and for halls that don't suit slabs.
+// In each *round*, threads take tiles and advance them by several steps.
 //
 // A round reads one copy of the field and writes another, and a tile writes only its own core and
 // its own seats' recordings. So tiles can run in any order, and on any thread.
 part proofs/tiled_plane, proofs/tiled_ring, proofs/tiled_rounds
 
 import parallel
-import ./planning { Plan }
+import ./planning { TilePlan }
 import ./simulation { Problem, Solution }
 import ./space { Cell, Region, Span }
 import ./tables { is_only_change, is_zeros, table_row }
@@ -474,7 +475,7 @@ fn place_microphones(problem: Problem, tiles: Tiling) -> List<List<Microphone>> 
 // Runs all the rounds, and returns the patches after the last.
 fn run_rounds(
   problem: Problem,
-  plan: Plan,
+  plan: TilePlan,
   tiles: Tiling,
   edit microphones: [List<Microphone>],
 ) -> List<Patch> {
@@ -558,7 +559,7 @@ fn collect_recordings(
   recordings
 }
 
-pub fn solve(problem: Problem, plan: Plan) -> Solution {
+pub fn solve(problem: Problem, plan: TilePlan) -> Solution {
   // Whatever the plan, it's the answer that the plain sweep is proved to give.
   claim if wave.is_bounded(problem) and problem.grid.is_padded() {
     wave.is_solution(problem, result)

@@ -10,7 +10,7 @@ fn bits(pressures: [F32]) -> List<u32> { pressures.map(pressure => pressure.bits
 
 fn check_against_sweep(problem: Problem, size: TileSize, depth: Depth, threads: Threads = 3) {
   expected = sweep.solve(problem)
-  found = solve(problem, Plan { tile: size, depth, threads })
+  found = solve(problem, TilePlan { tile: size, depth, threads })
   expect bits(found.field) == bits(expected.field)
   expect found.recordings.size == problem.seats.size
   for seat, recording in found.recordings {

@@ -115,7 +115,7 @@ pub proof fn read_field(
   space.index_finds_cell(region, x, y, z)
 }
 
-// Whether the hall doesn't blow up. The fast solvers count on a gain of 0 to keep a pressure at 0,
+// Whether the hall doesn't blow up. Tiles and slabs count on a gain of 0 to keep a pressure at 0,
 // which it wouldn't beside an infinite one.
 pub spec fn is_bounded(problem: Problem) -> Bool {
   opaque

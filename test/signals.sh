@@ -3,10 +3,9 @@
 set -eu
 
 # The extra seats soon give a draft something to hold.
-shoebox=crowded.hall
-cp "$(dirname "$0")/../halls/shoebox.hall" "$shoebox"
-seq -f 'seat s%g 5 11 3' 200 >> "$shoebox"
-"$PROGRAM" "$shoebox" out --steps 10 > /dev/null
+cp "$(dirname "$0")/../halls/shoebox.hall" crowded.hall
+seq -f 'seat s%g 5 11 3' 200 >> crowded.hall
+"$PROGRAM" crowded.hall out --steps 10 > /dev/null
 cp -R out expected
 
 # The empty ones that try the folder at the start don't count.
@@ -41,16 +40,16 @@ check() {
 }
 
 # Slabs save the pressures as they simulate.
-check TERM 143 wait_for_temporary_file "$shoebox" --steps 200000 -j 1
-check TERM 143 wait_for_temporary_file "$shoebox" --steps 200000 -j 4
-check INT 130 wait_for_temporary_file "$shoebox" --steps 200000
-check HUP 129 wait_for_temporary_file "$shoebox" --steps 200000
-check TERM 143 "sleep 0.5" "$shoebox" --steps 200000 -j 1 --no-pressure
-check INT 130 "sleep 0.5" "$shoebox" --steps 200000 --no-pressure
+check TERM 143 wait_for_temporary_file crowded.hall --steps 200000 -j 1
+check TERM 143 wait_for_temporary_file crowded.hall --steps 200000 -j 4
+check INT 130 wait_for_temporary_file crowded.hall --steps 200000
+check HUP 129 wait_for_temporary_file crowded.hall --steps 200000
+check TERM 143 "sleep 0.5" crowded.hall --steps 200000 -j 1 --no-pressure
+check INT 130 "sleep 0.5" crowded.hall --steps 200000 --no-pressure
 
 # The other solvers simulate first.
-check TERM 143 "sleep 0.5" "$shoebox" --steps 200000 --plain
-check TERM 143 "sleep 0.5" "$shoebox" --steps 200000 --tile 32x32x32
+check TERM 143 "sleep 0.5" crowded.hall --steps 200000 --plain
+check TERM 143 "sleep 0.5" crowded.hall --steps 200000 --tile 32x32x32
 
 # This hall is quick to simulate, and takes over a second to save.
 printf 'size 2 2 2\ncell 1\nsource 0 0 0\nseat A 1 1 1\n' > tiny.hall

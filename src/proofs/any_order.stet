@@ -1,5 +1,5 @@
 // Puts the claims about slabs together, into one about a whole run. The program doesn't call this:
-// in slabs.stet, its threads make the same calls.
+// in slab_threads.stet, its threads make the same calls.
 part of exchange
 
 // Slab `index` gets a turn, if it has orders, and says that its round took this long.

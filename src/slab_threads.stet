@@ -1,11 +1,12 @@
-// The fastest solver, which gives each thread a slab for the whole run.
+// The default solver, and the fastest. It gives each thread one of slab.stet's slabs for the whole
+// run.
 //
 // A round takes about a millisecond in a small hall, and waking a sleeping thread can take a good
 // part of that. So the threads stay awake, and poll for their next orders.
 import cores
 import tasks
 import ./exchange { Exchange, Orders }
-import ./slab { Halos, Plane, Setup, Slab }
+import ./slab { Halos, Setup, Slab }
 import ./solver { Solver }
 import ./space { Span }
 
