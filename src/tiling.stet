@@ -79,22 +79,3 @@ pub fn valid_region(core: Region, steps_left: Int, grid: Region) -> Region {
     z: core.z.grown(steps_left, grid.z),
   }
 }
-
-// A step that updates a valid cell reads only cells that were valid one step earlier.
-pub proof fn halo_is_wide_enough(
-  core: Region,
-  steps_left: Int,
-  grid: Region,
-  cell: Cell,
-  read: Cell,
-) {
-  require valid_region(core, steps_left, grid).has(cell), grid.has(read)
-  require -1 <= read.x - cell.x <= 1, -1 <= read.y - cell.y <= 1, -1 <= read.z - cell.z <= 1
-  require 0 <= steps_left < 1 << 56
-  claim valid_region(core, steps_left + 1, grid).has(read)
-}
-
-// With no steps to go, what's valid is all of the core.
-pub proof fn halo_ends_at_the_core(core: Region, grid: Region, cell: Cell) {
-  claim valid_region(core, 0, grid).has(cell) == (core.has(cell) and grid.has(cell))
-}

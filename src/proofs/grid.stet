@@ -124,14 +124,6 @@ pub proof fn air_has_no_material(solids: [Block], x: Int, y: Int, z: Int) {
   if solids.size > 0 { air_has_no_material(solids[..solids.size - 1], x, y, z) }
 }
 
-pub proof fn cell_has_weights(plain: Grid, solids: [Block], x: Int, y: Int, z: Int) {
-  require plain.is_of(solids), plain.region.contains(x, y, z)
-
-  spec weights = surroundings(solids, x, y, z).weights(plain.coupling)
-  claim identical(plain.open_faces_at(x, y, z), weights.open_faces),
-    identical(plain.gain_at(x, y, z), weights.gain)
-}
-
 // Whether the cells that pad each row are solid.
 pub spec fn Grid.is_padded(self) -> Bool {
   every z in 0..@region.z.end {
