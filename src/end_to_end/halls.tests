@@ -11,6 +11,16 @@ pub const small_hall = """
 
   """
 
+pub const one_seat_hall = """
+  size 4 3 2.5
+  cell 0.25
+  source 1 1 1
+  seat a 3 2 1.25
+  wall floor 0.4
+  wall back 0.3
+
+  """
+
 // It has no seats yet.
 pub const open_hall = "size 10 6 4\ncell 0.25\nsource 2 3 2\n"
 

@@ -1,7 +1,7 @@
 // --no-pressure skips one file and changes nothing else. The tests of the folder, of saving and of
 // leftovers try it too.
 import server/scenarios { CommandResult, run_command, write_file }
-import ./halls { open_hall, short_balcony_hall }
+import ./halls { one_seat_hall, open_hall, short_balcony_hall }
 import ./tool {
   check_out_matches, names_in, names_saved_with, saved, with_earlier_results, with_hall,
 }
@@ -92,5 +92,25 @@ test "--no-pressure removes an earlier run's pressures, and none of my files" wi
 
     expect run_command("hall out -n 3 {division}").exit_code == 0
     check_out_matches("last")
+  })
+}
+
+test "--no-pressure removes a pressure.csv whatever it holds" with scenarios {
+  with_hall(one_seat_hall, () => {
+    write_file("out/pressure.csv", one_seat_hall)
+    expect run_command("hall out --steps 200 --arrivals 2 --no-pressure")
+      == CommandResult { stdout: "a    15.3 ms  -4.7 dB    46.5 ms  -4.8 dB\n" }
+
+    ran = run_command("out/pressure.csv second")
+    expect ran.exit_code == 2 and ran.stdout == "" and ran.stderr.contains("no such file")
+  })
+}
+
+test "--no-pressure keeps a folder that's named pressure.csv" with scenarios {
+  with_hall(one_seat_hall, () => {
+    write_file("out/pressure.csv/notes", "mine\n")
+    ran = run_command("hall out --no-pressure")
+    expect ran.exit_code == 2 and ran.stdout == "" and ran.stderr.contains("out/pressure.csv")
+    expect saved("out/pressure.csv/notes") == "mine\n"
   })
 }
