@@ -45,7 +45,14 @@ pub fn PressureRows.new(room: Hall) -> PressureRows {
   PressureRows { text: List.filled(room.seats.size * (1 + digits.room), u8(0)) }
 }
 
-pub fn PressureRows.write(edit self, room: Hall, sample: Int, pressures: [F32], edit out: Draft) {
+// Without `inline`, a tiny hall's run takes 3% more instructions.
+pub inline fn PressureRows.write(
+  edit self,
+  room: Hall,
+  sample: Int,
+  pressures: [F32],
+  edit out: Draft,
+) {
   out.add("{sample + 1},{milliseconds(room, sample).to_fixed(4)}")
   size = put_pressures(edit @text, pressures)
   out.add(@text[..size])
