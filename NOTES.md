@@ -12,6 +12,7 @@ None.
    blows up.
 4. Echoes come when the hall's shape says that they should, and as loud as its surfaces allow. A surface
    with an absorption above 0.9 reflects more than that, so I'm warned of it before the simulation.
+   The owner accepts the highest pulse's error, as README.md gives it.
 5. Nothing in my hall description is silently dropped. A line that can't be honored is refused.
 6. A seat's listed arrivals are its strongest peaks within 60 dB of its strongest one, up to the number
    that I asked for.
@@ -29,45 +30,50 @@ None.
     a leftover that's in use.
 
 ## Other rules
-- A pulse of 0 or less is refused in the same words as one that's too low.
-- A `wall` or `block` line above 0.9 gets the warning even if blocks hide all of its surface.
-- One arrival is a peak of pressure, of either sign, with nothing larger within half a period of the
-  pulse. Echoes that are closer than that merge. A peak that's nearer than that to the last step isn't
-  listed, and doesn't count as the seat's strongest, since a larger one could follow it.
-- Of two equally strong arrivals, the earlier is preferred.
-- A seat with no arrivals has no rows in arrivals.csv, and the summary says "no arrivals".
-- A ranking compares the figures before they're rounded, so seats that show the same figure may not be
-  tied.
-- Clarity counts every sample, even those too near the last step to be arrivals. Its sums are taken in
-  time order, in 64-bit floats.
-- A level that's just under 0 keeps its sign, as -0.00, in the figures as in arrivals.csv.
-- The final field is the pressure in every cell after the last step.
-- A rate above 5 × speed ÷ cell is refused as unstable, since in 32-bit floats a rigid hall's pressure
-  would drift without limit.
-- A slab counts as a cache-sized tile, since it passes through the cache in strips. It keeps its
-  private copy between rounds, and only its halo is copied again.
-- The air absorbs 0.001% of a wave's pressure in each cell, and the hall leaks very slightly, so even
-  a rigid hall dies away in the end. A pressure under 10⁻²⁰ Pa is stored as 0.
-- A sealed seat is reported after every other refusal that exits with 1, but before the results folder
-  is tried, since trying it would touch it.
+### The description
 - A description is UTF-8, and its lines may end in LF, CR LF or CR.
 - Lengths and the speed go up to 1,000,000, and the rate up to 2,000,000,000.
-- A run's result files replace the old ones together, once all are written, so the disk needs room for
-  the old and the new. `--no-pressure` removes an earlier pressure.csv just before that, so a run that
-  fails or is stopped sooner keeps it. Of two runs that share a folder, the last to finish wins.
+- A pulse that's too low, or is 0 or less, is refused with the lowest that would do.
+- One warning names the first `wall` or `block` line above 0.9, even if blocks hide all of its surface.
+  It comes once every check has passed, and then the hall is simulated as usual.
+- The first sealed seat is reported, with its line, after every other refusal that exits with 1. That's
+  before the results folder is tried, since trying it would touch it.
+
+### The simulation
+- The air absorbs 0.001% of a wave's pressure in each cell, and the hall leaks very slightly, so even
+  a rigid hall dies away in the end. A pressure under 10⁻²⁰ Pa is stored as 0.
+- A slab counts as a cache-sized tile, since it passes through the cache in strips. It keeps its
+  private copy between rounds, and only its halo is copied again.
+- No more threads run at once than there are cores, and a small hall may use fewer.
+- The memory estimate counts 8 bytes for each seat and step, even with `--no-pressure`. So it refuses some
+  long runs that would fit, and it doesn't stop all that would fill the disk. If the grid would fit
+  without them, the message says that `--steps` is too large, and otherwise it gives the whole estimate.
+  That leaves out the kept arrivals and the tables for a hall's surfaces. With thousands of blocks that
+  are each only a few cells wide, a run can take 40% more than it says. The owner accepts that.
+
+### Arrivals and figures
+- Half a period is rounded up to whole steps. A peak that's nearer than that to the last step isn't an
+  arrival, and doesn't count as the seat's strongest, since a larger one could follow it.
+- Of two equally strong arrivals, the earlier is preferred, in a seat's list and as its echo.
+- A seat with no arrivals has no rows in arrivals.csv, and the summary says "no arrivals".
+- Delays are counted in whole steps, and nothing is rounded until it's written. So seats that show the
+  same figure may not be tied in a ranking.
+- Clarity counts every sample, even those too near the last step to be arrivals. Its sums are taken in
+  time order, in 64-bit floats.
+- In the files, times have four decimals and levels two. A level that's just under 0 is written -0.00.
+
+### The results folder
+- A run's result files replace the old ones together, so the disk needs room for the old and the new.
+  `--no-pressure` removes an earlier pressure.csv just before that, so a run that fails or is stopped
+  sooner keeps it. Of two runs that share a folder, the last to finish wins.
 - A run won't replace or remove a result that's a read-only file, a symbolic link, a folder, a pipe or
   the hall description. It's refused with 2, before it simulates. The folder itself can be a link.
-- A folder that can't be listed is refused with 2 and left as it was, even on a disk with no locks.
-- A run that's stopped by Ctrl-C, SIGTERM or SIGHUP leaves no temporary file. One that's killed, or
-  takes over 5 seconds to stop, may leave hidden ones, which the next run in that folder removes,
-  with or without `--no-pressure`. Slabs only stop between rounds, which can take that long in a huge
-  hall with a large `--depth`. The owner accepts that.
+- A folder that can't be both written and listed is refused with 2 and left as it was, even on a disk
+  with no locks.
+- A run that's stopped by Ctrl-C, SIGTERM or SIGHUP can leave hidden files if it takes over 5 seconds to
+  stop. Slabs only stop between rounds, which can take that long in a huge hall with a large `--depth`.
+  The owner accepts that.
 - A leftover is known by its name: a dot, a result's name, a dot, 16 hex digits, perhaps a dash and a
-  number, and `.saving~`. A link or a folder with such a name isn't one.
-- The memory estimate counts 8 bytes for each seat and step, even if they're saved as they come or not
-  at all, to catch a mistyped `--steps`. So it refuses some long runs that would fit, and it doesn't
-  stop all that would fill the disk. If the grid doesn't fit even without them, the message gives the
-  whole estimate, with the samples. It leaves out the arrivals that are kept for the figures, and the
-  tables for a hall's surfaces. With thousands of blocks that are each only a few cells wide, a run
-  can take 40% more than it says. The owner accepts that.
-- The owner also accepts the highest pulse's error, as README.md gives it.
+  number, and `.saving~`. A link or a folder with such a name isn't one. Any run removes leftovers, with
+  or without `--no-pressure`. It leaves one that it may not remove, or that may be in use for all it can
+  tell, as on a disk with no locks.
